@@ -1,4 +1,7 @@
 // Why a call was refused. A refused call changes nothing.
 pub table Problem | message: Str {
   bad_site        | "the latitude, day, start time or bearing is out of range"
+  bad_size        | "an array doesn't have one item for each pixel, or a side is less than 1"
+  bad_length      | "a pixel or cell must be from 0.001 mm to 1 km wide"
+  bad_duration    | "a time is negative, or would bring the total to more than max_seconds"
 }

@@ -1,0 +1,72 @@
+// Tests the library as a C program sees it.
+#include <math.h>
+#include <stdio.h>
+#include <stdlib.h>
+#include <string.h>
+#include "sunprint.h"
+
+#define EXPECT(condition)                                            \
+  do {                                                               \
+    if (!(condition)) {                                              \
+      printf("%s:%d: failed: %s\n", __FILE__, __LINE__, #condition); \
+      exit(1);                                                       \
+    }                                                                \
+  } while (0)
+#define EXPECT_OK(call) EXPECT((call).kind == sunprint_NothingOrProblem_ok)
+#define EXPECT_REFUSED(call, problem)                                \
+  do {                                                               \
+    __auto_type result = (call);                                     \
+    EXPECT(result.kind == sunprint_NothingOrProblem_failed);         \
+    EXPECT(result.failed == sunprint_Problem_##problem);             \
+  } while (0)
+
+enum { WIDTH = 40, HEIGHT = 30, PIXELS = WIDTH * HEIGHT };
+
+static const sunprint_Site EQUATOR_AT_NOON = {.latitude = 0, .day = 80, .start_time = 43200, .bearing = 0};
+
+// A sheet with pixels of 1 mm, which is coated except for its top row.
+static sunprint_Print new_print(void) {
+  uint8_t coating[PIXELS];
+  memset(coating, 255, PIXELS);
+  memset(coating, 0, WIDTH);
+  sunprint_Paper paper = {
+      .width = WIDTH,
+      .height = HEIGHT,
+      .pixel_mm = 1,
+      .coating = {coating, PIXELS, 0},
+  };
+  sunprint_PrintOrProblem made = sunprint_Print_new(&paper, &EQUATOR_AT_NOON);
+  EXPECT(made.kind == sunprint_PrintOrProblem_ok);
+  memset(coating, 7, PIXELS);  // The print has its own copy.
+  return made.ok;
+}
+
+static double sun_seconds(const sunprint_Print *print, int x, int y) {
+  return (double)sunprint_Print_doses(print).data[y * WIDTH + x] / sunprint_sun_second;
+}
+
+static void test_open_paper(void) {
+  sunprint_Print print = new_print();
+  EXPECT_OK(sunprint_Print_expose(&print, 60));
+  EXPECT(sunprint_Print_exposed_seconds(&print) == 60);
+  EXPECT(sunprint_Print_doses(&print).size == PIXELS);
+  EXPECT(fabs(sun_seconds(&print, 5, 5) - 60) < 0.01);
+  sunprint_drop_Print(&print);
+}
+
+static void test_bad_input_is_refused(void) {
+  sunprint_Paper no_paper = {0};
+  EXPECT_REFUSED(sunprint_Print_new(&no_paper, &EQUATOR_AT_NOON), bad_size);
+  EXPECT(sunprint_describe(sunprint_Problem_bad_size).size > 0);
+
+  sunprint_Print print = new_print();
+  EXPECT_REFUSED(sunprint_Print_expose(&print, -1), bad_duration);
+  EXPECT_REFUSED(sunprint_Print_expose(&print, INT64_MAX), bad_duration);
+  sunprint_drop_Print(&print);
+}
+
+int main(void) {
+  test_open_paper();
+  test_bad_input_is_refused();
+  puts("The C tests passed.");
+}

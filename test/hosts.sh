@@ -1,0 +1,12 @@
+#!/bin/sh
+# Builds the library for C, and runs the C programs against it. It runs in the package's folder.
+set -eu
+
+stet build --lib c sunprint.stet -o dist/c
+
+compile() {
+  cc -O2 -Wall -Wextra -Werror -iquote dist/c "hosts/c/$1.c" dist/c/libsunprint.a -pthread -lm -o "dist/$1"
+}
+
+compile test
+dist/test

@@ -1,0 +1,35 @@
+// The units that the library counts in. Light is counted in integers, so that doses add up exactly
+// however the time is divided.
+
+import ./problem { Problem }
+
+// The dose from one second of clear sky with the sun overhead.
+export const sun_second = 1_000_000_000
+
+// The longest that a stage can last. It's about 136 years, which keeps a dose within 64 bits.
+export const max_seconds = 1 << 32
+
+pub type Seconds = Int where 0 <= it <= max_seconds
+pub type Dose = Int where 0 <= it <= max_seconds * 2 * sun_second
+
+// A share of some light times its strength is one second's dose.
+pub const whole_share = 1000
+pub const full_strength = sun_second / whole_share
+pub type Share = u16 where it <= whole_share
+pub type Strength = Int where 0 <= it <= full_strength
+
+// Returns the time that's `seconds` after `start`.
+pub fn later(start: Seconds, seconds: Int) -> Seconds fails Problem {
+  if not 0 <= seconds <= max_seconds - start { fail :bad_duration }
+  start + seconds
+}
+
+// Limits on lengths keep infinities out of the geometry.
+pub const min_pitch_mm = 0.001
+pub const max_length_mm = 1e6
+
+// Checks a picture of `count` square cells that are each `pitch_mm` wide.
+pub fn validate_grid(width: Int, height: Int, pitch_mm: F64, count: Size) fails Problem {
+  if width < 1 or height < 1 or width.checked_mul(height) != count { fail :bad_size }
+  if not min_pitch_mm <= pitch_mm <= max_length_mm { fail :bad_length }
+}
