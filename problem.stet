@@ -4,4 +4,5 @@ pub table Problem | message: Str {
   bad_size        | "an array doesn't have one item for each pixel, or a side is less than 1"
   bad_length      | "a pixel or cell must be from 0.001 mm to 1 km wide"
   bad_duration    | "a time is negative, or would bring the total to more than max_seconds"
+  bad_cloud       | "a cloud must have 0 <= start <= end, and a cover from 0 to 1"
 }

@@ -1,7 +1,7 @@
 // Exposes, washes and dries a virtual cyanotype. This file is what a C program calls.
 
 import ./light/exposure { Exposure, View }
-import ./light/sky { Sky }
+import ./light/sky { Cloud, Sky }
 import ./light/sun { Site }
 import ./problem { Problem }
 import ./units { Dose, Seconds, whole_share }
@@ -25,6 +25,9 @@ export fn Print.new(paper: Paper, site: Site) -> Print fails Problem {
   units.validate_grid(paper.width, paper.height, paper.pixel_mm, paper.coating.size)
   Print { paper, sky: Sky.new(site), exposure: Exposure.new(paper.coating.size) }
 }
+
+// Adds a cloud to the weather. Any part of it that's already in the past has no effect.
+export fn Print.add_cloud(edit self, cloud: Cloud) fails Problem { @sky.add_cloud(cloud) }
 
 // Leaves the print in the light for some more seconds.
 export fn Print.expose(edit self, seconds: Int) fails Problem {

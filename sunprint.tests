@@ -51,3 +51,11 @@ test "time can't run backward, or overflow" {
   expect print.expose(each(-1, max_seconds, Int.max_value())) fails :bad_duration
   expect print.exposed_seconds() == 1
 }
+
+test "a cloud dims only the seconds that are still to come" {
+  var print = sheet(1, 1)
+  print.expose(20)
+  print.add_cloud(Cloud { start: 0, end: 60, cover: 1.0 })
+  print.expose(50)
+  expect print.sun_seconds(0, 0).is_near(20.0 + 40.0 / 4.0 + 10.0, 0.01)
+}

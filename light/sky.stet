@@ -2,7 +2,7 @@
 
 import ../problem { Problem }
 import ../units { Seconds, Strength, full_strength }
-import ./sun { Site, Sun }
+import ./sun { Daylight, Site, Sun }
 
 // The sun moves in steps of this many seconds, counted from the start of the exposure and not of a
 // call. A step is a quarter of the sun's own width, so it's lost in the blur of a shadow's edge.
@@ -11,11 +11,28 @@ pub const step_seconds = 30
 // One second's light, straight from the sun and from the whole sky.
 pub data Light { direct: Strength, diffuse: Strength }
 
-pub type Sky { site: Site }
+// A cloud that passes over the sun from second `start` of the exposure until second `end`.
+pub data Cloud {
+  start: Int,
+  end: Int,
+  // How much of the direct sun it stops, from 0 to 1. Clouds that overlap stop it one after
+  // another.
+  cover: F64,
+}
+
+// This much of the light that a cloud stops still comes down, spread over the sky.
+const scattered_share = 0.25
+
+pub type Sky { site: Site, clouds: List<Cloud> = [] }
 
 pub fn Sky.new(site: Site) -> Sky fails Problem {
   site.validate()
   Sky { site }
+}
+
+pub fn Sky.add_cloud(edit self, cloud: Cloud) fails Problem {
+  if not (0 <= cloud.start <= cloud.end and 0.0 <= cloud.cover <= 1.0) { fail :bad_cloud }
+  @clouds.push(cloud)
 }
 
 // Some consecutive seconds within one of the sun's steps, and the light in each.
@@ -30,8 +47,30 @@ pub fn Sky.step(self, start: Seconds, end: Seconds) -> Step {
   step_start = start - start % step_seconds
   sun = @site.sun(F64(step_start + step_seconds / 2))
   clear = sun.clear_daylight()
-  light = Light { direct: strength(clear.direct), diffuse: strength(clear.diffuse) }
-  Step { sun, lights: List.filled(min(end, step_start + step_seconds) - start, light) }
+  clearness = @clearness(start, min(end, step_start + step_seconds))
+  Step { sun, lights: clearness.map(fraction => through_clouds(clear, fraction)) }
+}
+
+// For each second from `start` to `end`, the fraction of the light that no cloud stops.
+fn Sky.clearness(self, start: Seconds, end: Seconds) -> List<F64> {
+  require start <= end
+
+  var fractions = List.filled(end - start, 1.0)
+  for cloud in @clouds {
+    for second in max(start, cloud.start)..min(end, cloud.end) {
+      fractions[second - start] *= 1.0 - cloud.cover
+    }
+  }
+
+  fractions
+}
+
+fn through_clouds(clear: Daylight, clearness: F64) -> Light {
+  stopped = (clear.direct + clear.diffuse) * (1.0 - clearness)
+  Light {
+    direct: strength(clear.direct * clearness),
+    diffuse: strength(clear.diffuse * clearness + stopped * scattered_share),
+  }
 }
 
 fn strength(fraction: F64) -> Strength {
