@@ -1,10 +1,13 @@
 // Exposes, washes and dries a virtual cyanotype. This file is what a C program calls.
 
-import ./light/exposure { Exposure, View }
+import ./light/exposure { Exposure }
 import ./light/sky { Cloud, Sky }
 import ./light/sun { Site }
 import ./problem { Problem }
-import ./units { Dose, Seconds, whole_share }
+import ./shade/cutout { Pose, Shape }
+import ./shade/grid { Grid }
+import ./shade/layout { Layout }
+import ./units { Dose, Seconds }
 
 // A sheet of paper. Every array of its pixels goes row by row from the top left.
 pub data Paper {
@@ -17,22 +20,39 @@ pub data Paper {
 }
 
 // One sheet, from the moment that it's put out in the sun.
-pub type Print { paper: Paper, sky: Sky, exposure: Exposure }
+pub type Print { paper: Paper, sky: Sky, layout: Layout, exposure: Exposure }
   claim @exposure.doses.size == @paper.coating.size
+  claim @exposure.doses.size == @layout.paper.width * @layout.paper.height
 
 // Puts a coated sheet out in the sun. The print keeps its own copy of all that it's given.
 export fn Print.new(paper: Paper, site: Site) -> Print fails Problem {
-  units.validate_grid(paper.width, paper.height, paper.pixel_mm, paper.coating.size)
-  Print { paper, sky: Sky.new(site), exposure: Exposure.new(paper.coating.size) }
+  grid = Grid.new(paper.width, paper.height, paper.pixel_mm, paper.coating.size)
+  Print {
+    paper,
+    sky: Sky.new(site),
+    layout: Layout.new(grid),
+    exposure: Exposure.new(paper.coating.size),
+  }
 }
 
 // Adds a cloud to the weather. Any part of it that's already in the past has no effect.
 export fn Print.add_cloud(edit self, cloud: Cloud) fails Problem { @sky.add_cloud(cloud) }
 
+// Puts a cutout out, and returns its id.
+export fn Print.add_cutout(edit self, shape: Shape, pose: Pose) -> Size fails Problem {
+  @layout.add(shape, pose)
+}
+
+// Shifts a cutout. That takes no time.
+export fn Print.move_cutout(edit self, id: Int, pose: Pose) fails Problem { @layout.move(id, pose) }
+
+// Takes a cutout away for good.
+export fn Print.remove_cutout(edit self, id: Int) fails Problem { @layout.remove(id) }
+
 // Leaves the print in the light for some more seconds.
 export fn Print.expose(edit self, seconds: Int) fails Problem {
   end = units.later(@exposure.elapsed, seconds)
-  views = List.filled(@paper.coating.size, View { sun: whole_share, sky: whole_share })
+  views = @layout.views()
   while @exposure.elapsed < end {
     step = @sky.step(@exposure.elapsed, end)
     @exposure.add(views, step.lights)

@@ -59,3 +59,73 @@ test "a cloud dims only the seconds that are still to come" {
   print.expose(50)
   expect print.sun_seconds(0, 0).is_near(20.0 + 40.0 / 4.0 + 10.0, 0.01)
 }
+
+// A rectangle of even opacity, in cells of 1 mm.
+fn card(width: Size, height: Size, opacity: u8 = 255) -> Shape {
+  Shape { width, height, cell_mm: 1.0, opacity: List.filled(width * height, opacity) }
+}
+
+fn at(x_mm: F64, y_mm: F64) -> Pose { Pose { x_mm, y_mm, angle: 0.0 } }
+
+// Draws the pixels that have had no light as #, with a / after each row.
+fn Print.silhouette(self) -> Text {
+  var picture = ""
+  for i, dose in @doses() {
+    picture.add(if dose == 0 { "#" } else { "." })
+    if (i + 1) % @paper.width == 0 { picture.add("/") }
+  }
+
+  picture
+}
+
+test "a flat cutout leaves its own outline, and turns clockwise" {
+  corner = Shape { width: 3, height: 2, cell_mm: 1.0, opacity: [255, 255, 255, 255, 0, 0] }
+  var print = sheet(7, 3)
+  _ = print.add_cutout(corner, at(1.5, 1.0))
+  _ = print.add_cutout(corner, Pose { ..at(6.0, 1.5), angle: each(90.0, -270.0) })
+  print.expose(100)
+  expect print.silhouette() == "###..##/#.....#/......#/"
+}
+
+test "a coarse cutout that hangs over the edge is dark right to its rim" {
+  var print = sheet(4, 3)
+  _ = print.add_cutout(Shape { ..card(1, 1), cell_mm: 4.0 }, at(0.0, 0.0))
+  print.expose(100)
+  expect print.silhouette() == "##../##../..../"
+}
+
+test "translucent cutouts each take their share" {
+  var print = sheet(3, 1)
+  _ = print.add_cutout(card(2, 1, opacity: 102), at(1.0, 0.5))
+  _ = print.add_cutout(card(1, 1, opacity: 102), at(0.5, 0.5))
+  print.expose(100)
+  expect print.sun_seconds(0, 0).is_near(36.0, 0.01) and print.sun_seconds(1, 0).is_near(60.0, 0.01)
+}
+
+test "a cutout that's shifted and then removed leaves a ghost in each place" {
+  var print = sheet(3, 1)
+  id = print.add_cutout(card(1, 1), at(0.5, 0.5))
+  print.expose(10)
+  print.move_cutout(id, at(1.5, 0.5))
+  print.expose(20)
+  print.remove_cutout(id)
+  print.expose(40)
+  expect [0, 1, 2].map(x => print.sun_seconds(x, 0).round()) == [60.0, 50.0, 70.0]
+}
+
+test "a removed cutout's id is never good again" {
+  var print = sheet(1, 1)
+  id = print.add_cutout(card(1, 1), at(0.0, 0.0))
+  print.remove_cutout(id)
+  expect print.add_cutout(card(1, 1), at(0.0, 0.0)) != id
+  expect print.move_cutout(each(id, -1, 99), at(0.0, 0.0)) fails :no_such_cutout
+  expect print.remove_cutout(id) fails :no_such_cutout
+}
+
+test "a cutout that makes no sense is refused" {
+  var print = sheet(1, 1)
+  expect print.add_cutout(Shape { ..card(2, 2), width: 3 }, at(0.0, 0.0)) fails :bad_size
+  expect print.add_cutout(Shape { ..card(2, 2), cell_mm: -1.0 }, at(0.0, 0.0)) fails :bad_length
+  expect print.add_cutout(card(1, 1), at(each(F64.nan(), 2e6), 0.0)) fails :bad_pose
+  expect print.add_cutout(card(1, 1), Pose { ..at(0.0, 0.0), angle: F64.nan() }) fails :bad_pose
+}

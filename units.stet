@@ -23,13 +23,3 @@ pub fn later(start: Seconds, seconds: Int) -> Seconds fails Problem {
   if not 0 <= seconds <= max_seconds - start { fail :bad_duration }
   start + seconds
 }
-
-// Limits on lengths keep infinities out of the geometry.
-pub const min_pitch_mm = 0.001
-pub const max_length_mm = 1e6
-
-// Checks a picture of `count` square cells that are each `pitch_mm` wide.
-pub fn validate_grid(width: Int, height: Int, pitch_mm: F64, count: Size) fails Problem {
-  if width < 1 or height < 1 or width.checked_mul(height) != count { fail :bad_size }
-  if not min_pitch_mm <= pitch_mm <= max_length_mm { fail :bad_length }
-}

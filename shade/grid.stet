@@ -1,0 +1,49 @@
+// Pictures that are made of square cells, as the paper and the cutouts are.
+
+import ../problem { Problem }
+
+// Limits on lengths keep infinities out of the geometry.
+const min_pitch_mm = 0.001
+pub const max_length_mm = 1e6
+
+pub type Side = Int where 1 <= it <= 1 << 56
+
+// Each cell is `pitch_mm` wide.
+pub data Grid { width: Side, height: Side, pitch_mm: F64 }
+
+// Checks the measurements that were given for an array of `count` cells.
+pub fn Grid.new(width: Int, height: Int, pitch_mm: F64, count: Size) -> Grid fails Problem {
+  claim if succeeds { result.width * result.height == count }
+
+  if not (1 <= width <= count and 1 <= height <= count) { fail :bad_size }
+  if width.checked_mul(height) != count { fail :bad_size }
+  if not min_pitch_mm <= pitch_mm <= max_length_mm { fail :bad_length }
+  Grid { width, height, pitch_mm }
+}
+
+// A place or a displacement, with x to the right and y downward.
+pub data Point { x: F64, y: F64 }
+
+// The center of a cell, in millimeters from the top left corner.
+pub fn Grid.center(self, x: Int, y: Int) -> Point {
+  Point { x: (F64(x) + 0.5) * @pitch_mm, y: (F64(y) + 0.5) * @pitch_mm }
+}
+
+// The cells in the columns `left..right` of the rows `top..bottom`.
+pub data Window { left: Size, right: Size, top: Size, bottom: Size }
+
+pub fn Window.has_row(self, y: Int) -> Bool { @top <= y < @bottom }
+
+pub fn Window.has(self, x: Int, y: Int) -> Bool { @has_row(y) and @left <= x < @right }
+
+// The cells that touch the rectangle that extends `reach` millimeters each way from `center`.
+pub fn Grid.window(self, center: Point, reach: Point) -> Window {
+  claim result.right <= @width and result.bottom <= @height
+
+  Window {
+    left: ((center.x - reach.x) / @pitch_mm).floor().to_int_clamped(0, @width),
+    right: ((center.x + reach.x) / @pitch_mm).ceil().to_int_clamped(0, @width),
+    top: ((center.y - reach.y) / @pitch_mm).floor().to_int_clamped(0, @height),
+    bottom: ((center.y + reach.y) / @pitch_mm).ceil().to_int_clamped(0, @height),
+  }
+}
