@@ -5,6 +5,6 @@ pub table Problem | message: Str {
   bad_length      | "a pixel or cell must be from 0.001 mm to 1 km wide"
   bad_duration    | "a time is negative, or would bring the total to more than max_seconds"
   bad_cloud       | "a cloud must have 0 <= start <= end, and a cover from 0 to 1"
-  bad_pose        | "a cutout must be within 1 km, at a finite angle"
+  bad_pose        | "a cutout must be within 1 km, not below the paper, and at a finite angle"
   no_such_cutout  | "no cutout has that id, or it has been removed"
 }

@@ -43,7 +43,7 @@ export fn Print.add_cutout(edit self, shape: Shape, pose: Pose) -> Size fails Pr
   @layout.add(shape, pose)
 }
 
-// Shifts a cutout. That takes no time.
+// Shifts, turns, lifts or lowers a cutout. That takes no time.
 export fn Print.move_cutout(edit self, id: Int, pose: Pose) fails Problem { @layout.move(id, pose) }
 
 // Takes a cutout away for good.
@@ -52,10 +52,9 @@ export fn Print.remove_cutout(edit self, id: Int) fails Problem { @layout.remove
 // Leaves the print in the light for some more seconds.
 export fn Print.expose(edit self, seconds: Int) fails Problem {
   end = units.later(@exposure.elapsed, seconds)
-  views = @layout.views()
   while @exposure.elapsed < end {
     step = @sky.step(@exposure.elapsed, end)
-    @exposure.add(views, step.lights)
+    @exposure.add(@layout.views(step.sun), step.lights)
   }
 }
 

@@ -65,7 +65,7 @@ fn card(width: Size, height: Size, opacity: u8 = 255) -> Shape {
   Shape { width, height, cell_mm: 1.0, opacity: List.filled(width * height, opacity) }
 }
 
-fn at(x_mm: F64, y_mm: F64) -> Pose { Pose { x_mm, y_mm, angle: 0.0 } }
+fn at(x_mm: F64, y_mm: F64, lift_mm: F64 = 0.0) -> Pose { Pose { x_mm, y_mm, angle: 0.0, lift_mm } }
 
 // Draws the pixels that have had no light as #, with a / after each row.
 fn Print.silhouette(self) -> Text {
@@ -128,4 +128,27 @@ test "a cutout that makes no sense is refused" {
   expect print.add_cutout(Shape { ..card(2, 2), cell_mm: -1.0 }, at(0.0, 0.0)) fails :bad_length
   expect print.add_cutout(card(1, 1), at(each(F64.nan(), 2e6), 0.0)) fails :bad_pose
   expect print.add_cutout(card(1, 1), Pose { ..at(0.0, 0.0), angle: F64.nan() }) fails :bad_pose
+  expect print.add_cutout(card(1, 1), at(0.0, 0.0, each(-0.1, F64.infinity()))) fails :bad_pose
+}
+
+fn Print.darkest(self) -> (Int, Int) {
+  i = @doses().find_min_by(dose => dose) else panic("a print has pixels")
+  (i % @paper.width, i / @paper.width)
+}
+
+test "a lifted cutout's shadow moves from west to east through the day" {
+  // At 9 and at 15 the sun is 45 degrees up, so the shadow is as far away as the cutout is high.
+  for (hour, x) in [(9, 0), (12, 10), (15, 20)] {
+    var print = sheet(21, 3, Site { ..equator_at_noon, start_time: hour * 3600 })
+    _ = print.add_cutout(card(1, 1), at(10.5, 1.5, lift_mm: 10.0))
+    print.expose(30)
+    expect print.darkest() == (x, 1)
+  }
+}
+
+test "a cutout that's beside the paper can still shade it" {
+  var print = sheet(3, 9, Site { ..equator_at_noon, latitude: 45.0 })
+  _ = print.add_cutout(card(1, 1), at(1.5, 22.5, lift_mm: 20.0))
+  print.expose(30)
+  expect print.darkest() == (1, 2)
 }

@@ -1,6 +1,7 @@
 // One object on the paper, and where it is.
 
 import ../problem { Problem }
+import ./area_table { AreaTable }
 import ./grid { Grid, Point, Window, max_length_mm }
 
 pub const opaque = 255
@@ -22,31 +23,41 @@ pub data Pose {
   y_mm: F64,
   // How far it's turned clockwise about its center, in degrees.
   angle: F64,
+  // Its height above the paper, to which it stays parallel. At 0 it lies flat.
+  lift_mm: F64,
 }
 
 // A pose that has been checked, with its angle worked out.
-pub type Placement { center: Point, cos: F64, sin: F64 }
+pub type Placement { center: Point, cos: F64, sin: F64, pub readonly lift_mm: F64 }
 
 pub fn Placement.new(pose: Pose) -> Placement fails Problem {
   if not (pose.x_mm.abs() <= max_length_mm and pose.y_mm.abs() <= max_length_mm) { fail :bad_pose }
-  if not pose.angle.is_finite() { fail :bad_pose }
+  if not (pose.angle.is_finite() and 0.0 <= pose.lift_mm <= max_length_mm) { fail :bad_pose }
 
   angle = pose.angle.floor_mod(360.0).to_radians()
-  Placement { center: Point { x: pose.x_mm, y: pose.y_mm }, cos: angle.cos(), sin: angle.sin() }
+  Placement {
+    center: Point { x: pose.x_mm, y: pose.y_mm },
+    cos: angle.cos(),
+    sin: angle.sin(),
+    lift_mm: pose.lift_mm,
+  }
 }
 
 // Turns a displacement on the paper into one along the cutout's own rows and columns.
-fn Placement.to_own_axes(self, step: Point) -> Point {
+pub fn Placement.to_own_axes(self, step: Point) -> Point {
   Point { x: @cos * step.x + @sin * step.y, y: @cos * step.y - @sin * step.x }
 }
 
-pub type Cutout { cells: Grid, opacity: List<u8>, pub placement: Placement }
+pub type Cutout { cells: Grid, opacity: List<u8>, sums: AreaTable, pub placement: Placement }
   where opacity.size == cells.width * cells.height
 
 pub fn Cutout.new(shape: Shape, pose: Pose) -> Cutout fails Problem {
   cells = Grid.new(shape.width, shape.height, shape.cell_mm, shape.opacity.size)
-  Cutout { cells, opacity: shape.opacity, placement: Placement.new(pose) }
+  placement = Placement.new(pose)
+  Cutout { cells, opacity: shape.opacity, sums: AreaTable.new(cells, shape.opacity), placement }
 }
+
+pub fn Cutout.is_flat(self) -> Bool { @placement.lift_mm == 0.0 }
 
 // Finds the place that's over a point of the paper, in cells from the shape's top left corner.
 fn Cutout.locate(self, point: Point) -> Point {
@@ -67,13 +78,31 @@ pub fn Cutout.opacity_over(self, point: Point) -> u8 {
   @opacity[y * @cells.width + x]
 }
 
+// The opaque area, in square millimeters, of the rectangle that extends `reach` each way along the
+// cutout's own axes from the place over `point`. A translucent cell counts in part.
+pub fn Cutout.stopped_area(self, point: Point, reach: Point) -> F64 {
+  pitch = @cells.pitch_mm
+  sum = @sums.sum(@locate(point), Point { x: reach.x / pitch, y: reach.y / pitch })
+  sum * (pitch * pitch / F64(opaque))
+}
+
 // The paper's pixels that the cutout may be over.
 pub fn Cutout.footprint(self, paper: Grid) -> Window {
+  zero = Point { x: 0.0, y: 0.0 }
+  @window(paper, zero, zero)
+}
+
+// The paper's pixels that may find some of the cutout if they look `offset` to one side, and up to
+// `margin` from there along the cutout's own axes.
+pub fn Cutout.window(self, paper: Grid, offset: Point, margin: Point) -> Window {
   claim result.right <= paper.width
 
-  half_width = F64(@cells.width) * @cells.pitch_mm / 2.0
-  half_height = F64(@cells.height) * @cells.pitch_mm / 2.0
+  half_width = F64(@cells.width) * @cells.pitch_mm / 2.0 + margin.x
+  half_height = F64(@cells.height) * @cells.pitch_mm / 2.0 + margin.y
   (cos, sin) = (@placement.cos.abs(), @placement.sin.abs())
   reach = Point { x: cos * half_width + sin * half_height, y: sin * half_width + cos * half_height }
-  paper.window(@placement.center, reach)
+  paper.window(
+    Point { x: @placement.center.x - offset.x, y: @placement.center.y - offset.y },
+    reach,
+  )
 }

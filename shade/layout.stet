@@ -1,10 +1,12 @@
 // The cutouts that are out now, and how much light they let through to each pixel.
 
 import ../light/exposure { View }
+import ../light/sun { Sun }
 import ../problem { Problem }
-import ../units { Share, whole_share }
-import ./cutout { Cutout, Placement, Pose, Shape, opaque }
+import ../units { whole_share }
+import ./cutout { Cutout, Placement, Pose, Shape }
 import ./grid { Grid }
+import ./shadows
 
 // A cutout's id is its position in `cutouts`. One that's removed leaves a gap, so that its id never
 // comes to mean another.
@@ -30,29 +32,17 @@ pub fn Layout.remove(edit self, id: Int) fails Problem {
 
 fn Layout.has(self, id: Int) -> Bool { 0 <= id < @cutouts.size and @cutouts[id] is not none }
 
-pub fn Layout.views(self) -> List<View> {
+// How much of the light reaches each pixel while the sun is at `sun`.
+pub fn Layout.views(self, sun: Sun) -> List<View> {
   var views = List.filled(@paper.width * @paper.height, View { sun: whole_share, sky: whole_share })
   for slot in @cutouts {
-    if slot is some(cutout) { press(cutout, @paper, edit views) }
+    cutout = slot else continue
+    if cutout.is_flat() {
+      shadows.cast_contact_shadow(cutout, @paper, edit views)
+    } else {
+      shadows.cast_sun_shadow(cutout, sun, @paper, edit views)
+    }
   }
 
   views
-}
-
-// A cutout that touches the paper stops light from every direction alike.
-fn press(cutout: Cutout, paper: Grid, edit views: [View]) {
-  require views.size == paper.width * paper.height
-
-  window = cutout.footprint(paper)
-  for y in window.top..window.bottom {
-    for x in window.left..window.right {
-      opacity = cutout.opacity_over(paper.center(x, y))
-      edit view = views[y * paper.width + x]
-      view = View { sun: filtered(view.sun, opacity), sky: filtered(view.sky, opacity) }
-    }
-  }
-}
-
-fn filtered(share: Share, opacity: u8) -> Share {
-  Share((Int(share) * (opaque - Int(opacity)) + opaque / 2) / opaque)
 }

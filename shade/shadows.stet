@@ -1,0 +1,78 @@
+// The shadows that one cutout casts.
+
+import ../light/exposure { View }
+import ../light/sun { Sun }
+import ../units { Share }
+import ./cutout { Cutout, opaque }
+import ./grid { Grid, Point, Window }
+
+// A cutout that touches the paper stops light from every direction alike.
+pub fn cast_contact_shadow(cutout: Cutout, paper: Grid, edit views: [View]) {
+  require views.size == paper.width * paper.height
+
+  window = cutout.footprint(paper)
+  change_each(edit views, paper, window, (x, y, view) => {
+    opacity = cutout.opacity_over(paper.center(x, y))
+    View { sun: filtered(view.sun, opacity), sky: filtered(view.sky, opacity) }
+  })
+}
+
+fn filtered(share: Share, opacity: u8) -> Share {
+  Share((Int(share) * (opaque - Int(opacity)) + opaque / 2) / opaque)
+}
+
+// The angle from the center of the sun's disc to its rim, in radians.
+const sun_radius = 0.00465
+
+// A lifted cutout's shadow falls away from the sun, and is blurred by the width of the sun's disc.
+pub fn cast_sun_shadow(cutout: Cutout, sun: Sun, paper: Grid, edit views: [View]) {
+  require views.size == paper.width * paper.height
+
+  if sun.z <= 0.0 { return }
+
+  lift = cutout.placement.lift_mm
+  slope = Point { x: sun.x / sun.z, y: sun.y / sun.z }
+  offset = Point { x: lift * slope.x, y: lift * slope.y }
+
+  own_slope = cutout.placement.to_own_axes(slope)
+  radius = lift * sun_radius / sun.z
+  blur = Point {
+    x: blur_reach(radius, own_slope.x, paper.pitch_mm),
+    y: blur_reach(radius, own_slope.y, paper.pitch_mm),
+  }
+
+  window = cutout.window(paper, offset, blur)
+  change_each(edit views, paper, window, (x, y, view) => {
+    pixel = paper.center(x, y)
+    stopped_area = cutout.stopped_area(Point { x: pixel.x + offset.x, y: pixel.y + offset.y }, blur)
+    View { ..view, sun: dimmed(view.sun, stopped_area / (4.0 * blur.x * blur.y)) }
+  })
+}
+
+// Seen from a pixel, the sun's disc covers an ellipse of the cutout, which a slanting sun
+// stretches. We use the rectangle that has the same variance along each axis, with the pixel's own
+// added.
+fn blur_reach(radius: F64, slope: F64, pixel_mm: F64) -> F64 {
+  variance = radius * radius * (1.0 + slope * slope) / 4.0 + pixel_mm * pixel_mm / 12.0
+  (3.0 * variance).sqrt()
+}
+
+fn dimmed(share: Share, stopped: F64) -> Share {
+  Share((F64(share) * (1.0 - stopped) + 0.5).to_int_clamped(0, share))
+}
+
+inline fn change_each(
+  edit views: [View],
+  paper: Grid,
+  window: Window,
+  change: pure fn(Int, Int, View) -> View,
+) {
+  require views.size == paper.width * paper.height, window.right <= paper.width
+
+  views.parallel_chunks(paper.width, (start, edit row) => {
+    y = start / paper.width
+    if window.has_row(y) {
+      for x in window.left..window.right { row[x] = change(x, y, row[x]) }
+    }
+  })
+}
