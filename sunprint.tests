@@ -152,3 +152,15 @@ test "a cutout that's beside the paper can still shade it" {
   print.expose(30)
   expect print.darkest() == (1, 2)
 }
+
+test "under cloud, the higher a leaf is, the more light creeps beneath it" {
+  doses = [0.0, 1.0, 4.0, 16.0].map(lift_mm => {
+    var print = sheet(1, 1)
+    print.add_cloud(Cloud { start: 0, end: 60, cover: 1.0 })
+    _ = print.add_cutout(card(8, 8), at(0.5, 0.5, lift_mm))
+    print.expose(60)
+    print.doses()[0]
+  })
+
+  expect 0 == doses[0] and doses[0] < doses[1] < doses[2] < doses[3] < 15 * sun_second
+}

@@ -78,12 +78,11 @@ pub fn Cutout.opacity_over(self, point: Point) -> u8 {
   @opacity[y * @cells.width + x]
 }
 
-// The opaque area, in square millimeters, of the rectangle that extends `reach` each way along the
-// cutout's own axes from the place over `point`. A translucent cell counts in part.
-pub fn Cutout.stopped_area(self, point: Point, reach: Point) -> F64 {
-  pitch = @cells.pitch_mm
-  sum = @sums.sum(@locate(point), Point { x: reach.x / pitch, y: reach.y / pitch })
-  sum * (pitch * pitch / F64(opaque))
+// The mean opacity, from 0 to 1, of the rectangle that extends `reach` millimeters each way along
+// the cutout's own axes from the place over `point`.
+pub fn Cutout.mean_opacity(self, point: Point, reach: Point) -> F64 {
+  cells = Point { x: reach.x / @cells.pitch_mm, y: reach.y / @cells.pitch_mm }
+  @sums.sum(@locate(point), cells) / (4.0 * cells.x * cells.y * F64(opaque))
 }
 
 // The paper's pixels that the cutout may be over.

@@ -40,6 +40,7 @@ pub fn Layout.views(self, sun: Sun) -> List<View> {
     if cutout.is_flat() {
       shadows.cast_contact_shadow(cutout, @paper, edit views)
     } else {
+      shadows.cast_sky_shadow(cutout, @paper, edit views)
       shadows.cast_sun_shadow(cutout, sun, @paper, edit views)
     }
   }

@@ -5,6 +5,7 @@ import ../light/sun { Sun }
 import ../units { Share }
 import ./cutout { Cutout, opaque }
 import ./grid { Grid, Point, Window }
+import ./skylight { HiddenSky }
 
 // A cutout that touches the paper stops light from every direction alike.
 pub fn cast_contact_shadow(cutout: Cutout, paper: Grid, edit views: [View]) {
@@ -19,6 +20,16 @@ pub fn cast_contact_shadow(cutout: Cutout, paper: Grid, edit views: [View]) {
 
 fn filtered(share: Share, opacity: u8) -> Share {
   Share((Int(share) * (opaque - Int(opacity)) + opaque / 2) / opaque)
+}
+
+// A lifted cutout hides part of the sky, which makes a wide, faint shadow straight below it.
+pub fn cast_sky_shadow(cutout: Cutout, paper: Grid, edit views: [View]) {
+  require views.size == paper.width * paper.height
+
+  hidden = HiddenSky.new(cutout, paper)
+  change_each(edit views, paper, hidden.window, (x, y, view) => {
+    View { ..view, sky: dimmed(view.sky, hidden.at(x, y)) }
+  })
 }
 
 // The angle from the center of the sun's disc to its rim, in radians.
@@ -44,8 +55,8 @@ pub fn cast_sun_shadow(cutout: Cutout, sun: Sun, paper: Grid, edit views: [View]
   window = cutout.window(paper, offset, blur)
   change_each(edit views, paper, window, (x, y, view) => {
     pixel = paper.center(x, y)
-    stopped_area = cutout.stopped_area(Point { x: pixel.x + offset.x, y: pixel.y + offset.y }, blur)
-    View { ..view, sun: dimmed(view.sun, stopped_area / (4.0 * blur.x * blur.y)) }
+    toward_sun = Point { x: pixel.x + offset.x, y: pixel.y + offset.y }
+    View { ..view, sun: dimmed(view.sun, cutout.mean_opacity(toward_sun, blur)) }
   })
 }
 
