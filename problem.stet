@@ -7,4 +7,5 @@ pub table Problem | message: Str {
   bad_cloud       | "a cloud must have 0 <= start <= end, and a cover from 0 to 1"
   bad_pose        | "a cutout must be within 1 km, not below the paper, and at a finite angle"
   no_such_cutout  | "no cutout has that id, or it has been removed"
+  bad_curve       | "a curve needs patches with rising doses from 0 up, and depths from 0 to 1"
 }

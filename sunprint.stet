@@ -1,5 +1,7 @@
 // Exposes, washes and dries a virtual cyanotype. This file is what a C program calls.
 
+import ./color/curve { Curve, Patch }
+import ./color/pigment { Color, Pigment }
 import ./light/exposure { Exposure }
 import ./light/sky { Cloud, Sky }
 import ./light/sun { Site }
@@ -17,18 +19,22 @@ pub data Paper {
   pixel_mm: F64,
   // The coating's thickness at each pixel, from 0 for bare paper to 255 for a full coat.
   coating: List<u8>,
+  // The color of the bare paper.
+  white: Color,
 }
 
 // One sheet, from the moment that it's put out in the sun.
-pub type Print { paper: Paper, sky: Sky, layout: Layout, exposure: Exposure }
+pub type Print { paper: Paper, curve: Curve, sky: Sky, layout: Layout, exposure: Exposure }
   claim @exposure.doses.size == @paper.coating.size
   claim @exposure.doses.size == @layout.paper.width * @layout.paper.height
 
-// Puts a coated sheet out in the sun. The print keeps its own copy of all that it's given.
-export fn Print.new(paper: Paper, site: Site) -> Print fails Problem {
+// Puts a coated sheet out in the sun. `strip` is its response curve, in order of dose. The print
+// keeps its own copy of all that it's given, here and in every other call.
+export fn Print.new(paper: Paper, strip: [Patch], site: Site) -> Print fails Problem {
   grid = Grid.new(paper.width, paper.height, paper.pixel_mm, paper.coating.size)
   Print {
     paper,
+    curve: Curve.new(strip),
     sky: Sky.new(site),
     layout: Layout.new(grid),
     exposure: Exposure.new(paper.coating.size),
@@ -64,6 +70,29 @@ export fn Print.exposed_seconds(self) -> Seconds { @exposure.elapsed }
 // The light that each pixel has received, coated or not. Divide by sun_second for seconds of full
 // sun. The array belongs to the print, and lasts until the print is next changed.
 export fn Print.doses(self) -> [Dose] { @exposure.doses }
+
+// Draws the print as it looks now, without the cutouts. `image` has an item for each pixel.
+export fn Print.draw(self, edit image: [Color]) fails Problem {
+  claim fails == (image.size != @paper.coating.size)
+
+  // **Paper white.**
+  claim if succeeds {
+    every i in 0..image.size {
+      if @paper.coating[i] == 0 { image[i] == @paper.white }
+    }
+  }
+
+  if image.size != @paper.coating.size { fail :bad_size }
+  image.parallel_each((i, edit color) => { color = @color_at(i) })
+}
+
+fn Print.color_at(self, i: Size) -> Color {
+  require i < @paper.coating.size
+
+  coating = @paper.coating[i]
+  if coating == 0 { return @paper.white }
+  Pigment.exposed(coating, @curve.depth(@exposure.doses[i])).on(@paper.white)
+}
 
 // Says what a problem means, in English. The text is never freed, and has no zero byte after it.
 export fn describe(problem: Problem) -> Str { problem.message }

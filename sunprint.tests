@@ -3,13 +3,20 @@ import ./units { max_seconds, sun_second }
 // The sun is overhead here, to within a fraction of a degree.
 const equator_at_noon = Site { latitude: 0.0, day: 80, start_time: 43_200, bearing: 0.0 }
 
+const white = Color { red: 250, green: 247, blue: 238 }
+
+const strip: [Patch; 2] = [
+  Patch { dose: 100 * sun_second, depth: 0.6 },
+  Patch { dose: 300 * sun_second, depth: 1.0 },
+]
+
 // A fully coated sheet with pixels of 1 mm.
 fn paper(width: Size, height: Size) -> Paper {
-  Paper { width, height, pixel_mm: 1.0, coating: List.filled(width * height, 255) }
+  Paper { width, height, pixel_mm: 1.0, coating: List.filled(width * height, 255), white }
 }
 
 fn sheet(width: Size, height: Size, site: Site = equator_at_noon) -> Print {
-  Print.new(paper(width, height), site)
+  Print.new(paper(width, height), strip, site)
 }
 
 fn Print.sun_seconds(self, x: Int, y: Int) -> F64 {
@@ -36,11 +43,17 @@ test "the dose stops growing at sunset, and grows again at dawn" {
 test "paper of the wrong size is refused" {
   expect Print.new(
     Paper { ..paper(2, 2), width: each(0, 3, Int.max_value()) },
+    strip,
     equator_at_noon,
   ) fails :bad_size
-  expect Print.new(Paper { ..paper(2, 2), width: -2, height: -2 }, equator_at_noon) fails :bad_size
+  expect Print.new(
+    Paper { ..paper(2, 2), width: -2, height: -2 },
+    strip,
+    equator_at_noon,
+  ) fails :bad_size
   expect Print.new(
     Paper { ..paper(2, 2), pixel_mm: each(0.0, F64.nan()) },
+    strip,
     equator_at_noon,
   ) fails :bad_length
 }
@@ -163,4 +176,31 @@ test "under cloud, the higher a leaf is, the more light creeps beneath it" {
   })
 
   expect 0 == doses[0] and doses[0] < doses[1] < doses[2] < doses[3] < 15 * sun_second
+}
+
+fn Print.image(self) -> List<Color> {
+  var image = List.filled(@paper.coating.size, Color { red: 1, green: 2, blue: 3 })
+  @draw(edit image)
+  image
+}
+
+// A row of pixels that are bare, thinly coated and fully coated.
+fn swatches() -> Print {
+  Print.new(Paper { ..paper(3, 1), coating: [0, 100, 255] }, strip, equator_at_noon)
+}
+
+test "fresh coating is yellow, and darkens in the sun, most where it's thickest" {
+  var print = swatches()
+  fresh = print.image()
+  expect fresh[2].red > 200 and fresh[2].green > 200 and fresh[2].blue < 120
+
+  print.expose(300)
+  exposed = print.image()
+  expect exposed[2].red < exposed[1].red < fresh[1].red
+  expect fresh[0] == white and exposed[0] == white
+}
+
+test "an image of the wrong size is refused" {
+  var image = List.filled(each(0, 2, 4), white)
+  expect swatches().draw(edit image) fails :bad_size
 }

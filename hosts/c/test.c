@@ -23,6 +23,9 @@
 enum { WIDTH = 40, HEIGHT = 30, PIXELS = WIDTH * HEIGHT };
 
 static const sunprint_Site EQUATOR_AT_NOON = {.latitude = 0, .day = 80, .start_time = 43200, .bearing = 0};
+static const sunprint_Color WHITE = {.red = 250, .green = 247, .blue = 238};
+static const sunprint_Patch PATCHES[] = {{.dose = 300LL * sunprint_sun_second, .depth = 1}};
+static const sunprint_PatchSlice STRIP = {PATCHES, 1};
 
 // A sheet with pixels of 1 mm, which is coated except for its top row.
 static sunprint_Print new_print(void) {
@@ -34,8 +37,9 @@ static sunprint_Print new_print(void) {
       .height = HEIGHT,
       .pixel_mm = 1,
       .coating = {coating, PIXELS, 0},
+      .white = WHITE,
   };
-  sunprint_PrintOrProblem made = sunprint_Print_new(&paper, &EQUATOR_AT_NOON);
+  sunprint_PrintOrProblem made = sunprint_Print_new(&paper, STRIP, &EQUATOR_AT_NOON);
   EXPECT(made.kind == sunprint_PrintOrProblem_ok);
   memset(coating, 7, PIXELS);  // The print has its own copy.
   return made.ok;
@@ -56,7 +60,7 @@ static void test_open_paper(void) {
 
 static void test_bad_input_is_refused(void) {
   sunprint_Paper no_paper = {0};
-  EXPECT_REFUSED(sunprint_Print_new(&no_paper, &EQUATOR_AT_NOON), bad_size);
+  EXPECT_REFUSED(sunprint_Print_new(&no_paper, STRIP, &EQUATOR_AT_NOON), bad_size);
   EXPECT(sunprint_describe(sunprint_Problem_bad_size).size > 0);
 
   sunprint_Print print = new_print();
