@@ -8,4 +8,7 @@ pub table Problem | message: Str {
   bad_pose        | "a cutout must be within 1 km, not below the paper, and at a finite angle"
   no_such_cutout  | "no cutout has that id, or it has been removed"
   bad_curve       | "a curve needs patches with rising doses from 0 up, and depths from 0 to 1"
+  already_washed  | "a print can't be exposed once it has been washed"
+  not_washed      | "a print must be washed before it's dried"
+  already_drying  | "a print can't be washed once it has begun to dry"
 }

@@ -1,7 +1,8 @@
 // Exposes, washes and dries a virtual cyanotype. This file is what a C program calls.
 
 import ./color/curve { Curve, Patch }
-import ./color/pigment { Color, Pigment }
+import ./color/finish { Finish, Stage }
+import ./color/pigment { Chemistry, Color }
 import ./light/exposure { Exposure }
 import ./light/sky { Cloud, Sky }
 import ./light/sun { Site }
@@ -24,7 +25,14 @@ pub data Paper {
 }
 
 // One sheet, from the moment that it's put out in the sun.
-pub type Print { paper: Paper, curve: Curve, sky: Sky, layout: Layout, exposure: Exposure }
+pub type Print {
+  paper: Paper,
+  curve: Curve,
+  sky: Sky,
+  layout: Layout,
+  exposure: Exposure,
+  finish: Finish,
+}
   claim @exposure.doses.size == @paper.coating.size
   claim @exposure.doses.size == @layout.paper.width * @layout.paper.height
 
@@ -38,6 +46,7 @@ export fn Print.new(paper: Paper, strip: [Patch], site: Site) -> Print fails Pro
     sky: Sky.new(site),
     layout: Layout.new(grid),
     exposure: Exposure.new(paper.coating.size),
+    finish: Finish.new(),
   }
 }
 
@@ -57,6 +66,7 @@ export fn Print.remove_cutout(edit self, id: Int) fails Problem { @layout.remove
 
 // Leaves the print in the light for some more seconds.
 export fn Print.expose(edit self, seconds: Int) fails Problem {
+  if @stage() is not :exposing { fail :already_washed }
   end = units.later(@exposure.elapsed, seconds)
   while @exposure.elapsed < end {
     step = @sky.step(@exposure.elapsed, end)
@@ -71,27 +81,53 @@ export fn Print.exposed_seconds(self) -> Seconds { @exposure.elapsed }
 // sun. The array belongs to the print, and lasts until the print is next changed.
 export fn Print.doses(self) -> [Dose] { @exposure.doses }
 
+// Rinses the print for some more seconds. The first second ends the exposure for good.
+export fn Print.wash(edit self, seconds: Int) fails Problem { @finish.wash(seconds) }
+
+// Dries a washed print for some more seconds. The first second ends the wash for good.
+export fn Print.dry(edit self, seconds: Int) fails Problem { @finish.dry(seconds) }
+
+export fn Print.stage(self) -> Stage { @finish.stage() }
+
 // Draws the print as it looks now, without the cutouts. `image` has an item for each pixel.
 export fn Print.draw(self, edit image: [Color]) fails Problem {
   claim fails == (image.size != @paper.coating.size)
+  claim if succeeds { @is_white_where_bare(image) }
 
-  // **Paper white.**
-  claim if succeeds {
-    every i in 0..image.size {
-      if @paper.coating[i] == 0 { image[i] == @paper.white }
-    }
-  }
-
-  if image.size != @paper.coating.size { fail :bad_size }
-  image.parallel_each((i, edit color) => { color = @color_at(i) })
+  @draw_finished(@finish, edit image)
 }
 
-fn Print.color_at(self, i: Size) -> Color {
-  require i < @paper.coating.size
+// Draws the exposure so far as it would look after these total times of washing and drying,
+// whatever stage the print is really at.
+export fn Print.preview(self, wash_seconds: Int, dry_seconds: Int, edit image: [Color])
+    fails Problem {
+  claim if succeeds { @is_white_where_bare(image) }
 
-  coating = @paper.coating[i]
-  if coating == 0 { return @paper.white }
-  Pigment.exposed(coating, @curve.depth(@exposure.doses[i])).on(@paper.white)
+  var finish = Finish.new()
+  finish.wash(wash_seconds)
+  if dry_seconds != 0 { finish.dry(dry_seconds) }
+  @draw_finished(finish, edit image)
+}
+
+// **Paper white.**
+spec fn Print.is_white_where_bare(self, image: [Color]) -> Bool {
+  image.size == @paper.coating.size and every i in 0..image.size {
+    if @paper.coating[i] == 0 { image[i] == @paper.white }
+  }
+}
+
+fn Print.draw_finished(self, finish: Finish, edit image: [Color]) fails Problem {
+  if image.size != @paper.coating.size { fail :bad_size }
+
+  chemistry = Chemistry.new(finish)
+  image.parallel_each((i, edit color) => {
+    coating = @paper.coating[i]
+    color = if coating == 0 {
+      @paper.white
+    } else {
+      chemistry.pigment(coating, @curve.depth(@exposure.doses[i])).on(@paper.white)
+    }
+  })
 }
 
 // Says what a problem means, in English. The text is never freed, and has no zero byte after it.

@@ -204,3 +204,58 @@ test "an image of the wrong size is refused" {
   var image = List.filled(each(0, 2, 4), white)
   expect swatches().draw(edit image) fails :bad_size
 }
+
+test "washing clears the yellow, and drying deepens the blue" {
+  var print = sheet(2, 1)
+  _ = print.add_cutout(card(1, 1), at(0.5, 0.5))
+  print.expose(400)
+  print.wash(1200)
+  wet = print.image()
+  print.dry(24 * 3600)
+  dry = print.image()
+  expect wet[0] == white and dry[0] == white
+  expect dry[1].red < wet[1].red and dry[1].green < wet[1].green and dry[1].blue < wet[1].blue
+  expect dry[1] == Color { red: 12, green: 45, blue: 100 }
+}
+
+test "a short rinse leaves a stain in a thick coat, which drying doesn't remove" {
+  var print = swatches()
+  print.wash(240)
+  print.dry(24 * 3600)
+  stains = print.image().map(color => white.blue - color.blue)
+  expect stains[1] <= 1 and stains[2] > 10
+}
+
+test "a preview shows what washing and drying then give" (wash_seconds: u8, dry_seconds: u16) {
+  var print = swatches(), preview = List.filled(3, white)
+  print.expose(90)
+  print.preview(1 + Int(wash_seconds), dry_seconds, edit preview)
+  print.wash(1)
+  print.wash(wash_seconds)
+  print.dry(dry_seconds)
+  expect print.image() == preview
+}
+
+test "a preview can look back at the unwashed print" {
+  var print = swatches(), preview = List.filled(3, white)
+  unwashed = print.image()
+  print.wash(60)
+  print.preview(0, 0, edit preview)
+  expect preview == unwashed
+  expect print.preview(0, 1, edit preview) fails :not_washed
+  expect print.preview(-1, 0, edit preview) fails :bad_duration
+}
+
+test "the stages only go forward" {
+  var print = swatches()
+  print.wash(0)
+  expect print.stage() == :exposing
+  expect print.dry(1) fails :not_washed
+  print.wash(1)
+  expect print.stage() == :washing
+  expect print.expose(1) fails :already_washed
+  print.dry(1)
+  expect print.stage() == :drying
+  expect print.wash(1) fails :already_drying
+  expect print.expose(1) fails :already_washed
+}

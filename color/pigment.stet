@@ -1,5 +1,7 @@
 // What's in the coating, and the color that it gives the paper.
 
+import ./finish { Finish }
+
 // In sRGB. An array of these is three bytes for each pixel.
 pub data Color { red: u8, green: u8, blue: u8 }
 
@@ -7,17 +9,51 @@ pub data Color { red: u8, green: u8, blue: u8 }
 // that the light has fixed, and `unfixed` is the yellow-green coating that's still soluble.
 pub data Pigment { blue: F64, unfixed: F64 }
 
-// Straight from the sun, the blue has only this much of its final depth. The rest is still pale
-// Prussian white.
-const printed_out = 0.55
+// Straight from the sun, much of the blue is still pale Prussian white. Water oxidizes some of that
+// in minutes, and air the rest in hours. Each time here is what it takes to get 63% of the way.
+const deepened_by_water = 0.2
+const water_seconds = 120.0
+const deepened_by_air = 0.25
+const air_seconds = 7200.0
+
+// A thick coat takes longer to rinse out than a thin one.
+const thin_rinse_seconds = 30.0
+const full_rinse_seconds = 90.0
 
 // The deepest exposure uses up this much of the coating.
 const used_up = 0.5
 
-// The pigment after an exposure that would give a test strip `depth`.
-pub fn Pigment.exposed(coating: u8, depth: F64) -> Pigment {
+// How far washing and drying have gone, worked out once for all the pixels.
+pub type Chemistry {
+  // The fraction of its final depth that the blue has.
+  development: F64,
+  // For each thickness of coating, the fraction that hasn't been rinsed out.
+  unrinsed: [F64; 256],
+}
+
+pub fn Chemistry.new(finish: Finish) -> Chemistry {
+  var unrinsed = [0.0; 256]
+  for coating in 0..256 {
+    rinse_seconds =
+      thin_rinse_seconds + (full_rinse_seconds - thin_rinse_seconds) * F64(coating) / 255.0
+    unrinsed[coating] = remaining(finish.washed, rinse_seconds)
+  }
+
+  still_pale = deepened_by_water * remaining(finish.washed, water_seconds)
+    + deepened_by_air * remaining(finish.dried, air_seconds)
+
+  Chemistry { development: 1.0 - still_pale, unrinsed }
+}
+
+fn remaining(seconds: Int, time_constant: F64) -> F64 { (-F64(seconds) / time_constant).exp() }
+
+// The pigment in a spot whose exposure would give a finished test strip `depth`.
+pub fn Chemistry.pigment(self, coating: u8, depth: F64) -> Pigment {
   thickness = F64(coating) / 255.0
-  Pigment { blue: thickness * depth * printed_out, unfixed: thickness * (1.0 - used_up * depth) }
+  Pigment {
+    blue: thickness * depth * @development,
+    unfixed: thickness * (1.0 - used_up * depth) * @unrinsed[coating],
+  }
 }
 
 // Each pigment absorbs its own part of the red, the green and the blue, by the Beer-Lambert law.

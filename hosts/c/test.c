@@ -58,6 +58,32 @@ static void test_open_paper(void) {
   sunprint_drop_Print(&print);
 }
 
+static bool is_white(sunprint_Color color) { return memcmp(&color, &WHITE, sizeof color) == 0; }
+
+static void test_flat_card_from_sun_to_dry(void) {
+  sunprint_Print print = new_print();
+  uint8_t opaque = 255;
+  sunprint_Shape card = {.width = 1, .height = 1, .cell_mm = 10, .opacity = {&opaque, 1, 0}};
+  sunprint_Pose pose = {.x_mm = 20, .y_mm = 15, .angle = 30, .lift_mm = 0};
+  EXPECT(sunprint_Print_add_cutout(&print, &card, &pose).kind == sunprint_IntOrProblem_ok);
+  EXPECT_OK(sunprint_Print_expose(&print, 400));
+  EXPECT(sun_seconds(&print, 20, 15) == 0);
+
+  sunprint_Color image[PIXELS];
+  sunprint_MutableColorSlice canvas = {image, PIXELS};
+  int bare = 5, open = 5 * WIDTH + 5, covered = 15 * WIDTH + 20;
+  EXPECT_OK(sunprint_Print_draw(&print, canvas));
+  EXPECT(is_white(image[bare]) && !is_white(image[covered]));
+
+  EXPECT_OK(sunprint_Print_wash(&print, 1200));
+  EXPECT_OK(sunprint_Print_dry(&print, 86400));
+  EXPECT_OK(sunprint_Print_draw(&print, canvas));
+  EXPECT(is_white(image[bare]) && is_white(image[covered]));
+  EXPECT(image[open].red < 20 && image[open].blue > 90);
+  EXPECT_REFUSED(sunprint_Print_expose(&print, 1), already_washed);
+  sunprint_drop_Print(&print);
+}
+
 static void test_bad_input_is_refused(void) {
   sunprint_Paper no_paper = {0};
   EXPECT_REFUSED(sunprint_Print_new(&no_paper, STRIP, &EQUATOR_AT_NOON), bad_size);
@@ -71,6 +97,7 @@ static void test_bad_input_is_refused(void) {
 
 int main(void) {
   test_open_paper();
+  test_flat_card_from_sun_to_dry();
   test_bad_input_is_refused();
   puts("The C tests passed.");
 }

@@ -1,0 +1,34 @@
+fn finish(washed: Int, dried: Int) -> Finish {
+  var done = Finish.new()
+  done.wash(washed)
+  if dried > 0 { done.dry(dried) }
+  done
+}
+
+test "washing and drying never add unfixed color, or weaken the blue" (
+  coating: u8,
+  level: u8,
+  washes: [u8; 2],
+  dries: [u16; 2],
+) {
+  washed = Int(washes[0]) + washes[1] + 1
+  finishes = [
+    finish(0, 0),
+    finish(washes[0], 0),
+    finish(washed, 0),
+    finish(washed, dries[0]),
+    finish(washed, Int(dries[0]) + dries[1]),
+  ]
+
+  pigments = finishes.map(each => Chemistry.new(each).pigment(coating, F64(level) / 255.0))
+  for i in 1..pigments.size {
+    expect pigments[i].blue >= pigments[i - 1].blue
+    expect pigments[i].unfixed <= pigments[i - 1].unfixed
+  }
+}
+
+test "a full coat that's fully finished matches the test strip" {
+  depth = each(0.0, 0.4, 1.0)
+  pigment = Chemistry.new(finish(3600, 7 * 86_400)).pigment(255, depth)
+  expect pigment.blue.is_near(depth, 1e-9) and pigment.unfixed < 1e-9
+}
