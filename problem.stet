@@ -11,4 +11,6 @@ pub table Problem | message: Str {
   already_washed  | "a print can't be exposed once it has been washed"
   not_washed      | "a print must be washed before it's dried"
   already_drying  | "a print can't be washed once it has begun to dry"
+  empty_mark      | "the marked area has no pixels"
+  bad_target      | "the target dose is negative, or too large for any exposure to reach"
 }

@@ -4,6 +4,7 @@ import ./color/curve { Curve, Patch }
 import ./color/finish { Finish, Stage }
 import ./color/pigment { Chemistry, Color }
 import ./light/exposure { Exposure }
+import ./light/mark { Mark }
 import ./light/sky { Cloud, Sky }
 import ./light/sun { Site }
 import ./problem { Problem }
@@ -64,7 +65,18 @@ export fn Print.move_cutout(edit self, id: Int, pose: Pose) fails Problem { @lay
 // Takes a cutout away for good.
 export fn Print.remove_cutout(edit self, id: Int) fails Problem { @layout.remove(id) }
 
-// Leaves the print in the light for some more seconds.
+// Marks the pixels where `area` isn't 0, and sets the mean dose that they should get. This replaces
+// any earlier mark, and its suggestion. Light that they've already had counts.
+export fn Print.mark(edit self, area: [u8], target: Int) fails Problem {
+  if area.size != @paper.coating.size { fail :bad_size }
+  @exposure.watch(Mark.new(area, target))
+}
+
+// The second at which the marked area first had its target dose, or none if it hasn't yet. If it
+// already had that when it was marked, this is the second at which it was marked.
+export fn Print.suggested_stop(self) -> Seconds? { @exposure.stop }
+
+// Leaves the print in the light for some more seconds, even past the suggested stop.
 export fn Print.expose(edit self, seconds: Int) fails Problem {
   if @stage() is not :exposing { fail :already_washed }
   end = units.later(@exposure.elapsed, seconds)

@@ -259,3 +259,54 @@ test "the stages only go forward" {
   expect print.wash(1) fails :already_drying
   expect print.expose(1) fails :already_washed
 }
+
+// With the sun a little off the zenith, this takes exactly `seconds` to reach on open paper.
+fn almost(seconds: Int) -> Int { seconds * sun_second - sun_second / 2 }
+
+test "the suggestion comes at the second of the target, and stays there" {
+  var print = sheet(1, 1)
+  print.mark([1], almost(47))
+  print.expose(46)
+  expect print.suggested_stop() is none
+  print.expose(each(1, 500))
+  expect print.suggested_stop() == 47
+  print.expose(100)
+  expect print.suggested_stop() == 47
+}
+
+test "a dose that equals the target has reached it" {
+  var trial = sheet(1, 1), print = sheet(1, 1)
+  seconds = each(1, 29, 30, 31)
+  extra = each(0, 1)
+  trial.expose(seconds)
+  print.mark([1], trial.doses()[0] + extra)
+  print.expose(100)
+  expect print.suggested_stop() == seconds + extra
+}
+
+test "only marked pixels count, and one in the dark halves the mean of two" {
+  var print = sheet(3, 1)
+  _ = print.add_cutout(card(1, 1), at(0.5, 0.5))
+  print.mark([255, 1, 0], almost(50))
+  print.expose(200)
+  expect print.suggested_stop() == 100
+}
+
+test "a new mark replaces the old one, and counts the light so far" {
+  var print = sheet(1, 1)
+  print.expose(40)
+  expect print.suggested_stop() is none
+  print.mark([1], each(0, almost(10)))
+  expect print.suggested_stop() == 40
+  print.mark([1], almost(55))
+  expect print.suggested_stop() is none
+  print.expose(40)
+  expect print.suggested_stop() == 55
+}
+
+test "a mark that makes no sense is refused" {
+  var print = sheet(2, 1)
+  expect print.mark([1], 5) fails :bad_size
+  expect print.mark([0, 0], 5) fails :empty_mark
+  expect print.mark([1, 1], each(-1, Int.max_value())) fails :bad_target
+}
