@@ -13,4 +13,5 @@ pub table Problem | message: Str {
   already_drying  | "a print can't be washed once it has begun to dry"
   empty_mark      | "the marked area has no pixels"
   bad_target      | "the target dose is negative, or too large for any exposure to reach"
+  no_mark         | "no area has been marked"
 }

@@ -76,6 +76,26 @@ export fn Print.mark(edit self, area: [u8], target: Int) fails Problem {
 // already had that when it was marked, this is the second at which it was marked.
 export fn Print.suggested_stop(self) -> Seconds? { @exposure.stop }
 
+// Looks up to `within` seconds ahead, and says what `suggested_stop` would be then, if the cutouts
+// stay where they are and no clouds are added.
+export fn Print.forecast_stop(self, within: Int) -> Seconds? fails Problem {
+  if @stage() is not :exposing { fail :already_washed }
+  mark = @exposure.mark else fail :no_mark
+  end = units.later(@exposure.elapsed, within)
+  if @exposure.stop is not none { return @exposure.stop }
+
+  var now = @exposure.elapsed, shortfall = mark.shortfall(@exposure.doses)
+  while now < end {
+    step = @sky.step(now, end)
+    opening = mark.opening(@layout.views(step.sun))
+    if opening.seconds_to_gain(shortfall, step.lights) is some(seconds) { return now + seconds }
+    shortfall -= opening.gain(step.lights)
+    now += step.lights.size
+  }
+
+  none
+}
+
 // Leaves the print in the light for some more seconds, even past the suggested stop.
 export fn Print.expose(edit self, seconds: Int) fails Problem {
   if @stage() is not :exposing { fail :already_washed }

@@ -310,3 +310,33 @@ test "a mark that makes no sense is refused" {
   expect print.mark([0, 0], 5) fails :empty_mark
   expect print.mark([1, 1], each(-1, Int.max_value())) fails :bad_target
 }
+
+test "a forecast sees the clouds that are coming, and as far ahead as it's asked to" {
+  var print = sheet(1, 1)
+  print.mark([1], almost(50))
+  print.expose(10)
+  expect print.forecast_stop(40) == 50 and print.forecast_stop(39) is none
+  print.add_cloud(Cloud { start: 20, end: 60, cover: 1.0 })
+  expect print.forecast_stop(1000) == 80
+  print.expose(500)
+  expect print.forecast_stop(0) == 80
+}
+
+test "a forecast waits for a shadow to move off the mark" {
+  var print = sheet(3, 3)
+  _ = print.add_cutout(card(2, 2), at(1.5, 1.5, lift_mm: 100.0))
+  print.mark([0, 0, 0, 0, 1, 0, 0, 0, 0], almost(300))
+  forecast = print.forecast_stop(3600)
+  print.expose(3600)
+  expect forecast is some(second) and second > 350
+  expect print.suggested_stop() == forecast
+}
+
+test "a forecast needs a mark, and a print that's still in the sun" {
+  var print = sheet(1, 1)
+  expect print.forecast_stop(10) fails :no_mark
+  print.mark([1], 5)
+  expect print.forecast_stop(-1) fails :bad_duration
+  print.wash(1)
+  expect print.forecast_stop(10) fails :already_washed
+}

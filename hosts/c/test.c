@@ -84,6 +84,21 @@ static void test_flat_card_from_sun_to_dry(void) {
   sunprint_drop_Print(&print);
 }
 
+static void test_stop_comes_as_forecast(void) {
+  sunprint_Print print = new_print();
+  uint8_t area[PIXELS] = {[100] = 1, [900] = 1};
+  sunprint_Cloud cloud = {.start = 20, .end = 60, .cover = 1};
+  EXPECT_OK(sunprint_Print_add_cloud(&print, &cloud));
+  EXPECT_OK(sunprint_Print_mark(&print, (sunprint_Bytes){area, PIXELS}, 49.5 * sunprint_sun_second));
+
+  sunprint_IntOrNoneOrProblem forecast = sunprint_Print_forecast_stop(&print, 3600);
+  EXPECT(forecast.kind == sunprint_IntOrNoneOrProblem_ok);
+  EXPECT(forecast.ok.is_some && forecast.ok.value == 80);
+  while (!sunprint_Print_suggested_stop(&print).is_some) EXPECT_OK(sunprint_Print_expose(&print, 1));
+  EXPECT(sunprint_Print_exposed_seconds(&print) == 80);
+  sunprint_drop_Print(&print);
+}
+
 static void test_bad_input_is_refused(void) {
   sunprint_Paper no_paper = {0};
   EXPECT_REFUSED(sunprint_Print_new(&no_paper, STRIP, &EQUATOR_AT_NOON), bad_size);
@@ -98,6 +113,7 @@ static void test_bad_input_is_refused(void) {
 int main(void) {
   test_open_paper();
   test_flat_card_from_sun_to_dry();
+  test_stop_comes_as_forecast();
   test_bad_input_is_refused();
   puts("The C tests passed.");
 }
