@@ -10,3 +10,10 @@ compile() {
 
 compile test
 dist/test
+
+# The demo's pictures are the same on any number of cores.
+compile demo
+mkdir -p dist/pictures dist/one-core
+dist/demo dist/pictures
+STET_CORES=1 dist/demo dist/one-core >/dev/null
+diff -r dist/pictures dist/one-core

@@ -1,0 +1,195 @@
+// Prints three ferns and two ginkgo leaves, and saves each stage as a picture.
+//
+//     demo FOLDER [PIXELS_PER_MM]
+#include <math.h>
+#include <stdio.h>
+#include <stdlib.h>
+#include "sunprint.h"
+
+// Makes a call that can be refused, and ends the program if it is. Every such result has `kind` 0
+// for success.
+#define MUST(call)                                                   \
+  ({                                                                 \
+    __auto_type result = (call);                                     \
+    if (result.kind != 0) refused(#call, result.failed);             \
+    result;                                                          \
+  })
+
+static void refused(const char *call, sunprint_Problem problem) {
+  sunprint_Str why = sunprint_describe(problem);
+  fprintf(stderr, "%s: %.*s\n", call, (int)why.size, why.data);
+  exit(1);
+}
+
+static void die(const char *what) {
+  perror(what);
+  exit(1);
+}
+
+// The sheet is A4.
+enum { WIDTH_MM = 210, HEIGHT_MM = 297 };
+
+static double pixels_per_mm = 4;
+
+// ---- Painting ----
+
+typedef struct {
+  int width, height;
+  sunprint_U8List levels;
+} Painting;
+
+// Asks `level` for a value from 0 to 1 at each pixel, by its millimeters from the center.
+static Painting paint(double width_mm, double height_mm, double (*level)(double x, double y)) {
+  int width = lround(width_mm * pixels_per_mm), height = lround(height_mm * pixels_per_mm);
+  size_t size = (size_t)width * height;
+  uint8_t *data = malloc(size);
+  if (!data) die("malloc");
+  for (size_t i = 0; i < size; i++) {
+    double x = (i % width + 0.5 - width / 2.0) / pixels_per_mm;
+    double y = (i / width + 0.5 - height / 2.0) / pixels_per_mm;
+    data[i] = lround(255 * fmin(fmax(level(x, y), 0), 1));
+  }
+  return (Painting){width, height, {data, size, 0}};
+}
+
+// Turns a distance inside an outline, in millimeters, into a smooth edge.
+static double inside(double mm) { return fmin(fmax(mm * pixels_per_mm + 0.5, 0), 1); }
+
+// Brushed from side to side, with ragged ends and a bare border.
+static double coating(double x, double y) {
+  double bristles = sin(y * 2.9) * sin(y * 0.83 + 1) + 0.5 * sin(y * 7.1 + x * 0.02);
+  double ends = 93 + 3 * sin(y * 0.19 + (x > 0)) + 2.2 * bristles - fabs(x);
+  double sides = 135 + 1.2 * sin(x * 0.05 + y) + 0.4 * sin(x * 0.31) - fabs(y);
+  return fmin(fmin(ends / 3, sides), 0.95 + 0.02 * bristles + 0.02 * sin(y * 0.11 + x * 0.02));
+}
+
+static double fern(double x, double y) {
+  x -= 0.0009 * y * y - 5;  // The frond curves.
+  double level = inside(fmin(0.25 + (y + 100) * 0.004 - fabs(x), 99 - fabs(y)));
+  for (int pair = 0; pair < 24; pair++) {
+    double t = (pair + (x > 0) * 0.45) / 24;
+    double root = 72 - 168 * t * (1.45 - 0.45 * t), length = 37 * sin(2.25 * (1 - t)) + 1;
+    double along = fabs(x) / length, across = fabs(y - root + fabs(x) * (0.2 + 0.7 * along * t));
+    if (along > 1 || across > 6) continue;
+    double lobes = 0.45 + 0.55 * fabs(sin(fabs(x) * 0.95 - across * 0.5));
+    double half_width = (0.9 + length * 0.1) * pow(1 - along, 0.6) * lobes;
+    level = fmax(level, inside(half_width - across) * (across < 0.3 ? 1 : 0.96));
+  }
+  return level;
+}
+
+// A thin blade, which lets some light through between its veins.
+static double ginkgo(double x, double y) {
+  double radius = hypot(x, y - 6), angle = atan2(x, 6 - y);
+  double rim = 27 + 0.6 * sin(angle * 17) - 9 * exp(-fabs(angle) * 14);
+  double blade = inside(fmin(rim - radius, (0.65 + radius * 0.018 - fabs(angle)) * radius));
+  double stalk = inside(fmin(0.6 - fabs(x - 0.006 * (y - 6) * (y - 6)), 12 - fabs(y - 16)));
+  return fmax(stalk, blade * (0.92 + 0.06 * cos(angle * 75)));
+}
+
+static double watched_corner(double x, double y) { return hypot(x - 75, y - 120) < 6; }
+
+// ---- Display ----
+
+static void save(const char *folder, const char *name, const sunprint_Paper *paper, sunprint_MutableColorSlice image) {
+  char path[4096];
+  snprintf(path, sizeof path, "%s/%s.ppm", folder, name);
+  FILE *file = fopen(path, "wb");
+  if (!file) die(path);
+  fprintf(file, "P6\n%d %d\n255\n", (int)paper->width, (int)paper->height);
+  if (fwrite(image.data, sizeof *image.data, image.size, file) != image.size || fclose(file)) die(path);
+}
+
+// ---- The print ----
+
+static sunprint_Shape shape(Painting painting) {
+  return (sunprint_Shape){
+      .width = painting.width,
+      .height = painting.height,
+      .cell_mm = 1 / pixels_per_mm,
+      .opacity = painting.levels,
+  };
+}
+
+static void report_forecast(const sunprint_Print *print) {
+  sunprint_IntOrNone stop = MUST(sunprint_Print_forecast_stop(print, 3600)).ok;
+  printf("At %d s, ", (int)sunprint_Print_exposed_seconds(print));
+  if (stop.is_some) printf("the forecast is to stop at %d s.\n", (int)stop.value);
+  else puts("the mark won't be ready within the hour.");
+}
+
+int main(int argc, char **argv) {
+  if (argc == 3) pixels_per_mm = atof(argv[2]);
+  if (argc < 2 || argc > 3 || !(pixels_per_mm >= 1 && pixels_per_mm <= 100)) {
+    fputs("usage: demo FOLDER [PIXELS_PER_MM, from 1 to 100]\n", stderr);
+    return 2;
+  }
+
+  const int64_t sun = sunprint_sun_second;
+  const sunprint_Patch strip[] = {
+      {.dose = 20 * sun, .depth = 0.04},  {.dose = 60 * sun, .depth = 0.2},   {.dose = 120 * sun, .depth = 0.42},
+      {.dose = 240 * sun, .depth = 0.7},  {.dose = 480 * sun, .depth = 0.94}, {.dose = 720 * sun, .depth = 1},
+  };
+  Painting coat = paint(WIDTH_MM, HEIGHT_MM, coating);
+  sunprint_Paper paper = {
+      .width = coat.width,
+      .height = coat.height,
+      .pixel_mm = 1 / pixels_per_mm,
+      .coating = coat.levels,
+      .white = {.red = 250, .green = 247, .blue = 238},
+  };
+  sunprint_Site site = {.latitude = 51.5, .day = 172, .start_time = 10 * 3600, .bearing = 0};
+  sunprint_Print print = MUST(sunprint_Print_new(&paper, (sunprint_PatchSlice){strip, 6}, &site)).ok;
+
+  sunprint_Shape frond = shape(paint(90, 200, fern)), leaf = shape(paint(56, 60, ginkgo));
+  const sunprint_Pose flat = {.x_mm = 103, .y_mm = 168, .angle = 4, .lift_mm = 0};
+  const sunprint_Pose low = {.x_mm = 58, .y_mm = 135, .angle = -17, .lift_mm = 4};
+  const sunprint_Pose high = {.x_mm = 172, .y_mm = 150, .angle = 16, .lift_mm = 30};
+  MUST(sunprint_Print_add_cutout(&print, &frond, &flat));
+  MUST(sunprint_Print_add_cutout(&print, &frond, &low));
+  MUST(sunprint_Print_add_cutout(&print, &frond, &high));
+
+  // One leaf stays, and the other is shifted partway through.
+  const sunprint_Pose staying = {.x_mm = 47, .y_mm = 247, .angle = -35, .lift_mm = 0};
+  const sunprint_Pose first = {.x_mm = 105, .y_mm = 43, .angle = -20, .lift_mm = 0};
+  const sunprint_Pose second = {.x_mm = 124, .y_mm = 45, .angle = 25, .lift_mm = 0};
+  MUST(sunprint_Print_add_cutout(&print, &leaf, &staying));
+  int64_t shifted = MUST(sunprint_Print_add_cutout(&print, &leaf, &first)).ok;
+
+  Painting area = paint(WIDTH_MM, HEIGHT_MM, watched_corner);
+  MUST(sunprint_Print_mark(&print, (sunprint_Bytes){area.levels.data, area.levels.size}, 500 * sun));
+
+  sunprint_MutableColorSlice image = {calloc(coat.levels.size, sizeof(sunprint_Color)), coat.levels.size};
+  if (!image.data) die("calloc");
+  MUST(sunprint_Print_draw(&print, image));
+  save(argv[1], "1-coated", &paper, image);
+
+  report_forecast(&print);
+  MUST(sunprint_Print_expose(&print, 300));
+  MUST(sunprint_Print_move_cutout(&print, shifted, &second));
+  MUST(sunprint_Print_add_cloud(&print, &(sunprint_Cloud){.start = 400, .end = 640, .cover = 0.8}));
+  report_forecast(&print);
+
+  while (!sunprint_Print_suggested_stop(&print).is_some) MUST(sunprint_Print_expose(&print, 10));
+  printf("The mark had its dose at %d s.\n", (int)sunprint_Print_suggested_stop(&print).value);
+  MUST(sunprint_Print_draw(&print, image));
+  save(argv[1], "2-exposed", &paper, image);
+
+  MUST(sunprint_Print_wash(&print, 10 * 60));
+  MUST(sunprint_Print_draw(&print, image));
+  save(argv[1], "3-washed", &paper, image);
+
+  MUST(sunprint_Print_dry(&print, 24 * 3600));
+  MUST(sunprint_Print_draw(&print, image));
+  save(argv[1], "4-dry", &paper, image);
+
+  MUST(sunprint_Print_preview(&print, 60, 24 * 3600, image));
+  save(argv[1], "5-if-barely-rinsed", &paper, image);
+
+  sunprint_drop_Print(&print);
+  free(image.data);
+  free(area.levels.data);
+  free(leaf.opacity.data);
+  free(frond.opacity.data);
+  free(coat.levels.data);
+}
