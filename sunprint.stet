@@ -9,7 +9,7 @@ import ./light/sky { Cloud, Sky }
 import ./light/sun { Site }
 import ./problem { Problem }
 import ./shade/cutout { Pose, Shape }
-import ./shade/grid { Grid }
+import ./shade/grid { Band, Grid }
 import ./shade/layout { Layout }
 import ./units { Dose, Seconds }
 
@@ -84,10 +84,13 @@ export fn Print.forecast_stop(self, within: Int) -> Seconds? fails Problem {
   end = units.later(@exposure.elapsed, within)
   if @exposure.stop is not none { return @exposure.stop }
 
+  // Only the rows that the mark is in need any shadows.
+  band = Band.around(@layout.paper, mark.spots[0], mark.spots[mark.spots.size - 1])
+  still = @layout.still_views(band)
   var now = @exposure.elapsed, shortfall = mark.shortfall(@exposure.doses)
   while now < end {
     step = @sky.step(now, end)
-    opening = mark.opening(@layout.views(step.sun))
+    opening = mark.opening(@layout.add_sun_shadows(still, band, step.sun), band.start())
     if opening.seconds_to_gain(shortfall, step.lights) is some(seconds) { return now + seconds }
     shortfall -= opening.gain(step.lights)
     now += step.lights.size

@@ -35,7 +35,7 @@ pub fn Exposure.add(edit self, views: [View], lights: [Light]) {
   require lights.size <= step_seconds, @elapsed + lights.size <= max_seconds
 
   if @stop is none and @mark is some(mark) {
-    needed = mark.opening(views).seconds_to_gain(mark.shortfall(@doses), lights)
+    needed = mark.opening(views, 0).seconds_to_gain(mark.shortfall(@doses), lights)
     if needed is some(seconds) { @stop = @elapsed + seconds }
   }
 

@@ -38,12 +38,11 @@ pub fn Mark.shortfall(self, doses: [Dose]) -> i128 {
 // The shares of the sun and of the sky that reach the area, summed over its pixels.
 pub data Opening { sun: Int, sky: Int }
 
-pub fn Mark.opening(self, views: [View]) -> Opening {
-  proved require @fits(views.size)
-
+// `views` begins at the pixel whose index is `start`.
+pub fn Mark.opening(self, views: [View], start: Size) -> Opening {
   Opening {
-    sun: @spots.sum(spot => Int(views[spot].sun)),
-    sky: @spots.sum(spot => Int(views[spot].sky)),
+    sun: @spots.sum(spot => Int(views[spot - start].sun)),
+    sky: @spots.sum(spot => Int(views[spot - start].sky)),
   }
 }
 

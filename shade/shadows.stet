@@ -1,18 +1,20 @@
-// The shadows that one cutout casts.
+// The shadows that one cutout casts. Each function dims `views`, which has an item for each pixel
+// of a band of the paper.
 
 import ../light/exposure { View }
 import ../light/sun { Sun }
 import ../units { Share }
 import ./cutout { Cutout, opaque }
-import ./grid { Grid, Point, Window }
+import ./grid { Band, Point, Window }
 import ./skylight { HiddenSky }
 
 // A cutout that touches the paper stops light from every direction alike.
-pub fn cast_contact_shadow(cutout: Cutout, paper: Grid, edit views: [View]) {
-  require views.size == paper.width * paper.height
+pub fn cast_contact_shadow(cutout: Cutout, band: Band, edit views: [View]) {
+  require views.size == band.size()
 
+  paper = band.grid
   window = cutout.footprint(paper)
-  change_each(edit views, paper, window, (x, y, view) => {
+  change_each(edit views, band, window, (x, y, view) => {
     opacity = cutout.opacity_over(paper.center(x, y))
     View { sun: filtered(view.sun, opacity), sky: filtered(view.sky, opacity) }
   })
@@ -23,11 +25,11 @@ fn filtered(share: Share, opacity: u8) -> Share {
 }
 
 // A lifted cutout hides part of the sky, which makes a wide, faint shadow straight below it.
-pub fn cast_sky_shadow(cutout: Cutout, paper: Grid, edit views: [View]) {
-  require views.size == paper.width * paper.height
+pub fn cast_sky_shadow(cutout: Cutout, band: Band, edit views: [View]) {
+  require views.size == band.size()
 
-  hidden = HiddenSky.new(cutout, paper)
-  change_each(edit views, paper, hidden.window, (x, y, view) => {
+  hidden = HiddenSky.new(cutout, band.grid)
+  change_each(edit views, band, hidden.window, (x, y, view) => {
     View { ..view, sky: dimmed(view.sky, hidden.at(x, y)) }
   })
 }
@@ -36,11 +38,12 @@ pub fn cast_sky_shadow(cutout: Cutout, paper: Grid, edit views: [View]) {
 const sun_radius = 0.00465
 
 // A lifted cutout's shadow falls away from the sun, and is blurred by the width of the sun's disc.
-pub fn cast_sun_shadow(cutout: Cutout, sun: Sun, paper: Grid, edit views: [View]) {
-  require views.size == paper.width * paper.height
+pub fn cast_sun_shadow(cutout: Cutout, sun: Sun, band: Band, edit views: [View]) {
+  require views.size == band.size()
 
   if sun.z <= 0.0 { return }
 
+  paper = band.grid
   lift = cutout.placement.lift_mm
   slope = Point { x: sun.x / sun.z, y: sun.y / sun.z }
   offset = Point { x: lift * slope.x, y: lift * slope.y }
@@ -53,7 +56,7 @@ pub fn cast_sun_shadow(cutout: Cutout, sun: Sun, paper: Grid, edit views: [View]
   }
 
   window = cutout.window(paper, offset, blur)
-  change_each(edit views, paper, window, (x, y, view) => {
+  change_each(edit views, band, window, (x, y, view) => {
     pixel = paper.center(x, y)
     toward_sun = Point { x: pixel.x + offset.x, y: pixel.y + offset.y }
     View { ..view, sun: dimmed(view.sun, cutout.mean_opacity(toward_sun, blur)) }
@@ -74,14 +77,14 @@ fn dimmed(share: Share, stopped: F64) -> Share {
 
 inline fn change_each(
   edit views: [View],
-  paper: Grid,
+  band: Band,
   window: Window,
   change: pure fn(Int, Int, View) -> View,
 ) {
-  require views.size == paper.width * paper.height, window.right <= paper.width
+  require views.size == band.size(), window.right <= band.grid.width
 
-  views.parallel_chunks(paper.width, (start, edit row) => {
-    y = start / paper.width
+  views.parallel_chunks(band.grid.width, (start, edit row) => {
+    y = band.top + start / band.grid.width
     if window.has_row(y) {
       for x in window.left..window.right { row[x] = change(x, y, row[x]) }
     }

@@ -1,5 +1,6 @@
 import ../units { whole_share }
 import ./cutout { Pose, Shape }
+import ./grid { Grid }
 
 fn open_views(paper: Grid) -> List<View> {
   List.filled(paper.width * paper.height, View { sun: whole_share, sky: whole_share })
@@ -25,7 +26,7 @@ test "the edge of a sun shadow is as soft as the sun's disc makes it" {
   x_mm = 5.0 + lift * sun.x / sun.z - 50.0
   cutout = square(100.0, Pose { x_mm, y_mm: 0.0, angle: each(0.0, 90.0), lift_mm: lift })
   var views = open_views(paper)
-  cast_sun_shadow(cutout, sun, paper, edit views)
+  cast_sun_shadow(cutout, sun, Band.whole(paper), edit views)
 
   penumbra = lift * 0.2665.to_radians() / (sun.z * sun.z)
   for x, view in views {
@@ -42,7 +43,7 @@ test "a sun shadow stops as much light as the cutout's area, however it's turned
   lift_mm = F64(lift) + 1.0
   cutout = square(4.0, Pose { x_mm: 5.0 + 0.75 * lift_mm, y_mm: 5.0, angle: F64(angle), lift_mm })
   var views = open_views(paper)
-  cast_sun_shadow(cutout, Sun { x: 0.6, y: 0.0, z: 0.8 }, paper, edit views)
+  cast_sun_shadow(cutout, Sun { x: 0.6, y: 0.0, z: 0.8 }, Band.whole(paper), edit views)
 
   stopped_pixels = F64(views.sum(view => whole_share - Int(view.sun))) / 1000.0
   expect (stopped_pixels * 0.25 * 0.25).is_near(16.0, 0.3)
