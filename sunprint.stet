@@ -11,7 +11,7 @@ import ./problem { Problem }
 import ./shade/cutout { Pose, Shape }
 import ./shade/grid { Band, Grid }
 import ./shade/layout { Layout }
-import ./units { Dose, Seconds }
+import ./units { Dose, Seconds, max_seconds }
 
 // A sheet of paper. Every array of its pixels goes row by row from the top left.
 pub data Paper {
@@ -36,6 +36,15 @@ pub type Print {
 }
   claim @exposure.doses.size == @paper.coating.size
   claim @exposure.doses.size == @layout.paper.width * @layout.paper.height
+  // **Light is never taken back.**
+  claim every method {
+    every i, dose in old @exposure.doses { @exposure.doses[i] >= dose }
+  }
+  claim every method { identical(@paper, old @paper) }
+  claim every method except [expose] { @exposure.doses == old @exposure.doses }
+  claim every method {
+    if fails { identical(self, old self) }
+  }
 
 // Puts a coated sheet out in the sun. `strip` is its response curve, in order of dose. The print
 // keeps its own copy of all that it's given, here and in every other call.
@@ -101,6 +110,14 @@ export fn Print.forecast_stop(self, within: Int) -> Seconds? fails Problem {
 
 // Leaves the print in the light for some more seconds, even past the suggested stop.
 export fn Print.expose(edit self, seconds: Int) fails Problem {
+  claim fails == old (@finish.washed > 0 or not 0 <= seconds <= max_seconds - @exposure.elapsed)
+  claim if succeeds { @exposure.elapsed == old @exposure.elapsed + seconds }
+
+  // **No light under a flat, opaque cutout.**
+  claim every i, dose in old @exposure.doses {
+    if (old @layout).covers(i) { @exposure.doses[i] == dose }
+  }
+
   if @stage() is not :exposing { fail :already_washed }
   end = units.later(@exposure.elapsed, seconds)
   while @exposure.elapsed < end {

@@ -7,6 +7,8 @@ import ./sky { Light, step_seconds }
 // How much of the sun's and of the sky's light gets through to one pixel.
 pub data View { sun: Share, sky: Share }
 
+pub spec fn View.is_dark(self) -> Bool { @sun == 0 and @sky == 0 }
+
 pub type Exposure {
   pub readonly doses: List<Dose>,
   pub readonly elapsed: Seconds = 0,
@@ -33,6 +35,12 @@ pub fn Exposure.watch(edit self, take mark: Mark) {
 pub fn Exposure.add(edit self, views: [View], lights: [Light]) {
   require views.size == @doses.size
   require lights.size <= step_seconds, @elapsed + lights.size <= max_seconds
+
+  claim @elapsed == old @elapsed + lights.size and @doses.size == old @doses.size
+  claim every i, dose in old @doses { @doses[i] >= dose }
+  claim every i, dose in old @doses {
+    if views[i].is_dark() { @doses[i] == dose }
+  }
 
   if @stop is none and @mark is some(mark) {
     needed = mark.opening(views, 0).seconds_to_gain(mark.shortfall(@doses), lights)

@@ -16,6 +16,22 @@ pub type Layout {
   // The result of `still_views`, unless a cutout has changed since it was worked out.
   still: List<View>? = none,
 }
+  claim if @still is some(still) { is_dark_where_covered(still, @cutouts, Band.whole(@paper)) }
+
+// Whether an opaque part of some flat cutout is on the pixel whose index is `i`.
+pub spec fn Layout.covers(self, i: Int) -> Bool { is_covered(@cutouts, Band.whole(@paper), i) }
+
+spec fn is_covered(cutouts: [Cutout?], band: Band, i: Int) -> Bool {
+  any slot in cutouts {
+    slot is some(cutout) and cutout.is_flat() and shadows.covers(cutout, band, i)
+  }
+}
+
+spec fn is_dark_where_covered(views: [View], cutouts: [Cutout?], band: Band) -> Bool {
+  views.size == band.size() and every i, view in views {
+    if is_covered(cutouts, band, i) { view.is_dark() }
+  }
+}
 
 pub fn Layout.new(paper: Grid) -> Layout { Layout { paper } }
 
@@ -42,6 +58,13 @@ fn Layout.has(self, id: Int) -> Bool { 0 <= id < @cutouts.size and @cutouts[id] 
 
 // How much of the light reaches each pixel while the sun is at `sun`.
 pub fn Layout.views(edit self, sun: Sun) -> List<View> {
+  claim result.size == @paper.width * @paper.height
+  claim every i, view in result {
+    if @covers(i) { view.is_dark() }
+  }
+
+  claim identical(@cutouts, old @cutouts) and identical(@paper, old @paper)
+
   band = Band.whole(@paper)
   if @still is some(still) { return @add_sun_shadows(still, band, sun) }
 
@@ -52,8 +75,12 @@ pub fn Layout.views(edit self, sun: Sun) -> List<View> {
 
 // The views with just the shadows that don't depend on where the sun is.
 pub fn Layout.still_views(self, band: Band) -> List<View> {
+  claim is_dark_where_covered(result, @cutouts, band)
+
   var views = List.filled(band.size(), View { sun: whole_share, sky: whole_share })
-  for slot in @cutouts {
+  for done, slot in @cutouts {
+    invariant is_dark_where_covered(views, @cutouts[..done], band)
+
     cutout = slot else continue
     if cutout.is_flat() {
       shadows.cast_contact_shadow(cutout, band, edit views)
@@ -66,6 +93,10 @@ pub fn Layout.still_views(self, band: Band) -> List<View> {
 }
 
 pub fn Layout.add_sun_shadows(self, still: [View], band: Band, sun: Sun) -> List<View> {
+  require still.size == band.size()
+
+  claim shadows.is_no_brighter(result, still)
+
   var views = copy still
   for slot in @cutouts {
     cutout = slot else continue

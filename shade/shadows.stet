@@ -8,9 +8,27 @@ import ./cutout { Cutout, opaque }
 import ./grid { Band, Point, Window }
 import ./skylight { HiddenSky }
 
+pub spec fn is_no_brighter(views: [View], before: [View]) -> Bool {
+  views.size == before.size
+    and every i, view in views { view.sun <= before[i].sun and view.sky <= before[i].sky }
+}
+
+// Whether an opaque cell of the cutout is over the center of the band's pixel `i`.
+pub spec fn covers(cutout: Cutout, band: Band, i: Int) -> Bool {
+  if not 0 <= i < band.size() { return false }
+
+  (x, y) = (i % band.grid.width, band.top + i / band.grid.width)
+  cutout.footprint(band.grid).has(x, y) and cutout.opacity_over(band.grid.center(x, y)) == opaque
+}
+
 // A cutout that touches the paper stops light from every direction alike.
 pub fn cast_contact_shadow(cutout: Cutout, band: Band, edit views: [View]) {
   require views.size == band.size()
+
+  claim is_no_brighter(views, old views)
+  claim every i, view in views {
+    if covers(cutout, band, i) { view.is_dark() }
+  }
 
   paper = band.grid
   window = cutout.footprint(paper)
@@ -28,6 +46,8 @@ fn filtered(share: Share, opacity: u8) -> Share {
 pub fn cast_sky_shadow(cutout: Cutout, band: Band, edit views: [View]) {
   require views.size == band.size()
 
+  claim is_no_brighter(views, old views)
+
   hidden = HiddenSky.new(cutout, band.grid)
   change_each(edit views, band, hidden.window, (x, y, view) => {
     View { ..view, sky: dimmed(view.sky, hidden.at(x, y)) }
@@ -40,6 +60,8 @@ const sun_radius = 0.00465
 // A lifted cutout's shadow falls away from the sun, and is blurred by the width of the sun's disc.
 pub fn cast_sun_shadow(cutout: Cutout, sun: Sun, band: Band, edit views: [View]) {
   require views.size == band.size()
+
+  claim is_no_brighter(views, old views)
 
   if sun.z <= 0.0 { return }
 
