@@ -42,6 +42,8 @@ pub type Print {
   }
   claim every method { identical(@paper, old @paper) }
   claim every method except [expose] { @exposure.doses == old @exposure.doses }
+  claim every method except [mark] { identical(@exposure.mark, old @exposure.mark) }
+  claim every method except [mark, expose] { @exposure.stop == old @exposure.stop }
   claim every method {
     if fails { identical(self, old self) }
   }
@@ -77,13 +79,23 @@ export fn Print.remove_cutout(edit self, id: Int) fails Problem { @layout.remove
 // Marks the pixels where `area` isn't 0, and sets the mean dose that they should get. This replaces
 // any earlier mark, and its suggestion. Light that they've already had counts.
 export fn Print.mark(edit self, area: [u8], target: Int) fails Problem {
+  claim if succeeds {
+    @exposure.mark is some(mark)
+      and mark.target == target
+      and mark.spots == range_list(0, area.size).filter(i => area[i] != 0)
+  }
+
   if area.size != @paper.coating.size { fail :bad_size }
   @exposure.watch(Mark.new(area, target))
 }
 
 // The second at which the marked area first had its target dose, or none if it hasn't yet. If it
 // already had that when it was marked, this is the second at which it was marked.
-export fn Print.suggested_stop(self) -> Seconds? { @exposure.stop }
+export fn Print.suggested_stop(self) -> Seconds? {
+  claim (result is not none) == (@exposure.mark is some(mark) and mark.is_reached(@doses()))
+
+  @exposure.stop
+}
 
 // Looks up to `within` seconds ahead, and says what `suggested_stop` would be then, if the cutouts
 // stay where they are and no clouds are added.
@@ -116,6 +128,12 @@ export fn Print.expose(edit self, seconds: Int) fails Problem {
   // **No light under a flat, opaque cutout.**
   claim every i, dose in old @exposure.doses {
     if (old @layout).covers(i) { @exposure.doses[i] == dose }
+  }
+
+  // **Stop.** A suggestion that's new is for one of these seconds, and an old one stays.
+  claim if old @exposure.stop is not none { @exposure.stop == old @exposure.stop }
+  claim if old @exposure.stop is none and @exposure.stop is some(stop) {
+    old @exposure.elapsed < stop <= @exposure.elapsed
   }
 
   if @stage() is not :exposing { fail :already_washed }

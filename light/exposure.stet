@@ -1,7 +1,7 @@
 // The light that each pixel has received so far, and when to stop.
 
 import ../units { Dose, Seconds, Share, max_seconds, sun_second }
-import ./mark { Mark }
+import ./mark { Mark, dose_after }
 import ./sky { Light, step_seconds }
 
 // How much of the sun's and of the sky's light gets through to one pixel.
@@ -18,6 +18,8 @@ pub type Exposure {
 }
   claim every dose in @doses { dose <= @elapsed * 2 * sun_second }
   claim if @mark is some(mark) { mark.fits(@doses.size) }
+  // **Stop.** There's a suggestion exactly when the marked area has its dose.
+  claim (@stop is not none) == (@mark is some(mark) and mark.is_reached(@doses))
 
 pub fn Exposure.new(pixel_count: Size) -> Exposure {
   Exposure { doses: List.filled(pixel_count, 0) }
@@ -42,16 +44,39 @@ pub fn Exposure.add(edit self, views: [View], lights: [Light]) {
     if views[i].is_dark() { @doses[i] == dose }
   }
 
-  if @stop is none and @mark is some(mark) {
-    needed = mark.opening(views, 0).seconds_to_gain(mark.shortfall(@doses), lights)
-    if needed is some(seconds) { @stop = @elapsed + seconds }
+  claim every i, dose in @doses { dose == dose_after(old @doses, views, lights, i) }
+
+  // **Stop.** A new suggestion is the first of these seconds after which the area has its dose.
+  claim identical(@mark, old @mark)
+  claim if old @stop is not none { @stop == old @stop }
+  claim if old @stop is none and @stop is some(stop) and @mark is some(mark) {
+    old @elapsed < stop <= @elapsed
+      and mark.is_reached_after(old @doses, views, lights[..stop - old @elapsed])
+      and every sooner in 0..stop - old @elapsed {
+        not mark.is_reached_after(old @doses, views, lights[..sooner])
+      }
   }
 
+  if @stop is none and @mark is some(mark) {
+    if mark.seconds_to_reach(@doses, views, lights) is some(seconds) { @stop = @elapsed + seconds }
+  }
+
+  spec before = @doses
   direct = lights.sum(light => light.direct)
   diffuse = lights.sum(light => light.diffuse)
   @doses.parallel_each((i, edit dose) => {
     dose += Int(views[i].sun) * direct + Int(views[i].sky) * diffuse
   })
+
+  prove every i, dose in @doses { dose == dose_after(before, views, lights, i) }
+  proof if @mark is some(mark) {
+    sum_same(
+      mark.spots,
+      spot => @doses.get(spot) else 0,
+      spot => dose_after(before, views, lights, spot),
+    )
+    sum_le(mark.spots, spot => before.get(spot) else 0, spot => @doses.get(spot) else 0)
+  }
 
   @elapsed += lights.size
 }

@@ -28,6 +28,62 @@ pub spec fn Mark.fits(self, pixel_count: Int) -> Bool {
   every spot in @spots { spot < pixel_count }
 }
 
+// Whether the mean dose of the marked pixels is at least the target.
+pub spec fn Mark.is_reached(self, doses: [Dose]) -> Bool {
+  @spots.sum(spot => doses.get(spot) else 0) >= @target * @spots.size
+}
+
+// Whether it would be after these seconds of light.
+pub spec fn Mark.is_reached_after(self, doses: [Dose], views: [View], lights: [Light]) -> Bool {
+  @spots.sum(spot => dose_after(doses, views, lights, spot)) >= @target * @spots.size
+}
+
+pub spec fn dose_after(doses: [Dose], views: [View], lights: [Light], pixel: Int) -> Int {
+  dose = doses.get(pixel) else return 0
+  view = views.get(pixel) else return 0
+  dose
+    + Int(view.sun) * lights.sum(light => light.direct)
+    + Int(view.sky) * lights.sum(light => light.diffuse)
+}
+
+// The fewest of these seconds after which the area has its target, or none if all aren't enough.
+pub fn Mark.seconds_to_reach(self, doses: [Dose], views: [View], lights: [Light]) -> Size? {
+  proved require @fits(doses.size) and views.size == doses.size
+
+  claim if result is some(seconds) {
+    seconds <= lights.size and @is_reached_after(doses, views, lights[..seconds])
+  }
+
+  claim every sooner in 0..(result else lights.size + 1) {
+    not @is_reached_after(doses, views, lights[..sooner])
+  }
+
+  opening = @opening(views, 0)
+  shortfall = @shortfall(doses)
+  prove every seconds in 0..=lights.size {
+    @is_reached_after(doses, views, lights[..seconds])
+      == opening.makes_up(shortfall, lights[..seconds])
+  } by {
+    total_is_linear(@spots, doses, views, lights[..seconds])
+  }
+
+  opening.seconds_to_gain(shortfall, lights)
+}
+
+// Summing the views first gives the same total as working out each pixel's dose.
+proof fn total_is_linear(spots: [Size], doses: [Dose], views: [View], lights: [Light]) {
+  require views.size == doses.size, every spot in spots { spot < doses.size }
+
+  claim spots.sum(spot => dose_after(doses, views, lights, spot))
+    == spots.sum(spot => doses[spot])
+      + spots.sum(spot => Int(views[spot].sun)) * lights.sum(light => light.direct)
+      + spots.sum(spot => Int(views[spot].sky)) * lights.sum(light => light.diffuse)
+
+  if spots.size > 0 {
+    total_is_linear(spots[..spots.size - 1], doses, views, lights)
+  }
+}
+
 // How much light the area still lacks, summed over its pixels. It's 0 or less once it has enough.
 pub fn Mark.shortfall(self, doses: [Dose]) -> i128 {
   proved require @fits(doses.size)
@@ -51,9 +107,21 @@ pub fn Opening.gain(self, lights: [Light]) -> i128 {
   i128(@sun) * lights.sum(light => light.direct) + i128(@sky) * lights.sum(light => light.diffuse)
 }
 
+spec fn Opening.makes_up(self, shortfall: Int, lights: [Light]) -> Bool {
+  @sun * lights.sum(light => light.direct) + @sky * lights.sum(light => light.diffuse) >= shortfall
+}
+
 // The fewest of these seconds that make up the shortfall, or none if all of them aren't enough.
 pub fn Opening.seconds_to_gain(self, shortfall: i128, lights: [Light]) -> Size? {
-  for seconds in 0..=lights.size {
+  claim if result is some(seconds) {
+    seconds <= lights.size and @makes_up(shortfall, lights[..seconds])
+  }
+
+  claim every sooner in 0..(result else lights.size + 1) {
+    not @makes_up(shortfall, lights[..sooner])
+  }
+
+  for seconds in 0..lights.size + 1 {
     if @gain(lights[..seconds]) >= shortfall { return seconds }
   }
 
