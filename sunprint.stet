@@ -1,5 +1,8 @@
 // Exposes, washes and dries a virtual cyanotype. This file is what a C program calls.
 
+// A panic would end the artist's whole program, so bad input has to come back as a Problem.
+must not panic
+
 import ./color/curve { Curve, Patch }
 import ./color/finish { Finish, Stage }
 import ./color/pigment { Chemistry, Color }

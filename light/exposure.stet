@@ -62,21 +62,24 @@ pub fn Exposure.add(edit self, views: [View], lights: [Light]) {
   }
 
   spec before = @doses
-  direct = lights.sum(light => light.direct)
-  diffuse = lights.sum(light => light.diffuse)
-  @doses.parallel_each((i, edit dose) => {
-    dose += Int(views[i].sun) * direct + Int(views[i].sky) * diffuse
-  })
+  accumulate(edit @doses, views, lights, @elapsed)
+  proof if @mark is some(mark) { mark.follows_doses(before, @doses, views, lights) }
+  @elapsed += lights.size
+}
 
-  prove every i, dose in @doses { dose == dose_after(before, views, lights, i) }
-  proof if @mark is some(mark) {
-    sum_same(
-      mark.spots,
-      spot => @doses.get(spot) else 0,
-      spot => dose_after(before, views, lights, spot),
-    )
-    sum_le(mark.spots, spot => before.get(spot) else 0, spot => @doses.get(spot) else 0)
+fn accumulate(edit doses: [Dose], views: [View], lights: [Light], elapsed: Seconds) {
+  proved require views.size == doses.size, lights.size <= step_seconds
+  proved require elapsed + lights.size <= max_seconds
+  proved require every dose in doses { dose <= elapsed * 2 * sun_second }
+
+  claim every i, dose in doses { dose == dose_after(old doses, views, lights, i) }
+  claim every i, dose in doses {
+    (old doses)[i] <= dose <= (elapsed + lights.size) * 2 * sun_second
   }
 
-  @elapsed += lights.size
+  direct = lights.sum(light => light.direct)
+  diffuse = lights.sum(light => light.diffuse)
+  doses.parallel_each((i, edit dose) => {
+    dose += Int(views[i].sun) * direct + Int(views[i].sky) * diffuse
+  })
 }

@@ -3,11 +3,12 @@
 import ../problem { Problem }
 import ../units { Dose }
 import ./exposure { View }
-import ./sky { Light }
+import ./sky { Light, step_seconds }
 
 // `spots` are the indexes of the marked pixels, and `target` is the mean dose that they should get.
 pub type Mark { pub readonly spots: List<Size>, pub readonly target: Dose }
   where not spots.is_empty()
+  claim @spots.is_sorted()
 
 pub fn Mark.new(area: [u8], target: Int) -> Mark fails Problem {
   claim if succeeds {
@@ -46,14 +47,37 @@ pub spec fn dose_after(doses: [Dose], views: [View], lights: [Light], pixel: Int
     + Int(view.sky) * lights.sum(light => light.diffuse)
 }
 
+// What was foreseen for these seconds holds of the doses after them, and a target stays reached.
+pub proof fn Mark.follows_doses(
+  self,
+  before: [Dose],
+  after: [Dose],
+  views: [View],
+  lights: [Light],
+) {
+  require @fits(before.size), after.size == before.size
+  require every i, dose in after {
+    dose == dose_after(before, views, lights, i) and dose >= before[i]
+  }
+
+  claim @is_reached(after) == @is_reached_after(before, views, lights)
+  claim if @is_reached(before) { @is_reached(after) }
+
+  sum_same(@spots, spot => after.get(spot) else 0, spot => dose_after(before, views, lights, spot))
+  sum_le(@spots, spot => before.get(spot) else 0, spot => after.get(spot) else 0)
+}
+
 // The fewest of these seconds after which the area has its target, or none if all aren't enough.
 pub fn Mark.seconds_to_reach(self, doses: [Dose], views: [View], lights: [Light]) -> Size? {
   proved require @fits(doses.size) and views.size == doses.size
+  require lights.size <= step_seconds
 
   claim if result is some(seconds) {
     seconds <= lights.size and @is_reached_after(doses, views, lights[..seconds])
   }
 
+  claim (result is not none) == @is_reached_after(doses, views, lights)
+  claim if not @is_reached(doses) { result != 0 }
   claim every sooner in 0..(result else lights.size + 1) {
     not @is_reached_after(doses, views, lights[..sooner])
   }
@@ -92,10 +116,12 @@ pub fn Mark.shortfall(self, doses: [Dose]) -> i128 {
 }
 
 // The shares of the sun and of the sky that reach the area, summed over its pixels.
-pub data Opening { sun: Int, sky: Int }
+pub data Opening { sun: Int, sky: Int } where sun >= 0 and sky >= 0
 
 // `views` begins at the pixel whose index is `start`.
 pub fn Mark.opening(self, views: [View], start: Size) -> Opening {
+  proved require every spot in @spots { start <= spot < start + views.size }
+
   Opening {
     sun: @spots.sum(spot => Int(views[spot - start].sun)),
     sky: @spots.sum(spot => Int(views[spot - start].sky)),
@@ -104,6 +130,10 @@ pub fn Mark.opening(self, views: [View], start: Size) -> Opening {
 
 // The light that the area gets in these seconds, summed over its pixels.
 pub fn Opening.gain(self, lights: [Light]) -> i128 {
+  require lights.size <= step_seconds
+
+  claim result >= 0
+
   i128(@sun) * lights.sum(light => light.direct) + i128(@sky) * lights.sum(light => light.diffuse)
 }
 
@@ -113,10 +143,13 @@ spec fn Opening.makes_up(self, shortfall: Int, lights: [Light]) -> Bool {
 
 // The fewest of these seconds that make up the shortfall, or none if all of them aren't enough.
 pub fn Opening.seconds_to_gain(self, shortfall: i128, lights: [Light]) -> Size? {
+  require lights.size <= step_seconds
+
   claim if result is some(seconds) {
     seconds <= lights.size and @makes_up(shortfall, lights[..seconds])
   }
 
+  claim (result is not none) == @makes_up(shortfall, lights)
   claim every sooner in 0..(result else lights.size + 1) {
     not @makes_up(shortfall, lights[..sooner])
   }

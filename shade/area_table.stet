@@ -3,18 +3,24 @@
 
 import ./grid { Grid, Point, Side }
 
+type Sum = Int where 0 <= it <= 1 << 60
+
 // The sum at each cell corner is that of all the cells above it and to its left.
-pub type AreaTable { width: Side, height: Side, sums: List<Int> }
+pub type AreaTable { width: Side, height: Side, sums: List<Sum> }
   where sums.size == (width + 1) * (height + 1)
 
 pub fn AreaTable.new(grid: Grid, cells: [u8]) -> AreaTable {
   require cells.size == grid.width * grid.height
 
   stride = grid.width + 1
-  var sums = List.filled(stride * (grid.height + 1), 0)
+  var sums = List<Sum>.filled(stride * (grid.height + 1), 0)
   for y in 0..grid.height {
+    invariant every k, sum in sums { sum <= 255 * k }
+
     var row_sum = 0
     for x in 0..grid.width {
+      invariant 0 <= row_sum <= 255 * x and every k, sum in sums { sum <= 255 * k }
+
       row_sum += cells[y * grid.width + x]
       sums[(y + 1) * stride + x + 1] = sums[y * stride + x + 1] + row_sum
     }

@@ -9,7 +9,7 @@ pub const max_length_mm = 1e6
 pub type Side = Int where 1 <= it <= 1 << 56
 
 // Each cell is `pitch_mm` wide.
-pub data Grid { width: Side, height: Side, pitch_mm: F64 }
+pub data Grid { width: Side, height: Side, pitch_mm: F64 } where width * height <= 1 << 56
 
 // Checks the measurements that were given for an array of `count` cells.
 pub fn Grid.new(width: Int, height: Int, pitch_mm: F64, count: Size) -> Grid fails Problem {
