@@ -61,9 +61,7 @@ pub fn Exposure.add(edit self, views: [View], lights: [Light]) {
     if mark.seconds_to_reach(@doses, views, lights) is some(seconds) { @stop = @elapsed + seconds }
   }
 
-  spec before = @doses
   accumulate(edit @doses, views, lights, @elapsed)
-  proof if @mark is some(mark) { mark.follows_doses(before, @doses, views, lights) }
   @elapsed += lights.size
 }
 

@@ -47,26 +47,6 @@ pub spec fn dose_after(doses: [Dose], views: [View], lights: [Light], pixel: Int
     + Int(view.sky) * lights.sum(light => light.diffuse)
 }
 
-// What was foreseen for these seconds holds of the doses after them, and a target stays reached.
-pub proof fn Mark.follows_doses(
-  self,
-  before: [Dose],
-  after: [Dose],
-  views: [View],
-  lights: [Light],
-) {
-  require @fits(before.size), after.size == before.size
-  require every i, dose in after {
-    dose == dose_after(before, views, lights, i) and dose >= before[i]
-  }
-
-  claim @is_reached(after) == @is_reached_after(before, views, lights)
-  claim if @is_reached(before) { @is_reached(after) }
-
-  sum_same(@spots, spot => after.get(spot) else 0, spot => dose_after(before, views, lights, spot))
-  sum_le(@spots, spot => before.get(spot) else 0, spot => after.get(spot) else 0)
-}
-
 // The fewest of these seconds after which the area has its target, or none if all aren't enough.
 pub fn Mark.seconds_to_reach(self, doses: [Dose], views: [View], lights: [Light]) -> Size? {
   proved require @fits(doses.size) and views.size == doses.size

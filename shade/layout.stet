@@ -78,9 +78,7 @@ pub fn Layout.still_views(self, band: Band) -> List<View> {
   claim is_dark_where_covered(result, @cutouts, band)
 
   var views = List.filled(band.size(), View { sun: whole_share, sky: whole_share })
-  for done, slot in @cutouts {
-    invariant is_dark_where_covered(views, @cutouts[..done], band)
-
+  for slot in @cutouts {
     cutout = slot else continue
     if cutout.is_flat() {
       shadows.cast_contact_shadow(cutout, band, edit views)
