@@ -111,6 +111,11 @@ export fn Print.forecast_stop(self, within: Int) -> Seconds? fails Problem {
   // Only the rows that the mark is in need any shadows.
   band = Band.around(@layout.paper, mark.spots[0], mark.spots[mark.spots.size - 1])
   still = @layout.still_views(band)
+
+  // If no light can get to the mark, there's no need to look through years of weather.
+  most = mark.opening(still, band.start())
+  if most.sun == 0 and most.sky == 0 { return none }
+
   var now = @exposure.elapsed, shortfall = mark.shortfall(@exposure.doses)
   while now < end {
     step = @sky.step(now, end)

@@ -332,6 +332,13 @@ test "a forecast waits for a shadow to move off the mark" {
   expect print.suggested_stop() == forecast
 }
 
+test "a forecast for a mark that's wholly covered answers at once, however far it looks" {
+  var print = sheet(1, 1)
+  _ = print.add_cutout(card(1, 1), at(0.5, 0.5))
+  print.mark([1], 1)
+  expect print.forecast_stop(max_seconds) is none
+}
+
 test "a forecast needs a mark, and a print that's still in the sun" {
   var print = sheet(1, 1)
   expect print.forecast_stop(10) fails :no_mark
