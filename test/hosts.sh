@@ -14,6 +14,12 @@ dist/test
 # The demo's pictures are the same on any number of cores.
 compile demo
 mkdir -p dist/pictures dist/one-core
-dist/demo dist/pictures
+dist/demo dist/pictures >dist/report
 STET_CORES=1 dist/demo dist/one-core >/dev/null
 diff -r dist/pictures dist/one-core
+
+# A4 at 300 dpi, which is 8.7 million pixels, has the same open corner, and so the same stop.
+large=$(mktemp -d)
+trap 'rm -r "$large"' EXIT
+dist/demo "$large" 11.811 >"$large/report"
+diff dist/report "$large/report"
