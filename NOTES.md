@@ -12,3 +12,13 @@
 5. The print is the same however my program divides the time among its calls.
 6. Washing and drying never add unfixed color, and never weaken the blue that the light fixed.
 7. A call that's refused changes nothing, and bad input never crashes my program.
+
+## Other rules
+- A spot is the center of a pixel. A flat cutout's edge is as smooth as the shape that was painted, since nothing is blended across it.
+- Light is counted on bare paper too, so bare pixels can be part of a mark.
+- The sun moves every 30 seconds, and clouds come and go on any second. Full cloud leaves a quarter of the light, all of it from the sky. There's no twilight.
+- Shadows of several cutouts multiply. That's exact for flat ones, but a little light leaks along the seam between two lifted ones, and two that are stacked hide more sky than they should.
+- The blue is in proportion to the coating's thickness. The paper's white is the caller's, and the hues of the blue and of the unfixed yellow are the library's.
+- Ten minutes of washing clears a full coat to within one level of white. A thin coat clears sooner. Drying is all but done in half a day.
+- Washing or drying for 0 seconds doesn't begin that stage.
+- Cutouts, clouds and the mark can still be changed after washing. Exposing and forecasting are refused.
