@@ -102,3 +102,132 @@ test "a stencil that's a hundredth of a pixel off center prints where it lies" {
   dark = a4_row.dark_pixels([(hairlines(1181, 0, 2), a4_row.at(x, 0.5))])
   expect dark == series(first, first + 1180, 2)
 }
+
+// The rest of the tests draw their cases. Most of these widths can't be held exactly in a double.
+table Pitch | mm: F64 {
+  dpi_300   | 25.4 / 300.0
+  dpi_72    | 25.4 / 72.0
+  tenth     | 0.1
+  whole     | 1.0
+  fine      | 0.007
+  meters    | 1e4 / 3.0
+}
+
+type Turns = Int where -4 <= it <= 7
+type Count = Int where 1 <= it <= 15
+
+// A shape whose cells all differ, so that a pixel's dose shows which cell was over it. Their
+// opacities count up from 1.
+fn numbered(width: Count, height: Count, cell_mm: F64) -> Shape {
+  Shape { width, height, cell_mm, opacity: List.filled_by(width * height, i => u8(i + 1)) }
+}
+
+// The opacity of a numbered shape's cell, or 0 if it has no such cell.
+fn number_of(shape: Shape, column: Int, row: Int) -> Int {
+  if 0 <= column < shape.width and 0 <= row < shape.height {
+    row * shape.width + column + 1
+  } else {
+    0
+  }
+}
+
+// The opacity that was over each pixel, going by its dose.
+fn Sheet.opacities(self, shape: Shape, pose: Pose) -> List<Int> {
+  open = open_dose()
+  @doses([(shape, pose)]).map(dose => (510 * (open - dose) + open) / (2 * open))
+}
+
+// Turns a step on the paper into one along the rows and columns of a shape that's been turned.
+fn unturned(x: Int, y: Int, turns: Int) -> (Int, Int) {
+  [(x, y), (y, -x), (-x, -y), (-y, x)][turns.floor_mod(4)]
+}
+
+// A position in halves of a pixel, and a cell's width in sixths of one.
+type Halves = Int where 0 <= it <= 40
+type Sixths = Int where 1 <= it <= 18
+
+test "at right angles, every pixel gets the cell that's just right of and below its center" (
+  pitch: Pitch,
+  width: Count,
+  height: Count,
+  cell: Sixths,
+  x: Halves,
+  y: Halves,
+  turns: Turns,
+) {
+  sheet = Sheet { width: 20, height: 20, pixel_mm: pitch.mm }
+  shape = numbered(width, height, pitch.mm * F64(cell) / 6.0)
+  pose = sheet.at(F64(x) / 2.0, F64(y) / 2.0, 90.0 * F64(turns))
+
+  // In 24ths of a pixel, centers and borders are all at even numbers, so a step of 1 crosses none.
+  for i, opacity in sheet.opacities(shape, pose) {
+    (u, v) = unturned(24 * (i % 20) + 12 + 1 - 12 * x, 24 * (i / 20) + 12 + 1 - 12 * y, turns)
+    column = (u + 2 * cell * width).floor_div(4 * cell)
+    row = (v + 2 * cell * height).floor_div(4 * cell)
+    expect opacity == number_of(shape, column, row)
+  }
+}
+
+type Degrees = Int where -360 <= it <= 720
+
+// Turns a step clockwise.
+fn turned(x: F64, y: F64, angle: F64) -> (F64, F64) {
+  (sin, cos) = (angle.to_radians().sin(), angle.to_radians().cos())
+  (x * cos - y * sin, x * sin + y * cos)
+}
+
+// The pose that puts a shape's point (u, v), in cells from its middle, at (x_mm, y_mm).
+fn pinned(shape: Shape, u: F64, v: F64, x_mm: F64, y_mm: F64, angle: F64) -> Pose {
+  (dx, dy) = turned(u * shape.cell_mm, v * shape.cell_mm, angle)
+  Pose { x_mm: x_mm - dx, y_mm: y_mm - dy, angle, lift_mm: 0.0 }
+}
+
+test "at any angle, a center on a border counts as to its right, and one that's off it doesn't" (
+  pitch: Pitch,
+  cell: Sixths,
+  pixel: Halves,
+  degrees: Degrees,
+) {
+  sheet = Sheet { width: pixel + 1, height: 1, pixel_mm: pitch.mm }
+  shape = numbered(2, 2, pitch.mm * F64(cell) / 6.0)
+  (x_mm, y_mm) = ((F64(pixel) + 0.5) * pitch.mm, 0.5 * pitch.mm)
+  off = 0.001 * pitch.mm / shape.cell_mm
+  places = [-1.0 - off, -1.0, -0.5, -off, 0.0, off, 1.0 - off, 1.0]
+  for angle in [F64(degrees), 90.0 * F64(degrees / 90)] {
+    // This step is too short to reach a border, and too shallow to cross one that isn't level.
+    (du, dv) = turned(1e-5, 1e-8, -angle)
+    for u in places {
+      for v in places {
+        column = (u + du + 1.0).floor().to_int_clamped()
+        row = (v + dv + 1.0).floor().to_int_clamped()
+        opacities = sheet.opacities(shape, pinned(shape, u, v, x_mm, y_mm, angle))
+        expect opacities[pixel] == number_of(shape, column, row)
+      }
+    }
+  }
+}
+
+// A square, opaque card.
+type Tile { side: Count, cell: Sixths, turns: Turns }
+
+// Lays four cards so that their corners meet at (x_mm, y_mm). Each is over 4 pixels wide.
+fn Sheet.tiled(self, tiles: [Tile; 4], x_mm: F64, y_mm: F64, angle: F64) -> List<(Shape, Pose)> {
+  List.filled_by(4, i => {
+    (side, cell_mm) = (tiles[i].side + 4, @pixel_mm * F64(tiles[i].cell + 5) / 6.0)
+    card = Shape { width: side, height: side, cell_mm, opacity: List.filled(side * side, 255) }
+    pose = pinned(card, F64(side) / 2.0, F64(side) / 2.0, x_mm, y_mm, angle + 90.0 * F64(i))
+    (card, Pose { ..pose, angle: angle + 90.0 * F64(tiles[i].turns) })
+  })
+}
+
+test "no light gets between four cards that meet at a pixel's center" (
+  pitch: Pitch,
+  tiles: [Tile; 4],
+  degrees: Degrees,
+) {
+  sheet = Sheet { width: 5, height: 5, pixel_mm: pitch.mm }
+  for angle in [0.0, 45.0, F64(degrees) / 10.0] {
+    cards = sheet.tiled(tiles, 2.5 * pitch.mm, 2.5 * pitch.mm, angle)
+    expect sheet.dark_pixels(cards).size == 25
+  }
+}
