@@ -7,7 +7,7 @@
 ## Rules that must always hold
 1. Light that a spot has received is never taken back.
 2. Paper that I didn't coat is exactly paper white, at every stage.
-3. A spot gets no light while an opaque cutout lies flat on it.
+3. A spot gets no light while an opaque cutout lies flat on it. A spot on a border or a rim counts as lying just to the right of it, or just below it if it runs from left to right.
 4. I'm told to stop at the first second when my marked area has its target dose, no sooner and no later.
 5. The print is the same however my program divides the time among its calls.
 6. Washing and drying never add unfixed color, and never weaken the blue that the light fixed.

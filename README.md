@@ -58,6 +58,12 @@ Each call's name begins with `sunprint_Print_`, and `dist/c/sunprint.h` document
 
 Times are whole seconds, and lengths are millimeters. The work of `expose` and `forecast_stop` grows with the time that they cover. Bad input comes back as a problem, which `sunprint_describe` puts into words. Don't use a print on one thread while another changes it. Running out of memory ends the process, unless you make the call inside `sunprint_TRY`.
 
+## Borders of flat cutouts
+
+Each pixel gets the one cell of a flat cutout that's over its center, with no blending. A center that lies on a border between cells, or on the rim, counts as lying just to the right of that border on the paper, or just below it if the border runs from left to right. That's so however the cutout is turned.
+
+A center counts as on a border if it's within 0.0000001 mm of it, which is about a millionth of a pixel at 300 dpi. (If pixels are over a meter wide, it's a ten-billionth of a pixel.) A border runs from left to right if its slope is at most one in 10^12.
+
 ## What's proved
 
 - No call lowers any pixel's dose, and only `expose` changes one.

@@ -69,12 +69,35 @@ fn Cutout.locate(self, point: Point) -> Point {
   }
 }
 
-// The opacity of the cell that's over a point of the paper. Neighboring cells aren't blended in,
-// since that would let light under the rim of an opaque shape.
-pub fn Cutout.opacity_over(self, point: Point) -> u8 {
+// A pixel's center that's this near a border counts as on it. That's far more than rounding, and
+// far less than the smallest cell. It's the same for every cutout, so that two agree at a seam.
+fn nearness_mm(paper: Grid) -> F64 { max(1e-7, 1e-10 * paper.pitch_mm) }
+
+// A sine or cosine that's smaller than this is only the rounding of a right angle.
+const rounding = 1e-12
+
+// Which way along an axis, 1 or -1, leads to the right of a border that crosses it, or below one
+// that runs from left to right. The axis points along (x, y) on the paper.
+fn rightward(x: F64, y: F64) -> F64 {
+  if x.abs() > rounding { x.sign() } else { y.sign() }
+}
+
+// A step, in cells along the cutout's own axes, that takes a pixel's center off any border that
+// it's on, to the side where it counts as lying.
+pub fn Cutout.nudge(self, paper: Grid) -> Point {
+  cells = nearness_mm(paper) / @cells.pitch_mm
+  Point {
+    x: cells * rightward(@placement.cos, @placement.sin),
+    y: cells * rightward(-@placement.sin, @placement.cos),
+  }
+}
+
+// The opacity of the cell that's a nudge away from a point of the paper. Neighboring cells aren't
+// blended in, since that would let light under the rim of an opaque shape.
+pub fn Cutout.opacity_over(self, point: Point, nudge: Point) -> u8 {
   place = @locate(point)
-  x = place.x.floor().to_int(0, @cells.width - 1) else return 0
-  y = place.y.floor().to_int(0, @cells.height - 1) else return 0
+  x = (place.x + nudge.x).floor().to_int(0, @cells.width - 1) else return 0
+  y = (place.y + nudge.y).floor().to_int(0, @cells.height - 1) else return 0
   @opacity[y * @cells.width + x]
 }
 

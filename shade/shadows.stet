@@ -17,8 +17,10 @@ pub spec fn is_no_brighter(views: [View], before: [View]) -> Bool {
 pub spec fn covers(cutout: Cutout, band: Band, i: Int) -> Bool {
   if not 0 <= i < band.size() { return false }
 
-  (x, y) = (i % band.grid.width, band.top + i / band.grid.width)
-  cutout.footprint(band.grid).has(x, y) and cutout.opacity_over(band.grid.center(x, y)) == opaque
+  paper = band.grid
+  (x, y) = (i % paper.width, band.top + i / paper.width)
+  cutout.footprint(paper).has(x, y)
+    and cutout.opacity_over(paper.center(x, y), cutout.nudge(paper)) == opaque
 }
 
 // A cutout that touches the paper stops light from every direction alike.
@@ -32,8 +34,9 @@ pub fn cast_contact_shadow(cutout: Cutout, band: Band, edit views: [View]) {
 
   paper = band.grid
   window = cutout.footprint(paper)
+  nudge = cutout.nudge(paper)
   change_each(edit views, band, window, (x, y, view) => {
-    opacity = cutout.opacity_over(paper.center(x, y))
+    opacity = cutout.opacity_over(paper.center(x, y), nudge)
     View { sun: filtered(view.sun, opacity), sky: filtered(view.sky, opacity) }
   })
 }

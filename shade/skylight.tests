@@ -10,7 +10,7 @@ fn traced(point: Point, cutout: Cutout) -> F64 {
     distance = cutout.placement.lift_mm * sine / (1.0 - sine * sine).sqrt()
     angle = F64(ray) * tau * 0.618033988749895
     hit = Point { x: point.x + distance * angle.cos(), y: point.y + distance * angle.sin() }
-    stopped += F64(cutout.opacity_over(hit)) / 255.0
+    stopped += F64(cutout.opacity_over(hit, nudge: Point { x: 0.0, y: 0.0 })) / 255.0
   }
 
   stopped / F64(rays)

@@ -231,3 +231,19 @@ test "no light gets between four cards that meet at a pixel's center" (
     expect sheet.dark_pixels(cards).size == 25
   }
 }
+
+test "a center is on a border when it's as near as the README says, and no farther" {
+  (pixel_mm, near_mm) = each((0.001, 1e-7), (p, 1e-7), (1000.0, 1e-7), (1e6 / 3.0, 1e-4 / 3.0))
+  sheet = Sheet { width: 1, height: 1, pixel_mm }
+  shape = numbered(2, 2, each(0.001, p, 1e5))
+  for (miss, number) in [(0.9 * near_mm, 4), (1.1 * near_mm, 1)] {
+    mm = pixel_mm / 2.0 + miss
+    expect sheet.opacities(shape, Pose { x_mm: mm, y_mm: mm, angle: 0.0, lift_mm: 0.0 }) == [number]
+  }
+}
+
+test "a border that slopes at all has a right side, unless its angle was only rounded" {
+  (angle, number) = each((1e-9, 2), (-1e-9, 4), (1e-13, 4), (-1e-13, 4), (180.00000000000003, 1))
+  sheet = Sheet { width: 1, height: 1 }
+  expect sheet.opacities(numbered(2, 2, p), sheet.at(0.5, 0.5, angle)) == [number]
+}
