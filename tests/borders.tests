@@ -247,3 +247,55 @@ test "a border that slopes at all has a right side, unless its angle was only ro
   sheet = Sheet { width: 1, height: 1 }
   expect sheet.opacities(numbered(2, 2, p), sheet.at(0.5, 0.5, angle)) == [number]
 }
+
+// However near counts as on, there's a limit to it, where rounding could again pick the side. This
+// closes in on the limit between `low` and `high`, and gives the doubles around it.
+fn around_limit(low: F64, high: F64, is_past: fn(F64) -> Bool) -> List<F64> {
+  expect not is_past(low) and is_past(high)
+  var before = low.ordered_bits(), after = high.ordered_bits()
+  while after - before > 1 {
+    middle = before + (after - before) / 2
+    if is_past(F64.from_ordered_bits(middle)) { after = middle } else { before = middle }
+  }
+
+  List.filled_by(8, i => F64.from_ordered_bits(before - 3 + u64(i)))
+}
+
+fn Sheet.slid(self, to: F64, is_down: Bool, angle: F64) -> Pose {
+  if is_down { @at(9.25, to, angle) } else { @at(to, 9.25, angle) }
+}
+
+// A pitch that's worked out another way can differ in its last digits.
+type Digits = Int where -2 <= it <= 2
+
+test "a stencil at the paper's pitch prints each cell once, even just where it jumps by a pixel" (
+  pitch: Pitch,
+  digits: Digits,
+  width: Count,
+  height: Count,
+  turns: Turns,
+) {
+  sheet = Sheet { width: 20, height: 20, pixel_mm: pitch.mm }
+  shape = numbered(width, height, pitch.mm * (1.0 + F64(digits) * F64.epsilon()))
+  angle = 90.0 * F64(turns)
+  start = sheet.opacities(shape, sheet.at(9.25, 9.25, angle))
+  expect start.filter(opacity => opacity != 0).sorted() == series(1, width * height, 1)
+
+  for is_down in [false, true] {
+    end = sheet.opacities(shape, sheet.slid(10.25, is_down, angle))
+    places = around_limit(9.25, 10.25, to => {
+      sheet.opacities(shape, sheet.slid(to, is_down, angle)) != start
+    })
+
+    for to in places {
+      printed = sheet.opacities(shape, sheet.slid(to, is_down, angle))
+      expect printed == start or printed == end
+    }
+  }
+}
+
+test "a long stencil keeps its hairlines at the limit of how near counts as on" {
+  pose = Pose { ..a4_row.at(1240.0, 0.5), x_mm: 1240.0 * p + 1e-7 }
+  dark = a4_row.dark_pixels([(hairlines(1181, 0, 2), pose)])
+  expect dark == series(649, 1829, 2) or dark == series(650, 1830, 2)
+}
