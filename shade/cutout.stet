@@ -73,7 +73,7 @@ fn Cutout.locate(self, point: Point) -> Point {
 // far less than the smallest cell. It's the same for every cutout, so that two agree at a seam.
 fn nearness_mm(paper: Grid) -> F64 { max(1e-7, 1e-10 * paper.pitch_mm) }
 
-// A sine or cosine that's smaller than this is only the rounding of a right angle.
+// A sine, a cosine or a ratio that misses 0 or 1 by no more than this has only been rounded.
 const rounding = 1e-12
 
 // Which way along an axis, 1 or -1, leads to the right of a border that crosses it, or below one
@@ -84,11 +84,31 @@ fn rightward(x: F64, y: F64) -> F64 {
 
 // A step, in cells along the cutout's own axes, that takes a pixel's center off any border that
 // it's on, to the side where it counts as lying.
-pub fn Cutout.nudge(self, paper: Grid) -> Point {
+fn Cutout.step_off_border(self, paper: Grid) -> Point {
   cells = nearness_mm(paper) / @cells.pitch_mm
   Point {
     x: cells * rightward(@placement.cos, @placement.sin),
     y: cells * rightward(-@placement.sin, @placement.cos),
+  }
+}
+
+// Whether the cells are the size of the paper's pixels, and square to them.
+fn Cutout.matches(self, paper: Grid) -> Bool {
+  (@cells.pitch_mm / paper.pitch_mm).is_near(1.0, rounding)
+    and min(@placement.cos.abs(), @placement.sin.abs()) <= rounding
+}
+
+// A step, in cells, that takes each pixel's center into the cell that counts as over it.
+pub fn Cutout.nudge(self, paper: Grid) -> Point {
+  step = @step_off_border(paper)
+  if not @matches(paper) { return step }
+
+  // Every center is equally near a border, so at the limit of nearness, rounding would send some
+  // each way. Instead the first pixel decides, and all of them go to the middles of their cells.
+  first = @locate(paper.center(0, 0))
+  Point {
+    x: (first.x + step.x).floor() + 0.5 - first.x,
+    y: (first.y + step.y).floor() + 0.5 - first.y,
   }
 }
 
