@@ -207,14 +207,24 @@ test "at any angle, a center on a border counts as to its right, and one that's 
   }
 }
 
-// A square, opaque card.
-type Tile { side: Count, cell: Sixths, turns: Turns }
+// A square, opaque card, which may be painted with a margin of clear cells around it.
+type Tile { side: Count, cell: Sixths, turns: Turns, has_margin: Bool }
+
+fn square(side: Size, margin: Size, cell_mm: F64) -> Shape {
+  width = side + 2 * margin
+  opacity = List.filled_by(width * width, i => {
+    is_inside = margin <= i % width < margin + side and margin <= i / width < margin + side
+    if is_inside { u8(255) } else { u8(0) }
+  })
+
+  Shape { width, height: width, cell_mm, opacity }
+}
 
 // Lays four cards so that their corners meet at (x_mm, y_mm). Each is over 4 pixels wide.
 fn Sheet.tiled(self, tiles: [Tile; 4], x_mm: F64, y_mm: F64, angle: F64) -> List<(Shape, Pose)> {
   List.filled_by(4, i => {
     (side, cell_mm) = (tiles[i].side + 4, @pixel_mm * F64(tiles[i].cell + 5) / 6.0)
-    card = Shape { width: side, height: side, cell_mm, opacity: List.filled(side * side, 255) }
+    card = square(side, if tiles[i].has_margin { 1 } else { 0 }, cell_mm)
     pose = pinned(card, F64(side) / 2.0, F64(side) / 2.0, x_mm, y_mm, angle + 90.0 * F64(i))
     (card, Pose { ..pose, angle: angle + 90.0 * F64(tiles[i].turns) })
   })
@@ -298,4 +308,45 @@ test "a long stencil keeps its hairlines at the limit of how near counts as on" 
   pose = Pose { ..a4_row.at(1240.0, 0.5), x_mm: 1240.0 * p + 1e-7 }
   dark = a4_row.dark_pixels([(hairlines(1181, 0, 2), pose)])
   expect dark == series(649, 1829, 2) or dark == series(650, 1830, 2)
+}
+
+test "no light gets between four cards that meet at the limit of how near counts as on" (
+  pitch: Pitch,
+  tiles: [Tile; 4],
+  degrees: Degrees,
+) {
+  sheet = Sheet { width: 5, height: 5, pixel_mm: pitch.mm }
+  limit_mm = max(1e-7, 1e-10 * pitch.mm)
+  misses = [-1.0, 0.0, 0.5, 0.75, 1.0, 1.25, 1.5]
+  for angle in [0.0, 45.0, F64(degrees) / 10.0] {
+    for u in misses {
+      for v in misses {
+        (dx, dy) = turned(u * limit_mm, v * limit_mm, angle)
+        cards = sheet.tiled(tiles, 2.5 * pitch.mm + dx, 2.5 * pitch.mm + dy, angle)
+        expect sheet.dark_pixels(cards).size == 25
+      }
+    }
+  }
+}
+
+test "two cards touch wherever they meet, even at the limit of how near counts as on" {
+  (sheet, card) = (Sheet { width: 400, height: 1 }, hairlines(10, 0, 1))
+  for k in 20..=379 {
+    left = sheet.at(F64(k) - 4.5 + 1e-7 / p, 0.5)
+    right = sheet.at(F64(k) + 5.5 + 1e-7 / p, 0.5)
+    dark = sheet.dark_pixels([(card, left), (card, right)])
+    expect series(k - 9, k + 9, 1).all(pixel => dark.has(pixel))
+  }
+}
+
+test "light still gets past a card whose neighbor is apart from it, lifted or translucent" {
+  (sheet, card) = (Sheet { width: 1, height: 1 }, hairlines(1, 0, 1))
+  (left, right) = (sheet.at(0.9e-7 / p, 0.5), sheet.at(1.0 + 0.9e-7 / p, 0.5))
+  neighbor = each(
+    (card, sheet.at(1.001, 0.5)),
+    (card, Pose { ..right, lift_mm: 1.0 }),
+    (Shape { ..card, opacity: [254] }, right),
+  )
+
+  expect sheet.doses([(card, left), neighbor])[0] > 0
 }
