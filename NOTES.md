@@ -13,6 +13,7 @@
 6. Washing and drying never add unfixed color, and never weaken the blue that the light fixed.
 7. A call that's refused changes nothing, and bad input never crashes my program.
 8. A flat stencil at the paper's pitch, turned by any number of right angles, prints each cell that's over the sheet on exactly one pixel, wherever I put it.
+9. No light gets between flat opaque cutouts that touch.
 
 ## Other rules
 - A spot is the center of a pixel. A flat cutout's edge is as smooth as the shape that was painted, since nothing is blended across it.

@@ -64,6 +64,8 @@ Each pixel gets the one cell of a flat cutout that's over its center, with no bl
 
 A center counts as on a border if it's within 0.0000001 mm of it, which is about a millionth of a pixel at 300 dpi. (If pixels are over a meter wide, it's a ten-billionth of a pixel.) A border runs from left to right if its slope is at most one in 10^12.
 
+So a flat stencil at the paper's pitch, turned by any number of right angles, prints each cell that's over the sheet on exactly one pixel, wherever it's put. And no light gets between flat opaque cutouts that touch.
+
 ## What's proved
 
 - No call lowers any pixel's dose, and only `expose` changes one.
@@ -75,6 +77,7 @@ A center counts as on a border if it's within 0.0000001 mm of it, which is about
 
 ## What's only tested
 
+- The rule for borders, that a stencil at the paper's pitch prints each cell once, and that no light gets between flat opaque cutouts that touch. The tests include positions at the very limit of how near counts as on.
 - The sun's position (against almanac heights), clouds, and the shadows of lifted cutouts (against a true disc of sun and a ray-traced sky, to within 4% of the light).
 - That dividing the time among calls differently gives the same doses and the same stop, and that a forecast comes true.
 - The response curve and the colors, and that washing and drying never add stain or weaken the blue.

@@ -48,6 +48,11 @@ pub fn Placement.to_own_axes(self, step: Point) -> Point {
   Point { x: @cos * step.x + @sin * step.y, y: @cos * step.y - @sin * step.x }
 }
 
+// Turns a displacement along the cutout's own rows and columns into one on the paper.
+pub fn Placement.to_paper_axes(self, step: Point) -> Point {
+  Point { x: @cos * step.x - @sin * step.y, y: @cos * step.y + @sin * step.x }
+}
+
 pub type Cutout { cells: Grid, opacity: List<u8>, sums: AreaTable, pub placement: Placement }
   where opacity.size == cells.width * cells.height
 
@@ -60,7 +65,7 @@ pub fn Cutout.new(shape: Shape, pose: Pose) -> Cutout fails Problem {
 pub fn Cutout.is_flat(self) -> Bool { @placement.lift_mm == 0.0 }
 
 // Finds the place that's over a point of the paper, in cells from the shape's top left corner.
-fn Cutout.locate(self, point: Point) -> Point {
+pub fn Cutout.locate(self, point: Point) -> Point {
   center = @placement.center
   own = @placement.to_own_axes(Point { x: point.x - center.x, y: point.y - center.y })
   Point {
@@ -71,7 +76,7 @@ fn Cutout.locate(self, point: Point) -> Point {
 
 // A pixel's center that's this near a border counts as on it. That's far more than rounding, and
 // far less than the smallest cell. It's the same for every cutout, so that two agree at a seam.
-fn nearness_mm(paper: Grid) -> F64 { max(1e-7, 1e-10 * paper.pitch_mm) }
+pub fn nearness_mm(paper: Grid) -> F64 { max(1e-7, 1e-10 * paper.pitch_mm) }
 
 // A sine, a cosine or a ratio that misses 0 or 1 by no more than this has only been rounded.
 const rounding = 1e-12
@@ -84,7 +89,7 @@ fn rightward(x: F64, y: F64) -> F64 {
 
 // A step, in cells along the cutout's own axes, that takes a pixel's center off any border that
 // it's on, to the side where it counts as lying.
-fn Cutout.step_off_border(self, paper: Grid) -> Point {
+pub fn Cutout.step_off_border(self, paper: Grid) -> Point {
   cells = nearness_mm(paper) / @cells.pitch_mm
   Point {
     x: cells * rightward(@placement.cos, @placement.sin),

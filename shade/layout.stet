@@ -81,7 +81,7 @@ pub fn Layout.still_views(self, band: Band) -> List<View> {
   for slot in @cutouts {
     cutout = slot else continue
     if cutout.is_flat() {
-      shadows.cast_contact_shadow(cutout, band, edit views)
+      shadows.cast_contact_shadow(cutout, @cutouts, band, edit views)
     } else {
       shadows.cast_sky_shadow(cutout, band, edit views)
     }

@@ -6,6 +6,7 @@ import ../light/sun { Sun }
 import ../units { Share }
 import ./cutout { Cutout, opaque }
 import ./grid { Band, Point, Window }
+import ./seams { is_in_seam }
 import ./skylight { HiddenSky }
 
 pub spec fn is_no_brighter(views: [View], before: [View]) -> Bool {
@@ -23,8 +24,9 @@ pub spec fn covers(cutout: Cutout, band: Band, i: Int) -> Bool {
     and cutout.opacity_over(paper.center(x, y), cutout.nudge(paper)) == opaque
 }
 
-// A cutout that touches the paper stops light from every direction alike.
-pub fn cast_contact_shadow(cutout: Cutout, band: Band, edit views: [View]) {
+// A cutout that touches the paper stops light from every direction alike. `cutouts` are all that
+// are out, since it may touch some of them.
+pub fn cast_contact_shadow(cutout: Cutout, cutouts: [Cutout?], band: Band, edit views: [View]) {
   require views.size == band.size()
 
   claim is_no_brighter(views, old views)
@@ -34,9 +36,14 @@ pub fn cast_contact_shadow(cutout: Cutout, band: Band, edit views: [View]) {
 
   paper = band.grid
   window = cutout.footprint(paper)
-  nudge = cutout.nudge(paper)
+  (nudge, step) = (cutout.nudge(paper), cutout.step_off_border(paper))
   change_each(edit views, band, window, (x, y, view) => {
-    opacity = cutout.opacity_over(paper.center(x, y), nudge)
+    center = paper.center(x, y)
+    opacity = cutout.opacity_over(center, nudge)
+    if opacity != opaque and is_in_seam(center, cutout, step, cutouts, paper) {
+      return View { sun: 0, sky: 0 }
+    }
+
     View { sun: filtered(view.sun, opacity), sky: filtered(view.sky, opacity) }
   })
 }
