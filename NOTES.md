@@ -1,8 +1,7 @@
 # Notes
 
 ## Open questions about the spec
-- **When has an area "reached" its dose?** We take the mean dose of its pixels, so that one marked pixel under a leaf doesn't put the suggestion off for good. It could also mean the least exposed pixel.
-- **Can a long rinse fade the print?** Real ones do. The spec says that washing takes the unfixed color and deepens the rest, so here fixed blue never fades.
+None.
 
 ## Rules that must always hold
 1. Light that a spot has received is never taken back.
@@ -17,10 +16,12 @@
 
 ## Other rules
 - A spot is the center of a pixel. A flat cutout's edge is as smooth as the shape that was painted, since nothing is blended across it.
+- A marked area has reached its dose when the mean of its pixels has.
 - Light is counted on bare paper too, so bare pixels can be part of a mark.
 - The sun moves every 30 seconds, and clouds come and go on any second. Full cloud leaves a quarter of the light, all of it from the sky. There's no twilight.
 - Shadows of several cutouts multiply. That's exact for flat ones, but a little light leaks along the seam between two lifted ones, and two that are stacked hide more sky than they should.
 - The blue is in proportion to the coating's thickness. The paper's white is the caller's, and the hues of the blue and of the unfixed yellow are the library's.
 - Ten minutes of washing clears a full coat to within one level of white. A thin coat clears sooner. Drying is all but done in half a day.
+- Rinsing never fades fixed blue, however long it goes on.
 - Washing or drying for 0 seconds doesn't begin that stage.
 - Cutouts, clouds and the mark can still be changed after washing. Exposing and forecasting are refused.
