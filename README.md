@@ -78,7 +78,7 @@ So a flat stencil at the paper's pitch, turned by any number of right angles, pr
 ## What's only tested
 
 - The rule for borders, that a stencil at the paper's pitch prints each cell once, and that no light gets between flat opaque cutouts that touch. The tests include positions at the very limit of how near counts as on.
-- The sun's position (against almanac heights), clouds, and the shadows of lifted cutouts (against a true disc of sun and a ray-traced sky, to within 4% of the light).
+- The sun's position (against almanac heights), clouds, and the shadows of lifted cutouts against traced rays: one leaf's is within 4% of the light along a straight edge, and within 9% at a corner. Two lifted leaves, and a lifted and a flat one, are traced too.
 - That dividing the time among calls differently gives the same doses and the same stop, and that a forecast comes true.
 - The response curve and the colors, and that washing and drying never add stain or weaken the blue.
 - The C interface, and that the pictures are the same on one core as on several.

@@ -1,0 +1,199 @@
+// Checks the light under several cutouts against rays that are traced through the shapes and poses
+// as they were given. It shares none of the library's geometry.
+
+import math { tau }
+import ../color/curve { Patch }
+import ../color/pigment { Color }
+import ../light/sky { Cloud }
+import ../light/sun { Site }
+import ../shade/cutout { Pose, Shape }
+import ../sunprint { Paper, Print }
+import ../units { sun_second }
+
+// The sheet is square, with pixels of 1 mm.
+const side = 12
+const ray_count = 1000
+
+// A direction, with x to the paper's right, y toward its bottom edge, and z up.
+type Ray { x: F64, y: F64, z: F64 }
+type Leaf { shape: Shape, pose: Pose }
+
+// The fraction of the light along a ray from (x, y) on the paper that gets through the leaf.
+fn Leaf.passes(self, x: F64, y: F64, ray: Ray) -> F64 {
+  dx = x + @pose.lift_mm * ray.x / ray.z - @pose.x_mm
+  dy = y + @pose.lift_mm * ray.y / ray.z - @pose.y_mm
+  (cells, angle) = (dx.hypot(dy) / @shape.cell_mm, dy.atan2(dx) - @pose.angle.to_radians())
+  column = (cells * angle.cos() + F64(@shape.width) / 2.0).floor().to_int(0, @shape.width - 1)
+  row = (cells * angle.sin() + F64(@shape.height) / 2.0).floor().to_int(0, @shape.height - 1)
+  1.0 - F64(@shape.opacity[(row else return 1.0) * @shape.width + (column else return 1.0)]) / 255.0
+}
+
+// Points that are spread evenly over a disc of radius 1.
+fn in_disc(k: Int) -> (F64, F64) {
+  (radius, angle) = (((F64(k) + 0.5) / F64(ray_count)).sqrt(), F64(k) * tau * 0.618033988749895)
+  (radius * angle.cos(), radius * angle.sin())
+}
+
+// Rays to an evenly bright sky, which each bring the same light to level paper.
+fn sky_rays() -> List<Ray> {
+  List.filled_by(ray_count, k => {
+    (x, y) = in_disc(k)
+    Ray { x, y, z: (1.0 - x * x - y * y).sqrt() }
+  })
+}
+
+// Rays to the sun's disc, which is 0.533 degrees wide.
+fn sun_rays(site: Site) -> List<Ray> {
+  sun = site.sun(15.0)
+  (level, radius) = (sun.x.hypot(sun.y), 0.2665.to_radians())
+  List.filled_by(ray_count, k => {
+    (across, up) = in_disc(k)
+    Ray {
+      x: sun.x + radius * (-across * sun.y - up * sun.x * sun.z) / level,
+      y: sun.y + radius * (across * sun.x - up * sun.y * sun.z) / level,
+      z: sun.z + radius * up * level,
+    }
+  })
+}
+
+// The fraction of the rays' light that gets through all the leaves to a pixel. A lifted leaf's
+// shadow is averaged over the pixel, and a flat leaf counts at its center.
+fn traced(leaves: [Leaf], pixel: Int, rays: [Ray]) -> F64 {
+  (x, y) = (F64(pixel % side) + 0.5, F64(pixel / side) + 0.5)
+  var total = 0.0
+  for k, ray in rays {
+    dx = (F64(k) * 0.7548776662466927).floor_mod(1.0) - 0.5
+    dy = (F64(k) * 0.5698402909980532).floor_mod(1.0) - 0.5
+    var light = 1.0
+    for leaf in leaves {
+      spread = if leaf.pose.lift_mm == 0.0 { 0.0 } else { 1.0 }
+      light *= leaf.passes(x + spread * dx, y + spread * dy, ray)
+    }
+
+    total += light
+  }
+
+  total / F64(rays.size)
+}
+
+// Each pixel's dose after 30 seconds.
+fn doses(leaves: [Leaf], site: Site, cover: F64) -> List<F64> {
+  white = Color { red: 255, green: 255, blue: 255 }
+  coating = List.filled(side * side, u8(255))
+  paper = Paper { width: side, height: side, pixel_mm: 1.0, coating, white }
+  var print = Print.new(paper, [Patch { dose: 1, depth: 1.0 }], site)
+  print.add_cloud(Cloud { start: 0, end: 30, cover })
+  for leaf in leaves { _ = print.add_cutout(leaf.shape, leaf.pose) }
+  print.expose(30)
+  print.doses().map(dose => F64(dose) / F64(sun_second))
+}
+
+// The fractions of the sun's and of the sky's light that reached a pixel.
+type Shares { sun: F64, sky: F64 }
+
+// Under full cloud all the light is from the sky, which tells the two apart on a clear day.
+fn printed(leaves: [Leaf], site: Site) -> List<Shares> {
+  (clear, overcast) = (doses(leaves, site, 0.0), doses(leaves, site, 1.0))
+  (open, daylight) = (doses([], site, 1.0)[0], site.sun(15.0).clear_daylight())
+  List.filled_by(side * side, i => {
+    sky = overcast[i] / open
+    Shares { sun: (clear[i] / 30.0 - sky * daylight.diffuse) / daylight.direct, sky }
+  })
+}
+
+type Offset = Int where -6 <= it <= 6
+type Lift = Int where 1 <= it <= 30
+type Hours = Int where -3 <= it <= 3
+
+// A leaf of three by two cells, whose sun shadow falls (x, y) mm from the middle of the sheet.
+type Drawn { clearness: [u8; 6], x: Offset, y: Offset, angle: i8, lift_mm: Lift }
+
+fn Drawn.at(self, lift_mm: Int, site: Site) -> Leaf {
+  sun = site.sun(15.0)
+  Leaf {
+    shape: Shape { width: 3, height: 2, cell_mm: 3.0, opacity: @clearness.map(level => ~level) },
+    pose: Pose {
+      x_mm: F64(@x) + 6.03 + F64(lift_mm) * sun.x / sun.z,
+      y_mm: F64(@y) + 6.07 + F64(lift_mm) * sun.y / sun.z,
+      angle: 1.5 * F64(@angle),
+      lift_mm: F64(lift_mm),
+    },
+  }
+}
+
+fn site_at(hours: Hours, bearing: i8) -> Site {
+  Site { latitude: 45.0, day: 150, start_time: (12 + hours) * 3600, bearing: 2.0 * F64(bearing) }
+}
+
+fn traced_shares(leaves: [Leaf], site: Site) -> List<Shares> {
+  (sun, sky) = (sun_rays(site), sky_rays())
+  List.filled_by(side * side, i => {
+    Shares { sun: traced(leaves, i, sun), sky: traced(leaves, i, sky) }
+  })
+}
+
+fn multiplied(first: [Shares], second: [Shares]) -> List<Shares> {
+  List.filled_by(first.size, i => {
+    Shares { sun: first[i].sun * second[i].sun, sky: first[i].sky * second[i].sky }
+  })
+}
+
+// The library blurs with rectangles along a leaf's own axes, which is least true at its corners.
+// There it's off by up to 7.5% of the sun and 4.5% of the sky, and these rays add another 1.5%.
+fn expect_close(shares: [Shares], expected: [Shares], lifted_leaves: F64) {
+  var total = 0.0
+  for i, share in shares {
+    expect share.sun.is_near(expected[i].sun, 0.09 * lifted_leaves)
+    expect share.sky.is_near(expected[i].sky, 0.06 * lifted_leaves)
+    total += max((share.sun - expected[i].sun).abs(), (share.sky - expected[i].sky).abs())
+  }
+
+  expect total / F64(shares.size) <= 0.02 * lifted_leaves
+}
+
+test "under a lifted leaf and a flat one, the light is what gets through both" (
+  lifted: Drawn,
+  flat: Drawn,
+  is_flat_first: Bool,
+  hours: Hours,
+  bearing: i8,
+) {
+  set_time_limit(120s)
+
+  site = site_at(hours, bearing)
+  var leaves: List<Leaf> = [lifted.at(lifted.lift_mm, site), flat.at(0, site)]
+  if is_flat_first { leaves.reverse() }
+  expect_close(printed(leaves, site), traced_shares(leaves, site), lifted_leaves: 1.0)
+}
+
+test "the shadows of two lifted leaves multiply" (a: Drawn, b: Drawn, hours: Hours, bearing: i8) {
+  set_time_limit(120s)
+
+  site = site_at(hours, bearing)
+  (first, second) = (a.at(a.lift_mm, site), b.at(b.lift_mm, site))
+  expected = multiplied(traced_shares([first], site), traced_shares([second], site))
+  expect_close(printed([first, second], site), expected, lifted_leaves: 2.0)
+}
+
+test "each of three leaves takes the same share as it does alone, to within rounding" (
+  drawn: [Drawn; 3],
+  is_flat: [Bool; 3],
+  hours: Hours,
+  bearing: i8,
+) {
+  site = site_at(hours, bearing)
+  leaves = List.filled_by(3, k => drawn[k].at(if is_flat[k] { 0 } else { drawn[k].lift_mm }, site))
+  alone = leaves.map(leaf => printed([leaf], site))
+  expected = multiplied(multiplied(alone[0], alone[1]), alone[2])
+  for i, share in printed(leaves, site) {
+    expect share.sun.is_near(expected[i].sun, 0.003) and share.sky.is_near(expected[i].sky, 0.003)
+  }
+}
+
+test "under two lifted leaves whose shadows are apart, the light is what gets past both" {
+  site = site_at(each(-2, 1), 20)
+  left = Drawn { clearness: [0, 0, 90, 0, 255, 0], x: -6, y: -4, angle: 10, lift_mm: 2 }
+  right = Drawn { ..left, x: 6, y: 4, angle: -50 }
+  leaves = [left.at(2, site), right.at(each(1, 5, 12), site)]
+  expect_close(printed(leaves, site), traced_shares(leaves, site), lifted_leaves: 1.0)
+}
