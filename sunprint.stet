@@ -39,11 +39,22 @@ pub type Print {
 }
   claim @exposure.doses.size == @paper.coating.size
   claim @exposure.doses.size == @layout.paper.width * @layout.paper.height
+  claim @layout.paper.width == @paper.width and @layout.paper.height == @paper.height
+  claim identical(@layout.paper.pitch_mm, @paper.pixel_mm) and 0.001 <= @paper.pixel_mm <= 1e6
   // **Light is never taken back.**
   claim every method {
     every i, dose in old @exposure.doses { @exposure.doses[i] >= dose }
   }
   claim every method { identical(@paper, old @paper) }
+  claim every method {
+    identical(@curve, old @curve) and identical(@sky.site, old @sky.site)
+  }
+  claim every method except [add_cloud] { identical(@sky, old @sky) }
+  claim every method except [add_cutout, move_cutout, remove_cutout] {
+    identical(@layout.cutouts, old @layout.cutouts)
+  }
+  claim every method except [wash, dry] { identical(@finish, old @finish) }
+  claim every method except [expose] { @exposure.elapsed == old @exposure.elapsed }
   claim every method except [expose] { @exposure.doses == old @exposure.doses }
   claim every method except [mark] { identical(@exposure.mark, old @exposure.mark) }
   claim every method except [mark, expose] { @exposure.stop == old @exposure.stop }
@@ -54,6 +65,21 @@ pub type Print {
 // Puts a coated sheet out in the sun. `strip` is its response curve, in order of dose. The print
 // keeps its own copy of all that it's given, here and in every other call.
 export fn Print.new(paper: Paper, strip: [Patch], site: Site) -> Print fails Problem {
+  claim if succeeds {
+    identical(result.paper, paper)
+      and identical(result.curve.patches, strip)
+      and identical(result.sky.site, site)
+  }
+
+  claim if succeeds {
+    result.sky.clouds.is_empty()
+      and result.layout.cutouts.is_empty()
+      and result.exposure.mark is none
+      and result.exposure.elapsed == 0
+      and result.finish.washed == 0
+      and every dose in result.exposure.doses { dose == 0 }
+  }
+
   grid = Grid.new(paper.width, paper.height, paper.pixel_mm, paper.coating.size)
   Print {
     paper,
@@ -66,18 +92,49 @@ export fn Print.new(paper: Paper, strip: [Patch], site: Site) -> Print fails Pro
 }
 
 // Adds a cloud to the weather. Any part of it that's already in the past has no effect.
-export fn Print.add_cloud(edit self, cloud: Cloud) fails Problem { @sky.add_cloud(cloud) }
+export fn Print.add_cloud(edit self, cloud: Cloud) fails Problem {
+  claim succeeds == (0 <= cloud.start <= cloud.end and 0.0 <= cloud.cover <= 1.0)
+  claim if succeeds { identical(@sky.clouds, old @sky.clouds + [cloud]) }
+
+  @sky.add_cloud(cloud)
+}
 
 // Puts a cutout out, and returns its id.
 export fn Print.add_cutout(edit self, shape: Shape, pose: Pose) -> Size fails Problem {
+  claim succeeds == (shape.is_valid() and pose.is_valid())
+  claim if succeeds {
+    result == old @layout.cutouts.size
+      and @layout.cutouts.size == result + 1
+      and identical(@layout.cutouts[..result], old @layout.cutouts)
+      and @layout.cutouts[result] is some(cutout)
+      and cutout.is_given(shape, pose)
+  }
+
   @layout.add(shape, pose)
 }
 
 // Shifts, turns, lifts or lowers a cutout. That takes no time.
-export fn Print.move_cutout(edit self, id: Int, pose: Pose) fails Problem { @layout.move(id, pose) }
+export fn Print.move_cutout(edit self, id: Int, pose: Pose) fails Problem {
+  claim succeeds == (old @layout.has(id) and pose.is_valid())
+  claim if succeeds {
+    (old @layout.cutouts)[id] is some(before)
+      and @layout.cutouts.get(id) is some(some(cutout))
+      and cutout.is_given(before.shape(), pose)
+      and identical(@layout.cutouts, (old @layout.cutouts).with_item_at(id, cutout))
+  }
+
+  @layout.move(id, pose)
+}
 
 // Takes a cutout away for good.
-export fn Print.remove_cutout(edit self, id: Int) fails Problem { @layout.remove(id) }
+export fn Print.remove_cutout(edit self, id: Int) fails Problem {
+  claim succeeds == old @layout.has(id)
+  claim if succeeds {
+    identical(@layout.cutouts, (old @layout.cutouts).with_item_at(id, none))
+  }
+
+  @layout.remove(id)
+}
 
 // Marks the pixels where `area` isn't 0, and sets the mean dose that they should get. This replaces
 // any earlier mark, and its suggestion. Light that they've already had counts.
@@ -87,6 +144,8 @@ export fn Print.mark(edit self, area: [u8], target: Int) fails Problem {
       and mark.target == target
       and mark.spots == range_list(0, area.size).filter(i => area[i] != 0)
   }
+
+  claim if succeeds and @exposure.stop is some(stop) { stop == @exposure.elapsed }
 
   if area.size != @paper.coating.size { fail :bad_size }
   @exposure.watch(Mark.new(area, target))

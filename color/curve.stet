@@ -10,7 +10,7 @@ pub data Patch {
   depth: F64,
 }
 
-pub type Curve { patches: List<Patch> }
+pub type Curve { pub readonly patches: List<Patch> }
   where not patches.is_empty() and patches.all(patch => patch.dose >= 0)
 
 // The depths needn't rise, since real strips are noisy, and can pale again when they're

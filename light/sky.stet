@@ -23,7 +23,7 @@ pub data Cloud {
 // This much of the light that a cloud stops still comes down, spread over the sky.
 const scattered_share = 0.25
 
-pub type Sky { site: Site, clouds: List<Cloud> = [] }
+pub type Sky { pub readonly site: Site, pub readonly clouds: List<Cloud> = [] }
 
 pub fn Sky.new(site: Site) -> Sky fails Problem {
   site.validate()

@@ -27,20 +27,29 @@ pub data Pose {
   lift_mm: F64,
 }
 
+pub spec fn Shape.is_valid(self) -> Bool { grid.is_valid(@width, @height, @cell_mm, @opacity.size) }
+
+pub spec fn Pose.is_valid(self) -> Bool {
+  @x_mm.abs() <= 1e6 and @y_mm.abs() <= 1e6 and @angle.is_finite() and 0.0 <= @lift_mm <= 1e6
+}
+
+pub spec fn Pose.cos(self) -> F64 { @angle.floor_mod(360.0).to_radians().cos() }
+
+pub spec fn Pose.sin(self) -> F64 { @angle.floor_mod(360.0).to_radians().sin() }
+
 // A pose that has been checked, with its angle worked out.
-pub type Placement { center: Point, cos: F64, sin: F64, pub readonly lift_mm: F64 }
+pub type Placement { pub readonly pose: Pose, cos: F64, sin: F64 }
+  claim @pose.is_valid() and identical(@cos, @pose.cos()) and identical(@sin, @pose.sin())
 
 pub fn Placement.new(pose: Pose) -> Placement fails Problem {
+  claim succeeds == pose.is_valid()
+  claim if succeeds { identical(result.pose, pose) }
+
   if not (pose.x_mm.abs() <= max_length_mm and pose.y_mm.abs() <= max_length_mm) { fail :bad_pose }
   if not (pose.angle.is_finite() and 0.0 <= pose.lift_mm <= max_length_mm) { fail :bad_pose }
 
   angle = pose.angle.floor_mod(360.0).to_radians()
-  Placement {
-    center: Point { x: pose.x_mm, y: pose.y_mm },
-    cos: angle.cos(),
-    sin: angle.sin(),
-    lift_mm: pose.lift_mm,
-  }
+  Placement { pose, cos: angle.cos(), sin: angle.sin() }
 }
 
 // Turns a displacement on the paper into one along the cutout's own rows and columns.
@@ -55,19 +64,34 @@ pub fn Placement.to_paper_axes(self, step: Point) -> Point {
 
 pub type Cutout { cells: Grid, opacity: List<u8>, sums: AreaTable, pub placement: Placement }
   where opacity.size == cells.width * cells.height
+  claim 0.001 <= @cells.pitch_mm <= 1e6
+
+pub spec fn Cutout.shape(self) -> Shape {
+  Shape { width: @cells.width, height: @cells.height, cell_mm: @cells.pitch_mm, opacity: @opacity }
+}
+
+pub spec fn Cutout.pose(self) -> Pose { @placement.pose }
+
+// Whether this is the very shape that was given, in the very pose.
+pub spec fn Cutout.is_given(self, shape: Shape, pose: Pose) -> Bool {
+  identical(@shape(), shape) and identical(@pose(), pose)
+}
 
 pub fn Cutout.new(shape: Shape, pose: Pose) -> Cutout fails Problem {
+  claim succeeds == (shape.is_valid() and pose.is_valid())
+  claim if succeeds { result.is_given(shape, pose) }
+
   cells = Grid.new(shape.width, shape.height, shape.cell_mm, shape.opacity.size)
   placement = Placement.new(pose)
   Cutout { cells, opacity: shape.opacity, sums: AreaTable.new(cells, shape.opacity), placement }
 }
 
-pub fn Cutout.is_flat(self) -> Bool { @placement.lift_mm == 0.0 }
+pub fn Cutout.is_flat(self) -> Bool { @placement.pose.lift_mm == 0.0 }
 
 // Finds the place that's over a point of the paper, in cells from the shape's top left corner.
 pub fn Cutout.locate(self, point: Point) -> Point {
-  center = @placement.center
-  own = @placement.to_own_axes(Point { x: point.x - center.x, y: point.y - center.y })
+  pose = @placement.pose
+  own = @placement.to_own_axes(Point { x: point.x - pose.x_mm, y: point.y - pose.y_mm })
   Point {
     x: own.x / @cells.pitch_mm + F64(@cells.width) / 2.0,
     y: own.y / @cells.pitch_mm + F64(@cells.height) / 2.0,
@@ -149,7 +173,7 @@ pub fn Cutout.window(self, paper: Grid, offset: Point, margin: Point) -> Window 
   (cos, sin) = (@placement.cos.abs(), @placement.sin.abs())
   reach = Point { x: cos * half_width + sin * half_height, y: sin * half_width + cos * half_height }
   paper.window(
-    Point { x: @placement.center.x - offset.x, y: @placement.center.y - offset.y },
+    Point { x: @placement.pose.x_mm - offset.x, y: @placement.pose.y_mm - offset.y },
     reach,
   )
 }

@@ -11,9 +11,17 @@ pub type Side = Int where 1 <= it <= 1 << 56
 // Each cell is `pitch_mm` wide.
 pub data Grid { width: Side, height: Side, pitch_mm: F64 } where width * height <= 1 << 56
 
+pub spec fn is_valid(width: Int, height: Int, pitch_mm: F64, count: Int) -> Bool {
+  width >= 1 and height >= 1 and width * height == count and 0.001 <= pitch_mm <= 1e6
+}
+
 // Checks the measurements that were given for an array of `count` cells.
 pub fn Grid.new(width: Int, height: Int, pitch_mm: F64, count: Size) -> Grid fails Problem {
+  claim succeeds == is_valid(width, height, pitch_mm, count)
   claim if succeeds { result.width * result.height == count }
+  claim if succeeds {
+    result.width == width and result.height == height and identical(result.pitch_mm, pitch_mm)
+  }
 
   if not (1 <= width <= count and 1 <= height <= count) { fail :bad_size }
   if width.checked_mul(height) != count { fail :bad_size }

@@ -12,7 +12,7 @@ import ./shadows
 // comes to mean another.
 pub type Layout {
   pub readonly paper: Grid,
-  cutouts: List<Cutout?> = [],
+  pub readonly cutouts: List<Cutout?> = [],
   // The result of `still_views`, unless a cutout has changed since it was worked out.
   still: List<View>? = none,
 }
@@ -54,7 +54,7 @@ pub fn Layout.remove(edit self, id: Int) fails Problem {
   @still = none
 }
 
-fn Layout.has(self, id: Int) -> Bool { 0 <= id < @cutouts.size and @cutouts[id] is not none }
+pub fn Layout.has(self, id: Int) -> Bool { 0 <= id < @cutouts.size and @cutouts[id] is not none }
 
 // How much of the light reaches each pixel while the sun is at `sun`.
 pub fn Layout.views(edit self, sun: Sun) -> List<View> {

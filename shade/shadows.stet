@@ -76,7 +76,7 @@ pub fn cast_sun_shadow(cutout: Cutout, sun: Sun, band: Band, edit views: [View])
   if sun.z <= 0.0 { return }
 
   paper = band.grid
-  lift = cutout.placement.lift_mm
+  lift = cutout.placement.pose.lift_mm
   slope = Point { x: sun.x / sun.z, y: sun.y / sun.z }
   offset = Point { x: lift * slope.x, y: lift * slope.y }
 

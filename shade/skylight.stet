@@ -36,7 +36,7 @@ fn square_weights() -> [F64; 7] {
 
 // A square is never smaller than a pixel, however low the cutout is.
 fn square(reach: F64, cutout: Cutout, paper: Grid) -> Point {
-  mm = max(reach * cutout.placement.lift_mm, paper.pitch_mm / 2.0)
+  mm = max(reach * cutout.placement.pose.lift_mm, paper.pitch_mm / 2.0)
   Point { x: mm, y: mm }
 }
 
@@ -58,7 +58,7 @@ pub fn HiddenSky.new(cutout: Cutout, paper: Grid) -> HiddenSky {
 
   margin = square(reaches[reaches.size - 1], cutout, paper)
   window = cutout.window(paper, Point { x: 0.0, y: 0.0 }, margin)
-  spacing = (cutout.placement.lift_mm / 8.0 / paper.pitch_mm).to_int_clamped(
+  spacing = (cutout.placement.pose.lift_mm / 8.0 / paper.pitch_mm).to_int_clamped(
     1,
     max(paper.width, paper.height),
   )

@@ -7,7 +7,7 @@ fn traced(point: Point, cutout: Cutout) -> F64 {
   var stopped = 0.0
   for ray in 0..rays {
     sine = ((F64(ray) + 0.5) / F64(rays)).sqrt()
-    distance = cutout.placement.lift_mm * sine / (1.0 - sine * sine).sqrt()
+    distance = cutout.placement.pose.lift_mm * sine / (1.0 - sine * sine).sqrt()
     angle = F64(ray) * tau * 0.618033988749895
     hit = Point { x: point.x + distance * angle.cos(), y: point.y + distance * angle.sin() }
     stopped += F64(cutout.opacity_over(hit, nudge: Point { x: 0.0, y: 0.0 })) / 255.0
