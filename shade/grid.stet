@@ -72,3 +72,8 @@ pub fn Band.around(grid: Grid, first: Size, last: Size) -> Band {
 pub fn Band.start(self) -> Size { @top * @grid.width }
 
 pub fn Band.size(self) -> Size { (@bottom - @top) * @grid.width }
+
+// The column and the row in the grid of the band's cell `i`.
+pub spec fn Band.x(self, i: Int) -> Int { i % @grid.width }
+
+pub spec fn Band.y(self, i: Int) -> Int { @top + i / @grid.width }

@@ -17,6 +17,48 @@ pub type Layout {
   still: List<View>? = none,
 }
   claim if @still is some(still) { is_dark_where_covered(still, @cutouts, Band.whole(@paper)) }
+  // The saved views are never out of date.
+  claim if @still is some(still) { are_still_views(still, @cutouts, Band.whole(@paper)) }
+
+// The view from the pixel (x, y), which depends only on the cutouts and the sun.
+pub spec fn view_from(cutouts: [Cutout?], sun: Sun, paper: Grid, x: Int, y: Int) -> View {
+  after_sun_shadows(still_view(cutouts, cutouts.size, paper, x, y), cutouts, sun, paper, x, y)
+}
+
+// The view with the still shadows of the first `count` cutouts.
+pub spec fn still_view(cutouts: [Cutout?], count: Int, paper: Grid, x: Int, y: Int) -> View {
+  if not 0 < count <= cutouts.size { return View { sun: whole_share, sky: whole_share } }
+
+  view = still_view(cutouts, count - 1, paper, x, y)
+  cutout = cutouts[count - 1] else return view
+  if cutout.is_flat() {
+    shadows.after_contact_shadow(view, cutout, cutouts, paper, x, y)
+  } else {
+    shadows.after_sky_shadow(view, cutout, paper, x, y)
+  }
+}
+
+spec fn after_sun_shadows(
+  still: View,
+  cutouts: [Cutout?],
+  sun: Sun,
+  paper: Grid,
+  x: Int,
+  y: Int,
+) -> View {
+  claim result.sun <= still.sun and result.sky == still.sky
+
+  slot = cutouts.last() else return still
+  view = after_sun_shadows(still, cutouts[..cutouts.size - 1], sun, paper, x, y)
+  cutout = slot else return view
+  if cutout.is_flat() { view } else { shadows.after_sun_shadow(view, cutout, sun, paper, x, y) }
+}
+
+spec fn are_still_views(views: [View], cutouts: [Cutout?], band: Band) -> Bool {
+  views.size == band.size() and every i, view in views {
+    view == still_view(cutouts, cutouts.size, band.grid, band.x(i), band.y(i))
+  }
+}
 
 // Whether an opaque part of some flat cutout is on the pixel whose index is `i`.
 pub spec fn Layout.covers(self, i: Int) -> Bool { is_covered(@cutouts, Band.whole(@paper), i) }
@@ -63,6 +105,10 @@ pub fn Layout.views(edit self, sun: Sun) -> List<View> {
     if @covers(i) { view.is_dark() }
   }
 
+  claim every i, view in result {
+    view == view_from(@cutouts, sun, @paper, i % @paper.width, i / @paper.width)
+  }
+
   claim identical(@cutouts, old @cutouts) and identical(@paper, old @paper)
 
   band = Band.whole(@paper)
@@ -76,9 +122,14 @@ pub fn Layout.views(edit self, sun: Sun) -> List<View> {
 // The views with just the shadows that don't depend on where the sun is.
 pub fn Layout.still_views(self, band: Band) -> List<View> {
   claim is_dark_where_covered(result, @cutouts, band)
+  claim are_still_views(result, @cutouts, band)
 
   var views = List.filled(band.size(), View { sun: whole_share, sky: whole_share })
-  for slot in @cutouts {
+  for done, slot in @cutouts {
+    invariant views.size == band.size() and every i, view in views {
+      view == still_view(@cutouts, done, band.grid, band.x(i), band.y(i))
+    }
+
     cutout = slot else continue
     if cutout.is_flat() {
       shadows.cast_contact_shadow(cutout, @cutouts, band, edit views)
@@ -94,9 +145,16 @@ pub fn Layout.add_sun_shadows(self, still: [View], band: Band, sun: Sun) -> List
   require still.size == band.size()
 
   claim shadows.is_no_brighter(result, still)
+  claim every i, view in result {
+    view == after_sun_shadows(still[i], @cutouts, sun, band.grid, band.x(i), band.y(i))
+  }
 
   var views = copy still
-  for slot in @cutouts {
+  for done, slot in @cutouts {
+    invariant views.size == still.size and every i, view in views {
+      view == after_sun_shadows(still[i], @cutouts[..done], sun, band.grid, band.x(i), band.y(i))
+    }
+
     cutout = slot else continue
     if not cutout.is_flat() { shadows.cast_sun_shadow(cutout, sun, band, edit views) }
   }

@@ -5,7 +5,7 @@ import ../light/exposure { View }
 import ../light/sun { Sun }
 import ../units { Share }
 import ./cutout { Cutout, opaque }
-import ./grid { Band, Point, Window }
+import ./grid { Band, Grid, Point, Window }
 import ./seams { is_in_seam }
 import ./skylight { HiddenSky }
 
@@ -24,6 +24,48 @@ pub spec fn covers(cutout: Cutout, band: Band, i: Int) -> Bool {
     and cutout.opacity_over(paper.center(x, y), cutout.nudge(paper)) == opaque
 }
 
+// What's left of the view from the pixel (x, y) after each kind of shadow. None of these depends on
+// the band that's being worked out.
+pub spec fn after_contact_shadow(
+  view: View,
+  cutout: Cutout,
+  cutouts: [Cutout?],
+  paper: Grid,
+  x: Int,
+  y: Int,
+) -> View {
+  if not cutout.footprint(paper).has(x, y) { return view }
+
+  center = paper.center(x, y)
+  opacity = cutout.opacity_over(center, cutout.nudge(paper))
+  if opacity != opaque
+      and is_in_seam(center, cutout, cutout.step_off_border(paper), cutouts, paper) {
+    return View { sun: 0, sky: 0 }
+  }
+
+  View { sun: filtered(view.sun, opacity), sky: filtered(view.sky, opacity) }
+}
+
+pub spec fn after_sky_shadow(view: View, cutout: Cutout, paper: Grid, x: Int, y: Int) -> View {
+  stopped = skylight.hidden_at(cutout, paper, x, y) else return view
+  View { ..view, sky: dimmed(view.sky, stopped) }
+}
+
+pub spec fn after_sun_shadow(
+  view: View,
+  cutout: Cutout,
+  sun: Sun,
+  paper: Grid,
+  x: Int,
+  y: Int,
+) -> View {
+  if sun.z <= 0.0 { return view }
+
+  hidden = HiddenSun.new(cutout, sun, paper)
+  if not hidden.window.has(x, y) { return view }
+  View { ..view, sun: dimmed(view.sun, hidden.at(cutout, paper.center(x, y))) }
+}
+
 // A cutout that touches the paper stops light from every direction alike. `cutouts` are all that
 // are out, since it may touch some of them.
 pub fn cast_contact_shadow(cutout: Cutout, cutouts: [Cutout?], band: Band, edit views: [View]) {
@@ -32,6 +74,10 @@ pub fn cast_contact_shadow(cutout: Cutout, cutouts: [Cutout?], band: Band, edit 
   claim is_no_brighter(views, old views)
   claim every i, view in views {
     if covers(cutout, band, i) { view.is_dark() }
+  }
+
+  claim every i, view in views {
+    view == after_contact_shadow((old views)[i], cutout, cutouts, band.grid, band.x(i), band.y(i))
   }
 
   paper = band.grid
@@ -57,6 +103,9 @@ pub fn cast_sky_shadow(cutout: Cutout, band: Band, edit views: [View]) {
   require views.size == band.size()
 
   claim is_no_brighter(views, old views)
+  claim every i, view in views {
+    view == after_sky_shadow((old views)[i], cutout, band.grid, band.x(i), band.y(i))
+  }
 
   hidden = HiddenSky.new(cutout, band.grid)
   change_each(edit views, band, hidden.window, (x, y, view) => {
@@ -72,10 +121,23 @@ pub fn cast_sun_shadow(cutout: Cutout, sun: Sun, band: Band, edit views: [View])
   require views.size == band.size()
 
   claim is_no_brighter(views, old views)
+  claim every i, view in views {
+    view == after_sun_shadow((old views)[i], cutout, sun, band.grid, band.x(i), band.y(i))
+  }
 
   if sun.z <= 0.0 { return }
 
-  paper = band.grid
+  hidden = HiddenSun.new(cutout, sun, band.grid)
+  change_each(edit views, band, hidden.window, (x, y, view) => {
+    View { ..view, sun: dimmed(view.sun, hidden.at(cutout, band.grid.center(x, y))) }
+  })
+}
+
+// The pixels of `window` see the sun through the part of a cutout that's `offset` to one side of
+// them, and up to `blur` from there along the cutout's own axes.
+type HiddenSun { window: Window, offset: Point, blur: Point }
+
+fn HiddenSun.new(cutout: Cutout, sun: Sun, paper: Grid) -> HiddenSun {
   lift = cutout.placement.pose.lift_mm
   slope = Point { x: sun.x / sun.z, y: sun.y / sun.z }
   offset = Point { x: lift * slope.x, y: lift * slope.y }
@@ -87,12 +149,12 @@ pub fn cast_sun_shadow(cutout: Cutout, sun: Sun, band: Band, edit views: [View])
     y: blur_reach(radius, own_slope.y, paper.pitch_mm),
   }
 
-  window = cutout.window(paper, offset, blur)
-  change_each(edit views, band, window, (x, y, view) => {
-    pixel = paper.center(x, y)
-    toward_sun = Point { x: pixel.x + offset.x, y: pixel.y + offset.y }
-    View { ..view, sun: dimmed(view.sun, cutout.mean_opacity(toward_sun, blur)) }
-  })
+  HiddenSun { window: cutout.window(paper, offset, blur), offset, blur }
+}
+
+// The fraction of the sun that the cutout hides from a pixel's center.
+inline fn HiddenSun.at(self, cutout: Cutout, center: Point) -> F64 {
+  cutout.mean_opacity(Point { x: center.x + @offset.x, y: center.y + @offset.y }, @blur)
 }
 
 // Seen from a pixel, the sun's disc covers an ellipse of the cutout, which a slanting sun
@@ -115,10 +177,34 @@ inline fn change_each(
 ) {
   require views.size == band.size(), window.right <= band.grid.width
 
+  claim every i, view in views {
+    view == changed((old views)[i], window, band.x(i), band.y(i), change)
+  }
+
   views.parallel_chunks(band.grid.width, (start, edit row) => {
     y = band.top + start / band.grid.width
+    spec before = row
     if window.has_row(y) {
-      for x in window.left..window.right { row[x] = change(x, y, row[x]) }
+      for x in window.left..window.right {
+        invariant every k, view in row {
+          view == if k < x { changed(before[k], window, k, y, change) } else { before[k] }
+        }
+
+        row[x] = change(x, y, row[x])
+      }
     }
+
+    prove every k, view in row { view == changed(before[k], window, k, y, change) }
+    prove every i in start..start + row.size { band.x(i) == i - start and band.y(i) == y }
   })
+}
+
+spec fn changed(
+  view: View,
+  window: Window,
+  x: Int,
+  y: Int,
+  change: pure fn(Int, Int, View) -> View,
+) -> View {
+  if window.has(x, y) { change(x, y, view) } else { view }
 }

@@ -3,7 +3,7 @@
 import math { pi }
 import parallel
 import ./cutout { Cutout }
-import ./grid { Grid, Point, Window }
+import ./grid { Grid, Point, Side, Window }
 
 // A pixel sees the sky through the whole plane of a cutout, but mostly through the part above it.
 // We weight that plane with a stack of squares, whose reaches are these multiples of the lift.
@@ -55,26 +55,60 @@ pub type HiddenSky { pub readonly window: Window, spacing: Int, rows: List<List<
 
 pub fn HiddenSky.new(cutout: Cutout, paper: Grid) -> HiddenSky {
   claim result.window.right <= paper.width
+  claim result.is_sampled_from(cutout, paper)
 
-  margin = square(reaches[reaches.size - 1], cutout, paper)
-  window = cutout.window(paper, Point { x: 0.0, y: 0.0 }, margin)
-  spacing = (cutout.placement.pose.lift_mm / 8.0 / paper.pitch_mm).to_int_clamped(
-    1,
-    max(paper.width, paper.height),
-  )
+  (window, spacing) = (sky_window(cutout, paper), sample_spacing(cutout, paper))
   rows = parallel.filled_by(max(window.bottom - window.top, 0) / spacing + 2, j => {
     List.filled_by(max(window.right - window.left, 0) / spacing + 2, i => {
-      F32(
-        hidden_from(
-          paper.center(window.left + i * spacing, window.top + j * spacing),
-          cutout,
-          paper,
-        )
-      )
+      sample(cutout, paper, window.left + i * spacing, window.top + j * spacing)
     })
   })
 
   HiddenSky { window, spacing, rows }
+}
+
+fn sky_window(cutout: Cutout, paper: Grid) -> Window {
+  margin = square(reaches[reaches.size - 1], cutout, paper)
+  cutout.window(paper, Point { x: 0.0, y: 0.0 }, margin)
+}
+
+fn sample_spacing(cutout: Cutout, paper: Grid) -> Side {
+  pixels = cutout.placement.pose.lift_mm / 8.0 / paper.pitch_mm
+  pixels.to_int_clamped(1, max(paper.width, paper.height))
+}
+
+fn sample(cutout: Cutout, paper: Grid, x: Int, y: Int) -> F32 {
+  F32(hidden_from(paper.center(x, y), cutout, paper))
+}
+
+pub spec fn HiddenSky.is_sampled_from(self, cutout: Cutout, paper: Grid) -> Bool {
+  @window == sky_window(cutout, paper)
+    and @spacing == sample_spacing(cutout, paper)
+    and @rows.size == max(@window.bottom - @window.top, 0) / @spacing + 2
+    and every j, row in @rows {
+      row.size == max(@window.right - @window.left, 0) / @spacing + 2 and every i, hidden in row {
+        identical(
+          hidden,
+          sample(cutout, paper, @window.left + i * @spacing, @window.top + j * @spacing),
+        )
+      }
+    }
+}
+
+// What a HiddenSky gives for one pixel, or none outside its window. It builds no lists, so a proof
+// can see that it returns.
+pub spec fn hidden_at(cutout: Cutout, paper: Grid, x: Int, y: Int) -> F64? {
+  (window, spacing) = (sky_window(cutout, paper), sample_spacing(cutout, paper))
+  if not window.has(x, y) { return none }
+
+  (i, j) = ((x - window.left) / spacing, (y - window.top) / spacing)
+  across = F64((x - window.left) % spacing) / F64(spacing)
+  down = F64((y - window.top) % spacing) / F64(spacing)
+  (left, right) = (window.left + i * spacing, window.left + (i + 1) * spacing)
+  (top, bottom) = (window.top + j * spacing, window.top + (j + 1) * spacing)
+  above = blend(sample(cutout, paper, left, top), sample(cutout, paper, right, top), across)
+  below = blend(sample(cutout, paper, left, bottom), sample(cutout, paper, right, bottom), across)
+  blend(above, below, down)
 }
 
 // The fraction of the sky that's hidden from a pixel of the window.
