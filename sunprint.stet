@@ -11,6 +11,7 @@ import ./light/mark { Mark }
 import ./light/sky { Cloud, Sky }
 import ./light/sun { Site }
 import ./problem { Problem }
+import ./scene { Scene }
 import ./shade/cutout { Pose, Shape }
 import ./shade/grid { Band, Grid }
 import ./shade/layout { Layout }
@@ -61,6 +62,10 @@ pub type Print {
   claim every method {
     if fails { identical(self, old self) }
   }
+
+pub spec fn Print.scene(self) -> Scene {
+  Scene { sky: @sky, cutouts: @layout.cutouts, paper: @layout.paper }
+}
 
 // Puts a coated sheet out in the sun. `strip` is its response curve, in order of dose. The print
 // keeps its own copy of all that it's given, here and in every other call.
@@ -192,6 +197,12 @@ export fn Print.expose(edit self, seconds: Int) fails Problem {
   claim fails == old (@finish.washed > 0 or not 0 <= seconds <= max_seconds - @exposure.elapsed)
   claim if succeeds { @exposure.elapsed == old @exposure.elapsed + seconds }
 
+  // **Each pixel gets the light of each second, no more and no less.**
+  claim every i, dose in @exposure.doses {
+    dose
+      == (old @exposure.doses)[i] + @scene().received(i, old @exposure.elapsed, @exposure.elapsed)
+  }
+
   // **No light under a flat, opaque cutout.**
   claim every i, dose in old @exposure.doses {
     if (old @layout).covers(i) { @exposure.doses[i] == dose }
@@ -205,9 +216,23 @@ export fn Print.expose(edit self, seconds: Int) fails Problem {
 
   if @stage() is not :exposing { fail :already_washed }
   end = units.later(@exposure.elapsed, seconds)
+  spec start = @exposure.elapsed
+  spec setting = @scene()
   while @exposure.elapsed < end {
+    invariant identical(@scene(), setting) and start <= @exposure.elapsed <= end
+    invariant every i, dose in @exposure.doses {
+      dose == (old @exposure.doses)[i] + setting.received(i, start, @exposure.elapsed)
+    }
+
+    spec now = @exposure.elapsed
     step = @sky.step(@exposure.elapsed, end)
-    @exposure.add(@layout.views(step.sun), step.lights)
+    views = @layout.views(step.sun)
+    @exposure.add(views, step.lights)
+    prove every i, dose in @exposure.doses {
+      dose == (old @exposure.doses)[i] + setting.received(i, start, @exposure.elapsed)
+    } by {
+      scene.step_adds_up(setting, i, start, now, step.sun, step.lights)
+    }
   }
 }
 

@@ -1,7 +1,7 @@
 // The light that falls in each second of the exposure.
 
 import ../problem { Problem }
-import ../units { Seconds, Strength, full_strength }
+import ../units { Seconds, Strength, full_strength, max_seconds }
 import ./sun { Daylight, Site, Sun }
 
 // The sun moves in steps of this many seconds, counted from the start of the exposure and not of a
@@ -35,6 +35,29 @@ pub fn Sky.add_cloud(edit self, cloud: Cloud) fails Problem {
   @clouds.push(cloud)
 }
 
+// Where the sun is during the one second that begins at `second`.
+pub spec fn Sky.sun_at(self, second: Seconds) -> Sun {
+  @site.sun(F64(second / step_seconds * step_seconds + step_seconds / 2))
+}
+
+// The light that falls on open paper in that second.
+pub spec fn Sky.light_in(self, second: Seconds) -> Light {
+  through_clouds(@sun_at(second).clear_daylight(), clearness_at(@clouds, second))
+}
+
+// Whether these are the lights of the seconds from `start` on, with the sun at `sun` for them all.
+pub spec fn Sky.shines(self, start: Seconds, sun: Sun, lights: [Light]) -> Bool {
+  start + lights.size <= max_seconds and every k, light in lights {
+    light == @light_in(start + k) and identical(sun, @sun_at(start + k))
+  }
+}
+
+spec fn clearness_at(clouds: [Cloud], second: Int) -> F64 {
+  cloud = clouds.last() else return 1.0
+  others = clearness_at(clouds[..clouds.size - 1], second)
+  if cloud.start <= second < cloud.end { others * (1.0 - cloud.cover) } else { others }
+}
+
 // Some consecutive seconds within one of the sun's steps, and the light in each.
 pub data Step { sun: Sun, lights: List<Light> } where 1 <= lights.size <= step_seconds
 
@@ -43,6 +66,7 @@ pub fn Sky.step(self, start: Seconds, end: Seconds) -> Step {
   require start < end
 
   claim result.lights.size <= end - start
+  claim @shines(start, result.sun, result.lights)
 
   step_start = start - start % step_seconds
   sun = @site.sun(F64(step_start + step_seconds / 2))
@@ -55,9 +79,21 @@ pub fn Sky.step(self, start: Seconds, end: Seconds) -> Step {
 fn Sky.clearness(self, start: Seconds, end: Seconds) -> List<F64> {
   require start <= end
 
+  claim result.size == end - start
+  claim every k, fraction in result { identical(fraction, clearness_at(@clouds, start + k)) }
+
   var fractions = List.filled(end - start, 1.0)
-  for cloud in @clouds {
+  for done, cloud in @clouds {
+    invariant every k, fraction in fractions {
+      identical(fraction, clearness_at(@clouds[..done], start + k))
+    }
+
     for second in max(start, cloud.start)..min(end, cloud.end) {
+      invariant every k, fraction in fractions {
+        count = if start + k < second { done + 1 } else { done }
+        identical(fraction, clearness_at(@clouds[..count], start + k))
+      }
+
       fractions[second - start] *= 1.0 - cloud.cover
     }
   }
