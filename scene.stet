@@ -2,12 +2,13 @@
 // knows nothing of calls, of the rows that a forecast looks at, or of shadows that were saved.
 
 import ./light/exposure { View }
-import ./light/sky { Light, Sky }
+import ./light/mark { Mark, dose_after }
+import ./light/sky { Light, Sky, Step }
 import ./light/sun { Sun }
 import ./shade/cutout { Cutout }
 import ./shade/grid { Grid }
 import ./shade/layout { view_from }
-import ./units { Seconds, max_seconds }
+import ./units { Dose, Seconds, max_seconds }
 
 // All that decides how much light arrives.
 pub data Scene { sky: Sky, cutouts: List<Cutout?>, paper: Grid }
@@ -34,6 +35,28 @@ pub spec fn Scene.received(self, pixel: Size, start: Seconds, end: Seconds) -> I
   if end <= start { 0 } else { @received(pixel, start, end - 1) + @light_in(pixel, end - 1) }
 }
 
+// A marked area whose pixels had `doses` at the time `start`, and are then left in a scene.
+pub data Wait { scene: Scene, mark: Mark, doses: List<Dose>, start: Seconds }
+
+// The sum of these pixels' doses at the time `end`.
+pub spec fn Wait.total(self, spots: [Size], end: Seconds) -> Int {
+  spots.sum(spot => (@doses.get(spot) else 0) + @scene.received(spot, @start, end))
+}
+
+// Whether the mean dose of the area is at least its target at the time `end`.
+pub spec fn Wait.is_over(self, end: Seconds) -> Bool {
+  @total(@mark.spots, end) >= @mark.target * @mark.spots.size
+}
+
+// **Stop.** Whether `stop` is the first second up to `end` at which the area has its dose, or is
+// none because there's no such second.
+pub spec fn Wait.stops_at(self, stop: Seconds?, end: Seconds) -> Bool {
+  second = stop else return every time in @start..end + 1 { not @is_over(time) }
+  @start <= second <= end
+    and @is_over(second)
+    and every time in @start..second { not @is_over(time) }
+}
+
 // A step's seconds all have the same view, so their light can be added up before it's shaded.
 pub proof fn step_adds_up(
   scene: Scene,
@@ -56,5 +79,34 @@ pub proof fn step_adds_up(
   if lights.size > 0 {
     step_adds_up(scene, pixel, start, now, sun, lights[..lights.size - 1])
     unfold scene.light_in(pixel, now + lights.size - 1)
+  }
+}
+
+// Judging the area partway through a step, from its doses when the step began, is right.
+pub proof fn step_judges_rightly(
+  wait: Wait,
+  now: Seconds,
+  doses: [Dose],
+  views: [View],
+  step: Step,
+) {
+  require wait.start <= now and wait.scene.sky.shines(now, step.sun, step.lights)
+  require wait.mark.fits(doses.size) and views.size == doses.size and wait.doses.size == doses.size
+  require every i, dose in doses {
+    dose == wait.doses[i] + wait.scene.received(i, wait.start, now)
+  }
+
+  require every i, view in views { view == wait.scene.view(i, step.sun) }
+
+  claim every time in now..now + step.lights.size + 1 {
+    wait.is_over(time) == wait.mark.is_reached_after(doses, views, step.lights[..time - now])
+  } by {
+    spec lights = step.lights[..time - now]
+    prove every spot in wait.mark.spots {
+      dose_after(doses, views, lights, spot)
+        == wait.doses[spot] + wait.scene.received(spot, wait.start, time)
+    } by {
+      step_adds_up(wait.scene, spot, wait.start, now, step.sun, lights)
+    }
   }
 }

@@ -11,7 +11,7 @@ import ./light/mark { Mark }
 import ./light/sky { Cloud, Sky }
 import ./light/sun { Site }
 import ./problem { Problem }
-import ./scene { Scene }
+import ./scene { Scene, Wait }
 import ./shade/cutout { Pose, Shape }
 import ./shade/grid { Band, Grid }
 import ./shade/layout { Layout }
@@ -65,6 +65,10 @@ pub type Print {
 
 pub spec fn Print.scene(self) -> Scene {
   Scene { sky: @sky, cutouts: @layout.cutouts, paper: @layout.paper }
+}
+
+pub spec fn Print.wait_for(self, mark: Mark) -> Wait {
+  Wait { scene: @scene(), mark, doses: @exposure.doses, start: @exposure.elapsed }
 }
 
 // Puts a coated sheet out in the sun. `strip` is its response curve, in order of dose. The print
@@ -214,6 +218,11 @@ export fn Print.expose(edit self, seconds: Int) fails Problem {
     old @exposure.elapsed < stop <= @exposure.elapsed
   }
 
+  // **Stop.** It's the first second of the whole call at which the area has its dose.
+  claim if old @exposure.stop is none and @exposure.mark is some(mark) {
+    (old self).wait_for(mark).stops_at(@exposure.stop, @exposure.elapsed)
+  }
+
   if @stage() is not :exposing { fail :already_washed }
   end = units.later(@exposure.elapsed, seconds)
   spec start = @exposure.elapsed
@@ -224,9 +233,18 @@ export fn Print.expose(edit self, seconds: Int) fails Problem {
       dose == (old @exposure.doses)[i] + setting.received(i, start, @exposure.elapsed)
     }
 
+    invariant identical(@exposure.mark, old @exposure.mark)
+    invariant if old @exposure.stop is none and @exposure.mark is some(mark) {
+      (old self).wait_for(mark).stops_at(@exposure.stop, @exposure.elapsed)
+    }
+
     spec now = @exposure.elapsed
     step = @sky.step(@exposure.elapsed, end)
     views = @layout.views(step.sun)
+    proof if @exposure.mark is some(mark) {
+      scene.step_judges_rightly((old self).wait_for(mark), now, @exposure.doses, views, step)
+    }
+
     @exposure.add(views, step.lights)
     prove every i, dose in @exposure.doses {
       dose == (old @exposure.doses)[i] + setting.received(i, start, @exposure.elapsed)
