@@ -57,6 +57,19 @@ pub spec fn Wait.stops_at(self, stop: Seconds?, end: Seconds) -> Bool {
     and every time in @start..second { not @is_over(time) }
 }
 
+pub proof fn light_adds_up(
+  scene: Scene,
+  pixel: Size,
+  start: Seconds,
+  middle: Seconds,
+  end: Seconds,
+) {
+  require start <= middle <= end
+
+  claim scene.received(pixel, start, end)
+    == scene.received(pixel, start, middle) + scene.received(pixel, middle, end)
+}
+
 // A step's seconds all have the same view, so their light can be added up before it's shaded.
 pub proof fn step_adds_up(
   scene: Scene,

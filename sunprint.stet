@@ -3,6 +3,8 @@
 // A panic would end the artist's whole program, so bad input has to come back as a Problem.
 must not panic
 
+part laws
+
 import ./color/curve { Curve, Patch }
 import ./color/finish { Finish, Stage }
 import ./color/pigment { Chemistry, Color }
@@ -262,10 +264,23 @@ export fn Print.exposed_seconds(self) -> Seconds { @exposure.elapsed }
 export fn Print.doses(self) -> [Dose] { @exposure.doses }
 
 // Rinses the print for some more seconds. The first second ends the exposure for good.
-export fn Print.wash(edit self, seconds: Int) fails Problem { @finish.wash(seconds) }
+export fn Print.wash(edit self, seconds: Int) fails Problem {
+  claim fails == old (@finish.dried > 0 or not 0 <= seconds <= max_seconds - @finish.washed)
+  claim if succeeds {
+    @finish.washed == old @finish.washed + seconds and @finish.dried == 0
+  }
+
+  @finish.wash(seconds)
+}
 
 // Dries a washed print for some more seconds. The first second ends the wash for good.
-export fn Print.dry(edit self, seconds: Int) fails Problem { @finish.dry(seconds) }
+export fn Print.dry(edit self, seconds: Int) fails Problem {
+  claim fails == old (@finish.washed == 0 or not 0 <= seconds <= max_seconds - @finish.dried)
+  claim if succeeds { @finish.dried == old @finish.dried + seconds }
+  claim @finish.washed == old @finish.washed
+
+  @finish.dry(seconds)
+}
 
 export fn Print.stage(self) -> Stage { @finish.stage() }
 

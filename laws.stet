@@ -1,0 +1,115 @@
+// Rules about several calls, each proved of a function that makes those calls. Nothing runs these.
+
+part of sunprint
+
+// Whether two prints are alike in all but the shadows that they've saved, which change no answer.
+spec fn Print.is_same_as(self, other: Print) -> Bool {
+  identical(@paper, other.paper)
+    and identical(@curve, other.curve)
+    and identical(@scene(), other.scene())
+    and identical(@exposure, other.exposure)
+    and identical(@finish, other.finish)
+}
+
+// Whether this is what `earlier` comes to when it's left in the light.
+spec fn Print.follows(self, earlier: Print) -> Bool {
+  (start, now) = (earlier.exposure.elapsed, @exposure.elapsed)
+  start <= now
+    and identical(@paper, earlier.paper)
+    and identical(@curve, earlier.curve)
+    and identical(@scene(), earlier.scene())
+    and identical(@exposure.mark, earlier.exposure.mark)
+    and identical(@finish, earlier.finish)
+    and @exposure.doses.size == earlier.exposure.doses.size
+    and (every i, dose in @exposure.doses {
+      dose == earlier.exposure.doses[i] + earlier.scene().received(i, start, now)
+    })
+    and if earlier.exposure.stop is none and earlier.exposure.mark is some(mark) {
+      earlier.wait_for(mark).stops_at(@exposure.stop, now)
+    } else {
+      @exposure.stop == earlier.exposure.stop
+    }
+}
+
+// **The print is the same however the time in the sun is divided.**
+pub fn expose_both_ways(edit whole: Print, edit divided: Print, waits: [Seconds], total: Seconds)
+    fails Problem {
+  proved require whole.is_same_as(divided) and total == waits.sum()
+
+  claim succeeds == old (whole.finish.washed == 0 and total <= max_seconds - whole.exposure.elapsed)
+  claim if succeeds { whole.is_same_as(divided) }
+
+  whole.expose(total)
+  for done, seconds in waits {
+    invariant divided.follows(old divided)
+    invariant divided.exposure.elapsed == old divided.exposure.elapsed + waits[..done].sum()
+
+    spec before = divided
+    divided.expose(seconds)
+    prove divided.follows(before)
+    proof follows_in_turn(old divided, before, divided)
+  }
+
+  prove whole.follows(old whole)
+  prove whole.exposure.doses == divided.exposure.doses
+  prove whole.exposure.stop == divided.exposure.stop
+}
+
+proof fn follows_in_turn(first: Print, second: Print, third: Print) {
+  require second.follows(first) and third.follows(second)
+
+  claim third.follows(first)
+
+  spec start = first.exposure.elapsed
+  spec middle = second.exposure.elapsed
+  prove every i, dose in third.exposure.doses {
+    dose == first.exposure.doses[i] + first.scene().received(i, start, third.exposure.elapsed)
+  } by {
+    scene.light_adds_up(first.scene(), i, start, middle, third.exposure.elapsed)
+  }
+
+  if first.exposure.mark is some(mark) {
+    prove every time in middle..third.exposure.elapsed + 1 {
+      first.wait_for(mark).is_over(time) == second.wait_for(mark).is_over(time)
+    } by {
+      prove every spot in mark.spots {
+        first.exposure.doses[spot] + first.scene().received(spot, start, time)
+          == second.exposure.doses[spot] + first.scene().received(spot, middle, time)
+      } by {
+        scene.light_adds_up(first.scene(), spot, start, middle, time)
+      }
+    }
+  }
+}
+
+// **The same goes for the time in the water,**
+pub fn wash_both_ways(edit whole: Print, edit divided: Print, waits: [Seconds], total: Seconds)
+    fails Problem {
+  proved require whole.is_same_as(divided) and total == waits.sum()
+
+  claim succeeds == old (whole.finish.dried == 0 and total <= max_seconds - whole.finish.washed)
+  claim if succeeds { whole.is_same_as(divided) }
+
+  whole.wash(total)
+  for done, seconds in waits {
+    invariant divided.finish.washed == old divided.finish.washed + waits[..done].sum()
+
+    divided.wash(seconds)
+  }
+}
+
+// **and for the time in the air.**
+pub fn dry_both_ways(edit whole: Print, edit divided: Print, waits: [Seconds], total: Seconds)
+    fails Problem {
+  proved require whole.is_same_as(divided) and total == waits.sum()
+
+  claim succeeds == old (whole.finish.washed > 0 and total <= max_seconds - whole.finish.dried)
+  claim if succeeds { whole.is_same_as(divided) }
+
+  whole.dry(total)
+  for done, seconds in waits {
+    invariant divided.finish.dried == old divided.finish.dried + waits[..done].sum()
+
+    divided.dry(seconds)
+  }
+}
