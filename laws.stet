@@ -113,3 +113,12 @@ pub fn dry_both_ways(edit whole: Print, edit divided: Print, waits: [Seconds], t
     divided.dry(seconds)
   }
 }
+
+// **A forecast comes true.**
+pub fn forecast_and_expose(edit print: Print, seconds: Int) -> Seconds? fails Problem {
+  claim if succeeds { result == print.suggested_stop() }
+
+  forecast = print.forecast_stop(seconds)
+  print.expose(seconds)
+  forecast
+}

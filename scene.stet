@@ -1,13 +1,15 @@
 // The light that a pixel should get, worked out one second at a time. This is only for claims. It
 // knows nothing of calls, of the rows that a forecast looks at, or of shadows that were saved.
 
+part proofs/scene
+
 import ./light/exposure { View }
-import ./light/mark { Mark, dose_after }
+import ./light/mark { Mark, Opening, dose_after }
 import ./light/sky { Light, Sky, Step }
 import ./light/sun { Sun }
 import ./shade/cutout { Cutout }
-import ./shade/grid { Grid }
-import ./shade/layout { view_from }
+import ./shade/grid { Band, Grid }
+import ./shade/layout { are_still_views, still_view, view_from }
 import ./units { Dose, Seconds, max_seconds }
 
 // All that decides how much light arrives.
@@ -55,71 +57,4 @@ pub spec fn Wait.stops_at(self, stop: Seconds?, end: Seconds) -> Bool {
   @start <= second <= end
     and @is_over(second)
     and every time in @start..second { not @is_over(time) }
-}
-
-pub proof fn light_adds_up(
-  scene: Scene,
-  pixel: Size,
-  start: Seconds,
-  middle: Seconds,
-  end: Seconds,
-) {
-  require start <= middle <= end
-
-  claim scene.received(pixel, start, end)
-    == scene.received(pixel, start, middle) + scene.received(pixel, middle, end)
-}
-
-// A step's seconds all have the same view, so their light can be added up before it's shaded.
-pub proof fn step_adds_up(
-  scene: Scene,
-  pixel: Size,
-  start: Seconds,
-  now: Seconds,
-  sun: Sun,
-  lights: [Light],
-) {
-  require start <= now and now + lights.size <= max_seconds
-  require scene.sky.shines(now, sun, lights)
-
-  spec view = scene.view(pixel, sun)
-
-  claim scene.received(pixel, start, now + lights.size)
-    == scene.received(pixel, start, now)
-      + Int(view.sun) * lights.sum(light => light.direct)
-      + Int(view.sky) * lights.sum(light => light.diffuse)
-
-  if lights.size > 0 {
-    step_adds_up(scene, pixel, start, now, sun, lights[..lights.size - 1])
-    unfold scene.light_in(pixel, now + lights.size - 1)
-  }
-}
-
-// Judging the area partway through a step, from its doses when the step began, is right.
-pub proof fn step_judges_rightly(
-  wait: Wait,
-  now: Seconds,
-  doses: [Dose],
-  views: [View],
-  step: Step,
-) {
-  require wait.start <= now and wait.scene.sky.shines(now, step.sun, step.lights)
-  require wait.mark.fits(doses.size) and views.size == doses.size and wait.doses.size == doses.size
-  require every i, dose in doses {
-    dose == wait.doses[i] + wait.scene.received(i, wait.start, now)
-  }
-
-  require every i, view in views { view == wait.scene.view(i, step.sun) }
-
-  claim every time in now..now + step.lights.size + 1 {
-    wait.is_over(time) == wait.mark.is_reached_after(doses, views, step.lights[..time - now])
-  } by {
-    spec lights = step.lights[..time - now]
-    prove every spot in wait.mark.spots {
-      dose_after(doses, views, lights, spot)
-        == wait.doses[spot] + wait.scene.received(spot, wait.start, time)
-    } by {
-      step_adds_up(wait.scene, spot, wait.start, now, step.sun, lights)
-    }
-  }
 }

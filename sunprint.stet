@@ -173,6 +173,15 @@ export fn Print.suggested_stop(self) -> Seconds? {
 // Looks up to `within` seconds ahead, and says what `suggested_stop` would be then, if the cutouts
 // stay where they are and no clouds are added.
 export fn Print.forecast_stop(self, within: Int) -> Seconds? fails Problem {
+  claim succeeds
+    == (@finish.washed == 0
+      and @exposure.mark is not none
+      and 0 <= within <= max_seconds - @exposure.elapsed)
+  claim if succeeds and @exposure.stop is not none { result == @exposure.stop }
+  claim if succeeds and @exposure.stop is none and @exposure.mark is some(mark) {
+    @wait_for(mark).stops_at(result, @exposure.elapsed + within)
+  }
+
   if @stage() is not :exposing { fail :already_washed }
   mark = @exposure.mark else fail :no_mark
   end = units.later(@exposure.elapsed, within)
@@ -184,12 +193,22 @@ export fn Print.forecast_stop(self, within: Int) -> Seconds? fails Problem {
 
   // If no light can get to the mark, there's no need to look through years of weather.
   most = mark.opening(still, band.start())
-  if most.sun == 0 and most.sky == 0 { return none }
+  spec wait = @wait_for(mark)
+  proof scene.band_has_the_mark(wait, band)
+  if most.sun == 0 and most.sky == 0 {
+    proof scene.darkness_lasts(wait, still, band, end)
+    return none
+  }
 
   var now = @exposure.elapsed, shortfall = mark.shortfall(@exposure.doses)
   while now < end {
+    invariant wait.start <= now <= end and wait.stops_at(none, now)
+    invariant shortfall == mark.target * mark.spots.size - wait.total(mark.spots, now)
+
     step = @sky.step(now, end)
-    opening = mark.opening(@layout.add_sun_shadows(still, band, step.sun), band.start())
+    views = @layout.add_sun_shadows(still, band, step.sun)
+    opening = mark.opening(views, band.start())
+    proof scene.opening_adds_up(wait, now, views, band, opening, step)
     if opening.seconds_to_gain(shortfall, step.lights) is some(seconds) { return now + seconds }
     shortfall -= opening.gain(step.lights)
     now += step.lights.size

@@ -38,7 +38,7 @@ pub spec fn still_view(cutouts: [Cutout?], count: Int, paper: Grid, x: Int, y: I
   }
 }
 
-spec fn after_sun_shadows(
+pub spec fn after_sun_shadows(
   still: View,
   cutouts: [Cutout?],
   sun: Sun,
@@ -54,7 +54,7 @@ spec fn after_sun_shadows(
   if cutout.is_flat() { view } else { shadows.after_sun_shadow(view, cutout, sun, paper, x, y) }
 }
 
-spec fn are_still_views(views: [View], cutouts: [Cutout?], band: Band) -> Bool {
+pub spec fn are_still_views(views: [View], cutouts: [Cutout?], band: Band) -> Bool {
   views.size == band.size() and every i, view in views {
     view == still_view(cutouts, cutouts.size, band.grid, band.x(i), band.y(i))
   }

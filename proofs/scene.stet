@@ -1,0 +1,163 @@
+// Lemmas that tie the steps of `expose` and `forecast_stop` to the light of single seconds.
+
+part of scene
+
+pub proof fn light_adds_up(
+  scene: Scene,
+  pixel: Size,
+  start: Seconds,
+  middle: Seconds,
+  end: Seconds,
+) {
+  require start <= middle <= end
+
+  claim scene.received(pixel, start, end)
+    == scene.received(pixel, start, middle) + scene.received(pixel, middle, end)
+}
+
+// A step's seconds all have the same view, so their light can be added up before it's shaded.
+pub proof fn step_adds_up(
+  scene: Scene,
+  pixel: Size,
+  start: Seconds,
+  now: Seconds,
+  sun: Sun,
+  lights: [Light],
+) {
+  require start <= now and now + lights.size <= max_seconds
+  require scene.sky.shines(now, sun, lights)
+
+  spec view = scene.view(pixel, sun)
+
+  claim scene.received(pixel, start, now + lights.size)
+    == scene.received(pixel, start, now)
+      + Int(view.sun) * lights.sum(light => light.direct)
+      + Int(view.sky) * lights.sum(light => light.diffuse)
+
+  if lights.size > 0 {
+    step_adds_up(scene, pixel, start, now, sun, lights[..lights.size - 1])
+    unfold scene.light_in(pixel, now + lights.size - 1)
+  }
+}
+
+// Judging the area partway through a step, from its doses when the step began, is right.
+pub proof fn step_judges_rightly(
+  wait: Wait,
+  now: Seconds,
+  doses: [Dose],
+  views: [View],
+  step: Step,
+) {
+  require wait.start <= now and wait.scene.sky.shines(now, step.sun, step.lights)
+  require wait.mark.fits(doses.size) and views.size == doses.size and wait.doses.size == doses.size
+  require every i, dose in doses {
+    dose == wait.doses[i] + wait.scene.received(i, wait.start, now)
+  }
+
+  require every i, view in views { view == wait.scene.view(i, step.sun) }
+
+  claim every time in now..now + step.lights.size + 1 {
+    wait.is_over(time) == wait.mark.is_reached_after(doses, views, step.lights[..time - now])
+  } by {
+    spec lights = step.lights[..time - now]
+    prove every spot in wait.mark.spots {
+      dose_after(doses, views, lights, spot)
+        == wait.doses[spot] + wait.scene.received(spot, wait.start, time)
+    } by {
+      step_adds_up(wait.scene, spot, wait.start, now, step.sun, lights)
+    }
+  }
+}
+
+// Whether the band is of the scene's paper, and has all the marked pixels.
+pub spec fn Wait.is_within(self, band: Band) -> Bool {
+  identical(band.grid, @scene.paper) and every spot in @mark.spots {
+    band.start() <= spot < band.start() + band.size()
+      and band.x(spot - band.start()) == spot % band.grid.width
+      and band.y(spot - band.start()) == spot / band.grid.width
+  }
+}
+
+pub proof fn band_has_the_mark(wait: Wait, band: Band) {
+  require identical(band.grid, wait.scene.paper)
+  require every spot in wait.mark.spots { band.start() <= spot < band.start() + band.size() }
+
+  claim wait.is_within(band)
+}
+
+// An area that's dark before the sun's shadows are added never gets any light.
+pub proof fn darkness_lasts(wait: Wait, still: [View], band: Band, end: Seconds) {
+  require wait.is_within(band) and are_still_views(still, wait.scene.cutouts, band)
+  require wait.mark.spots.sum(spot => Int(still[spot - band.start()].sun)) == 0
+  require wait.mark.spots.sum(spot => Int(still[spot - band.start()].sky)) == 0
+  require not wait.mark.is_reached(wait.doses)
+
+  claim wait.stops_at(none, end)
+
+  prove every time in wait.start..end + 1 {
+    wait.total(wait.mark.spots, time) == wait.mark.spots.sum(spot => wait.doses.get(spot) else 0)
+  } by {
+    prove every spot in wait.mark.spots { wait.scene.received(spot, wait.start, time) == 0 } by {
+      prove still[spot - band.start()].is_dark()
+      dark_pixel_gets_nothing(wait.scene, spot, wait.start, time)
+    }
+  }
+}
+
+proof fn dark_pixel_gets_nothing(scene: Scene, pixel: Size, start: Seconds, end: Seconds) {
+  require still_view(
+    scene.cutouts,
+    scene.cutouts.size,
+    scene.paper,
+    pixel % scene.paper.width,
+    pixel / scene.paper.width,
+  ).is_dark()
+
+  claim scene.received(pixel, start, end) == 0
+
+  if start < end {
+    dark_pixel_gets_nothing(scene, pixel, start, end - 1)
+    unfold scene.light_in(pixel, end - 1)
+  }
+}
+
+// A forecast's sums of the views in a band give what the area really gains in a step.
+pub proof fn opening_adds_up(
+  wait: Wait,
+  now: Seconds,
+  views: [View],
+  band: Band,
+  opening: Opening,
+  step: Step,
+) {
+  require wait.start <= now and wait.scene.sky.shines(now, step.sun, step.lights)
+  require every spot in wait.mark.spots {
+    views.get(spot - band.start()) == wait.scene.view(spot, step.sun)
+  }
+
+  require opening.sun == wait.mark.spots.sum(spot => Int(views[spot - band.start()].sun))
+  require opening.sky == wait.mark.spots.sum(spot => Int(views[spot - band.start()].sky))
+
+  claim every time in now..now + step.lights.size + 1 {
+    wait.total(wait.mark.spots, time)
+      == wait.total(wait.mark.spots, now)
+        + opening.sun * step.lights[..time - now].sum(light => light.direct)
+        + opening.sky * step.lights[..time - now].sum(light => light.diffuse)
+  } by {
+    spots_add_up(wait, wait.mark.spots, now, step.sun, step.lights[..time - now])
+  }
+}
+
+proof fn spots_add_up(wait: Wait, spots: [Size], now: Seconds, sun: Sun, lights: [Light]) {
+  require wait.start <= now and wait.scene.sky.shines(now, sun, lights)
+
+  claim wait.total(spots, now + lights.size)
+    == wait.total(spots, now)
+      + spots.sum(spot => Int(wait.scene.view(spot, sun).sun)) * lights.sum(light => light.direct)
+      + spots.sum(spot => Int(wait.scene.view(spot, sun).sky)) * lights.sum(light => light.diffuse)
+
+  if spots.last() is some(spot) {
+    spots_add_up(wait, spots[..spots.size - 1], now, sun, lights)
+    step_adds_up(wait.scene, spot, wait.start, now, sun, lights)
+  }
+}
