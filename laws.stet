@@ -122,3 +122,28 @@ pub fn forecast_and_expose(edit print: Print, seconds: Int) -> Seconds? fails Pr
   print.expose(seconds)
   forecast
 }
+
+// **Washing and drying never add unfixed color, and never weaken the blue.**
+pub fn wash_or_dry(edit print: Print, is_wash: Bool, seconds: Int) fails Problem {
+  spec before = old print
+
+  claim if succeeds and pigment.does_exp_fall(before.finish, print.finish) {
+    every i in 0..print.paper.coating.size {
+      print.pigment(i, print.finish).is_no_worse_than(before.pigment(i, before.finish))
+    }
+  }
+
+  if is_wash { print.wash(seconds) } else { print.dry(seconds) }
+  prove every i in 0..print.paper.coating.size {
+    if pigment.does_exp_fall(before.finish, print.finish) {
+      print.pigment(i, print.finish).is_no_worse_than(before.pigment(i, before.finish))
+    }
+  } by {
+    pigment.finishing_does_no_harm(
+      before.finish,
+      print.finish,
+      print.paper.coating[i],
+      print.curve.depth(print.exposure.doses[i]),
+    )
+  }
+}

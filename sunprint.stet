@@ -7,7 +7,7 @@ part laws
 
 import ./color/curve { Curve, Patch }
 import ./color/finish { Finish, Stage }
-import ./color/pigment { Chemistry, Color }
+import ./color/pigment { Chemistry, Color, Pigment }
 import ./light/exposure { Exposure }
 import ./light/mark { Mark }
 import ./light/sky { Cloud, Sky }
@@ -306,7 +306,8 @@ export fn Print.stage(self) -> Stage { @finish.stage() }
 // Draws the print as it looks now, without the cutouts. `image` has an item for each pixel.
 export fn Print.draw(self, edit image: [Color]) fails Problem {
   claim fails == (image.size != @paper.coating.size)
-  claim if succeeds { @is_white_where_bare(image) }
+  claim if succeeds { @is_white_where_bare(image) and @is_drawn(@finish, image) }
+  claim if fails { image == old image }
 
   @draw_finished(@finish, edit image)
 }
@@ -316,6 +317,13 @@ export fn Print.draw(self, edit image: [Color]) fails Problem {
 export fn Print.preview(self, wash_seconds: Int, dry_seconds: Int, edit image: [Color])
     fails Problem {
   claim if succeeds { @is_white_where_bare(image) }
+  claim if succeeds {
+    any finish: Finish {
+      finish.washed == wash_seconds and finish.dried == dry_seconds and @is_drawn(finish, image)
+    }
+  }
+
+  claim if fails { image == old image }
 
   var finish = Finish.new()
   finish.wash(wash_seconds)
@@ -327,6 +335,19 @@ export fn Print.preview(self, wash_seconds: Int, dry_seconds: Int, edit image: [
 spec fn Print.is_white_where_bare(self, image: [Color]) -> Bool {
   image.size == @paper.coating.size and every i in 0..image.size {
     if @paper.coating[i] == 0 { image[i] == @paper.white }
+  }
+}
+
+// What's in the coating at the pixel whose index is `i`, after this much washing and drying.
+spec fn Print.pigment(self, i: Int, finish: Finish) -> Pigment {
+  require 0 <= i < @paper.coating.size
+
+  Chemistry.new(finish).pigment(@paper.coating[i], @curve.depth(@exposure.doses[i]))
+}
+
+spec fn Print.is_drawn(self, finish: Finish, image: [Color]) -> Bool {
+  image.size == @paper.coating.size and every i in 0..image.size {
+    if @paper.coating[i] != 0 { image[i] == @pigment(i, finish).on(@paper.white) }
   }
 }
 

@@ -12,6 +12,8 @@ pub data Patch {
 
 pub type Curve { pub readonly patches: List<Patch> }
   where not patches.is_empty() and patches.all(patch => patch.dose >= 0)
+  claim every patch in @patches { 0.0 <= patch.depth <= 1.0 }
+  claim every i in 1..@patches.size { @patches[i - 1].dose < @patches[i].dose }
 
 // The depths needn't rise, since real strips are noisy, and can pale again when they're
 // overexposed.
@@ -30,9 +32,18 @@ pub fn Curve.new(patches: [Patch]) -> Curve fails Problem {
 pub fn Curve.depth(self, dose: Int) -> F64 {
   require dose >= 0
 
+  claim 0.0 <= result <= 1.000001
+
   next = @patches.partition_point(patch => patch.dose <= dose)
   before = if next == 0 { Patch { dose: 0, depth: 0.0 } } else { @patches[next - 1] }
   after = @patches.get(next) else return before.depth
   fraction = F64(dose - before.dose) / F64(after.dose - before.dose)
+  prove before.dose <= dose < after.dose
+  prove 0.0 <= F64(dose - before.dose) <= F64(after.dose - before.dose)
+  prove 0.0 <= fraction <= 1.0
+  prove 0.0 <= before.depth <= 1.0 and 0.0 <= after.depth <= 1.0
+  prove after.depth - before.depth >= -before.depth
+  prove (after.depth - before.depth) * fraction >= -before.depth * fraction
+  prove -before.depth * fraction >= -before.depth
   before.depth + (after.depth - before.depth) * fraction
 }

@@ -1,5 +1,8 @@
 // What's in the coating, and the color that it gives the paper.
 
+part proofs/pigment
+
+import ../units { Seconds }
 import ./finish { Finish }
 
 // In sRGB. An array of these is three bytes for each pixel.
@@ -32,20 +35,51 @@ pub type Chemistry {
 }
 
 pub fn Chemistry.new(finish: Finish) -> Chemistry {
-  var unrinsed = [0.0; 256]
-  for coating in 0..256 {
-    rinse_seconds =
-      thin_rinse_seconds + (full_rinse_seconds - thin_rinse_seconds) * F64(coating) / 255.0
-    unrinsed[coating] = remaining(finish.washed, rinse_seconds)
+  claim identical(
+    result.development,
+    development(remaining(finish.washed, water_seconds), remaining(finish.dried, air_seconds)),
+  )
+  claim every coating, unrinsed in result.unrinsed {
+    identical(unrinsed, remaining(finish.washed, rinse_seconds(coating)))
   }
 
-  still_pale = deepened_by_water * remaining(finish.washed, water_seconds)
-    + deepened_by_air * remaining(finish.dried, air_seconds)
+  var unrinsed = [0.0; 256]
+  for coating in 0..256 {
+    unrinsed[coating] = remaining(finish.washed, rinse_seconds(coating))
+  }
 
-  Chemistry { development: 1.0 - still_pale, unrinsed }
+  (water, air) = (remaining(finish.washed, water_seconds), remaining(finish.dried, air_seconds))
+  Chemistry { development: development(water, air), unrinsed }
+}
+
+// From the fractions of the water's and the air's work that are still to be done.
+fn development(water: F64, air: F64) -> F64 {
+  1.0 - (deepened_by_water * water + deepened_by_air * air)
+}
+
+fn rinse_seconds(coating: Int) -> F64 {
+  thin_rinse_seconds + (full_rinse_seconds - thin_rinse_seconds) * F64(coating) / 255.0
 }
 
 fn remaining(seconds: Int, time_constant: F64) -> F64 { (-F64(seconds) / time_constant).exp() }
+
+// The prover can't follow `exp`, so the claims about washing and drying suppose that what remains
+// falls with time. pigment.tests checks that at every second until nothing remains.
+pub spec fn does_exp_fall(earlier: Finish, later: Finish) -> Bool {
+  falls(earlier.washed, later.washed, water_seconds)
+    and falls(earlier.dried, later.dried, air_seconds)
+    and every coating in 0..256 { falls(earlier.washed, later.washed, rinse_seconds(coating)) }
+}
+
+spec fn falls(earlier: Seconds, later: Seconds, time_constant: F64) -> Bool {
+  if earlier <= later {
+    0.0 <= remaining(later, time_constant) <= remaining(earlier, time_constant) <= 1.0
+  }
+}
+
+pub spec fn Pigment.is_no_worse_than(self, before: Pigment) -> Bool {
+  @blue >= before.blue and @unfixed <= before.unfixed
+}
 
 // The pigment in a spot whose exposure would give a finished test strip `depth`.
 pub fn Chemistry.pigment(self, coating: u8, depth: F64) -> Pigment {

@@ -1,3 +1,5 @@
+import ../units { max_seconds }
+
 fn finish(washed: Int, dried: Int) -> Finish {
   var done = Finish.new()
   done.wash(washed)
@@ -31,4 +33,25 @@ test "a full coat that's fully finished matches the test strip" {
   depth = each(0.0, 0.4, 1.0)
   pigment = Chemistry.new(finish(3600, 7 * 86_400)).pigment(255, depth)
   expect pigment.blue.is_near(depth, 1e-9) and pigment.unfixed < 1e-9
+}
+
+// Checks every second until nothing remains, and then ever longer times.
+fn expect_to_fall(time_constant: F64) {
+  var seconds = 0, left = 1.0
+  while seconds <= max_seconds {
+    next = remaining(seconds, time_constant)
+    expect 0.0 <= next <= left
+    left = next
+    seconds += if left > 0.0 { 1 } else { seconds / 16 }
+  }
+
+  expect left == 0.0
+}
+
+test "what remains never rises, which the proof about washing and drying supposes" {
+  set_time_limit(120s)
+
+  expect_to_fall(water_seconds)
+  expect_to_fall(air_seconds)
+  for coating in 0..256 { expect_to_fall(rinse_seconds(coating)) }
 }
