@@ -64,7 +64,7 @@ Each pixel gets the one cell of a flat cutout that's over its center, with no bl
 
 A center counts as on a border if it's within 0.0000001 mm of it, which is about a millionth of a pixel at 300 dpi. (If pixels are over a meter wide, it's a ten-billionth of a pixel.) A border runs from left to right if its slope is at most one in 10^12.
 
-So a flat stencil at the paper's pitch, turned by any number of right angles, prints each cell that's over the sheet on exactly one pixel, wherever it's put. And no light gets between flat opaque cutouts that touch.
+So a flat stencil at the paper's pitch, turned by any number of right angles, prints each cell that's over the sheet on exactly one pixel, wherever it's put. And no light gets between flat opaque cutouts that touch: a center at the edge of an opaque cell is dark, whichever side it counts as on, if there are opaque cells on all four sides of it, about 0.0000002 mm away.
 
 ## What's proved
 

@@ -88,6 +88,8 @@ pub fn Cutout.new(shape: Shape, pose: Pose) -> Cutout fails Problem {
 
 pub fn Cutout.is_flat(self) -> Bool { @placement.pose.lift_mm == 0.0 }
 
+pub fn Cutout.in_cells(self, mm: F64) -> F64 { mm / @cells.pitch_mm }
+
 // Finds the place that's over a point of the paper, in cells from the shape's top left corner.
 pub fn Cutout.locate(self, point: Point) -> Point {
   pose = @placement.pose
@@ -114,7 +116,7 @@ fn rightward(x: F64, y: F64) -> F64 {
 // A step, in cells along the cutout's own axes, that takes a pixel's center off any border that
 // it's on, to the side where it counts as lying.
 pub fn Cutout.step_off_border(self, paper: Grid) -> Point {
-  cells = nearness_mm(paper) / @cells.pitch_mm
+  cells = @in_cells(nearness_mm(paper))
   Point {
     x: cells * rightward(@placement.cos, @placement.sin),
     y: cells * rightward(-@placement.sin, @placement.cos),

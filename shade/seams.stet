@@ -1,13 +1,19 @@
 // Keeps light from getting between flat, opaque cutouts that touch.
 //
-// Their edges differ by rounding. So if a seam is right at the limit of how near a pixel's center
-// has to be to count as on it, each cutout can find that the center is on the other's side. No
-// choice of limit prevents that, and so such a center is judged by the points around it.
+// Each cutout judges a pixel's center by its own borders, so each can find that the center is on
+// another's side. That happens by rounding at the limit of how near counts as on, and where edges
+// that aren't parallel disagree about which side is the right. No choice of limit prevents it, and
+// so such a center is judged by the points around it.
 
 import ./cutout { Cutout, nearness_mm, opaque }
 import ./grid { Grid, Point }
 
-// Whether a center is at that limit for one of this cutout's borders, and has opaque cells of flat
+// A seam takes two flat cutouts.
+pub fn can_meet(cutouts: [Cutout?]) -> Bool {
+  cutouts.count(slot => slot is some(cutout) and cutout.is_flat()) >= 2
+}
+
+// Whether a center is at the edge of an opaque cell of this cutout, and has opaque cells of flat
 // cutouts on every side. `step` is the cutout's step off a border.
 pub inline fn is_in_seam(
   center: Point,
@@ -17,38 +23,42 @@ pub inline fn is_in_seam(
   paper: Grid,
 ) -> Bool {
   place = cutout.locate(center)
-  (across, down) = (is_at_limit(place.x, step.x), is_at_limit(place.y, step.y))
-  (across or down) and is_surrounded(center, cutout, across, down, cutouts, paper)
+  (is_near_border(place.x, step.x) or is_near_border(place.y, step.y))
+    and is_touched(center, cutout, paper)
+    and is_surrounded(center, cutout, cutouts, paper)
 }
 
-// Whether the step ends within a quarter of its length from a border.
-inline fn is_at_limit(place: F64, step: F64) -> Bool {
-  end = place + step
-  (end - end.round_half_even()).abs() < step.abs() / 4.0
+inline fn is_near_border(place: F64, step: F64) -> Bool {
+  (place - place.round_half_even()).abs() < 2.0 * step.abs()
 }
 
-// Half a step each way is well clear of the limit. Along an axis where the center is already clear
-// of it, we stay put, since moving could bring us to it.
-fn is_surrounded(
-  center: Point,
-  cutout: Cutout,
-  across: Bool,
-  down: Bool,
-  cutouts: [Cutout?],
-  paper: Grid,
-) -> Bool {
-  half = nearness_mm(paper) / 2.0
-  (x, y) = (if across { half } else { 0.0 }, if down { half } else { 0.0 })
-  [Point { x, y }, Point { x: -x, y }, Point { x, y: -y }, Point { x: -x, y: -y }].all(own => {
+// A step and a half is far enough that, if the center counts as in a clear cell, one of these
+// points is plainly in that cell too. So only another cutout can close it in.
+fn is_surrounded(center: Point, cutout: Cutout, cutouts: [Cutout?], paper: Grid) -> Bool {
+  corners(1.5 * nearness_mm(paper)).all(own => {
     offset = cutout.placement.to_paper_axes(own)
     is_covered(Point { x: center.x + offset.x, y: center.y + offset.y }, cutouts, paper)
   })
 }
 
 fn is_covered(point: Point, cutouts: [Cutout?], paper: Grid) -> Bool {
-  cutouts.any(slot => {
-    slot is some(cutout)
-      and cutout.is_flat()
-      and cutout.opacity_over(point, cutout.step_off_border(paper)) == opaque
-  })
+  cutouts.any(
+    slot => slot is some(cutout) and cutout.is_flat() and is_touched(point, cutout, paper)
+  )
+}
+
+// Whether a point is in an opaque cell or on its edge, whichever side that is. It may miss by a
+// quarter of a step, which allows for rounding.
+fn is_touched(point: Point, cutout: Cutout, paper: Grid) -> Bool {
+  corners(cutout.in_cells(nearness_mm(paper) / 4.0))
+    .any(nudge => { cutout.opacity_over(point, nudge) == opaque })
+}
+
+inline fn corners(reach: F64) -> [Point; 4] {
+  [
+    Point { x: reach, y: reach },
+    Point { x: -reach, y: reach },
+    Point { x: reach, y: -reach },
+    Point { x: -reach, y: -reach },
+  ]
 }

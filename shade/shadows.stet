@@ -38,7 +38,8 @@ pub spec fn after_contact_shadow(
 
   center = paper.center(x, y)
   opacity = cutout.opacity_over(center, cutout.nudge(paper))
-  if opacity != opaque
+  if seams.can_meet(cutouts)
+      and opacity != opaque
       and is_in_seam(center, cutout, cutout.step_off_border(paper), cutouts, paper) {
     return View { sun: 0, sky: 0 }
   }
@@ -83,10 +84,11 @@ pub fn cast_contact_shadow(cutout: Cutout, cutouts: [Cutout?], band: Band, edit 
   paper = band.grid
   window = cutout.footprint(paper)
   (nudge, step) = (cutout.nudge(paper), cutout.step_off_border(paper))
+  has_seams = seams.can_meet(cutouts)
   change_each(edit views, band, window, (x, y, view) => {
     center = paper.center(x, y)
     opacity = cutout.opacity_over(center, nudge)
-    if opacity != opaque and is_in_seam(center, cutout, step, cutouts, paper) {
+    if has_seams and opacity != opaque and is_in_seam(center, cutout, step, cutouts, paper) {
       return View { sun: 0, sky: 0 }
     }
 

@@ -350,3 +350,66 @@ test "light still gets past a card whose neighbor is apart from it, lifted or tr
 
   expect sheet.doses([(card, left), neighbor])[0] > 0
 }
+
+// A card that's 10 pixels square, with the middle of its top edge at (x_mm, y_mm).
+fn Sheet.hung(self, x_mm: F64, y_mm: F64, angle: F64) -> (Shape, Pose) {
+  card = square(1, 0, 10.0 * @pixel_mm)
+  (card, pinned(card, 0.0, -0.5, x_mm, y_mm, angle))
+}
+
+test "no light gets between cards that overlap by a hair, when one is very slightly tilted" {
+  sheet = Sheet { width: 5, height: 1 }
+  upper = sheet.hung(2.5 * p, 0.5 * p, 180.0)
+  lower = sheet.hung(2.5 * p, 0.5 * p - 5e-8, each(-1e-6, -1e-9, 0.0, 1e-9, 1e-6))
+  expect sheet.dark_pixels([upper, lower]).size == 5
+}
+
+type Spread = Int where 91 <= it <= 179
+
+test "no light gets between three cards whose edges cross near a pixel's center" (
+  pitch: Pitch,
+  degrees: Degrees,
+  spread: Spread,
+) {
+  sheet = Sheet { width: 1, height: 1, pixel_mm: pitch.mm }
+  limit_mm = max(1e-7, 1e-10 * pitch.mm)
+  misses = [-2.0, -1.5, -1.0, -0.5, 0.0, 0.5, 1.0, 1.5, 2.0]
+  for u in misses {
+    for v in misses {
+      (x_mm, y_mm) = (0.5 * pitch.mm + u * limit_mm, 0.5 * pitch.mm + v * limit_mm)
+      cards = [-spread, 0, spread].map(turn => sheet.hung(x_mm, y_mm, F64(degrees + turn)))
+      expect sheet.dark_pixels(cards) == [0]
+    }
+  }
+}
+
+test "a second cutout that adds nothing changes nothing, on a border or at its limit" (
+  pitch: Pitch,
+  is_opaque: [Bool; 4],
+  degrees: Degrees,
+  is_stacked: Bool,
+) {
+  sheet = Sheet { width: 1, height: 1, pixel_mm: pitch.mm }
+  opacity = is_opaque.map(flag => if flag { u8(255) } else { u8(0) })
+  shape = Shape { width: 2, height: 2, cell_mm: pitch.mm, opacity }
+  limit_mm = max(1e-7, 1e-10 * pitch.mm)
+  misses = [-1.5, -1.0, -0.9, -0.2, 0.0, 0.2, 0.9, 1.0, 1.5]
+  for angle in [F64(degrees), 90.0 * F64(degrees / 90)] {
+    for u in misses {
+      for v in misses {
+        (dx, dy) = turned(u * limit_mm, v * limit_mm, angle)
+        pose = pinned(shape, 0.0, 0.0, 0.5 * pitch.mm + dx, 0.5 * pitch.mm + dy, angle)
+        second = if is_stacked { pose } else { sheet.at(9.5, 0.5) }
+        expect sheet.doses([(shape, pose), (shape, second)]) == sheet.doses([(shape, pose)])
+      }
+    }
+  }
+}
+
+test "a gap of four times the nearness lets light through, and one of half of it doesn't" {
+  (gap_mm, dark) = each((4e-7, 0), (0.5e-7, 1))
+  sheet = Sheet { width: 1, height: 1 }
+  left = sheet.hung(0.5 * p - gap_mm / 2.0, 0.5 * p, 90.0)
+  right = sheet.hung(0.5 * p + gap_mm / 2.0, 0.5 * p, 270.0)
+  expect sheet.dark_pixels([left, right]).size == dark
+}
