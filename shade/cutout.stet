@@ -1,8 +1,12 @@
 // One object on the paper, and where it is.
 
+part proofs/cutout
+
 import ../problem { Problem }
 import ./area_table { AreaTable }
+import ./geometry { doubt_mm, is_by_cell, off_border }
 import ./grid { Grid, Point, Window, max_length_mm }
+import ./proofs/axis { comes_to, index, whole }
 
 pub const opaque = 255
 
@@ -33,9 +37,17 @@ pub spec fn Pose.is_valid(self) -> Bool {
   @x_mm.abs() <= 1e6 and @y_mm.abs() <= 1e6 and @angle.is_finite() and 0.0 <= @lift_mm <= 1e6
 }
 
-pub spec fn Pose.cos(self) -> F64 { @angle.floor_mod(360.0).to_radians().cos() }
+pub spec fn Pose.cos(self) -> F64 {
+  opaque
 
-pub spec fn Pose.sin(self) -> F64 { @angle.floor_mod(360.0).to_radians().sin() }
+  @angle.floor_mod(360.0).to_radians().cos()
+}
+
+pub spec fn Pose.sin(self) -> F64 {
+  opaque
+
+  @angle.floor_mod(360.0).to_radians().sin()
+}
 
 // A pose that has been checked, with its angle worked out.
 pub type Placement { pub readonly pose: Pose, cos: F64, sin: F64 }

@@ -1,0 +1,244 @@
+// Why the cell that a flat cutout finds over a pixel is the one that geometry.stet puts there.
+
+part of cutout
+
+// The cell that's found over the pixel (x, y), which may be beyond the rim.
+pub spec fn Cutout.column_over(self, paper: Grid, x: Size, y: Size) -> Int {
+  index(@locate(paper.center(x, y)).x + @nudge(paper).x)
+}
+
+pub spec fn Cutout.row_over(self, paper: Grid, x: Size, y: Size) -> Int {
+  index(@locate(paper.center(x, y)).y + @nudge(paper).y)
+}
+
+pub spec fn Cutout.is_in_scope(self, paper: Grid) -> Bool {
+  geometry.is_in_scope(@shape(), @pose(), paper)
+}
+
+pub spec fn Cutout.measure(self, point: Point) -> Point {
+  geometry.measure(@shape(), @pose(), point)
+}
+
+pub spec fn is_by_paper(point: Point) -> Bool { point.x.abs() <= 2e4 and point.y.abs() <= 2e4 }
+
+pub proof fn spot_is_center(cutout: Cutout, paper: Grid, x: Size, y: Size) {
+  require cutout.is_in_scope(paper) and x < paper.width and y < paper.height
+
+  spec center = paper.center(x, y)
+
+  claim identical(center, geometry.spot(paper, x, y))
+  claim 0.0 <= center.x <= 10_001.0 and 0.0 <= center.y <= 10_001.0
+  claim F64(x) * paper.pitch_mm <= 10_000.0 and F64(y) * paper.pitch_mm <= 10_000.0
+
+  axis.scaling_keeps_order(F64(x), F64(paper.width), paper.pitch_mm)
+  axis.scaling_keeps_order(F64(y), F64(paper.height), paper.pitch_mm)
+  axis.scaling_keeps_order(F64(x) + 0.5, F64(paper.width), paper.pitch_mm)
+  axis.scaling_keeps_order(F64(y) + 0.5, F64(paper.height), paper.pitch_mm)
+}
+
+pub proof fn locate_is_close(cutout: Cutout, paper: Grid, point: Point) {
+  require cutout.is_in_scope(paper) and is_by_paper(point)
+
+  spec cell = cutout.cells.pitch_mm
+
+  claim comes_to(cutout.locate(point).x, cell, cutout.measure(point).x, 2e-9)
+  claim comes_to(cutout.locate(point).y, cell, cutout.measure(point).y, 2e-9)
+
+  spec pose = cutout.pose()
+  spec own = cutout.placement.to_own_axes(Point { x: point.x - pose.x_mm, y: point.y - pose.y_mm })
+  prove cell <= 1e4
+  axis.in_cells_is_close(own.x, cutout.cells.width, cell)
+  axis.in_cells_is_close(own.y, cutout.cells.height, cell)
+}
+
+pub proof fn step_is_close(cutout: Cutout, paper: Grid) {
+  require cutout.is_in_scope(paper)
+
+  spec cell = cutout.cells.pitch_mm
+  spec step = cutout.step_off_border(paper)
+  spec pose = cutout.pose()
+
+  claim 1e-7 <= nearness_mm(paper) <= 1.000001e-7
+  claim comes_to(step.x, cell, off_border(pose.cos(), pose.sin()), 1e-12) and step.x.abs() <= 2e-4
+  claim comes_to(step.y, cell, off_border(-pose.sin(), pose.cos()), 1e-12) and step.y.abs() <= 2e-4
+
+  prove cell <= 1e4
+  side_is_close(pose.cos(), pose.sin(), nearness_mm(paper), cell)
+  axis.quarter_turn_is_unit(pose.cos(), pose.sin())
+  side_is_close(-pose.sin(), pose.cos(), nearness_mm(paper), cell)
+}
+
+proof fn side_is_close(right: F64, down: F64, nearness: F64, cell: F64) {
+  require geometry.is_unit(right, down) and 1e-7 <= nearness <= 1.000001e-7 and 0.001 <= cell <= 1e4
+
+  spec step = nearness / cell * rightward(right, down)
+
+  claim comes_to(step, cell, off_border(right, down), 1e-12) and step.abs() <= 2e-4
+
+  prove if right.abs() <= 1e-12 { down.abs() >= 0.5 }
+  if off_border(right, down) > 0.0 {
+    prove rightward(right, down) == 1.0
+  } else {
+    prove rightward(right, down) == -1.0
+  }
+}
+
+pub proof fn lookup_is_right(cutout: Cutout, point: Point, nudge: Point) {
+  spec place = cutout.locate(point)
+
+  require (place.x + nudge.x).abs() <= 1e10 and (place.y + nudge.y).abs() <= 1e10
+
+  claim cutout.opacity_over(point, nudge)
+    == geometry.opacity_of(cutout.shape(), index(place.x + nudge.x), index(place.y + nudge.y))
+
+  axis.index_in_range(place.x + nudge.x, cutout.cells.width - 1)
+  axis.index_in_range(place.y + nudge.y, cutout.cells.height - 1)
+}
+
+// How far a stencil's cells have moved along an axis that points (a, b), from the first pixel.
+pub spec fn moved(a: F64, b: F64, x: Int, y: Int) -> Int { whole(a) * x + whole(b) * y }
+
+// For a stencil at the paper's pitch, each pixel is a whole number of cells from the first.
+pub proof fn stencil_moves_whole(cutout: Cutout, paper: Grid, x: Size, y: Size) {
+  require cutout.is_in_scope(paper) and x < paper.width and y < paper.height
+  require cutout.matches(paper)
+
+  spec pose = cutout.pose()
+  spec first = cutout.locate(paper.center(0, 0))
+  spec step = cutout.step_off_border(paper)
+  spec place = geometry.counted(cutout.shape(), pose, paper.center(x, y))
+  spec column = cutout.column_over(paper, x, y)
+  spec row = cutout.row_over(paper, x, y)
+
+  claim column == index(first.x + step.x) + moved(pose.cos(), pose.sin(), x, y)
+  claim row == index(first.y + step.y) + moved(-pose.sin(), pose.cos(), x, y)
+  claim is_by_cell(cutout.shape(), place, column, row, doubt_mm)
+  claim cutout.nudge(paper).x.abs() <= 2.0 and cutout.nudge(paper).y.abs() <= 2.0
+
+  spec cell = cutout.cells.pitch_mm
+  spec here = cutout.locate(paper.center(x, y))
+  spec first_mm = cutout.measure(paper.center(0, 0))
+  spec here_mm = cutout.measure(paper.center(x, y))
+  spot_is_center(cutout, paper, 0, 0)
+  spot_is_center(cutout, paper, x, y)
+  locate_is_close(cutout, paper, paper.center(0, 0))
+  locate_is_close(cutout, paper, paper.center(x, y))
+  step_is_close(cutout, paper)
+  axis.quarter_turn_is_unit(pose.cos(), pose.sin())
+  measures_differ(cutout.shape(), pose, paper, x, y)
+  axis.pixels_are_cells(pose.cos(), pose.sin(), x, y, paper.pitch_mm, cell, first_mm.x, here_mm.x)
+  axis.pixels_are_cells(-pose.sin(), pose.cos(), x, y, paper.pitch_mm, cell, first_mm.y, here_mm.y)
+  axis.first_decides(
+    first.x,
+    here.x,
+    step.x,
+    cell,
+    first_mm.x,
+    here_mm.x,
+    off_border(pose.cos(), pose.sin()),
+    moved(pose.cos(), pose.sin(), x, y),
+  )
+  axis.first_decides(
+    first.y,
+    here.y,
+    step.y,
+    cell,
+    first_mm.y,
+    here_mm.y,
+    off_border(-pose.sin(), pose.cos()),
+    moved(-pose.sin(), pose.cos(), x, y),
+  )
+}
+
+proof fn measures_differ(shape: Shape, pose: Pose, paper: Grid, x: Size, y: Size) {
+  spec right = F64(x) * paper.pitch_mm
+  spec down = F64(y) * paper.pitch_mm
+
+  require geometry.is_in_scope(shape, pose, paper)
+    and pose.is_valid()
+    and 0.001 <= shape.cell_mm <= 1e4
+  require x <= 10_000_000 and y <= 10_000_000 and right <= 10_000.0 and down <= 10_000.0
+
+  spec first = geometry.measure(shape, pose, geometry.spot(paper, 0, 0))
+  spec here = geometry.measure(shape, pose, geometry.spot(paper, x, y))
+
+  claim (here.x - first.x - (pose.cos() * right + pose.sin() * down)).abs() <= 4e-9
+  claim (here.y - first.y - (-pose.sin() * right + pose.cos() * down)).abs() <= 4e-9
+
+  spec center = geometry.spot(paper, x, y)
+  spec corner = geometry.spot(paper, 0, 0)
+  prove center.x.abs() <= 2e4 and center.y.abs() <= 2e4
+  axis.terms_swap(pose.cos(), pose.sin(), center.x - pose.x_mm, center.y - pose.y_mm)
+  axis.terms_swap(pose.cos(), pose.sin(), corner.x - pose.x_mm, corner.y - pose.y_mm)
+  axis.centers_differ(
+    pose.cos(),
+    pose.sin(),
+    F64(x),
+    F64(y),
+    paper.pitch_mm,
+    pose.x_mm,
+    pose.y_mm,
+    F64(shape.width) * shape.cell_mm / 2.0,
+  )
+  axis.centers_differ(
+    -pose.sin(),
+    pose.cos(),
+    F64(x),
+    F64(y),
+    paper.pitch_mm,
+    pose.x_mm,
+    pose.y_mm,
+    F64(shape.height) * shape.cell_mm / 2.0,
+  )
+}
+
+// **The cell that's found is the one where the pixel's center counts as lying.**
+pub proof fn finds_the_cell(cutout: Cutout, paper: Grid, x: Size, y: Size) {
+  require cutout.is_in_scope(paper) and x < paper.width and y < paper.height
+
+  spec place = geometry.counted(cutout.shape(), cutout.pose(), geometry.spot(paper, x, y))
+  spec column = cutout.column_over(paper, x, y)
+  spec row = cutout.row_over(paper, x, y)
+
+  claim is_by_cell(cutout.shape(), place, column, row, doubt_mm)
+  claim column.abs() <= 10_000_000_001 and row.abs() <= 10_000_000_001
+  claim cutout.opacity_over(paper.center(x, y), cutout.nudge(paper))
+    == geometry.opacity_of(cutout.shape(), column, row)
+
+  spec here = cutout.locate(paper.center(x, y))
+  spec here_mm = cutout.measure(paper.center(x, y))
+  spec step = cutout.step_off_border(paper)
+  spec pose = cutout.pose()
+  spot_is_center(cutout, paper, x, y)
+  locate_is_close(cutout, paper, paper.center(x, y))
+  step_is_close(cutout, paper)
+  if cutout.matches(paper) {
+    stencil_moves_whole(cutout, paper, x, y)
+  } else {
+    prove identical(cutout.nudge(paper), step)
+    axis.index_is_close(
+      here.x,
+      step.x,
+      cutout.cells.pitch_mm,
+      here_mm.x,
+      off_border(pose.cos(), pose.sin()),
+    )
+    axis.index_is_close(
+      here.y,
+      step.y,
+      cutout.cells.pitch_mm,
+      here_mm.y,
+      off_border(-pose.sin(), pose.cos()),
+    )
+    axis.margin_widens(place.x, column, cutout.cells.pitch_mm, 8e-9, doubt_mm)
+    axis.margin_widens(place.y, row, cutout.cells.pitch_mm, 8e-9, doubt_mm)
+  }
+
+  prove is_by_cell(cutout.shape(), place, column, row, doubt_mm)
+  prove cutout.nudge(paper).x.abs() <= 2.0 and cutout.nudge(paper).y.abs() <= 2.0
+  axis.nudge_is_small(here.x, cutout.nudge(paper).x)
+  axis.nudge_is_small(here.y, cutout.nudge(paper).y)
+  axis.index_is_floor(here.x + cutout.nudge(paper).x)
+  axis.index_is_floor(here.y + cutout.nudge(paper).y)
+  lookup_is_right(cutout, paper.center(x, y), cutout.nudge(paper))
+}
