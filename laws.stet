@@ -147,3 +147,20 @@ pub fn wash_or_dry(edit print: Print, is_wash: Bool, seconds: Int) fails Problem
     )
   }
 }
+
+// **No light gets under a flat, opaque cutout,** going by the shapes and poses that were given.
+pub fn expose_under_cutouts(edit print: Print, seconds: Int) fails Problem {
+  spec setting = (old print).scene()
+
+  claim every i, dose in old print.exposure.doses {
+    if setting.is_covered(i) { print.exposure.doses[i] == dose }
+  }
+
+  prove every i in 0..print.exposure.doses.size {
+    if setting.is_covered(i) { print.layout.covers(i) }
+  } by {
+    scene.cover_is_found(setting, print.layout, i)
+  }
+
+  print.expose(seconds)
+}

@@ -7,9 +7,11 @@ import ./light/exposure { View }
 import ./light/mark { Mark, Opening, dose_after }
 import ./light/sky { Light, Sky, Step }
 import ./light/sun { Sun }
-import ./shade/cutout { Cutout }
-import ./shade/grid { Band, Grid }
-import ./shade/layout { are_still_views, still_view, view_from }
+import ./shade/cutout { Cutout, finds_what_covers }
+import ./shade/geometry
+import ./shade/grid { Band, Grid, Point }
+import ./shade/layout { Layout, are_still_views, still_view, view_from }
+import ./shade/shadows
 import ./units { Dose, Seconds, max_seconds }
 
 // All that decides how much light arrives.
@@ -17,6 +19,20 @@ pub data Scene { sky: Sky, cutouts: List<Cutout?>, paper: Grid }
 
 pub spec fn Scene.view(self, pixel: Size, sun: Sun) -> View {
   view_from(@cutouts, sun, @paper, pixel % @paper.width, pixel / @paper.width)
+}
+
+// Whether a pixel's center is under an opaque part of a flat cutout, going by its shape and pose.
+pub spec fn Scene.is_covered(self, pixel: Size) -> Bool {
+  any slot in @cutouts {
+    slot is some(cutout)
+      and cutout.pose().lift_mm == 0.0
+      and cutout.is_in_scope(@paper)
+      and geometry.is_under(cutout.shape(), cutout.pose(), @spot(pixel))
+  }
+}
+
+pub spec fn Scene.spot(self, pixel: Size) -> Point {
+  geometry.spot(@paper, pixel % @paper.width, pixel / @paper.width)
 }
 
 // The light that a pixel gets in the one second that begins at `second`.

@@ -161,3 +161,22 @@ proof fn spots_add_up(wait: Wait, spots: [Size], now: Seconds, sun: Sun, lights:
     step_adds_up(wait.scene, spot, wait.start, now, sun, lights)
   }
 }
+
+pub proof fn cover_is_found(scene: Scene, layout: Layout, pixel: Size) {
+  require identical(scene.cutouts, layout.cutouts) and identical(scene.paper, layout.paper)
+  require pixel < scene.paper.width * scene.paper.height and scene.is_covered(pixel)
+
+  claim layout.covers(pixel)
+
+  spec x = pixel % scene.paper.width
+  spec y = pixel / scene.paper.width
+  prove every slot in scene.cutouts {
+    if slot is some(cutout)
+        and cutout.is_in_scope(scene.paper)
+        and geometry.is_under(cutout.shape(), cutout.pose(), scene.spot(pixel)) {
+      shadows.covers(cutout, Band.whole(scene.paper), pixel)
+    }
+  } by {
+    if slot is some(found) { finds_what_covers(found, scene.paper, x, y) }
+  }
+}

@@ -73,3 +73,13 @@ pub spec fn opacity_of(shape: Shape, column: Int, row: Int) -> u8 {
 // How far rounding may move the place where a point counts as lying. It's half the way off a
 // border.
 pub const doubt_mm = 5e-8
+
+// Whether a point counts as under an opaque part of the shape, beyond doubt.
+pub spec fn is_under(shape: Shape, pose: Pose, point: Point) -> Bool {
+  place = counted(shape, pose, point)
+  every column: Int {
+    every row: Int {
+      if is_by_cell(shape, place, column, row, doubt_mm) { opacity_of(shape, column, row) == 255 }
+    }
+  }
+}

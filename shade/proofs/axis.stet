@@ -279,3 +279,98 @@ pub proof fn nudge_is_small(place: F64, nudge: F64) {
 
   claim (place + nudge).abs() <= 1e10
 }
+
+pub proof fn step_is_short(mm: F64, step_mm: F64, at: Int, cell: F64) {
+  require mm.abs() <= 3e6 and step_mm.abs() <= 1e-7 and 0.001 <= cell <= 1e4
+  require is_by(mm + step_mm, at, cell, 5e-8)
+
+  claim is_by(mm, at, cell, 1.6e-7)
+
+  edges_give(F64(at) * cell, F64(at + 1) * cell, mm, step_mm)
+}
+
+proof fn edges_give(low: F64, high: F64, mm: F64, step_mm: F64) {
+  require low.abs() <= 1e15 and high.abs() <= 1e15 and mm.abs() <= 3e6 and step_mm.abs() <= 1e-7
+  require low - 5e-8 <= mm + step_mm <= high + 5e-8
+
+  claim low - 1.6e-7 <= mm by {
+    cases low < -4e6
+    cases low > 4e6
+  }
+
+  claim mm <= high + 1.6e-7 by {
+    cases high < -4e6
+    cases high > 4e6
+  }
+}
+
+// A place that's `own` from the shape's middle, and by one of its cells, is within its rim.
+pub proof fn is_within_rim(own: F64, at: Int, count: Int, cell: F64) {
+  spec half = F64(count) * cell / 2.0
+
+  require own.abs() <= 2.1e6 and 0.001 <= cell <= 1e4 and fits(count, cell) and 0 <= at < count
+  require is_by(own + half, at, cell, 2e-7)
+
+  claim own.abs() <= half + 0.0 + 1e-6 and 0.0 <= half + 0.0 <= 1e4
+
+  scaling_keeps_order(F64(at + 1), F64(count), cell)
+  prove 0.0 <= F64(at) * cell
+}
+
+// What's within a turned rectangle is within the upright one around it.
+pub proof fn is_within_reach(
+  cos: F64,
+  sin: F64,
+  dx: F64,
+  dy: F64,
+  half_width: F64,
+  half_height: F64,
+) {
+  spec along = cos * dx + sin * dy
+  spec across = cos * dy - sin * dx
+
+  require is_unit(cos, sin) and dx.abs() <= 1.1e6 and dy.abs() <= 1.1e6
+  require 0.0 <= half_width <= 1e4 and along.abs() <= half_width + 1e-6
+  require 0.0 <= half_height <= 1e4 and across.abs() <= half_height + 1e-6
+
+  claim dx.abs() <= cos.abs() * half_width + sin.abs() * half_height + 1e-5
+  claim dy.abs() <= sin.abs() * half_width + cos.abs() * half_height + 1e-5
+
+  prove (cos * along - sin * across - dx).abs() <= 1e-7
+  prove (sin * along + cos * across - dy).abs() <= 1e-7
+  shrinks(cos, along, half_width)
+  shrinks(sin, along, half_width)
+  shrinks(cos, across, half_height)
+  shrinks(sin, across, half_height)
+}
+
+proof fn shrinks(factor: F64, mm: F64, limit: F64) {
+  require factor.abs() <= 1.0 and 0.0 <= limit <= 1e4 and mm.abs() <= limit + 1e-6
+
+  claim (factor * mm).abs() <= factor.abs() * limit + 2e-6
+}
+
+// The pixel `x` is in the window around `middle` if its center is within `reach` of there.
+pub proof fn window_has(x: Size, count: Size, pixel: F64, middle: F64, reach: F64) {
+  spec center = (F64(x) + 0.5) * pixel
+  spec low = (middle - 0.0 - reach) / pixel
+  spec high = (middle - 0.0 + reach) / pixel
+
+  require x < count <= 10_000_000 and 0.001 <= pixel <= 1000.0 and center <= 10_001.0
+  require middle.abs() <= 1e6 and 0.0 <= reach <= 3e4 and (center - middle).abs() <= reach + 1e-5
+
+  claim low.floor().to_int_clamped(0, count) <= x < high.ceil().to_int_clamped(0, count)
+
+  prove middle - 0.0 - reach <= center + 2e-5
+  prove middle - 0.0 + reach >= center - 2e-5
+  prove low <= F64(x) + 0.6
+  prove high >= F64(x) + 0.4
+  rounds_outward(low, high, x, count)
+}
+
+proof fn rounds_outward(low: F64, high: F64, x: Size, count: Size) {
+  require x < count <= 10_000_000 and -1e10 <= low <= F64(x) + 0.6 and F64(x) + 0.4 <= high <= 1e10
+
+  claim low.floor().to_int_clamped(0, count) <= x
+  claim x < high.ceil().to_int_clamped(0, count)
+}

@@ -242,3 +242,68 @@ pub proof fn finds_the_cell(cutout: Cutout, paper: Grid, x: Size, y: Size) {
   axis.index_is_floor(here.y + cutout.nudge(paper).y)
   lookup_is_right(cutout, paper.center(x, y), cutout.nudge(paper))
 }
+
+// The footprint misses no pixel whose center is in one of the shape's cells, or just beside one.
+pub proof fn footprint_has(cutout: Cutout, paper: Grid, x: Size, y: Size, column: Int, row: Int) {
+  spec center = geometry.spot(paper, x, y)
+  spec shape = cutout.shape()
+
+  require cutout.is_in_scope(paper) and x < paper.width and y < paper.height
+  require 0 <= column < shape.width and 0 <= row < shape.height
+  require is_by_cell(shape, cutout.measure(center), column, row, 2e-7)
+
+  claim cutout.footprint(paper).has(x, y)
+
+  spec pose = cutout.pose()
+  spec dx = center.x - pose.x_mm
+  spec dy = center.y - pose.y_mm
+  spec half_width = F64(shape.width) * shape.cell_mm / 2.0 + 0.0
+  spec half_height = F64(shape.height) * shape.cell_mm / 2.0 + 0.0
+  spec reach_x = pose.cos().abs() * half_width + pose.sin().abs() * half_height
+  spec reach_y = pose.sin().abs() * half_width + pose.cos().abs() * half_height
+  spot_is_center(cutout, paper, x, y)
+  prove shape.cell_mm <= 1e4
+  axis.is_within_rim(pose.cos() * dx + pose.sin() * dy, column, shape.width, shape.cell_mm)
+  axis.is_within_rim(pose.cos() * dy - pose.sin() * dx, row, shape.height, shape.cell_mm)
+  axis.is_within_reach(pose.cos(), pose.sin(), dx, dy, half_width, half_height)
+  axis.window_has(x, paper.width, paper.pitch_mm, pose.x_mm, reach_x)
+  axis.window_has(y, paper.height, paper.pitch_mm, pose.y_mm, reach_y)
+}
+
+// The cell that's found is beside the pixel's center itself, whichever side that counts as on.
+pub proof fn found_cell_is_near(cutout: Cutout, paper: Grid, x: Size, y: Size) {
+  require cutout.is_in_scope(paper) and x < paper.width and y < paper.height
+
+  spec place = cutout.measure(geometry.spot(paper, x, y))
+  spec column = cutout.column_over(paper, x, y)
+  spec row = cutout.row_over(paper, x, y)
+
+  claim is_by_cell(cutout.shape(), place, column, row, 1.6e-7)
+  claim is_by_cell(cutout.shape(), place, column, row, 2e-7)
+
+  spec pose = cutout.pose()
+  spec cell = cutout.cells.pitch_mm
+  spot_is_center(cutout, paper, x, y)
+  locate_is_close(cutout, paper, paper.center(x, y))
+  finds_the_cell(cutout, paper, x, y)
+  axis.step_is_short(place.x, off_border(pose.cos(), pose.sin()), column, cell)
+  axis.step_is_short(place.y, off_border(-pose.sin(), pose.cos()), row, cell)
+  axis.margin_widens(place.x, column, cell, 1.6e-7, 2e-7)
+  axis.margin_widens(place.y, row, cell, 1.6e-7, 2e-7)
+}
+
+// A center that's under an opaque part of the shape is in the footprint, and finds an opaque cell.
+pub proof fn finds_what_covers(cutout: Cutout, paper: Grid, x: Size, y: Size) {
+  require cutout.is_in_scope(paper) and x < paper.width and y < paper.height
+  require geometry.is_under(cutout.shape(), cutout.pose(), geometry.spot(paper, x, y))
+
+  claim cutout.footprint(paper).has(x, y)
+  claim cutout.opacity_over(paper.center(x, y), cutout.nudge(paper)) == opaque
+
+  spec column = cutout.column_over(paper, x, y)
+  spec row = cutout.row_over(paper, x, y)
+  finds_the_cell(cutout, paper, x, y)
+  found_cell_is_near(cutout, paper, x, y)
+  prove geometry.opacity_of(cutout.shape(), column, row) == opaque
+  footprint_has(cutout, paper, x, y, column, row)
+}
