@@ -164,3 +164,25 @@ pub fn expose_under_cutouts(edit print: Print, seconds: Int) fails Problem {
 
   print.expose(seconds)
 }
+
+// **Paper that's clear of the flat cutouts gets all the light,** if none is lifted.
+pub fn expose_open_paper(edit print: Print, seconds: Int) fails Problem {
+  spec setting = (old print).scene()
+  spec start = old print.exposure.elapsed
+
+  claim every i, dose in old print.exposure.doses {
+    if setting.is_open(i) {
+      print.exposure.doses[i] == dose + setting.daylight(start, print.exposure.elapsed)
+    }
+  }
+
+  print.expose(seconds)
+  prove every i in 0..print.exposure.doses.size {
+    if setting.is_open(i) {
+      setting.received(i, start, print.exposure.elapsed)
+        == setting.daylight(start, print.exposure.elapsed)
+    }
+  } by {
+    scene.open_paper_gets_daylight(setting, i, start, print.exposure.elapsed)
+  }
+}

@@ -10,9 +10,11 @@ import ./light/sun { Sun }
 import ./shade/cutout { Cutout, finds_what_covers }
 import ./shade/geometry
 import ./shade/grid { Band, Grid, Point }
-import ./shade/layout { Layout, are_still_views, still_view, view_from }
+import ./shade/layout {
+  Layout, are_clear_of, are_still_views, open_paper_sees_all, still_view, view_from,
+}
 import ./shade/shadows
-import ./units { Dose, Seconds, max_seconds }
+import ./units { Dose, Seconds, max_seconds, whole_share }
 
 // All that decides how much light arrives.
 pub data Scene { sky: Sky, cutouts: List<Cutout?>, paper: Grid }
@@ -29,6 +31,19 @@ pub spec fn Scene.is_covered(self, pixel: Size) -> Bool {
       and cutout.is_in_scope(@paper)
       and geometry.is_under(cutout.shape(), cutout.pose(), @spot(pixel))
   }
+}
+
+// Whether all the cutouts are flat, and a pixel's center is clear of them.
+pub spec fn Scene.is_open(self, pixel: Size) -> Bool {
+  are_clear_of(@cutouts, @paper, pixel % @paper.width, pixel / @paper.width)
+}
+
+// All the light of the sun and of the sky from the time `start` until the time `end`.
+pub spec fn Scene.daylight(self, start: Seconds, end: Seconds) -> Int {
+  if end <= start { return 0 }
+
+  light = @sky.light_in(end - 1)
+  @daylight(start, end - 1) + whole_share * (light.direct + light.diffuse)
 }
 
 pub spec fn Scene.spot(self, pixel: Size) -> Point {

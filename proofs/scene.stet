@@ -180,3 +180,21 @@ pub proof fn cover_is_found(scene: Scene, layout: Layout, pixel: Size) {
     if slot is some(found) { finds_what_covers(found, scene.paper, x, y) }
   }
 }
+
+pub proof fn open_paper_gets_daylight(scene: Scene, pixel: Size, start: Seconds, end: Seconds) {
+  require pixel < scene.paper.width * scene.paper.height and scene.is_open(pixel)
+
+  claim scene.received(pixel, start, end) == scene.daylight(start, end)
+
+  if start < end {
+    open_paper_gets_daylight(scene, pixel, start, end - 1)
+    open_paper_sees_all(
+      scene.cutouts,
+      scene.sky.sun_at(end - 1),
+      scene.paper,
+      pixel % scene.paper.width,
+      pixel / scene.paper.width,
+    )
+    unfold scene.light_in(pixel, end - 1)
+  }
+}

@@ -83,3 +83,13 @@ pub spec fn is_under(shape: Shape, pose: Pose, point: Point) -> Bool {
     }
   }
 }
+
+// Whether the shape is wholly clear, or absent, within 0.0000002 mm of a point.
+pub spec fn is_clear_of(shape: Shape, pose: Pose, point: Point) -> Bool {
+  place = measure(shape, pose, point)
+  every column: Int {
+    every row: Int {
+      if is_by_cell(shape, place, column, row, 2e-7) { opacity_of(shape, column, row) == 0 }
+    }
+  }
+}

@@ -1,11 +1,15 @@
 // The cutouts that are out now, and how much light they let through to each pixel.
 
+part proofs/layout
+
 import ../light/exposure { View }
 import ../light/sun { Sun }
 import ../problem { Problem }
 import ../units { whole_share }
 import ./cutout { Cutout, Placement, Pose, Shape }
+import ./geometry
 import ./grid { Band, Grid }
+import ./seams
 import ./shadows
 
 // A cutout's id is its position in `cutouts`. One that's removed leaves a gap, so that its id never
@@ -52,6 +56,17 @@ pub spec fn after_sun_shadows(
   view = after_sun_shadows(still, cutouts[..cutouts.size - 1], sun, paper, x, y)
   cutout = slot else return view
   if cutout.is_flat() { view } else { shadows.after_sun_shadow(view, cutout, sun, paper, x, y) }
+}
+
+// Whether all the cutouts are flat, and the center of the pixel (x, y) is clear of them.
+pub spec fn are_clear_of(cutouts: [Cutout?], paper: Grid, x: Size, y: Size) -> Bool {
+  every slot in cutouts {
+    if slot is some(cutout) {
+      cutout.pose().lift_mm == 0.0
+        and cutout.is_in_scope(paper)
+        and geometry.is_clear_of(cutout.shape(), cutout.pose(), geometry.spot(paper, x, y))
+    }
+  }
 }
 
 pub spec fn are_still_views(views: [View], cutouts: [Cutout?], band: Band) -> Bool {

@@ -5,8 +5,14 @@
 // that aren't parallel disagree about which side is the right. No choice of limit prevents it, and
 // so such a center is judged by the points around it.
 
-import ./cutout { Cutout, nearness_mm, opaque }
+part proofs/seams
+
+import ./cutout {
+  Cutout, is_by_paper, locate_is_close, lookup_is_right, nearness_mm, opaque, step_is_close,
+}
+import ./geometry { is_by_cell, opacity_of }
 import ./grid { Grid, Point }
+import ./proofs/axis { index }
 
 // A seam takes two flat cutouts.
 pub fn can_meet(cutouts: [Cutout?]) -> Bool {

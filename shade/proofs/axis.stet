@@ -374,3 +374,25 @@ proof fn rounds_outward(low: F64, high: F64, x: Size, count: Size) {
   claim low.floor().to_int_clamped(0, count) <= x
   claim x < high.ceil().to_int_clamped(0, count)
 }
+
+pub proof fn quarter_is_close(nearness: F64, cell: F64) {
+  require 1e-7 <= nearness <= 1.000001e-7 and 0.001 <= cell <= 1e4
+
+  spec reach = nearness / 4.0 / cell
+
+  claim 0.0 <= reach <= 0.001
+  claim comes_to(reach, cell, 2.5e-8, 1e-12) and comes_to(-reach, cell, -2.5e-8, 1e-12)
+}
+
+pub proof fn corner_is_by(place: F64, nudge: F64, cell: F64, mm: F64) {
+  require comes_to(place, cell, mm, 2e-9) and nudge.abs() <= 0.001
+  require comes_to(nudge, cell, 2.5e-8, 1e-12) or comes_to(nudge, cell, -2.5e-8, 1e-12)
+
+  claim is_by(mm, index(place + nudge), cell, 2e-7) and (place + nudge).abs() <= 1e10
+
+  spec nudge_mm = if comes_to(nudge, cell, 2.5e-8, 1e-12) { 2.5e-8 } else { -2.5e-8 }
+  index_is_close(place, nudge, cell, mm, nudge_mm)
+  margin_widens(mm + nudge_mm, index(place + nudge), cell, 8e-9, 5e-8)
+  step_is_short(mm, nudge_mm, index(place + nudge), cell)
+  margin_widens(mm, index(place + nudge), cell, 1.6e-7, 2e-7)
+}

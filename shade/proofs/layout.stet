@@ -1,0 +1,62 @@
+// What a pixel sees past all the cutouts together, going by their shapes and poses.
+
+part of layout
+
+pub proof fn open_paper_sees_all(cutouts: [Cutout?], sun: Sun, paper: Grid, x: Size, y: Size) {
+  require x < paper.width and y < paper.height and are_clear_of(cutouts, paper, x, y)
+
+  claim view_from(cutouts, sun, paper, x, y) == View { sun: whole_share, sky: whole_share }
+
+  clear_cutouts_take_nothing(cutouts, cutouts.size, paper, x, y)
+  flat_cutouts_ignore_the_sun(
+    still_view(cutouts, cutouts.size, paper, x, y),
+    cutouts,
+    sun,
+    paper,
+    x,
+    y,
+  )
+}
+
+proof fn clear_cutouts_take_nothing(
+  cutouts: [Cutout?],
+  count: Size,
+  paper: Grid,
+  x: Size,
+  y: Size,
+) {
+  require x < paper.width and y < paper.height and are_clear_of(cutouts, paper, x, y)
+  require count <= cutouts.size
+
+  claim still_view(cutouts, count, paper, x, y) == View { sun: whole_share, sky: whole_share }
+
+  if count > 0 {
+    clear_cutouts_take_nothing(cutouts, count - 1, paper, x, y)
+    if cutouts[count - 1] is some(found) {
+      cutout.spot_is_center(found, paper, x, y)
+      cutout.finds_the_cell(found, paper, x, y)
+      cutout.found_cell_is_near(found, paper, x, y)
+      seams.clear_is_no_seam(found, cutouts, paper, paper.center(x, y))
+      prove found.opacity_over(paper.center(x, y), found.nudge(paper)) == 0
+    }
+  }
+}
+
+proof fn flat_cutouts_ignore_the_sun(
+  still: View,
+  cutouts: [Cutout?],
+  sun: Sun,
+  paper: Grid,
+  x: Size,
+  y: Size,
+) {
+  require every slot in cutouts {
+    if slot is some(cutout) { cutout.is_flat() }
+  }
+
+  claim after_sun_shadows(still, cutouts, sun, paper, x, y) == still
+
+  if cutouts.size > 0 {
+    flat_cutouts_ignore_the_sun(still, cutouts[..cutouts.size - 1], sun, paper, x, y)
+  }
+}
