@@ -186,3 +186,20 @@ pub fn expose_open_paper(edit print: Print, seconds: Int) fails Problem {
     scene.open_paper_gets_daylight(setting, i, start, print.exposure.elapsed)
   }
 }
+
+// **No light gets between flat, opaque cutouts that touch,** at whatever angles.
+pub fn expose_seams(edit print: Print, seconds: Int) fails Problem {
+  spec setting = (old print).scene()
+
+  claim every i, dose in old print.exposure.doses {
+    if setting.is_sealed(i) { print.exposure.doses[i] == dose }
+  }
+
+  spec start = print.exposure.elapsed
+  print.expose(seconds)
+  prove every i in 0..print.exposure.doses.size {
+    if setting.is_sealed(i) { setting.received(i, start, print.exposure.elapsed) == 0 }
+  } by {
+    scene.sealed_paper_gets_nothing(setting, i, start, print.exposure.elapsed)
+  }
+}

@@ -11,8 +11,10 @@ import ./shade/cutout { Cutout, finds_what_covers }
 import ./shade/geometry
 import ./shade/grid { Band, Grid, Point }
 import ./shade/layout {
-  Layout, are_clear_of, are_still_views, open_paper_sees_all, still_view, view_from,
+  Layout, are_clear_of, are_still_views, open_paper_sees_all, sealed_paper_sees_nothing, still_view,
+  view_from,
 }
+import ./shade/seams
 import ./shade/shadows
 import ./units { Dose, Seconds, max_seconds, whole_share }
 
@@ -31,6 +33,11 @@ pub spec fn Scene.is_covered(self, pixel: Size) -> Bool {
       and cutout.is_in_scope(@paper)
       and geometry.is_under(cutout.shape(), cutout.pose(), @spot(pixel))
   }
+}
+
+// Whether there are several flat cutouts, whose opaque parts leave no gap around a pixel's center.
+pub spec fn Scene.is_sealed(self, pixel: Size) -> Bool {
+  seams.can_meet(@cutouts) and seams.is_sealed(@cutouts, @paper, @spot(pixel))
 }
 
 // Whether all the cutouts are flat, and a pixel's center is clear of them.

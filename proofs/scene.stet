@@ -198,3 +198,18 @@ pub proof fn open_paper_gets_daylight(scene: Scene, pixel: Size, start: Seconds,
     unfold scene.light_in(pixel, end - 1)
   }
 }
+
+pub proof fn sealed_paper_gets_nothing(scene: Scene, pixel: Size, start: Seconds, end: Seconds) {
+  require pixel < scene.paper.width * scene.paper.height and scene.is_sealed(pixel)
+  require 0.001 <= scene.paper.pitch_mm <= 1e6
+
+  claim scene.received(pixel, start, end) == 0
+
+  sealed_paper_sees_nothing(
+    scene.cutouts,
+    scene.paper,
+    pixel % scene.paper.width,
+    pixel / scene.paper.width,
+  )
+  dark_pixel_gets_nothing(scene, pixel, start, end)
+}

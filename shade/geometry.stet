@@ -93,3 +93,14 @@ pub spec fn is_clear_of(shape: Shape, pose: Pose, point: Point) -> Bool {
     }
   }
 }
+
+// Whether a point is in an opaque cell or on its edge, whichever side that is. It may miss by
+// 0.00000001 mm, so that edges which differ only by rounding leave no gap.
+pub spec fn is_on(shape: Shape, pose: Pose, point: Point) -> Bool {
+  place = measure(shape, pose, point)
+  any column: Int {
+    any row: Int {
+      is_by_cell(shape, place, column, row, 1e-8) and opacity_of(shape, column, row) == 255
+    }
+  }
+}

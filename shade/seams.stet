@@ -8,11 +8,27 @@
 part proofs/seams
 
 import ./cutout {
-  Cutout, is_by_paper, locate_is_close, lookup_is_right, nearness_mm, opaque, step_is_close,
+  Cutout, finds_the_cell, footprint_has, found_cell_is_near, spot_is_center, is_by_paper,
+  locate_is_close, lookup_is_right, nearness_mm, offset_is_short, opaque, step_is_close,
 }
 import ./geometry { is_by_cell, opacity_of }
 import ./grid { Grid, Point }
 import ./proofs/axis { index }
+
+// Whether opaque parts of flat cutouts leave no gap within 0.0000004 mm of a point.
+pub spec fn is_sealed(cutouts: [Cutout?], paper: Grid, center: Point) -> Bool {
+  every point: Point {
+    if (point.x - center.x).abs() <= 4e-7 and (point.y - center.y).abs() <= 4e-7 {
+      any slot in cutouts { slot is some(cutout) and lies_on(cutout, paper, point) }
+    }
+  }
+}
+
+pub spec fn lies_on(cutout: Cutout, paper: Grid, point: Point) -> Bool {
+  cutout.pose().lift_mm == 0.0
+    and cutout.is_in_scope(paper)
+    and geometry.is_on(cutout.shape(), cutout.pose(), point)
+}
 
 // A seam takes two flat cutouts.
 pub fn can_meet(cutouts: [Cutout?]) -> Bool {
@@ -35,7 +51,8 @@ pub inline fn is_in_seam(
 }
 
 inline fn is_near_border(place: F64, step: F64) -> Bool {
-  (place - place.round_half_even()).abs() < 2.0 * step.abs()
+  reach = 2.0 * step.abs()
+  (place - reach).floor() < (place + reach).floor()
 }
 
 // A step and a half is far enough that, if the center counts as in a clear cell, one of these

@@ -39,7 +39,7 @@ pub proof fn in_cells_is_close(own: F64, count: Int, cell: F64) {
 }
 
 pub proof fn index_is_close(place: F64, step: F64, cell: F64, mm: F64, step_mm: F64) {
-  require comes_to(place, cell, mm, 2e-9) and comes_to(step, cell, step_mm, 1e-12)
+  require comes_to(place, cell, mm, 2e-9) and comes_to(step, cell, step_mm, 4e-12)
   require step.abs() <= 0.001 and step_mm.abs() <= 1e-6
 
   claim is_by(mm + step_mm, index(place + step), cell, 8e-9)
@@ -395,4 +395,93 @@ pub proof fn corner_is_by(place: F64, nudge: F64, cell: F64, mm: F64) {
   margin_widens(mm + nudge_mm, index(place + nudge), cell, 8e-9, 5e-8)
   step_is_short(mm, nudge_mm, index(place + nudge), cell)
   margin_widens(mm, index(place + nudge), cell, 1.6e-7, 2e-7)
+}
+
+// Looking `reach` each way finds the cell `at` between the two, if the place is plainly within
+// that reach of it.
+pub proof fn reach_brackets(
+  place: F64,
+  reach: F64,
+  cell: F64,
+  mm: F64,
+  reach_mm: F64,
+  at: Int,
+  margin: F64,
+) {
+  require comes_to(place, cell, mm, 2e-9) and is_by(mm, at, cell, margin)
+  require comes_to(reach, cell, reach_mm, 3e-12) and 0.0 <= reach <= 0.001
+  require 0.0 <= margin <= 1e-6 and margin + 1.4e-8 <= reach_mm <= 1e-6
+
+  spec low = index(place - reach)
+  spec high = index(place + reach)
+
+  claim low <= at <= high <= low + 1
+  claim (place - reach).abs() <= 1e10 and (place + reach).abs() <= 1e10
+
+  index_is_floor(place - reach)
+  index_is_floor(place + reach)
+  index_is_close(place, -reach, cell, mm, -reach_mm)
+  index_is_close(place, reach, cell, mm, reach_mm)
+  edges_cross(F64(low) * cell, F64(at + 1) * cell, mm, reach_mm, margin)
+  edges_cross_back(F64(at) * cell, F64(high + 1) * cell, mm, reach_mm, margin)
+  cells_are_in_order(low, at, cell)
+  cells_are_in_order(at, high, cell)
+  short_reach_spans_two(place, reach)
+}
+
+proof fn short_reach_spans_two(place: F64, reach: F64) {
+  require place.abs() <= 4e9 and 0.0 <= reach <= 0.001
+
+  claim index(place + reach) <= index(place - reach) + 1
+
+  index_is_floor(place - reach)
+  index_is_floor(place + reach)
+  prove F64(index(place + reach)) <= F64(index(place - reach) + 1) + 0.5
+}
+
+proof fn edges_cross(start: F64, end: F64, mm: F64, reach_mm: F64, margin: F64) {
+  require start.abs() <= 1e15 and end.abs() <= 1e15 and mm.abs() <= 3e6
+  require 0.0 <= margin <= 1e-6 and margin + 1.4e-8 <= reach_mm <= 1e-6
+  require start - 8e-9 <= mm + -reach_mm and mm <= end + margin
+
+  claim start < end by {
+    cases start < -4e6
+    cases end > 4e6
+  }
+}
+
+proof fn edges_cross_back(start: F64, end: F64, mm: F64, reach_mm: F64, margin: F64) {
+  require start.abs() <= 1e15 and end.abs() <= 1e15 and mm.abs() <= 3e6
+  require 0.0 <= margin <= 1e-6 and margin + 1.4e-8 <= reach_mm <= 1e-6
+  require start - margin <= mm and mm + reach_mm <= end + 8e-9
+
+  claim start < end by {
+    cases start < -4e6
+    cases end > 4e6
+  }
+}
+
+// If a place is by two different cells, a border is within two steps of it.
+pub proof fn border_is_between(
+  place: F64,
+  step: F64,
+  cell: F64,
+  mm: F64,
+  step_mm: F64,
+  found: Int,
+  other: Int,
+) {
+  require comes_to(place, cell, mm, 2e-9) and comes_to(step, cell, step_mm, 1e-12)
+  require step_mm.abs() == 1e-7 and step.abs() <= 2e-4
+  require is_by(mm, found, cell, 1.6e-7) and is_by(mm, other, cell, 1e-8) and found != other
+
+  spec reach = 2.0 * step.abs()
+
+  claim (place - reach).floor() < (place + reach).floor()
+
+  prove comes_to(reach, cell, 2e-7, 3e-12) by { cases step >= 0.0 }
+  reach_brackets(place, reach, cell, mm, 2e-7, found, 1.6e-7)
+  reach_brackets(place, reach, cell, mm, 2e-7, other, 1e-8)
+  index_is_floor(place - reach)
+  index_is_floor(place + reach)
 }

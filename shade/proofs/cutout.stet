@@ -307,3 +307,17 @@ pub proof fn finds_what_covers(cutout: Cutout, paper: Grid, x: Size, y: Size) {
   prove geometry.opacity_of(cutout.shape(), column, row) == opaque
   footprint_has(cutout, paper, x, y, column, row)
 }
+
+pub proof fn offset_is_short(cutout: Cutout, paper: Grid, center: Point, own: Point) {
+  require cutout.is_in_scope(paper) and own.x.abs() <= 1.6e-7 and own.y.abs() <= 1.6e-7
+  require 0.0 <= center.x <= 10_001.0 and 0.0 <= center.y <= 10_001.0
+
+  spec offset = cutout.placement.to_paper_axes(own)
+  spec point = Point { x: center.x + offset.x, y: center.y + offset.y }
+
+  claim is_by_paper(point)
+  claim (point.x - center.x).abs() <= 4e-7 and (point.y - center.y).abs() <= 4e-7
+
+  prove cutout.placement.cos.abs() <= 1.0 and cutout.placement.sin.abs() <= 1.0
+  prove offset.x.abs() <= 3.3e-7 and offset.y.abs() <= 3.3e-7
+}

@@ -60,3 +60,27 @@ proof fn flat_cutouts_ignore_the_sun(
     flat_cutouts_ignore_the_sun(still, cutouts[..cutouts.size - 1], sun, paper, x, y)
   }
 }
+
+pub proof fn sealed_paper_sees_nothing(cutouts: [Cutout?], paper: Grid, x: Size, y: Size) {
+  require x < paper.width and y < paper.height and 0.001 <= paper.pitch_mm <= 1e6
+  require seams.can_meet(cutouts) and seams.is_sealed(cutouts, paper, geometry.spot(paper, x, y))
+
+  claim still_view(cutouts, cutouts.size, paper, x, y).is_dark()
+
+  seams.sealed_is_darkened(cutouts, paper, x, y)
+  darkness_stays(cutouts, cutouts.size, paper, x, y)
+}
+
+proof fn darkness_stays(cutouts: [Cutout?], count: Size, paper: Grid, x: Size, y: Size) {
+  require count <= cutouts.size and seams.can_meet(cutouts)
+
+  claim every k in 0..count {
+    if cutouts[k] is some(cutout)
+        and cutout.is_flat()
+        and seams.darkens(cutout, cutouts, paper, x, y) {
+      still_view(cutouts, count, paper, x, y).is_dark()
+    }
+  }
+
+  if count > 0 { darkness_stays(cutouts, count - 1, paper, x, y) }
+}

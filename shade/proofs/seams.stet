@@ -1,4 +1,4 @@
-// Why the seam check leaves open paper alone.
+// Why the seam check leaves open paper alone, and closes every seam.
 
 part of seams
 
@@ -38,4 +38,175 @@ pub proof fn clear_is_no_seam(cutout: Cutout, cutouts: [Cutout?], paper: Grid, c
   }
 
   prove not is_touched(center, cutout, paper)
+}
+
+proof fn cell_is_touched(cutout: Cutout, paper: Grid, point: Point, column: Int, row: Int) {
+  require cutout.is_in_scope(paper) and is_by_paper(point)
+  require is_by_cell(cutout.shape(), cutout.measure(point), column, row, 1e-8)
+  require opacity_of(cutout.shape(), column, row) == 255
+
+  claim is_touched(point, cutout, paper)
+
+  spec cell = cutout.shape().cell_mm
+  spec reach = cutout.in_cells(nearness_mm(paper) / 4.0)
+  spec place = cutout.locate(point)
+  locate_is_close(cutout, paper, point)
+  step_is_close(cutout, paper)
+  axis.quarter_is_close(nearness_mm(paper), cell)
+  axis.reach_brackets(place.x, reach, cell, cutout.measure(point).x, 2.5e-8, column, 1e-8)
+  axis.reach_brackets(place.y, reach, cell, cutout.measure(point).y, 2.5e-8, row, 1e-8)
+
+  prove every nudge in corners(reach) {
+    cutout.opacity_over(point, nudge)
+      == opacity_of(cutout.shape(), index(place.x + nudge.x), index(place.y + nudge.y))
+  } by {
+    corner_finds_cell(cutout, paper, point, nudge)
+  }
+}
+
+proof fn what_lies_on_is_touched(cutout: Cutout, paper: Grid, point: Point) {
+  require lies_on(cutout, paper, point) and is_by_paper(point)
+
+  claim is_touched(point, cutout, paper)
+
+  prove every column: Int {
+    every row: Int {
+      if is_by_cell(cutout.shape(), cutout.measure(point), column, row, 1e-8)
+          and opacity_of(cutout.shape(), column, row) == 255 {
+        is_touched(point, cutout, paper)
+      }
+    }
+  } by {
+    cell_is_touched(cutout, paper, point, column, row)
+  }
+}
+
+proof fn sealed_is_covered(cutouts: [Cutout?], paper: Grid, center: Point, point: Point) {
+  require is_sealed(cutouts, paper, center) and is_by_paper(point)
+  require (point.x - center.x).abs() <= 4e-7 and (point.y - center.y).abs() <= 4e-7
+
+  claim is_covered(point, cutouts, paper)
+
+  prove every slot in cutouts {
+    if slot is some(cutout) and lies_on(cutout, paper, point) { is_touched(point, cutout, paper) }
+  } by {
+    if slot is some(found) { what_lies_on_is_touched(found, paper, point) }
+  }
+}
+
+proof fn sealed_is_surrounded(cutout: Cutout, cutouts: [Cutout?], paper: Grid, center: Point) {
+  require cutout.is_in_scope(paper) and is_sealed(cutouts, paper, center)
+  require 0.0 <= center.x <= 10_001.0 and 0.0 <= center.y <= 10_001.0
+
+  claim is_surrounded(center, cutout, cutouts, paper)
+
+  step_is_close(cutout, paper)
+  prove every own in corners(1.5 * nearness_mm(paper)) {
+    offset = cutout.placement.to_paper_axes(own)
+    is_covered(Point { x: center.x + offset.x, y: center.y + offset.y }, cutouts, paper)
+  } by {
+    spec offset = cutout.placement.to_paper_axes(own)
+    prove own.x.abs() <= 1.6e-7 and own.y.abs() <= 1.6e-7
+    offset_is_short(cutout, paper, center, own)
+    sealed_is_covered(cutouts, paper, center, Point {
+      x: center.x + offset.x,
+      y: center.y + offset.y,
+    })
+  }
+}
+
+// A cutout that lies on a sealed center either finds an opaque cell there, or finds a seam.
+pub spec fn darkens(cutout: Cutout, cutouts: [Cutout?], paper: Grid, x: Size, y: Size) -> Bool {
+  center = paper.center(x, y)
+  cutout.footprint(paper).has(x, y)
+    and (cutout.opacity_over(center, cutout.nudge(paper)) == opaque
+      or is_in_seam(center, cutout, cutout.step_off_border(paper), cutouts, paper))
+}
+
+proof fn cell_darkens(
+  cutout: Cutout,
+  cutouts: [Cutout?],
+  paper: Grid,
+  x: Size,
+  y: Size,
+  column: Int,
+  row: Int,
+) {
+  spec center = geometry.spot(paper, x, y)
+
+  require cutout.is_in_scope(paper) and x < paper.width and y < paper.height
+  require is_sealed(cutouts, paper, center)
+  require is_by_cell(cutout.shape(), cutout.measure(center), column, row, 1e-8)
+  require opacity_of(cutout.shape(), column, row) == 255
+
+  claim darkens(cutout, cutouts, paper, x, y)
+
+  spec cell = cutout.shape().cell_mm
+  spec pose = cutout.pose()
+  spec place = cutout.locate(center)
+  spec place_mm = cutout.measure(center)
+  spec step = cutout.step_off_border(paper)
+  spot_is_center(cutout, paper, x, y)
+  locate_is_close(cutout, paper, center)
+  step_is_close(cutout, paper)
+  axis.margin_widens(place_mm.x, column, cell, 1e-8, 2e-7)
+  axis.margin_widens(place_mm.y, row, cell, 1e-8, 2e-7)
+  footprint_has(cutout, paper, x, y, column, row)
+  finds_the_cell(cutout, paper, x, y)
+  found_cell_is_near(cutout, paper, x, y)
+  cell_is_touched(cutout, paper, center, column, row)
+  sealed_is_surrounded(cutout, cutouts, paper, center)
+  if cutout.column_over(paper, x, y) != column {
+    axis.border_is_between(
+      place.x,
+      step.x,
+      cell,
+      place_mm.x,
+      geometry.off_border(pose.cos(), pose.sin()),
+      cutout.column_over(paper, x, y),
+      column,
+    )
+  } else if cutout.row_over(paper, x, y) != row {
+    axis.border_is_between(
+      place.y,
+      step.y,
+      cell,
+      place_mm.y,
+      geometry.off_border(-pose.sin(), pose.cos()),
+      cutout.row_over(paper, x, y),
+      row,
+    )
+  }
+}
+
+pub proof fn sealed_is_darkened(cutouts: [Cutout?], paper: Grid, x: Size, y: Size) {
+  spec center = geometry.spot(paper, x, y)
+
+  require x < paper.width and y < paper.height and is_sealed(cutouts, paper, center)
+  require 0.001 <= paper.pitch_mm <= 1e6
+
+  claim any slot in cutouts {
+    slot is some(cutout) and cutout.is_flat() and darkens(cutout, cutouts, paper, x, y)
+  }
+
+  prove (center.x - center.x).abs() <= 4e-7 and (center.y - center.y).abs() <= 4e-7
+  prove any slot in cutouts { slot is some(cutout) and lies_on(cutout, paper, center) }
+  prove every slot in cutouts {
+    if slot is some(cutout) and lies_on(cutout, paper, center) {
+      darkens(cutout, cutouts, paper, x, y)
+    }
+  } by {
+    if slot is some(found) {
+      prove every column: Int {
+        every row: Int {
+          if is_by_cell(found.shape(), found.measure(center), column, row, 1e-8)
+              and opacity_of(found.shape(), column, row) == 255 {
+            darkens(found, cutouts, paper, x, y)
+          }
+        }
+      } by {
+        cell_darkens(found, cutouts, paper, x, y, column, row)
+      }
+    }
+  }
 }
