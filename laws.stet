@@ -203,3 +203,29 @@ pub fn expose_seams(edit print: Print, seconds: Int) fails Problem {
     scene.sealed_paper_gets_nothing(setting, i, start, print.exposure.elapsed)
   }
 }
+
+// **A stencil at the paper's pitch prints each cell on one pixel,** wherever it's put.
+pub fn expose_stencil(edit print: Print, stencil: Cutout, id: Int, turns: Turns, seconds: Int)
+    fails Problem {
+  spec setting = (old print).scene()
+  spec start = old print.exposure.elapsed
+
+  claim if setting.has_only(stencil, id, turns) {
+    every i, dose in old print.exposure.doses {
+      1000 * (print.exposure.doses[i] - dose)
+        == setting.stencil_share(stencil, turns, i)
+          * setting.daylight(start, print.exposure.elapsed)
+    }
+  }
+
+  print.expose(seconds)
+  proof if setting.has_only(stencil, id, turns) {
+    prove every i in 0..print.exposure.doses.size {
+      1000 * setting.received(i, start, print.exposure.elapsed)
+        == setting.stencil_share(stencil, turns, i)
+          * setting.daylight(start, print.exposure.elapsed)
+    } by {
+      scene.stencil_passes_its_share(setting, stencil, id, turns, i, start, print.exposure.elapsed)
+    }
+  }
+}

@@ -8,11 +8,11 @@ import ./light/mark { Mark, Opening, dose_after }
 import ./light/sky { Light, Sky, Step }
 import ./light/sun { Sun }
 import ./shade/cutout { Cutout, finds_what_covers }
-import ./shade/geometry
+import ./shade/geometry { Turns }
 import ./shade/grid { Band, Grid, Point }
 import ./shade/layout {
-  Layout, are_clear_of, are_still_views, open_paper_sees_all, sealed_paper_sees_nothing, still_view,
-  view_from,
+  Layout, are_clear_of, are_still_views, open_paper_sees_all, sealed_paper_sees_nothing, is_alone,
+  share_through, stencil_filters_each_pixel, still_view, view_from,
 }
 import ./shade/seams
 import ./shade/shadows
@@ -33,6 +33,17 @@ pub spec fn Scene.is_covered(self, pixel: Size) -> Bool {
       and cutout.is_in_scope(@paper)
       and geometry.is_under(cutout.shape(), cutout.pose(), @spot(pixel))
   }
+}
+
+// Whether the only cutout that's out is this stencil, which is turned by so many right angles.
+pub spec fn Scene.has_only(self, stencil: Cutout, id: Int, turns: Turns) -> Bool {
+  is_alone(stencil, id, @cutouts)
+    and geometry.is_stencil(stencil.shape(), stencil.pose(), @paper, turns)
+}
+
+// The thousandths of the light that the stencil's cell for a pixel lets through.
+pub spec fn Scene.stencil_share(self, stencil: Cutout, turns: Turns, pixel: Size) -> Int {
+  share_through(stencil.stencil_opacity(@paper, turns, pixel % @paper.width, pixel / @paper.width))
 }
 
 // Whether there are several flat cutouts, whose opaque parts leave no gap around a pixel's center.

@@ -213,3 +213,33 @@ pub proof fn sealed_paper_gets_nothing(scene: Scene, pixel: Size, start: Seconds
   )
   dark_pixel_gets_nothing(scene, pixel, start, end)
 }
+
+pub proof fn stencil_passes_its_share(
+  scene: Scene,
+  stencil: Cutout,
+  id: Int,
+  turns: Turns,
+  pixel: Size,
+  start: Seconds,
+  end: Seconds,
+) {
+  require pixel < scene.paper.width * scene.paper.height and scene.has_only(stencil, id, turns)
+
+  claim 1000 * scene.received(pixel, start, end)
+    == scene.stencil_share(stencil, turns, pixel) * scene.daylight(start, end)
+
+  if start < end {
+    stencil_passes_its_share(scene, stencil, id, turns, pixel, start, end - 1)
+    stencil_filters_each_pixel(
+      stencil,
+      id,
+      scene.cutouts,
+      scene.sky.sun_at(end - 1),
+      scene.paper,
+      turns,
+      pixel % scene.paper.width,
+      pixel / scene.paper.width,
+    )
+    unfold scene.light_in(pixel, end - 1)
+  }
+}

@@ -4,7 +4,7 @@ part proofs/cutout
 
 import ../problem { Problem }
 import ./area_table { AreaTable }
-import ./geometry { doubt_mm, is_by_cell, off_border }
+import ./geometry { Turns, doubt_mm, is_by_cell, off_border }
 import ./grid { Grid, Point, Window, max_length_mm }
 import ./proofs/axis { comes_to, index, whole }
 
@@ -37,16 +37,20 @@ pub spec fn Pose.is_valid(self) -> Bool {
   @x_mm.abs() <= 1e6 and @y_mm.abs() <= 1e6 and @angle.is_finite() and 0.0 <= @lift_mm <= 1e6
 }
 
-pub spec fn Pose.cos(self) -> F64 {
+pub spec fn Pose.cos(self) -> F64 { cos_of(@angle.floor_mod(360.0)) }
+
+pub spec fn Pose.sin(self) -> F64 { sin_of(@angle.floor_mod(360.0)) }
+
+spec fn cos_of(degrees: F64) -> F64 {
   opaque
 
-  @angle.floor_mod(360.0).to_radians().cos()
+  degrees.to_radians().cos()
 }
 
-pub spec fn Pose.sin(self) -> F64 {
+spec fn sin_of(degrees: F64) -> F64 {
   opaque
 
-  @angle.floor_mod(360.0).to_radians().sin()
+  degrees.to_radians().sin()
 }
 
 // A pose that has been checked, with its angle worked out.

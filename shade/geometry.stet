@@ -8,12 +8,15 @@ import ./grid { Grid, Point }
 // 1 m, since rounding grows with size. The prover can't follow `sin` and `cos`, so the claims also
 // suppose that those make a unit vector, which geometry.tests checks.
 pub spec fn is_in_scope(shape: Shape, pose: Pose, paper: Grid) -> Bool {
+  are_small_enough(shape, paper) and is_unit(pose.cos(), pose.sin())
+}
+
+pub spec fn are_small_enough(shape: Shape, paper: Grid) -> Bool {
   0.001 <= paper.pitch_mm <= 1000.0
     and fits(paper.width, paper.pitch_mm)
     and fits(paper.height, paper.pitch_mm)
     and fits(shape.width, shape.cell_mm)
     and fits(shape.height, shape.cell_mm)
-    and is_unit(pose.cos(), pose.sin())
 }
 
 pub spec fn fits(cells: Int, cell_mm: F64) -> Bool {
@@ -102,5 +105,36 @@ pub spec fn is_on(shape: Shape, pose: Pose, point: Point) -> Bool {
     any row: Int {
       is_by_cell(shape, place, column, row, 1e-8) and opacity_of(shape, column, row) == 255
     }
+  }
+}
+
+pub type Turns = Int where 0 <= it <= 3
+
+pub spec fn is_turned(pose: Pose, turns: Turns) -> Bool {
+  degrees = pose.angle.floor_mod(360.0)
+  match turns {
+    0 => identical(degrees, 0.0) or identical(degrees, -0.0)
+    1 => identical(degrees, 90.0)
+    2 => identical(degrees, 180.0)
+    else => identical(degrees, 270.0)
+  }
+}
+
+// Whether the shape lies flat, at the paper's pitch, and is turned by this many right angles.
+pub spec fn is_stencil(shape: Shape, pose: Pose, paper: Grid, turns: Turns) -> Bool {
+  pose.lift_mm == 0.0
+    and is_turned(pose, turns)
+    and (shape.cell_mm / paper.pitch_mm - 1.0).abs() <= 1e-12
+    and are_small_enough(shape, paper)
+}
+
+// How many columns and rows of a stencil the pixel (x, y) is from the first pixel. No two pixels
+// get the same cell, and no cell between theirs is skipped.
+pub spec fn cells_from_first(x: Int, y: Int, turns: Turns) -> (Int, Int) {
+  match turns {
+    0 => (x, y)
+    1 => (y, -x)
+    2 => (-x, -y)
+    else => (-y, x)
   }
 }

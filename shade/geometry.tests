@@ -20,3 +20,7 @@ test "they do at every thousandth of a degree, and just beside every right angle
     }
   }
 }
+
+test "any number of right angles comes to one of the four" (turns: i32) {
+  expect (90.0 * F64(turns)).floor_mod(360.0) == 90.0 * F64(Int(turns).floor_mod(4))
+}

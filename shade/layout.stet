@@ -7,7 +7,7 @@ import ../light/sun { Sun }
 import ../problem { Problem }
 import ../units { whole_share }
 import ./cutout { Cutout, Placement, Pose, Shape }
-import ./geometry
+import ./geometry { Turns }
 import ./grid { Band, Grid }
 import ./seams
 import ./shadows
@@ -68,6 +68,16 @@ pub spec fn are_clear_of(cutouts: [Cutout?], paper: Grid, x: Size, y: Size) -> B
     }
   }
 }
+
+// Whether the only cutout that's out is this one, whose id is `id`.
+pub spec fn is_alone(stencil: Cutout, id: Int, cutouts: [Cutout?]) -> Bool {
+  0 <= id < cutouts.size and every other, slot in cutouts {
+    if other == id { identical(slot, stencil) } else { slot is none }
+  }
+}
+
+// The thousandths of the light that get through a cell.
+pub spec fn share_through(opacity: u8) -> Int { (1000 * (255 - Int(opacity)) + 127) / 255 }
 
 pub spec fn are_still_views(views: [View], cutouts: [Cutout?], band: Band) -> Bool {
   views.size == band.size() and every i, view in views {

@@ -321,3 +321,97 @@ pub proof fn offset_is_short(cutout: Cutout, paper: Grid, center: Point, own: Po
   prove cutout.placement.cos.abs() <= 1.0 and cutout.placement.sin.abs() <= 1.0
   prove offset.x.abs() <= 3.3e-7 and offset.y.abs() <= 3.3e-7
 }
+
+// The prover works out the sine and the cosine of each right angle.
+proof fn right_angle_is_square(pose: Pose, turns: Turns) {
+  require geometry.is_turned(pose, turns)
+
+  claim geometry.is_unit(pose.cos(), pose.sin())
+    and min(pose.cos().abs(), pose.sin().abs()) <= 1e-12
+  claim whole(pose.cos()) == [1, 0, -1, 0][turns] and whole(pose.sin()) == [0, 1, 0, -1][turns]
+  claim whole(-pose.sin()) == -whole(pose.sin())
+
+  right_angles_are_known()
+  if turns == 0 {
+    is_square(pose.cos(), pose.sin(), 1, 0)
+  } else if turns == 1 {
+    is_square(pose.cos(), pose.sin(), 0, 1)
+  } else if turns == 2 {
+    is_square(pose.cos(), pose.sin(), -1, 0)
+  } else {
+    is_square(pose.cos(), pose.sin(), 0, -1)
+  }
+}
+
+spec fn is_about(part: F64, whole_part: Int) -> Bool {
+  if whole_part == 0 {
+    part.abs() <= 1e-15
+  } else if whole_part > 0 {
+    part == 1.0
+  } else {
+    part == -1.0
+  }
+}
+
+proof fn right_angles_are_known() {
+  claim is_about(cos_of(0.0), 1) and is_about(sin_of(0.0), 0) by {
+    unfold cos_of(0.0)
+    unfold sin_of(0.0)
+  }
+
+  claim is_about(cos_of(-0.0), 1) and is_about(sin_of(-0.0), 0) by {
+    unfold cos_of(-0.0)
+    unfold sin_of(-0.0)
+  }
+
+  claim is_about(cos_of(90.0), 0) and is_about(sin_of(90.0), 1) by {
+    unfold cos_of(90.0)
+    unfold sin_of(90.0)
+  }
+
+  claim is_about(cos_of(180.0), -1) and is_about(sin_of(180.0), 0) by {
+    unfold cos_of(180.0)
+    unfold sin_of(180.0)
+  }
+
+  claim is_about(cos_of(270.0), 0) and is_about(sin_of(270.0), -1) by {
+    unfold cos_of(270.0)
+    unfold sin_of(270.0)
+  }
+}
+
+proof fn is_square(cos: F64, sin: F64, right: Int, down: Int) {
+  require right.abs() + down.abs() == 1 and is_about(cos, right) and is_about(sin, down)
+
+  claim geometry.is_unit(cos, sin) and min(cos.abs(), sin.abs()) <= 1e-12
+  claim whole(cos) == right and whole(sin) == down and whole(-sin) == -down
+}
+
+// The opacity of the stencil's cell that's due to print on the pixel (x, y).
+pub spec fn Cutout.stencil_opacity(self, paper: Grid, turns: Turns, x: Int, y: Int) -> u8 {
+  (columns, rows) = geometry.cells_from_first(x, y, turns)
+  geometry.opacity_of(@shape(), @column_over(paper, 0, 0) + columns, @row_over(paper, 0, 0) + rows)
+}
+
+pub proof fn stencil_finds_its_cell(cutout: Cutout, paper: Grid, turns: Turns, x: Size, y: Size) {
+  require geometry.is_stencil(cutout.shape(), cutout.pose(), paper, turns)
+  require x < paper.width and y < paper.height
+
+  spec opacity = cutout.stencil_opacity(paper, turns, x, y)
+
+  claim cutout.opacity_over(paper.center(x, y), cutout.nudge(paper)) == opacity
+  claim opacity == 0 or cutout.footprint(paper).has(x, y)
+
+  spec column = cutout.column_over(paper, x, y)
+  spec row = cutout.row_over(paper, x, y)
+  spec from_first = geometry.cells_from_first(x, y, turns)
+  right_angle_is_square(cutout.pose(), turns)
+  prove cutout.matches(paper)
+  stencil_moves_whole(cutout, paper, 0, 0)
+  stencil_moves_whole(cutout, paper, x, y)
+  prove column == cutout.column_over(paper, 0, 0) + from_first.0 by { cases turns }
+  prove row == cutout.row_over(paper, 0, 0) + from_first.1 by { cases turns }
+  finds_the_cell(cutout, paper, x, y)
+  found_cell_is_near(cutout, paper, x, y)
+  if opacity != 0 { footprint_has(cutout, paper, x, y, column, row) }
+}

@@ -84,3 +84,70 @@ proof fn darkness_stays(cutouts: [Cutout?], count: Size, paper: Grid, x: Size, y
 
   if count > 0 { darkness_stays(cutouts, count - 1, paper, x, y) }
 }
+
+pub proof fn stencil_filters_each_pixel(
+  stencil: Cutout,
+  id: Int,
+  cutouts: [Cutout?],
+  sun: Sun,
+  paper: Grid,
+  turns: Turns,
+  x: Size,
+  y: Size,
+) {
+  require is_alone(stencil, id, cutouts) and x < paper.width and y < paper.height
+  require geometry.is_stencil(stencil.shape(), stencil.pose(), paper, turns)
+
+  spec view = view_from(cutouts, sun, paper, x, y)
+  spec share = share_through(stencil.stencil_opacity(paper, turns, x, y))
+
+  claim view.sun == share and view.sky == share
+
+  one_cutout_has_no_seams(stencil, id, cutouts)
+  cutout.stencil_finds_its_cell(stencil, paper, turns, x, y)
+  only_one_shades(stencil, id, cutouts, cutouts.size, paper, x, y)
+  flat_cutouts_ignore_the_sun(
+    still_view(cutouts, cutouts.size, paper, x, y),
+    cutouts,
+    sun,
+    paper,
+    x,
+    y,
+  )
+}
+
+proof fn one_cutout_has_no_seams(stencil: Cutout, id: Int, cutouts: [Cutout?]) {
+  require is_alone(stencil, id, cutouts)
+
+  claim not seams.can_meet(cutouts)
+
+  prove every count in 0..cutouts.size + 1 {
+    cutouts[..count].count(slot => slot is some(cutout) and cutout.is_flat())
+      <= if count > id { 1 } else { 0 }
+  }
+}
+
+proof fn only_one_shades(
+  stencil: Cutout,
+  id: Int,
+  cutouts: [Cutout?],
+  count: Size,
+  paper: Grid,
+  x: Size,
+  y: Size,
+) {
+  require is_alone(stencil, id, cutouts) and stencil.is_flat() and count <= cutouts.size
+
+  spec open = View { sun: whole_share, sky: whole_share }
+
+  claim still_view(cutouts, count, paper, x, y)
+    == if count > id {
+      shadows.after_contact_shadow(open, stencil, cutouts, paper, x, y)
+    } else {
+      open
+    }
+
+  if count > 0 {
+    only_one_shades(stencil, id, cutouts, count - 1, paper, x, y)
+  }
+}
