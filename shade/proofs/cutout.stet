@@ -323,13 +323,14 @@ pub proof fn offset_is_short(cutout: Cutout, paper: Grid, center: Point, own: Po
 }
 
 // The prover works out the sine and the cosine of each right angle.
-proof fn right_angle_is_square(pose: Pose, turns: Turns) {
+pub proof fn right_angle_is_square(pose: Pose, turns: Turns) {
   require geometry.is_turned(pose, turns)
 
   claim geometry.is_unit(pose.cos(), pose.sin())
     and min(pose.cos().abs(), pose.sin().abs()) <= 1e-12
   claim whole(pose.cos()) == [1, 0, -1, 0][turns] and whole(pose.sin()) == [0, 1, 0, -1][turns]
   claim whole(-pose.sin()) == -whole(pose.sin())
+  claim if turns == 0 { pose.cos() == 1.0 and pose.sin().abs() <= 1e-15 }
 
   right_angles_are_known()
   if turns == 0 {
