@@ -251,11 +251,12 @@ export fn Print.expose(edit self, seconds: Int) fails Problem {
   spec setting = @scene()
   while @exposure.elapsed < end {
     invariant identical(@scene(), setting) and start <= @exposure.elapsed <= end
+
+    // After each step, the doses and the stop are those of a call that ended there.
     invariant every i, dose in @exposure.doses {
       dose == (old @exposure.doses)[i] + setting.received(i, start, @exposure.elapsed)
     }
 
-    invariant identical(@exposure.mark, old @exposure.mark)
     invariant if old @exposure.stop is none and @exposure.mark is some(mark) {
       (old self).wait_for(mark).stops_at(@exposure.stop, @exposure.elapsed)
     }

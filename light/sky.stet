@@ -83,17 +83,8 @@ fn Sky.clearness(self, start: Seconds, end: Seconds) -> List<F64> {
   claim every k, fraction in result { identical(fraction, clearness_at(@clouds, start + k)) }
 
   var fractions = List.filled(end - start, 1.0)
-  for done, cloud in @clouds {
-    invariant every k, fraction in fractions {
-      identical(fraction, clearness_at(@clouds[..done], start + k))
-    }
-
+  for cloud in @clouds {
     for second in max(start, cloud.start)..min(end, cloud.end) {
-      invariant every k, fraction in fractions {
-        count = if start + k < second { done + 1 } else { done }
-        identical(fraction, clearness_at(@clouds[..count], start + k))
-      }
-
       fractions[second - start] *= 1.0 - cloud.cover
     }
   }

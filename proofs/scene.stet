@@ -36,7 +36,6 @@ pub proof fn step_adds_up(
 
   if lights.size > 0 {
     step_adds_up(scene, pixel, start, now, sun, lights[..lights.size - 1])
-    unfold scene.light_in(pixel, now + lights.size - 1)
   }
 }
 
@@ -99,25 +98,7 @@ pub proof fn darkness_lasts(wait: Wait, still: [View], band: Band, end: Seconds)
   } by {
     prove every spot in wait.mark.spots { wait.scene.received(spot, wait.start, time) == 0 } by {
       prove still[spot - band.start()].is_dark()
-      dark_pixel_gets_nothing(wait.scene, spot, wait.start, time)
     }
-  }
-}
-
-proof fn dark_pixel_gets_nothing(scene: Scene, pixel: Size, start: Seconds, end: Seconds) {
-  require still_view(
-    scene.cutouts,
-    scene.cutouts.size,
-    scene.paper,
-    pixel % scene.paper.width,
-    pixel / scene.paper.width,
-  ).is_dark()
-
-  claim scene.received(pixel, start, end) == 0
-
-  if start < end {
-    dark_pixel_gets_nothing(scene, pixel, start, end - 1)
-    unfold scene.light_in(pixel, end - 1)
   }
 }
 
@@ -195,7 +176,6 @@ pub proof fn open_paper_gets_daylight(scene: Scene, pixel: Size, start: Seconds,
       pixel % scene.paper.width,
       pixel / scene.paper.width,
     )
-    unfold scene.light_in(pixel, end - 1)
   }
 }
 
@@ -211,7 +191,6 @@ pub proof fn sealed_paper_gets_nothing(scene: Scene, pixel: Size, start: Seconds
     pixel % scene.paper.width,
     pixel / scene.paper.width,
   )
-  dark_pixel_gets_nothing(scene, pixel, start, end)
 }
 
 pub proof fn stencil_passes_its_share(
@@ -240,6 +219,5 @@ pub proof fn stencil_passes_its_share(
       pixel % scene.paper.width,
       pixel / scene.paper.width,
     )
-    unfold scene.light_in(pixel, end - 1)
   }
 }

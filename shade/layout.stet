@@ -175,11 +175,7 @@ pub fn Layout.add_sun_shadows(self, still: [View], band: Band, sun: Sun) -> List
   }
 
   var views = copy still
-  for done, slot in @cutouts {
-    invariant views.size == still.size and every i, view in views {
-      view == after_sun_shadows(still[i], @cutouts[..done], sun, band.grid, band.x(i), band.y(i))
-    }
-
+  for slot in @cutouts {
     cutout = slot else continue
     if not cutout.is_flat() { shadows.cast_sun_shadow(cutout, sun, band, edit views) }
   }

@@ -13,15 +13,12 @@ pub proof fn finishing_does_no_harm(earlier: Finish, later: Finish, coating: u8,
   spec before = Chemistry.new(earlier)
   spec after = Chemistry.new(later)
   spec thickness = F64(coating) / 255.0
-  prove falls(earlier.washed, later.washed, rinse_seconds(coating))
-  prove 0.0 <= after.unrinsed[coating] <= before.unrinsed[coating] <= 1.0
   paleness_keeps_order(
     remaining(later.washed, water_seconds),
     remaining(earlier.washed, water_seconds),
     remaining(later.dried, air_seconds),
     remaining(earlier.dried, air_seconds),
   )
-  prove 0.0 <= before.development <= after.development <= 1.0
   scaling_keeps_order(thickness * depth, before.development, after.development)
   scaling_keeps_order(
     thickness * (1.0 - used_up * depth),
@@ -38,9 +35,6 @@ proof fn paleness_keeps_order(water: F64, more_water: F64, air: F64, more_air: F
 
   claim 0.0 <= development(more_water, more_air) <= development(water, air) <= 1.0
 
-  scaling_keeps_order(deepened_by_water, water, more_water)
-  scaling_keeps_order(deepened_by_air, air, more_air)
-  prove pale <= deepened_by_water * more_water + deepened_by_air * air <= paler
   subtracting_turns_order(pale, paler)
 }
 

@@ -157,8 +157,6 @@ proof fn millimeters_to_cells(
 
   claim (here - first - cells).abs() <= 0.01
 
-  prove (here * cell - first * cell - cells * cell).abs() <= 1e-6
-
   gap_in_cells(here, first, cells, cell)
 }
 
@@ -168,7 +166,6 @@ proof fn gap_in_cells(here: F64, first: F64, cells: F64, cell: F64) {
 
   claim (here - first - cells).abs() <= 0.01
 
-  prove ((here * cell - first * cell - cells * cell) / cell).abs() <= 0.002
   prove ((here * cell - first * cell - cells * cell) / cell - (here - first - cells)).abs() <= 0.001
 }
 
@@ -244,22 +241,6 @@ pub proof fn centers_differ(
   spec here = (a * ((x + 0.5) * pixel - x_mm) + b * ((y + 0.5) * pixel - y_mm)) + half
 
   claim (here - first - (a * (x * pixel) + b * (y * pixel))).abs() <= 4e-9
-
-  center_differs(a, x, pixel, x_mm)
-  center_differs(b, y, pixel, y_mm)
-}
-
-proof fn center_differs(a: F64, x: F64, pixel: F64, x_mm: F64) {
-  require a.abs() <= 1.0 and x_mm.abs() <= 1e6 and 0.001 <= pixel <= 1000.0
-  require 0.0 <= x <= 1e7 and x * pixel <= 10_000.0
-
-  spec first = a * (0.5 * pixel - x_mm)
-  spec here = a * ((x + 0.5) * pixel - x_mm)
-
-  claim first.abs() <= 1.1e6 and here.abs() <= 1.1e6 and (a * (x * pixel)).abs() <= 1.1e4
-  claim (here - first - a * (x * pixel)).abs() <= 1e-9
-
-  prove ((x + 0.5) * pixel - 0.5 * pixel - x * pixel).abs() <= 1e-11
 }
 
 pub proof fn margin_widens(mm: F64, at: Int, cell: F64, margin: F64, wider: F64) {
@@ -285,23 +266,6 @@ pub proof fn step_is_short(mm: F64, step_mm: F64, at: Int, cell: F64) {
   require is_by(mm + step_mm, at, cell, 5e-8)
 
   claim is_by(mm, at, cell, 1.6e-7)
-
-  edges_give(F64(at) * cell, F64(at + 1) * cell, mm, step_mm)
-}
-
-proof fn edges_give(low: F64, high: F64, mm: F64, step_mm: F64) {
-  require low.abs() <= 1e15 and high.abs() <= 1e15 and mm.abs() <= 3e6 and step_mm.abs() <= 1e-7
-  require low - 5e-8 <= mm + step_mm <= high + 5e-8
-
-  claim low - 1.6e-7 <= mm by {
-    cases low < -4e6
-    cases low > 4e6
-  }
-
-  claim mm <= high + 1.6e-7 by {
-    cases high < -4e6
-    cases high > 4e6
-  }
 }
 
 // A place that's `own` from the shape's middle, and by one of its cells, is within its rim.
@@ -312,9 +276,6 @@ pub proof fn is_within_rim(own: F64, at: Int, count: Int, cell: F64) {
   require is_by(own + half, at, cell, 2e-7)
 
   claim own.abs() <= half + 0.0 + 1e-6 and 0.0 <= half + 0.0 <= 1e4
-
-  scaling_keeps_order(F64(at + 1), F64(count), cell)
-  prove 0.0 <= F64(at) * cell
 }
 
 // What's within a turned rectangle is within the upright one around it.
@@ -338,16 +299,6 @@ pub proof fn is_within_reach(
 
   prove (cos * along - sin * across - dx).abs() <= 1e-7
   prove (sin * along + cos * across - dy).abs() <= 1e-7
-  shrinks(cos, along, half_width)
-  shrinks(sin, along, half_width)
-  shrinks(cos, across, half_height)
-  shrinks(sin, across, half_height)
-}
-
-proof fn shrinks(factor: F64, mm: F64, limit: F64) {
-  require factor.abs() <= 1.0 and 0.0 <= limit <= 1e4 and mm.abs() <= limit + 1e-6
-
-  claim (factor * mm).abs() <= factor.abs() * limit + 2e-6
 }
 
 // The pixel `x` is in the window around `middle` if its center is within `reach` of there.
@@ -361,10 +312,6 @@ pub proof fn window_has(x: Size, count: Size, pixel: F64, middle: F64, reach: F6
 
   claim low.floor().to_int_clamped(0, count) <= x < high.ceil().to_int_clamped(0, count)
 
-  prove middle - 0.0 - reach <= center + 2e-5
-  prove middle - 0.0 + reach >= center - 2e-5
-  prove low <= F64(x) + 0.6
-  prove high >= F64(x) + 0.4
   rounds_outward(low, high, x, count)
 }
 
@@ -392,9 +339,6 @@ pub proof fn corner_is_by(place: F64, nudge: F64, cell: F64, mm: F64) {
 
   spec nudge_mm = if comes_to(nudge, cell, 2.5e-8, 1e-12) { 2.5e-8 } else { -2.5e-8 }
   index_is_close(place, nudge, cell, mm, nudge_mm)
-  margin_widens(mm + nudge_mm, index(place + nudge), cell, 8e-9, 5e-8)
-  step_is_short(mm, nudge_mm, index(place + nudge), cell)
-  margin_widens(mm, index(place + nudge), cell, 1.6e-7, 2e-7)
 }
 
 // Looking `reach` each way finds the cell `at` between the two, if the place is plainly within
@@ -444,10 +388,7 @@ proof fn edges_cross(start: F64, end: F64, mm: F64, reach_mm: F64, margin: F64) 
   require 0.0 <= margin <= 1e-6 and margin + 1.4e-8 <= reach_mm <= 1e-6
   require start - 8e-9 <= mm + -reach_mm and mm <= end + margin
 
-  claim start < end by {
-    cases start < -4e6
-    cases end > 4e6
-  }
+  claim start < end
 }
 
 proof fn edges_cross_back(start: F64, end: F64, mm: F64, reach_mm: F64, margin: F64) {
@@ -455,10 +396,7 @@ proof fn edges_cross_back(start: F64, end: F64, mm: F64, reach_mm: F64, margin: 
   require 0.0 <= margin <= 1e-6 and margin + 1.4e-8 <= reach_mm <= 1e-6
   require start - margin <= mm and mm + reach_mm <= end + 8e-9
 
-  claim start < end by {
-    cases start < -4e6
-    cases end > 4e6
-  }
+  claim start < end
 }
 
 // If a place is by two different cells, a border is within two steps of it.

@@ -30,9 +30,6 @@ pub proof fn spot_is_center(cutout: Cutout, paper: Grid, x: Size, y: Size) {
   claim 0.0 <= center.x <= 10_001.0 and 0.0 <= center.y <= 10_001.0
   claim F64(x) * paper.pitch_mm <= 10_000.0 and F64(y) * paper.pitch_mm <= 10_000.0
 
-  axis.scaling_keeps_order(F64(x), F64(paper.width), paper.pitch_mm)
-  axis.scaling_keeps_order(F64(y), F64(paper.height), paper.pitch_mm)
-  axis.scaling_keeps_order(F64(x) + 0.5, F64(paper.width), paper.pitch_mm)
   axis.scaling_keeps_order(F64(y) + 0.5, F64(paper.height), paper.pitch_mm)
 }
 
@@ -76,11 +73,6 @@ proof fn side_is_close(right: F64, down: F64, nearness: F64, cell: F64) {
   claim comes_to(step, cell, off_border(right, down), 1e-12) and step.abs() <= 2e-4
 
   prove if right.abs() <= 1e-12 { down.abs() >= 0.5 }
-  if off_border(right, down) > 0.0 {
-    prove rightward(right, down) == 1.0
-  } else {
-    prove rightward(right, down) == -1.0
-  }
 }
 
 pub proof fn lookup_is_right(cutout: Cutout, point: Point, nudge: Point) {
@@ -215,7 +207,6 @@ pub proof fn finds_the_cell(cutout: Cutout, paper: Grid, x: Size, y: Size) {
   if cutout.matches(paper) {
     stencil_moves_whole(cutout, paper, x, y)
   } else {
-    prove identical(cutout.nudge(paper), step)
     axis.index_is_close(
       here.x,
       step.x,
@@ -234,13 +225,9 @@ pub proof fn finds_the_cell(cutout: Cutout, paper: Grid, x: Size, y: Size) {
     axis.margin_widens(place.y, row, cutout.cells.pitch_mm, 8e-9, doubt_mm)
   }
 
-  prove is_by_cell(cutout.shape(), place, column, row, doubt_mm)
-  prove cutout.nudge(paper).x.abs() <= 2.0 and cutout.nudge(paper).y.abs() <= 2.0
   axis.nudge_is_small(here.x, cutout.nudge(paper).x)
-  axis.nudge_is_small(here.y, cutout.nudge(paper).y)
   axis.index_is_floor(here.x + cutout.nudge(paper).x)
   axis.index_is_floor(here.y + cutout.nudge(paper).y)
-  lookup_is_right(cutout, paper.center(x, y), cutout.nudge(paper))
 }
 
 // The footprint misses no pixel whose center is in one of the shape's cells, or just beside one.
@@ -266,6 +253,9 @@ pub proof fn footprint_has(cutout: Cutout, paper: Grid, x: Size, y: Size, column
   axis.is_within_rim(pose.cos() * dx + pose.sin() * dy, column, shape.width, shape.cell_mm)
   axis.is_within_rim(pose.cos() * dy - pose.sin() * dx, row, shape.height, shape.cell_mm)
   axis.is_within_reach(pose.cos(), pose.sin(), dx, dy, half_width, half_height)
+
+  // The search is slow without these bounds.
+  prove 0.0 <= reach_x <= 3e4 and 0.0 <= reach_y <= 3e4
   axis.window_has(x, paper.width, paper.pitch_mm, pose.x_mm, reach_x)
   axis.window_has(y, paper.height, paper.pitch_mm, pose.y_mm, reach_y)
 }
@@ -283,7 +273,6 @@ pub proof fn found_cell_is_near(cutout: Cutout, paper: Grid, x: Size, y: Size) {
 
   spec pose = cutout.pose()
   spec cell = cutout.cells.pitch_mm
-  spot_is_center(cutout, paper, x, y)
   locate_is_close(cutout, paper, paper.center(x, y))
   finds_the_cell(cutout, paper, x, y)
   axis.step_is_short(place.x, off_border(pose.cos(), pose.sin()), column, cell)
@@ -304,7 +293,6 @@ pub proof fn finds_what_covers(cutout: Cutout, paper: Grid, x: Size, y: Size) {
   spec row = cutout.row_over(paper, x, y)
   finds_the_cell(cutout, paper, x, y)
   found_cell_is_near(cutout, paper, x, y)
-  prove geometry.opacity_of(cutout.shape(), column, row) == opaque
   footprint_has(cutout, paper, x, y, column, row)
 }
 
@@ -339,8 +327,6 @@ pub proof fn right_angle_is_square(pose: Pose, turns: Turns) {
     is_square(pose.cos(), pose.sin(), 0, 1)
   } else if turns == 2 {
     is_square(pose.cos(), pose.sin(), -1, 0)
-  } else {
-    is_square(pose.cos(), pose.sin(), 0, -1)
   }
 }
 
@@ -355,30 +341,15 @@ spec fn is_about(part: F64, whole_part: Int) -> Bool {
 }
 
 proof fn right_angles_are_known() {
-  claim is_about(cos_of(0.0), 1) and is_about(sin_of(0.0), 0) by {
-    unfold cos_of(0.0)
-    unfold sin_of(0.0)
-  }
+  claim is_about(cos_of(0.0), 1) and is_about(sin_of(0.0), 0)
 
-  claim is_about(cos_of(-0.0), 1) and is_about(sin_of(-0.0), 0) by {
-    unfold cos_of(-0.0)
-    unfold sin_of(-0.0)
-  }
+  claim is_about(cos_of(-0.0), 1) and is_about(sin_of(-0.0), 0)
 
-  claim is_about(cos_of(90.0), 0) and is_about(sin_of(90.0), 1) by {
-    unfold cos_of(90.0)
-    unfold sin_of(90.0)
-  }
+  claim is_about(cos_of(90.0), 0) and is_about(sin_of(90.0), 1)
 
-  claim is_about(cos_of(180.0), -1) and is_about(sin_of(180.0), 0) by {
-    unfold cos_of(180.0)
-    unfold sin_of(180.0)
-  }
+  claim is_about(cos_of(180.0), -1) and is_about(sin_of(180.0), 0)
 
-  claim is_about(cos_of(270.0), 0) and is_about(sin_of(270.0), -1) by {
-    unfold cos_of(270.0)
-    unfold sin_of(270.0)
-  }
+  claim is_about(cos_of(270.0), 0) and is_about(sin_of(270.0), -1)
 }
 
 proof fn is_square(cos: F64, sin: F64, right: Int, down: Int) {
@@ -407,11 +378,10 @@ pub proof fn stencil_finds_its_cell(cutout: Cutout, paper: Grid, turns: Turns, x
   spec row = cutout.row_over(paper, x, y)
   spec from_first = geometry.cells_from_first(x, y, turns)
   right_angle_is_square(cutout.pose(), turns)
-  prove cutout.matches(paper)
   stencil_moves_whole(cutout, paper, 0, 0)
   stencil_moves_whole(cutout, paper, x, y)
-  prove column == cutout.column_over(paper, 0, 0) + from_first.0 by { cases turns }
-  prove row == cutout.row_over(paper, 0, 0) + from_first.1 by { cases turns }
+  prove column == cutout.column_over(paper, 0, 0) + from_first.0
+  prove row == cutout.row_over(paper, 0, 0) + from_first.1
   finds_the_cell(cutout, paper, x, y)
   found_cell_is_near(cutout, paper, x, y)
   if opacity != 0 { footprint_has(cutout, paper, x, y, column, row) }

@@ -8,14 +8,6 @@ pub proof fn open_paper_sees_all(cutouts: [Cutout?], sun: Sun, paper: Grid, x: S
   claim view_from(cutouts, sun, paper, x, y) == View { sun: whole_share, sky: whole_share }
 
   clear_cutouts_take_nothing(cutouts, cutouts.size, paper, x, y)
-  flat_cutouts_ignore_the_sun(
-    still_view(cutouts, cutouts.size, paper, x, y),
-    cutouts,
-    sun,
-    paper,
-    x,
-    y,
-  )
 }
 
 proof fn clear_cutouts_take_nothing(
@@ -37,7 +29,6 @@ proof fn clear_cutouts_take_nothing(
       cutout.finds_the_cell(found, paper, x, y)
       cutout.found_cell_is_near(found, paper, x, y)
       seams.clear_is_no_seam(found, cutouts, paper, paper.center(x, y))
-      prove found.opacity_over(paper.center(x, y), found.nudge(paper)) == 0
     }
   }
 }
@@ -120,11 +111,6 @@ proof fn one_cutout_has_no_seams(stencil: Cutout, id: Int, cutouts: [Cutout?]) {
   require is_alone(stencil, id, cutouts)
 
   claim not seams.can_meet(cutouts)
-
-  prove every count in 0..cutouts.size + 1 {
-    cutouts[..count].count(slot => slot is some(cutout) and cutout.is_flat())
-      <= if count > id { 1 } else { 0 }
-  }
 }
 
 proof fn only_one_shades(

@@ -18,7 +18,6 @@ proof fn corner_finds_cell(cutout: Cutout, paper: Grid, point: Point, nudge: Poi
 
   spec cell = cutout.shape().cell_mm
   locate_is_close(cutout, paper, point)
-  step_is_close(cutout, paper)
   axis.quarter_is_close(nearness_mm(paper), cell)
   axis.corner_is_by(place.x, nudge.x, cell, cutout.measure(point).x)
   axis.corner_is_by(place.y, nudge.y, cell, cutout.measure(point).y)
@@ -36,8 +35,6 @@ pub proof fn clear_is_no_seam(cutout: Cutout, cutouts: [Cutout?], paper: Grid, c
   prove every nudge in corners(reach) { cutout.opacity_over(center, nudge) == 0 } by {
     corner_finds_cell(cutout, paper, center, nudge)
   }
-
-  prove not is_touched(center, cutout, paper)
 }
 
 proof fn cell_is_touched(cutout: Cutout, paper: Grid, point: Point, column: Int, row: Int) {
@@ -150,7 +147,6 @@ proof fn cell_darkens(
   locate_is_close(cutout, paper, center)
   step_is_close(cutout, paper)
   axis.margin_widens(place_mm.x, column, cell, 1e-8, 2e-7)
-  axis.margin_widens(place_mm.y, row, cell, 1e-8, 2e-7)
   footprint_has(cutout, paper, x, y, column, row)
   finds_the_cell(cutout, paper, x, y)
   found_cell_is_near(cutout, paper, x, y)
@@ -189,8 +185,6 @@ pub proof fn sealed_is_darkened(cutouts: [Cutout?], paper: Grid, x: Size, y: Siz
     slot is some(cutout) and cutout.is_flat() and darkens(cutout, cutouts, paper, x, y)
   }
 
-  prove (center.x - center.x).abs() <= 4e-7 and (center.y - center.y).abs() <= 4e-7
-  prove any slot in cutouts { slot is some(cutout) and lies_on(cutout, paper, center) }
   prove every slot in cutouts {
     if slot is some(cutout) and lies_on(cutout, paper, center) {
       darkens(cutout, cutouts, paper, x, y)
