@@ -2,6 +2,9 @@
 
 part of sunprint
 
+import ./shade/cutout { Cutout }
+import ./shade/geometry { Turns }
+
 // Whether two prints are alike in all but the shadows that they've saved, which change no answer.
 spec fn Print.is_same_as(self, other: Print) -> Bool {
   identical(@paper, other.paper)

@@ -4,19 +4,15 @@
 part proofs/scene
 
 import ./light/exposure { View }
-import ./light/mark { Mark, Opening, dose_after }
-import ./light/sky { Light, Sky, Step }
+import ./light/mark { Mark }
+import ./light/sky { Sky }
 import ./light/sun { Sun }
-import ./shade/cutout { Cutout, finds_what_covers }
+import ./shade/cutout { Cutout }
 import ./shade/geometry { Turns }
-import ./shade/grid { Band, Grid, Point }
-import ./shade/layout {
-  Layout, are_clear_of, are_still_views, open_paper_sees_all, sealed_paper_sees_nothing, is_alone,
-  share_through, stencil_filters_each_pixel, still_view, view_from,
-}
+import ./shade/grid { Grid, Point }
+import ./shade/layout { are_clear_of, is_alone, share_through, view_from }
 import ./shade/seams
-import ./shade/shadows
-import ./units { Dose, Seconds, max_seconds, whole_share }
+import ./units { Dose, Seconds, whole_share }
 
 // All that decides how much light arrives.
 pub data Scene { sky: Sky, cutouts: List<Cutout?>, paper: Grid }

@@ -14,8 +14,7 @@ import ./light/sky { Cloud, Sky }
 import ./light/sun { Site }
 import ./problem { Problem }
 import ./scene { Scene, Wait }
-import ./shade/cutout { Cutout, Pose, Shape }
-import ./shade/geometry { Turns }
+import ./shade/cutout { Pose, Shape }
 import ./shade/grid { Band, Grid }
 import ./shade/layout { Layout }
 import ./units { Dose, Seconds, max_seconds }

@@ -2,6 +2,17 @@
 
 part of scene
 
+import ../light/mark { Opening, dose_after }
+import ../light/sky { Light, Step }
+import ../shade/cutout { finds_what_covers }
+import ../shade/grid { Band }
+import ../shade/layout {
+  Layout, are_still_views, open_paper_sees_all, sealed_paper_sees_nothing,
+  stencil_filters_each_pixel, still_view,
+}
+import ../shade/shadows
+import ../units { max_seconds }
+
 pub proof fn light_adds_up(
   scene: Scene,
   pixel: Size,

@@ -4,9 +4,7 @@ part proofs/cutout
 
 import ../problem { Problem }
 import ./area_table { AreaTable }
-import ./geometry { Turns, doubt_mm, is_by_cell, off_border }
 import ./grid { Grid, Point, Window, max_length_mm }
-import ./proofs/axis { comes_to, index, whole }
 
 pub const opaque = 255
 

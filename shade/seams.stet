@@ -7,13 +7,9 @@
 
 part proofs/seams
 
-import ./cutout {
-  Cutout, finds_the_cell, footprint_has, found_cell_is_near, spot_is_center, is_by_paper,
-  locate_is_close, lookup_is_right, nearness_mm, offset_is_short, opaque, step_is_close,
-}
-import ./geometry { is_by_cell, opacity_of }
+import ./cutout { Cutout, nearness_mm, opaque }
+import ./geometry
 import ./grid { Grid, Point }
-import ./proofs/axis { index }
 
 // Whether opaque parts of flat cutouts leave no gap within 0.0000004 mm of a point.
 pub spec fn is_sealed(cutouts: [Cutout?], paper: Grid, center: Point) -> Bool {

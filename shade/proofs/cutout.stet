@@ -2,6 +2,9 @@
 
 part of cutout
 
+import ../geometry { Turns, doubt_mm, is_by_cell, off_border }
+import ./axis { comes_to, index, whole }
+
 // The cell that's found over the pixel (x, y), which may be beyond the rim.
 pub spec fn Cutout.column_over(self, paper: Grid, x: Size, y: Size) -> Int {
   index(@locate(paper.center(x, y)).x + @nudge(paper).x)

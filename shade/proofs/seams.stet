@@ -2,6 +2,13 @@
 
 part of seams
 
+import ../cutout {
+  finds_the_cell, footprint_has, found_cell_is_near, is_by_paper, locate_is_close, lookup_is_right,
+  offset_is_short, spot_is_center, step_is_close,
+}
+import ../geometry { is_by_cell, opacity_of }
+import ./axis { index }
+
 // A place that's nudged by no more than a quarter of a step is still by the cell that it finds.
 proof fn corner_finds_cell(cutout: Cutout, paper: Grid, point: Point, nudge: Point) {
   spec reach = cutout.in_cells(nearness_mm(paper) / 4.0)
