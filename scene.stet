@@ -44,7 +44,8 @@ pub spec fn Scene.stencil_share(self, stencil: Cutout, turns: Turns, pixel: Size
 
 // Whether there are several flat cutouts, whose opaque parts leave no gap around a pixel's center.
 pub spec fn Scene.is_sealed(self, pixel: Size) -> Bool {
-  seams.can_meet(@cutouts) and seams.is_sealed(@cutouts, @paper, @spot(pixel))
+  @cutouts.count(slot => slot is some(cutout) and cutout.pose().lift_mm == 0.0) >= 2
+    and seams.is_sealed(@cutouts, @paper, @spot(pixel))
 }
 
 // Whether all the cutouts are flat, and a pixel's center is clear of them.
