@@ -68,19 +68,36 @@ So a flat stencil at the paper's pitch, turned by any number of right angles, pr
 
 ## What's proved
 
-- No call lowers any pixel's dose, and only `expose` changes one.
-- In every image from `draw` or `preview`, uncoated pixels are exactly the paper's white.
-- A pixel's dose doesn't change while the library finds an opaque cell of a flat cutout over it. Placing cutouts, and finding which cell is over which pixel, are only tested.
-- There's a stop suggestion exactly when the marked pixels' mean dose is at least the target. It's a second within the `expose` call that reached the target, and it stays until you mark again. In each of the sun's 30-second steps, the second that's chosen is the first that gives enough light.
-- A refused call leaves the print as it was.
-- No call overflows or reads out of range, as long as C passes true sizes and values that the library made.
+For every sheet and every series of calls:
+
+- **Light is never taken back.** No call lowers any pixel's dose, and only `expose` changes one.
+- **Bare paper stays white.** In every image from `draw` or `preview`, uncoated pixels are exactly the paper's white.
+- **The scene is the one that you set.** Every valid cutout, move and cloud is accepted, and is kept just as you gave it. No other call changes it.
+- **Each second counts once.** `expose` gives each pixel the sum of each second's light, as shaded by the cutouts that are out then. How bright a second is, and how much a lifted cutout shades, are only tested.
+- **The stop is neither early nor late.** There's a suggestion exactly when the marked pixels' mean dose is at least the target. It's the first second at which that was so, or the second of marking if it already was, and it stays until you mark again.
+- **A forecast comes true.** It's what `suggested_stop` says after you expose for that long.
+- **How you divide the time doesn't matter.** Any series of waits in the sun, the water or the air leaves the same print, with the same stop, as one call for their total.
+- **A refused call changes nothing,** in the print or in your image.
+- **No call overflows or reads out of range,** as long as C passes true sizes and values that the library made.
+
+For flat cutouts, the proofs go by the shape and the pose that you gave. They cover sheets and shapes of up to 10 m a side, with pixels of up to 1 m. Apart from the one about stencils, they suppose that an angle's sine and cosine make a unit vector, which is only tested.
+
+- **No light gets under an opaque part,** whatever else is out. That includes the rule for borders, except that a center from 0.00000005 to 0.00000015 mm short of a border may count as on either side.
+- **No light gets between cutouts that touch,** at whatever angles. A pixel is dark if their opaque parts leave no gap within 0.0000004 mm of its center.
+- **Open paper gets all the light.** That's a pixel whose center is over 0.0000002 mm, along the rows or the columns, from every cell that stops any. This is proved when no cutout is lifted.
+- **A stencil at the paper's pitch prints each cell once,** at any number of right angles and any position. Neighboring pixels get the light through neighboring cells, so that none is lost or doubled. This is proved when the stencil is the only cutout that's out.
+
+**Washing and drying never add unfixed color or weaken the blue,** in the amounts of pigment that the images are drawn from. That proof supposes that the exponential decays which it uses never rise. They're tested at every second until they reach 0.
+
+laws.stet states the rules that span several calls. scene.stet and shade/geometry.stet define their terms.
 
 ## What's only tested
 
-- The rule for borders, that a stencil at the paper's pitch prints each cell once, and that no light gets between flat opaque cutouts that touch. The tests include positions at the very limit of how near counts as on.
-- The sun's position (against almanac heights), clouds, and the shadows of lifted cutouts against traced rays: one leaf's is within 4% of the light along a straight edge, and within 9% at a corner. Two lifted leaves, and a lifted and a flat one, are traced too.
-- That dividing the time among calls differently gives the same doses and the same stop, and that a forecast comes true.
-- The response curve and the colors, and that washing and drying never add stain or weaken the blue.
+- Flat cutouts beyond those limits: larger sizes, a stencil among other cutouts, and the share of light through a translucent cell that isn't a stencil's. The tests include positions at the very limit of how near counts as on.
+- The sun's position (against almanac heights), and how much light comes from the sun, the sky and clouds.
+- The shadows of lifted cutouts, against traced rays. One leaf's is within 4% of the light along a straight edge, and within 9% at a corner. A lifted leaf with a flat one, and two lifted ones, are traced too.
+- The response curve and the colors, and that no image shows more stain or less blue than an earlier one.
+- That a valid sheet, curve, site, mark or preview is accepted, and which problem a refused call gives.
 - The C interface, and that the pictures are the same on one core as on several.
 
 The constants for air, water and pigment are plausible, but weren't measured from real prints. NOTES.md has the choices that the brief left open.
