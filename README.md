@@ -83,8 +83,8 @@ For every sheet and every series of calls:
 For flat cutouts, the proofs go by the shape and the pose that you gave. They cover sheets and shapes of up to 10 m a side, with pixels of up to 1 m. Apart from the one about stencils, they suppose that an angle's sine and cosine make a unit vector, which is only tested.
 
 - **No light gets under an opaque part,** whatever else is out. That includes the rule for borders, except that a center from 0.00000005 to 0.00000015 mm short of a border may count as on either side.
-- **No light gets between cutouts that touch,** at whatever angles. A pixel is dark if their opaque parts leave no gap within 0.0000004 mm of its center.
-- **Open paper gets all the light.** That's a pixel whose center is over 0.0000002 mm, along the rows or the columns, from every cell that stops any. This is proved when no cutout is lifted.
+- **No light gets between cutouts that touch,** at whatever angles. A pixel is dark if their opaque parts leave no gap within 0.0000006 mm of its center.
+- **Open paper gets all the light.** That's a pixel whose center is over 0.0000003 mm from every cell that stops any. This is proved when no cutout is lifted.
 - **A stencil at the paper's pitch prints each cell once,** at any number of right angles and any position. Neighboring pixels get the light through neighboring cells, so that none is lost or doubled. This is proved when the stencil is the only cutout that's out.
 
 **Washing and drying never add unfixed color or weaken the blue,** in the amounts of pigment that the images are drawn from. That proof supposes that the exponential decays which it uses never rise. They're tested at every second until they reach 0.

@@ -87,7 +87,7 @@ pub spec fn is_under(shape: Shape, pose: Pose, point: Point) -> Bool {
   }
 }
 
-// Whether the shape is wholly clear, or absent, within 0.0000002 mm of a point.
+// Whether the shape is wholly clear, or absent, within 0.0000002 mm each way of a point.
 pub spec fn is_clear_of(shape: Shape, pose: Pose, point: Point) -> Bool {
   place = measure(shape, pose, point)
   every column: Int {

@@ -11,7 +11,7 @@ import ./cutout { Cutout, nearness_mm, opaque }
 import ./geometry
 import ./grid { Grid, Point }
 
-// Whether opaque parts of flat cutouts leave no gap within 0.0000004 mm of a point.
+// Whether opaque parts of flat cutouts leave no gap within 0.0000004 mm each way of a point.
 pub spec fn is_sealed(cutouts: [Cutout?], paper: Grid, center: Point) -> Bool {
   every point: Point {
     if (point.x - center.x).abs() <= 4e-7 and (point.y - center.y).abs() <= 4e-7 {
