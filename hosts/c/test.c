@@ -99,6 +99,18 @@ static void test_stop_comes_as_forecast(void) {
   sunprint_drop_Print(&print);
 }
 
+static void test_target_from_an_int_of_seconds(void) {
+  for (int seconds = 1; seconds <= 600; seconds++) {
+    sunprint_Print print = new_print();
+    uint8_t area[PIXELS] = {[100] = 1};
+    EXPECT_OK(sunprint_Print_mark(&print, (sunprint_Bytes){area, PIXELS}, seconds * sunprint_sun_second));
+
+    // The sun is a hair off the zenith, so the dose takes a moment longer.
+    EXPECT(sunprint_Print_forecast_stop(&print, 3600).ok.value == seconds + 1);
+    sunprint_drop_Print(&print);
+  }
+}
+
 static void test_bad_input_is_refused(void) {
   sunprint_Paper no_paper = {0};
   EXPECT_REFUSED(sunprint_Print_new(&no_paper, STRIP, &EQUATOR_AT_NOON), bad_size);
@@ -114,6 +126,7 @@ int main(void) {
   test_open_paper();
   test_flat_card_from_sun_to_dry();
   test_stop_comes_as_forecast();
+  test_target_from_an_int_of_seconds();
   test_bad_input_is_refused();
   puts("The C tests passed.");
 }
