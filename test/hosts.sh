@@ -4,6 +4,12 @@ set -eu
 
 stet build --lib c sunprint.stet -o dist/c
 
+# Doses and times have 64 bits. C would do sums with a constant that's an enum in 32.
+if grep '^enum { sunprint_.* = ' dist/c/sunprint.h; then
+  echo "C sees that constant as an int." >&2
+  exit 1
+fi
+
 compile() {
   cc -O2 -Wall -Wextra -Werror -iquote dist/c "hosts/c/$1.c" dist/c/libsunprint.a -pthread -lm -o "dist/$1"
 }
