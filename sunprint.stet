@@ -19,6 +19,13 @@ import ./shade/grid { Band, Grid }
 import ./shade/layout { Layout }
 import ./units { Dose, Seconds, max_seconds }
 
+// A dose counts billionths of a second of full sun. A constant of this type is an int64_t in C. A
+// small Int would be an int there, and `300 * sun_second` would overflow.
+pub type SunSeconds = Decimal(9)
+
+// The dose from one second of clear sky with the sun overhead.
+export const sun_second: SunSeconds = SunSeconds.units(units.sun_second)
+
 // A sheet of paper. Every array of its pixels goes row by row from the top left.
 pub data Paper {
   width: Int,

@@ -1,4 +1,4 @@
-import ./units { max_seconds, sun_second }
+import ./units { max_seconds }
 
 // The sun is overhead here, to within a fraction of a degree.
 const equator_at_noon = Site { latitude: 0.0, day: 80, start_time: 43_200, bearing: 0.0 }
@@ -6,8 +6,8 @@ const equator_at_noon = Site { latitude: 0.0, day: 80, start_time: 43_200, beari
 const white = Color { red: 250, green: 247, blue: 238 }
 
 const strip: [Patch; 2] = [
-  Patch { dose: 100 * sun_second, depth: 0.6 },
-  Patch { dose: 300 * sun_second, depth: 1.0 },
+  Patch { dose: 100 * units.sun_second, depth: 0.6 },
+  Patch { dose: 300 * units.sun_second, depth: 1.0 },
 ]
 
 // A fully coated sheet with pixels of 1 mm.
@@ -20,7 +20,7 @@ fn sheet(width: Size, height: Size, site: Site = equator_at_noon) -> Print {
 }
 
 fn Print.sun_seconds(self, x: Int, y: Int) -> F64 {
-  F64(@doses()[y * @paper.width + x]) / F64(sun_second)
+  F64(@doses()[y * @paper.width + x]) / F64(units.sun_second)
 }
 
 test "a minute under an overhead sun gives a minute of full sun" {
@@ -175,7 +175,7 @@ test "under cloud, the higher a leaf is, the more light creeps beneath it" {
     print.doses()[0]
   })
 
-  expect 0 == doses[0] and doses[0] < doses[1] < doses[2] < doses[3] < 15 * sun_second
+  expect 0 == doses[0] and doses[0] < doses[1] < doses[2] < doses[3] < 15 * units.sun_second
 }
 
 fn Print.image(self) -> List<Color> {
@@ -261,7 +261,7 @@ test "the stages only go forward" {
 }
 
 // With the sun a little off the zenith, this takes exactly `seconds` to reach on open paper.
-fn almost(seconds: Int) -> Int { seconds * sun_second - sun_second / 2 }
+fn almost(seconds: Int) -> Int { seconds * units.sun_second - units.sun_second / 2 }
 
 test "the suggestion comes at the second of the target, and stays there" {
   var print = sheet(1, 1)

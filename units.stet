@@ -4,7 +4,7 @@
 import ./problem { Problem }
 
 // The dose from one second of clear sky with the sun overhead.
-export const sun_second = 1_000_000_000
+pub const sun_second = 1_000_000_000
 
 // The longest that a stage can last. It's about 136 years, which keeps a dose within 64 bits.
 export const max_seconds = 1 << 32

@@ -24,7 +24,7 @@ enum { WIDTH = 40, HEIGHT = 30, PIXELS = WIDTH * HEIGHT };
 
 static const sunprint_Site EQUATOR_AT_NOON = {.latitude = 0, .day = 80, .start_time = 43200, .bearing = 0};
 static const sunprint_Color WHITE = {.red = 250, .green = 247, .blue = 238};
-static const sunprint_Patch PATCHES[] = {{.dose = 300LL * sunprint_sun_second, .depth = 1}};
+static const sunprint_Patch PATCHES[] = {{.dose = 300 * sunprint_sun_second, .depth = 1}};
 static const sunprint_PatchSlice STRIP = {PATCHES, 1};
 
 // A sheet with pixels of 1 mm, which is coated except for its top row.
