@@ -122,11 +122,16 @@ static void test_bad_input_is_refused(void) {
   sunprint_drop_Print(&print);
 }
 
+static void test_code_that_is_no_problem_is_described(void) {
+  EXPECT(sunprint_describe(sunprint_Problem_no_mark + 1).size > 0);
+}
+
 int main(void) {
   test_open_paper();
   test_flat_card_from_sun_to_dry();
   test_stop_comes_as_forecast();
   test_target_from_an_int_of_seconds();
   test_bad_input_is_refused();
+  test_code_that_is_no_problem_is_described();
   puts("The C tests passed.");
 }
