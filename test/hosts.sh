@@ -14,6 +14,9 @@ compile() {
   cc -O2 -Wall -Wextra -Werror -iquote dist/c "hosts/c/$1.c" dist/c/libsunprint.a -pthread -lm -o "dist/$1"
 }
 
+compile abuse
+dist/abuse
+
 compile test
 dist/test
 
