@@ -373,5 +373,9 @@ fn Print.draw_finished(self, finish: Finish, edit image: [Color]) fails Problem 
   })
 }
 
-// Says what a problem means, in English. The text is never freed, and has no zero byte after it.
-export fn describe(problem: Problem) -> Str { problem.message }
+// Says what a Problem means, in English. The text is never freed, and has no zero byte after it.
+// This takes any byte, since C can pass one that isn't a Problem.
+export fn describe(code: u8) -> Str {
+  problem = Problem.all.get(code) else return "that isn't the code of a problem"
+  problem.message
+}

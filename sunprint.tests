@@ -347,3 +347,9 @@ test "a forecast needs a mark, and a print that's still in the sun" {
   print.wash(1)
   expect print.forecast_stop(10) fails :already_washed
 }
+
+test "each problem's code is described as that problem" {
+  problem = each(Problem.all)
+  expect describe(u8(Int(problem))) == problem.message
+  expect describe(each(u8(Problem.all.size), 255)) != problem.message
+}

@@ -114,7 +114,8 @@ static void test_target_from_an_int_of_seconds(void) {
 static void test_bad_input_is_refused(void) {
   sunprint_Paper no_paper = {0};
   EXPECT_REFUSED(sunprint_Print_new(&no_paper, STRIP, &EQUATOR_AT_NOON), bad_size);
-  EXPECT(sunprint_describe(sunprint_Problem_bad_size).size > 0);
+  sunprint_Str why = sunprint_describe(sunprint_Problem_bad_size);
+  EXPECT(why.size > 8 && memcmp(why.data, "an array", 8) == 0);
 
   sunprint_Print print = new_print();
   EXPECT_REFUSED(sunprint_Print_expose(&print, -1), bad_duration);
