@@ -197,3 +197,17 @@ test "under two lifted leaves whose shadows are apart, the light is what gets pa
   leaves = [left.at(2, site), right.at(each(1, 5, 12), site)]
   expect_close(printed(leaves, site), traced_shares(leaves, site), lifted_leaves: 1.0)
 }
+
+fn grain(cell_mm: F64, opacity: u8, pose: Pose) -> Leaf {
+  Leaf { shape: Shape { width: 1, height: 1, cell_mm, opacity: [opacity] }, pose }
+}
+
+test "seeds that are scattered on a raised pane hide part of the sky" {
+  seeds = List.filled_by(900, i => {
+    (x_mm, y_mm) = (F64(i % 30) * 2.0 - 23.0, F64(i / 30) * 2.0 - 23.0)
+    grain(1.0, 255, Pose { x_mm, y_mm, angle: 0.0, lift_mm: 30.0 })
+  })
+
+  // The pane is 55% of the sky, and they cover a quarter of it.
+  for share in printed(seeds, site_at(0, 0)) { expect share.sky.is_near(0.87, 0.015) }
+}
