@@ -211,3 +211,63 @@ test "seeds that are scattered on a raised pane hide part of the sky" {
   // The pane is 55% of the sky, and they cover a quarter of it.
   for share in printed(seeds, site_at(0, 0)) { expect share.sky.is_near(0.87, 0.015) }
 }
+
+type Pieces = Int where 1 <= it <= 40
+
+table Veil | mm: F64 {
+  speck    | 0.4
+  petal    | 6.0
+  pane     | 50.0
+}
+
+// If the pieces' shadows multiply, they pass no less light than the whole does, and no more than
+// endlessly fine pieces would.
+fn expect_like_whole(share: F64, whole: F64) {
+  expect whole - 0.003 <= share <= (whole - 1.0).exp() + 0.003
+}
+
+test "a lifted veil still casts its shadow when it's cut into any number of pieces" (
+  veil: Veil,
+  fewer: Pieces,
+  clearness: u8,
+  drop_mm: Lift,
+  hours: Hours,
+) {
+  set_time_limit(120s)
+
+  (site, count, lift_mm) = (site_at(hours, 0), 41 - fewer, F64(31 - drop_mm))
+  sun = site.sun(15.0)
+  (x_mm, y_mm) = (6.5 + lift_mm * sun.x / sun.z, 6.5 + lift_mm * sun.y / sun.z)
+  pose = Pose { x_mm, y_mm, angle: 0.0, lift_mm }
+  piece_mm = veil.mm / F64(count)
+  pieces = List.filled_by(count * count, i => {
+    (dx, dy) = (F64(2 * (i % count) + 1 - count) / 2.0, F64(2 * (i / count) + 1 - count) / 2.0)
+    grain(piece_mm, ~clearness, Pose {
+      ..pose,
+      x_mm: x_mm + dx * piece_mm,
+      y_mm: y_mm + dy * piece_mm,
+    })
+  })
+
+  whole = printed([grain(veil.mm, ~clearness, pose)], site)
+  for i, share in printed(pieces, site) {
+    expect_like_whole(share.sun, whole[i].sun)
+    expect_like_whole(share.sky, whole[i].sky)
+  }
+}
+
+test "any stack of flat films passes the product of their shares, to the nearest thousandth" (
+  opacities: List<u8>,
+  copies: Pieces,
+) {
+  var films = List<Leaf>(), expected = 1.0
+  for opacity in opacities {
+    for _ in 0..copies {
+      films.push(grain(1.0, opacity, Pose { x_mm: 0.5, y_mm: 0.5, angle: 0.0, lift_mm: 0.0 }))
+      expected *= 1.0 - F64(opacity) / 255.0
+    }
+  }
+
+  site = site_at(0, 0)
+  expect (doses(films, site, 0.0)[0] / doses([], site, 0.0)[0]).is_near(expected, 0.00051)
+}
