@@ -73,7 +73,7 @@ pub spec fn Scene.light_in(self, pixel: Size, second: Seconds) -> Int {
 
   view = @view(pixel, @sky.sun_at(second))
   light = @sky.light_in(second)
-  Int(view.sun) * light.direct + Int(view.sky) * light.diffuse
+  view.sun_share() * light.direct + view.sky_share() * light.diffuse
 }
 
 // The light that a pixel gets from the time `start` until the time `end`.

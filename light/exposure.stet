@@ -1,11 +1,15 @@
 // The light that each pixel has received so far, and when to stop.
 
-import ../units { Dose, Seconds, Share, max_seconds, sun_second }
+import ../units { Dose, Fraction, Seconds, Share, max_seconds, sun_second }
 import ./mark { Mark, dose_after }
 import ./sky { Light, step_seconds }
 
 // How much of the sun's and of the sky's light gets through to one pixel.
-pub data View { sun: Share, sky: Share }
+pub data View { sun: Fraction, sky: Fraction }
+
+pub fn View.sun_share(self) -> Share { units.nearest_share(@sun) }
+
+pub fn View.sky_share(self) -> Share { units.nearest_share(@sky) }
 
 pub spec fn View.is_dark(self) -> Bool { @sun == 0 and @sky == 0 }
 
@@ -78,6 +82,6 @@ fn accumulate(edit doses: [Dose], views: [View], lights: [Light], elapsed: Secon
   direct = lights.sum(light => light.direct)
   diffuse = lights.sum(light => light.diffuse)
   doses.parallel_each((i, edit dose) => {
-    dose += Int(views[i].sun) * direct + Int(views[i].sky) * diffuse
+    dose += views[i].sun_share() * direct + views[i].sky_share() * diffuse
   })
 }

@@ -43,8 +43,8 @@ pub spec fn dose_after(doses: [Dose], views: [View], lights: [Light], pixel: Int
   dose = doses.get(pixel) else return 0
   view = views.get(pixel) else return 0
   dose
-    + Int(view.sun) * lights.sum(light => light.direct)
-    + Int(view.sky) * lights.sum(light => light.diffuse)
+    + view.sun_share() * lights.sum(light => light.direct)
+    + view.sky_share() * lights.sum(light => light.diffuse)
 }
 
 // The fewest of these seconds after which the area has its target, or none if all aren't enough.
@@ -80,8 +80,8 @@ proof fn total_is_linear(spots: [Size], doses: [Dose], views: [View], lights: [L
 
   claim spots.sum(spot => dose_after(doses, views, lights, spot))
     == spots.sum(spot => doses[spot])
-      + spots.sum(spot => Int(views[spot].sun)) * lights.sum(light => light.direct)
-      + spots.sum(spot => Int(views[spot].sky)) * lights.sum(light => light.diffuse)
+      + spots.sum(spot => views[spot].sun_share()) * lights.sum(light => light.direct)
+      + spots.sum(spot => views[spot].sky_share()) * lights.sum(light => light.diffuse)
 
   if spots.size > 0 {
     total_is_linear(spots[..spots.size - 1], doses, views, lights)
@@ -103,8 +103,8 @@ pub fn Mark.opening(self, views: [View], start: Size) -> Opening {
   proved require every spot in @spots { start <= spot < start + views.size }
 
   Opening {
-    sun: @spots.sum(spot => Int(views[spot - start].sun)),
-    sky: @spots.sum(spot => Int(views[spot - start].sky)),
+    sun: @spots.sum(spot => views[spot - start].sun_share()),
+    sky: @spots.sum(spot => views[spot - start].sky_share()),
   }
 }
 

@@ -42,8 +42,8 @@ pub proof fn step_adds_up(
 
   claim scene.received(pixel, start, now + lights.size)
     == scene.received(pixel, start, now)
-      + Int(view.sun) * lights.sum(light => light.direct)
-      + Int(view.sky) * lights.sum(light => light.diffuse)
+      + view.sun_share() * lights.sum(light => light.direct)
+      + view.sky_share() * lights.sum(light => light.diffuse)
 
   if lights.size > 0 {
     step_adds_up(scene, pixel, start, now, sun, lights[..lights.size - 1])
@@ -98,8 +98,8 @@ pub proof fn band_has_the_mark(wait: Wait, band: Band) {
 // An area that's dark before the sun's shadows are added never gets any light.
 pub proof fn darkness_lasts(wait: Wait, still: [View], band: Band, end: Seconds) {
   require wait.is_within(band) and are_still_views(still, wait.scene.cutouts, band)
-  require wait.mark.spots.sum(spot => Int(still[spot - band.start()].sun)) == 0
-  require wait.mark.spots.sum(spot => Int(still[spot - band.start()].sky)) == 0
+  require wait.mark.spots.sum(spot => still[spot - band.start()].sun_share()) == 0
+  require wait.mark.spots.sum(spot => still[spot - band.start()].sky_share()) == 0
   require not wait.mark.is_reached(wait.doses)
 
   claim wait.stops_at(none, end)
@@ -127,8 +127,8 @@ pub proof fn opening_adds_up(
     views.get(spot - band.start()) == wait.scene.view(spot, step.sun)
   }
 
-  require opening.sun == wait.mark.spots.sum(spot => Int(views[spot - band.start()].sun))
-  require opening.sky == wait.mark.spots.sum(spot => Int(views[spot - band.start()].sky))
+  require opening.sun == wait.mark.spots.sum(spot => views[spot - band.start()].sun_share())
+  require opening.sky == wait.mark.spots.sum(spot => views[spot - band.start()].sky_share())
 
   claim every time in now..now + step.lights.size + 1 {
     wait.total(wait.mark.spots, time)
@@ -145,8 +145,12 @@ proof fn spots_add_up(wait: Wait, spots: [Size], now: Seconds, sun: Sun, lights:
 
   claim wait.total(spots, now + lights.size)
     == wait.total(spots, now)
-      + spots.sum(spot => Int(wait.scene.view(spot, sun).sun)) * lights.sum(light => light.direct)
-      + spots.sum(spot => Int(wait.scene.view(spot, sun).sky)) * lights.sum(light => light.diffuse)
+      + spots.sum(spot => wait.scene.view(spot, sun).sun_share()) * lights.sum(
+        light => light.direct
+      )
+      + spots.sum(spot => wait.scene.view(spot, sun).sky_share()) * lights.sum(
+        light => light.diffuse
+      )
 
   if spots.last() is some(spot) {
     spots_add_up(wait, spots[..spots.size - 1], now, sun, lights)

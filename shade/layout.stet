@@ -5,7 +5,7 @@ part proofs/layout
 import ../light/exposure { View }
 import ../light/sun { Sun }
 import ../problem { Problem }
-import ../units { whole_share }
+import ../units { whole_fraction }
 import ./cutout { Cutout, Placement, Pose, Shape }
 import ./geometry { Turns }
 import ./grid { Band, Grid }
@@ -31,7 +31,7 @@ pub spec fn view_from(cutouts: [Cutout?], sun: Sun, paper: Grid, x: Int, y: Int)
 
 // The view with the still shadows of the first `count` cutouts.
 pub spec fn still_view(cutouts: [Cutout?], count: Int, paper: Grid, x: Int, y: Int) -> View {
-  if not 0 < count <= cutouts.size { return View { sun: whole_share, sky: whole_share } }
+  if not 0 < count <= cutouts.size { return View { sun: whole_fraction, sky: whole_fraction } }
 
   view = still_view(cutouts, count - 1, paper, x, y)
   cutout = cutouts[count - 1] else return view
@@ -149,7 +149,7 @@ pub fn Layout.still_views(self, band: Band) -> List<View> {
   claim is_dark_where_covered(result, @cutouts, band)
   claim are_still_views(result, @cutouts, band)
 
-  var views = List.filled(band.size(), View { sun: whole_share, sky: whole_share })
+  var views = List.filled(band.size(), View { sun: whole_fraction, sky: whole_fraction })
   for done, slot in @cutouts {
     invariant views.size == band.size() and every i, view in views {
       view == still_view(@cutouts, done, band.grid, band.x(i), band.y(i))

@@ -3,7 +3,7 @@
 
 import ../light/exposure { View }
 import ../light/sun { Sun }
-import ../units { Share }
+import ../units { Fraction }
 import ./cutout { Cutout, opaque }
 import ./grid { Band, Grid, Point, Window }
 import ./seams { is_in_seam }
@@ -96,8 +96,8 @@ pub fn cast_contact_shadow(cutout: Cutout, cutouts: [Cutout?], band: Band, edit 
   })
 }
 
-fn filtered(share: Share, opacity: u8) -> Share {
-  Share((Int(share) * (opaque - Int(opacity)) + opaque / 2) / opaque)
+fn filtered(light: Fraction, opacity: u8) -> Fraction {
+  Fraction((Int(light) * (opaque - Int(opacity)) + opaque / 2) / opaque)
 }
 
 // A lifted cutout hides part of the sky, which makes a wide, faint shadow straight below it.
@@ -167,8 +167,8 @@ fn blur_reach(radius: F64, slope: F64, pixel_mm: F64) -> F64 {
   (3.0 * variance).sqrt()
 }
 
-fn dimmed(share: Share, stopped: F64) -> Share {
-  Share((F64(share) * (1.0 - stopped) + 0.5).to_int_clamped(0, share))
+fn dimmed(light: Fraction, stopped: F64) -> Fraction {
+  Fraction((F64(light) * (1.0 - stopped) + 0.5).to_int_clamped(0, light))
 }
 
 inline fn change_each(

@@ -1,9 +1,9 @@
-import ../units { whole_share }
+import ../units { whole_fraction }
 import ./cutout { Pose, Shape }
 import ./grid { Grid }
 
 fn open_views(paper: Grid) -> List<View> {
-  List.filled(paper.width * paper.height, View { sun: whole_share, sky: whole_share })
+  List.filled(paper.width * paper.height, View { sun: whole_fraction, sky: whole_fraction })
 }
 
 // An opaque square.
@@ -31,7 +31,7 @@ test "the edge of a sun shadow is as soft as the sun's disc makes it" {
   penumbra = lift * 0.2665.to_radians() / (sun.z * sun.z)
   for x, view in views {
     expected = disc_left_of((paper.center(x, 0).x - 5.0) / penumbra)
-    expect (F64(view.sun) / 1000.0).is_near(expected, 0.04)
+    expect (F64(view.sun_share()) / 1000.0).is_near(expected, 0.04)
   }
 }
 
@@ -45,6 +45,6 @@ test "a sun shadow stops as much light as the cutout's area, however it's turned
   var views = open_views(paper)
   cast_sun_shadow(cutout, Sun { x: 0.6, y: 0.0, z: 0.8 }, Band.whole(paper), edit views)
 
-  stopped_pixels = F64(views.sum(view => whole_share - Int(view.sun))) / 1000.0
+  stopped_pixels = F64(views.sum(view => 1000 - view.sun_share())) / 1000.0
   expect (stopped_pixels * 0.25 * 0.25).is_near(16.0, 0.3)
 }

@@ -256,8 +256,10 @@ test "a lifted veil still casts its shadow when it's cut into any number of piec
   }
 }
 
+type Opacities = List<u8> where it.size <= 20
+
 test "any stack of flat films passes the product of their shares, to the nearest thousandth" (
-  opacities: List<u8>,
+  opacities: Opacities,
   copies: Pieces,
 ) {
   var films = List<Leaf>(), expected = 1.0

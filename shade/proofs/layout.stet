@@ -5,7 +5,7 @@ part of layout
 pub proof fn open_paper_sees_all(cutouts: [Cutout?], sun: Sun, paper: Grid, x: Size, y: Size) {
   require x < paper.width and y < paper.height and are_clear_of(cutouts, paper, x, y)
 
-  claim view_from(cutouts, sun, paper, x, y) == View { sun: whole_share, sky: whole_share }
+  claim view_from(cutouts, sun, paper, x, y) == View { sun: whole_fraction, sky: whole_fraction }
 
   clear_cutouts_take_nothing(cutouts, cutouts.size, paper, x, y)
 }
@@ -20,7 +20,7 @@ proof fn clear_cutouts_take_nothing(
   require x < paper.width and y < paper.height and are_clear_of(cutouts, paper, x, y)
   require count <= cutouts.size
 
-  claim still_view(cutouts, count, paper, x, y) == View { sun: whole_share, sky: whole_share }
+  claim still_view(cutouts, count, paper, x, y) == View { sun: whole_fraction, sky: whole_fraction }
 
   if count > 0 {
     clear_cutouts_take_nothing(cutouts, count - 1, paper, x, y)
@@ -92,7 +92,7 @@ pub proof fn stencil_filters_each_pixel(
   spec view = view_from(cutouts, sun, paper, x, y)
   spec share = share_through(stencil.stencil_opacity(paper, turns, x, y))
 
-  claim view.sun == share and view.sky == share
+  claim view.sun_share() == share and view.sky_share() == share
 
   one_cutout_has_no_seams(stencil, id, cutouts)
   cutout.stencil_finds_its_cell(stencil, paper, turns, x, y)
@@ -124,7 +124,7 @@ proof fn only_one_shades(
 ) {
   require is_alone(stencil, id, cutouts) and stencil.is_flat() and count <= cutouts.size
 
-  spec open = View { sun: whole_share, sky: whole_share }
+  spec open = View { sun: whole_fraction, sky: whole_fraction }
 
   claim still_view(cutouts, count, paper, x, y)
     == if count > id {
