@@ -20,6 +20,9 @@ dist/abuse
 compile test
 dist/test
 
+compile crowd
+STET_CORES=1 dist/crowd
+
 # The demo's pictures are the same on any number of cores.
 compile demo
 mkdir -p dist/pictures dist/one-core

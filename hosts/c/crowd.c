@@ -1,0 +1,57 @@
+// Checks that a sheet that's crowded with cutouts takes no longer than it should. It compares
+// times on one machine, so it doesn't matter how fast that is.
+#include <math.h>
+#include <stdio.h>
+#include <stdlib.h>
+#include <string.h>
+#include <time.h>
+#include "sunprint.h"
+
+#define MUST(call) ({ __auto_type result = (call); if (result.kind != 0) abort(); result; })
+
+// Pixels are 1 mm wide, and there's a square seed at every 15th.
+enum { SPACING = 15 };
+
+typedef struct {
+  const char *name;
+  // At an offset of 0, the rim of a seed whose side is odd runs through pixels' centers.
+  double side, offset;
+} Crowd;
+
+// The processor's time for one step of the sun, on a sheet of `count` by `count` seeds.
+static double time_once(Crowd crowd, int count) {
+  int side = count * SPACING;
+  size_t size = (size_t)side * side;
+  sunprint_U8List levels = {memset(malloc(size), 255, size), size, 0};
+  sunprint_Paper paper = {.width = side, .height = side, .pixel_mm = 1, .coating = levels};
+  sunprint_Patch patch = {.dose = 1, .depth = 1};
+  sunprint_Site site = {.latitude = 0, .day = 80, .start_time = 43200, .bearing = 0};
+  sunprint_Print print = MUST(sunprint_Print_new(&paper, (sunprint_PatchSlice){&patch, 1}, &site)).ok;
+
+  sunprint_Shape seed = {.width = 1, .height = 1, .cell_mm = crowd.side, .opacity = {levels.data, 1, 0}};
+  for (int i = 0; i < count * count; i++) {
+    sunprint_Pose pose = {.x_mm = i % count * SPACING + crowd.offset, .y_mm = i / count * SPACING + crowd.offset};
+    MUST(sunprint_Print_add_cutout(&print, &seed, &pose));
+  }
+
+  clock_t start = clock();
+  MUST(sunprint_Print_expose(&print, 30));
+  double seconds = (double)(clock() - start) / CLOCKS_PER_SEC;
+  sunprint_drop_Print(&print);
+  free(levels.data);
+  return seconds;
+}
+
+static double best_time(Crowd crowd, int count) {
+  return fmin(time_once(crowd, count), fmin(time_once(crowd, count), time_once(crowd, count)));
+}
+
+static bool is_within(const char *name, double ratio, double limit) {
+  printf("%s: %.1f times as long, and the limit is %.0f\n", name, ratio, limit);
+  return ratio <= limit;
+}
+
+int main(void) {
+  const Crowd on_centers = {.name = "seeds", .side = 11}, off_centers = {.side = 11, .offset = 0.3};
+  return !is_within("rims on centers", best_time(on_centers, 60) / best_time(off_centers, 60), 10);
+}
