@@ -15,7 +15,9 @@ enum { SPACING = 15 };
 typedef struct {
   const char *name;
   // At an offset of 0, the rim of a seed whose side is odd runs through pixels' centers.
-  double side, offset;
+  double side, offset, lift;
+  // Whether a checkered stencil covers the sheet, with a border on every pixel's center.
+  bool has_stencil;
 } Crowd;
 
 // The processor's time for one step of the sun, on a sheet of `count` by `count` seeds.
@@ -28,9 +30,19 @@ static double time_once(Crowd crowd, int count) {
   sunprint_Site site = {.latitude = 0, .day = 80, .start_time = 43200, .bearing = 0};
   sunprint_Print print = MUST(sunprint_Print_new(&paper, (sunprint_PatchSlice){&patch, 1}, &site)).ok;
 
+  if (crowd.has_stencil) {
+    for (size_t i = 0; i < size; i++) levels.data[i] = (i % side + i / side) % 2 ? 0 : 255;
+    sunprint_Shape stencil = {.width = side, .height = side, .cell_mm = 1, .opacity = levels};
+    MUST(sunprint_Print_add_cutout(&print, &stencil, &(sunprint_Pose){.x_mm = (side + 1) / 2.0, .y_mm = side / 2.0}));
+  }
+
   sunprint_Shape seed = {.width = 1, .height = 1, .cell_mm = crowd.side, .opacity = {levels.data, 1, 0}};
   for (int i = 0; i < count * count; i++) {
-    sunprint_Pose pose = {.x_mm = i % count * SPACING + crowd.offset, .y_mm = i / count * SPACING + crowd.offset};
+    sunprint_Pose pose = {
+        .x_mm = i % count * SPACING + crowd.offset,
+        .y_mm = i / count * SPACING + crowd.offset,
+        .lift_mm = crowd.lift,
+    };
     MUST(sunprint_Print_add_cutout(&print, &seed, &pose));
   }
 
@@ -52,6 +64,19 @@ static bool is_within(const char *name, double ratio, double limit) {
 }
 
 int main(void) {
-  const Crowd on_centers = {.name = "seeds", .side = 11}, off_centers = {.side = 11, .offset = 0.3};
-  return !is_within("rims on centers", best_time(on_centers, 60) / best_time(off_centers, 60), 10);
+  const Crowd crowds[] = {
+      {.name = "seeds with rims on centers", .side = 11},
+      {.name = "seeds with rims off centers", .side = 11, .offset = 0.3},
+      {.name = "tiles that touch", .side = SPACING},
+      {.name = "seeds on a stencil", .side = 11, .offset = 0.3, .has_stencil = true},
+      {.name = "lifted seeds", .side = 11, .lift = 0.5},
+  };
+  bool is_fast = is_within("rims on centers", best_time(crowds[0], 60) / best_time(crowds[1], 60), 10);
+
+  // With 25 times the pixels and the seeds, work that grew as their square would take 625 times as long.
+  for (size_t i = 0; i < sizeof crowds / sizeof *crowds; i++) {
+    is_fast &= is_within(crowds[i].name, best_time(crowds[i], 40) / best_time(crowds[i], 8), 125);
+  }
+
+  return !is_fast;
 }
