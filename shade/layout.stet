@@ -9,7 +9,7 @@ import ../units { whole_fraction }
 import ./cutout { Cutout, Placement, Pose, Shape }
 import ./geometry { Turns }
 import ./grid { Band, Grid }
-import ./seams
+import ./seams { Neighbors }
 import ./shadows
 
 // A cutout's id is its position in `cutouts`. One that's removed leaves a gap, so that its id never
@@ -149,6 +149,7 @@ pub fn Layout.still_views(self, band: Band) -> List<View> {
   claim is_dark_where_covered(result, @cutouts, band)
   claim are_still_views(result, @cutouts, band)
 
+  neighbors = Neighbors.new(@cutouts, band)
   var views = List.filled(band.size(), View { sun: whole_fraction, sky: whole_fraction })
   for done, slot in @cutouts {
     invariant views.size == band.size() and every i, view in views {
@@ -157,7 +158,7 @@ pub fn Layout.still_views(self, band: Band) -> List<View> {
 
     cutout = slot else continue
     if cutout.is_flat() {
-      shadows.cast_contact_shadow(cutout, @cutouts, band, edit views)
+      shadows.cast_contact_shadow(cutout, neighbors, band, edit views)
     } else {
       shadows.cast_sky_shadow(cutout, band, edit views)
     }

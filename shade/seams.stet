@@ -7,9 +7,10 @@
 
 part proofs/seams
 
+import arrays
 import ./cutout { Cutout, nearness_mm, opaque }
 import ./geometry
-import ./grid { Grid, Point }
+import ./grid { Band, Grid, Point, Window }
 
 // Whether opaque parts of flat cutouts leave no gap within 0.0000004 mm each way of a point.
 pub spec fn is_sealed(cutouts: [Cutout?], paper: Grid, center: Point) -> Bool {
@@ -31,19 +32,99 @@ pub fn can_meet(cutouts: [Cutout?]) -> Bool {
   cutouts.count(slot => slot is some(cutout) and cutout.is_flat()) >= 2
 }
 
-// Whether a center is at the edge of an opaque cell of this cutout, and has opaque cells of flat
-// cutouts on every side. `step` is the cutout's step off a border.
-pub inline fn is_in_seam(
-  center: Point,
-  cutout: Cutout,
-  step: Point,
-  cutouts: [Cutout?],
-  paper: Grid,
-) -> Bool {
+// Whether the center of the pixel (x, y) is at the edge of an opaque cell of this cutout, and has
+// opaque cells of flat cutouts on every side.
+pub spec fn is_in_seam(cutout: Cutout, cutouts: [Cutout?], paper: Grid, x: Int, y: Int) -> Bool {
+  center = paper.center(x, y)
+  is_at_edge(center, cutout, cutout.step_off_border(paper), paper)
+    and around(center, cutout, paper).all(point => is_covered(point, cutouts, paper, x, y))
+}
+
+// Whether a flat cutout that's over the pixel (x, y) covers this point beside its center.
+spec fn is_covered(point: Point, cutouts: [Cutout?], paper: Grid, x: Int, y: Int) -> Bool {
+  any slot in cutouts {
+    slot is some(cutout)
+      and flat_footprint(slot, paper).has(x, y)
+      and is_touched(point, cutout, paper)
+  }
+}
+
+// It's empty for a cutout that's lifted or removed.
+fn flat_footprint(slot: Cutout?, paper: Grid) -> Window {
+  if slot is some(cutout) and cutout.is_flat() { return cutout.footprint(paper) }
+  Window { left: 0, right: 0, top: 0, bottom: 0 }
+}
+
+// The flat cutouts in each row of a band, so that a pixel at an edge needn't try all that are out.
+pub type Neighbors {
+  pub readonly cutouts: [Cutout?],
+  pub readonly band: Band,
+  pub readonly can_meet: Bool,
+  // Each cutout's flat footprint, by its id.
+  footprints: List<Window>,
+  // For each row, the ids of the footprints that cross it.
+  rows: List<List<Size>>,
+}
+  claim @can_meet == can_meet(@cutouts)
+  claim @footprints.size == @cutouts.size and @rows.size == @band.bottom - @band.top
+  claim every id, footprint in @footprints { footprint == flat_footprint(@cutouts[id], @band.grid) }
+  claim every j, ids in @rows { are_crossing(ids, @footprints, @band.top + j) }
+
+spec fn are_crossing(ids: [Size], footprints: [Window], y: Int) -> Bool {
+  (every id in ids { id < footprints.size }) and every id, footprint in footprints {
+    if footprint.has_row(y) { ids.has(id) }
+  }
+}
+
+pub fn Neighbors.new(cutouts: [Cutout?], band: Band) -> Neighbors {
+  claim identical(result.cutouts, cutouts) and identical(result.band, band)
+
+  footprints = cutouts.map(slot => flat_footprint(slot, band.grid))
+  rows = List.filled_by(band.bottom - band.top, j => crossing(footprints, band.top + j))
+  Neighbors { cutouts, band, can_meet: can_meet(cutouts), footprints, rows }
+}
+
+fn crossing(footprints: [Window], y: Int) -> List<Size> {
+  claim are_crossing(result, footprints, y)
+
+  var ids = List<Size>()
+  for id, footprint in footprints {
+    if footprint.has_row(y) { ids.push(id) }
+  }
+
+  ids
+}
+
+// `step` is the cutout's step off a border.
+pub inline fn Neighbors.find_seam(self, cutout: Cutout, step: Point, x: Int, y: Int) -> Bool {
+  require @band.top <= y < @band.bottom
+
+  claim if identical(step, cutout.step_off_border(@band.grid)) {
+    result == is_in_seam(cutout, @cutouts, @band.grid, x, y)
+  }
+
+  paper = @band.grid
+  center = paper.center(x, y)
+  is_at_edge(center, cutout, step, paper)
+    and around(center, cutout, paper).all(point => @find_cover(point, x, y))
+}
+
+fn Neighbors.find_cover(self, point: Point, x: Int, y: Int) -> Bool {
+  require @band.top <= y < @band.bottom
+
+  claim result == is_covered(point, @cutouts, @band.grid, x, y)
+
+  @rows[y - @band.top].any(id => {
+    @footprints[id].has(x, y)
+      and @cutouts[id] is some(cutout)
+      and is_touched(point, cutout, @band.grid)
+  })
+}
+
+inline fn is_at_edge(center: Point, cutout: Cutout, step: Point, paper: Grid) -> Bool {
   place = cutout.locate(center)
   (is_near_border(place.x, step.x) or is_near_border(place.y, step.y))
     and is_touched(center, cutout, paper)
-    and is_surrounded(center, cutout, cutouts, paper)
 }
 
 inline fn is_near_border(place: F64, step: F64) -> Bool {
@@ -53,17 +134,11 @@ inline fn is_near_border(place: F64, step: F64) -> Bool {
 
 // A step and a half is far enough that, if the center counts as in a clear cell, one of these
 // points is plainly in that cell too. So only another cutout can close it in.
-fn is_surrounded(center: Point, cutout: Cutout, cutouts: [Cutout?], paper: Grid) -> Bool {
-  corners(1.5 * nearness_mm(paper)).all(own => {
+fn around(center: Point, cutout: Cutout, paper: Grid) -> [Point; 4] {
+  arrays.map(corners(1.5 * nearness_mm(paper)), own => {
     offset = cutout.placement.to_paper_axes(own)
-    is_covered(Point { x: center.x + offset.x, y: center.y + offset.y }, cutouts, paper)
+    Point { x: center.x + offset.x, y: center.y + offset.y }
   })
-}
-
-fn is_covered(point: Point, cutouts: [Cutout?], paper: Grid) -> Bool {
-  cutouts.any(
-    slot => slot is some(cutout) and cutout.is_flat() and is_touched(point, cutout, paper)
-  )
 }
 
 // Whether a point is in an opaque cell or on its edge, whichever side that is. It may miss by a

@@ -6,7 +6,7 @@ import ../light/sun { Sun }
 import ../units { Fraction }
 import ./cutout { Cutout, opaque }
 import ./grid { Band, Grid, Point, Window }
-import ./seams { is_in_seam }
+import ./seams { Neighbors, is_in_seam }
 import ./skylight { HiddenSky }
 
 pub spec fn is_no_brighter(views: [View], before: [View]) -> Bool {
@@ -38,9 +38,7 @@ pub spec fn after_contact_shadow(
 
   center = paper.center(x, y)
   opacity = cutout.opacity_over(center, cutout.nudge(paper))
-  if seams.can_meet(cutouts)
-      and opacity != opaque
-      and is_in_seam(center, cutout, cutout.step_off_border(paper), cutouts, paper) {
+  if seams.can_meet(cutouts) and opacity != opaque and is_in_seam(cutout, cutouts, paper, x, y) {
     return View { sun: 0, sky: 0 }
   }
 
@@ -67,10 +65,11 @@ pub spec fn after_sun_shadow(
   View { ..view, sun: dimmed(view.sun, hidden.at(cutout, paper.center(x, y))) }
 }
 
-// A cutout that touches the paper stops light from every direction alike. `cutouts` are all that
+// A cutout that touches the paper stops light from every direction alike. `neighbors` has all that
 // are out, since it may touch some of them.
-pub fn cast_contact_shadow(cutout: Cutout, cutouts: [Cutout?], band: Band, edit views: [View]) {
+pub fn cast_contact_shadow(cutout: Cutout, neighbors: Neighbors, band: Band, edit views: [View]) {
   require views.size == band.size()
+  proved require identical(neighbors.band, band)
 
   claim is_no_brighter(views, old views)
   claim every i, view in views {
@@ -78,17 +77,22 @@ pub fn cast_contact_shadow(cutout: Cutout, cutouts: [Cutout?], band: Band, edit 
   }
 
   claim every i, view in views {
-    view == after_contact_shadow((old views)[i], cutout, cutouts, band.grid, band.x(i), band.y(i))
+    view == after_contact_shadow(
+      (old views)[i],
+      cutout,
+      neighbors.cutouts,
+      band.grid,
+      band.x(i),
+      band.y(i),
+    )
   }
 
   paper = band.grid
   window = cutout.footprint(paper)
   (nudge, step) = (cutout.nudge(paper), cutout.step_off_border(paper))
-  has_seams = seams.can_meet(cutouts)
   change_each(edit views, band, window, (x, y, view) => {
-    center = paper.center(x, y)
-    opacity = cutout.opacity_over(center, nudge)
-    if has_seams and opacity != opaque and is_in_seam(center, cutout, step, cutouts, paper) {
+    opacity = cutout.opacity_over(paper.center(x, y), nudge)
+    if neighbors.can_meet and opacity != opaque and neighbors.find_seam(cutout, step, x, y) {
       return View { sun: 0, sky: 0 }
     }
 

@@ -301,6 +301,13 @@ pub proof fn is_within_reach(
   prove (sin * along + cos * across - dy).abs() <= 1e-7
 }
 
+pub proof fn stays_within_reach(center: F64, point: F64, middle: F64, reach: F64) {
+  require point.abs() <= 2e4 and middle.abs() <= 1e6 and 0.0 <= reach <= 3e4
+  require (point - center).abs() <= 4e-7 and (point - middle).abs() <= reach + 1e-5
+
+  claim (center - middle).abs() <= reach + 2e-5
+}
+
 // The pixel `x` is in the window around `middle` if its center is within `reach` of there.
 pub proof fn window_has(x: Size, count: Size, pixel: F64, middle: F64, reach: F64) {
   spec center = (F64(x) + 0.5) * pixel
@@ -308,7 +315,7 @@ pub proof fn window_has(x: Size, count: Size, pixel: F64, middle: F64, reach: F6
   spec high = (middle - 0.0 + reach) / pixel
 
   require x < count <= 10_000_000 and 0.001 <= pixel <= 1000.0 and center <= 10_001.0
-  require middle.abs() <= 1e6 and 0.0 <= reach <= 3e4 and (center - middle).abs() <= reach + 1e-5
+  require middle.abs() <= 1e6 and 0.0 <= reach <= 3e4 and (center - middle).abs() <= reach + 2e-5
 
   claim low.floor().to_int_clamped(0, count) <= x < high.ceil().to_int_clamped(0, count)
 

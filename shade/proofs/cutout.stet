@@ -233,20 +233,33 @@ pub proof fn finds_the_cell(cutout: Cutout, paper: Grid, x: Size, y: Size) {
   axis.index_is_floor(here.y + cutout.nudge(paper).y)
 }
 
-// The footprint misses no pixel whose center is in one of the shape's cells, or just beside one.
-pub proof fn footprint_has(cutout: Cutout, paper: Grid, x: Size, y: Size, column: Int, row: Int) {
+pub spec fn is_beside(point: Point, center: Point) -> Bool {
+  (point.x - center.x).abs() <= 4e-7 and (point.y - center.y).abs() <= 4e-7
+}
+
+// The footprint misses no pixel whose center is beside a point in one of the shape's cells.
+pub proof fn footprint_has(
+  cutout: Cutout,
+  paper: Grid,
+  point: Point,
+  x: Size,
+  y: Size,
+  column: Int,
+  row: Int,
+) {
   spec center = geometry.spot(paper, x, y)
   spec shape = cutout.shape()
 
   require cutout.is_in_scope(paper) and x < paper.width and y < paper.height
   require 0 <= column < shape.width and 0 <= row < shape.height
-  require is_by_cell(shape, cutout.measure(center), column, row, 2e-7)
+  require is_by_paper(point) and is_beside(point, center)
+  require is_by_cell(shape, cutout.measure(point), column, row, 2e-7)
 
   claim cutout.footprint(paper).has(x, y)
 
   spec pose = cutout.pose()
-  spec dx = center.x - pose.x_mm
-  spec dy = center.y - pose.y_mm
+  spec dx = point.x - pose.x_mm
+  spec dy = point.y - pose.y_mm
   spec half_width = F64(shape.width) * shape.cell_mm / 2.0 + 0.0
   spec half_height = F64(shape.height) * shape.cell_mm / 2.0 + 0.0
   spec reach_x = pose.cos().abs() * half_width + pose.sin().abs() * half_height
@@ -259,6 +272,8 @@ pub proof fn footprint_has(cutout: Cutout, paper: Grid, x: Size, y: Size, column
 
   // The search is slow without these bounds.
   prove 0.0 <= reach_x <= 3e4 and 0.0 <= reach_y <= 3e4
+  axis.stays_within_reach(center.x, point.x, pose.x_mm, reach_x)
+  axis.stays_within_reach(center.y, point.y, pose.y_mm, reach_y)
   axis.window_has(x, paper.width, paper.pitch_mm, pose.x_mm, reach_x)
   axis.window_has(y, paper.height, paper.pitch_mm, pose.y_mm, reach_y)
 }
@@ -296,7 +311,7 @@ pub proof fn finds_what_covers(cutout: Cutout, paper: Grid, x: Size, y: Size) {
   spec row = cutout.row_over(paper, x, y)
   finds_the_cell(cutout, paper, x, y)
   found_cell_is_near(cutout, paper, x, y)
-  footprint_has(cutout, paper, x, y, column, row)
+  footprint_has(cutout, paper, geometry.spot(paper, x, y), x, y, column, row)
 }
 
 pub proof fn offset_is_short(cutout: Cutout, paper: Grid, center: Point, own: Point) {
@@ -387,5 +402,7 @@ pub proof fn stencil_finds_its_cell(cutout: Cutout, paper: Grid, turns: Turns, x
   prove row == cutout.row_over(paper, 0, 0) + from_first.1
   finds_the_cell(cutout, paper, x, y)
   found_cell_is_near(cutout, paper, x, y)
-  if opacity != 0 { footprint_has(cutout, paper, x, y, column, row) }
+  if opacity != 0 {
+    footprint_has(cutout, paper, geometry.spot(paper, x, y), x, y, column, row)
+  }
 }

@@ -28,7 +28,7 @@ proof fn clear_cutouts_take_nothing(
       cutout.spot_is_center(found, paper, x, y)
       cutout.finds_the_cell(found, paper, x, y)
       cutout.found_cell_is_near(found, paper, x, y)
-      seams.clear_is_no_seam(found, cutouts, paper, paper.center(x, y))
+      seams.clear_is_no_seam(found, cutouts, paper, x, y)
     }
   }
 }

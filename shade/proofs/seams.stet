@@ -3,8 +3,8 @@
 part of seams
 
 import ../cutout {
-  finds_the_cell, footprint_has, found_cell_is_near, is_by_paper, locate_is_close, lookup_is_right,
-  offset_is_short, spot_is_center, step_is_close,
+  finds_the_cell, footprint_has, is_beside, found_cell_is_near, is_by_paper, locate_is_close,
+  lookup_is_right, offset_is_short, spot_is_center, step_is_close,
 }
 import ../geometry { is_by_cell, opacity_of }
 import ./axis { index }
@@ -32,11 +32,13 @@ proof fn corner_finds_cell(cutout: Cutout, paper: Grid, point: Point, nudge: Poi
 }
 
 // A center that's clear of a cutout is in none of its seams.
-pub proof fn clear_is_no_seam(cutout: Cutout, cutouts: [Cutout?], paper: Grid, center: Point) {
+pub proof fn clear_is_no_seam(cutout: Cutout, cutouts: [Cutout?], paper: Grid, x: Size, y: Size) {
+  spec center = paper.center(x, y)
+
   require cutout.is_in_scope(paper) and is_by_paper(center)
   require geometry.is_clear_of(cutout.shape(), cutout.pose(), center)
 
-  claim not is_in_seam(center, cutout, cutout.step_off_border(paper), cutouts, paper)
+  claim not is_in_seam(cutout, cutouts, paper, x, y)
 
   spec reach = cutout.in_cells(nearness_mm(paper) / 4.0)
   prove every nudge in corners(reach) { cutout.opacity_over(center, nudge) == 0 } by {
@@ -68,54 +70,63 @@ proof fn cell_is_touched(cutout: Cutout, paper: Grid, point: Point, column: Int,
   }
 }
 
-proof fn what_lies_on_is_touched(cutout: Cutout, paper: Grid, point: Point) {
-  require lies_on(cutout, paper, point) and is_by_paper(point)
+proof fn what_lies_on_is_touched(cutout: Cutout, paper: Grid, point: Point, x: Size, y: Size) {
+  require lies_on(cutout, paper, point) and x < paper.width and y < paper.height
+  require is_by_paper(point) and is_beside(point, geometry.spot(paper, x, y))
 
-  claim is_touched(point, cutout, paper)
+  claim is_touched(point, cutout, paper) and cutout.footprint(paper).has(x, y)
 
   prove every column: Int {
     every row: Int {
       if is_by_cell(cutout.shape(), cutout.measure(point), column, row, 1e-8)
           and opacity_of(cutout.shape(), column, row) == 255 {
-        is_touched(point, cutout, paper)
+        is_touched(point, cutout, paper) and cutout.footprint(paper).has(x, y)
       }
     }
   } by {
     cell_is_touched(cutout, paper, point, column, row)
+    axis.margin_widens(cutout.measure(point).x, column, cutout.shape().cell_mm, 1e-8, 2e-7)
+    axis.margin_widens(cutout.measure(point).y, row, cutout.shape().cell_mm, 1e-8, 2e-7)
+    footprint_has(cutout, paper, point, x, y, column, row)
   }
 }
 
-proof fn sealed_is_covered(cutouts: [Cutout?], paper: Grid, center: Point, point: Point) {
-  require is_sealed(cutouts, paper, center) and is_by_paper(point)
-  require (point.x - center.x).abs() <= 4e-7 and (point.y - center.y).abs() <= 4e-7
+proof fn sealed_is_covered(cutouts: [Cutout?], paper: Grid, point: Point, x: Size, y: Size) {
+  spec center = geometry.spot(paper, x, y)
 
-  claim is_covered(point, cutouts, paper)
+  require is_sealed(cutouts, paper, center) and x < paper.width and y < paper.height
+  require is_by_paper(point) and is_beside(point, center)
+
+  claim is_covered(point, cutouts, paper, x, y)
 
   prove every slot in cutouts {
-    if slot is some(cutout) and lies_on(cutout, paper, point) { is_touched(point, cutout, paper) }
+    if slot is some(cutout) and lies_on(cutout, paper, point) {
+      is_touched(point, cutout, paper) and flat_footprint(slot, paper).has(x, y)
+    }
   } by {
-    if slot is some(found) { what_lies_on_is_touched(found, paper, point) }
+    if slot is some(found) { what_lies_on_is_touched(found, paper, point, x, y) }
   }
 }
 
-proof fn sealed_is_surrounded(cutout: Cutout, cutouts: [Cutout?], paper: Grid, center: Point) {
+proof fn sealed_is_surrounded(cutout: Cutout, cutouts: [Cutout?], paper: Grid, x: Size, y: Size) {
+  spec center = geometry.spot(paper, x, y)
+
   require cutout.is_in_scope(paper) and is_sealed(cutouts, paper, center)
-  require 0.0 <= center.x <= 10_001.0 and 0.0 <= center.y <= 10_001.0
+  require x < paper.width and y < paper.height
 
-  claim is_surrounded(center, cutout, cutouts, paper)
+  claim around(center, cutout, paper).all(point => is_covered(point, cutouts, paper, x, y))
 
+  spot_is_center(cutout, paper, x, y)
   step_is_close(cutout, paper)
   prove every own in corners(1.5 * nearness_mm(paper)) {
     offset = cutout.placement.to_paper_axes(own)
-    is_covered(Point { x: center.x + offset.x, y: center.y + offset.y }, cutouts, paper)
+    is_covered(Point { x: center.x + offset.x, y: center.y + offset.y }, cutouts, paper, x, y)
   } by {
     spec offset = cutout.placement.to_paper_axes(own)
+    spec point = Point { x: center.x + offset.x, y: center.y + offset.y }
     prove own.x.abs() <= 1.6e-7 and own.y.abs() <= 1.6e-7
     offset_is_short(cutout, paper, center, own)
-    sealed_is_covered(cutouts, paper, center, Point {
-      x: center.x + offset.x,
-      y: center.y + offset.y,
-    })
+    sealed_is_covered(cutouts, paper, point, x, y)
   }
 }
 
@@ -124,7 +135,7 @@ pub spec fn darkens(cutout: Cutout, cutouts: [Cutout?], paper: Grid, x: Size, y:
   center = paper.center(x, y)
   cutout.footprint(paper).has(x, y)
     and (cutout.opacity_over(center, cutout.nudge(paper)) == opaque
-      or is_in_seam(center, cutout, cutout.step_off_border(paper), cutouts, paper))
+      or is_in_seam(cutout, cutouts, paper, x, y))
 }
 
 proof fn cell_darkens(
@@ -154,11 +165,11 @@ proof fn cell_darkens(
   locate_is_close(cutout, paper, center)
   step_is_close(cutout, paper)
   axis.margin_widens(place_mm.x, column, cell, 1e-8, 2e-7)
-  footprint_has(cutout, paper, x, y, column, row)
+  footprint_has(cutout, paper, center, x, y, column, row)
   finds_the_cell(cutout, paper, x, y)
   found_cell_is_near(cutout, paper, x, y)
   cell_is_touched(cutout, paper, center, column, row)
-  sealed_is_surrounded(cutout, cutouts, paper, center)
+  sealed_is_surrounded(cutout, cutouts, paper, x, y)
   if cutout.column_over(paper, x, y) != column {
     axis.border_is_between(
       place.x,
