@@ -85,3 +85,67 @@ test "an edge that points at a low sun is as sharp when it's painted aslant" {
     expect (F64(view.sun_share()) / 1000.0).is_near(expected, 0.04)
   }
 }
+
+// Drawn numbers lean toward 0, so this scatters them over `0..count`.
+fn scattered(drawn: u8, count: Int) -> F64 { F64((20 + 139 * Int(drawn)) % count) }
+
+// The width of a pixel and of a band, in radii of the sun's disc as the cutout sees it.
+table Fineness | radii: F64 {
+  fine         | 0.4
+  middle       | 1.0
+  coarse       | 5.0
+}
+
+table Breadth | radii: F64 | edges: F64 {
+  blade       | 1e4        | 1.0
+  stalk       | 2.0        | 2.0
+  hair        | 0.7        | 2.0
+}
+
+// The mean over a pixel of a function of its points.
+fn mean_over(center: Point, pixel_mm: F64, value: fn(Point) -> F64) -> F64 {
+  var total = 0.0
+  for k in 0..256 {
+    (dx, dy) = ((F64(k % 16) - 7.5) / 16.0, (F64(k / 16) - 7.5) / 16.0)
+    total += value(Point { x: center.x + dx * pixel_mm, y: center.y + dy * pixel_mm })
+  }
+
+  total / 256.0
+}
+
+test "a shadow is as soft as the sun's disc makes it, however it's painted, turned and lit" (
+  angles: [u8; 4],
+  pixel: Fineness,
+  breadth: Breadth,
+) {
+  set_time_limit(120s)
+
+  (up, around) =
+    ((scattered(angles[0], 90) + 1.0).to_radians(), scattered(angles[1], 360).to_radians())
+  (painted, turned, lift_mm) = (scattered(angles[2], 360), scattered(angles[3], 360), 100.0)
+  sun = Sun { x: up.cos() * around.cos(), y: up.cos() * around.sin(), z: up.sin() }
+  radius = lift_mm * 0.2665.to_radians() / sun.z
+  (pixel_mm, width_mm) = (pixel.radii * radius, breadth.radii * radius)
+  paper = Grid.new(5, 5, pixel_mm, 25)
+
+  // The shadow of the edge passes close to the middle of the paper.
+  origin = Point { x: 2.4 * pixel_mm, y: 2.7 * pixel_mm }
+  (x_mm, y_mm) = (origin.x + lift_mm * sun.x / sun.z, origin.y + lift_mm * sun.y / sun.z)
+  shape = painted_band(3.0 * radius / sun.z + 9.0 * pixel_mm, width_mm, painted)
+  cutout = Cutout.new(shape, Pose { x_mm, y_mm, angle: turned, lift_mm })
+  var views = open_views(paper)
+  cast_sun_shadow(cutout, sun, Band.whole(paper), edit views)
+
+  facing = (painted + turned).to_radians()
+  penumbra = radius * ((sun.x * facing.cos() + sun.y * facing.sin()) / sun.z).hypot(1.0)
+  light = sun.clear_daylight()
+  for i, view in views {
+    expected = mean_over(paper.center(i % 5, i / 5), pixel_mm, point => {
+      past_edge = (point.x - origin.x) * facing.cos() + (point.y - origin.y) * facing.sin()
+      disc_left_of(past_edge / penumbra) + 1.0 - disc_left_of((past_edge + width_mm) / penumbra)
+    })
+
+    error = (F64(view.sun_share()) / 1000.0 - expected).abs() * light.direct
+    expect error <= 0.04 * breadth.edges * (light.direct + light.diffuse)
+  }
+}
