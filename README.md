@@ -10,7 +10,7 @@ A cutout that lies flat leaves a crisp outline. A lifted one casts a shadow that
     cc -O2 -iquote dist/c hosts/c/demo.c dist/c/libsunprint.a -pthread -lm -o dist/demo
     dist/demo dist
 
-That prints ferns on an A4 sheet, and writes five pictures, from `dist/1-coated.ppm` to `dist/5-if-barely-rinsed.ppm`. At 300 dpi (`dist/demo dist 11.811`) it takes about 5 seconds on four cores, and 280 MB.
+That prints ferns on an A4 sheet, and writes five pictures, from `dist/1-coated.ppm` to `dist/5-if-barely-rinsed.ppm`. At 300 dpi (`dist/demo dist 11.811`) it takes about 6 seconds on four cores, and 350 MB.
 
 ## Call it
 
@@ -56,7 +56,7 @@ Each call's name begins with `sunprint_Print_`, and `dist/c/sunprint.h` document
 | Know when to stop | `mark` an area, and then ask `forecast_stop` beforehand or `suggested_stop` as you go |
 | Look | `draw`, `preview` (with any other wash and drying), `doses`, `exposed_seconds`, `stage` |
 
-Times are whole seconds, and lengths are millimeters. The work of `expose` and `forecast_stop` grows with the time that they cover. Bad input comes back as a problem, which `sunprint_describe` puts into words. Don't use a print on one thread while another changes it. Running out of memory ends the process, unless you make the call inside `sunprint_TRY`.
+Times are whole seconds, and lengths are millimeters. The work of `expose` and `forecast_stop` grows with the time that they cover, and lifted cutouts take more under a low sun. Bad input comes back as a problem, which `sunprint_describe` puts into words. Don't use a print on one thread while another changes it. Running out of memory ends the process, unless you make the call inside `sunprint_TRY`.
 
 ## Borders of flat cutouts
 
@@ -95,7 +95,7 @@ laws.stet states the rules that span several calls. scene.stet and shade/geometr
 
 - Flat cutouts beyond those limits: larger sizes, a stencil among other cutouts, and the share of light through a translucent cell that isn't a stencil's. The tests include positions at the very limit of how near counts as on.
 - The sun's position (against almanac heights), and how much light comes from the sun, the sky and clouds.
-- The shadows of lifted cutouts, against traced rays. One leaf's is within 4% of the light along a straight edge, and within 9% at a corner. A lifted leaf with a flat one, and two lifted ones, are traced too.
+- The shadows of lifted cutouts. Under any sun, one leaf's shadow from the sun is within 4% of all the light along a straight edge, and within 8% on a thin stalk. Against traced rays under a high sun, a leaf hides the right share of the sun to within 9%, and of the sky to within 6%, even at a corner. The shadows of several are tested to multiply, however faint they are.
 - The response curve and the colors, and that no image shows more stain or less blue than an earlier one.
 - That a valid sheet, curve, site, mark or preview is accepted, and which problem a refused call gives.
 - The C interface, and that the pictures are the same on one core as on several.

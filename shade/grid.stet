@@ -32,6 +32,10 @@ pub fn Grid.new(width: Int, height: Int, pitch_mm: F64, count: Size) -> Grid fai
 // A place or a displacement, with x to the right and y downward.
 pub data Point { x: F64, y: F64 }
 
+pub fn Point.plus(self, other: Point) -> Point { Point { x: @x + other.x, y: @y + other.y } }
+
+pub fn Point.times(self, factor: F64) -> Point { Point { x: @x * factor, y: @y * factor } }
+
 // The center of a cell, in millimeters from the top left corner.
 pub fn Grid.center(self, x: Int, y: Int) -> Point {
   Point { x: (F64(x) + 0.5) * @pitch_mm, y: (F64(y) + 0.5) * @pitch_mm }

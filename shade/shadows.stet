@@ -139,36 +139,72 @@ pub fn cast_sun_shadow(cutout: Cutout, sun: Sun, band: Band, edit views: [View])
   })
 }
 
-// The pixels of `window` see the sun through the part of a cutout that's `offset` to one side of
-// them, and up to `blur` from there along the cutout's own axes.
-type HiddenSun { window: Window, offset: Point, blur: Point }
+// Seen from a pixel, the sun's disc covers an ellipse of the cutout, which a slanting sun
+// stretches. We can only average rectangles that are square to the cutout's own axes, so an ellipse
+// that's aslant to those becomes a row of them.
+type HiddenSun {
+  // The pixels that may be shaded.
+  window: Window,
+  // From a pixel's center to the middle of the row, and from one rectangle to the next, on the
+  // paper.
+  offset: Point,
+  stride: Point,
+  count: Rectangles,
+  // How far each rectangle extends along the cutout's own axes, and how far the whole row does.
+  blur: Point,
+  reach: Point,
+}
+
+// A sun that's low enough to need more gives little of the light.
+const max_rectangles = 8
+type Rectangles = Int where 1 <= it <= max_rectangles
+
+// The most covariance that a rectangle may leave out, as a fraction of the blur's least variance.
+const tolerated_skew = 0.25
 
 fn HiddenSun.new(cutout: Cutout, sun: Sun, paper: Grid) -> HiddenSun {
   lift = cutout.placement.pose.lift_mm
   slope = Point { x: sun.x / sun.z, y: sun.y / sun.z }
-  offset = Point { x: lift * slope.x, y: lift * slope.y }
-
   own_slope = cutout.placement.to_own_axes(slope)
   radius = lift * sun_radius / sun.z
+
+  // The ellipse is a round blur, which includes the pixel's own, that's drawn out along a line of
+  // `length` times the slope. Each rectangle has the variance of that blur and of its own piece of
+  // the line.
+  round_variance = radius * radius / 4.0 + paper.pitch_mm * paper.pitch_mm / 12.0
+  length = (3.0).sqrt() * radius
+  skew = length * length / 12.0 * (own_slope.x * own_slope.y).abs() / round_variance
+  count = (skew / tolerated_skew).sqrt().ceil().to_int_clamped(1, max_rectangles)
+  piece = length / F64(count)
   blur = Point {
-    x: blur_reach(radius, own_slope.x, paper.pitch_mm),
-    y: blur_reach(radius, own_slope.y, paper.pitch_mm),
+    x: blur_reach(round_variance, piece * own_slope.x),
+    y: blur_reach(round_variance, piece * own_slope.y),
   }
 
-  HiddenSun { window: cutout.window(paper, offset, blur), offset, blur }
+  to_end = (length - piece) / 2.0
+  reach = Point { x: blur.x + to_end * own_slope.x.abs(), y: blur.y + to_end * own_slope.y.abs() }
+  offset = slope.times(lift)
+  window = cutout.window(paper, offset, reach)
+  HiddenSun { window, offset, stride: slope.times(piece), count, blur, reach }
 }
 
 // The fraction of the sun that the cutout hides from a pixel's center.
 inline fn HiddenSun.at(self, cutout: Cutout, center: Point) -> F64 {
-  cutout.mean_opacity(Point { x: center.x + @offset.x, y: center.y + @offset.y }, @blur)
+  // One look is enough where there's just one rectangle, or nothing near them.
+  middle = center.plus(@offset)
+  overall = cutout.mean_opacity(middle, @reach)
+  if @count == 1 or overall == 0.0 { return overall }
+
+  var total = 0.0
+  for k in 0..@count {
+    total += cutout.mean_opacity(middle.plus(@stride.times(F64(k) - F64(@count - 1) / 2.0)), @blur)
+  }
+
+  total / F64(@count)
 }
 
-// Seen from a pixel, the sun's disc covers an ellipse of the cutout, which a slanting sun
-// stretches. We use the rectangle that has the same variance along each axis, with the pixel's own
-// added.
-fn blur_reach(radius: F64, slope: F64, pixel_mm: F64) -> F64 {
-  variance = radius * radius * (1.0 + slope * slope) / 4.0 + pixel_mm * pixel_mm / 12.0
-  (3.0 * variance).sqrt()
+fn blur_reach(round_variance: F64, line_mm: F64) -> F64 {
+  (3.0 * round_variance + line_mm * line_mm / 4.0).sqrt()
 }
 
 fn dimmed(light: Fraction, stopped: F64) -> Fraction {
