@@ -72,6 +72,7 @@ For every sheet and every series of calls:
 
 - **Light is never taken back.** No call lowers any pixel's dose, and only `expose` changes one.
 - **Bare paper stays white.** In every image from `draw` or `preview`, uncoated pixels are exactly the paper's white.
+- **Valid input is accepted.** `new`, `mark` and `preview` are refused exactly when an argument is of the wrong size or out of range, or a preview dries without washing.
 - **The scene is the one that you set.** Every valid cutout, move and cloud is accepted, and is kept just as you gave it. No other call changes it.
 - **Each second counts once.** `expose` gives each pixel the sum of each second's light, as shaded by the cutouts that are out then. How bright a second is, and how much a lifted cutout shades, are only tested.
 - **The stop is neither early nor late.** There's a suggestion exactly when the marked pixels' mean dose is at least the target. It's the first second at which that was so, or the second of marking if it already was, and it stays until you mark again.
@@ -97,7 +98,7 @@ laws.stet states the rules that span several calls. scene.stet and shade/geometr
 - The sun's position (against almanac heights), and how much light comes from the sun, the sky and clouds.
 - The shadows of lifted cutouts. Under any sun, one leaf's shadow from the sun is within 4% of all the light along a straight edge, and within 8% on a thin stalk. Against traced rays under a high sun, a leaf hides the right share of the sun to within 9%, and of the sky to within 6%, even at a corner. The shadows of several are tested to multiply, however faint they are.
 - The response curve and the colors, and that no image shows more stain or less blue than an earlier one.
-- That a valid sheet, curve, site, mark or preview is accepted, and which problem a refused call gives.
+- Which problem a refused call gives.
 - The C interface, and that the pictures are the same on one core as on several.
 
 The constants for air, water and pigment are plausible, but weren't measured from real prints. NOTES.md has the choices that the brief left open.

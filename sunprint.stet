@@ -83,6 +83,10 @@ pub spec fn Print.wait_for(self, mark: Mark) -> Wait {
 // Puts a coated sheet out in the sun. `strip` is its response curve, in order of dose. The print
 // keeps its own copy of all that it's given, here and in every other call.
 export fn Print.new(paper: Paper, strip: [Patch], site: Site) -> Print fails Problem {
+  claim succeeds
+    == (grid.is_valid(paper.width, paper.height, paper.pixel_mm, paper.coating.size)
+      and curve.is_valid(strip)
+      and site.is_valid())
   claim if succeeds {
     identical(result.paper, paper)
       and identical(result.curve.patches, strip)
@@ -98,12 +102,12 @@ export fn Print.new(paper: Paper, strip: [Patch], site: Site) -> Print fails Pro
       and every dose in result.exposure.doses { dose == 0 }
   }
 
-  grid = Grid.new(paper.width, paper.height, paper.pixel_mm, paper.coating.size)
+  pixels = Grid.new(paper.width, paper.height, paper.pixel_mm, paper.coating.size)
   Print {
     paper,
     curve: Curve.new(strip),
     sky: Sky.new(site),
-    layout: Layout.new(grid),
+    layout: Layout.new(pixels),
     exposure: Exposure.new(paper.coating.size),
     finish: Finish.new(),
   }
@@ -157,6 +161,10 @@ export fn Print.remove_cutout(edit self, id: Int) fails Problem {
 // Marks the pixels where `area` isn't 0, and sets the mean dose that they should get. This replaces
 // any earlier mark, and its suggestion. Light that they've already had counts.
 export fn Print.mark(edit self, area: [u8], target: Int) fails Problem {
+  claim succeeds
+    == (area.size == @paper.coating.size
+      and area.any(flag => flag != 0)
+      and 0 <= target <= max_seconds * 2 * units.sun_second)
   claim if succeeds {
     @exposure.mark is some(mark)
       and mark.target == target
@@ -324,6 +332,11 @@ export fn Print.draw(self, edit image: [Color]) fails Problem {
 // whatever stage the print is really at.
 export fn Print.preview(self, wash_seconds: Int, dry_seconds: Int, edit image: [Color])
     fails Problem {
+  claim succeeds
+    == (image.size == @paper.coating.size
+      and 0 <= wash_seconds <= max_seconds
+      and 0 <= dry_seconds <= max_seconds
+      and (wash_seconds > 0 or dry_seconds == 0))
   claim if succeeds { @is_white_where_bare(image) }
   claim if succeeds {
     any finish: Finish {

@@ -15,9 +15,17 @@ pub type Curve { pub readonly patches: List<Patch> }
   claim every patch in @patches { 0.0 <= patch.depth <= 1.0 }
   claim every i in 1..@patches.size { @patches[i - 1].dose < @patches[i].dose }
 
+pub spec fn is_valid(patches: [Patch]) -> Bool {
+  patches.size > 0
+    and (every patch in patches { patch.dose >= 0 and 0.0 <= patch.depth <= 1.0 })
+    and every i in 1..patches.size { patches[i - 1].dose < patches[i].dose }
+}
+
 // The depths needn't rise, since real strips are noisy, and can pale again when they're
 // overexposed.
 pub fn Curve.new(patches: [Patch]) -> Curve fails Problem {
+  claim succeeds == is_valid(patches)
+
   if patches.is_empty() { fail :bad_curve }
   if not patches.all(patch => patch.dose >= 0 and 0.0 <= patch.depth <= 1.0) { fail :bad_curve }
   for i in 1..patches.size {

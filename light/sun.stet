@@ -18,6 +18,13 @@ pub data Site {
   bearing: F64,
 }
 
+pub spec fn Site.is_valid(self) -> Bool {
+  @latitude.abs() <= 90.0
+    and 1 <= @day <= 366
+    and 0 <= @start_time <= 86_399
+    and @bearing.abs() <= 360.0
+}
+
 pub fn Site.validate(self) fails Problem {
   if not (-90.0 <= @latitude <= 90.0 and -360.0 <= @bearing <= 360.0) { fail :bad_site }
   if not (1 <= @day <= 366 and 0 <= @start_time < seconds_per_day) { fail :bad_site }
