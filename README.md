@@ -78,6 +78,7 @@ For every sheet and every series of calls:
 - **The stop is neither early nor late.** There's a suggestion exactly when the marked pixels' mean dose is at least the target. It's the first second at which that was so, or the second of marking if it already was, and it stays until you mark again.
 - **A forecast comes true.** It's what `suggested_stop` says after you expose for that long.
 - **How you divide the time doesn't matter.** Any series of waits in the sun, the water or the air leaves the same print, with the same stop, as one call for their total.
+- **The curve goes through your patches.** A dose that's a patch's gives that patch's depth, and so does any dose beyond the last.
 - **A refused call changes nothing,** in the print or in your image.
 - **No call overflows or reads out of range,** as long as C passes true sizes and values that the library made.
 
@@ -97,7 +98,7 @@ laws.stet states the rules that span several calls. scene.stet and shade/geometr
 - Flat cutouts beyond those limits: larger sizes, a stencil among other cutouts, and the share of light through a translucent cell that isn't a stencil's. The tests include positions at the very limit of how near counts as on.
 - The sun's position (against almanac heights), and how much light comes from the sun, the sky and clouds.
 - The shadows of lifted cutouts. Under any sun, one leaf's shadow from the sun is within 4% of all the light along a straight edge, and within 8% on a thin stalk. Against traced rays under a high sun, a leaf hides the right share of the sun to within 9%, and of the sky to within 6%, even at a corner. The shadows of several are tested to multiply, however faint they are.
-- The response curve and the colors, and that no image shows more stain or less blue than an earlier one.
+- The response curve between its patches, the colors, and that no image shows more stain or less blue than an earlier one.
 - Which problem a refused call gives.
 - The C interface, and that the pictures are the same on one core as on several.
 

@@ -42,6 +42,13 @@ pub fn Curve.depth(self, dose: Int) -> F64 {
 
   claim 0.0 <= result <= 1.000001
 
+  // **The curve goes through every patch of her strip, and stays level after the last.**
+  claim every i, patch in @patches {
+    if dose == patch.dose or (dose > patch.dose and i == @patches.size - 1) {
+      result == patch.depth
+    }
+  }
+
   next = @patches.partition_point(patch => patch.dose <= dose)
   before = if next == 0 { Patch { dose: 0, depth: 0.0 } } else { @patches[next - 1] }
   after = @patches.get(next) else return before.depth

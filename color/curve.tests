@@ -19,3 +19,19 @@ test "a curve that's empty, out of order or out of range is refused" {
   expect curve([(-1, 0.1)]) fails :bad_curve
   expect curve([(5, each(-0.1, 1.1, F64.nan()))]) fails :bad_curve
 }
+
+type Steps = List<(u32, u8)> where 1 <= it.size <= 8
+
+test "between any two patches, a curve is a straight line" (steps: Steps, part: u8) {
+  var points: List<(Int, F64)> = [(0, 0.0)]
+  for (gap, level) in steps {
+    points.push((points[points.size - 1].0 + 255 * (Int(gap) + 1), F64(level) / 255.0))
+  }
+
+  strip = curve(points[1..])
+  for i in 1..points.size {
+    ((low, from), (high, to)) = (points[i - 1], points[i])
+    expected = (from * F64(255 - part) + to * F64(part)) / 255.0
+    expect strip.depth(low + (high - low) / 255 * part).is_near(expected, 1e-12)
+  }
+}
