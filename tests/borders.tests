@@ -413,3 +413,37 @@ test "a gap of four times the nearness lets light through, and one of half of it
   right = sheet.hung(0.5 * p + gap_mm / 2.0, 0.5 * p, 270.0)
   expect sheet.dark_pixels([left, right]).size == dark
 }
+
+type Card { side: Count, x: Halves, y: Halves, turns: Turns }
+type Cards = List<Card> where it.size <= 6
+
+test "a stencil among opaque cards prints as it does alone, wherever they don't cover it" (
+  pitch: Pitch,
+  is_clear: [Bool; 25],
+  x: Halves,
+  y: Halves,
+  turns: Turns,
+  cards: Cards,
+) {
+  sheet = Sheet { width: 20, height: 20, pixel_mm: pitch.mm }
+  opacity = is_clear.map(flag => if flag { u8(0) } else { u8(255) })
+  var cutouts = cards.map(card => {
+    pose = sheet.at(F64(card.x) / 2.0, F64(card.y) / 2.0, 90.0 * F64(card.turns))
+    (square(card.side, 0, pitch.mm), pose)
+  })
+
+  stencil = Shape { width: 5, height: 5, cell_mm: pitch.mm, opacity }
+  cutouts.push((stencil, sheet.at(F64(x) / 2.0, F64(y) / 2.0, 90.0 * F64(turns))))
+
+  var expected = cutouts.flat_map(cutout => sheet.dark_pixels([cutout])).sorted()
+  expected.dedup()
+  expect sheet.dark_pixels(cutouts) == expected
+}
+
+test "the rule for borders holds for the widest cells, as far off as they can be put" {
+  sheet = Sheet { width: 1, height: 1, pixel_mm: each(0.001, p, 1e6) }
+  (shape, mm) = (numbered(4, 4, 1e6), sheet.pixel_mm / 2.0)
+  (angle, number) = each((0.0, 16), (90.0, 4), (180.0, 1), (270.0, 13))
+  expect sheet.opacities(shape, Pose { x_mm: mm - 1e6, y_mm: mm - 1e6, angle, lift_mm: 0.0 })
+    == [number]
+}
