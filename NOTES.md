@@ -1,7 +1,8 @@
 # Notes
 
 ## Open questions about the spec
-None.
+- **Should lifted cutouts that touch or overlap shade as one object?** Each is blurred alone, and then their shadows multiply. So 25% of the light gets through the seam between two opaque cards, and up to 37% of the skylight through a roof of small tiles, where none should. Two cards that are stacked can pass 26% of the skylight where 51% is right. Painting them as one shape avoids that. The library could merge cutouts of the same height itself, or trace rays through all of them, which would be many times slower.
+- **Should a shape that's thousands of kilometers wide be refused?** It's accepted, but at that size rounding can put a center on the wrong side of a border, against rule 3. It was right at 1024 km, and wrong at 4096.
 
 ## Rules that must always hold
 1. Light that a spot has received is never taken back.
@@ -19,7 +20,7 @@ None.
 - A marked area has reached its dose when the mean of its pixels has.
 - Light is counted on bare paper too, so bare pixels can be part of a mark.
 - The sun moves every 30 seconds, and clouds come and go on any second. Full cloud leaves a quarter of the light, all of it from the sky. There's no twilight.
-- Shadows of several cutouts multiply. That's exact for flat ones, but a little light leaks along the seam between two lifted ones, and two that are stacked hide more sky than they should.
+- Shadows of several cutouts multiply. That's right for flat ones, but not for lifted ones that touch or overlap, as the first question says.
 - A pixel's shares of the sun and of the sky are rounded to the nearest thousandth, once, after all the shadows have been multiplied.
 - The blue is in proportion to the coating's thickness. The paper's white is the caller's, and the hues of the blue and of the unfixed yellow are the library's.
 - Ten minutes of washing clears a full coat to within one level of white. A thin coat clears sooner. Drying is all but done in half a day.

@@ -2,7 +2,7 @@
 
 A library for C programs that exposes a virtual cyanotype under a moving sun, and then washes and dries it. You supply the coating, cutouts at any height, clouds and the response curve from your test strips. It adds up the light, tells you when to stop, and draws the print at any stage.
 
-A cutout that lies flat leaves a crisp outline. A lifted one casts a shadow that drifts with the sun and softens with height, while light from the sky creeps in beneath it. A short rinse leaves a yellow stain, and drying deepens the blue.
+A cutout that lies flat leaves a crisp outline. A lifted one casts a shadow that drifts with the sun and softens with height, while light from the sky creeps in beneath it. Light also leaks between lifted cutouts that touch, so paint those as one shape. A short rinse leaves a yellow stain, and drying deepens the blue.
 
 ## Build it, and run the demo
 
@@ -80,7 +80,7 @@ For every sheet and every series of calls:
 - **How you divide the time doesn't matter.** Any series of waits in the sun, the water or the air leaves the same print, with the same stop, as one call for their total.
 - **The curve goes through your patches.** A dose that's a patch's gives that patch's depth, and so does any dose beyond the last.
 - **A refused call changes nothing,** in the print or in your image.
-- **No call overflows or reads out of range,** as long as C passes true sizes and values that the library made.
+- **No call overflows or reads out of range,** as long as C passes true sizes and prints that the library made.
 
 For flat cutouts, the proofs go by the shape and the pose that you gave. They cover sheets and shapes of up to 10 m a side, with pixels of up to 1 m. Apart from the one about stencils, they suppose that an angle's sine and cosine make a unit vector, which is only tested.
 
@@ -100,6 +100,6 @@ laws.stet states the rules that span several calls. scene.stet and shade/geometr
 - The shadows of lifted cutouts. Under any sun, one leaf's shadow from the sun is within 4% of all the light along a straight edge, and within 8% on a thin stalk. Against traced rays under a high sun, a leaf hides the right share of the sun to within 9%, and of the sky to within 6%, even at a corner. The shadows of several are tested to multiply, however faint they are.
 - The response curve between its patches, the colors, and that no image shows more stain or less blue than an earlier one.
 - Which problem a refused call gives.
-- The C interface, and that the pictures are the same on one core as on several.
+- The C interface: that every call returns whatever numbers it's given, that thousands of cutouts stay quick, and that the pictures are the same on one core as on several.
 
 The constants for air, water and pigment are plausible, but weren't measured from real prints. NOTES.md has the choices that the brief left open.
