@@ -30,18 +30,7 @@ pub proof fn finishing_does_no_harm(earlier: Finish, later: Finish, coating: u8,
 proof fn paleness_keeps_order(water: F64, more_water: F64, air: F64, more_air: F64) {
   require 0.0 <= water <= more_water <= 1.0 and 0.0 <= air <= more_air <= 1.0
 
-  spec pale = deepened_by_water * water + deepened_by_air * air
-  spec paler = deepened_by_water * more_water + deepened_by_air * more_air
-
   claim 0.0 <= development(more_water, more_air) <= development(water, air) <= 1.0
-
-  subtracting_turns_order(pale, paler)
-}
-
-proof fn subtracting_turns_order(low: F64, high: F64) {
-  require 0.0 <= low <= high <= 0.9
-
-  claim 0.0 <= 1.0 - high <= 1.0 - low <= 1.0
 }
 
 proof fn scaling_keeps_order(factor: F64, low: F64, high: F64) {

@@ -32,8 +32,6 @@ pub proof fn spot_is_center(cutout: Cutout, paper: Grid, x: Size, y: Size) {
   claim identical(center, geometry.spot(paper, x, y))
   claim 0.0 <= center.x <= 10_001.0 and 0.0 <= center.y <= 10_001.0
   claim F64(x) * paper.pitch_mm <= 10_000.0 and F64(y) * paper.pitch_mm <= 10_000.0
-
-  axis.scaling_keeps_order(F64(y) + 0.5, F64(paper.height), paper.pitch_mm)
 }
 
 pub proof fn locate_is_close(cutout: Cutout, paper: Grid, point: Point) {

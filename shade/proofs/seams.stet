@@ -85,6 +85,8 @@ proof fn what_lies_on_is_touched(cutout: Cutout, paper: Grid, point: Point, x: S
     }
   } by {
     cell_is_touched(cutout, paper, point, column, row)
+
+    // The footprint allows a wider margin than lying on does, along both axes.
     axis.margin_widens(cutout.measure(point).x, column, cutout.shape().cell_mm, 1e-8, 2e-7)
     axis.margin_widens(cutout.measure(point).y, row, cutout.shape().cell_mm, 1e-8, 2e-7)
     footprint_has(cutout, paper, point, x, y, column, row)
