@@ -7,7 +7,6 @@
 
 part proofs/seams
 
-import arrays
 import ./cutout { Cutout, nearness_mm, opaque }
 import ./geometry
 import ./grid { Band, Grid, Point, Window }
@@ -135,10 +134,17 @@ inline fn is_near_border(place: F64, step: F64) -> Bool {
 // A step and a half is far enough that, if the center counts as in a clear cell, one of these
 // points is plainly in that cell too. So only another cutout can close it in.
 fn around(center: Point, cutout: Cutout, paper: Grid) -> [Point; 4] {
-  arrays.map(corners(1.5 * nearness_mm(paper)), own => {
-    offset = cutout.placement.to_paper_axes(own)
-    Point { x: center.x + offset.x, y: center.y + offset.y }
-  })
+  owns = corners(1.5 * nearness_mm(paper))
+  [
+    beside(center, owns[0], cutout),
+    beside(center, owns[1], cutout),
+    beside(center, owns[2], cutout),
+    beside(center, owns[3], cutout),
+  ]
+}
+
+fn beside(center: Point, own: Point, cutout: Cutout) -> Point {
+  center.plus(cutout.placement.to_paper_axes(own))
 }
 
 // Whether a point is in an opaque cell or on its edge, whichever side that is. It may miss by a
