@@ -72,13 +72,13 @@ For every sheet and every series of calls:
 
 - **Light is never taken back.** No call lowers any pixel's dose, and only `expose` changes one.
 - **Bare paper stays white.** In every image from `draw` or `preview`, uncoated pixels are exactly the paper's white.
-- **Valid input is accepted.** `new`, `mark` and `preview` are refused exactly when an argument is of the wrong size or out of range, or a preview dries without washing.
+- **Valid input is accepted.** `new`, `mark` and `preview` are refused only for an argument of the wrong size or out of range, a strip whose doses don't rise, an empty strip or mark, or a preview that dries without washing.
 - **The scene is the one that you set.** Every valid cutout, move and cloud is accepted, and is kept just as you gave it. No other call changes it.
 - **Each second counts once.** `expose` gives each pixel the sum of each second's light, as shaded by the cutouts that are out then. How bright a second is, and how much a lifted cutout shades, are only tested.
 - **The stop is neither early nor late.** There's a suggestion exactly when the marked pixels' mean dose is at least the target. It's the first second at which that was so, or the second of marking if it already was, and it stays until you mark again.
 - **A forecast comes true.** It's what `suggested_stop` says after you expose for that long.
 - **How you divide the time doesn't matter.** Any series of waits in the sun, the water or the air leaves the same print, with the same stop, as one call for their total.
-- **The curve goes through your patches.** A dose that's a patch's gives that patch's depth, and so does any dose beyond the last.
+- **The curve goes through your patches.** A dose that's a patch's gives that patch's depth, and one beyond the last patch gives the last depth.
 - **A refused call changes nothing,** in the print or in your image.
 - **No call overflows or reads out of range,** as long as C passes true sizes and prints that the library made.
 
