@@ -353,3 +353,31 @@ test "each problem's code is described as that problem" {
   expect describe(u8(Int(problem))) == problem.message
   expect describe(each(u8(Problem.all.size), 255)) != problem.message
 }
+
+test "a shape that's over 10 km wide or tall is refused, and uses up no id" {
+  var print = sheet(5, 1), untroubled = sheet(5, 1)
+  vast = each(
+    Shape { ..card(4096, 1), cell_mm: 1e6 },
+    Shape { ..card(11, 1), cell_mm: 1e6 },
+    Shape { ..card(1, 11), cell_mm: 1e6 },
+    Shape { ..card(1, 20), cell_mm: 500_000.000001 },
+  )
+
+  expect print.add_cutout(vast, at(2.5, 0.5, lift_mm: each(0.0, 5.0))) fails :bad_length
+  print.expose(30)
+  untroubled.expose(30)
+  expect print.doses() == untroubled.doses()
+  expect print.add_cutout(Shape { ..card(20, 20), cell_mm: 500_000.0 }, at(2.5, 0.5)) == 0
+}
+
+test "a vast shape is refused for its other faults first" {
+  var print = sheet(1, 1)
+  vast = Shape { ..card(11, 1), cell_mm: 1e6 }
+  expect print.add_cutout(Shape { ..vast, width: 12 }, at(0.0, 0.0)) fails :bad_size
+  expect print.add_cutout(vast, at(2e6, 0.0)) fails :bad_pose
+}
+
+test "paper may be over 10 km wide" {
+  expect Print.new(Paper { ..paper(11, 1), pixel_mm: 1e6 }, strip, equator_at_noon).doses().size
+    == 11
+}

@@ -447,3 +447,16 @@ test "the rule for borders holds for the widest cells, as far off as they can be
   expect sheet.opacities(shape, Pose { x_mm: mm - 1e6, y_mm: mm - 1e6, angle, lift_mm: 0.0 })
     == [number]
 }
+
+// One row of cells of 1 km, of which the first half are opaque.
+fn half_opaque(cells: Size) -> Shape {
+  opacity = List.filled_by(cells, i => if i < cells / 2 { u8(255) } else { u8(0) })
+  Shape { width: cells, height: 1, cell_mm: 1e6, opacity }
+}
+
+test "a shape that's 10 km long obeys the rule for borders, and a longer one is refused" {
+  sheet = Sheet { width: 5, height: 1, pixel_mm: 1.0 }
+  pose = sheet.at(2.5, 0.5, 180.0)
+  expect sheet.dark_pixels([(half_opaque(10), pose)]) == [2, 3, 4]
+  expect sheet.dark_pixels([(half_opaque(each(4096, 11)), pose)]) fails :bad_length
+}
