@@ -79,6 +79,7 @@ pub fn Placement.to_paper_axes(self, step: Point) -> Point {
 pub type Cutout { cells: Grid, opacity: List<u8>, sums: AreaTable, pub placement: Placement }
   where opacity.size == cells.width * cells.height
   claim 0.001 <= @cells.pitch_mm <= 1e6
+  claim F64(@cells.width) * @cells.pitch_mm <= 1e7 and F64(@cells.height) * @cells.pitch_mm <= 1e7
 
 pub spec fn Cutout.shape(self) -> Shape {
   Shape { width: @cells.width, height: @cells.height, cell_mm: @cells.pitch_mm, opacity: @opacity }

@@ -460,3 +460,35 @@ test "a shape that's 10 km long obeys the rule for borders, and a longer one is 
   expect sheet.dark_pixels([(half_opaque(10), pose)]) == [2, 3, 4]
   expect sheet.dark_pixels([(half_opaque(each(4096, 11)), pose)]) fails :bad_length
 }
+
+type Doublings = Int where 0 <= it <= 13
+
+test "a shape of any length is refused or obeys the rule for borders, as far off as it can be put" (
+  pitch: Pitch,
+  doublings: Doublings,
+  extra: Count,
+  cell: Sixths,
+  degrees: Degrees,
+  is_column: Bool,
+) {
+  sheet = Sheet { width: 1, height: 1, pixel_mm: pitch.mm }
+  (cells, cell_mm) = (2 * ((1 << doublings) + extra), 1e6 / F64(cell * cell))
+  (width, height) = if is_column { (1, cells) } else { (cells, 1) }
+  shape = Shape { width, height, cell_mm, opacity: List.filled_by(cells, i => u8(i % 250 + 1)) }
+  if F64(cells) * cell_mm > 1e7 {
+    expect sheet.doses([(shape, sheet.at(0.5, 0.5))]) fails :bad_length
+    return
+  }
+
+  // These borders are in the middle, and nearly a kilometer to each side of it.
+  farthest = min(cells / 2, cell * cell) - 1
+  for angle in [F64(degrees), 0.0, 90.0, 180.0, 270.0] {
+    (du, dv) = turned(1e-5, 1e-8, -angle)
+    for border in [-farthest, 0, farthest] {
+      (u, v, step) = if is_column { (0.0, F64(border), dv) } else { (F64(border), 0.0, du) }
+      pose = pinned(shape, u, v, 0.5 * pitch.mm, 0.5 * pitch.mm, angle)
+      found = cells / 2 + border - if step < 0.0 { 1 } else { 0 }
+      expect sheet.opacities(shape, pose) == [Int(shape.opacity[found])]
+    }
+  }
+}
