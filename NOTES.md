@@ -2,7 +2,6 @@
 
 ## Open questions about the spec
 - **Should lifted cutouts that touch or overlap shade as one object?** Each is blurred alone, and then their shadows multiply. So 25% of the light gets through the seam between two opaque cards, and up to 37% of the skylight through a roof of small tiles, where none should. Two cards that are stacked can pass 26% of the skylight where 51% is right. Painting them as one shape avoids that. The library could merge cutouts of the same height itself, or trace rays through all of them, which would be many times slower.
-- **Should a shape that's thousands of kilometers wide be refused?** It's accepted, but at that size rounding can put a center on the wrong side of a border, against rule 3. It was right at 1024 km, and wrong at 4096.
 
 ## Rules that must always hold
 1. Light that a spot has received is never taken back.
@@ -17,6 +16,7 @@
 
 ## Other rules
 - A spot is the center of a pixel. A flat cutout's edge is as smooth as the shape that was painted, since nothing is blended across it.
+- A shape that's over 10 km a side is refused as such only if nothing else is wrong with it or its pose.
 - A marked area has reached its dose when the mean of its pixels has.
 - Light is counted on bare paper too, so bare pixels can be part of a mark.
 - The sun moves every 30 seconds, and clouds come and go on any second. Full cloud leaves a quarter of the light, all of it from the sky. There's no twilight.

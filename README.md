@@ -56,7 +56,7 @@ Each call's name begins with `sunprint_Print_`, and `dist/c/sunprint.h` document
 | Know when to stop | `mark` an area, and then ask `forecast_stop` beforehand or `suggested_stop` as you go |
 | Look | `draw`, `preview` (with any other wash and drying), `doses`, `exposed_seconds`, `stage` |
 
-Times are whole seconds, and lengths are millimeters. The work of `expose` and `forecast_stop` grows with the time that they cover, and lifted cutouts take more under a low sun. Bad input comes back as a problem, which `sunprint_describe` puts into words. Don't use a print on one thread while another changes it. Running out of memory ends the process, unless you make the call inside `sunprint_TRY`.
+Times are whole seconds, and lengths are millimeters. A shape's width and height, as its cells times their size, may each be up to 10,000,000 mm (10 km), and a larger one is refused as `bad_length`. The work of `expose` and `forecast_stop` grows with the time that they cover, and lifted cutouts take more under a low sun. Bad input comes back as a problem, which `sunprint_describe` puts into words. Don't use a print on one thread while another changes it. Running out of memory ends the process, unless you make the call inside `sunprint_TRY`.
 
 ## Borders of flat cutouts
 

@@ -2,7 +2,7 @@
 pub table Problem | message: Str {
   bad_site        | "the latitude, day, start time or bearing is out of range"
   bad_size        | "an array doesn't have one item for each pixel, or a side is less than 1"
-  bad_length      | "a pixel or cell must be from 0.001 mm to 1 km wide"
+  bad_length      | "a pixel or cell must be from 0.001 mm to 1 km wide, and a shape at most 10,000,000 mm (10 km) each way"
   bad_duration    | "a time is negative, or would bring the total to more than max_seconds"
   bad_cloud       | "a cloud must have 0 <= start <= end, and a cover from 0 to 1"
   bad_pose        | "a cutout must be within 1 km, not below the paper, and at a finite angle"

@@ -8,11 +8,15 @@ import ./grid { Grid, Point, Window, max_length_mm }
 
 pub const opaque = 255
 
+// In a shape that's far larger, rounding can put a pixel's center on the wrong side of a border.
+const max_side_mm = 1e7
+
 // A picture of a leaf or another thin object, in square cells, row by row from its top left.
 pub data Shape {
   width: Int,
   height: Int,
-  // The width of one cell. It needn't match the paper's pixels.
+  // The width of one cell. It needn't match the paper's pixels. The whole shape may be up to 10 km
+  // each way.
   cell_mm: F64,
   // How much light each cell stops, from 0 for none to 255 for all.
   opacity: List<u8>,
@@ -29,7 +33,11 @@ pub data Pose {
   lift_mm: F64,
 }
 
-pub spec fn Shape.is_valid(self) -> Bool { grid.is_valid(@width, @height, @cell_mm, @opacity.size) }
+pub spec fn Shape.is_valid(self) -> Bool {
+  grid.is_valid(@width, @height, @cell_mm, @opacity.size)
+    and F64(@width) * @cell_mm <= 1e7
+    and F64(@height) * @cell_mm <= 1e7
+}
 
 pub spec fn Pose.is_valid(self) -> Bool {
   @x_mm.abs() <= 1e6 and @y_mm.abs() <= 1e6 and @angle.is_finite() and 0.0 <= @lift_mm <= 1e6
@@ -98,6 +106,8 @@ pub fn Cutout.new(shape: Shape, pose: Pose) -> Cutout fails Problem {
 
   cells = Grid.new(shape.width, shape.height, shape.cell_mm, shape.opacity.size)
   placement = Placement.new(pose)
+  if not F64(cells.width) * cells.pitch_mm <= max_side_mm { fail :bad_length }
+  if not F64(cells.height) * cells.pitch_mm <= max_side_mm { fail :bad_length }
   Cutout { cells, opacity: shape.opacity, sums: AreaTable.new(cells, shape.opacity), placement }
 }
 
