@@ -198,6 +198,51 @@ test "under two lifted leaves whose shadows are apart, the light is what gets pa
   expect_close(printed(leaves, site), traced_shares(leaves, site), lifted_leaves: 1.0)
 }
 
+// Where a leaf goes, given the one before it. Leaves that are drawn apart seldom line up.
+type Next = anywhere(Drawn) | behind(Lift) | beside(Small) | across(i8)
+type Small = Int where 0 <= it <= 2
+type Pile = List<Next> where 1 <= it.size <= 4
+
+fn Leaf.followed_by(self, next: Next, site: Site) -> Leaf {
+  match next {
+    :anywhere(drawn) => drawn.at(drawn.lift_mm, site)
+    // From the middle of the sheet, it looks just like the one before it.
+    :behind(lift_mm) => {
+      scale = F64(lift_mm) / @pose.lift_mm
+      (x_mm, y_mm) = (6.5 + (@pose.x_mm - 6.5) * scale, 6.5 + (@pose.y_mm - 6.5) * scale)
+      Leaf {
+        shape: Shape { ..@shape, cell_mm: @shape.cell_mm * scale },
+        pose: Pose { ..@pose, x_mm, y_mm, lift_mm: F64(lift_mm) },
+      }
+    }
+    // It touches the one before it, or overlaps that by some columns.
+    :beside(overlap) => {
+      (mm, angle) = (F64(@shape.width - overlap) * @shape.cell_mm, @pose.angle.to_radians())
+      (x_mm, y_mm) = (@pose.x_mm - mm * angle.cos(), @pose.y_mm - mm * angle.sin())
+      Leaf { ..self, pose: Pose { ..@pose, x_mm, y_mm } }
+    }
+    :across(turn) => Leaf { ..self, pose: Pose { ..@pose, angle: @pose.angle + 1.5 * F64(turn) } }
+  }
+}
+
+fn piled(first: Drawn, pile: Pile, site: Site) -> List<Leaf> {
+  var leaves: List<Leaf> = [first.at(first.lift_mm, site)]
+  for next in pile { leaves.push(leaves[leaves.size - 1].followed_by(next, site)) }
+  leaves
+}
+
+test "under any pile of lifted leaves, a pixel gets the share of the sky that rays do" (
+  first: Drawn,
+  pile: Pile,
+  bearing: i8,
+) {
+  set_time_limit(120s)
+
+  site = site_at(0, bearing)
+  (leaves, rays) = (piled(first, pile, site), sky_rays())
+  for i, share in printed(leaves, site) { expect share.sky.is_near(traced(leaves, i, rays), 0.06) }
+}
+
 fn grain(cell_mm: F64, opacity: u8, pose: Pose) -> Leaf {
   Leaf { shape: Shape { width: 1, height: 1, cell_mm, opacity: [opacity] }, pose }
 }
