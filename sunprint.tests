@@ -381,3 +381,16 @@ test "paper may be over 10 km wide" {
   expect Print.new(Paper { ..paper(11, 1), pixel_mm: 1e6 }, strip, equator_at_noon).doses().size
     == 11
 }
+
+test "a forecast comes true for a mark that's far down the sheet, under several lifted cards" {
+  var print = sheet(3, 150)
+  for lift_mm in [2.0, 2.0, 30.0] {
+    _ = print.add_cutout(card(9, 9), at(1.5, 90.0 + lift_mm, lift_mm))
+  }
+
+  first = each(47, 95, 96)
+  print.mark(List.filled_by(450, i => u8(Int(first <= i / 3 < first + 2))), almost(20))
+  forecast = print.forecast_stop(900)
+  print.expose(900)
+  expect forecast is not none and print.suggested_stop() == forecast
+}

@@ -1,12 +1,12 @@
 // A summed-area table, which adds up a picture over any rectangle in constant time. That makes a
 // wide blur as cheap as a narrow one.
 
-import ./grid { Grid, Point, Side }
+import ./grid { Grid, Point, Side, Window }
 
 type Sum = Int where 0 <= it <= 1 << 60
 
 // The sum at each cell corner is that of all the cells above it and to its left.
-pub type AreaTable { width: Side, height: Side, sums: List<Sum> }
+pub type AreaTable { pub readonly width: Side, pub readonly height: Side, sums: List<Sum> }
   where sums.size == (width + 1) * (height + 1)
 
 pub fn AreaTable.new(grid: Grid, cells: [u8]) -> AreaTable {
@@ -46,6 +46,13 @@ pub fn AreaTable.sum(self, center: Point, reach: Point) -> F64 {
   }
 
   total
+}
+
+// Adds up whole cells.
+pub fn AreaTable.total(self, cells: Window) -> Int {
+  require cells.left <= cells.right <= @width and cells.top <= cells.bottom <= @height
+
+  @block(cells.left, cells.right, cells.top, cells.bottom)
 }
 
 inline fn AreaTable.block(self, left: Size, right: Size, top: Size, bottom: Size) -> Int {

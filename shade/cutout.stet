@@ -86,6 +86,7 @@ pub fn Placement.to_paper_axes(self, step: Point) -> Point {
 
 pub type Cutout { cells: Grid, opacity: List<u8>, sums: AreaTable, pub placement: Placement }
   where opacity.size == cells.width * cells.height
+  claim @sums.width == @cells.width and @sums.height == @cells.height
   claim 0.001 <= @cells.pitch_mm <= 1e6
   claim F64(@cells.width) * @cells.pitch_mm <= 1e7 and F64(@cells.height) * @cells.pitch_mm <= 1e7
 
@@ -112,6 +113,15 @@ pub fn Cutout.new(shape: Shape, pose: Pose) -> Cutout fails Problem {
 }
 
 pub fn Cutout.is_flat(self) -> Bool { @placement.pose.lift_mm == 0.0 }
+
+pub fn Cutout.lift_mm(self) -> F64 { @placement.pose.lift_mm }
+
+pub fn Cutout.center(self) -> Point { Point { x: @placement.pose.x_mm, y: @placement.pose.y_mm } }
+
+// How far its corners are from its center.
+pub fn Cutout.radius_mm(self) -> F64 {
+  Point { x: F64(@cells.width), y: F64(@cells.height) }.length() * @cells.pitch_mm / 2.0
+}
 
 pub fn Cutout.in_cells(self, mm: F64) -> F64 { mm / @cells.pitch_mm }
 
@@ -184,6 +194,59 @@ pub fn Cutout.mean_opacity(self, point: Point, reach: Point) -> F64 {
   @sums.sum(@locate(point), cells) / (4.0 * cells.x * cells.y * F64(opaque))
 }
 
+// Looking through more cells than this would take longer than tracing rays.
+const max_cells_compared = 1 << 16
+
+// At least the difference between the greatest and the least opacity in such a rectangle, from 0 to
+// 1. It's exact unless the rectangle has very many cells.
+pub fn Cutout.contrast(self, point: Point, reach: Point) -> F64 {
+  (place, cells) = (@locate(point), Point { x: @in_cells(reach.x), y: @in_cells(reach.y) })
+  block = Grid { ..@cells, pitch_mm: 1.0 }.window(place, cells)
+  if block.left >= block.right or block.top >= block.bottom { return 0.0 }
+
+  // Beyond the rim it's clear.
+  is_inside = cells.x <= place.x <= F64(@cells.width) - cells.x
+    and cells.y <= place.y <= F64(@cells.height) - cells.y
+  (count, total) = ((block.right - block.left) * (block.bottom - block.top), @sums.total(block))
+  if total == 0 or (is_inside and total == i128(count) * opaque) { return 0.0 }
+  if count > max_cells_compared { return 1.0 }
+
+  var least: u8 = if is_inside { opaque } else { 0 }, most: u8 = 0
+  for y in block.top..block.bottom {
+    for opacity in @opacity[y * @cells.width + block.left..y * @cells.width + block.right] {
+      (least, most) = (min(least, opacity), max(most, opacity))
+    }
+  }
+
+  (F64(most) - F64(least)) / F64(opaque)
+}
+
+const clearness = List.filled_by(opaque + 1, opacity => F32(opaque - opacity) / F32(opaque))
+
+// The fraction of a ray's light that gets through a place, which is measured as `locate` does.
+pub inline fn Cutout.passes(self, place: Point) -> F32 {
+  x = place.x.floor().to_int(0, @cells.width - 1) else return 1.0
+  y = place.y.floor().to_int(0, @cells.height - 1) else return 1.0
+  clearness[@opacity[y * @cells.width + x]]
+}
+
+// Dims parallel rays, which cross the cutout's plane `offset` from the centers of a grid's cells.
+pub simd fn Cutout.filter(self, edit lights: [F32], grid: Grid, offset: Point) {
+  require lights.size == grid.width * grid.height
+
+  window = @window(grid, offset, Point { x: 0.0, y: 0.0 })
+  first = @locate(grid.center(0, 0).plus(offset))
+  across = @placement.to_own_axes(Point { x: @in_cells(grid.pitch_mm), y: 0.0 })
+  down = Point { x: -across.y, y: across.x }
+  for y in window.top..window.bottom {
+    var place = first.plus(down.times(F64(y))).plus(across.times(F64(window.left)))
+    for x in window.left..window.right {
+      lights[y * grid.width + x] *= @passes(place)
+      place = place.plus(across)
+    }
+  }
+}
+
 // The paper's pixels that the cutout may be over.
 pub fn Cutout.footprint(self, paper: Grid) -> Window {
   zero = Point { x: 0.0, y: 0.0 }
@@ -193,7 +256,7 @@ pub fn Cutout.footprint(self, paper: Grid) -> Window {
 // The paper's pixels that may find some of the cutout if they look `offset` to one side, and up to
 // `margin` from there along the cutout's own axes.
 pub fn Cutout.window(self, paper: Grid, offset: Point, margin: Point) -> Window {
-  claim result.right <= paper.width
+  claim result.right <= paper.width and result.bottom <= paper.height
 
   half_width = F64(@cells.width) * @cells.pitch_mm / 2.0 + margin.x
   half_height = F64(@cells.height) * @cells.pitch_mm / 2.0 + margin.y

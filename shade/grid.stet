@@ -34,6 +34,14 @@ pub data Point { x: F64, y: F64 }
 
 pub fn Point.plus(self, other: Point) -> Point { Point { x: @x + other.x, y: @y + other.y } }
 
+pub fn Point.minus(self, other: Point) -> Point { Point { x: @x - other.x, y: @y - other.y } }
+
+pub fn Point.midway_to(self, other: Point) -> Point { @plus(other).times(0.5) }
+
+pub fn Point.squared(self) -> F64 { @x * @x + @y * @y }
+
+pub fn Point.length(self) -> F64 { @squared().sqrt() }
+
 pub fn Point.times(self, factor: F64) -> Point { Point { x: @x * factor, y: @y * factor } }
 
 // The center of a cell, in millimeters from the top left corner.

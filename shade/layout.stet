@@ -26,19 +26,24 @@ pub type Layout {
 
 // The view from the pixel (x, y), which depends only on the cutouts and the sun.
 pub spec fn view_from(cutouts: [Cutout?], sun: Sun, paper: Grid, x: Int, y: Int) -> View {
-  after_sun_shadows(still_view(cutouts, cutouts.size, paper, x, y), cutouts, sun, paper, x, y)
+  after_sun_shadows(still_view(cutouts, paper, x, y), cutouts, sun, paper, x, y)
 }
 
-// The view with the still shadows of the first `count` cutouts.
-pub spec fn still_view(cutouts: [Cutout?], count: Int, paper: Grid, x: Int, y: Int) -> View {
+// The view with just the shadows that don't depend on where the sun is.
+pub spec fn still_view(cutouts: [Cutout?], paper: Grid, x: Int, y: Int) -> View {
+  shadows.after_sky_shadows(flat_view(cutouts, cutouts.size, paper, x, y), cutouts, paper, x, y)
+}
+
+// The view past the flat ones among the first `count` cutouts.
+spec fn flat_view(cutouts: [Cutout?], count: Int, paper: Grid, x: Int, y: Int) -> View {
   if not 0 < count <= cutouts.size { return View { sun: whole_fraction, sky: whole_fraction } }
 
-  view = still_view(cutouts, count - 1, paper, x, y)
+  view = flat_view(cutouts, count - 1, paper, x, y)
   cutout = cutouts[count - 1] else return view
   if cutout.is_flat() {
     shadows.after_contact_shadow(view, cutout, cutouts, paper, x, y)
   } else {
-    shadows.after_sky_shadow(view, cutout, paper, x, y)
+    view
   }
 }
 
@@ -80,9 +85,8 @@ pub spec fn is_alone(stencil: Cutout, id: Int, cutouts: [Cutout?]) -> Bool {
 pub spec fn share_through(opacity: u8) -> Int { (1000 * (255 - Int(opacity)) + 127) / 255 }
 
 pub spec fn are_still_views(views: [View], cutouts: [Cutout?], band: Band) -> Bool {
-  views.size == band.size() and every i, view in views {
-    view == still_view(cutouts, cutouts.size, band.grid, band.x(i), band.y(i))
-  }
+  views.size == band.size()
+    and every i, view in views { view == still_view(cutouts, band.grid, band.x(i), band.y(i)) }
 }
 
 // Whether an opaque part of some flat cutout is on the pixel whose index is `i`.
@@ -153,17 +157,16 @@ pub fn Layout.still_views(self, band: Band) -> List<View> {
   var views = List.filled(band.size(), View { sun: whole_fraction, sky: whole_fraction })
   for done, slot in @cutouts {
     invariant views.size == band.size() and every i, view in views {
-      view == still_view(@cutouts, done, band.grid, band.x(i), band.y(i))
+      view == flat_view(@cutouts, done, band.grid, band.x(i), band.y(i))
     }
 
     cutout = slot else continue
     if cutout.is_flat() {
       shadows.cast_contact_shadow(cutout, neighbors, band, edit views)
-    } else {
-      shadows.cast_sky_shadow(cutout, band, edit views)
     }
   }
 
+  shadows.cast_sky_shadows(@cutouts, band, edit views)
   views
 }
 

@@ -1,13 +1,14 @@
-// The shadows that one cutout casts. Each function dims `views`, which has an item for each pixel
+// The shadows that cutouts cast. Each function dims `views`, which has an item for each pixel
 // of a band of the paper.
 
+import parallel
 import ../light/exposure { View }
 import ../light/sun { Sun }
 import ../units { Fraction }
 import ./cutout { Cutout, opaque }
 import ./grid { Band, Grid, Point, Window }
 import ./seams { Neighbors, is_in_seam }
-import ./skylight { HiddenSky }
+import ./skylight { Strip, tile_side }
 
 pub spec fn is_no_brighter(views: [View], before: [View]) -> Bool {
   views.size == before.size
@@ -45,9 +46,16 @@ pub spec fn after_contact_shadow(
   View { sun: filtered(view.sun, opacity), sky: filtered(view.sky, opacity) }
 }
 
-pub spec fn after_sky_shadow(view: View, cutout: Cutout, paper: Grid, x: Int, y: Int) -> View {
-  stopped = skylight.hidden_at(cutout, paper, x, y) else return view
-  View { ..view, sky: dimmed(view.sky, stopped) }
+pub spec fn after_sky_shadows(
+  view: View,
+  cutouts: [Cutout?],
+  paper: Grid,
+  x: Size,
+  y: Size,
+) -> View {
+  if not any_is_lifted(cutouts) { return view }
+
+  View { ..view, sky: dimmed(view.sky, Strip.new(cutouts, paper, y / tile_side).hidden_at(x, y)) }
 }
 
 pub spec fn after_sun_shadow(
@@ -104,18 +112,29 @@ fn filtered(light: Fraction, opacity: u8) -> Fraction {
   Fraction((Int(light) * (opaque - Int(opacity)) + opaque / 2) / opaque)
 }
 
-// A lifted cutout hides part of the sky, which makes a wide, faint shadow straight below it.
-pub fn cast_sky_shadow(cutout: Cutout, band: Band, edit views: [View]) {
+pub fn any_is_lifted(cutouts: [Cutout?]) -> Bool {
+  cutouts.any(slot => slot is some(cutout) and not cutout.is_flat())
+}
+
+// The lifted cutouts hide part of the sky, which makes wide, faint shadows straight below them.
+pub fn cast_sky_shadows(cutouts: [Cutout?], band: Band, edit views: [View]) {
   require views.size == band.size()
 
   claim is_no_brighter(views, old views)
   claim every i, view in views {
-    view == after_sky_shadow((old views)[i], cutout, band.grid, band.x(i), band.y(i))
+    view == after_sky_shadows((old views)[i], cutouts, band.grid, band.x(i), band.y(i))
   }
 
-  hidden = HiddenSky.new(cutout, band.grid)
-  change_each(edit views, band, hidden.window, (x, y, view) => {
-    View { ..view, sky: dimmed(view.sky, hidden.at(x, y)) }
+  if not any_is_lifted(cutouts) { return }
+
+  first = band.top / tile_side
+  strips = parallel.filled_by(band.bottom.ceil_div(tile_side) - first, j => {
+    Strip.new(cutouts, band.grid, first + j)
+  })
+
+  window = Window { left: 0, right: band.grid.width, top: band.top, bottom: band.bottom }
+  change_each(edit views, band, window, (x, y, view) => {
+    View { ..view, sky: dimmed(view.sky, strips[y / tile_side - first].hidden_at(x, y)) }
   })
 }
 

@@ -1,130 +1,183 @@
-// How much of an evenly bright sky a lifted cutout hides from each pixel.
+// How much of an evenly bright sky the lifted cutouts hide from each pixel. Rays are traced through
+// all of them at once, since each can only hide what the others leave.
 
-import math { pi }
 import parallel
 import ./cutout { Cutout }
-import ./grid { Grid, Point, Side, Window }
+import ./grid { Grid, Point, Window }
+import ./rays { Ray }
 
-// A pixel sees the sky through the whole plane of a cutout, but mostly through the part above it.
-// We weight that plane with a stack of squares, whose reaches are these multiples of the lift.
-const reaches: [F64; 7] = [0.3, 0.6, 1.0, 1.6, 2.6, 4.5, 10.0]
-const weights = square_weights()
+// No ray is more slanted than this. The 0.25% of the light from lower down is shared among them.
+const max_slope = 20.0
 
-// The fraction of a level surface's skylight that comes through a square that's centered above it.
-fn form_factor(reach: F64) -> F64 {
-  t = reach / (1.0 + reach * reach).sqrt()
-  4.0 / pi * t * t.atan()
+// Rays that each bring the same light to level paper, from the steepest to the most slanted.
+fn sky_rays(count: Size) -> List<Ray> {
+  max_sine = max_slope / (1.0 + max_slope * max_slope).sqrt()
+  rays.spread(count).map(ray => {
+    level = ray.slope.times(max_sine)
+    Ray { ..ray, slope: level.times(1.0 / (1.0 - level.squared()).sqrt()) }
+  })
 }
 
-// The light for each unit of area in the ring between one square and the one before it.
-fn ring_brightness(ring: Int) -> F64 {
-  outer = reaches.get(ring) else return 0.0
-  inner = if ring == 0 { 0.0 } else { reaches[ring - 1] }
-  (form_factor(outer) - form_factor(inner)) / (outer * outer - inner * inner)
+const few_rays = sky_rays(1024)
+const more_rays = sky_rays(2048)
+const most_rays = sky_rays(4096)
+
+// The more cells that a pixel sees, the more rays it takes to average them.
+fn rays_for(cutouts: [read Cutout], paper: Grid) -> [Ray] {
+  cells = cutouts.map(cutout => cutout.in_cells(3.0 * cutout.lift_mm() + paper.pitch_mm))
+  if cells.all(across => across <= 20.0) { return few_rays }
+  if cells.all(across => across <= 80.0) { more_rays } else { most_rays }
 }
 
-// The weights add up to 1, so the 1% of light from beyond the largest square is shared among them.
-fn square_weights() -> [F64; 7] {
-  var shares = [0.0; 7]
-  for k, reach in reaches {
-    shares[k] = (ring_brightness(k) - ring_brightness(k + 1)) * reach * reach
-      / form_factor(reaches[reaches.size - 1])
+// The paper is traced in square tiles, which each look only at the cutouts in their own sight.
+pub const tile_side = 48
+
+// One row of tiles. Each has the fraction of the sky that's hidden from its pixels, row by row, or
+// is empty if it sees no cutout.
+pub type Strip { tiles: List<List<F32>> }
+
+// Traces the strip that's `index` tiles from the top.
+pub fn Strip.new(cutouts: [Cutout?], paper: Grid, index: Size) -> Strip {
+  require index <= paper.height / tile_side
+
+  top = index * tile_side
+  bottom = min(top + tile_side, paper.height)
+  var shading = List<(read Cutout, Window)>()
+  for slot in cutouts {
+    cutout = slot else continue
+    if cutout.is_flat() { continue }
+    mm = max_slope * cutout.lift_mm()
+    window = cutout.window(paper, Point { x: 0.0, y: 0.0 }, Point { x: mm, y: mm })
+    if window.top < bottom and top < window.bottom { shading.push((cutout, window)) }
   }
 
-  shares
+  Strip {
+    tiles: parallel.filled_by(paper.width.ceil_div(tile_side), i => {
+      left = i * tile_side
+      tile = Window { left, right: min(left + tile_side, paper.width), top, bottom }
+      var in_sight = List<read Cutout>()
+      for (cutout, window) in shading {
+        if window.left < tile.right and left < window.right { in_sight.push(cutout) }
+      }
+
+      if in_sight.is_empty() { [] } else { trace_tile(tile, in_sight, paper) }
+    }),
+  }
 }
 
-// A square is never smaller than a pixel, however low the cutout is.
-fn square(reach: F64, cutout: Cutout, paper: Grid) -> Point {
-  mm = max(reach * cutout.placement.pose.lift_mm, paper.pitch_mm / 2.0)
-  Point { x: mm, y: mm }
+// The fraction of the sky that's hidden from the paper's pixel (x, y), which is in this strip.
+pub inline fn Strip.hidden_at(self, x: Size, y: Size) -> F64 {
+  tile = @tiles.get(x / tile_side) else return 0.0
+  F64(tile.get(y % tile_side * tile_side + x % tile_side) else 0.0)
 }
 
-fn hidden_from(point: Point, cutout: Cutout, paper: Grid) -> F64 {
-  var hidden = 0.0
-  for k, reach in reaches {
-    hidden += weights[k] * cutout.mean_opacity(point, square(reach, cutout, paper))
+// The skylight changes slowly, so it's only traced every few pixels, and is blended in between.
+// These all divide a tile, so that neighbors meet at the same samples.
+type Spacing = Int where 1 <= it <= tile_side
+const spacings: [Spacing; 9] = [48, 24, 16, 12, 8, 6, 4, 3, 2]
+
+fn trace_tile(tile: Window, cutouts: [read Cutout], paper: Grid) -> List<F32> {
+  require 0 <= tile.right - tile.left <= tile_side, 0 <= tile.bottom - tile.top <= tile_side
+
+  spacing = spacing_for(tile, cutouts, paper)
+  (width, height) = (tile.right - tile.left, tile.bottom - tile.top)
+  samples = Grid {
+    width: max(width - 1, 0) / spacing + 2,
+    height: max(height - 1, 0) / spacing + 2,
+    pitch_mm: F64(spacing) * paper.pitch_mm,
   }
 
-  hidden
+  corner = paper.center(tile.left, tile.top).minus(samples.center(0, 0))
+  hidden = trace(samples, corner, cutouts, paper)
+  var pixels = List.filled(tile_side * tile_side, F32(0))
+  for y in 0..height {
+    for x in 0..width {
+      ((i, across), (j, down)) = (split(x, spacing), split(y, spacing))
+      (above, below) = (j * samples.width + i, (j + 1) * samples.width + i)
+      pixels[y * tile_side + x] = blend(
+        blend(hidden[above], hidden[above + 1], across),
+        blend(hidden[below], hidden[below + 1], across),
+        down,
+      )
+    }
+  }
+
+  pixels
 }
 
-// The hidden fraction changes little over an eighth of the lift. So it's only worked out that
-// often, at every `spacing` pixels from the window's corner, and is interpolated in between.
-pub type HiddenSky { pub readonly window: Window, spacing: Int, rows: List<List<F32>> }
-
-pub fn HiddenSky.new(cutout: Cutout, paper: Grid) -> HiddenSky {
-  claim result.window.right <= paper.width
-  claim result.is_sampled_from(cutout, paper)
-
-  (window, spacing) = (sky_window(cutout, paper), sample_spacing(cutout, paper))
-  rows = parallel.filled_by(max(window.bottom - window.top, 0) / spacing + 2, j => {
-    List.filled_by(max(window.right - window.left, 0) / spacing + 2, i => {
-      sample(cutout, paper, window.left + i * spacing, window.top + j * spacing)
-    })
+// A cutout's shadow changes little over a quarter of its lift, or where it has no edge near. Edges
+// at different heights can close a gap between them abruptly, so they need twice the samples.
+fn spacing_for(tile: Window, cutouts: [read Cutout], paper: Grid) -> Spacing {
+  edge_lifts = cutouts.filter_map(cutout => {
+    if has_edge_near(tile, cutout, 2.0 * cutout.lift_mm(), paper) { cutout.lift_mm() } else { none }
   })
 
-  HiddenSky { window, spacing, rows }
+  samples_per_lift = if edge_lifts.min() == edge_lifts.max() { 4.0 } else { 8.0 }
+  for spacing in spacings {
+    mm = F64(spacing) * paper.pitch_mm
+    is_smooth = cutouts.all(cutout => {
+      mm * samples_per_lift <= cutout.lift_mm() or not has_edge_near(tile, cutout, 2.0 * mm, paper)
+    })
+
+    if is_smooth { return spacing }
+  }
+
+  1
 }
 
-fn sky_window(cutout: Cutout, paper: Grid) -> Window {
-  margin = square(reaches[reaches.size - 1], cutout, paper)
-  cutout.window(paper, Point { x: 0.0, y: 0.0 }, margin)
+// Whether the cutout's opacity may change anywhere within `margin_mm` of the tile.
+fn has_edge_near(tile: Window, cutout: Cutout, margin_mm: F64, paper: Grid) -> Bool {
+  (first, last) = (paper.center(tile.left, tile.top), paper.center(tile.right, tile.bottom))
+  mm = last.minus(first).length() / 2.0 + margin_mm
+  cutout.contrast(first.midway_to(last), Point { x: mm, y: mm }) > 0.0
 }
 
-fn sample_spacing(cutout: Cutout, paper: Grid) -> Side {
-  pixels = cutout.placement.pose.lift_mm / 8.0 / paper.pitch_mm
-  pixels.to_int_clamped(1, max(paper.width, paper.height))
-}
+// A cutout as some samples see it. A ray from any of them misses it, unless the same ray from their
+// middle comes within `radius_mm` of the place that's `toward` from there. That takes
+// `least_slope`.
+type Sight { cutout: read Cutout, toward: Point, radius_mm: F64, least_slope: F64 }
 
-fn sample(cutout: Cutout, paper: Grid, x: Int, y: Int) -> F32 {
-  F32(hidden_from(paper.center(x, y), cutout, paper))
-}
+// Returns the fraction of the sky that's hidden from the center of each cell of `samples`, whose
+// top left corner is at `corner` on the paper.
+fn trace(samples: Grid, corner: Point, cutouts: [read Cutout], paper: Grid) -> List<F32> {
+  (first, last) = (samples.center(0, 0), samples.center(samples.width - 1, samples.height - 1))
+  middle = corner.plus(first.midway_to(last))
+  var sights = List<Sight>()
+  for cutout in cutouts {
+    toward = cutout.center().minus(middle)
+    radius_mm = cutout.radius_mm() + last.minus(first).length() / 2.0 + paper.pitch_mm
+    least_slope = (toward.length() - radius_mm) / cutout.lift_mm()
+    sights.push(Sight { cutout, toward, radius_mm, least_slope })
+  }
 
-pub spec fn HiddenSky.is_sampled_from(self, cutout: Cutout, paper: Grid) -> Bool {
-  @window == sky_window(cutout, paper)
-    and @spacing == sample_spacing(cutout, paper)
-    and @rows.size == max(@window.bottom - @window.top, 0) / @spacing + 2
-    and every j, row in @rows {
-      row.size == max(@window.right - @window.left, 0) / @spacing + 2 and every i, hidden in row {
-        identical(
-          hidden,
-          sample(cutout, paper, @window.left + i * @spacing, @window.top + j * @spacing),
-        )
+  // Most rays are steep, so a crowd of distant cutouts costs little.
+  sights.sort_by(sight => sight.least_slope)
+
+  all_rays = rays_for(cutouts, paper)
+  var lights = List.filled(samples.width * samples.height, F32(1))
+  var hidden = List.filled(lights.size, F32(0))
+  for ray in all_rays {
+    slope = ray.slope.length()
+    for sight in sights {
+      if sight.least_slope > slope { break }
+      offset = ray.offset(paper.pitch_mm, sight.cutout.lift_mm())
+      if offset.minus(sight.toward).squared() <= sight.radius_mm * sight.radius_mm {
+        sight.cutout.filter(edit lights, samples, corner.plus(offset))
       }
     }
-}
 
-// What a HiddenSky gives for one pixel, or none outside its window. It builds no lists, so a proof
-// can see that it returns.
-pub spec fn hidden_at(cutout: Cutout, paper: Grid, x: Int, y: Int) -> F64? {
-  (window, spacing) = (sky_window(cutout, paper), sample_spacing(cutout, paper))
-  if not window.has(x, y) { return none }
+    for k in 0..lights.size {
+      hidden[k] += 1.0 - lights[k]
+      lights[k] = 1.0
+    }
+  }
 
-  (i, j) = ((x - window.left) / spacing, (y - window.top) / spacing)
-  across = F64((x - window.left) % spacing) / F64(spacing)
-  down = F64((y - window.top) % spacing) / F64(spacing)
-  (left, right) = (window.left + i * spacing, window.left + (i + 1) * spacing)
-  (top, bottom) = (window.top + j * spacing, window.top + (j + 1) * spacing)
-  above = blend(sample(cutout, paper, left, top), sample(cutout, paper, right, top), across)
-  below = blend(sample(cutout, paper, left, bottom), sample(cutout, paper, right, bottom), across)
-  blend(above, below, down)
-}
-
-// The fraction of the sky that's hidden from a pixel of the window.
-pub inline fn HiddenSky.at(self, x: Int, y: Int) -> F64 {
-  require @window.has(x, y)
-
-  (i, across) = split(x - @window.left, @spacing)
-  (j, down) = split(y - @window.top, @spacing)
-  above = blend(@rows[j][i], @rows[j][i + 1], across)
-  below = blend(@rows[j + 1][i], @rows[j + 1][i + 1], across)
-  blend(above, below, down)
+  hidden.map(total => total / F32(all_rays.size))
 }
 
 // The sample that's at or before a pixel, and how far the pixel is toward the next.
-inline fn split(pixels: Int, spacing: Int) -> (Int, F64) {
-  (pixels / spacing, F64(pixels % spacing) / F64(spacing))
+inline fn split(pixels: Size, spacing: Spacing) -> (Size, F32) {
+  (pixels / spacing, F32(pixels % spacing) / F32(spacing))
 }
 
-inline fn blend(from: F64, to: F64, fraction: F64) -> F64 { from + (to - from) * fraction }
+inline fn blend(from: F32, to: F32, fraction: F32) -> F32 { from + (to - from) * fraction }

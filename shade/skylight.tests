@@ -1,16 +1,25 @@
 import math { tau }
 import ./cutout { Pose, Shape }
 
-// Sends rays up from a point, spread as skylight is, and returns the fraction that are stopped.
-fn traced(point: Point, cutout: Cutout) -> F64 {
-  rays = 2000
+// Sends rays up from a pixel, spread as skylight is, and returns the fraction that are stopped.
+fn traced(paper: Grid, x: Int, y: Int, cutouts: [Cutout], rays: Size = 2000) -> F64 {
   var stopped = 0.0
   for ray in 0..rays {
     sine = ((F64(ray) + 0.5) / F64(rays)).sqrt()
-    distance = cutout.placement.pose.lift_mm * sine / (1.0 - sine * sine).sqrt()
     angle = F64(ray) * tau * 0.618033988749895
-    hit = Point { x: point.x + distance * angle.cos(), y: point.y + distance * angle.sin() }
-    stopped += F64(cutout.opacity_over(hit, nudge: Point { x: 0.0, y: 0.0 })) / 255.0
+    slope = Point { x: angle.cos(), y: angle.sin() }.times(sine / (1.0 - sine * sine).sqrt())
+    start = Point {
+      x: (F64(x) + (F64(ray) * 0.4142135623730951).floor_mod(1.0)) * paper.pitch_mm,
+      y: (F64(y) + (F64(ray) * 0.7320508075688772).floor_mod(1.0)) * paper.pitch_mm,
+    }
+
+    var light = 1.0
+    for cutout in cutouts {
+      hit = start.plus(slope.times(cutout.placement.pose.lift_mm))
+      light *= 1.0 - F64(cutout.opacity_over(hit, nudge: Point { x: 0.0, y: 0.0 })) / 255.0
+    }
+
+    stopped += 1.0 - light
   }
 
   stopped / F64(rays)
@@ -21,10 +30,10 @@ test "the hidden sky is close to what ray tracing finds" {
   shape = Shape { width: 3, height: 2, cell_mm: 6.0, opacity: [255, 255, 128, 255, 0, 255] }
   pose = Pose { x_mm: 14.0, y_mm: 16.0, angle: 25.0, lift_mm: each(2.0, 6.0, 20.0, 50.0) }
   cutout = Cutout.new(shape, pose)
-  sky = HiddenSky.new(cutout, paper)
+  sky = Strip.new([cutout], paper, 0)
   for y in 0..30 by 7 {
     for x in 0..30 by 7 {
-      expect sky.at(x, y).is_near(traced(paper.center(x, y), cutout), 0.03)
+      expect sky.hidden_at(x, y).is_near(traced(paper, x, y, [cutout]), 0.03)
     }
   }
 }
@@ -32,6 +41,73 @@ test "the hidden sky is close to what ray tracing finds" {
 test "a wide roof hides the whole sky, however low it is" {
   roof = Shape { width: 1, height: 1, cell_mm: 1000.0, opacity: [255] }
   pose = Pose { x_mm: 0.0, y_mm: 0.0, angle: 0.0, lift_mm: each(1e-300, 0.1, 20.0) }
-  sky = HiddenSky.new(Cutout.new(roof, pose), Grid.new(3, 3, 1.0, 9))
-  expect sky.at(1, 2).is_near(1.0, 1e-6)
+  sky = Strip.new([Cutout.new(roof, pose)], Grid.new(3, 3, 1.0, 9), 0)
+  expect sky.hidden_at(1, 2).is_near(1.0, 1e-6)
+}
+
+// Compares pixels along a line that runs down the paper, through several tiles.
+fn expect_like_rays(cutouts: [Cutout], paper: Grid) {
+  slots: List<Cutout?> = cutouts.map(cutout => some(cutout))
+  strips = List.filled_by(paper.height.ceil_div(tile_side), j => Strip.new(slots, paper, j))
+  for y in 0..paper.height {
+    x = y * paper.width / paper.height
+    expected = traced(paper, x, y, cutouts, rays: 5000)
+    expect strips[y / tile_side].hidden_at(x, y).is_near(expected, 0.06)
+  }
+}
+
+table Lift | pixels: F64 {
+  hair     | 0.2
+  low      | 3.0
+  middle   | 17.0
+  high     | 50.0
+  tall     | 400.0
+}
+
+// Nine cells, whose middle is some pixels from the paper's top left corner.
+type Patch { is_clear: [Bool; 9], cell: Few, x: Across, y: Across, angle: u8, lift: Lift }
+type Few = Int where 1 <= it <= 5
+type Across = Int where 0 <= it <= 60
+
+test "a sheet of several tiles gets the sky that rays do, under high and low cutouts at once" (
+  patches: [Patch; 3],
+) {
+  set_time_limit(120s)
+
+  paper = Grid.new(53, 60, 0.1, 53 * 60)
+  cutouts = List.filled_by(3, k => {
+    patch = patches[k]
+    opacity = patch.is_clear.map(flag => if flag { u8(0) } else { u8(255) })
+    shape = Shape { width: 3, height: 3, cell_mm: 0.1 * F64(patch.cell).powi(3), opacity }
+    (x_mm, y_mm) = (0.1 * F64(patch.x), 0.1 * F64(60 - patch.y))
+    Cutout.new(shape, Pose {
+      x_mm,
+      y_mm,
+      angle: F64(patch.angle),
+      lift_mm: 0.1 * patch.lift.pixels,
+    })
+  })
+
+  expect_like_rays(cutouts, paper)
+}
+
+// Alternate columns are opaque.
+fn stripes(cell_mm: F64, x_mm: F64, lift_mm: F64) -> Cutout {
+  opacity = List.filled_by(200 * 200, i => u8(i % 2 * 255))
+  Cutout.new(
+    Shape { width: 200, height: 200, cell_mm, opacity },
+    Pose { x_mm, y_mm: 0.0, angle: 0.0, lift_mm },
+  )
+}
+
+test "meshes at one height are lined up, whether they coincide or fill each other's gaps" {
+  (cell_mm, shift) = (each(0.5, 1.0, 4.0), each(0.0, 1.0))
+  meshes = [stripes(cell_mm, 0.0, 8.0), stripes(cell_mm, shift * cell_mm, 8.0)]
+  expect_like_rays(meshes, Grid.new(8, 8, 1.0, 64))
+}
+
+test "slats at two heights open and close from one pixel to the next" {
+  (lift_mm, x_mm) = (each(24.0, 31.0), each(2.5, 3.5, 4.5))
+  slats = [stripes(lift_mm / 2.0, x_mm, lift_mm), stripes(lift_mm, x_mm, 2.0 * lift_mm)]
+  expect_like_rays(slats, Grid.new(12, 12, 1.0, 144))
 }

@@ -166,27 +166,50 @@ test "under a lifted leaf and a flat one, the light is what gets through both" (
   expect_close(printed(leaves, site), traced_shares(leaves, site), lifted_leaves: 1.0)
 }
 
-test "the shadows of two lifted leaves multiply" (a: Drawn, b: Drawn, hours: Hours, bearing: i8) {
+test "the sun shadows of two lifted leaves multiply, and the sky's are those of rays" (
+  a: Drawn,
+  b: Drawn,
+  hours: Hours,
+  bearing: i8,
+) {
   set_time_limit(120s)
 
   site = site_at(hours, bearing)
   (first, second) = (a.at(a.lift_mm, site), b.at(b.lift_mm, site))
-  expected = multiplied(traced_shares([first], site), traced_shares([second], site))
+  (sun, sky) = (sun_rays(site), sky_rays())
+  expected = List.filled_by(side * side, i => {
+    Shares {
+      sun: traced([first], i, sun) * traced([second], i, sun),
+      sky: traced([first, second], i, sky),
+    }
+  })
+
   expect_close(printed([first, second], site), expected, lifted_leaves: 2.0)
 }
 
-test "each of three leaves takes the same share as it does alone, to within rounding" (
+// The product of the shares that each group of leaves passes when it's alone.
+fn printed_apart(groups: [List<Leaf>], site: Site) -> List<Shares> {
+  var product = List.filled(side * side, Shares { sun: 1.0, sky: 1.0 })
+  for group in groups { product = multiplied(product, printed(group, site)) }
+  product
+}
+
+test "a leaf takes the same share of the sun as it does alone, and a flat one of the sky too" (
   drawn: [Drawn; 3],
   is_flat: [Bool; 3],
   hours: Hours,
   bearing: i8,
 ) {
+  set_time_limit(120s)
+
   site = site_at(hours, bearing)
   leaves = List.filled_by(3, k => drawn[k].at(if is_flat[k] { 0 } else { drawn[k].lift_mm }, site))
-  alone = leaves.map(leaf => printed([leaf], site))
-  expected = multiplied(multiplied(alone[0], alone[1]), alone[2])
+  flat: List<List<Leaf>> = leaves.filter(leaf => leaf.pose.lift_mm == 0.0).map(leaf => [leaf])
+  lifted = leaves.filter(leaf => leaf.pose.lift_mm > 0.0)
+  (sun, sky) =
+    (printed_apart(flat + lifted.map(leaf => [leaf]), site), printed_apart(flat + [lifted], site))
   for i, share in printed(leaves, site) {
-    expect share.sun.is_near(expected[i].sun, 0.003) and share.sky.is_near(expected[i].sky, 0.003)
+    expect share.sun.is_near(sun[i].sun, 0.003) and share.sky.is_near(sky[i].sky, 0.003)
   }
 }
 
@@ -297,7 +320,7 @@ test "a lifted veil still casts its shadow when it's cut into any number of piec
   whole = printed([grain(veil.mm, ~clearness, pose)], site)
   for i, share in printed(pieces, site) {
     expect_like_whole(share.sun, whole[i].sun)
-    expect_like_whole(share.sky, whole[i].sky)
+    expect share.sky.is_near(whole[i].sky, 0.003 + 0.02 * F64(~clearness) / 255.0)
   }
 }
 

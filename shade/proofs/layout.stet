@@ -20,7 +20,7 @@ proof fn clear_cutouts_take_nothing(
   require x < paper.width and y < paper.height and are_clear_of(cutouts, paper, x, y)
   require count <= cutouts.size
 
-  claim still_view(cutouts, count, paper, x, y) == View { sun: whole_fraction, sky: whole_fraction }
+  claim flat_view(cutouts, count, paper, x, y) == View { sun: whole_fraction, sky: whole_fraction }
 
   if count > 0 {
     clear_cutouts_take_nothing(cutouts, count - 1, paper, x, y)
@@ -56,7 +56,7 @@ pub proof fn sealed_paper_sees_nothing(cutouts: [Cutout?], paper: Grid, x: Size,
   require x < paper.width and y < paper.height and 0.001 <= paper.pitch_mm <= 1e6
   require seams.can_meet(cutouts) and seams.is_sealed(cutouts, paper, geometry.spot(paper, x, y))
 
-  claim still_view(cutouts, cutouts.size, paper, x, y).is_dark()
+  claim still_view(cutouts, paper, x, y).is_dark()
 
   seams.sealed_is_darkened(cutouts, paper, x, y)
   darkness_stays(cutouts, cutouts.size, paper, x, y)
@@ -69,7 +69,7 @@ proof fn darkness_stays(cutouts: [Cutout?], count: Size, paper: Grid, x: Size, y
     if cutouts[k] is some(cutout)
         and cutout.is_flat()
         and seams.darkens(cutout, cutouts, paper, x, y) {
-      still_view(cutouts, count, paper, x, y).is_dark()
+      flat_view(cutouts, count, paper, x, y).is_dark()
     }
   }
 
@@ -97,14 +97,7 @@ pub proof fn stencil_filters_each_pixel(
   one_cutout_has_no_seams(stencil, id, cutouts)
   cutout.stencil_finds_its_cell(stencil, paper, turns, x, y)
   only_one_shades(stencil, id, cutouts, cutouts.size, paper, x, y)
-  flat_cutouts_ignore_the_sun(
-    still_view(cutouts, cutouts.size, paper, x, y),
-    cutouts,
-    sun,
-    paper,
-    x,
-    y,
-  )
+  flat_cutouts_ignore_the_sun(still_view(cutouts, paper, x, y), cutouts, sun, paper, x, y)
 }
 
 proof fn one_cutout_has_no_seams(stencil: Cutout, id: Int, cutouts: [Cutout?]) {
@@ -126,7 +119,7 @@ proof fn only_one_shades(
 
   spec open = View { sun: whole_fraction, sky: whole_fraction }
 
-  claim still_view(cutouts, count, paper, x, y)
+  claim flat_view(cutouts, count, paper, x, y)
     == if count > id {
       shadows.after_contact_shadow(open, stencil, cutouts, paper, x, y)
     } else {

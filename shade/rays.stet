@@ -1,0 +1,29 @@
+// Rays of light that stand for all that a pixel gets.
+
+import math { tau }
+import ./grid { Point }
+
+// A straight line up from a pixel. It starts `start` pixels from the center, and goes `slope` to
+// the side for each unit of height.
+pub data Ray { start: Point, slope: Point }
+
+// How far from the pixel's center the ray is at some height, in millimeters.
+pub inline fn Ray.offset(self, pixel_mm: F64, lift_mm: F64) -> Point {
+  @start.times(pixel_mm).plus(@slope.times(lift_mm))
+}
+
+// Rays whose starts are spread evenly over the pixel, and whose slopes are spread evenly over a
+// disc of radius 1, from its middle outward. The steps are irrational, so no mesh lines up with
+// them.
+pub fn spread(count: Size) -> List<Ray> {
+  List.filled_by(count, k => {
+    n = F64(k) + 0.5
+    (radius, angle) = ((n / F64(count)).sqrt(), n * tau * 0.381966011250105)
+    Ray {
+      start: Point { x: around_zero(n * 0.754877666246693), y: around_zero(n * 0.569840290998053) },
+      slope: Point { x: radius * angle.cos(), y: radius * angle.sin() },
+    }
+  })
+}
+
+fn around_zero(turns: F64) -> F64 { turns - turns.floor() - 0.5 }
