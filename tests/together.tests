@@ -109,3 +109,22 @@ test "two films each dim the sky once" {
   film = Card { side_mm: 200.0, lift_mm: 5.0, opacity: 128 }
   expect share_under([film, Card { ..film, lift_mm: each(5.0, 6.0) }]).is_near(25.0, 6.0)
 }
+
+// The brightest of 236 pixels at 300 dpi under a clear sky, as a percentage of open paper. Two
+// cards that are 50 mm wide are over them, with a gap between them.
+fn brightest_under_seam(gap_mm: F64) -> F64 {
+  var print = row_of_pixels(236, 25.4 / 300.0), open = copy print
+  card = Shape { width: 1, height: 2, cell_mm: 50.0, opacity: [255, 255] }
+  for x_mm in [-15.0 - gap_mm / 2.0, 35.0 + gap_mm / 2.0] {
+    _ = print.add_cutout(card, Pose { x_mm, y_mm: 0.0, angle: 0.0, lift_mm: 5.0 })
+  }
+
+  print.expose(30)
+  open.expose(30)
+  100.0 * F64(print.doses().max() else 0) / F64(open.doses()[0])
+}
+
+test "the sun prints no line between lifted cards that touch, and does if they're apart" {
+  expect brightest_under_seam(0.0) <= 3.0
+  expect brightest_under_seam(2.0).is_near(73.0, 6.0)
+}
