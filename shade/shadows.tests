@@ -6,6 +6,12 @@ fn open_views(paper: Grid) -> List<View> {
   List.filled(paper.width * paper.height, View { sun: whole_fraction, sky: whole_fraction })
 }
 
+fn views_under(cutouts: [Cutout], sun: Sun, paper: Grid) -> List<View> {
+  var views = open_views(paper)
+  for cutout in cutouts { cast_sun_shadow(cutout, sun, Band.whole(paper), edit views) }
+  views
+}
+
 // An opaque square.
 fn square(side_mm: F64, pose: Pose) -> Cutout {
   Cutout.new(Shape { width: 1, height: 1, cell_mm: side_mm, opacity: [255] }, pose)
@@ -113,10 +119,32 @@ fn mean_over(center: Point, pixel_mm: F64, value: fn(Point) -> F64) -> F64 {
   total / 256.0
 }
 
-test "a shadow is as soft as the sun's disc makes it, however it's painted, turned and lit" (
+// How a picture's cells are dealt out among several cutouts.
+type Cut = whole | halves | quarters | checkers
+
+fn pieces(shape: Shape, cut: Cut) -> List<Shape> {
+  owners = List.filled_by(shape.opacity.size, i => {
+    (x, y) = (i % shape.width, i / shape.width)
+    match cut {
+      :whole => 0
+      :halves => Int(3 * x + y < 2 * shape.width)
+      :quarters => 2 * (2 * y / shape.height) + 2 * x / shape.width
+      :checkers => (x / 3 + y / 3) % 2
+    }
+  })
+
+  List.filled_by((owners.max() else 0) + 1, piece => {
+    opacity =
+      List.filled_by(owners.size, i => if owners[i] == piece { shape.opacity[i] } else { 0 })
+    Shape { ..shape, opacity }
+  })
+}
+
+test "a shadow is as soft as the sun's disc makes it, however it's painted, cut, turned and lit" (
   angles: [u8; 4],
   pixel: Fineness,
   breadth: Breadth,
+  cut: Cut,
 ) {
   set_time_limit(120s)
 
@@ -132,9 +160,8 @@ test "a shadow is as soft as the sun's disc makes it, however it's painted, turn
   origin = Point { x: 2.4 * pixel_mm, y: 2.7 * pixel_mm }
   (x_mm, y_mm) = (origin.x + lift_mm * sun.x / sun.z, origin.y + lift_mm * sun.y / sun.z)
   shape = painted_band(3.0 * radius / sun.z + 9.0 * pixel_mm, width_mm, painted)
-  cutout = Cutout.new(shape, Pose { x_mm, y_mm, angle: turned, lift_mm })
-  var views = open_views(paper)
-  cast_sun_shadow(cutout, sun, Band.whole(paper), edit views)
+  pose = Pose { x_mm, y_mm, angle: turned, lift_mm }
+  views = views_under(pieces(shape, cut).map(piece => Cutout.new(piece, pose)), sun, paper)
 
   facing = (painted + turned).to_radians()
   penumbra = radius * ((sun.x * facing.cos() + sun.y * facing.sin()) / sun.z).hypot(1.0)
@@ -148,4 +175,43 @@ test "a shadow is as soft as the sun's disc makes it, however it's painted, turn
     error = (F64(view.sun_share()) / 1000.0 - expected).abs() * light.direct
     expect error <= 0.04 * breadth.edges * (light.direct + light.diffuse)
   }
+}
+
+test "no sun gets through a seam or past an edge where cards at one height hide all of it" (
+  angles: [u8; 4],
+  pixel: Fineness,
+  is_seam: Bool,
+) {
+  (up, around) =
+    ((scattered(angles[0], 90) + 1.0).to_radians(), scattered(angles[1], 360).to_radians())
+  (turned, lift_mm) = (scattered(angles[2], 360), 100.0)
+  sun = Sun { x: up.cos() * around.cos(), y: up.cos() * around.sin(), z: up.sin() }
+  radius = lift_mm * 0.2665.to_radians() / sun.z
+  paper = Grid.new(1, 1, pixel.radii * radius, 1)
+  facing = Point { x: turned.to_radians().cos(), y: turned.to_radians().sin() }
+  penumbra = radius * ((sun.x * facing.x + sun.y * facing.y) / sun.z).hypot(1.0)
+    + paper.pitch_mm * (facing.x.abs() + facing.y.abs()) / 2.0
+
+  // One card's edge is on the pixel and meets another's, or is only just clear of the pixel.
+  side_mm = 4.0 * radius / sun.z + 4.0 * paper.pitch_mm
+  over = paper.center(0, 0).plus(Point { x: sun.x, y: sun.y }.times(lift_mm / sun.z))
+  painted = scattered(angles[3], 360)
+  cards = if is_seam {
+    [-0.5, 0.5].map(side => {
+      middle = over.plus(facing.times(side * side_mm + 0.1 * penumbra))
+      square(side_mm, Pose {
+        x_mm: middle.x,
+        y_mm: middle.y,
+        angle: turned + 90.0 * side + 45.0,
+        lift_mm,
+      })
+    })
+  } else {
+    shape = painted_band(2.0 * side_mm, 1e9, painted)
+    edge = over.plus(facing.times(penumbra + 1.3 * shape.cell_mm))
+    pose = Pose { x_mm: edge.x, y_mm: edge.y, angle: turned - painted, lift_mm }
+    pieces(shape, :halves).map(piece => Cutout.new(piece, pose))
+  }
+
+  expect views_under(cards, sun, paper)[0].sun_share() <= 10
 }

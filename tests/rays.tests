@@ -266,6 +266,28 @@ test "under any pile of lifted leaves, a pixel gets the share of the sky that ra
   for i, share in printed(leaves, site) { expect share.sky.is_near(traced(leaves, i, rays), 0.06) }
 }
 
+test "leaves at one height cast the sun shadow of the shape that they make together" (
+  first: Drawn,
+  pile: Pile,
+  hours: Hours,
+  bearing: i8,
+) {
+  set_time_limit(120s)
+
+  site = site_at(hours, bearing)
+  level = pile.map(next => match next {
+    :anywhere(drawn) => Next.anywhere(Drawn { ..drawn, lift_mm: first.lift_mm })
+    :behind(_) => Next.behind(first.lift_mm)
+    else => next
+  })
+
+  (leaves, rays) = (piled(first, level, site), sun_rays(site))
+  for i, share in printed(leaves, site) {
+    expected = traced(leaves, i, rays)
+    expect share.sun.is_near(expected, if expected == 0.0 { 0.01 } else { 0.09 })
+  }
+}
+
 fn grain(cell_mm: F64, opacity: u8, pose: Pose) -> Leaf {
   Leaf { shape: Shape { width: 1, height: 1, cell_mm, opacity: [opacity] }, pose }
 }
