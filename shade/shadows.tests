@@ -1,6 +1,6 @@
 import ../units { whole_fraction }
 import ./cutout { Pose, Shape }
-import ./grid { Grid }
+import ./grid { Grid, Point }
 
 fn open_views(paper: Grid) -> List<View> {
   List.filled(paper.width * paper.height, View { sun: whole_fraction, sky: whole_fraction })
