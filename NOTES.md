@@ -1,7 +1,7 @@
 # Notes
 
 ## Open questions about the spec
-- **Should lifted cutouts that touch or overlap shade as one object?** Each is blurred alone, and then their shadows multiply. So 25% of the light gets through the seam between two opaque cards, and up to 37% of the skylight through a roof of small tiles, where none should. Two cards that are stacked can pass 26% of the skylight where 51% is right. Painting them as one shape avoids that. The library could merge cutouts of the same height itself, or trace rays through all of them, which would be many times slower.
+None.
 
 ## Rules that must always hold
 1. Light that a spot has received is never taken back.
@@ -13,6 +13,8 @@
 7. A call that's refused changes nothing, and bad input never crashes my program.
 8. A flat stencil at the paper's pitch, turned by any number of right angles, prints each cell that's over the sheet on exactly one pixel, wherever I put it.
 9. No light gets between flat opaque cutouts that touch.
+10. A cutout that's wholly hidden behind an opaque one takes no more light, and cutting a lifted shape into pieces lets no more in, within the limits that README.md gives.
+11. A shape that's accepted obeys the rule for borders.
 
 ## Other rules
 - A spot is the center of a pixel. A flat cutout's edge is as smooth as the shape that was painted, since nothing is blended across it.
@@ -20,7 +22,9 @@
 - A marked area has reached its dose when the mean of its pixels has.
 - Light is counted on bare paper too, so bare pixels can be part of a mark.
 - The sun moves every 30 seconds, and clouds come and go on any second. Full cloud leaves a quarter of the light, all of it from the sky. There's no twilight.
-- A lifted cutout's shadow is averaged over the whole pixel. Skylight from within 3 degrees of the horizon, which is 0.25% of it, is counted as coming from higher up.
+- A lifted cutout's shadow is averaged over the whole pixel. So cutouts hide the whole sun from a pixel when they hide it from every point of that pixel.
+- Two lifts are equal only if they're the very same number.
+- Skylight from within 3 degrees of the horizon, which is 0.25% of it, is counted as coming from higher up.
 - A pixel's shares of the sun and of the sky are rounded to the nearest thousandth, once, after all the shadows have been multiplied.
 - The blue is in proportion to the coating's thickness. The paper's white is the caller's, and the hues of the blue and of the unfixed yellow are the library's.
 - Ten minutes of washing clears a full coat to within one level of white. A thin coat clears sooner. Drying is all but done in half a day.

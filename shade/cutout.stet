@@ -5,6 +5,7 @@ part proofs/cutout
 import ../problem { Problem }
 import ./area_table { AreaTable }
 import ./grid { Grid, Point, Window, max_length_mm }
+import ./rays { Bundle, Ray }
 
 pub const opaque = 255
 
@@ -224,14 +225,47 @@ pub fn Cutout.contrast(self, point: Point, reach: Point) -> F64 {
 const clearness = List.filled_by(opaque + 1, opacity => F32(opaque - opacity) / F32(opaque))
 
 // The fraction of a ray's light that gets through a place, which is measured as `locate` does.
-pub inline fn Cutout.passes(self, place: Point) -> F32 {
+inline fn Cutout.passes(self, place: Point) -> F32 {
   x = place.x.floor().to_int(0, @cells.width - 1) else return 1.0
   y = place.y.floor().to_int(0, @cells.height - 1) else return 1.0
   clearness[@opacity[y * @cells.width + x]]
 }
 
+// Whether a ray from the pixel around `center` meets an opaque cell.
+pub fn Cutout.stops(self, ray: Ray, center: Point, pixel_mm: F64) -> Bool {
+  @passes(@locate(center.plus(ray.offset(pixel_mm, @lift_mm())))) == 0.0
+}
+
+// Dims the light of each ray from the pixel around `center`. It does what `passes` would, but side
+// by side and with no branches, which is twice as fast.
+pub inline fn Cutout.filter_bundle(
+  self,
+  edit lights: [F32; 16],
+  rays: Bundle,
+  center: Point,
+  pixel_mm: F64,
+) {
+  (above, pixel, lift) = (@locate(center), @in_cells(pixel_mm), @in_cells(@lift_mm()))
+  (width, height) = (F64(@cells.width), F64(@cells.height))
+  var cells = [0.0; 16], opacities = [u8(0); 16], weights = [F32(0); 16]
+  for k in 0..16 {
+    place = above.plus(@placement.to_own_axes(rays[k].offset(pixel, lift)))
+    is_inside = (0.0 <= place.x) & (place.x < width) & (0.0 <= place.y) & (place.y < height)
+    cells[k] = if is_inside { place.y.floor() * width + place.x.floor() } else { 0.0 }
+    weights[k] = if is_inside { 1.0 } else { 0.0 }
+  }
+
+  for k in 0..16 {
+    opacities[k] = @opacity[cells[k].to_int_clamped(0, @opacity.size - 1)]
+  }
+
+  for k in 0..16 {
+    lights[k] *= 1.0 - weights[k] * F32(opacities[k]) / F32(opaque)
+  }
+}
+
 // Dims parallel rays, which cross the cutout's plane `offset` from the centers of a grid's cells.
-pub simd fn Cutout.filter(self, edit lights: [F32], grid: Grid, offset: Point) {
+pub simd fn Cutout.filter_grid(self, edit lights: [F32], grid: Grid, offset: Point) {
   require lights.size == grid.width * grid.height
 
   window = @window(grid, offset, Point { x: 0.0, y: 0.0 })

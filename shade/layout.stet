@@ -26,7 +26,7 @@ pub type Layout {
 
 // The view from the pixel (x, y), which depends only on the cutouts and the sun.
 pub spec fn view_from(cutouts: [Cutout?], sun: Sun, paper: Grid, x: Int, y: Int) -> View {
-  after_sun_shadows(still_view(cutouts, paper, x, y), cutouts, sun, paper, x, y)
+  shadows.after_sun_shadows(still_view(cutouts, paper, x, y), cutouts, sun, paper, x, y)
 }
 
 // The view with just the shadows that don't depend on where the sun is.
@@ -45,22 +45,6 @@ spec fn flat_view(cutouts: [Cutout?], count: Int, paper: Grid, x: Int, y: Int) -
   } else {
     view
   }
-}
-
-pub spec fn after_sun_shadows(
-  still: View,
-  cutouts: [Cutout?],
-  sun: Sun,
-  paper: Grid,
-  x: Int,
-  y: Int,
-) -> View {
-  claim result.sun <= still.sun and result.sky == still.sky
-
-  slot = cutouts.last() else return still
-  view = after_sun_shadows(still, cutouts[..cutouts.size - 1], sun, paper, x, y)
-  cutout = slot else return view
-  if cutout.is_flat() { view } else { shadows.after_sun_shadow(view, cutout, sun, paper, x, y) }
 }
 
 // Whether all the cutouts are flat, and the center of the pixel (x, y) is clear of them.
@@ -175,14 +159,10 @@ pub fn Layout.add_sun_shadows(self, still: [View], band: Band, sun: Sun) -> List
 
   claim shadows.is_no_brighter(result, still)
   claim every i, view in result {
-    view == after_sun_shadows(still[i], @cutouts, sun, band.grid, band.x(i), band.y(i))
+    view == shadows.after_sun_shadows(still[i], @cutouts, sun, band.grid, band.x(i), band.y(i))
   }
 
   var views = copy still
-  for slot in @cutouts {
-    cutout = slot else continue
-    if not cutout.is_flat() { shadows.cast_sun_shadow(cutout, sun, band, edit views) }
-  }
-
+  shadows.cast_sun_shadows(@cutouts, sun, band, edit views)
   views
 }

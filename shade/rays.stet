@@ -7,9 +7,12 @@ import ./grid { Point }
 // the side for each unit of height.
 pub data Ray { start: Point, slope: Point }
 
-// How far from the pixel's center the ray is at some height, in millimeters.
-pub inline fn Ray.offset(self, pixel_mm: F64, lift_mm: F64) -> Point {
-  @start.times(pixel_mm).plus(@slope.times(lift_mm))
+// As many rays as are traced side by side.
+pub type Bundle = [Ray; 16]
+
+// How far from the pixel's center the ray is at some height, in the same units as the arguments.
+pub inline fn Ray.offset(self, pixel_width: F64, height: F64) -> Point {
+  @start.times(pixel_width).plus(@slope.times(height))
 }
 
 // Rays whose starts are spread evenly over the pixel, and whose slopes are spread evenly over a

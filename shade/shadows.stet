@@ -9,7 +9,7 @@ import ./cutout { Cutout, opaque }
 import ./grid { Band, Grid, Window }
 import ./seams { Neighbors, is_in_seam }
 import ./skylight { Strip, tile_side }
-import ./sunlight { HiddenSun }
+import ./sunlight { SunShadows }
 
 pub spec fn is_no_brighter(views: [View], before: [View]) -> Bool {
   views.size == before.size
@@ -59,19 +59,18 @@ pub spec fn after_sky_shadows(
   View { ..view, sky: dimmed(view.sky, Strip.new(cutouts, paper, y / tile_side).hidden_at(x, y)) }
 }
 
-pub spec fn after_sun_shadow(
+pub spec fn after_sun_shadows(
   view: View,
-  cutout: Cutout,
+  cutouts: [Cutout?],
   sun: Sun,
   paper: Grid,
   x: Int,
   y: Int,
 ) -> View {
-  if sun.z <= 0.0 { return view }
+  if sun.z <= 0.0 or not any_is_lifted(cutouts) { return view }
 
-  hidden = HiddenSun.new(cutout, sun, paper)
-  if not hidden.window.has(x, y) { return view }
-  View { ..view, sun: dimmed(view.sun, hidden.at(cutout, paper.center(x, y))) }
+  stopped = SunShadows.new(cutouts, sun, paper).hidden_in_row(y).get(x) else return view
+  View { ..view, sun: dimmed(view.sun, stopped) }
 }
 
 // A cutout that touches the paper stops light from every direction alike. `neighbors` has all that
@@ -140,19 +139,21 @@ pub fn cast_sky_shadows(cutouts: [Cutout?], band: Band, edit views: [View]) {
 }
 
 // A lifted cutout's shadow falls away from the sun, and is blurred by the width of the sun's disc.
-pub fn cast_sun_shadow(cutout: Cutout, sun: Sun, band: Band, edit views: [View]) {
+pub fn cast_sun_shadows(cutouts: [Cutout?], sun: Sun, band: Band, edit views: [View]) {
   require views.size == band.size()
 
   claim is_no_brighter(views, old views)
   claim every i, view in views {
-    view == after_sun_shadow((old views)[i], cutout, sun, band.grid, band.x(i), band.y(i))
+    view == after_sun_shadows((old views)[i], cutouts, sun, band.grid, band.x(i), band.y(i))
   }
 
-  if sun.z <= 0.0 { return }
+  if sun.z <= 0.0 or not any_is_lifted(cutouts) { return }
 
-  hidden = HiddenSun.new(cutout, sun, band.grid)
-  change_each(edit views, band, hidden.window, (x, y, view) => {
-    View { ..view, sun: dimmed(view.sun, hidden.at(cutout, band.grid.center(x, y))) }
+  shadows = SunShadows.new(cutouts, sun, band.grid)
+  views.parallel_chunks(band.grid.width, (start, edit row) => {
+    for x, stopped in shadows.hidden_in_row(band.top + start / band.grid.width) {
+      row[x].sun = dimmed(row[x].sun, stopped)
+    }
   })
 }
 

@@ -8,7 +8,7 @@ fn open_views(paper: Grid) -> List<View> {
 
 fn views_under(cutouts: [Cutout], sun: Sun, paper: Grid) -> List<View> {
   var views = open_views(paper)
-  for cutout in cutouts { cast_sun_shadow(cutout, sun, Band.whole(paper), edit views) }
+  cast_sun_shadows(cutouts.map(cutout => some(cutout)), sun, Band.whole(paper), edit views)
   views
 }
 
@@ -31,8 +31,7 @@ test "the edge of a sun shadow is as soft as the sun's disc makes it" {
   // The shadow of the square's right edge falls 5 mm along the paper.
   x_mm = 5.0 + lift * sun.x / sun.z - 50.0
   cutout = square(100.0, Pose { x_mm, y_mm: 0.0, angle: each(0.0, 90.0), lift_mm: lift })
-  var views = open_views(paper)
-  cast_sun_shadow(cutout, sun, Band.whole(paper), edit views)
+  views = views_under([cutout], sun, paper)
 
   penumbra = lift * 0.2665.to_radians() / (sun.z * sun.z)
   for x, view in views {
@@ -48,8 +47,7 @@ test "a sun shadow stops as much light as the cutout's area, however it's turned
   paper = Grid.new(40, 40, 0.25, 1600)
   lift_mm = F64(lift) + 1.0
   cutout = square(4.0, Pose { x_mm: 5.0 + 0.75 * lift_mm, y_mm: 5.0, angle: F64(angle), lift_mm })
-  var views = open_views(paper)
-  cast_sun_shadow(cutout, Sun { x: 0.6, y: 0.0, z: 0.8 }, Band.whole(paper), edit views)
+  views = views_under([cutout], Sun { x: 0.6, y: 0.0, z: 0.8 }, paper)
 
   stopped_pixels = F64(views.sum(view => 1000 - view.sun_share())) / 1000.0
   expect (stopped_pixels * 0.25 * 0.25).is_near(16.0, 0.3)
@@ -77,13 +75,7 @@ test "an edge that points at a low sun is as sharp when it's painted aslant" {
 
   // It's painted at 45 degrees and turned back, so its shadow runs down the paper at 2.5 mm.
   pose = Pose { x_mm: 2.5, y_mm: 100.0 * sun.y / sun.z, angle: -45.0, lift_mm: 100.0 }
-  var views = open_views(paper)
-  cast_sun_shadow(
-    Cutout.new(painted_band(24.0, 99.0, 45.0), pose),
-    sun,
-    Band.whole(paper),
-    edit views,
-  )
+  views = views_under([Cutout.new(painted_band(24.0, 99.0, 45.0), pose)], sun, paper)
 
   penumbra = 100.0 * 0.2665.to_radians() / sun.z
   for x, view in views {
@@ -214,4 +206,16 @@ test "no sun gets through a seam or past an edge where cards at one height hide 
   }
 
   expect views_under(cards, sun, paper)[0].sun_share() <= 10
+}
+
+test "films at one height each dim the sun once, and a hairline gap in a card stays open" {
+  (paper, sun) = (Grid.new(1, 1, 1.0, 1), Sun { x: 0.0, y: 0.0, z: 1.0 })
+  over = Pose { x_mm: 0.5, y_mm: 0.5, angle: 0.0, lift_mm: 5.0 }
+  film = Shape { width: 1, height: 1, cell_mm: 50.0, opacity: [128] }
+  films = [Cutout.new(film, over), Cutout.new(film, Pose { ..over, angle: 30.0 })]
+  expect views_under(films, sun, paper)[0].sun_share() == 248
+
+  // The gap is a fiftieth of the pixel.
+  cards = [square(50.0, Pose { ..over, x_mm: -24.51 }), square(50.0, Pose { ..over, x_mm: 25.51 })]
+  expect 10 <= views_under(cards, sun, paper)[0].sun_share() <= 30
 }

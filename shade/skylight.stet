@@ -162,7 +162,7 @@ fn trace(samples: Grid, corner: Point, cutouts: [read Cutout], paper: Grid) -> L
       if sight.least_slope > slope { break }
       offset = ray.offset(paper.pitch_mm, sight.cutout.lift_mm())
       if offset.minus(sight.toward).squared() <= sight.radius_mm * sight.radius_mm {
-        sight.cutout.filter(edit lights, samples, corner.plus(offset))
+        sight.cutout.filter_grid(edit lights, samples, corner.plus(offset))
       }
     }
 

@@ -1,18 +1,165 @@
 // How much of the sun's disc the lifted cutouts hide from each pixel.
+//
+// Each cutout's shadow is blurred alone, and the shadows are multiplied. That's wrong where the
+// soft edges of several meet. If they're at the same height, rays are traced through them there
+// instead.
 
 import ../light/sun { Sun }
 import ./cutout { Cutout }
 import ./grid { Grid, Point, Window }
+import ./rays { Bundle, Ray }
 
 // The angle from the center of the sun's disc to its rim, in radians.
 const sun_radius = 0.00465
 
+// The shadows of all the lifted cutouts, while the sun is in one place above the horizon.
+pub type SunShadows {
+  paper: Grid,
+  // They're in order of height, and then of their left edges.
+  shadows: List<Shadow>,
+  few_rays: List<Bundle>,
+  many_rays: List<Bundle>,
+}
+
+const few_in_disc = rays.spread(256)
+const many_in_disc = rays.spread(1024)
+
+pub fn SunShadows.new(cutouts: [Cutout?], sun: Sun, paper: Grid) -> SunShadows {
+  var shadows = List<Shadow>()
+  for slot in cutouts {
+    if slot is some(cutout) and not cutout.is_flat() {
+      shadows.push(Shadow.new(cutout, sun, paper))
+    }
+  }
+
+  shadows.sort_by(shadow => (shadow.cutout.lift_mm(), shadow.window.left))
+  SunShadows {
+    paper,
+    shadows,
+    few_rays: aimed(few_in_disc, sun),
+    many_rays: aimed(many_in_disc, sun),
+  }
+}
+
+// Turns rays to points of the unit disc into rays to the same points of the sun.
+fn aimed(in_disc: [Ray], sun: Sun) -> List<Bundle> {
+  (slope, radius) = (Point { x: sun.x / sun.z, y: sun.y / sun.z }, sun_radius / sun.z)
+  stretch = slope.times(1.0 / (1.0 + sun.z))
+  List.filled_by(in_disc.size / 16, i => {
+    var bundle = [in_disc[16 * i]; 16]
+    for k in 0..16 {
+      ray = in_disc[16 * i + k]
+      in_ellipse = ray.slope.plus(stretch.times(ray.slope.x * sun.x + ray.slope.y * sun.y))
+      bundle[k] = Ray { ..ray, slope: slope.plus(in_ellipse.times(radius)) }
+    }
+
+    bundle
+  })
+}
+
+// The fraction of the sun that's hidden from each pixel of a row. It's empty if none is shaded.
+pub fn SunShadows.hidden_in_row(self, y: Int) -> List<F64> {
+  claim result.size <= @paper.width
+
+  // This sweeps from left to right once for each height, and `near` has the shadows that it's in.
+  var hidden = List<F64>(), near = List<read Shadow>(), x: Size = 0
+  for shadow in @shadows {
+    if not shadow.window.has_row(y) { continue }
+    hidden.grow_to(@paper.width, 0.0)
+    is_higher = near.first() is some(other) and other.cutout.lift_mm() < shadow.cutout.lift_mm()
+    @sweep(edit hidden, edit near, x, if is_higher { hidden.size } else { shadow.window.left }, y)
+    if is_higher { near.clear() }
+    near.push(shadow)
+    x = shadow.window.left
+  }
+
+  @sweep(edit hidden, edit near, x, hidden.size, y)
+  hidden
+}
+
+// Adds the shadows that are `near` to the pixels `left..right`, and drops each one as it ends.
+fn SunShadows.sweep(
+  self,
+  edit hidden: [F64],
+  edit near: List<read Shadow>,
+  left: Size,
+  right: Size,
+  y: Int,
+) {
+  for x in left..right {
+    near.retain(shadow => x < shadow.window.right)
+    if near.is_empty() { return }
+    hidden[x] += (1.0 - hidden[x]) * (1.0 - @passed(near, @paper.center(x, y)))
+  }
+}
+
+// An error in a pixel's share of the sun that's not worth tracing rays for.
+const slight = 0.005
+
+// The fraction of the sun that gets past some cutouts at one height, to the pixel around `center`.
+fn SunShadows.passed(self, near: [read Shadow], center: Point) -> F64 {
+  var product = 1.0
+  for shadow in near {
+    share = 1.0 - shadow.at(center)
+    if share <= slight { return product * share }
+    product *= share
+  }
+
+  if product == 1.0 { return 1.0 }
+  if near.size > 1 and @passed_where_edges_meet(near, center) is some(share) { return share }
+
+  // A rectangle's corners can see past an edge that hides the whole sun.
+  for bundle in reverse @many_rays {
+    for ray in bundle {
+      if not near.any(shadow => shadow.cutout.stops(ray, center, @paper.pitch_mm)) {
+        return product
+      }
+    }
+  }
+
+  0.0
+}
+
+// Traces rays, or returns none if multiplying the shadows is near enough.
+fn SunShadows.passed_where_edges_meet(self, near: [read Shadow], center: Point) -> F64? {
+  // Two shadows' product is off by their covariance, which is at most a quarter of the product of
+  // their contrasts.
+  var uneven = List<read Shadow>(), even_share = 1.0, contrasts = 0.0, error = 0.0
+  for shadow in near {
+    contrast = shadow.cutout.contrast(center.plus(shadow.offset), shadow.span)
+    if contrast > 0.0 { uneven.push(shadow) } else { even_share *= 1.0 - shadow.at(center) }
+    error += contrasts * contrast / 4.0
+    contrasts += contrast
+  }
+
+  if error <= slight { return none }
+
+  is_coarse = uneven.all(shadow => shadow.cutout.in_cells(max(shadow.span.x, shadow.span.y)) <= 2.0)
+  bundles = if is_coarse { @few_rays[..] } else { @many_rays[..] }
+  even_share * traced(bundles, uneven, center, @paper)
+}
+
+simd fn traced(bundles: [Bundle], shadows: [read Shadow], center: Point, paper: Grid) -> F64 {
+  var totals = [F32(0); 16]
+  for bundle in bundles {
+    var lights = [F32(1); 16]
+    for shadow in shadows {
+      shadow.cutout.filter_bundle(edit lights, bundle, center, paper.pitch_mm)
+    }
+
+    for k in 0..16 { totals[k] += lights[k] }
+  }
+
+  F64(totals.sum()) / (16.0 * F64(bundles.size))
+}
+
 // Seen from a pixel, the sun's disc covers an ellipse of the cutout, which a slanting sun
 // stretches. We can only average rectangles that are square to the cutout's own axes, so an ellipse
 // that's aslant to those becomes a row of them.
-pub type HiddenSun {
+type Shadow {
+  cutout: read Cutout,
   // The pixels that may be shaded.
-  pub readonly window: Window,
+  window: Window,
   // From a pixel's center to the middle of the row, and from one rectangle to the next, on the
   // paper.
   offset: Point,
@@ -21,6 +168,8 @@ pub type HiddenSun {
   // How far each rectangle extends along the cutout's own axes, and how far the whole row does.
   blur: Point,
   reach: Point,
+  // How far either that row or any ray from the pixel extends along those axes.
+  span: Point,
 }
 
 // A sun that's low enough to need more gives little of the light.
@@ -30,7 +179,7 @@ type Rectangles = Int where 1 <= it <= max_rectangles
 // The most covariance that a rectangle may leave out, as a fraction of the blur's least variance.
 const tolerated_skew = 0.25
 
-pub fn HiddenSun.new(cutout: Cutout, sun: Sun, paper: Grid) -> HiddenSun {
+fn Shadow.new(cutout: Cutout, sun: Sun, paper: Grid) -> Shadow {
   lift = cutout.placement.pose.lift_mm
   slope = Point { x: sun.x / sun.z, y: sun.y / sun.z }
   own_slope = cutout.placement.to_own_axes(slope)
@@ -51,21 +200,28 @@ pub fn HiddenSun.new(cutout: Cutout, sun: Sun, paper: Grid) -> HiddenSun {
 
   to_end = (length - piece) / 2.0
   reach = Point { x: blur.x + to_end * own_slope.x.abs(), y: blur.y + to_end * own_slope.y.abs() }
+  side = cutout.placement.to_own_axes(Point { x: paper.pitch_mm, y: 0.0 })
+  half_pixel = (side.x.abs() + side.y.abs()) / 2.0
+  span = Point {
+    x: max(reach.x, radius * own_slope.x.hypot(1.0) + half_pixel),
+    y: max(reach.y, radius * own_slope.y.hypot(1.0) + half_pixel),
+  }
+
   offset = slope.times(lift)
-  window = cutout.window(paper, offset, reach)
-  HiddenSun { window, offset, stride: slope.times(piece), count, blur, reach }
+  window = cutout.window(paper, offset, span)
+  Shadow { cutout, window, offset, stride: slope.times(piece), count, blur, reach, span }
 }
 
 // The fraction of the sun that the cutout hides from a pixel's center.
-pub inline fn HiddenSun.at(self, cutout: Cutout, center: Point) -> F64 {
+inline fn Shadow.at(self, center: Point) -> F64 {
   // One look is enough where there's just one rectangle, or nothing near them.
   middle = center.plus(@offset)
-  overall = cutout.mean_opacity(middle, @reach)
+  overall = @cutout.mean_opacity(middle, @reach)
   if @count == 1 or overall == 0.0 { return overall }
 
   var total = 0.0
   for k in 0..@count {
-    total += cutout.mean_opacity(middle.plus(@stride.times(F64(k) - F64(@count - 1) / 2.0)), @blur)
+    total += @cutout.mean_opacity(middle.plus(@stride.times(F64(k) - F64(@count - 1) / 2.0)), @blur)
   }
 
   total / F64(@count)

@@ -166,7 +166,7 @@ test "under a lifted leaf and a flat one, the light is what gets through both" (
   expect_close(printed(leaves, site), traced_shares(leaves, site), lifted_leaves: 1.0)
 }
 
-test "the sun shadows of two lifted leaves multiply, and the sky's are those of rays" (
+test "two leaves hide the sky that rays find, and sun shadows from different heights multiply" (
   a: Drawn,
   b: Drawn,
   hours: Hours,
@@ -179,12 +179,20 @@ test "the sun shadows of two lifted leaves multiply, and the sky's are those of 
   (sun, sky) = (sun_rays(site), sky_rays())
   expected = List.filled_by(side * side, i => {
     Shares {
-      sun: traced([first], i, sun) * traced([second], i, sun),
+      sun: if a.lift_mm == b.lift_mm {
+        traced([first, second], i, sun)
+      } else {
+        traced([first], i, sun) * traced([second], i, sun)
+      },
       sky: traced([first, second], i, sky),
     }
   })
 
   expect_close(printed([first, second], site), expected, lifted_leaves: 2.0)
+}
+
+fn by_height(leaves: [Leaf]) -> List<List<Leaf>> {
+  leaves.group_by(leaf => leaf.pose.lift_mm.bits()).values()
 }
 
 // The product of the shares that each group of leaves passes when it's alone.
@@ -194,7 +202,7 @@ fn printed_apart(groups: [List<Leaf>], site: Site) -> List<Shares> {
   product
 }
 
-test "a leaf takes the same share of the sun as it does alone, and a flat one of the sky too" (
+test "each height takes the same share of the sun as it does alone, and a flat leaf of the sky too" (
   drawn: [Drawn; 3],
   is_flat: [Bool; 3],
   hours: Hours,
@@ -206,8 +214,7 @@ test "a leaf takes the same share of the sun as it does alone, and a flat one of
   leaves = List.filled_by(3, k => drawn[k].at(if is_flat[k] { 0 } else { drawn[k].lift_mm }, site))
   flat: List<List<Leaf>> = leaves.filter(leaf => leaf.pose.lift_mm == 0.0).map(leaf => [leaf])
   lifted = leaves.filter(leaf => leaf.pose.lift_mm > 0.0)
-  (sun, sky) =
-    (printed_apart(flat + lifted.map(leaf => [leaf]), site), printed_apart(flat + [lifted], site))
+  (sun, sky) = (printed_apart(flat + by_height(lifted), site), printed_apart(flat + [lifted], site))
   for i, share in printed(leaves, site) {
     expect share.sun.is_near(sun[i].sun, 0.003) and share.sky.is_near(sky[i].sky, 0.003)
   }
@@ -310,13 +317,7 @@ table Veil | mm: F64 {
   pane     | 50.0
 }
 
-// If the pieces' shadows multiply, they pass no less light than the whole does, and no more than
-// endlessly fine pieces would.
-fn expect_like_whole(share: F64, whole: F64) {
-  expect whole - 0.003 <= share <= (whole - 1.0).exp() + 0.003
-}
-
-test "a lifted veil still casts its shadow when it's cut into any number of pieces" (
+test "a lifted veil casts the same shadow when it's cut into any number of pieces" (
   veil: Veil,
   fewer: Pieces,
   clearness: u8,
@@ -339,9 +340,10 @@ test "a lifted veil still casts its shadow when it's cut into any number of piec
     })
   })
 
+  // The whole veil's sun shadow is blurred with a rectangle, and its pieces' is traced.
   whole = printed([grain(veil.mm, ~clearness, pose)], site)
   for i, share in printed(pieces, site) {
-    expect_like_whole(share.sun, whole[i].sun)
+    expect share.sun.is_near(whole[i].sun, 0.003 + 0.04 * F64(~clearness) / 255.0)
     expect share.sky.is_near(whole[i].sky, 0.003 + 0.02 * F64(~clearness) / 255.0)
   }
 }

@@ -33,25 +33,6 @@ proof fn clear_cutouts_take_nothing(
   }
 }
 
-proof fn flat_cutouts_ignore_the_sun(
-  still: View,
-  cutouts: [Cutout?],
-  sun: Sun,
-  paper: Grid,
-  x: Size,
-  y: Size,
-) {
-  require every slot in cutouts {
-    if slot is some(cutout) { cutout.is_flat() }
-  }
-
-  claim after_sun_shadows(still, cutouts, sun, paper, x, y) == still
-
-  if cutouts.size > 0 {
-    flat_cutouts_ignore_the_sun(still, cutouts[..cutouts.size - 1], sun, paper, x, y)
-  }
-}
-
 pub proof fn sealed_paper_sees_nothing(cutouts: [Cutout?], paper: Grid, x: Size, y: Size) {
   require x < paper.width and y < paper.height and 0.001 <= paper.pitch_mm <= 1e6
   require seams.can_meet(cutouts) and seams.is_sealed(cutouts, paper, geometry.spot(paper, x, y))
@@ -97,7 +78,6 @@ pub proof fn stencil_filters_each_pixel(
   one_cutout_has_no_seams(stencil, id, cutouts)
   cutout.stencil_finds_its_cell(stencil, paper, turns, x, y)
   only_one_shades(stencil, id, cutouts, cutouts.size, paper, x, y)
-  flat_cutouts_ignore_the_sun(still_view(cutouts, paper, x, y), cutouts, sun, paper, x, y)
 }
 
 proof fn one_cutout_has_no_seams(stencil: Cutout, id: Int, cutouts: [Cutout?]) {
