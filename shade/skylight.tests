@@ -111,3 +111,26 @@ test "slats at two heights open and close from one pixel to the next" {
   slats = [stripes(lift_mm / 2.0, x_mm, lift_mm), stripes(lift_mm, x_mm, 2.0 * lift_mm)]
   expect_like_rays(slats, Grid.new(12, 12, 1.0, 144))
 }
+
+test "a fine mesh hides half the sky from every pixel, however its cells fall among the rays" {
+  set_time_limit(120s)
+
+  opacity = List.filled_by(600 * 600, i => u8((i % 600 + i / 600) % 2 * 255))
+  (cell_mm, lift_mm) = (each(0.16, 0.19, 0.23, 0.29), each(0.6, 0.7, 0.9))
+  shape = Shape { width: 600, height: 600, cell_mm, opacity }
+  mesh = Cutout.new(shape, Pose { x_mm: 20.0, y_mm: 20.0, angle: 33.0, lift_mm })
+  sky = Strip.new([mesh], Grid.new(40, 40, 1.0, 1600), 0)
+
+  // The worst of a real sheet's millions of pixels is a third further off than the worst of these.
+  for i in 0..1600 { expect sky.hidden_at(i % 40, i / 40).is_near(0.5, 0.045) }
+}
+
+test "meshes at two heights that make a moire are averaged, wherever the samples fall in it" {
+  // They open and close every 2 mm, which is just how far apart the samples are.
+  x_mm = each(0.0, 0.5, 1.0, 1.5)
+  meshes: List<Cutout?> = [stripes(0.5, x_mm, 16.0), stripes(1.0, x_mm, 32.0)]
+  sky = Strip.new(meshes, Grid.new(16, 1, 0.25, 16), 0)
+  var total = 0.0
+  for x in 0..16 { total += sky.hidden_at(x, 0) }
+  expect (total / 16.0).is_near(0.7, 0.06)
+}
