@@ -22,11 +22,12 @@ const few_rays = sky_rays(1024)
 const more_rays = sky_rays(2048)
 const most_rays = sky_rays(4096)
 
-// The more cells that a pixel sees, the more rays it takes to average them.
-fn rays_for(cutouts: [read Cutout], paper: Grid) -> [Ray] {
-  cells = cutouts.map(cutout => cutout.in_cells(3.0 * cutout.lift_mm() + paper.pitch_mm))
-  if cells.all(across => across <= 20.0) { return few_rays }
-  if cells.all(across => across <= 80.0) { more_rays } else { most_rays }
+// The more cells that a sample sees, the more rays it takes to average them. These keep the
+// standard error under 1% for any pattern.
+fn rays_for(cutouts: [read Cutout], samples: Grid) -> [Ray] {
+  cells = cutouts.map(cutout => cutout.in_cells(3.0 * cutout.lift_mm() + samples.pitch_mm))
+  if cells.all(across => across <= 4.0) { return few_rays }
+  if cells.all(across => across <= 12.0) { more_rays } else { most_rays }
 }
 
 // The paper is traced in square tiles, which each look only at the cutouts in their own sight.
@@ -71,28 +72,30 @@ pub inline fn Strip.hidden_at(self, x: Size, y: Size) -> F64 {
   F64(tile.get(y % tile_side * tile_side + x % tile_side) else 0.0)
 }
 
-// The skylight changes slowly, so it's only traced every few pixels, and is blended in between.
-// These all divide a tile, so that neighbors meet at the same samples.
-type Spacing = Int where 1 <= it <= tile_side
-const spacings: [Spacing; 9] = [48, 24, 16, 12, 8, 6, 4, 3, 2]
+// The skylight changes slowly, so it's only traced at this many steps across a tile, and is blended
+// in between.
+type Steps = Int where 1 <= it <= tile_side
+const step_counts: [Steps; 14] = [1, 2, 3, 4, 6, 8, 10, 12, 15, 18, 22, 27, 33, 40]
+
+fn step_mm(steps: Steps, paper: Grid) -> F64 { F64(tile_side) / F64(steps) * paper.pitch_mm }
 
 fn trace_tile(tile: Window, cutouts: [read Cutout], paper: Grid) -> List<F32> {
   require 0 <= tile.right - tile.left <= tile_side, 0 <= tile.bottom - tile.top <= tile_side
 
-  spacing = spacing_for(tile, cutouts, paper)
+  steps = steps_for(tile, cutouts, paper)
   (width, height) = (tile.right - tile.left, tile.bottom - tile.top)
   samples = Grid {
-    width: max(width - 1, 0) / spacing + 2,
-    height: max(height - 1, 0) / spacing + 2,
-    pitch_mm: F64(spacing) * paper.pitch_mm,
+    width: max(width - 1, 0) * steps / tile_side + 2,
+    height: max(height - 1, 0) * steps / tile_side + 2,
+    pitch_mm: step_mm(steps, paper),
   }
 
   corner = paper.center(tile.left, tile.top).minus(samples.center(0, 0))
-  hidden = trace(samples, corner, cutouts, paper)
+  hidden = trace(samples, corner, cutouts)
   var pixels = List.filled(tile_side * tile_side, F32(0))
   for y in 0..height {
     for x in 0..width {
-      ((i, across), (j, down)) = (split(x, spacing), split(y, spacing))
+      ((i, across), (j, down)) = (split(x, steps), split(y, steps))
       (above, below) = (j * samples.width + i, (j + 1) * samples.width + i)
       pixels[y * tile_side + x] = blend(
         blend(hidden[above], hidden[above + 1], across),
@@ -107,22 +110,22 @@ fn trace_tile(tile: Window, cutouts: [read Cutout], paper: Grid) -> List<F32> {
 
 // A cutout's shadow changes little over a quarter of its lift, or where it has no edge near. Edges
 // at different heights can close a gap between them abruptly, so they need twice the samples.
-fn spacing_for(tile: Window, cutouts: [read Cutout], paper: Grid) -> Spacing {
+fn steps_for(tile: Window, cutouts: [read Cutout], paper: Grid) -> Steps {
   edge_lifts = cutouts.filter_map(cutout => {
     if has_edge_near(tile, cutout, 2.0 * cutout.lift_mm(), paper) { cutout.lift_mm() } else { none }
   })
 
   samples_per_lift = if edge_lifts.min() == edge_lifts.max() { 4.0 } else { 8.0 }
-  for spacing in spacings {
-    mm = F64(spacing) * paper.pitch_mm
+  for steps in step_counts {
+    mm = step_mm(steps, paper)
     is_smooth = cutouts.all(cutout => {
       mm * samples_per_lift <= cutout.lift_mm() or not has_edge_near(tile, cutout, 2.0 * mm, paper)
     })
 
-    if is_smooth { return spacing }
+    if is_smooth { return steps }
   }
 
-  1
+  tile_side
 }
 
 // Whether the cutout's opacity may change anywhere within `margin_mm` of the tile.
@@ -137,15 +140,17 @@ fn has_edge_near(tile: Window, cutout: Cutout, margin_mm: F64, paper: Grid) -> B
 // `least_slope`.
 type Sight { cutout: read Cutout, toward: Point, radius_mm: F64, least_slope: F64 }
 
-// Returns the fraction of the sky that's hidden from the center of each cell of `samples`, whose
-// top left corner is at `corner` on the paper.
-fn trace(samples: Grid, corner: Point, cutouts: [read Cutout], paper: Grid) -> List<F32> {
+// Returns the fraction of the sky that's hidden from each cell of `samples`, whose top left corner
+// is at `corner` on the paper. The rays start all over a cell, so that a finer moire is averaged.
+simd fn trace(samples: Grid, corner: Point, cutouts: [read Cutout]) -> List<F32> {
+  claim result.size == samples.width * samples.height
+
   (first, last) = (samples.center(0, 0), samples.center(samples.width - 1, samples.height - 1))
   middle = corner.plus(first.midway_to(last))
   var sights = List<Sight>()
   for cutout in cutouts {
     toward = cutout.center().minus(middle)
-    radius_mm = cutout.radius_mm() + last.minus(first).length() / 2.0 + paper.pitch_mm
+    radius_mm = cutout.radius_mm() + last.minus(first).length() / 2.0 + samples.pitch_mm
     least_slope = (toward.length() - radius_mm) / cutout.lift_mm()
     sights.push(Sight { cutout, toward, radius_mm, least_slope })
   }
@@ -153,14 +158,14 @@ fn trace(samples: Grid, corner: Point, cutouts: [read Cutout], paper: Grid) -> L
   // Most rays are steep, so a crowd of distant cutouts costs little.
   sights.sort_by(sight => sight.least_slope)
 
-  all_rays = rays_for(cutouts, paper)
+  all_rays = rays_for(cutouts, samples)
   var lights = List.filled(samples.width * samples.height, F32(1))
   var hidden = List.filled(lights.size, F32(0))
   for ray in all_rays {
     slope = ray.slope.length()
     for sight in sights {
       if sight.least_slope > slope { break }
-      offset = ray.offset(paper.pitch_mm, sight.cutout.lift_mm())
+      offset = ray.offset(samples.pitch_mm, sight.cutout.lift_mm())
       if offset.minus(sight.toward).squared() <= sight.radius_mm * sight.radius_mm {
         sight.cutout.filter_grid(edit lights, samples, corner.plus(offset))
       }
@@ -176,8 +181,10 @@ fn trace(samples: Grid, corner: Point, cutouts: [read Cutout], paper: Grid) -> L
 }
 
 // The sample that's at or before a pixel, and how far the pixel is toward the next.
-inline fn split(pixels: Size, spacing: Spacing) -> (Size, F32) {
-  (pixels / spacing, F32(pixels % spacing) / F32(spacing))
+inline fn split(pixels: Size, steps: Steps) -> (Size, F32) {
+  require pixels < tile_side
+
+  (pixels * steps / tile_side, F32(pixels * steps % tile_side) / F32(tile_side))
 }
 
 inline fn blend(from: F32, to: F32, fraction: F32) -> F32 { from + (to - from) * fraction }
