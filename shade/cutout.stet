@@ -290,7 +290,7 @@ pub fn Cutout.footprint(self, paper: Grid) -> Window {
 // The paper's pixels that may find some of the cutout if they look `offset` to one side, and up to
 // `margin` from there along the cutout's own axes.
 pub fn Cutout.window(self, paper: Grid, offset: Point, margin: Point) -> Window {
-  claim result.right <= paper.width and result.bottom <= paper.height
+  claim result.left <= paper.width and result.right <= paper.width and result.bottom <= paper.height
 
   half_width = F64(@cells.width) * @cells.pitch_mm / 2.0 + margin.x
   half_height = F64(@cells.height) * @cells.pitch_mm / 2.0 + margin.y

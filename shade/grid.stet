@@ -58,7 +58,7 @@ pub fn Window.has(self, x: Int, y: Int) -> Bool { @has_row(y) and @left <= x < @
 
 // The cells that touch the rectangle that extends `reach` millimeters each way from `center`.
 pub fn Grid.window(self, center: Point, reach: Point) -> Window {
-  claim result.right <= @width and result.bottom <= @height
+  claim result.left <= @width and result.right <= @width and result.bottom <= @height
 
   Window {
     left: ((center.x - reach.x) / @pitch_mm).floor().to_int_clamped(0, @width),

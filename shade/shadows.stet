@@ -54,7 +54,7 @@ pub spec fn after_sky_shadows(
   x: Size,
   y: Size,
 ) -> View {
-  if not any_is_lifted(cutouts) { return view }
+  if y >= paper.height or not any_is_lifted(cutouts) { return view }
 
   View { ..view, sky: dimmed(view.sky, Strip.new(cutouts, paper, y / tile_side).hidden_at(x, y)) }
 }
@@ -69,7 +69,11 @@ pub spec fn after_sun_shadows(
 ) -> View {
   if sun.z <= 0.0 or not any_is_lifted(cutouts) { return view }
 
-  stopped = SunShadows.new(cutouts, sun, paper).hidden_in_row(y).get(x) else return view
+  with_less_sun(view, SunShadows.new(cutouts, sun, paper).hidden_in_row(y), x)
+}
+
+spec fn with_less_sun(view: View, hidden: [F64], x: Int) -> View {
+  stopped = hidden.get(x) else return view
   View { ..view, sun: dimmed(view.sun, stopped) }
 }
 
@@ -151,10 +155,18 @@ pub fn cast_sun_shadows(cutouts: [Cutout?], sun: Sun, band: Band, edit views: [V
 
   shadows = SunShadows.new(cutouts, sun, band.grid)
   views.parallel_chunks(band.grid.width, (start, edit row) => {
-    for x, stopped in shadows.hidden_in_row(band.top + start / band.grid.width) {
-      row[x].sun = dimmed(row[x].sun, stopped)
-    }
+    y = band.top + start / band.grid.width
+    dim_sun(edit row, shadows.hidden_in_row(y))
+    prove every i in start..start + row.size { band.x(i) == i - start and band.y(i) == y }
   })
+}
+
+fn dim_sun(edit row: [View], hidden: [F64]) {
+  require hidden.size <= row.size
+
+  claim every x, view in row { view == with_less_sun((old row)[x], hidden, x) }
+
+  for x, stopped in hidden { row[x].sun = dimmed(row[x].sun, stopped) }
 }
 
 fn dimmed(light: Fraction, stopped: F64) -> Fraction {

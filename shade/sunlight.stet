@@ -14,17 +14,20 @@ const sun_radius = 0.00465
 
 // The shadows of all the lifted cutouts, while the sun is in one place above the horizon.
 pub type SunShadows {
-  paper: Grid,
+  pub readonly paper: Grid,
   // They're in order of height, and then of their left edges.
   shadows: List<Shadow>,
   few_rays: List<Bundle>,
   many_rays: List<Bundle>,
 }
+  claim every shadow in @shadows { shadow.window.left <= @paper.width }
 
 const few_in_disc = rays.spread(256)
 const many_in_disc = rays.spread(1024)
 
 pub fn SunShadows.new(cutouts: [Cutout?], sun: Sun, paper: Grid) -> SunShadows {
+  claim identical(result.paper, paper)
+
   var shadows = List<Shadow>()
   for slot in cutouts {
     if slot is some(cutout) and not cutout.is_flat() {
@@ -67,26 +70,20 @@ pub fn SunShadows.hidden_in_row(self, y: Int) -> List<F64> {
     if not shadow.window.has_row(y) { continue }
     hidden.grow_to(@paper.width, 0.0)
     is_higher = near.first() is some(other) and other.cutout.lift_mm() < shadow.cutout.lift_mm()
-    @sweep(edit hidden, edit near, x, if is_higher { hidden.size } else { shadow.window.left }, y)
+    end = if is_higher { hidden.size } else { shadow.window.left }
+    @sweep(edit hidden[..end], edit near, x, y)
     if is_higher { near.clear() }
     near.push(shadow)
     x = shadow.window.left
   }
 
-  @sweep(edit hidden, edit near, x, hidden.size, y)
+  @sweep(edit hidden, edit near, x, y)
   hidden
 }
 
-// Adds the shadows that are `near` to the pixels `left..right`, and drops each one as it ends.
-fn SunShadows.sweep(
-  self,
-  edit hidden: [F64],
-  edit near: List<read Shadow>,
-  left: Size,
-  right: Size,
-  y: Int,
-) {
-  for x in left..right {
+// Adds the shadows that are `near` to the pixels from `left` on, and drops each one as it ends.
+fn SunShadows.sweep(self, edit hidden: [F64], edit near: List<read Shadow>, left: Size, y: Int) {
+  for x in left..hidden.size {
     near.retain(shadow => x < shadow.window.right)
     if near.is_empty() { return }
     hidden[x] += (1.0 - hidden[x]) * (1.0 - @passed(near, @paper.center(x, y)))
