@@ -41,6 +41,8 @@ pub type Strip { tiles: List<List<F32>> }
 pub fn Strip.new(cutouts: [Cutout?], paper: Grid, index: Size) -> Strip {
   require index <= paper.height / tile_side
 
+  claim terminates
+
   top = index * tile_side
   bottom = min(top + tile_side, paper.height)
   var shading = List<(read Cutout, Window)>()

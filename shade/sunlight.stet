@@ -27,6 +27,7 @@ const many_in_disc = rays.spread(1024)
 
 pub fn SunShadows.new(cutouts: [Cutout?], sun: Sun, paper: Grid) -> SunShadows {
   claim identical(result.paper, paper)
+  claim terminates
 
   var shadows = List<Shadow>()
   for slot in cutouts {
@@ -63,6 +64,7 @@ fn aimed(in_disc: [Ray], sun: Sun) -> List<Bundle> {
 // The fraction of the sun that's hidden from each pixel of a row. It's empty if none is shaded.
 pub fn SunShadows.hidden_in_row(self, y: Int) -> List<F64> {
   claim result.size <= @paper.width
+  claim terminates
 
   // This sweeps from left to right once for each height, and `near` has the shadows that it's in.
   var hidden = List<F64>(), near = List<read Shadow>(), x: Size = 0

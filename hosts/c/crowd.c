@@ -18,6 +18,8 @@ typedef struct {
   double side, offset, lift;
   // Whether a checkered stencil covers the sheet, with a border on every pixel's center.
   bool has_stencil;
+  // How much higher each seed is than the one before.
+  double rise;
 } Crowd;
 
 // The processor's time for one step of the sun, on a sheet of `count` by `count` seeds.
@@ -41,7 +43,7 @@ static double time_once(Crowd crowd, int count) {
     sunprint_Pose pose = {
         .x_mm = i % count * SPACING + crowd.offset,
         .y_mm = i / count * SPACING + crowd.offset,
-        .lift_mm = crowd.lift,
+        .lift_mm = crowd.lift + i * crowd.rise,
     };
     MUST(sunprint_Print_add_cutout(&print, &seed, &pose));
   }
@@ -58,6 +60,28 @@ static double best_time(Crowd crowd, int count) {
   return fmin(time_once(crowd, count), fmin(time_once(crowd, count), time_once(crowd, count)));
 }
 
+// The time for `count` seeds that are strewn on a raised pane, over one small sheet.
+static double time_strewn(int count) {
+  enum { SIDE = 100 };
+  static uint8_t levels[SIDE * SIDE] = {255};
+  sunprint_Paper paper = {.width = SIDE, .height = SIDE, .pixel_mm = 1, .coating = {levels, sizeof levels, 0}};
+  sunprint_Patch patch = {.dose = 1, .depth = 1};
+  sunprint_Site site = {.latitude = 0, .day = 80, .start_time = 43200, .bearing = 0};
+  sunprint_Print print = MUST(sunprint_Print_new(&paper, (sunprint_PatchSlice){&patch, 1}, &site)).ok;
+
+  sunprint_Shape seed = {.width = 1, .height = 1, .cell_mm = 1, .opacity = {levels, 1, 0}};
+  for (int i = 0; i < count; i++) {
+    sunprint_Pose pose = {.x_mm = SIDE * drand48(), .y_mm = SIDE * drand48(), .angle = i, .lift_mm = 5};
+    MUST(sunprint_Print_add_cutout(&print, &seed, &pose));
+  }
+
+  clock_t start = clock();
+  MUST(sunprint_Print_expose(&print, 300));
+  double seconds = (double)(clock() - start) / CLOCKS_PER_SEC;
+  sunprint_drop_Print(&print);
+  return seconds;
+}
+
 static bool is_within(const char *name, double ratio, double limit) {
   printf("%s: %.1f times as long, and the limit is %.0f\n", name, ratio, limit);
   return ratio <= limit;
@@ -70,6 +94,8 @@ int main(void) {
       {.name = "tiles that touch", .side = SPACING},
       {.name = "seeds on a stencil", .side = 11, .offset = 0.3, .has_stencil = true},
       {.name = "lifted seeds", .side = 11, .lift = 0.5},
+      {.name = "lifted tiles that overlap", .side = SPACING + 1, .lift = 12},
+      {.name = "seeds that are all at different heights", .side = 11, .lift = 30, .rise = 0.001},
   };
   bool is_fast = is_within("rims on centers", best_time(crowds[0], 60) / best_time(crowds[1], 60), 10);
 
@@ -78,5 +104,7 @@ int main(void) {
     is_fast &= is_within(crowds[i].name, best_time(crowds[i], 40) / best_time(crowds[i], 8), 125);
   }
 
+  // With 8 times the seeds, there are 64 times as many pairs whose shadows meet.
+  is_fast &= is_within("seeds on one sheet", time_strewn(8000) / time_strewn(1000), 24);
   return !is_fast;
 }

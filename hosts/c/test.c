@@ -123,6 +123,19 @@ static void test_bad_input_is_refused(void) {
   sunprint_drop_Print(&print);
 }
 
+static void test_vast_shape_is_refused_with_its_limit(void) {
+  sunprint_Print print = new_print();
+  uint8_t cells[11] = {0};
+  sunprint_Shape row = {.width = 11, .height = 1, .cell_mm = 1e6, .opacity = {cells, 11, 0}};
+  EXPECT_REFUSED(sunprint_Print_add_cutout(&print, &row, &(sunprint_Pose){0}), bad_length);
+  sunprint_drop_Print(&print);
+
+  char words[200];
+  sunprint_Str why = sunprint_describe(sunprint_Problem_bad_length);
+  snprintf(words, sizeof words, "%.*s", (int)why.size, why.data);
+  EXPECT(strstr(words, "10,000,000 mm"));
+}
+
 static void test_code_that_is_no_problem_is_described(void) {
   EXPECT(sunprint_describe(sunprint_Problem_no_mark + 1).size > 0);
 }
@@ -133,6 +146,7 @@ int main(void) {
   test_stop_comes_as_forecast();
   test_target_from_an_int_of_seconds();
   test_bad_input_is_refused();
+  test_vast_shape_is_refused_with_its_limit();
   test_code_that_is_no_problem_is_described();
   puts("The C tests passed.");
 }
