@@ -54,6 +54,8 @@ pub spec fn after_sky_shadows(
   x: Size,
   y: Size,
 ) -> View {
+  claim result.sun == view.sun and result.sky <= view.sky
+
   if y >= paper.height or not any_is_lifted(cutouts) { return view }
 
   View { ..view, sky: dimmed(view.sky, Strip.new(cutouts, paper, y / tile_side).hidden_at(x, y)) }
@@ -67,6 +69,8 @@ pub spec fn after_sun_shadows(
   x: Int,
   y: Int,
 ) -> View {
+  claim result.sun <= view.sun and result.sky == view.sky
+
   if sun.z <= 0.0 or not any_is_lifted(cutouts) { return view }
 
   with_less_sun(view, SunShadows.new(cutouts, sun, paper).hidden_in_row(y), x)

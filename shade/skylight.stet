@@ -22,8 +22,8 @@ const few_rays = sky_rays(1024)
 const more_rays = sky_rays(2048)
 const most_rays = sky_rays(4096)
 
-// The more cells that a sample sees, the more rays it takes to average them. These keep the
-// standard error under 1% for any pattern.
+// The more cells that a sample sees, the more rays it takes to average them. These kept the
+// standard error under 1% on random, checkered and striped meshes of every fineness.
 fn rays_for(cutouts: [read Cutout], samples: Grid) -> [Ray] {
   cells = cutouts.map(cutout => cutout.in_cells(3.0 * cutout.lift_mm() + samples.pitch_mm))
   if cells.all(across => across <= 4.0) { return few_rays }

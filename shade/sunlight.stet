@@ -179,7 +179,7 @@ type Rectangles = Int where 1 <= it <= max_rectangles
 const tolerated_skew = 0.25
 
 fn Shadow.new(cutout: Cutout, sun: Sun, paper: Grid) -> Shadow {
-  lift = cutout.placement.pose.lift_mm
+  lift = cutout.lift_mm()
   slope = Point { x: sun.x / sun.z, y: sun.y / sun.z }
   own_slope = cutout.placement.to_own_axes(slope)
   radius = lift * sun_radius / sun.z
