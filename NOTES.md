@@ -1,7 +1,7 @@
 # Notes
 
 ## Open questions about the spec
-None.
+- **Should a stencil on a sheet that's over 100 m wide obey rule 8 or rule 11?** Cells that differ from the paper's pitch by less than one part in 10^12 count as at that pitch, and the first pixel decides for all of them. A kilometer from that pixel, a center can then be up to 0.000001 mm on the wrong side of a border. Rule 8 wins, since flat cutouts have to keep their doses.
 
 ## Rules that must always hold
 1. Light that a spot has received is never taken back.

@@ -2,7 +2,7 @@
 
 A library for C programs that exposes a virtual cyanotype under a moving sun, and then washes and dries it. You supply the coating, cutouts at any height, clouds and the response curve from your test strips. It adds up the light, tells you when to stop, and draws the print at any stage.
 
-A cutout that lies flat leaves a crisp outline. A lifted one casts a shadow that drifts with the sun and softens with height, while light from the sky creeps in beneath it. Light also leaks between lifted cutouts that touch, so paint those as one shape. A short rinse leaves a yellow stain, and drying deepens the blue.
+A cutout that lies flat leaves a crisp outline. A lifted one casts a shadow that drifts with the sun and softens with height, while light from the sky creeps in beneath it. Lifted cutouts may touch or overlap, and then shade together. A short rinse leaves a yellow stain, and drying deepens the blue.
 
 ## Build it, and run the demo
 
@@ -10,7 +10,7 @@ A cutout that lies flat leaves a crisp outline. A lifted one casts a shadow that
     cc -O2 -iquote dist/c hosts/c/demo.c dist/c/libsunprint.a -pthread -lm -o dist/demo
     dist/demo dist
 
-That prints ferns on an A4 sheet, and writes five pictures, from `dist/1-coated.ppm` to `dist/5-if-barely-rinsed.ppm`. At 300 dpi (`dist/demo dist 11.811`) it takes about 6 seconds on four cores, and 350 MB.
+That prints ferns on an A4 sheet, and writes five pictures, from `dist/1-coated.ppm` to `dist/5-if-barely-rinsed.ppm`. At 300 dpi (`dist/demo dist 11.811`) it takes about 14 seconds on four cores, and 360 MB.
 
 ## Call it
 
@@ -58,6 +58,20 @@ Each call's name begins with `sunprint_Print_`, and `dist/c/sunprint.h` document
 
 Times are whole seconds, and lengths are millimeters. A shape's width and height, as its cells times their size, may each be up to 10,000,000 mm (10 km), and a larger one is refused as `bad_length`. The work of `expose` and `forecast_stop` grows with the time that they cover, and lifted cutouts take more under a low sun. Bad input comes back as a problem, which `sunprint_describe` puts into words. Don't use a print on one thread while another changes it. Running out of memory ends the process, unless you make the call inside `sunprint_TRY`.
 
+## Several lifted cutouts
+
+The right light is that of straight rays, averaged over the pixel. A ray is dimmed once by each cutout that it passes through, and by no other.
+
+- **The sky.** At any heights and angles, a pixel's share of the skylight is within 6 percentage points of the rays'. On random scenes it was within 1.5 under plain shapes, and within 4.5 under fine meshes, which leave a faint mottle.
+- **The sun.** Cutouts whose lifts are equal cast the shadow of the one shape that they make together, as truly as one cutout does. On random scenes they were within 7 points of the rays. Where they hide the whole sun from a whole pixel, at most 1% of it gets through.
+
+Two things are rough:
+
+- **Soft edges of sun shadows from different heights multiply** where they fall on one pixel, even if the lifts differ only slightly. A seam between two cards passed 25% of the sun, and a roof of small tiles was up to 37 points too bright. Two edges that fell together were up to 27 points too dark, and five were up to 57. Give cutouts the same lift if their edges have to meet.
+- **Fine patterns at different heights are averaged,** and aren't lined up. Two meshes that lined up in perspective were off by up to 23 points of the sky. They were within 6 if the lower one's bars were at least half as wide as its lift. In the sun, two meshes were off by up to 36 points.
+
+The skylight is traced again whenever a cutout has changed, and for each forecast. That takes longest for low leaves on fine pixels. At 300 dpi, the demo's fern takes about 1 second of one core at a lift of 30 mm, 5 at 1 mm, and 15 at 0.3 mm. The sun is traced at each of its steps wherever edges at one height meet. For two crossed ferns at 30 mm that's 2 seconds of one core a step, and for two fine meshes of 100 mm it's 10.
+
 ## Borders of flat cutouts
 
 Each pixel gets the one cell of a flat cutout that's over its center, with no blending. A center that lies on a border between cells, or on the rim, counts as lying just to the right of that border on the paper, or just below it if the border runs from left to right. That's so however the cutout is turned.
@@ -73,8 +87,8 @@ For every sheet and every series of calls:
 - **Light is never taken back.** No call lowers any pixel's dose, and only `expose` changes one.
 - **Bare paper stays white.** In every image from `draw` or `preview`, uncoated pixels are exactly the paper's white.
 - **Valid input is accepted.** `new`, `mark` and `preview` are refused only for an argument of the wrong size or out of range, a strip whose doses don't rise, an empty strip or mark, or a preview that dries without washing.
-- **The scene is the one that you set.** Every valid cutout, move and cloud is accepted, and is kept just as you gave it. No other call changes it.
-- **Each second counts once.** `expose` gives each pixel the sum of each second's light, as shaded by the cutouts that are out then. How bright a second is, and how much a lifted cutout shades, are only tested.
+- **The scene is the one that you set.** Every valid cutout, move and cloud is accepted, and is kept just as you gave it. A shape that's over 10 km a side is refused. No other call changes it.
+- **Each second counts once.** `expose` gives each pixel the sum of each second's light, as shaded by the cutouts that are out then. How bright a second is, and how much lifted cutouts shade, are only tested.
 - **The stop is neither early nor late.** There's a suggestion exactly when the marked pixels' mean dose is at least the target. It's the first second at which that was so, or the second of marking if it already was, and it stays until you mark again.
 - **A forecast comes true.** It's what `suggested_stop` says after you expose for that long.
 - **How you divide the time doesn't matter.** Any series of waits in the sun, the water or the air leaves the same print, with the same stop, as one call for their total.
@@ -95,9 +109,10 @@ laws.stet states the rules that span several calls. scene.stet and shade/geometr
 
 ## What's only tested
 
-- Flat cutouts beyond those limits: larger sizes, a stencil among other cutouts, and the share of light through a translucent cell that isn't a stencil's. The tests include positions at the very limit of how near counts as on.
+- Flat cutouts beyond those limits: sizes of up to 10 km, a stencil among other cutouts, and the share of light through a translucent cell that isn't a stencil's. The tests include positions at the very limit of how near counts as on.
 - The sun's position (against almanac heights), and how much light comes from the sun, the sky and clouds.
-- The shadows of lifted cutouts. Under any sun, one leaf's shadow from the sun is within 4% of all the light along a straight edge, and within 8% on a thin stalk. Against traced rays under a high sun, a leaf hides the right share of the sun to within 9%, and of the sky to within 6%, even at a corner. The shadows of several are tested to multiply, however faint they are.
+- The shadows of lifted cutouts. Under any sun, one leaf's shadow from the sun is within 4% of all the light along a straight edge, and within 8% on a thin stalk. Against traced rays under a high sun, a leaf hides the right share of the sun to within 9%, and of the sky to within 6%, even at a corner. Under a fine mesh the sun's share was off by up to 16%.
+- All that's said above of several lifted cutouts. Piles of leaves are tested against traced rays, shapes are tested whole and in pieces, and faint shadows are tested to add up.
 - The response curve between its patches, the colors, and that no image shows more stain or less blue than an earlier one.
 - Which problem a refused call gives.
 - The C interface: that every call returns whatever numbers it's given, that thousands of cutouts stay quick, and that the pictures are the same on one core as on several.
