@@ -54,8 +54,6 @@ pub spec fn after_sky_shadows(
   x: Size,
   y: Size,
 ) -> View {
-  claim result.sun == view.sun and result.sky <= view.sky
-
   if y >= paper.height or not any_is_lifted(cutouts) { return view }
 
   View { ..view, sky: dimmed(view.sky, Strip.new(cutouts, paper, y / tile_side).hidden_at(x, y)) }
@@ -69,8 +67,6 @@ pub spec fn after_sun_shadows(
   x: Int,
   y: Int,
 ) -> View {
-  claim result.sun <= view.sun and result.sky == view.sky
-
   if sun.z <= 0.0 or not any_is_lifted(cutouts) { return view }
 
   with_less_sun(view, SunShadows.new(cutouts, sun, paper).hidden_in_row(y), x)
@@ -151,6 +147,7 @@ pub fn cast_sun_shadows(cutouts: [Cutout?], sun: Sun, band: Band, edit views: [V
   require views.size == band.size()
 
   claim is_no_brighter(views, old views)
+  claim every i, view in views { view.sky == (old views)[i].sky }
   claim every i, view in views {
     view == after_sun_shadows((old views)[i], cutouts, sun, band.grid, band.x(i), band.y(i))
   }
