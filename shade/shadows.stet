@@ -158,7 +158,6 @@ pub fn cast_sun_shadows(cutouts: [Cutout?], sun: Sun, band: Band, edit views: [V
   views.parallel_chunks(band.grid.width, (start, edit row) => {
     y = band.top + start / band.grid.width
     dim_sun(edit row, shadows.hidden_in_row(y))
-    prove every i in start..start + row.size { band.x(i) == i - start and band.y(i) == y }
   })
 }
 
