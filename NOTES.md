@@ -1,7 +1,7 @@
 # Notes
 
 ## Open questions about the spec
-- **Should a stencil on a sheet that's over 100 m wide obey rule 8 or rule 11?** Cells that differ from the paper's pitch by less than one part in 10^12 count as at that pitch, and the first pixel decides for all of them. A kilometer from that pixel, a center can then be up to 0.000001 mm on the wrong side of a border. Rule 8 wins, since flat cutouts have to keep their doses.
+- **Does a leaf leave the paper where its raised cells are clear?** I took it that it just ends there. So beside a clear raised cell, a flat cell keeps its crisp outline, and goes by the pixel's center. Only a pixel that's partly under a raised cell that stops some light is on the line where the leaf leaves the paper.
 
 ## Rules that must always hold
 1. Light that a spot has received is never taken back.
@@ -14,7 +14,10 @@
 8. A flat stencil at the paper's pitch, turned by any number of right angles, prints each cell that's over the sheet on exactly one pixel, wherever I put it.
 9. No light gets between flat opaque cutouts that touch.
 10. A cutout that's wholly hidden behind an opaque one takes no more light, and cutting a lifted shape into pieces lets no more in, within the limits that README.md gives.
-11. A shape that's accepted obeys the rule for borders.
+11. A shape that's accepted obeys the rule for borders. For a stencil on a sheet that's over 100 m wide, rule 8 wins.
+12. A curled leaf is one unbroken sheet. Where an opaque one hides the whole sun from a pixel, at most 1% gets through, however it bends.
+13. A spot under an opaque cell that lies flat gets no light, whatever the rest of the leaf does.
+14. All of these rules hold with curls too, and a forecast comes true if I change nothing.
 
 ## Other rules
 - A spot is the center of a pixel. A flat cutout's edge is as smooth as the shape that was painted, since nothing is blended across it.
@@ -23,11 +26,13 @@
 - Light is counted on bare paper too, so bare pixels can be part of a mark.
 - The sun moves every 30 seconds, and clouds come and go on any second. Full cloud leaves a quarter of the light, all of it from the sky. There's no twilight.
 - A lifted cutout's shadow is averaged over the whole pixel. So cutouts hide the whole sun from a pixel when they hide it from every point of that pixel.
-- Two lifts are equal only if they're the very same number.
+- Two lifts are equal only if they're the very same number. A cutout with any height above 0 in its curl counts as curled, even if all its heights are equal.
+- A cell with a corner above 0 is raised, however slightly. The lift and a height may each be up to 1 km, and so 2 km together.
+- On the line where a leaf leaves the paper, its own flat cells are averaged over the pixel too, unless the center is under an opaque one. Other cutouts' flat cells still go by the center.
 - Skylight from within 3 degrees of the horizon, which is 0.25% of it, is counted as coming from higher up.
 - A pixel's shares of the sun and of the sky are rounded to the nearest thousandth, once, after all the shadows have been multiplied.
 - The blue is in proportion to the coating's thickness. The paper's white is the caller's, and the hues of the blue and of the unfixed yellow are the library's.
 - Ten minutes of washing clears a full coat to within one level of white. A thin coat clears sooner. Drying is all but done in half a day.
 - Rinsing never fades fixed blue, however long it goes on.
 - Washing or drying for 0 seconds doesn't begin that stage.
-- Cutouts, clouds and the mark can still be changed after washing. Exposing and forecasting are refused.
+- Cutouts, their curls, clouds and the mark can still be changed after washing. Exposing and forecasting are refused.

@@ -80,6 +80,8 @@ A center counts as on a border if it's within 0.0000001 mm of it, which is about
 
 So a flat stencil at the paper's pitch, turned by any number of right angles, prints each cell that's over the sheet on exactly one pixel, wherever it's put. And no light gets between flat opaque cutouts that touch: a center at the edge of an opaque cell is dark, whichever side it counts as on, if there are opaque cells on all four sides of it, about 0.0000002 mm away.
 
+On a sheet that's over 100 m wide, printing each of a stencil's cells once comes before the rule for borders. Cells that differ from the paper's pitch by less than one part in 10^12 count as at that pitch, so a kilometer from the first pixel, a center can be up to 0.000001 mm on the wrong side of a border.
+
 ## What's proved
 
 For every sheet and every series of calls:
