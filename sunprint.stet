@@ -60,7 +60,7 @@ pub type Print {
     identical(@curve, old @curve) and identical(@sky.site, old @sky.site)
   }
   claim every method except [add_cloud] { identical(@sky, old @sky) }
-  claim every method except [add_cutout, move_cutout, remove_cutout] {
+  claim every method except [add_cutout, move_cutout, curl_cutout, remove_cutout] {
     identical(@layout.cutouts, old @layout.cutouts)
   }
   claim every method except [wash, dry] { identical(@finish, old @finish) }
@@ -135,7 +135,7 @@ export fn Print.add_cutout(edit self, shape: Shape, pose: Pose) -> Size fails Pr
   @layout.add(shape, pose)
 }
 
-// Shifts, turns, lifts or lowers a cutout. That takes no time.
+// Shifts, turns, lifts or lowers a cutout, which keeps its curl. That takes no time.
 export fn Print.move_cutout(edit self, id: Int, pose: Pose) fails Problem {
   claim succeeds == (old @layout.has(id) and pose.is_valid())
   claim if succeeds {
@@ -146,6 +146,13 @@ export fn Print.move_cutout(edit self, id: Int, pose: Pose) fails Problem {
   }
 
   @layout.move(id, pose)
+}
+
+// Bends a cutout, in place of any earlier curl. That takes no time. `heights` has the millimeters
+// above the pose's lift for each corner of the shape's cells, row by row from its top left, so 3 by
+// 2 cells take 4 by 3 heights. Within a cell, the height is blended linearly across and then down.
+export fn Print.curl_cutout(edit self, id: Int, heights: [F64]) fails Problem {
+  @layout.curl(id, heights)
 }
 
 // Takes a cutout away for good.

@@ -4,6 +4,7 @@ part proofs/cutout
 
 import ../problem { Problem }
 import ./area_table { AreaTable }
+import ./curl { Curl }
 import ./grid { Grid, Point, Window, max_length_mm }
 import ./rays { Bundle, Ray }
 
@@ -30,7 +31,8 @@ pub data Pose {
   y_mm: F64,
   // How far it's turned clockwise about its center, in degrees.
   angle: F64,
-  // Its height above the paper, to which it stays parallel. At 0 it lies flat.
+  // Its height above the paper, which is added to every height of its curl. With no curl, it's
+  // parallel to the paper, and at 0 it lies flat.
   lift_mm: F64,
 }
 
@@ -85,9 +87,15 @@ pub fn Placement.to_paper_axes(self, step: Point) -> Point {
   Point { x: @cos * step.x - @sin * step.y, y: @cos * step.y + @sin * step.x }
 }
 
-pub type Cutout { cells: Grid, opacity: List<u8>, sums: AreaTable, pub placement: Placement }
-  where opacity.size == cells.width * cells.height
+pub type Cutout {
+  cells: Grid,
+  opacity: List<u8>,
+  sums: AreaTable,
+  pub placement: Placement,
+  pub readonly curl: Curl? = none,
+} where opacity.size == cells.width * cells.height
   claim @sums.width == @cells.width and @sums.height == @cells.height
+  claim if @curl is some(curl) { identical(curl.cells, @cells) }
   claim 0.001 <= @cells.pitch_mm <= 1e6
   claim F64(@cells.width) * @cells.pitch_mm <= 1e7 and F64(@cells.height) * @cells.pitch_mm <= 1e7
 
@@ -113,7 +121,16 @@ pub fn Cutout.new(shape: Shape, pose: Pose) -> Cutout fails Problem {
   Cutout { cells, opacity: shape.opacity, sums: AreaTable.new(cells, shape.opacity), placement }
 }
 
-pub fn Cutout.is_flat(self) -> Bool { @placement.pose.lift_mm == 0.0 }
+pub fn Cutout.set_curl(edit self, heights: [F64]) fails Problem { @curl = Curl.of(@cells, heights) }
+
+// Whether the cells that no curl raises lie flat.
+pub fn Cutout.is_on_paper(self) -> Bool { @placement.pose.lift_mm == 0.0 }
+
+// Whether every cell lies flat.
+pub fn Cutout.is_flat(self) -> Bool { @is_on_paper() and @curl is none }
+
+// Whether it's above the paper and parallel to it.
+pub fn Cutout.hovers(self) -> Bool { not @is_on_paper() and @curl is none }
 
 pub fn Cutout.lift_mm(self) -> F64 { @placement.pose.lift_mm }
 
@@ -179,12 +196,13 @@ pub fn Cutout.nudge(self, paper: Grid) -> Point {
   }
 }
 
-// The opacity of the cell that's a nudge away from a point of the paper. Neighboring cells aren't
-// blended in, since that would let light under the rim of an opaque shape.
+// The opacity of the cell that's a nudge away from a point of the paper, or 0 if a curl raises it.
+// Neighboring cells aren't blended in, since that would let light under the rim of an opaque shape.
 pub fn Cutout.opacity_over(self, point: Point, nudge: Point) -> u8 {
   place = @locate(point)
   x = (place.x + nudge.x).floor().to_int(0, @cells.width - 1) else return 0
   y = (place.y + nudge.y).floor().to_int(0, @cells.height - 1) else return 0
+  if @curl is some(curl) and curl.raises(x, y) { return 0 }
   @opacity[y * @cells.width + x]
 }
 

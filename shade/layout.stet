@@ -40,7 +40,7 @@ spec fn flat_view(cutouts: [Cutout?], count: Int, paper: Grid, x: Int, y: Int) -
 
   view = flat_view(cutouts, count - 1, paper, x, y)
   cutout = cutouts[count - 1] else return view
-  if cutout.is_flat() {
+  if cutout.is_on_paper() {
     shadows.after_contact_shadow(view, cutout, cutouts, paper, x, y)
   } else {
     view
@@ -78,7 +78,7 @@ pub spec fn Layout.covers(self, i: Int) -> Bool { is_covered(@cutouts, Band.whol
 
 spec fn is_covered(cutouts: [Cutout?], band: Band, i: Int) -> Bool {
   any slot in cutouts {
-    slot is some(cutout) and cutout.is_flat() and shadows.covers(cutout, band, i)
+    slot is some(cutout) and cutout.is_on_paper() and shadows.covers(cutout, band, i)
   }
 }
 
@@ -100,6 +100,12 @@ pub fn Layout.move(edit self, id: Int, pose: Pose) fails Problem {
   placement = Placement.new(pose)
   if not @has(id) { fail :no_such_cutout }
   if edit @cutouts[id] is some(cutout) { cutout.placement = placement }
+  @still = none
+}
+
+pub fn Layout.curl(edit self, id: Int, heights: [F64]) fails Problem {
+  if not @has(id) { fail :no_such_cutout }
+  if edit @cutouts[id] is some(cutout) { cutout.set_curl(heights) }
   @still = none
 }
 
@@ -145,7 +151,7 @@ pub fn Layout.still_views(self, band: Band) -> List<View> {
     }
 
     cutout = slot else continue
-    if cutout.is_flat() {
+    if cutout.is_on_paper() {
       shadows.cast_contact_shadow(cutout, neighbors, band, edit views)
     }
   }

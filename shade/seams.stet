@@ -28,7 +28,7 @@ pub spec fn lies_on(cutout: Cutout, paper: Grid, point: Point) -> Bool {
 
 // A seam takes two flat cutouts.
 pub fn can_meet(cutouts: [Cutout?]) -> Bool {
-  cutouts.count(slot => slot is some(cutout) and cutout.is_flat()) >= 2
+  cutouts.count(slot => slot is some(cutout) and cutout.is_on_paper()) >= 2
 }
 
 // Whether the center of the pixel (x, y) is at the edge of an opaque cell of this cutout, and has
@@ -50,7 +50,7 @@ spec fn is_covered(point: Point, cutouts: [Cutout?], paper: Grid, x: Int, y: Int
 
 // It's empty for a cutout that's lifted or removed.
 fn flat_footprint(slot: Cutout?, paper: Grid) -> Window {
-  if slot is some(cutout) and cutout.is_flat() { return cutout.footprint(paper) }
+  if slot is some(cutout) and cutout.is_on_paper() { return cutout.footprint(paper) }
   Window { left: 0, right: 0, top: 0, bottom: 0 }
 }
 

@@ -48,7 +48,7 @@ pub fn Strip.new(cutouts: [Cutout?], paper: Grid, index: Size) -> Strip {
   var shading = List<(read Cutout, Window)>()
   for slot in cutouts {
     cutout = slot else continue
-    if cutout.is_flat() { continue }
+    if not cutout.hovers() { continue }
     mm = max_slope * cutout.lift_mm()
     window = cutout.window(paper, Point { x: 0.0, y: 0.0 }, Point { x: mm, y: mm })
     if window.top < bottom and top < window.bottom { shading.push((cutout, window)) }

@@ -31,9 +31,7 @@ pub fn SunShadows.new(cutouts: [Cutout?], sun: Sun, paper: Grid) -> SunShadows {
 
   var shadows = List<Shadow>()
   for slot in cutouts {
-    if slot is some(cutout) and not cutout.is_flat() {
-      shadows.push(Shadow.new(cutout, sun, paper))
-    }
+    if slot is some(cutout) and cutout.hovers() { shadows.push(Shadow.new(cutout, sun, paper)) }
   }
 
   shadows.sort_by(shadow => (shadow.cutout.lift_mm(), shadow.window.left))

@@ -48,7 +48,7 @@ proof fn darkness_stays(cutouts: [Cutout?], count: Size, paper: Grid, x: Size, y
 
   claim every k in 0..count {
     if cutouts[k] is some(cutout)
-        and cutout.is_flat()
+        and cutout.is_on_paper()
         and seams.darkens(cutout, cutouts, paper, x, y) {
       flat_view(cutouts, count, paper, x, y).is_dark()
     }
@@ -95,7 +95,7 @@ proof fn only_one_shades(
   x: Size,
   y: Size,
 ) {
-  require is_alone(stencil, id, cutouts) and stencil.is_flat() and count <= cutouts.size
+  require is_alone(stencil, id, cutouts) and stencil.is_on_paper() and count <= cutouts.size
 
   spec open = View { sun: whole_fraction, sky: whole_fraction }
 

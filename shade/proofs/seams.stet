@@ -202,7 +202,7 @@ pub proof fn sealed_is_darkened(cutouts: [Cutout?], paper: Grid, x: Size, y: Siz
   require 0.001 <= paper.pitch_mm <= 1e6
 
   claim any slot in cutouts {
-    slot is some(cutout) and cutout.is_flat() and darkens(cutout, cutouts, paper, x, y)
+    slot is some(cutout) and cutout.is_on_paper() and darkens(cutout, cutouts, paper, x, y)
   }
 
   prove every slot in cutouts {
