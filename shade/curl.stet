@@ -1,33 +1,198 @@
-// How a cutout bends away from the level of its pose.
+// How a cutout bends away from the level of its pose. Places are measured in cells from its top
+// left corner, as `Cutout.locate` does.
 
 import ../problem { Problem }
-import ./grid { Grid, max_length_mm }
+import ./grid { Grid, Point, Side, Window, max_length_mm }
 
 // A height in millimeters for each corner of the cells, row by row.
-pub type Curl { pub readonly cells: Grid, pub readonly heights: List<F64> }
+pub type Relief { pub readonly cells: Grid, pub readonly heights: List<F64> }
   where heights.size == (cells.width + 1) * (cells.height + 1)
 
-// Returns none if the heights are all 0, so that such a curl is just like no curl.
-pub fn Curl.of(cells: Grid, heights: [F64]) -> Curl? fails Problem {
-  if heights.size != (cells.width + 1) * (cells.height + 1) { fail :bad_curl_size }
-  if not heights.all(mm => 0.0 <= mm <= max_length_mm) { fail :bad_height }
-  if heights.all(mm => mm == 0.0) { return none }
-
-  Curl { cells, heights }
-}
-
-inline fn Curl.corner(self, x: Size, y: Size) -> F64 {
+pub inline fn Relief.corner(self, x: Size, y: Size) -> F64 {
   require x <= @cells.width, y <= @cells.height
 
   @heights[y * (@cells.width + 1) + x]
 }
 
 // Whether any corner of the cell (x, y) is above 0.
-pub fn Curl.raises(self, x: Size, y: Size) -> Bool {
+pub fn Relief.raises(self, x: Size, y: Size) -> Bool {
   require x < @cells.width, y < @cells.height
 
   @corner(x, y) != 0.0
     or @corner(x + 1, y) != 0.0
     or @corner(x, y + 1) != 0.0
     or @corner(x + 1, y + 1) != 0.0
+}
+
+// The height at a place that's on the shape or its rim.
+pub inline fn Relief.height_at(self, place: Point) -> F64 {
+  x = place.x.to_int_clamped(0, @cells.width - 1)
+  y = place.y.to_int_clamped(0, @cells.height - 1)
+  @patch(Window { left: x, right: x + 1, top: y, bottom: y + 1 })
+    .height_at(place.x - F64(x), place.y - F64(y))
+}
+
+// The heights at the corners of a rectangle.
+type Patch { top_left: F64, top_right: F64, bottom_left: F64, bottom_right: F64 }
+
+inline fn Relief.patch(self, window: Window) -> Patch {
+  require window.left <= window.right <= @cells.width, window.top <= window.bottom <= @cells.height
+
+  Patch {
+    top_left: @corner(window.left, window.top),
+    top_right: @corner(window.right, window.top),
+    bottom_left: @corner(window.left, window.bottom),
+    bottom_right: @corner(window.right, window.bottom),
+  }
+}
+
+// Blends the corners, at fractions of the way across and down.
+inline fn Patch.height_at(self, across: F64, down: F64) -> F64 {
+  blend(blend(@top_left, @top_right, across), blend(@bottom_left, @bottom_right, across), down)
+}
+
+inline fn Patch.twist(self) -> F64 { (@bottom_right - @bottom_left) - (@top_right - @top_left) }
+
+// This gives each end exactly, so the cells on both sides of a border agree about its height.
+inline fn blend(from: F64, to: F64, fraction: F64) -> F64 {
+  from * (1.0 - fraction) + to * fraction
+}
+
+// What rays need to know of a square of cells, to pass it without looking at each one.
+pub data Block {
+  low_mm: F64,
+  high_mm: F64,
+  // The blend of its four corners has a term of this many millimeters times x times y.
+  twist: F64,
+  // No height in it is further than this from that blend.
+  roughness_mm: F64,
+  // Whether any of its cells stops some light, and whether any raised one does.
+  stops_light: Bool,
+  has_raised_leaf: Bool,
+}
+
+// The blocks at a level are 2^level cells a side, or less at the right and bottom rims.
+pub type Level = Int where 0 <= it <= 56
+
+// The blocks of one level, row by row.
+type Layer { width: Side, height: Side, blocks: List<Block> } where blocks.size == width * height
+
+pub type Curl {
+  pub readonly relief: Relief,
+  // Each cell's opacity, and the same with 0 for each cell that isn't raised.
+  pub readonly opacity: List<u8>,
+  pub readonly raised_opacity: List<u8>,
+  // These go from level 1 up to the level that has a single block.
+  layers: List<Layer>,
+}
+  where opacity.size == relief.cells.width * relief.cells.height
+    and raised_opacity.size == opacity.size
+    and layers.size <= 56
+
+// Returns none if the heights are all 0, so that such a curl is just like no curl.
+pub fn Curl.of(cells: Grid, opacity: [u8], heights: [F64]) -> Curl? fails Problem {
+  require opacity.size == cells.width * cells.height
+
+  if heights.size != (cells.width + 1) * (cells.height + 1) { fail :bad_curl_size }
+  if not heights.all(mm => 0.0 <= mm <= max_length_mm) { fail :bad_height }
+  if heights.all(mm => mm == 0.0) { return none }
+
+  relief = Relief { cells, heights }
+  raised_opacity = List.filled_by(opacity.size, i => {
+    if relief.raises(i % cells.width, i / cells.width) { opacity[i] } else { 0 }
+  })
+
+  var curl = Curl { relief, opacity, raised_opacity, layers: [] }
+  for level in 1..=56 {
+    if max(cells.width, cells.height) <= 1 << (level - 1) { break }
+    curl.layers.push(curl.next_layer(level))
+  }
+
+  curl
+}
+
+pub fn Curl.cells(self) -> Grid { @relief.cells }
+
+// The level whose one block is the whole shape.
+pub fn Curl.top_level(self) -> Level { @layers.size }
+
+// The cells of the block that has the cell (x, y).
+pub inline fn Curl.extent(self, level: Level, x: Size, y: Size) -> Window {
+  require x < @cells().width, y < @cells().height
+
+  (left, top) = (x >> level << level, y >> level << level)
+  Window {
+    left,
+    right: min(left + (1 << level), @cells().width),
+    top,
+    bottom: min(top + (1 << level), @cells().height),
+  }
+}
+
+// The block that has the cell (x, y).
+pub inline fn Curl.block(self, level: Level, x: Size, y: Size) -> Block {
+  require level <= @top_level(), x < @cells().width, y < @cells().height
+
+  if level > 0 {
+    layer = @layers[level - 1]
+    return layer.blocks[(y >> level) * layer.width + (x >> level)]
+  }
+
+  patch = @relief.patch(Window { left: x, right: x + 1, top: y, bottom: y + 1 })
+  i = y * @cells().width + x
+  Block {
+    low_mm: min(min(patch.top_left, patch.top_right), min(patch.bottom_left, patch.bottom_right)),
+    high_mm: max(max(patch.top_left, patch.top_right), max(patch.bottom_left, patch.bottom_right)),
+    twist: patch.twist(),
+    roughness_mm: 0.0,
+    stops_light: @opacity[i] > 0,
+    has_raised_leaf: @raised_opacity[i] > 0,
+  }
+}
+
+fn Curl.next_layer(self, level: Level) -> Layer {
+  require level == @top_level() + 1
+
+  (width, height) = (((@cells().width - 1) >> level) + 1, ((@cells().height - 1) >> level) + 1)
+  blocks = List.filled_by(width * height, i => {
+    @joined(level - 1, @extent(level, (i % width) << level, (i / width) << level))
+  })
+
+  Layer { width, height, blocks }
+}
+
+// Makes one block of those at a level that fill a window.
+fn Curl.joined(self, level: Level, window: Window) -> Block {
+  require level <= @top_level()
+  require window.left < window.right <= @cells().width,
+    window.top < window.bottom <= @cells().height
+
+  patch = @relief.patch(window)
+  (width, height) = (F64(window.right - window.left), F64(window.bottom - window.top))
+  var whole = Block {
+    ..@block(level, window.left, window.top),
+    twist: patch.twist() / (width * height),
+  }
+
+  for y in window.top..window.bottom by 1 << level {
+    for x in window.left..window.right by 1 << level {
+      (part, cells) = (@block(level, x, y), @extent(level, x, y))
+      whole.low_mm = min(whole.low_mm, part.low_mm)
+      whole.high_mm = max(whole.high_mm, part.high_mm)
+      whole.stops_light = whole.stops_light or part.stops_light
+      whole.has_raised_leaf = whole.has_raised_leaf or part.has_raised_leaf
+
+      // Two blends are furthest apart at a corner.
+      for row in [cells.top, cells.bottom] {
+        for column in [cells.left, cells.right] {
+          blended =
+            patch.height_at(F64(column - window.left) / width, F64(row - window.top) / height)
+          gap_mm = (@relief.corner(column, row) - blended).abs()
+          whole.roughness_mm = max(whole.roughness_mm, gap_mm + part.roughness_mm)
+        }
+      }
+    }
+  }
+
+  whole
 }

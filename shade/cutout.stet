@@ -95,7 +95,7 @@ pub type Cutout {
   pub readonly curl: Curl? = none,
 } where opacity.size == cells.width * cells.height
   claim @sums.width == @cells.width and @sums.height == @cells.height
-  claim if @curl is some(curl) { identical(curl.cells, @cells) }
+  claim if @curl is some(curl) { identical(curl.cells(), @cells) and curl.opacity == @opacity }
   claim 0.001 <= @cells.pitch_mm <= 1e6
   claim F64(@cells.width) * @cells.pitch_mm <= 1e7 and F64(@cells.height) * @cells.pitch_mm <= 1e7
 
@@ -121,7 +121,9 @@ pub fn Cutout.new(shape: Shape, pose: Pose) -> Cutout fails Problem {
   Cutout { cells, opacity: shape.opacity, sums: AreaTable.new(cells, shape.opacity), placement }
 }
 
-pub fn Cutout.set_curl(edit self, heights: [F64]) fails Problem { @curl = Curl.of(@cells, heights) }
+pub fn Cutout.set_curl(edit self, heights: [F64]) fails Problem {
+  @curl = Curl.of(@cells, @opacity, heights)
+}
 
 // Whether the cells that no curl raises lie flat.
 pub fn Cutout.is_on_paper(self) -> Bool { @placement.pose.lift_mm == 0.0 }
@@ -202,7 +204,7 @@ pub fn Cutout.opacity_over(self, point: Point, nudge: Point) -> u8 {
   place = @locate(point)
   x = (place.x + nudge.x).floor().to_int(0, @cells.width - 1) else return 0
   y = (place.y + nudge.y).floor().to_int(0, @cells.height - 1) else return 0
-  if @curl is some(curl) and curl.raises(x, y) { return 0 }
+  if @curl is some(curl) and curl.relief.raises(x, y) { return 0 }
   @opacity[y * @cells.width + x]
 }
 

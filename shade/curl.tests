@@ -1,0 +1,48 @@
+type Few = Int where 1 <= it <= 7
+
+test "a cell's height is blended across and then down" {
+  curl =
+    Curl.of(Grid.new(2, 1, 5.0, 2), [9, 9], [7.0, 0.0, 8.0, 7.0, 16.0, 40.0]) else panic("curled")
+  expect curl.relief.height_at(Point { x: 1.25, y: 0.5 }) == 12.0
+  expect curl.relief.height_at(Point { x: 2.0, y: 1.0 }) == 40.0
+}
+
+test "every block is true of all its cells" (
+  width: Few,
+  height: Few,
+  drawn: [u8; 64],
+  is_clear: [Bool; 49],
+) {
+  heights = List.filled_by((width + 1) * (height + 1), i => F64(drawn[i] / 4))
+  opacity = List.filled_by(width * height, i => if is_clear[i] { u8(0) } else { u8(1) })
+  curl = Curl.of(Grid.new(width, height, 1.0, opacity.size), opacity, heights) else return
+  expect curl.extent(curl.top_level(), 0, 0)
+    == Window { left: 0, right: width, top: 0, bottom: height }
+  for level in 0..=curl.top_level() {
+    for i in 0..opacity.size {
+      (x, y) = (i % width, i / width)
+      (block, cells) = (curl.block(level, x, y), curl.extent(level, x, y))
+      expect cells.has(x, y)
+      expect is_clear[i] or block.stops_light
+      expect is_clear[i] or not curl.relief.raises(x, y) or block.has_raised_leaf
+      for corner in 0..4 {
+        (column, row) = (x + corner % 2, y + corner / 2)
+        mm = heights[row * (width + 1) + column]
+        across = F64(column - cells.left) / F64(cells.right - cells.left)
+        down = F64(row - cells.top) / F64(cells.bottom - cells.top)
+        expect block.low_mm <= mm <= block.high_mm
+        expect mm.is_near(
+          curl.relief.patch(cells).height_at(across, down),
+          block.roughness_mm + 1e-9,
+        )
+      }
+    }
+  }
+}
+
+test "a twisted sheet is one smooth block, however many cells it has" {
+  heights = List.filled_by(12 * 6, i => 0.5 * F64(i % 12 * (i / 12)))
+  curl = Curl.of(Grid.new(11, 5, 1.0, 55), List.filled(55, 255), heights) else panic("curled")
+  block = curl.block(curl.top_level(), 0, 0)
+  expect block.roughness_mm <= 1e-12 and block.twist == 0.5
+}
