@@ -1,0 +1,238 @@
+// Traces rays through a curled cutout. Places are measured in cells, as `Cutout.locate` does.
+//
+// A ray is dimmed each time that it goes from one side of the surface to the other. Each stretch of
+// its way begins at the very height where the last one ended, so no rounding opens a crack.
+
+import ./curl { Block, Curl, Level }
+import ./grid { Point, Side, Window }
+
+pub type Surface {
+  pub readonly curl: read Curl,
+  pub readonly lift_mm: F64,
+  // Whether cells that the curl doesn't raise dim the rays too.
+  counts_all: Bool,
+  // How much each cell dims a ray.
+  opacity: [u8],
+} where opacity.size == curl.opacity.size
+
+pub inline fn Surface.new(curl: Curl, lift_mm: F64, counts_all: Bool) -> Surface {
+  opacity = if counts_all { curl.opacity[..] } else { curl.raised_opacity[..] }
+  Surface { curl, lift_mm, counts_all, opacity }
+}
+
+// Whether any cell of the block dims rays.
+pub inline fn Surface.is_dimmed_by(self, block: Block) -> Bool {
+  if @counts_all { block.stops_light } else { block.has_raised_leaf }
+}
+
+const clearness = List.filled_by(256, opacity => F32(255 - opacity) / 255.0)
+
+// The fraction of a ray's light that gets through the window's cell that's nearest to a place.
+inline fn Surface.passes(self, place: Point, cells: Window) -> F32 {
+  require cells.left < cells.right <= @curl.cells().width
+  require cells.top < cells.bottom <= @curl.cells().height
+
+  x = place.x.to_int_clamped(cells.left, cells.right - 1)
+  y = place.y.to_int_clamped(cells.top, cells.bottom - 1)
+  clearness[@opacity[y * @curl.cells().width + x]]
+}
+
+// Rays from one point of the paper that all lean the same way. `heading` is how many cells they go
+// in each millimeter that they run along the paper. Each has a slope, which is its run for each
+// unit of height, and the steepest comes first.
+pub data Fan { start: Point, heading: Point, slopes: [F64] }
+
+inline fn Fan.place(self, run_mm: F64) -> Point { @start.plus(@heading.times(run_mm)) }
+
+// Dims the light of each ray, which is known to meet nothing below `low_mm` or above `high_mm`. A
+// block counts as smooth if its roughness is within `tolerance` times its distance.
+pub inline fn Surface.filter(
+  self,
+  edit lights: [F32],
+  fan: Fan,
+  low_mm: F64,
+  high_mm: F64,
+  tolerance: F64,
+) {
+  require lights.size == fan.slopes.size, lights.size > 0
+
+  (grid, slopes) = (@curl.cells(), fan.slopes)
+  across = Axis.new(fan.start.x, fan.heading.x, grid.width)
+  down = Axis.new(fan.start.y, fan.heading.y, grid.height)
+  first_mm = greater(low_mm * slopes[0], greater(across.entry(), down.entry()))
+  last_mm = high_mm * slopes[slopes.size - 1]
+  if not (first_mm < across.exit(0, grid.width)
+      and first_mm < down.exit(0, grid.height)
+      and first_mm <= last_mm) {
+    return
+  }
+
+  entry = fan.place(first_mm)
+  var x = entry.x.to_int_clamped(0, grid.width - 1), y = entry.y.to_int_clamped(0, grid.height - 1)
+  var near = Station {
+    run_mm: first_mm,
+    height_mm: @height_at(within(entry, @curl.extent(0, x, y))),
+  }
+
+  var level: Level = 0, passed: Size = 0, lit = lights.size
+
+  // Each pass leaves a column or a row behind.
+  for _ in 0..grid.width + grid.height {
+    while level < @curl.top_level() and @is_plain(@curl.block(level + 1, x, y), near, tolerance) {
+      level += 1
+    }
+
+    if level < @curl.top_level() { level += 1 }
+
+    loop {
+      (block, cells) = (@curl.block(level, x, y), @curl.extent(level, x, y))
+      (to_side, to_end) = (across.exit(cells.left, cells.right), down.exit(cells.top, cells.bottom))
+      run_mm = greater(lesser(to_side, to_end), near.run_mm)
+      exit = within(fan.place(run_mm), cells)
+      far = Station { run_mm, height_mm: @height_at(exit) }
+      if @is_dimmed_by(block) {
+        length = run_mm - near.run_mm
+        stretch = Stretch {
+          near,
+          far,
+          sag_mm: block.twist * fan.heading.x * fan.heading.y * length * length,
+        }
+
+        is_smooth = level == 0 or @is_plain(block, near, tolerance)
+        margin_mm = stretch.sag_mm.abs() / 4.0
+          + if is_smooth { 0.0 } else { 2.0 * block.roughness_mm }
+        while passed > 0 and not stretch.is_under(slopes[passed - 1], margin_mm) { passed -= 1 }
+        while passed < slopes.size and stretch.is_under(slopes[passed], margin_mm) { passed += 1 }
+        if not is_smooth
+            and passed < slopes.size
+            and not stretch.is_over(slopes[passed], margin_mm) {
+          level -= 1
+          continue
+        }
+
+        for k in passed..slopes.size {
+          if stretch.is_over(slopes[k], margin_mm) { break }
+          if lights[k] == 0.0 { continue }
+          lights[k] *= stretch.passes(slopes[k], run => @passes(fan.place(run), cells))
+          if lights[k] == 0.0 { lit -= 1 }
+        }
+      }
+
+      if lit == 0 or run_mm > last_mm { return }
+      near = far
+      if to_side <= to_end {
+        x = across.after(cells.left, cells.right) else return
+        y = down.onward(y, exit.y, cells.top, cells.bottom)
+      } else {
+        x = across.onward(x, exit.x, cells.left, cells.right)
+        y = down.after(cells.top, cells.bottom) else return
+      }
+
+      break
+    }
+  }
+}
+
+inline fn Surface.height_at(self, place: Point) -> F64 { @lift_mm + @curl.relief.height_at(place) }
+
+// Whether rays can cross the block in one step.
+inline fn Surface.is_plain(self, block: Block, near: Station, tolerance: F64) -> Bool {
+  not @is_dimmed_by(block)
+    or block.roughness_mm <= tolerance * greater(near.run_mm, @lift_mm + block.low_mm)
+}
+
+inline fn within(place: Point, cells: Window) -> Point {
+  Point {
+    x: lesser(greater(place.x, F64(cells.left)), F64(cells.right)),
+    y: lesser(greater(place.y, F64(cells.top)), F64(cells.bottom)),
+  }
+}
+
+// These are quicker than `min` and `max`, which look for NaNs.
+pub inline fn lesser(a: F64, b: F64) -> F64 {
+  if a < b { a } else { b }
+}
+
+pub inline fn greater(a: F64, b: F64) -> F64 {
+  if a > b { a } else { b }
+}
+
+// How a fan goes through the columns, or through the rows.
+type Axis { start: F64, is_forward: Bool, mm_per_cell: F64, size: Side }
+
+inline fn Axis.new(start: F64, heading: F64, size: Side) -> Axis {
+  // A fan that runs along the other axis gets to no border, and an infinity could make a NaN.
+  Axis {
+    start,
+    is_forward: heading >= 0.0,
+    mm_per_cell: 1.0 / greater(heading.abs(), 1e-100),
+    size,
+  }
+}
+
+// How far the fan runs before it's within the shape's rims.
+inline fn Axis.entry(self) -> F64 {
+  @mm_per_cell * if @is_forward { -@start } else { @start - F64(@size) }
+}
+
+// How far it runs before it leaves the cells `first..end`.
+inline fn Axis.exit(self, first: Size, end: Size) -> F64 {
+  @mm_per_cell * if @is_forward { F64(end) - @start } else { @start - F64(first) }
+}
+
+// The cell that comes after those, unless that's beyond the rim.
+inline fn Axis.after(self, first: Size, end: Size) -> Size? {
+  next = if @is_forward { end } else { first - 1 }
+  if 0 <= next < @size { next } else { none }
+}
+
+// The one of those cells that's at `place`. Rounding can't take it back past the cell `from`.
+inline fn Axis.onward(self, from: Size, place: F64, first: Size, end: Size) -> Size {
+  require first <= from < end
+
+  if @is_forward { place.to_int_clamped(from, end - 1) } else { place.to_int_clamped(first, from) }
+}
+
+// The surface's height above the paper, where a fan has run some way.
+type Station { run_mm: F64, height_mm: F64 }
+
+// It's above 0 if a ray is over the surface there.
+inline fn Station.lead(self, slope: F64, margin_mm: F64 = 0.0) -> F64 {
+  @run_mm - slope * (@height_mm + margin_mm)
+}
+
+// The surface between two stations is a parabola, whose middle is a quarter of `sag_mm` below the
+// straight line.
+type Stretch { near: Station, far: Station, sag_mm: F64 }
+
+// Whether that line is more than a margin under a ray all the way.
+inline fn Stretch.is_under(self, slope: F64, margin_mm: F64) -> Bool {
+  (@near.lead(slope, margin_mm) > 0.0) & (@far.lead(slope, margin_mm) > 0.0)
+}
+
+inline fn Stretch.is_over(self, slope: F64, margin_mm: F64) -> Bool {
+  (@near.lead(slope, -margin_mm) <= 0.0) & (@far.lead(slope, -margin_mm) <= 0.0)
+}
+
+// The fraction of a ray's light that gets past, given what the surface passes after each run.
+inline fn Stretch.passes(self, slope: F64, clearness_at: fn(F64) -> F32) -> F32 {
+  // At a fraction t of the way, the ray's lead is a t^2 + b t + before.
+  (before, after) = (@near.lead(slope), @far.lead(slope))
+  a = -slope * @sag_mm
+  b = after - before - a
+  (discriminant, length) = (b * b - 4.0 * a * before, @far.run_mm - @near.run_mm)
+  root = greater(discriminant, 0.0).sqrt()
+  q = -0.5 * if b >= 0.0 { b + root } else { b - root }
+  if (before > 0.0) != (after > 0.0) {
+    t = if (after > 0.0) == (b >= 0.0) { before / q } else { q / a }
+    return clearness_at(@near.run_mm + t * length)
+  }
+
+  // It may cross and come back.
+  if discriminant > 0.0 and (a > 0.0) == (before > 0.0) and 0.0 < -b / a < 2.0 {
+    return clearness_at(@near.run_mm + before / q * length)
+      * clearness_at(@near.run_mm + q / a * length)
+  }
+
+  1.0
+}
