@@ -150,6 +150,27 @@ pub inline fn Curl.block(self, level: Level, x: Size, y: Size) -> Block {
   }
 }
 
+// The greatest height of all.
+pub fn Curl.high_mm(self) -> F64 { @block(@top_level(), 0, 0).high_mm }
+
+// Tests some blocks that cover a window. They reach beyond it by less than an eighth of its size.
+pub inline fn Curl.any_block(self, window: Window, test: fn(Block) -> Bool) -> Bool {
+  require window.right <= @cells().width, window.bottom <= @cells().height
+
+  if window.left >= window.right or window.top >= window.bottom { return false }
+
+  var level: Level = 0
+  side = max(window.right - window.left, window.bottom - window.top)
+  while level < @top_level() and side >> level >= 16 { level += 1 }
+  for y in window.top >> level << level..window.bottom by 1 << level {
+    for x in window.left >> level << level..window.right by 1 << level {
+      if test(@block(level, x, y)) { return true }
+    }
+  }
+
+  false
+}
+
 fn Curl.next_layer(self, level: Level) -> Layer {
   require level == @top_level() + 1
 

@@ -136,6 +136,11 @@ pub fn Cutout.hovers(self) -> Bool { not @is_on_paper() and @curl is none }
 
 pub fn Cutout.lift_mm(self) -> F64 { @placement.pose.lift_mm }
 
+// How far its highest point is above the paper.
+pub fn Cutout.top_mm(self) -> F64 {
+  if @curl is some(curl) { @lift_mm() + curl.high_mm() } else { @lift_mm() }
+}
+
 pub fn Cutout.center(self) -> Point { Point { x: @placement.pose.x_mm, y: @placement.pose.y_mm } }
 
 // How far its corners are from its center.

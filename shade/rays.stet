@@ -29,4 +29,20 @@ pub fn spread(count: Size) -> List<Ray> {
   })
 }
 
+// The same in `count` bundles, each of whose rays have one start and lean the same way.
+pub fn spread_in_fans(count: Size) -> List<Bundle> {
+  List.filled_by(count, i => {
+    n = F64(i) + 0.5
+    (angle, shift) = (tau * n / F64(count), around_zero(n * 0.381966011250105) + 0.5)
+    start = Point { x: around_zero(n * 0.754877666246693), y: around_zero(n * 0.569840290998053) }
+    var bundle = [Ray { start, slope: start }; 16]
+    for k in 0..16 {
+      radius = ((F64(k) + shift) / 16.0).sqrt()
+      bundle[k].slope = Point { x: radius * angle.cos(), y: radius * angle.sin() }
+    }
+
+    bundle
+  })
+}
+
 fn around_zero(turns: F64) -> F64 { turns - turns.floor() - 0.5 }

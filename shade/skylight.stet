@@ -1,26 +1,32 @@
 // How much of an evenly bright sky the lifted cutouts hide from each pixel. Rays are traced through
 // all of them at once, since each can only hide what the others leave.
 
+import arrays
 import parallel
+import ./curled { Curled }
 import ./cutout { Cutout }
 import ./grid { Grid, Point, Window }
-import ./rays { Ray }
+import ./rays { Bundle, Ray }
+import ./surface { Fan }
 
 // No ray is more slanted than this. The 0.25% of the light from lower down is shared among them.
 const max_slope = 20.0
 
 // Rays that each bring the same light to level paper, from the steepest to the most slanted.
-fn sky_rays(count: Size) -> List<Ray> {
+fn sky_rays(count: Size) -> List<Ray> { rays.spread(count).map(toward_sky) }
+
+fn toward_sky(in_disc: Ray) -> Ray {
   max_sine = max_slope / (1.0 + max_slope * max_slope).sqrt()
-  rays.spread(count).map(ray => {
-    level = ray.slope.times(max_sine)
-    Ray { ..ray, slope: level.times(1.0 / (1.0 - level.squared()).sqrt()) }
-  })
+  level = in_disc.slope.times(max_sine)
+  Ray { ..in_disc, slope: level.times(1.0 / (1.0 - level.squared()).sqrt()) }
 }
 
 const few_rays = sky_rays(1024)
 const more_rays = sky_rays(2048)
 const most_rays = sky_rays(4096)
+
+// Rays that lean the same way can share one walk along a curled cutout.
+const fans = rays.spread_in_fans(256).map(bundle => arrays.map(bundle, toward_sky))
 
 // The more cells that a sample sees, the more rays it takes to average them. These kept the
 // standard error under 1% on random, checkered and striped meshes of every fineness.
@@ -48,8 +54,8 @@ pub fn Strip.new(cutouts: [Cutout?], paper: Grid, index: Size) -> Strip {
   var shading = List<(read Cutout, Window)>()
   for slot in cutouts {
     cutout = slot else continue
-    if not cutout.hovers() { continue }
-    mm = max_slope * cutout.lift_mm()
+    if cutout.is_flat() { continue }
+    mm = max_slope * cutout.top_mm()
     window = cutout.window(paper, Point { x: 0.0, y: 0.0 }, Point { x: mm, y: mm })
     if window.top < bottom and top < window.bottom { shading.push((cutout, window)) }
   }
@@ -84,7 +90,8 @@ fn step_mm(steps: Steps, paper: Grid) -> F64 { F64(tile_side) / F64(steps) * pap
 fn trace_tile(tile: Window, cutouts: [read Cutout], paper: Grid) -> List<F32> {
   require 0 <= tile.right - tile.left <= tile_side, 0 <= tile.bottom - tile.top <= tile_side
 
-  steps = steps_for(tile, cutouts, paper)
+  (level, curled) = (cutouts.filter(cutout => cutout.hovers()), cutouts.filter_map(Curled.of))
+  steps = steps_for(tile, level, curled, paper)
   (width, height) = (tile.right - tile.left, tile.bottom - tile.top)
   samples = Grid {
     width: max(width - 1, 0) * steps / tile_side + 2,
@@ -93,7 +100,12 @@ fn trace_tile(tile: Window, cutouts: [read Cutout], paper: Grid) -> List<F32> {
   }
 
   corner = paper.center(tile.left, tile.top).minus(samples.center(0, 0))
-  hidden = trace(samples, corner, cutouts)
+  hidden = if curled.is_empty() {
+    trace(samples, corner, level)
+  } else {
+    trace_fans(samples, corner, level, curled)
+  }
+
   var pixels = List.filled(tile_side * tile_side, F32(0))
   for y in 0..height {
     for x in 0..width {
@@ -111,20 +123,28 @@ fn trace_tile(tile: Window, cutouts: [read Cutout], paper: Grid) -> List<F32> {
 }
 
 // A cutout's shadow changes little over a quarter of its lift, or where it has no edge near. Edges
-// at different heights can close a gap between them abruptly, so they need twice the samples.
-fn steps_for(tile: Window, cutouts: [read Cutout], paper: Grid) -> Steps {
+// at different heights can close a gap between them abruptly, so they need twice the samples. So
+// does any part of a curled cutout, since it may have folds.
+fn steps_for(tile: Window, cutouts: [read Cutout], curled: [Curled], paper: Grid) -> Steps {
   edge_lifts = cutouts.filter_map(cutout => {
     if has_edge_near(tile, cutout, 2.0 * cutout.lift_mm(), paper) { cutout.lift_mm() } else { none }
   })
 
-  samples_per_lift = if edge_lifts.min() == edge_lifts.max() { 4.0 } else { 8.0 }
+  samples_per_lift = if curled.is_empty() and edge_lifts.min() == edge_lifts.max() {
+    4.0
+  } else {
+    8.0
+  }
+
   for steps in step_counts {
     mm = step_mm(steps, paper)
     is_smooth = cutouts.all(cutout => {
       mm * samples_per_lift <= cutout.lift_mm() or not has_edge_near(tile, cutout, 2.0 * mm, paper)
     })
 
-    if is_smooth { return steps }
+    if is_smooth and not curled.any(leaf => is_near(tile, leaf, mm * samples_per_lift, paper)) {
+      return steps
+    }
   }
 
   tile_side
@@ -137,42 +157,59 @@ fn has_edge_near(tile: Window, cutout: Cutout, margin_mm: F64, paper: Grid) -> B
   cutout.contrast(first.midway_to(last), Point { x: mm, y: mm }) > 0.0
 }
 
+// Whether a raised part of a curled cutout may be within `margin_mm` of the tile.
+fn is_near(tile: Window, curled: Curled, margin_mm: F64, paper: Grid) -> Bool {
+  (first, last) = (paper.center(tile.left, tile.top), paper.center(tile.right, tile.bottom))
+  reach_mm = max(last.x - first.x, last.y - first.y) / 2.0 + margin_mm
+  curled.is_low_over(first.midway_to(last), reach_mm, margin_mm)
+}
+
 // A cutout as some samples see it. A ray from any of them misses it, unless the same ray from their
 // middle comes within `radius_mm` of the place that's `toward` from there. That takes
 // `least_slope`.
 type Sight { cutout: read Cutout, toward: Point, radius_mm: F64, least_slope: F64 }
+
+// The samples' top left corner is at `corner` on the paper.
+fn Sight.new(cutout: Cutout, samples: Grid, corner: Point) -> Sight {
+  (first, last) = (samples.center(0, 0), samples.center(samples.width - 1, samples.height - 1))
+  toward = cutout.center().minus(corner.plus(first.midway_to(last)))
+  radius_mm = cutout.radius_mm() + last.minus(first).length() / 2.0 + samples.pitch_mm
+  Sight { cutout, toward, radius_mm, least_slope: (toward.length() - radius_mm) / cutout.top_mm() }
+}
+
+// Most rays are steep, so with the sights in this order, a crowd of distant cutouts costs little.
+fn sights_of(cutouts: [read Cutout], samples: Grid, corner: Point) -> List<Sight> {
+  var sights = List<Sight>()
+  for cutout in cutouts { sights.push(Sight.new(cutout, samples, corner)) }
+  sights.sort_by(sight => sight.least_slope)
+  sights
+}
+
+// Dims one ray from each sample, by cutouts that aren't curled.
+inline fn filter_ray(edit lights: [F32], ray: Ray, sights: [Sight], samples: Grid, corner: Point) {
+  require lights.size == samples.width * samples.height
+
+  slope = ray.slope.length()
+  for sight in sights {
+    if sight.least_slope > slope { break }
+    offset = ray.offset(samples.pitch_mm, sight.cutout.lift_mm())
+    if offset.minus(sight.toward).squared() <= sight.radius_mm * sight.radius_mm {
+      sight.cutout.filter_grid(edit lights, samples, corner.plus(offset))
+    }
+  }
+}
 
 // Returns the fraction of the sky that's hidden from each cell of `samples`, whose top left corner
 // is at `corner` on the paper. The rays start all over a cell, so that a finer moire is averaged.
 simd fn trace(samples: Grid, corner: Point, cutouts: [read Cutout]) -> List<F32> {
   claim result.size == samples.width * samples.height
 
-  (first, last) = (samples.center(0, 0), samples.center(samples.width - 1, samples.height - 1))
-  middle = corner.plus(first.midway_to(last))
-  var sights = List<Sight>()
-  for cutout in cutouts {
-    toward = cutout.center().minus(middle)
-    radius_mm = cutout.radius_mm() + last.minus(first).length() / 2.0 + samples.pitch_mm
-    least_slope = (toward.length() - radius_mm) / cutout.lift_mm()
-    sights.push(Sight { cutout, toward, radius_mm, least_slope })
-  }
-
-  // Most rays are steep, so a crowd of distant cutouts costs little.
-  sights.sort_by(sight => sight.least_slope)
-
+  sights = sights_of(cutouts, samples, corner)
   all_rays = rays_for(cutouts, samples)
   var lights = List.filled(samples.width * samples.height, F32(1))
   var hidden = List.filled(lights.size, F32(0))
   for ray in all_rays {
-    slope = ray.slope.length()
-    for sight in sights {
-      if sight.least_slope > slope { break }
-      offset = ray.offset(samples.pitch_mm, sight.cutout.lift_mm())
-      if offset.minus(sight.toward).squared() <= sight.radius_mm * sight.radius_mm {
-        sight.cutout.filter_grid(edit lights, samples, corner.plus(offset))
-      }
-    }
-
+    filter_ray(edit lights, ray, sights, samples, corner)
     for k in 0..lights.size {
       hidden[k] += 1.0 - lights[k]
       lights[k] = 1.0
@@ -180,6 +217,63 @@ simd fn trace(samples: Grid, corner: Point, cutouts: [read Cutout]) -> List<F32>
   }
 
   hidden.map(total => total / F32(all_rays.size))
+}
+
+// The same, where some of the cutouts are curled.
+simd fn trace_fans(
+  samples: Grid,
+  corner: Point,
+  level: [read Cutout],
+  curled: [Curled],
+) -> List<F32> {
+  claim result.size == samples.width * samples.height
+
+  sights = sights_of(level, samples, corner)
+  var past_curls = List.filled(samples.width * samples.height, [F32(1); 16])
+  var lights = List.filled(past_curls.size, F32(1)), hidden = List.filled(past_curls.size, F32(0))
+  for fan in fans {
+    for leaf in curled { filter_fan(edit past_curls, fan, leaf, samples, corner) }
+    for k, ray in fan {
+      for i in 0..lights.size { lights[i] = replace(edit past_curls[i][k], 1.0) }
+      filter_ray(edit lights, ray, sights, samples, corner)
+      for i in 0..lights.size { hidden[i] += 1.0 - lights[i] }
+    }
+  }
+
+  hidden.map(total => total / F32(16 * fans.size))
+}
+
+// Wrinkles that are lower than this fraction of their distance move too little of the sky to
+// matter.
+const slight_roughness = 0.02
+
+// Dims a fan of rays from each sample.
+simd fn filter_fan(
+  edit lights: [[F32; 16]],
+  rays: Bundle,
+  curled: Curled,
+  samples: Grid,
+  corner: Point,
+) {
+  require lights.size == samples.width * samples.height
+
+  slopes = arrays.map(rays, ray => ray.slope.length())
+  way = rays[15].slope.times(1.0 / slopes[15])
+  sight = Sight.new(curled.cutout, samples, corner)
+  (ahead_mm, aside_mm) = (
+    way.x * sight.toward.x + way.y * sight.toward.y,
+    way.x * sight.toward.y - way.y * sight.toward.x,
+  )
+  if sight.least_slope > slopes[15] or max(-ahead_mm, aside_mm.abs()) > sight.radius_mm { return }
+
+  (origin, heading) = (corner.plus(rays[0].start.times(samples.pitch_mm)), curled.in_cells(way))
+  (surface, top_mm) = (curled.surface(), curled.cutout.top_mm())
+  for y in 0..samples.height {
+    for x in 0..samples.width {
+      fan = Fan { start: curled.cutout.locate(origin.plus(samples.center(x, y))), heading, slopes }
+      surface.filter(edit lights[y * samples.width + x], fan, 0.0, top_mm, slight_roughness)
+    }
+  }
 }
 
 // The sample that's at or before a pixel, and how far the pixel is toward the next.

@@ -7,6 +7,7 @@ import ../light/sun { Site }
 import ../problem { Problem }
 import ../shade/cutout { Pose, Shape }
 import ../sunprint { Paper, Print }
+import ../units { sun_second }
 
 // How many percentage points a share may be off by in each weather.
 table Weather | cover: F64 | points: F64 {
@@ -82,6 +83,81 @@ test "the flat half of a leaf prints a crisp white" {
   shares = Sheet { width: 50, weather: each(Weather.all) }.shares([hinge()])
   expect shares[5..25].all(share => share == 0.0)
   expect shares[4].is_near(99.4, 6.0) and shares[40] > 0.0
+}
+
+// The same surface, with `count` by `count` cells in place of each one.
+fn Leaf.divided(self, count: Size) -> Leaf {
+  (width, height) = (@shape.width * count, @shape.height * count)
+  heights = List.filled_by((width + 1) * (height + 1), i => {
+    (x, y) = (i % (width + 1), i / (width + 1))
+    (column, row) = (min(x / count, @shape.width - 1), min(y / count, @shape.height - 1))
+    (across, down) = (F64(x - column * count) / F64(count), F64(y - row * count) / F64(count))
+    [row, row + 1].sum(side => {
+      [left, right] =
+        @heights[side * (@shape.width + 1) + column..][..2] else panic("a cell's side")
+      (left + (right - left) * across) * if side == row { 1.0 - down } else { down }
+    })
+  })
+
+  Leaf {
+    shape: cells(width, height, @shape.cell_mm / F64(count), @shape.opacity[0]),
+    heights,
+    pose: @pose,
+  }
+}
+
+test "a ramp hides the same sky in one cell or many, and twice over under a card that it hides" {
+  card = Leaf {
+    shape: cells(1, 1, 56.0),
+    heights: [0.0, 0.0, 0.0, 0.0],
+    pose: at(0.5, 0.5, lift_mm: 30.0),
+  }
+
+  expect Sheet {}.shares([ramp().divided(each(1, 40))])[0].is_near(20.3, 6.0)
+  expect Sheet {}.shares([ramp(), ramp(), card])[0].is_near(20.3, 6.0)
+}
+
+test "a cell with one corner raised is twisted" {
+  leaf = Leaf { ..ramp(), heights: [0.0, 0.0, 0.0, 40.0] }
+  expect Sheet {}.shares([leaf.divided(each(1, 40))])[0].is_near(21.1, 6.0)
+}
+
+test "a curl stays with its cutout when that's turned or lifted" {
+  sheet = Sheet {}
+  var print = sheet.under([Leaf { ..ramp(), pose: at(-14.5, 0.5) }])
+  expect sheet.expose(edit print)[0].is_near(46.7, 6.0)
+  print.move_cutout(0, at(-14.5, 0.5, angle: 180.0))
+  expect sheet.expose(edit print)[0].is_near(7.6, 6.0)
+  print.move_cutout(0, at(-14.5, 0.5, angle: 180.0, lift_mm: 10.0))
+  expect sheet.expose(edit print)[0].is_near(47.7, 6.0)
+}
+
+test "the sky creeps in under the raised half of a leaf, and under all of it once it's lifted" {
+  shares = Sheet { width: 50 }.shares([hinge()])
+  expect shares[30].is_near(11.6, 6.0) and shares[40].is_near(37.9, 6.0)
+  expect Sheet { width: 50 }.shares([hinge(lift_mm: 5.0)])[15].is_near(16.7, 6.0)
+}
+
+test "a forecast under a ramp comes true, however the time is divided" {
+  var print = Sheet {}.under([ramp()])
+  print.mark([1], 10 * sun_second)
+  var watched = copy print
+  forecast = print.forecast_stop(3600)
+  print.expose(600)
+  for _ in 0..600 { watched.expose(1) }
+  expect forecast is not none and print.suggested_stop() == forecast
+  expect watched.suggested_stop() == forecast and watched.doses() == print.doses()
+}
+
+test "a ramp that wilts flat keeps the light that got under it, and lets in no more" {
+  var print = Sheet {}.under([ramp()])
+  print.mark([1], 10 * sun_second)
+  print.expose(30)
+  dose = print.doses()[0]
+  print.curl_cutout(0, [0.0, 0.0, 0.0, 0.0])
+  expect print.forecast_stop(3000) == none
+  print.expose(3000)
+  expect dose > 0 and print.doses()[0] == dose
 }
 
 test "a curl of all zeros gives exactly the doses of no curl, even in place of another" {

@@ -1,6 +1,7 @@
 // Checks the light under several cutouts against rays that are traced through the shapes and poses
 // as they were given. It shares none of the library's geometry.
 
+import arrays
 import math { tau }
 import ../color/curve { Patch }
 import ../color/pigment { Color }
@@ -16,16 +17,60 @@ const ray_count = 1000
 
 // A direction, with x to the paper's right, y toward its bottom edge, and z up.
 type Ray { x: F64, y: F64, z: F64 }
-type Leaf { shape: Shape, pose: Pose }
+
+// It has no heights unless it's curled.
+type Leaf { shape: Shape, pose: Pose, heights: List<F64> = [] }
 
 // The fraction of the light along a ray from (x, y) on the paper that gets through the leaf.
 fn Leaf.passes(self, x: F64, y: F64, ray: Ray) -> F64 {
+  if not @heights.is_empty() { return @raised_cells_pass(x, y, ray) }
+
   dx = x + @pose.lift_mm * ray.x / ray.z - @pose.x_mm
   dy = y + @pose.lift_mm * ray.y / ray.z - @pose.y_mm
   (cells, angle) = (dx.hypot(dy) / @shape.cell_mm, dy.atan2(dx) - @pose.angle.to_radians())
   column = (cells * angle.cos() + F64(@shape.width) / 2.0).floor().to_int(0, @shape.width - 1)
   row = (cells * angle.sin() + F64(@shape.height) / 2.0).floor().to_int(0, @shape.height - 1)
   1.0 - F64(@shape.opacity[(row else return 1.0) * @shape.width + (column else return 1.0)]) / 255.0
+}
+
+// A point of the paper, in cells from the shape's top left corner.
+fn Leaf.place(self, x: F64, y: F64) -> (F64, F64) {
+  (dx, dy) = (x - @pose.x_mm, y - @pose.y_mm)
+  (cells, angle) = (dx.hypot(dy) / @shape.cell_mm, dy.atan2(dx) - @pose.angle.to_radians())
+  (cells * angle.cos() + F64(@shape.width) / 2.0, cells * angle.sin() + F64(@shape.height) / 2.0)
+}
+
+// The heights above the paper of a cell's top corners, and then of its bottom ones.
+fn Leaf.corners(self, cell: Int) -> [F64; 4] {
+  first = cell + cell / @shape.width
+  below = first + @shape.width + 1
+  arrays.map([first, first + 1, below, below + 1], i => @pose.lift_mm + (@heights.get(i) else 0.0))
+}
+
+fn Leaf.lies_flat(self, cell: Int) -> Bool { @corners(cell) == [0.0; 4] }
+
+// Solves for the heights at which the ray meets each cell.
+fn Leaf.raised_cells_pass(self, x: F64, y: F64, ray: Ray) -> F64 {
+  (start, higher) = (@place(x, y), @place(x + ray.x / ray.z, y + ray.y / ray.z))
+  (du, dv) = (higher.0 - start.0, higher.1 - start.1)
+  var light = 1.0
+  for cell, opacity in @shape.opacity {
+    if @lies_flat(cell) { continue }
+    (u, v, h) =
+      (start.0 - F64(cell % @shape.width), start.1 - F64(cell / @shape.width), @corners(cell))
+    (across, down, twist) = (h[1] - h[0], h[2] - h[0], h[3] - h[2] - h[1] + h[0])
+    a = twist * du * dv
+    b = across * du + down * dv + twist * (u * dv + v * du) - 1.0
+    c = h[0] + across * u + down * v + twist * u * v
+    q = -(b + (b * b - 4.0 * a * c).sqrt().copysign(b)) / 2.0
+    for z in [c / q, q / a] {
+      if z > 0.0 and 0.0 <= u + du * z < 1.0 and 0.0 <= v + dv * z < 1.0 {
+        light *= 1.0 - F64(opacity) / 255.0
+      }
+    }
+  }
+
+  light
 }
 
 // Points that are spread evenly over a disc of radius 1.
@@ -66,7 +111,7 @@ fn traced(leaves: [Leaf], pixel: Int, rays: [Ray]) -> F64 {
     dy = (F64(k) * 0.5698402909980532).floor_mod(1.0) - 0.5
     var light = 1.0
     for leaf in leaves {
-      spread = if leaf.pose.lift_mm == 0.0 { 0.0 } else { 1.0 }
+      spread = if leaf.pose.lift_mm == 0.0 and leaf.heights.is_empty() { 0.0 } else { 1.0 }
       light *= leaf.passes(x + spread * dx, y + spread * dy, ray)
     }
 
@@ -83,7 +128,11 @@ fn doses(leaves: [Leaf], site: Site, cover: F64) -> List<F64> {
   paper = Paper { width: side, height: side, pixel_mm: 1.0, coating, white }
   var print = Print.new(paper, [Patch { dose: 1, depth: 1.0 }], site)
   print.add_cloud(Cloud { start: 0, end: 30, cover })
-  for leaf in leaves { _ = print.add_cutout(leaf.shape, leaf.pose) }
+  for leaf in leaves {
+    id = print.add_cutout(leaf.shape, leaf.pose)
+    if not leaf.heights.is_empty() { print.curl_cutout(id, leaf.heights) }
+  }
+
   print.expose(30)
   print.doses().map(dose => F64(dose) / F64(sun_second))
 }
@@ -364,4 +413,39 @@ test "any stack of flat films passes the product of their shares, to the nearest
 
   site = site_at(0, 0)
   expect (doses(films, site, 0.0)[0] / doses([], site, 0.0)[0]).is_near(expected, 0.00051)
+}
+
+// A leaf whose corners are from 0.25 to 16 mm above its lift.
+type Bent { leaf: Drawn, corners: [u8; 12], is_lifted: Bool }
+
+fn Bent.at(self, site: Site) -> Leaf {
+  heights = List.filled_by(12, i => F64((Int(@corners[i]) * 37 + i * i * 11) % 8 + 1).powi(2) / 4.0)
+  lift_mm = if @is_lifted { @leaf.lift_mm } else { 0 }
+  level = @leaf.at(lift_mm + 4, site)
+  Leaf { ..level, pose: Pose { ..level.pose, lift_mm: F64(lift_mm) }, heights }
+}
+
+// A pixel in each row and in each column.
+const some_pixels = List.filled_by(side, y => y * side + y * 5 % side)
+
+test "under curled leaves among others, a pixel gets the share of the sky that rays do" (
+  bent: [Bent; 2],
+  others: [Drawn; 2],
+  count: Small,
+  bearing: i8,
+) {
+  set_time_limit(120s)
+
+  (site, rays) = (site_at(0, bearing), sky_rays())
+  all = [
+    bent[0].at(site),
+    others[0].at(others[0].lift_mm, site),
+    bent[1].at(site),
+    others[1].at(0, site),
+  ]
+  leaves = all[..[1, 2, 4][count]]
+  (overcast, open) = (doses(leaves, site, 1.0), doses([], site, 1.0)[0])
+  for i in some_pixels {
+    expect (overcast[i] / open).is_near(traced(leaves, i, rays), 0.06)
+  }
 }
