@@ -5,8 +5,9 @@ import parallel
 import ../light/exposure { View }
 import ../light/sun { Sun }
 import ../units { Fraction }
+import ./curled { Curled }
 import ./cutout { Cutout, opaque }
-import ./grid { Band, Grid, Window }
+import ./grid { Band, Grid, Point, Window }
 import ./seams { Neighbors, is_in_seam }
 import ./skylight { Strip, tile_side }
 import ./sunlight { SunShadows }
@@ -44,6 +45,7 @@ pub spec fn after_contact_shadow(
     return View { sun: 0, sky: 0 }
   }
 
+  if is_left_to_rays(cutout, opacity, center, paper) { return view }
   View { sun: filtered(view.sun, opacity), sky: filtered(view.sky, opacity) }
 }
 
@@ -108,8 +110,14 @@ pub fn cast_contact_shadow(cutout: Cutout, neighbors: Neighbors, band: Band, edi
       return View { sun: 0, sky: 0 }
     }
 
+    if is_left_to_rays(cutout, opacity, paper.center(x, y), paper) { return view }
     View { sun: filtered(view.sun, opacity), sky: filtered(view.sky, opacity) }
   })
+}
+
+// Whether a translucent flat cell that's over a pixel's center is traced with the raised ones.
+inline fn is_left_to_rays(cutout: Cutout, opacity: u8, center: Point, paper: Grid) -> Bool {
+  Curled.of(cutout) is some(curled) and 0 < opacity < opaque and curled.is_on_line(center, paper)
 }
 
 fn filtered(light: Fraction, opacity: u8) -> Fraction {

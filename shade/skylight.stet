@@ -103,7 +103,7 @@ fn trace_tile(tile: Window, cutouts: [read Cutout], paper: Grid) -> List<F32> {
   hidden = if curled.is_empty() {
     trace(samples, corner, level)
   } else {
-    trace_fans(samples, corner, level, curled)
+    trace_fans(samples, corner, level, curled, paper)
   }
 
   var pixels = List.filled(tile_side * tile_side, F32(0))
@@ -225,14 +225,16 @@ simd fn trace_fans(
   corner: Point,
   level: [read Cutout],
   curled: [Curled],
+  paper: Grid,
 ) -> List<F32> {
   claim result.size == samples.width * samples.height
 
   sights = sights_of(level, samples, corner)
+  leaves = curled.map(leaf => CurledSight.new(leaf, samples, corner, paper))
   var past_curls = List.filled(samples.width * samples.height, [F32(1); 16])
   var lights = List.filled(past_curls.size, F32(1)), hidden = List.filled(past_curls.size, F32(0))
   for fan in fans {
-    for leaf in curled { filter_fan(edit past_curls, fan, leaf, samples, corner) }
+    for leaf in leaves { leaf.filter_fan(edit past_curls, fan, samples, corner) }
     for k, ray in fan {
       for i in 0..lights.size { lights[i] = replace(edit past_curls[i][k], 1.0) }
       filter_ray(edit lights, ray, sights, samples, corner)
@@ -247,31 +249,41 @@ simd fn trace_fans(
 // matter.
 const slight_roughness = 0.02
 
+// A curled cutout as some samples see it, and which of them are on the line where it leaves the
+// paper. Any that are, are pixels.
+type CurledSight { curled: Curled, sight: Sight, is_on_line: List<Bool> }
+
+fn CurledSight.new(curled: Curled, samples: Grid, corner: Point, paper: Grid) -> CurledSight {
+  is_on_line = List.filled_by(samples.width * samples.height, i => {
+    curled.is_on_line(corner.plus(samples.center(i % samples.width, i / samples.width)), paper)
+  })
+
+  CurledSight { curled, sight: Sight.new(curled.cutout, samples, corner), is_on_line }
+}
+
 // Dims a fan of rays from each sample.
-simd fn filter_fan(
+simd fn CurledSight.filter_fan(
+  self,
   edit lights: [[F32; 16]],
   rays: Bundle,
-  curled: Curled,
   samples: Grid,
   corner: Point,
 ) {
-  require lights.size == samples.width * samples.height
+  require lights.size == samples.width * samples.height, @is_on_line.size == lights.size
 
   slopes = arrays.map(rays, ray => ray.slope.length())
-  way = rays[15].slope.times(1.0 / slopes[15])
-  sight = Sight.new(curled.cutout, samples, corner)
-  (ahead_mm, aside_mm) = (
-    way.x * sight.toward.x + way.y * sight.toward.y,
-    way.x * sight.toward.y - way.y * sight.toward.x,
-  )
-  if sight.least_slope > slopes[15] or max(-ahead_mm, aside_mm.abs()) > sight.radius_mm { return }
+  (way, toward) = (rays[15].slope.times(1.0 / slopes[15]), @sight.toward)
+  (behind_mm, aside_mm) =
+    (-way.x * toward.x - way.y * toward.y, way.x * toward.y - way.y * toward.x)
+  if @sight.least_slope > slopes[15] or max(behind_mm, aside_mm.abs()) > @sight.radius_mm { return }
 
-  (origin, heading) = (corner.plus(rays[0].start.times(samples.pitch_mm)), curled.in_cells(way))
-  (surface, top_mm) = (curled.surface(), curled.cutout.top_mm())
+  (origin, heading) = (corner.plus(rays[0].start.times(samples.pitch_mm)), @curled.in_cells(way))
+  top_mm = @curled.cutout.top_mm()
   for y in 0..samples.height {
     for x in 0..samples.width {
-      fan = Fan { start: curled.cutout.locate(origin.plus(samples.center(x, y))), heading, slopes }
-      surface.filter(edit lights[y * samples.width + x], fan, 0.0, top_mm, slight_roughness)
+      i = y * samples.width + x
+      fan = Fan { start: @curled.cutout.locate(origin.plus(samples.center(x, y))), heading, slopes }
+      @curled.surface(@is_on_line[i]).filter(edit lights[i], fan, 0.0, top_mm, slight_roughness)
     }
   }
 }

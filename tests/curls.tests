@@ -138,6 +138,56 @@ test "the sky creeps in under the raised half of a leaf, and under all of it onc
   expect Sheet { width: 50 }.shares([hinge(lift_mm: 5.0)])[15].is_near(16.7, 6.0)
 }
 
+const fine_mm = 25.4 / 300.0
+
+// It leaves the paper `x_mm` from the left edge.
+fn film(x_mm: F64, angle: F64) -> Leaf {
+  Leaf {
+    shape: cells(2, 1, 200.0, 128),
+    heights: [0.0, 0.0, 50.0, 0.0, 0.0, 50.0],
+    pose: at(x_mm, 0.0, angle),
+  }
+}
+
+test "a film prints no line where it leaves the paper" {
+  sheet = Sheet { width: 24, pixel_mm: fine_mm }
+  leaf = film(each(1.0, 11.2 * fine_mm, 11.5 * fine_mm, 12.0 * fine_mm), each(0.0, 180.0, 33.0))
+  for share in sheet.shares([leaf]) { expect share.is_near(50.0, sheet.weather.points) }
+}
+
+test "an opaque leaf prints no line where it leaves the paper" {
+  sheet = Sheet { width: 24, pixel_mm: fine_mm }
+  leaf = Leaf {
+    ..film(each(11.3, 11.7) * fine_mm, each(0.0, 180.0, 33.0)),
+    shape: cells(2, 1, 200.0),
+  }
+
+  for share in sheet.shares([leaf]) { expect share <= 2.0 }
+}
+
+test "flat cells keep their crisp outline beside raised cells that are clear" {
+  sheet = Sheet { width: 50, weather: :clear }
+  leaf = Leaf {
+    ..hinge(),
+    shape: Shape { ..hinge().shape, opacity: [each(100, 255), 0] },
+    pose: at(each(25.3, 25.5, 25.7), 0.5, angle: each(0.0, 180.0)),
+  }
+
+  expect sheet.shares([leaf]) == sheet.shares([Leaf { ..leaf, heights: List.filled(6, 0.0) }])
+}
+
+test "no light gets between the flat half of a leaf and a flat card that touches it" {
+  card = Leaf {
+    shape: cells(1, 1, 20.0),
+    heights: List.filled(4, 0.0),
+    pose: at(-4.5, 0.5, angle: each(0.0, 90.0)),
+  }
+
+  leaf = Leaf { ..hinge(), pose: at(each(25.5, 25.5000001, 25.50000010000001), 0.5) }
+  shares = Sheet { width: 25, weather: :clear }.shares([card, leaf])
+  expect shares.all(share => share == 0.0)
+}
+
 test "a forecast under a ramp comes true, however the time is divided" {
   var print = Sheet {}.under([ramp()])
   print.mark([1], 10 * sun_second)

@@ -49,6 +49,42 @@ fn Leaf.corners(self, cell: Int) -> [F64; 4] {
 
 fn Leaf.lies_flat(self, cell: Int) -> Bool { @corners(cell) == [0.0; 4] }
 
+// The cell that's over a point of the paper.
+fn Leaf.cell_over(self, x: F64, y: F64) -> Int? {
+  (u, v) = @place(x, y)
+  (try v.floor().to_int(0, @shape.height - 1)) * @shape.width
+    + (try u.floor().to_int(0, @shape.width - 1))
+}
+
+fn Leaf.flat_cell_passes(self, x: F64, y: F64) -> F64 {
+  cell = @cell_over(x, y) else return 1.0
+  if @lies_flat(cell) { 1.0 - F64(@shape.opacity[cell]) / 255.0 } else { 1.0 }
+}
+
+// Whether any of a cell is over the pixel at (x, y). Cells are far wider than pixels here, so then
+// one of the two has a corner in the other.
+fn Leaf.is_over_pixel(self, cell: Int, x: F64, y: F64) -> Bool {
+  ((u, v), angle) = (@place(x, y), @pose.angle.to_radians())
+  [(0, 0), (0, 1), (1, 0), (1, 1)].any(((right, down)) => {
+    du = (F64(cell % @shape.width + right) - u) * @shape.cell_mm
+    dv = (F64(cell / @shape.width + down) - v) * @shape.cell_mm
+    (dx, dy) = (du * angle.cos() - dv * angle.sin(), du * angle.sin() + dv * angle.cos())
+    max(dx.abs(), dy.abs()) < 0.5 or @cell_over(x + F64(right) - 0.5, y + F64(down) - 0.5) == cell
+  })
+}
+
+// Whether the flat cells go by the center of the pixel at (x, y). They do if that's under an opaque
+// one, or if no raised part of the leaf is over the pixel.
+fn Leaf.goes_by_center(self, x: F64, y: F64) -> Bool {
+  if @flat_cell_passes(x, y) == 0.0 { return true }
+
+  for cell, opacity in @shape.opacity {
+    if opacity > 0 and not @lies_flat(cell) and @is_over_pixel(cell, x, y) { return false }
+  }
+
+  true
+}
+
 // Solves for the heights at which the ray meets each cell.
 fn Leaf.raised_cells_pass(self, x: F64, y: F64, ray: Ray) -> F64 {
   (start, higher) = (@place(x, y), @place(x + ray.x / ray.z, y + ray.y / ray.z))
@@ -105,12 +141,21 @@ fn sun_rays(site: Site) -> List<Ray> {
 // shadow is averaged over the pixel, and a flat leaf counts at its center.
 fn traced(leaves: [Leaf], pixel: Int, rays: [Ray]) -> F64 {
   (x, y) = (F64(pixel % side) + 0.5, F64(pixel / side) + 0.5)
+  by_center = leaves.map(leaf => leaf.heights.is_empty() or leaf.goes_by_center(x, y))
   var total = 0.0
   for k, ray in rays {
     dx = (F64(k) * 0.7548776662466927).floor_mod(1.0) - 0.5
     dy = (F64(k) * 0.5698402909980532).floor_mod(1.0) - 0.5
     var light = 1.0
-    for leaf in leaves {
+    for i, leaf in leaves {
+      if not leaf.heights.is_empty() {
+        light *= if by_center[i] {
+          leaf.flat_cell_passes(x, y)
+        } else {
+          leaf.flat_cell_passes(x + dx, y + dy)
+        }
+      }
+
       spread = if leaf.pose.lift_mm == 0.0 and leaf.heights.is_empty() { 0.0 } else { 1.0 }
       light *= leaf.passes(x + spread * dx, y + spread * dy, ray)
     }
@@ -415,11 +460,18 @@ test "any stack of flat films passes the product of their shares, to the nearest
   expect (doses(films, site, 0.0)[0] / doses([], site, 0.0)[0]).is_near(expected, 0.00051)
 }
 
-// A leaf whose corners are from 0.25 to 16 mm above its lift.
-type Bent { leaf: Drawn, corners: [u8; 12], is_lifted: Bool }
+// A leaf whose corners are from 0.25 to 16 mm above its lift, except in its first columns.
+type Bent { leaf: Drawn, corners: [u8; 12], is_lifted: Bool, raised_columns: Small }
 
 fn Bent.at(self, site: Site) -> Leaf {
-  heights = List.filled_by(12, i => F64((Int(@corners[i]) * 37 + i * i * 11) % 8 + 1).powi(2) / 4.0)
+  heights = List.filled_by(12, i => {
+    if i % 4 < 2 - @raised_columns {
+      0.0
+    } else {
+      F64((Int(@corners[i]) * 37 + i * i * 11) % 8 + 1).powi(2) / 4.0
+    }
+  })
+
   lift_mm = if @is_lifted { @leaf.lift_mm } else { 0 }
   level = @leaf.at(lift_mm + 4, site)
   Leaf { ..level, pose: Pose { ..level.pose, lift_mm: F64(lift_mm) }, heights }
