@@ -52,10 +52,15 @@ pub inline fn Curled.in_cells(self, step: Point) -> Point {
   @cutout.placement.to_own_axes(step).times(@cutout.in_cells(1.0))
 }
 
+// How many cells a square of paper extends along those, if it extends `reach_mm` each way.
+pub inline fn Curled.reach_in_cells(self, reach_mm: F64) -> F64 {
+  side = @in_cells(Point { x: reach_mm, y: 0.0 })
+  side.x.abs() + side.y.abs()
+}
+
 // The cells that may be over such a square.
 fn Curled.cells_over(self, center: Point, reach_mm: F64) -> Window {
-  side = @in_cells(Point { x: reach_mm, y: 0.0 })
-  reach = side.x.abs() + side.y.abs()
+  reach = @reach_in_cells(reach_mm)
   Grid { ..@curl.cells(), pitch_mm: 1.0 }.window(@cutout.locate(center), Point {
     x: reach,
     y: reach,

@@ -2,25 +2,29 @@
 //
 // Each cutout's shadow is blurred alone, and the shadows are multiplied. That's wrong where the
 // soft edges of several meet. If they're at the same height, rays are traced through them there
-// instead.
+// instead. A curled cutout's shadow is traced alone, and is multiplied with the rest.
 
 import ../light/sun { Sun }
+import ./curled { Curled }
+import ./curled_sun { CurledShadow }
 import ./cutout { Cutout }
 import ./grid { Grid, Point, Window }
 import ./rays { Bundle, Ray }
 
 // The angle from the center of the sun's disc to its rim, in radians.
-const sun_radius = 0.00465
+pub const sun_radius = 0.00465
 
 // The shadows of all the lifted cutouts, while the sun is in one place above the horizon.
 pub type SunShadows {
   pub readonly paper: Grid,
   // They're in order of height, and then of their left edges.
   shadows: List<Shadow>,
+  curled: List<CurledShadow>,
   few_rays: List<Bundle>,
   many_rays: List<Bundle>,
 }
   claim every shadow in @shadows { shadow.window.left <= @paper.width }
+  claim every shadow in @curled { shadow.window.right <= @paper.width }
 
 const few_in_disc = rays.spread(256)
 const many_in_disc = rays.spread(1024)
@@ -29,15 +33,18 @@ pub fn SunShadows.new(cutouts: [Cutout?], sun: Sun, paper: Grid) -> SunShadows {
   claim identical(result.paper, paper)
   claim terminates
 
-  var shadows = List<Shadow>()
+  var shadows = List<Shadow>(), curled = List<CurledShadow>()
   for slot in cutouts {
-    if slot is some(cutout) and cutout.hovers() { shadows.push(Shadow.new(cutout, sun, paper)) }
+    cutout = slot else continue
+    if cutout.hovers() { shadows.push(Shadow.new(cutout, sun, paper)) }
+    if Curled.of(cutout) is some(leaf) { curled.push(CurledShadow.new(leaf, sun, paper)) }
   }
 
   shadows.sort_by(shadow => (shadow.cutout.lift_mm(), shadow.window.left))
   SunShadows {
     paper,
     shadows,
+    curled,
     few_rays: aimed(few_in_disc, sun),
     many_rays: aimed(many_in_disc, sun),
   }
@@ -78,6 +85,12 @@ pub fn SunShadows.hidden_in_row(self, y: Int) -> List<F64> {
   }
 
   @sweep(edit hidden, edit near, x, y)
+  for shadow in @curled {
+    if not shadow.window.has_row(y) { continue }
+    hidden.grow_to(@paper.width, 0.0)
+    shadow.add_to_row(edit hidden, y, @few_rays)
+  }
+
   hidden
 }
 

@@ -150,19 +150,39 @@ fn film(x_mm: F64, angle: F64) -> Leaf {
 }
 
 test "a film prints no line where it leaves the paper" {
-  sheet = Sheet { width: 24, pixel_mm: fine_mm }
+  sheet = Sheet { width: 24, pixel_mm: fine_mm, weather: each(Weather.all) }
   leaf = film(each(1.0, 11.2 * fine_mm, 11.5 * fine_mm, 12.0 * fine_mm), each(0.0, 180.0, 33.0))
   for share in sheet.shares([leaf]) { expect share.is_near(50.0, sheet.weather.points) }
 }
 
 test "an opaque leaf prints no line where it leaves the paper" {
-  sheet = Sheet { width: 24, pixel_mm: fine_mm }
+  sheet = Sheet { width: 24, pixel_mm: fine_mm, weather: each(Weather.all) }
   leaf = Leaf {
     ..film(each(11.3, 11.7) * fine_mm, each(0.0, 180.0, 33.0)),
     shape: cells(2, 1, 200.0),
   }
 
   for share in sheet.shares([leaf]) { expect share <= 2.0 }
+}
+
+test "each part of a leaf casts its sun shadow by its own height, with no stripes" {
+  set_time_limit(120s)
+
+  (sheet, count) = (Sheet { height: 1400, pixel_mm: fine_mm, weather: :clear }, each(1, 40))
+  heights: List<F64> = [0.0, 0.0, 0.0, 0.0, 20.0, 20.0]
+  leaf = Leaf { shape: cells(1, 2, 40.0), heights, pose: at(0.0, 60.0) }.divided(count)
+  shares = sheet.shares([leaf])
+  expect shares[236..709].all(share => share == 0.0) and shares[709..733].all(share => share <= 5.0)
+  expect shares[1003].is_near(8.5, 9.0) and shares[1074].is_near(80.5, 9.0)
+
+  turned = sheet.shares([Leaf { ..leaf, pose: at(0.0, 60.0, angle: 180.0) }])
+  expect turned[82].is_near(95.0, 9.0) and turned[141].is_near(24.0, 9.0)
+}
+
+test "the sun is dimmed by both slopes of a folded film" {
+  heights: List<F64> = [0.0, 0.0, 40.0, 40.0, 0.0, 0.0]
+  leaf = Leaf { shape: cells(1, 2, 20.0, 128), heights, pose: at(0.5, 25.5) }.divided(each(1, 40))
+  expect Sheet { weather: :clear, day: 80 }.shares([leaf])[0].is_near(48.3, 9.0)
 }
 
 test "flat cells keep their crisp outline beside raised cells that are clear" {

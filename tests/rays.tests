@@ -501,3 +501,21 @@ test "under curled leaves among others, a pixel gets the share of the sky that r
     expect (overcast[i] / open).is_near(traced(leaves, i, rays), 0.06)
   }
 }
+
+test "a curled leaf hides the share of the sun that rays find, and lets none past where it hides all" (
+  bent: Bent,
+  is_opaque: Bool,
+  hours: Hours,
+  bearing: i8,
+) {
+  set_time_limit(120s)
+
+  site = site_at(hours, bearing)
+  var leaf = bent.at(site)
+  if is_opaque { leaf.shape.opacity.fill(255) }
+  (shares, rays) = (printed([leaf], site), sun_rays(site))
+  for i in some_pixels {
+    expected = traced([leaf], i, rays)
+    expect shares[i].sun.is_near(expected, if expected == 0.0 { 0.01 } else { 0.06 })
+  }
+}

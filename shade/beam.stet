@@ -1,0 +1,111 @@
+// All the rays from some paper to the sun, and where they can meet a curled cutout. Places are
+// measured in cells, as `Cutout.locate` does, and heights in millimeters above the paper.
+
+import ./curl { Level }
+import ./grid { Point, Window }
+import ./surface { Surface, greater, lesser }
+
+// Its middle starts at `start` and goes `slope` cells for each millimeter of height. Along each
+// axis, it starts `reach` each way from that middle, and widens by `spread` for each millimeter.
+pub data Beam { start: Point, slope: Point, reach: Point, spread: Point }
+
+// Some heights.
+pub data Span { low_mm: F64, high_mm: F64 }
+
+pub inline fn Span.is_empty(self) -> Bool { not @low_mm <= @high_mm }
+
+pub inline fn Span.joined(self, other: Span) -> Span {
+  Span { low_mm: lesser(@low_mm, other.low_mm), high_mm: greater(@high_mm, other.high_mm) }
+}
+
+// The heights at which `factor` times the height is at most `limit`.
+pub inline fn Span.cut(self, factor: F64, limit: F64) -> Span {
+  if factor > 0.0 {
+    return Span { ..self, high_mm: lesser(@high_mm, limit / factor) }
+  }
+
+  if factor < 0.0 {
+    return Span { ..self, low_mm: greater(@low_mm, limit / factor) }
+  }
+
+  if limit >= 0.0 { self } else { Span { ..self, high_mm: -1.0 } }
+}
+
+// The heights at which some of the beam is over the cells.
+inline fn Beam.over(self, cells: Window, span: Span) -> Span {
+  span
+    .cut(@slope.x - @spread.x, F64(cells.right) - @start.x + @reach.x)
+    .cut(-@slope.x - @spread.x, @start.x + @reach.x - F64(cells.left))
+    .cut(@slope.y - @spread.y, F64(cells.bottom) - @start.y + @reach.y)
+    .cut(-@slope.y - @spread.y, @start.y + @reach.y - F64(cells.top))
+}
+
+fn Beam.width_at(self, height_mm: F64) -> F64 {
+  2.0 * greater(@reach.x + @spread.x * height_mm, @reach.y + @spread.y * height_mm)
+}
+
+// The block that has the cell (x, y), and the heights at which a beam may meet it.
+pub data Meeting { x: Size, y: Size, span: Span }
+
+// The blocks of one level that may dim a beam.
+pub type Search { level: Level, pub readonly meetings: List<Meeting>, spare: List<Meeting> }
+
+// Begins with the whole surface.
+pub fn Search.new(surface: Surface) -> Search {
+  span = Span { low_mm: 0.0, high_mm: F64.infinity() }
+  Search { level: surface.curl.top_level(), meetings: [Meeting { x: 0, y: 0, span }], spare: [] }
+}
+
+// Carries on from the search for a beam that has this one in it, until the blocks are about as wide
+// as this one.
+pub fn Search.narrow(edit self, wider: Search, beam: Beam, surface: Surface) {
+  @level = wider.level
+  @meetings.clear()
+  for meeting in wider.meetings {
+    add_if_met(edit @meetings, beam, surface, @level, meeting.x, meeting.y)
+  }
+
+  while @level > 0
+      and @span() is some(span)
+      and F64(1 << @level) > 2.0 * beam.width_at(span.high_mm) {
+    swap(edit @meetings, edit @spare)
+    @meetings.clear()
+    for meeting in @spare {
+      cells = surface.curl.extent(@level, meeting.x, meeting.y)
+      for y in cells.top..cells.bottom by 1 << (@level - 1) {
+        for x in cells.left..cells.right by 1 << (@level - 1) {
+          add_if_met(edit @meetings, beam, surface, @level - 1, x, y)
+        }
+      }
+    }
+
+    @level -= 1
+  }
+}
+
+inline fn add_if_met(
+  edit meetings: List<Meeting>,
+  beam: Beam,
+  surface: Surface,
+  level: Level,
+  x: Size,
+  y: Size,
+) {
+  block = surface.curl.block(level, x, y)
+  if not surface.is_dimmed_by(block) { return }
+
+  heights = Span {
+    low_mm: surface.lift_mm + block.low_mm,
+    high_mm: surface.lift_mm + block.high_mm,
+  }
+
+  span = beam.over(surface.curl.extent(level, x, y), heights)
+  if not span.is_empty() { meetings.push(Meeting { x, y, span }) }
+}
+
+// The heights at which the beam may be dimmed, or none if it can't be.
+pub fn Search.span(self) -> Span? {
+  var span = (try @meetings.first()).span
+  for meeting in @meetings { span = span.joined(meeting.span) }
+  span
+}
