@@ -18,6 +18,14 @@ pub inline fn Span.joined(self, other: Span) -> Span {
   Span { low_mm: lesser(@low_mm, other.low_mm), high_mm: greater(@high_mm, other.high_mm) }
 }
 
+pub inline fn Span.within(self, other: Span) -> Span {
+  Span { low_mm: greater(@low_mm, other.low_mm), high_mm: lesser(@high_mm, other.high_mm) }
+}
+
+pub inline fn Span.widened(self, mm: F64) -> Span {
+  Span { low_mm: @low_mm - mm, high_mm: @high_mm + mm }
+}
+
 // The heights at which `factor` times the height is at most `limit`.
 pub inline fn Span.cut(self, factor: F64, limit: F64) -> Span {
   if factor > 0.0 {
@@ -38,6 +46,22 @@ inline fn Beam.over(self, cells: Window, span: Span) -> Span {
     .cut(-@slope.x - @spread.x, @start.x + @reach.x - F64(cells.left))
     .cut(@slope.y - @spread.y, F64(cells.bottom) - @start.y + @reach.y)
     .cut(-@slope.y - @spread.y, @start.y + @reach.y - F64(cells.top))
+}
+
+// The top left and bottom right corners of all that the beam is over within a span.
+pub inline fn Beam.bounds(self, span: Span) -> (Point, Point) {
+  (left, right) = (@slope.minus(@spread), @slope.plus(@spread))
+  near = Point {
+    x: lesser(left.x * span.low_mm, left.x * span.high_mm),
+    y: lesser(left.y * span.low_mm, left.y * span.high_mm),
+  }
+
+  far = Point {
+    x: greater(right.x * span.low_mm, right.x * span.high_mm),
+    y: greater(right.y * span.low_mm, right.y * span.high_mm),
+  }
+
+  (@start.minus(@reach).plus(near), @start.plus(@reach).plus(far))
 }
 
 fn Beam.width_at(self, height_mm: F64) -> F64 {
@@ -108,4 +132,17 @@ pub fn Search.span(self) -> Span? {
   var span = (try @meetings.first()).span
   for meeting in @meetings { span = span.joined(meeting.span) }
   span
+}
+
+// Lists the same heights from the lowest up, leaving out each gap that's over `gap_mm`.
+pub fn Search.list_spans(edit self, edit spans: List<Span>, gap_mm: F64) {
+  @meetings.sort_by(meeting => meeting.span.low_mm)
+  spans.clear()
+  for meeting in @meetings {
+    if spans.last() is some(last) and meeting.span.low_mm <= last.high_mm + gap_mm {
+      spans[spans.size - 1] = last.joined(meeting.span)
+    } else {
+      spans.push(meeting.span)
+    }
+  }
 }

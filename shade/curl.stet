@@ -28,12 +28,17 @@ pub fn Relief.raises(self, x: Size, y: Size) -> Bool {
 pub inline fn Relief.height_at(self, place: Point) -> F64 {
   x = place.x.to_int_clamped(0, @cells.width - 1)
   y = place.y.to_int_clamped(0, @cells.height - 1)
+  @cell(x, y).height_at(place.x - F64(x), place.y - F64(y))
+}
+
+pub inline fn Relief.cell(self, x: Size, y: Size) -> Patch {
+  require x < @cells.width, y < @cells.height
+
   @patch(Window { left: x, right: x + 1, top: y, bottom: y + 1 })
-    .height_at(place.x - F64(x), place.y - F64(y))
 }
 
 // The heights at the corners of a rectangle.
-type Patch { top_left: F64, top_right: F64, bottom_left: F64, bottom_right: F64 }
+pub type Patch { top_left: F64, top_right: F64, bottom_left: F64, bottom_right: F64 }
 
 inline fn Relief.patch(self, window: Window) -> Patch {
   require window.left <= window.right <= @cells.width, window.top <= window.bottom <= @cells.height
@@ -47,8 +52,16 @@ inline fn Relief.patch(self, window: Window) -> Patch {
 }
 
 // Blends the corners, at fractions of the way across and down.
-inline fn Patch.height_at(self, across: F64, down: F64) -> F64 {
+pub inline fn Patch.height_at(self, across: F64, down: F64) -> F64 {
   blend(blend(@top_left, @top_right, across), blend(@bottom_left, @bottom_right, across), down)
+}
+
+// How fast that blend rises there, across and down.
+pub inline fn Patch.tilt_at(self, across: F64, down: F64) -> Point {
+  Point {
+    x: @top_right - @top_left + @twist() * down,
+    y: @bottom_left - @top_left + @twist() * across,
+  }
 }
 
 inline fn Patch.twist(self) -> F64 { (@bottom_right - @bottom_left) - (@top_right - @top_left) }
@@ -138,7 +151,7 @@ pub inline fn Curl.block(self, level: Level, x: Size, y: Size) -> Block {
     return layer.blocks[(y >> level) * layer.width + (x >> level)]
   }
 
-  patch = @relief.patch(Window { left: x, right: x + 1, top: y, bottom: y + 1 })
+  patch = @relief.cell(x, y)
   i = y * @cells().width + x
   Block {
     low_mm: min(min(patch.top_left, patch.top_right), min(patch.bottom_left, patch.bottom_right)),

@@ -4,10 +4,32 @@
 import ../light/sun { Sun }
 import ./beam { Beam, Search, Span }
 import ./curled { Curled }
+import ./facet { Facet }
 import ./grid { Grid, Point, Window }
-import ./rays { Bundle }
-import ./sunlight { sun_radius }
+import ./rays { Bundle, Ray }
+import ./sunlight { aimed, sun_radius }
 import ./surface { Fan, Surface }
+
+// A plane stands in for the surface only if that moves its shadow by less than this fraction of the
+// shadow's blur.
+const max_shift = 0.005
+
+const in_disc = rays.spread(512)
+const few_in_disc = rays.spread(32)
+
+// Rays from a pixel to the sun. They keep far enough inside the rims of both that no such shift,
+// and no bending of a low sun's ellipse, lets one past an edge that hides the whole sun.
+pub fn rays_to(sun: Sun) -> List<Bundle> {
+  inside = 1.0 - 2.0 * max_shift
+  in_ellipse = max(inside - sun_radius / sun.z, 0.0)
+
+  // A sun this low gives under a tenth of the light.
+  all = if sun.z < 0.1 { few_in_disc[..] } else { in_disc[..] }
+  aimed(
+    all.map(ray => Ray { start: ray.start.times(inside), slope: ray.slope.times(in_ellipse) }),
+    sun,
+  )
+}
 
 pub type CurledShadow {
   curled: Curled,
@@ -16,6 +38,9 @@ pub type CurledShadow {
   pub readonly window: Window,
   // The beam from a pixel, apart from where it starts.
   beam: Beam,
+  // How far a shadow moves for each millimeter of height, and how much its blur grows that way.
+  drift: F64,
+  softening: F64,
 }
 
 pub fn CurledShadow.new(curled: Curled, sun: Sun, paper: Grid) -> CurledShadow {
@@ -35,7 +60,19 @@ pub fn CurledShadow.new(curled: Curled, sun: Sun, paper: Grid) -> CurledShadow {
     spread: spread.times(cutout.in_cells(1.0)),
   }
 
-  CurledShadow { curled, paper, window: cutout.window(paper, slope.times(middle_mm), margin), beam }
+  CurledShadow {
+    curled,
+    paper,
+    window: cutout.window(paper, slope.times(middle_mm), margin),
+    beam,
+    drift: slope.length() + radius,
+    softening: 2.0 * radius / sun.z,
+  }
+}
+
+// The change in height that would move the shadow from `height_mm` by the whole width of its blur.
+inline fn CurledShadow.thickness_mm(self, height_mm: F64) -> F64 {
+  (@paper.pitch_mm + @softening * height_mm) / @drift
 }
 
 // This many pixels of a row share the start of a search.
@@ -48,6 +85,7 @@ pub fn CurledShadow.add_to_row(self, edit hidden: [F64], y: Int, rays: [Bundle])
   whole = @curled.surface(is_on_line: true)
   everything = Search.new(whole)
   var in_run = copy everything, in_pixel = copy everything
+  var spans = List<Span>(), lights = List<[F32; 16]>()
   for left in @window.left..@window.right by run_length {
     right = min(left + run_length, @window.right)
     in_run.narrow(everything, @beam_from(left, right - 1, y), whole)
@@ -57,7 +95,10 @@ pub fn CurledShadow.add_to_row(self, edit hidden: [F64], y: Int, rays: [Bundle])
       surface = @curled.surface(@curled.is_on_line(center, @paper))
       in_pixel.narrow(in_run, @beam_from(x, x, y), surface)
       span = in_pixel.span() else continue
-      hidden[x] += (1.0 - hidden[x]) * (1.0 - @traced(rays, center, surface, span))
+      in_pixel.list_spans(edit spans, @thickness_mm(span.high_mm))
+      passed = @traced_through_planes(edit lights, rays, @beam_from(x, x, y), surface, spans)
+        else @traced(rays, center, surface, span)
+      hidden[x] += (1.0 - hidden[x]) * (1.0 - passed)
     }
   }
 }
@@ -73,7 +114,108 @@ inline fn CurledShadow.beam_from(self, first: Int, last: Int, y: Int) -> Beam {
   }
 }
 
-// The fraction of the rays' light that gets to the pixel around `center`. They can only be dimmed
+// What a beam meets within a span. A ray crosses a plane only if it does so within `heights`.
+type Crossing = even(u8) | plane(Facet, Span) | rough
+
+inline fn CurledShadow.crossing(self, beam: Beam, surface: Surface, first_guess: Span) -> Crossing {
+  // Each plane narrows the span, and the next fits better. The cells can be far wider than the
+  // beam.
+  var span = first_guess
+  for _ in 0..8 {
+    facet = Facet.fit(surface, beam, span) else return :rough
+    crossing = facet.crossing(beam)
+    narrower = span.within(crossing)
+    if narrower.is_empty() or facet.opacity == 0 { return :even(0) }
+
+    is_near = facet.error_mm <= max_shift * @thickness_mm(narrower.low_mm)
+    if is_near and facet.doubt_mm(beam) is some(doubt_mm) {
+      heights = span.widened(2.0 * doubt_mm)
+      if facet.opacity is some(opacity) and heights.within(crossing) == crossing {
+        return :even(opacity)
+      }
+
+      return :plane(facet, heights)
+    }
+
+    if narrower.high_mm - narrower.low_mm > 0.8 * (span.high_mm - span.low_mm) { break }
+    span = narrower
+  }
+
+  :rough
+}
+
+// The fraction of the rays' light that gets past the surface, or none if it's too rough for planes
+// to tell. `lights` is only room to work in.
+simd fn CurledShadow.traced_through_planes(
+  self,
+  edit lights: List<[F32; 16]>,
+  rays: [Bundle],
+  beam: Beam,
+  surface: Surface,
+  spans: [Span],
+) -> F64? {
+  var even_share = 1.0, is_rough = false
+  lights.clear()
+  for span in spans {
+    match @crossing(beam, surface, span) {
+      :even(255) => return 0.0
+      :even(opacity) => even_share *= 1.0 - F64(opacity) / 255.0
+      :plane(facet, heights) => {
+        lights.grow_to(rays.size, [F32(1); 16])
+        for i, bundle in rays {
+          @filter_bundle(edit lights[i], bundle, beam, surface, facet, heights)
+        }
+      }
+      :rough => is_rough = true
+    }
+  }
+
+  if is_rough { return none }
+  if lights.is_empty() { return even_share }
+
+  var totals = [F32(0); 16]
+  for bundle in lights {
+    for k in 0..16 { totals[k] += bundle[k] }
+  }
+
+  even_share * F64(totals.sum()) / (16.0 * F64(lights.size))
+}
+
+// Dims each ray by the cell where it crosses a plane, side by side and with no branches.
+inline fn CurledShadow.filter_bundle(
+  self,
+  edit lights: [F32; 16],
+  rays: Bundle,
+  beam: Beam,
+  surface: Surface,
+  facet: Facet,
+  heights: Span,
+) {
+  (width, height) = (F64(surface.curl.cells().width), F64(surface.curl.cells().height))
+  var cells = [0.0; 16], opacities = [u8(0); 16], weights = [F32(0); 16]
+  for k in 0..16 {
+    (start, slope) =
+      (@curled.in_cells(rays[k].start.times(@paper.pitch_mm)), @curled.in_cells(rays[k].slope))
+    mm = (facet.base_mm + facet.tilt.dot(start)) / (1.0 - facet.tilt.dot(slope))
+    place = beam.start.plus(start).plus(slope.times(mm))
+    is_met = (heights.low_mm <= mm)
+      & (mm <= heights.high_mm)
+      & (0.0 <= place.x)
+      & (place.x < width)
+      & (0.0 <= place.y)
+      & (place.y < height)
+    cells[k] = if is_met { place.y.floor() * width + place.x.floor() } else { 0.0 }
+    weights[k] = if is_met { 1.0 } else { 0.0 }
+  }
+
+  for k in 0..16 {
+    opacities[k] = surface.opacity[cells[k].to_int_clamped(0, surface.opacity.size - 1)]
+  }
+
+  for k in 0..16 { lights[k] *= 1.0 - weights[k] * F32(opacities[k]) / 255.0 }
+}
+
+// The same fraction, for any surface and the pixel around `center`. The rays can only be dimmed
 // within the span.
 simd fn CurledShadow.traced(
   self,

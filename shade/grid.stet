@@ -38,6 +38,10 @@ pub fn Point.minus(self, other: Point) -> Point { Point { x: @x - other.x, y: @y
 
 pub fn Point.midway_to(self, other: Point) -> Point { @plus(other).times(0.5) }
 
+pub fn Point.abs(self) -> Point { Point { x: @x.abs(), y: @y.abs() } }
+
+pub fn Point.dot(self, other: Point) -> F64 { @x * other.x + @y * other.y }
+
 pub fn Point.squared(self) -> F64 { @x * @x + @y * @y }
 
 pub fn Point.length(self) -> F64 { @squared().sqrt() }

@@ -22,6 +22,7 @@ pub type SunShadows {
   curled: List<CurledShadow>,
   few_rays: List<Bundle>,
   many_rays: List<Bundle>,
+  curled_rays: List<Bundle>,
 }
   claim every shadow in @shadows { shadow.window.left <= @paper.width }
   claim every shadow in @curled { shadow.window.right <= @paper.width }
@@ -47,11 +48,12 @@ pub fn SunShadows.new(cutouts: [Cutout?], sun: Sun, paper: Grid) -> SunShadows {
     curled,
     few_rays: aimed(few_in_disc, sun),
     many_rays: aimed(many_in_disc, sun),
+    curled_rays: if curled.is_empty() { [] } else { curled_sun.rays_to(sun) },
   }
 }
 
 // Turns rays to points of the unit disc into rays to the same points of the sun.
-fn aimed(in_disc: [Ray], sun: Sun) -> List<Bundle> {
+pub fn aimed(in_disc: [Ray], sun: Sun) -> List<Bundle> {
   (slope, radius) = (Point { x: sun.x / sun.z, y: sun.y / sun.z }, sun_radius / sun.z)
   stretch = slope.times(1.0 / (1.0 + sun.z))
   List.filled_by(in_disc.size / 16, i => {
@@ -88,7 +90,7 @@ pub fn SunShadows.hidden_in_row(self, y: Int) -> List<F64> {
   for shadow in @curled {
     if not shadow.window.has_row(y) { continue }
     hidden.grow_to(@paper.width, 0.0)
-    shadow.add_to_row(edit hidden, y, @few_rays)
+    shadow.add_to_row(edit hidden, y, @curled_rays)
   }
 
   hidden

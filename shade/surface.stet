@@ -12,7 +12,7 @@ pub type Surface {
   // Whether cells that the curl doesn't raise dim the rays too.
   counts_all: Bool,
   // How much each cell dims a ray.
-  opacity: [u8],
+  pub readonly opacity: [u8],
 } where opacity.size == curl.opacity.size
 
 pub inline fn Surface.new(curl: Curl, lift_mm: F64, counts_all: Bool) -> Surface {
@@ -25,6 +25,12 @@ pub inline fn Surface.is_dimmed_by(self, block: Block) -> Bool {
   if @counts_all { block.stops_light } else { block.has_raised_leaf }
 }
 
+pub inline fn Surface.opacity_of(self, x: Size, y: Size) -> u8 {
+  require x < @curl.cells().width, y < @curl.cells().height
+
+  @opacity[y * @curl.cells().width + x]
+}
+
 const clearness = List.filled_by(256, opacity => F32(255 - opacity) / 255.0)
 
 // The fraction of a ray's light that gets through the window's cell that's nearest to a place.
@@ -34,7 +40,7 @@ inline fn Surface.passes(self, place: Point, cells: Window) -> F32 {
 
   x = place.x.to_int_clamped(cells.left, cells.right - 1)
   y = place.y.to_int_clamped(cells.top, cells.bottom - 1)
-  clearness[@opacity[y * @curl.cells().width + x]]
+  clearness[@opacity_of(x, y)]
 }
 
 // Rays from one point of the paper that all lean the same way. `heading` is how many cells they go

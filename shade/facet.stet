@@ -1,0 +1,91 @@
+// The plane that's nearest to a curled cutout where a beam meets it. Most leaves are all but plane
+// over so small a patch, and rays are far quicker to trace through a plane.
+
+import ./beam { Beam, Span }
+import ./grid { Grid, Point }
+import ./surface { Surface, greater, lesser }
+
+pub data Facet {
+  // The plane's height above the paper over the beam's start, and its rise for each cell.
+  base_mm: F64,
+  tilt: Point,
+  // How far the surface's height and its tilt can be from the plane's.
+  error_mm: F64,
+  wobble: Point,
+  // The opacity of the whole patch, if it has just one, and is within the rim.
+  opacity: u8?,
+}
+
+// Looking through more cells than this would take longer than tracing rays through them.
+const max_cells = 1 << 12
+
+// Fits the cells that the beam is over within a span, unless there are none or too many.
+pub inline fn Facet.fit(surface: Surface, beam: Beam, span: Span) -> Facet? {
+  (relief, grid) = (surface.curl.relief, surface.curl.cells())
+  (near, far) = beam.bounds(span)
+  low = Point { x: greater(near.x, 0.0), y: greater(near.y, 0.0) }
+  high = Point { x: lesser(far.x, F64(grid.width)), y: lesser(far.y, F64(grid.height)) }
+  (middle, size) = (low.midway_to(high), high.minus(low))
+  cells = Grid { ..grid, pitch_mm: 1.0 }.window(middle, size.times(0.5))
+  if cells.left >= cells.right or cells.top >= cells.bottom or not (size.x > 0.0 and size.y > 0.0) {
+    return none
+  }
+
+  if cells.right - cells.left > max_cells / (cells.bottom - cells.top) { return none }
+
+  (falling, rising) = (
+    relief.height_at(high) - relief.height_at(low),
+    relief.height_at(Point { x: high.x, y: low.y })
+      - relief.height_at(Point { x: low.x, y: high.y }),
+  )
+  tilt = Point { x: (falling + rising) / (2.0 * size.x), y: (falling - rising) / (2.0 * size.y) }
+
+  // Within each cell, the surface is furthest from the plane at a corner of the patch's part of it.
+  var least_mm = F64.infinity(), most_mm = -F64.infinity(), wobble = Point { x: 0.0, y: 0.0 }
+  var is_even = low == near and high == far
+  opacity = surface.opacity_of(cells.left, cells.top)
+  for y in cells.top..cells.bottom {
+    downs = [greater(low.y - F64(y), 0.0), lesser(high.y - F64(y), 1.0)]
+    for x in cells.left..cells.right {
+      acrosses = [greater(low.x - F64(x), 0.0), lesser(high.x - F64(x), 1.0)]
+      patch = relief.cell(x, y)
+      for corner in 0..4 {
+        (across, down) = (acrosses[corner % 2], downs[corner / 2])
+        from_middle = Point { x: F64(x) + across, y: F64(y) + down }.minus(middle)
+        (mm, skew) = (
+          patch.height_at(across, down) - tilt.dot(from_middle),
+          patch.tilt_at(across, down).minus(tilt),
+        )
+        (least_mm, most_mm) = (lesser(least_mm, mm), greater(most_mm, mm))
+        wobble = Point { x: greater(wobble.x, skew.x.abs()), y: greater(wobble.y, skew.y.abs()) }
+      }
+
+      is_even = is_even and surface.opacity_of(x, y) == opacity
+    }
+  }
+
+  rounding_mm = 1e-14 * (span.high_mm + tilt.abs().dot(high.plus(beam.start.abs())))
+  Facet {
+    base_mm: surface.lift_mm + (least_mm + most_mm) / 2.0 + tilt.dot(beam.start.minus(middle)),
+    tilt,
+    error_mm: (most_mm - least_mm) / 2.0 + rounding_mm,
+    wobble,
+    opacity: if is_even { opacity } else { none },
+  }
+}
+
+// The heights at which some of the beam is within the error of the plane.
+pub inline fn Facet.crossing(self, beam: Beam) -> Span {
+  (rise, widening) = (@tilt.dot(beam.slope), @tilt.abs().dot(beam.spread))
+  margin_mm = @tilt.abs().dot(beam.reach) + @error_mm
+  Span { low_mm: 0.0, high_mm: F64.infinity() }
+    .cut(1.0 - rise - widening, margin_mm + @base_mm)
+    .cut(rise - widening - 1.0, margin_mm - @base_mm)
+}
+
+// How much higher or lower a ray can cross the surface than the plane, or none if the surface is so
+// wrinkled, or so nearly edge on, that a ray might cross it more than once.
+pub inline fn Facet.doubt_mm(self, beam: Beam) -> F64? {
+  gain = (1.0 - @tilt.dot(beam.slope)).abs() - @tilt.abs().dot(beam.spread)
+  if 2.0 * @wobble.dot(beam.slope.abs().plus(beam.spread)) < gain { @error_mm / gain } else { none }
+}
