@@ -71,13 +71,20 @@ inline fn blend(from: F64, to: F64, fraction: F64) -> F64 {
   from * (1.0 - fraction) + to * fraction
 }
 
+// The millimeters that x^2, x y and y^2 each add to a smooth surface's height.
+pub data Curvature { across: F64, twist: F64, down: F64 }
+
+// Four times how far the surface sags below a straight line, halfway along a step.
+pub inline fn Curvature.sag_mm(self, step: Point) -> F64 {
+  step.x * (@across * step.x + @twist * step.y) + @down * step.y * step.y
+}
+
 // What rays need to know of a square of cells, to pass it without looking at each one.
 pub data Block {
   low_mm: F64,
   high_mm: F64,
-  // The blend of its four corners has a term of this many millimeters times x times y.
-  twist: F64,
-  // No height in it is further than this from that blend.
+  curvature: Curvature,
+  // No height in it is further than this from the surface that has its corners and that curvature.
   roughness_mm: F64,
   // Whether any of its cells stops some light, and whether any raised one does.
   stops_light: Bool,
@@ -156,7 +163,7 @@ pub inline fn Curl.block(self, level: Level, x: Size, y: Size) -> Block {
   Block {
     low_mm: min(min(patch.top_left, patch.top_right), min(patch.bottom_left, patch.bottom_right)),
     high_mm: max(max(patch.top_left, patch.top_right), max(patch.bottom_left, patch.bottom_right)),
-    twist: patch.twist(),
+    curvature: Curvature { across: 0.0, twist: patch.twist(), down: 0.0 },
     roughness_mm: 0.0,
     stops_light: @opacity[i] > 0,
     has_raised_leaf: @raised_opacity[i] > 0,
@@ -201,32 +208,63 @@ fn Curl.joined(self, level: Level, window: Window) -> Block {
   require window.left < window.right <= @cells().width,
     window.top < window.bottom <= @cells().height
 
-  patch = @relief.patch(window)
-  (width, height) = (F64(window.right - window.left), F64(window.bottom - window.top))
+  curvature = @relief.curvature(window)
   var whole = Block {
     ..@block(level, window.left, window.top),
-    twist: patch.twist() / (width * height),
+    curvature,
+    roughness_mm: @relief.roughness_mm(window, curvature),
   }
 
   for y in window.top..window.bottom by 1 << level {
     for x in window.left..window.right by 1 << level {
-      (part, cells) = (@block(level, x, y), @extent(level, x, y))
+      part = @block(level, x, y)
       whole.low_mm = min(whole.low_mm, part.low_mm)
       whole.high_mm = max(whole.high_mm, part.high_mm)
       whole.stops_light = whole.stops_light or part.stops_light
       whole.has_raised_leaf = whole.has_raised_leaf or part.has_raised_leaf
-
-      // Two blends are furthest apart at a corner.
-      for row in [cells.top, cells.bottom] {
-        for column in [cells.left, cells.right] {
-          blended =
-            patch.height_at(F64(column - window.left) / width, F64(row - window.top) / height)
-          gap_mm = (@relief.corner(column, row) - blended).abs()
-          whole.roughness_mm = max(whole.roughness_mm, gap_mm + part.roughness_mm)
-        }
-      }
     }
   }
 
   whole
+}
+
+// Goes by the window's corners, and by how far the lines through its middle sag.
+fn Relief.curvature(self, window: Window) -> Curvature {
+  require window.left < window.right <= @cells.width, window.top < window.bottom <= @cells.height
+
+  (width, height) = (window.right - window.left, window.bottom - window.top)
+  (x, y) = (window.left + width / 2, window.top + height / 2)
+  Curvature {
+    across: bend(@corner(window.left, y), @corner(x, y), @corner(window.right, y), width),
+    twist: @patch(window).twist() / (F64(width) * F64(height)),
+    down: bend(@corner(x, window.top), @corner(x, y), @corner(x, window.bottom), height),
+  }
+}
+
+// The square term of the parabola through three heights, at 0, `length / 2` and `length`.
+fn bend(first: F64, middle: F64, last: F64, length: Size) -> F64 {
+  if length < 2 { return 0.0 }
+
+  (before, after) = (F64(length / 2), F64(length - length / 2))
+  (blend(first, last, before / F64(length)) - middle) / (before * after)
+}
+
+fn Relief.roughness_mm(self, window: Window, curvature: Curvature) -> F64 {
+  require window.left < window.right <= @cells.width, window.top < window.bottom <= @cells.height
+
+  (width, height) = (F64(window.right - window.left), F64(window.bottom - window.top))
+  patch = @patch(window)
+  var most_mm = 0.0
+  for y in window.top..=window.bottom {
+    for x in window.left..=window.right {
+      (across, down) = (F64(x - window.left), F64(y - window.top))
+      sag_mm =
+        curvature.across * across * (width - across) + curvature.down * down * (height - down)
+      smooth_mm = patch.height_at(across / width, down / height) - sag_mm
+      most_mm = max(most_mm, (@corner(x, y) - smooth_mm).abs())
+    }
+  }
+
+  // The sides of a cell are straight, where the smooth surface sags.
+  most_mm + (curvature.across.abs() + curvature.down.abs()) / 4.0
 }

@@ -7,6 +7,15 @@ test "a cell's height is blended across and then down" {
   expect curl.relief.height_at(Point { x: 2.0, y: 1.0 }) == 40.0
 }
 
+// The height of the surface that has a block's corners and its curvature.
+fn smooth_height(curl: Curl, block: Block, cells: Window, place: Point) -> F64 {
+  (x, y) = (place.x - F64(cells.left), place.y - F64(cells.top))
+  (width, height) = (F64(cells.right - cells.left), F64(cells.bottom - cells.top))
+  curl.relief.patch(cells).height_at(x / width, y / height)
+    + block.curvature.across * x * (x - width)
+    + block.curvature.down * y * (y - height)
+}
+
 test "every block is true of all its cells" (
   width: Few,
   height: Few,
@@ -28,13 +37,13 @@ test "every block is true of all its cells" (
       for corner in 0..4 {
         (column, row) = (x + corner % 2, y + corner / 2)
         mm = heights[row * (width + 1) + column]
-        across = F64(column - cells.left) / F64(cells.right - cells.left)
-        down = F64(row - cells.top) / F64(cells.bottom - cells.top)
         expect block.low_mm <= mm <= block.high_mm
-        expect mm.is_near(
-          curl.relief.patch(cells).height_at(across, down),
-          block.roughness_mm + 1e-9,
-        )
+      }
+
+      for step in 0..9 {
+        place = Point { x: F64(x) + F64(step % 3) / 2.0, y: F64(y) + F64(step / 3) / 2.0 }
+        smooth_mm = smooth_height(curl, block, cells, place)
+        expect curl.relief.height_at(place).is_near(smooth_mm, block.roughness_mm + 1e-9)
       }
     }
   }
@@ -44,5 +53,11 @@ test "a twisted sheet is one smooth block, however many cells it has" {
   heights = List.filled_by(12 * 6, i => 0.5 * F64(i % 12 * (i / 12)))
   curl = Curl.of(Grid.new(11, 5, 1.0, 55), List.filled(55, 255), heights) else panic("curled")
   block = curl.block(curl.top_level(), 0, 0)
-  expect block.roughness_mm <= 1e-12 and block.twist == 0.5
+  expect block.roughness_mm <= 1e-12 and block.curvature.twist == 0.5
+}
+
+test "a trough is one block that's only as rough as its cells" {
+  heights = List.filled_by(12 * 6, i => 0.5 * F64(i % 12 - 4).powi(2))
+  curl = Curl.of(Grid.new(11, 5, 1.0, 55), List.filled(55, 255), heights) else panic("curled")
+  expect curl.block(curl.top_level(), 0, 0).roughness_mm.is_near(0.125, 1e-9)
 }

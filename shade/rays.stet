@@ -29,12 +29,18 @@ pub fn spread(count: Size) -> List<Ray> {
   })
 }
 
-// The same in `count` bundles, each of whose rays have one start and lean the same way.
-pub fn spread_in_fans(count: Size) -> List<Bundle> {
+// The same in `count` bundles, each of whose rays have one start and lean the same way. The steps
+// make the most even lattice for 128 or 512 of them. A mesh can line up with a lattice, so each
+// start is moved at random within a square that's `jitter` wide.
+pub fn spread_in_fans(count: Size, jitter: F64) -> List<Bundle> {
   List.filled_by(count, i => {
-    n = F64(i) + 0.5
-    (angle, shift) = (tau * n / F64(count), around_zero(n * 0.381966011250105) + 0.5)
-    start = Point { x: around_zero(n * 0.754877666246693), y: around_zero(n * 0.569840290998053) }
+    (n, turn) = (F64(i), 1.0 / F64(count))
+    (angle, shift) = (tau * (n + 0.5) * turn, around_zero((173.0 * n + 0.5) * turn) + 0.5)
+    start = Point {
+      x: around_zero((79.0 * n + 0.5) * turn + jitter * around_zero(n * n * 0.754877666246693)),
+      y: around_zero((141.0 * n + 0.5) * turn + jitter * around_zero(n * n * 0.569840290998053)),
+    }
+
     var bundle = [Ray { start, slope: start }; 16]
     for k in 0..16 {
       radius = ((F64(k) + shift) / 16.0).sqrt()

@@ -26,7 +26,12 @@ const more_rays = sky_rays(2048)
 const most_rays = sky_rays(4096)
 
 // Rays that lean the same way can share one walk along a curled cutout.
-const fans = rays.spread_in_fans(256).map(bundle => arrays.map(bundle, toward_sky))
+fn sky_fans(count: Size, jitter: F64) -> List<Bundle> {
+  rays.spread_in_fans(count, jitter).map(bundle => arrays.map(bundle, toward_sky))
+}
+
+const few_fans = sky_fans(128, jitter: 0.0)
+const more_fans = sky_fans(512, jitter: 0.04)
 
 // The more cells that a sample sees, the more rays it takes to average them. These kept the
 // standard error under 1% on random, checkered and striped meshes of every fineness.
@@ -87,11 +92,52 @@ const step_counts: [Steps; 14] = [1, 2, 3, 4, 6, 8, 10, 12, 15, 18, 22, 27, 33, 
 
 fn step_mm(steps: Steps, paper: Grid) -> F64 { F64(tile_side) / F64(steps) * paper.pitch_mm }
 
+// Samples cost far more near a curled cutout, and the need for them falls quickly as it rises. So a
+// tile that needs many is traced in parts.
+const part_side = 16
+
 fn trace_tile(tile: Window, cutouts: [read Cutout], paper: Grid) -> List<F32> {
   require 0 <= tile.right - tile.left <= tile_side, 0 <= tile.bottom - tile.top <= tile_side
 
   (level, curled) = (cutouts.filter(cutout => cutout.hovers()), cutouts.filter_map(Curled.of))
   steps = steps_for(tile, level, curled, paper)
+  if curled.is_empty() or steps < 15 { return trace_part(tile, steps, level, curled, paper) }
+
+  var pixels = List.filled(tile_side * tile_side, F32(0))
+  for top in tile.top..tile.bottom by part_side {
+    for left in tile.left..tile.right by part_side {
+      part = Window {
+        left,
+        right: min(left + part_side, tile.right),
+        top,
+        bottom: min(top + part_side, tile.bottom),
+      }
+
+      hidden = trace_part(part, steps_for(part, level, curled, paper), level, curled, paper)
+      for y in 0..part.bottom - top {
+        for x in 0..part.right - left {
+          pixels[(top - tile.top + y) * tile_side + left - tile.left + x] =
+            hidden[y * tile_side + x]
+        }
+      }
+    }
+  }
+
+  pixels
+}
+
+// Traces some of a tile, and puts it at the top left of a whole one.
+fn trace_part(
+  tile: Window,
+  steps: Steps,
+  level: [read Cutout],
+  curled: [Curled],
+  paper: Grid,
+) -> List<F32> {
+  require 0 <= tile.right - tile.left <= tile_side, 0 <= tile.bottom - tile.top <= tile_side
+
+  claim result.size == tile_side * tile_side
+
   (width, height) = (tile.right - tile.left, tile.bottom - tile.top)
   samples = Grid {
     width: max(width - 1, 0) * steps / tile_side + 2,
@@ -122,27 +168,25 @@ fn trace_tile(tile: Window, cutouts: [read Cutout], paper: Grid) -> List<F32> {
   pixels
 }
 
+// A fold in a curled cutout can come into view abruptly, so every part of one counts as an edge.
+const samples_per_distance = 6.0
+
 // A cutout's shadow changes little over a quarter of its lift, or where it has no edge near. Edges
-// at different heights can close a gap between them abruptly, so they need twice the samples. So
-// does any part of a curled cutout, since it may have folds.
+// at different heights can close a gap between them abruptly, so they need twice the samples.
 fn steps_for(tile: Window, cutouts: [read Cutout], curled: [Curled], paper: Grid) -> Steps {
   edge_lifts = cutouts.filter_map(cutout => {
     if has_edge_near(tile, cutout, 2.0 * cutout.lift_mm(), paper) { cutout.lift_mm() } else { none }
   })
 
-  samples_per_lift = if curled.is_empty() and edge_lifts.min() == edge_lifts.max() {
-    4.0
-  } else {
-    8.0
-  }
-
+  at_one_height = if curled.is_empty() { 4.0 } else { samples_per_distance }
+  samples_per_lift = if edge_lifts.min() == edge_lifts.max() { at_one_height } else { 8.0 }
   for steps in step_counts {
     mm = step_mm(steps, paper)
     is_smooth = cutouts.all(cutout => {
       mm * samples_per_lift <= cutout.lift_mm() or not has_edge_near(tile, cutout, 2.0 * mm, paper)
     })
 
-    if is_smooth and not curled.any(leaf => is_near(tile, leaf, mm * samples_per_lift, paper)) {
+    if is_smooth and not curled.any(leaf => is_near(tile, leaf, mm * samples_per_distance, paper)) {
       return steps
     }
   }
@@ -219,6 +263,9 @@ simd fn trace(samples: Grid, corner: Point, cutouts: [read Cutout]) -> List<F32>
   hidden.map(total => total / F32(all_rays.size))
 }
 
+// It takes more fans to average a pattern that's finer than a pixel.
+fn has_coarse_cells(cutout: Cutout, paper: Grid) -> Bool { cutout.in_cells(paper.pitch_mm) <= 1.25 }
+
 // The same, where some of the cutouts are curled.
 simd fn trace_fans(
   samples: Grid,
@@ -233,6 +280,10 @@ simd fn trace_fans(
   leaves = curled.map(leaf => CurledSight.new(leaf, samples, corner, paper))
   var past_curls = List.filled(samples.width * samples.height, [F32(1); 16])
   var lights = List.filled(past_curls.size, F32(1)), hidden = List.filled(past_curls.size, F32(0))
+
+  is_coarse = level.all(cutout => has_coarse_cells(cutout, paper))
+    and curled.all(leaf => has_coarse_cells(leaf.cutout, paper))
+  fans = if is_coarse { few_fans[..] } else { more_fans[..] }
   for fan in fans {
     for leaf in leaves { leaf.filter_fan(edit past_curls, fan, samples, corner) }
     for k, ray in fan {
@@ -247,18 +298,25 @@ simd fn trace_fans(
 
 // Wrinkles that are lower than this fraction of their distance move too little of the sky to
 // matter.
-const slight_roughness = 0.02
+const slight_roughness = 0.08
 
 // A curled cutout as some samples see it, and which of them are on the line where it leaves the
 // paper. Any that are, are pixels.
-type CurledSight { curled: Curled, sight: Sight, is_on_line: List<Bool> }
+type CurledSight {
+  curled: Curled,
+  sight: Sight,
+  is_on_line: List<Bool>,
+  // If each pixel has a sample, nothing is blended in from the last column and row.
+  spare: u8,
+}
 
 fn CurledSight.new(curled: Curled, samples: Grid, corner: Point, paper: Grid) -> CurledSight {
   is_on_line = List.filled_by(samples.width * samples.height, i => {
     curled.is_on_line(corner.plus(samples.center(i % samples.width, i / samples.width)), paper)
   })
 
-  CurledSight { curled, sight: Sight.new(curled.cutout, samples, corner), is_on_line }
+  spare: u8 = if samples.pitch_mm == paper.pitch_mm { 1 } else { 0 }
+  CurledSight { curled, sight: Sight.new(curled.cutout, samples, corner), is_on_line, spare }
 }
 
 // Dims a fan of rays from each sample.
@@ -279,8 +337,8 @@ simd fn CurledSight.filter_fan(
 
   (origin, heading) = (corner.plus(rays[0].start.times(samples.pitch_mm)), @curled.in_cells(way))
   top_mm = @curled.cutout.top_mm()
-  for y in 0..samples.height {
-    for x in 0..samples.width {
+  for y in 0..samples.height - @spare {
+    for x in 0..samples.width - @spare {
       i = y * samples.width + x
       fan = Fan { start: @curled.cutout.locate(origin.plus(samples.center(x, y))), heading, slopes }
       @curled.surface(@is_on_line[i]).filter(edit lights[i], fan, 0.0, top_mm, slight_roughness)

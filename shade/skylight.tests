@@ -134,3 +134,44 @@ test "meshes at two heights that make a moire are averaged, wherever the samples
   for x in 0..16 { total += sky.hidden_at(x, 0) }
   expect (total / 16.0).is_near(0.7, 0.06)
 }
+
+// Traces single rays from one pixel, with nothing smoothed or blended.
+fn traced_exactly(paper: Grid, x: Int, y: Int, curled: Curled) -> F64 {
+  (surface, all_rays) = (curled.surface(is_on_line: true), sky_rays(1500))
+  var stopped = 0.0
+  for ray in all_rays {
+    start = curled.cutout.locate(paper.center(x, y).plus(ray.start.times(paper.pitch_mm)))
+    var light = [F32(1)]
+    fan = Fan { start, heading: curled.in_cells(ray.slope), slopes: [1.0] }
+    surface.filter(edit light, fan, 0.0, 2e6, tolerance: 0.0)
+    stopped += 1.0 - F64(light[0])
+  }
+
+  stopped / F64(all_rays.size)
+}
+
+type Bend = trough | pleats | wrinkles | fin
+
+fn Bend.height_mm(self, x: Int, y: Int) -> F64 {
+  0.001 + match self {
+    :trough => F64((x - 20) * (x - 20)) / 60.0
+    :pleats => 1.0 + F64((x % 12 - 6).abs())
+    :wrinkles => F64(x) / 20.0 + F64((x * x * 7 + y * y * 3 + x * y) % 5) / 20.0
+    :fin => if x == 30 { 50.0 } else { 2.0 }
+  }
+}
+
+test "a sheet of several tiles gets the sky that single rays do, under smooth and rough leaves" {
+  set_time_limit(120s)
+
+  (bend, is_lace, paper) = (each(Bend.all), each(true, false), Grid.new(70, 2, 0.1, 140))
+  opacity =
+    List.filled_by(60 * 40, i => if is_lace { u8((i % 60 / 5 + i / 420) % 2 * 255) } else { 140 })
+  pose = Pose { x_mm: 3.0, y_mm: 0.0, angle: 20.0, lift_mm: 0.0 }
+  var cutout = Cutout.new(Shape { width: 60, height: 40, cell_mm: each(0.1, 0.07), opacity }, pose)
+  cutout.set_curl(List.filled_by(61 * 41, i => bend.height_mm(i % 61, i / 61)))
+  (sky, curled) = (Strip.new([cutout], paper, 0), Curled.of(cutout) else panic("it's curled"))
+  for x in 0..70 by 3 {
+    expect sky.hidden_at(x, x % 2).is_near(traced_exactly(paper, x, x % 2, curled), 0.05)
+  }
+}

@@ -80,15 +80,20 @@ pub inline fn Surface.filter(
     height_mm: @height_at(within(entry, @curl.extent(0, x, y))),
   }
 
-  var level: Level = 0, passed: Size = 0, lit = lights.size
+  var level: Level = 0, above: Size = 0, lit = lights.size, is_bold = false
 
   // Each pass leaves a column or a row behind.
   for _ in 0..grid.width + grid.height {
+    // After a stretch that met no ray, it's worth trying to pass a larger block, however rough.
+    if is_bold {
+      level = min(level + 1, @curl.top_level())
+    } else {
+      while level > 0 and not @is_plain(@curl.block(level, x, y), near, tolerance) { level -= 1 }
+    }
+
     while level < @curl.top_level() and @is_plain(@curl.block(level + 1, x, y), near, tolerance) {
       level += 1
     }
-
-    if level < @curl.top_level() { level += 1 }
 
     loop {
       (block, cells) = (@curl.block(level, x, y), @curl.extent(level, x, y))
@@ -97,30 +102,29 @@ pub inline fn Surface.filter(
       exit = within(fan.place(run_mm), cells)
       far = Station { run_mm, height_mm: @height_at(exit) }
       if @is_dimmed_by(block) {
-        length = run_mm - near.run_mm
+        sag_mm = block.curvature.sag_mm(fan.heading.times(run_mm - near.run_mm))
+        is_smooth = level == 0 or @is_plain(block, near, tolerance)
         stretch = Stretch {
           near,
           far,
-          sag_mm: block.twist * fan.heading.x * fan.heading.y * length * length,
+          sag_mm,
+          doubt_mm: if is_smooth { 0.0 } else { 2.0 * block.roughness_mm },
         }
 
-        is_smooth = level == 0 or @is_plain(block, near, tolerance)
-        margin_mm = stretch.sag_mm.abs() / 4.0
-          + if is_smooth { 0.0 } else { 2.0 * block.roughness_mm }
-        while passed > 0 and not stretch.is_under(slopes[passed - 1], margin_mm) { passed -= 1 }
-        while passed < slopes.size and stretch.is_under(slopes[passed], margin_mm) { passed += 1 }
-        if not is_smooth
-            and passed < slopes.size
-            and not stretch.is_over(slopes[passed], margin_mm) {
+        while above > 0 and not stretch.is_under(slopes[above - 1]) { above -= 1 }
+        while above < slopes.size and stretch.is_under(slopes[above]) { above += 1 }
+        is_met = above < slopes.size and not stretch.is_over(slopes[above])
+        is_bold = not is_met
+        if is_met and not is_smooth {
           level -= 1
           continue
         }
 
-        for k in passed..slopes.size {
-          if stretch.is_over(slopes[k], margin_mm) { break }
-          if lights[k] == 0.0 { continue }
+        for k in above..slopes.size {
+          if stretch.is_over(slopes[k]) { break }
+          light = lights[k]
           lights[k] *= stretch.passes(slopes[k], run => @passes(fan.place(run), cells))
-          if lights[k] == 0.0 { lit -= 1 }
+          lit -= Int((light > 0.0) & (lights[k] == 0.0))
         }
       }
 
@@ -207,16 +211,18 @@ inline fn Station.lead(self, slope: F64, margin_mm: F64 = 0.0) -> F64 {
   @run_mm - slope * (@height_mm + margin_mm)
 }
 
-// The surface between two stations is a parabola, whose middle is a quarter of `sag_mm` below the
-// straight line.
-type Stretch { near: Station, far: Station, sag_mm: F64 }
+// The surface between two stations is within `doubt_mm` of a parabola, whose middle is a quarter of
+// `sag_mm` below the straight line.
+type Stretch { near: Station, far: Station, sag_mm: F64, doubt_mm: F64 }
 
-// Whether that line is more than a margin under a ray all the way.
-inline fn Stretch.is_under(self, slope: F64, margin_mm: F64) -> Bool {
+// Whether it's surely under a ray all the way.
+inline fn Stretch.is_under(self, slope: F64) -> Bool {
+  margin_mm = @doubt_mm + greater(-@sag_mm, 0.0) / 4.0
   (@near.lead(slope, margin_mm) > 0.0) & (@far.lead(slope, margin_mm) > 0.0)
 }
 
-inline fn Stretch.is_over(self, slope: F64, margin_mm: F64) -> Bool {
+inline fn Stretch.is_over(self, slope: F64) -> Bool {
+  margin_mm = @doubt_mm + greater(@sag_mm, 0.0) / 4.0
   (@near.lead(slope, -margin_mm) <= 0.0) & (@far.lead(slope, -margin_mm) <= 0.0)
 }
 
