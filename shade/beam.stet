@@ -64,7 +64,7 @@ pub inline fn Beam.bounds(self, span: Span) -> (Point, Point) {
   (@start.minus(@reach).plus(near), @start.plus(@reach).plus(far))
 }
 
-fn Beam.width_at(self, height_mm: F64) -> F64 {
+pub fn Beam.width_at(self, height_mm: F64) -> F64 {
   2.0 * greater(@reach.x + @spread.x * height_mm, @reach.y + @spread.y * height_mm)
 }
 

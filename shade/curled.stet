@@ -20,11 +20,12 @@ pub inline fn Curled.surface(self, is_on_line: Bool) -> Surface {
 // Whether the leaf may leave the paper within the pixel around `center`. If its flat cells went by
 // the center there, some rays would be dimmed twice, or not at all.
 pub fn Curled.is_on_line(self, center: Point, paper: Grid) -> Bool {
+  if not @cutout.is_on_paper() { return false }
+
   // A cell that only shares a border with the pixel isn't over it.
   reach_mm = paper.pitch_mm / 2.0 - nearness_mm(paper)
   cells = @cells_over(center, reach_mm)
-  @cutout.is_on_paper()
-    and @curl.any_block(cells, block => block.low_mm == 0.0)
+  @curl.any_block(cells, block => block.low_mm == 0.0)
     and @curl.any_block(cells, block => block.has_raised_leaf)
     and @has_raised_leaf_over(center, reach_mm)
 }

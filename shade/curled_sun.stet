@@ -14,19 +14,37 @@ import ./surface { Fan, Surface }
 // shadow's blur.
 const max_shift = 0.005
 
-const in_disc = rays.spread(512)
 const few_in_disc = rays.spread(32)
 
-// Rays from a pixel to the sun. They keep far enough inside the rims of both that no such shift,
-// and no bending of a low sun's ellipse, lets one past an edge that hides the whole sun.
-pub fn rays_to(sun: Sun) -> List<Bundle> {
+// A search found these steps, which put any straight edge's share within 4 points.
+const plain_in_disc = rays.spread_by(256, 0.61191, Point { x: 0.18571, y: 0.68059 })
+
+const many_in_disc = shaken(rays.spread(1024))
+
+fn shaken(even: [Ray]) -> List<Ray> {
+  List.filled_by(even.size, k => Ray { ..even[k], start: rays.jittered(even[k].start, k, 0.03) })
+}
+
+// Rays from a pixel to the sun, for a beam that's a few cells wide and for one that's wider.
+pub type SunRays { narrow: List<Bundle>, wide: List<Bundle> }
+
+const max_narrow_cells = 8.0
+
+// A low sun takes longer to trace, and matters less. It gives under a tenth of the light at a
+// height of 0.1, and under two thirds at 0.5.
+pub fn SunRays.new(sun: Sun) -> SunRays {
+  narrow = if sun.z < 0.1 { few_in_disc[..] } else { plain_in_disc[..] }
+  wide = if sun.z < 0.5 { narrow } else { many_in_disc[..] }
+  SunRays { narrow: aimed_within(narrow, sun), wide: aimed_within(wide, sun) }
+}
+
+// The rays keep far enough inside the pixel and the sun that no shift by a plane, and no bending of
+// a low sun's ellipse, lets one past an edge that hides the whole sun.
+fn aimed_within(in_disc: [Ray], sun: Sun) -> List<Bundle> {
   inside = 1.0 - 2.0 * max_shift
   in_ellipse = max(inside - sun_radius / sun.z, 0.0)
-
-  // A sun this low gives under a tenth of the light.
-  all = if sun.z < 0.1 { few_in_disc[..] } else { in_disc[..] }
   aimed(
-    all.map(ray => Ray { start: ray.start.times(inside), slope: ray.slope.times(in_ellipse) }),
+    in_disc.map(ray => Ray { start: ray.start.times(inside), slope: ray.slope.times(in_ellipse) }),
     sun,
   )
 }
@@ -79,7 +97,7 @@ inline fn CurledShadow.thickness_mm(self, height_mm: F64) -> F64 {
 const run_length = 16
 
 // Adds the shadow to the fractions of the sun that are hidden from the row `y`.
-pub fn CurledShadow.add_to_row(self, edit hidden: [F64], y: Int, rays: [Bundle]) {
+pub fn CurledShadow.add_to_row(self, edit hidden: [F64], y: Int, all_rays: SunRays) {
   require @window.right <= hidden.size
 
   whole = @curled.surface(is_on_line: true)
@@ -93,10 +111,17 @@ pub fn CurledShadow.add_to_row(self, edit hidden: [F64], y: Int, rays: [Bundle])
     for x in left..right {
       center = @paper.center(x, y)
       surface = @curled.surface(@curled.is_on_line(center, @paper))
-      in_pixel.narrow(in_run, @beam_from(x, x, y), surface)
+      beam = @beam_from(x, x, y)
+      in_pixel.narrow(in_run, beam, surface)
       span = in_pixel.span() else continue
+      rays = if beam.width_at(span.high_mm) <= max_narrow_cells {
+        all_rays.narrow[..]
+      } else {
+        all_rays.wide[..]
+      }
+
       in_pixel.list_spans(edit spans, @thickness_mm(span.high_mm))
-      passed = @traced_through_planes(edit lights, rays, @beam_from(x, x, y), surface, spans)
+      passed = @traced_through_planes(edit lights, rays, beam, surface, spans)
         else @traced(rays, center, surface, span)
       hidden[x] += (1.0 - hidden[x]) * (1.0 - passed)
     }

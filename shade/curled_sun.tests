@@ -37,7 +37,7 @@ fn leaf(bend: Bend, opacity: [u8], angle: F64, lift_mm: F64, sun: Sun) -> Cutout
 fn hidden_in_row(cutout: Cutout, sun: Sun, paper: Grid) -> List<F64> {
   var hidden = List.filled(paper.width, 0.0)
   curled = Curled.of(cutout) else panic("it's curled")
-  CurledShadow.new(curled, sun, paper).add_to_row(edit hidden, 0, rays_to(sun))
+  CurledShadow.new(curled, sun, paper).add_to_row(edit hidden, 0, SunRays.new(sun))
   hidden
 }
 
@@ -64,10 +64,13 @@ test "a search and its planes find the shadow that tracing every ray through the
     Curled.of(cutout) else panic("it's curled"),
   )
   (shadow, everywhere) = (CurledShadow.new(curled, sun, paper), Span { low_mm: 0.0, high_mm: 99.0 })
-  for x, hidden in hidden_in_row(cutout, sun, paper) {
+  bundles = SunRays.new(sun).narrow
+  var row = List.filled(paper.width, 0.0)
+  shadow.add_to_row(edit row, 0, SunRays { narrow: bundles, wide: bundles })
+  for x, hidden in row {
     center = paper.center(x, 0)
     surface = curled.surface(curled.is_on_line(center, paper))
-    expect hidden.is_near(1.0 - shadow.traced(rays_to(sun), center, surface, everywhere), 0.02)
+    expect hidden.is_near(1.0 - shadow.traced(bundles, center, surface, everywhere), 0.02)
   }
 }
 
@@ -122,4 +125,18 @@ test "blinds that are far finer than a pixel hide the whole sun, though half the
     List.filled_by((count + 1) * (count + 1), i => F64(i % (count + 1) % 2) * 3.5 * cell_mm)
   )
   expect hidden_in_row(blinds, sun_at(45.0, 0.0), Grid.new(2, 1, 0.4, 2)) == [1.0, 1.0]
+}
+
+test "a mesh that's finer than a pixel hides half the sun, however its cells fall among the rays" {
+  set_time_limit(120s)
+
+  (count, sun) = (160, sun_at(70.0, 0.0))
+  opacity = List.filled_by(count * count, i => u8((i % count + i / count) % 2 * 255))
+  shape = Shape { width: count, height: count, cell_mm: 0.01, opacity }
+  var mesh =
+    Cutout.new(shape, Pose { x_mm: 0.4, y_mm: 0.4, angle: 15.0 * F64(each(0..6)), lift_mm: 0.0 })
+  mesh.set_curl(List.filled_by((count + 1) * (count + 1), i => 0.0001 * F64(1 + i % (count + 1))))
+  for cells in 4..80 {
+    expect hidden_in_row(mesh, sun, Grid.new(1, 1, 0.0101 * F64(cells), 1))[0].is_near(0.5, 0.16)
+  }
 }

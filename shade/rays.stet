@@ -19,29 +19,44 @@ pub inline fn Ray.offset(self, pixel_width: F64, height: F64) -> Point {
 // disc of radius 1, from its middle outward. The steps are irrational, so no mesh lines up with
 // them.
 pub fn spread(count: Size) -> List<Ray> {
+  spread_by(count, 0.381966011250105, Point { x: 0.754877666246693, y: 0.569840290998053 })
+}
+
+// The same, where each ray is `turn` of the way around the disc from the last, and starts `step`
+// from it.
+pub fn spread_by(count: Size, turn: F64, step: Point) -> List<Ray> {
   List.filled_by(count, k => {
     n = F64(k) + 0.5
-    (radius, angle) = ((n / F64(count)).sqrt(), n * tau * 0.381966011250105)
+    (radius, angle) = ((n / F64(count)).sqrt(), n * tau * turn)
     Ray {
-      start: Point { x: around_zero(n * 0.754877666246693), y: around_zero(n * 0.569840290998053) },
+      start: Point { x: around_zero(n * step.x), y: around_zero(n * step.y) },
       slope: Point { x: radius * angle.cos(), y: radius * angle.sin() },
     }
   })
 }
 
-// The same in `count` bundles, each of whose rays have one start and lean the same way. The steps
-// make the most even lattice for 128 or 512 of them. A mesh can line up with a lattice, so each
-// start is moved at random within a square that's `jitter` wide.
+// Moves the start of the ray `k` at random, within a square that's `width` wide. Otherwise a mesh
+// that's far finer than a pixel can line up with the starts.
+pub fn jittered(start: Point, k: Size, width: F64) -> Point {
+  n = F64(k) * F64(k)
+  Point {
+    x: around_zero(start.x + 0.5 + width * around_zero(n * 0.754877666246693)),
+    y: around_zero(start.y + 0.5 + width * around_zero(n * 0.569840290998053)),
+  }
+}
+
+// Rays that are spread in `count` bundles, each of whose rays have one start and lean the same way.
+// The steps make the most even lattice for 128 or 512 of them.
 pub fn spread_in_fans(count: Size, jitter: F64) -> List<Bundle> {
   List.filled_by(count, i => {
     (n, turn) = (F64(i), 1.0 / F64(count))
     (angle, shift) = (tau * (n + 0.5) * turn, around_zero((173.0 * n + 0.5) * turn) + 0.5)
-    start = Point {
-      x: around_zero((79.0 * n + 0.5) * turn + jitter * around_zero(n * n * 0.754877666246693)),
-      y: around_zero((141.0 * n + 0.5) * turn + jitter * around_zero(n * n * 0.569840290998053)),
+    even = Point {
+      x: around_zero((79.0 * n + 0.5) * turn),
+      y: around_zero((141.0 * n + 0.5) * turn),
     }
 
-    var bundle = [Ray { start, slope: start }; 16]
+    var bundle = [Ray { start: jittered(even, i, jitter), slope: even }; 16]
     for k in 0..16 {
       radius = ((F64(k) + shift) / 16.0).sqrt()
       bundle[k].slope = Point { x: radius * angle.cos(), y: radius * angle.sin() }

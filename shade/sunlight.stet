@@ -6,7 +6,7 @@
 
 import ../light/sun { Sun }
 import ./curled { Curled }
-import ./curled_sun { CurledShadow }
+import ./curled_sun { CurledShadow, SunRays }
 import ./cutout { Cutout }
 import ./grid { Grid, Point, Window }
 import ./rays { Bundle, Ray }
@@ -22,7 +22,8 @@ pub type SunShadows {
   curled: List<CurledShadow>,
   few_rays: List<Bundle>,
   many_rays: List<Bundle>,
-  curled_rays: List<Bundle>,
+  // There are none unless a cutout is curled.
+  curled_rays: SunRays?,
 }
   claim every shadow in @shadows { shadow.window.left <= @paper.width }
   claim every shadow in @curled { shadow.window.right <= @paper.width }
@@ -48,7 +49,7 @@ pub fn SunShadows.new(cutouts: [Cutout?], sun: Sun, paper: Grid) -> SunShadows {
     curled,
     few_rays: aimed(few_in_disc, sun),
     many_rays: aimed(many_in_disc, sun),
-    curled_rays: if curled.is_empty() { [] } else { curled_sun.rays_to(sun) },
+    curled_rays: if curled.is_empty() { none } else { SunRays.new(sun) },
   }
 }
 
@@ -87,10 +88,11 @@ pub fn SunShadows.hidden_in_row(self, y: Int) -> List<F64> {
   }
 
   @sweep(edit hidden, edit near, x, y)
+  curled_rays = @curled_rays else return hidden
   for shadow in @curled {
     if not shadow.window.has_row(y) { continue }
     hidden.grow_to(@paper.width, 0.0)
-    shadow.add_to_row(edit hidden, y, @curled_rays)
+    shadow.add_to_row(edit hidden, y, curled_rays)
   }
 
   hidden
