@@ -36,7 +36,7 @@ pub inline fn Span.cut(self, factor: F64, limit: F64) -> Span {
     return Span { ..self, low_mm: greater(@low_mm, limit / factor) }
   }
 
-  if limit >= 0.0 { self } else { Span { ..self, high_mm: -1.0 } }
+  if limit >= 0.0 { self } else { Span { low_mm: 1.0, high_mm: 0.0 } }
 }
 
 // The heights at which some of the beam is over the cells.

@@ -139,8 +139,11 @@ inline fn CurledShadow.beam_from(self, first: Int, last: Int, y: Int) -> Beam {
   }
 }
 
-// What a beam meets within a span. A ray crosses a plane only if it does so within `heights`.
-type Crossing = even(u8) | plane(Facet, Span) | rough
+// What a beam meets within a span.
+type Crossing = even(u8) | smooth(Plane) | rough
+
+// A ray meets the surface only if it's found to cross it within `heights`.
+type Plane { facet: Facet, corrections: Int, heights: Span }
 
 inline fn CurledShadow.crossing(self, beam: Beam, surface: Surface, first_guess: Span) -> Crossing {
   // Each plane narrows the span, and the next fits better. The cells can be far wider than the
@@ -152,17 +155,19 @@ inline fn CurledShadow.crossing(self, beam: Beam, surface: Surface, first_guess:
     narrower = span.within(crossing)
     if narrower.is_empty() or facet.opacity == 0 { return :even(0) }
 
-    is_near = facet.error_mm <= max_shift * @thickness_mm(narrower.low_mm)
-    if is_near and facet.doubt_mm(beam) is some(doubt_mm) {
-      heights = span.widened(2.0 * doubt_mm)
+    is_narrowing = narrower.high_mm - narrower.low_mm < 0.6 * (span.high_mm - span.low_mm)
+    if facet.effort(beam, max_shift * @thickness_mm(narrower.low_mm)) is some(effort) {
+      heights = span.widened(2.0 * effort.doubt_mm)
       if facet.opacity is some(opacity) and heights.within(crossing) == crossing {
         return :even(opacity)
       }
 
-      return :plane(facet, heights)
+      if effort.corrections == 0 or not is_narrowing {
+        return :smooth(Plane { facet, corrections: effort.corrections, heights })
+      }
     }
 
-    if narrower.high_mm - narrower.low_mm > 0.8 * (span.high_mm - span.low_mm) { break }
+    if not is_narrowing { break }
     span = narrower
   }
 
@@ -185,11 +190,9 @@ simd fn CurledShadow.traced_through_planes(
     match @crossing(beam, surface, span) {
       :even(255) => return 0.0
       :even(opacity) => even_share *= 1.0 - F64(opacity) / 255.0
-      :plane(facet, heights) => {
+      :smooth(plane) => {
         lights.grow_to(rays.size, [F32(1); 16])
-        for i, bundle in rays {
-          @filter_bundle(edit lights[i], bundle, beam, surface, facet, heights)
-        }
+        for i, bundle in rays { @filter_bundle(edit lights[i], bundle, beam, surface, plane) }
       }
       :rough => is_rough = true
     }
@@ -206,25 +209,39 @@ simd fn CurledShadow.traced_through_planes(
   even_share * F64(totals.sum()) / (16.0 * F64(lights.size))
 }
 
-// Dims each ray by the cell where it crosses a plane, side by side and with no branches.
+// Dims each ray by the cell where it crosses the surface near a plane. They're traced side by side.
 inline fn CurledShadow.filter_bundle(
   self,
   edit lights: [F32; 16],
   rays: Bundle,
   beam: Beam,
   surface: Surface,
-  facet: Facet,
-  heights: Span,
+  plane: Plane,
 ) {
   (width, height) = (F64(surface.curl.cells().width), F64(surface.curl.cells().height))
+  (facet, heights) = (plane.facet, plane.heights)
+  var xs = [0.0; 16], ys = [0.0; 16], mms = [0.0; 16], gaps_mm = [0.0; 16]
+  for round in 0..=plane.corrections {
+    if round > 0 {
+      for k in 0..16 {
+        gaps_mm[k] = facet.gap_mm(surface, beam, Point { x: xs[k], y: ys[k] })
+      }
+    }
+
+    for k in 0..16 {
+      start = @curled.in_cells(rays[k].start.times(@paper.pitch_mm))
+      slope = @curled.in_cells(rays[k].slope)
+      mms[k] = (facet.base_mm + gaps_mm[k] + facet.tilt.dot(start)) / (1.0 - facet.tilt.dot(slope))
+      place = beam.start.plus(start).plus(slope.times(mms[k]))
+      (xs[k], ys[k]) = (place.x, place.y)
+    }
+  }
+
   var cells = [0.0; 16], opacities = [u8(0); 16], weights = [F32(0); 16]
   for k in 0..16 {
-    (start, slope) =
-      (@curled.in_cells(rays[k].start.times(@paper.pitch_mm)), @curled.in_cells(rays[k].slope))
-    mm = (facet.base_mm + facet.tilt.dot(start)) / (1.0 - facet.tilt.dot(slope))
-    place = beam.start.plus(start).plus(slope.times(mm))
-    is_met = (heights.low_mm <= mm)
-      & (mm <= heights.high_mm)
+    place = Point { x: xs[k], y: ys[k] }
+    is_met = (heights.low_mm <= mms[k])
+      & (mms[k] <= heights.high_mm)
       & (0.0 <= place.x)
       & (place.x < width)
       & (0.0 <= place.y)

@@ -140,3 +140,17 @@ test "a mesh that's finer than a pixel hides half the sun, however its cells fal
     expect hidden_in_row(mesh, sun, Grid.new(1, 1, 0.0101 * F64(cells), 1))[0].is_near(0.5, 0.16)
   }
 }
+
+test "the sun gets under a steep, twisted cell where its rays never reach the surface" {
+  (sun, paper) = (sun_at(50.0, 10.0 * F64(each(0..36))), Grid.new(14, 1, 0.5, 14))
+  pose = Pose { x_mm: 3.5, y_mm: each(-2.0, 0.0, 2.0), angle: 0.0, lift_mm: 0.0 }
+  var cutout = Cutout.new(Shape { width: 1, height: 1, cell_mm: 7.0, opacity: [255] }, pose)
+  cutout.set_curl([0.0, 30.0, each(0.0, 2.0), each(10.0, 20.0)])
+  curled = Curled.of(cutout) else panic("it's curled")
+  (shadow, bundles) = (CurledShadow.new(curled, sun, paper), SunRays.new(sun).narrow)
+  (surface, everywhere) = (curled.surface(is_on_line: true), Span { low_mm: 0.0, high_mm: 99.0 })
+  for x, hidden in hidden_in_row(cutout, sun, paper) {
+    passed = shadow.traced(bundles, paper.center(x, 0), surface, everywhere)
+    expect hidden.is_near(1.0 - passed, 0.02)
+  }
+}

@@ -6,6 +6,9 @@ import ./grid { Grid, Point }
 import ./surface { Surface, greater, lesser }
 
 pub data Facet {
+  // The patch's top left and bottom right corners.
+  low: Point,
+  high: Point,
   // The plane's height above the paper over the beam's start, and its rise for each cell.
   base_mm: F64,
   tilt: Point,
@@ -66,6 +69,8 @@ pub inline fn Facet.fit(surface: Surface, beam: Beam, span: Span) -> Facet? {
 
   rounding_mm = 1e-14 * (span.high_mm + tilt.abs().dot(high.plus(beam.start.abs())))
   Facet {
+    low,
+    high,
     base_mm: surface.lift_mm + (least_mm + most_mm) / 2.0 + tilt.dot(beam.start.minus(middle)),
     tilt,
     error_mm: (most_mm - least_mm) / 2.0 + rounding_mm,
@@ -74,18 +79,44 @@ pub inline fn Facet.fit(surface: Surface, beam: Beam, span: Span) -> Facet? {
   }
 }
 
-// The heights at which some of the beam is within the error of the plane.
+// The heights at which some of the beam is within the error of the plane. They can be below the
+// paper, for rays that would only meet it if they went backward.
 pub inline fn Facet.crossing(self, beam: Beam) -> Span {
   (rise, widening) = (@tilt.dot(beam.slope), @tilt.abs().dot(beam.spread))
   margin_mm = @tilt.abs().dot(beam.reach) + @error_mm
-  Span { low_mm: 0.0, high_mm: F64.infinity() }
+  Span { low_mm: -F64.infinity(), high_mm: F64.infinity() }
     .cut(1.0 - rise - widening, margin_mm + @base_mm)
     .cut(rise - widening - 1.0, margin_mm - @base_mm)
 }
 
-// How much higher or lower a ray can cross the surface than the plane, or none if the surface is so
-// wrinkled, or so nearly edge on, that a ray might cross it more than once.
-pub inline fn Facet.doubt_mm(self, beam: Beam) -> F64? {
+// How far the surface is above the plane, at the patch's nearest place to this one.
+pub inline fn Facet.gap_mm(self, surface: Surface, beam: Beam, place: Point) -> F64 {
+  nearest = Point {
+    x: lesser(greater(place.x, @low.x), @high.x),
+    y: lesser(greater(place.y, @low.y), @high.y),
+  }
+
+  surface.height_at(nearest) - @base_mm - @tilt.dot(nearest.minus(beam.start))
+}
+
+// A ray's crossing is found on the plane, and is then corrected this many times by the gap there.
+// It's then at most `doubt_mm` too high or too low.
+pub data Effort { corrections: Int, doubt_mm: F64 }
+
+// What it takes to bring the error in the surface's height within `allowed_mm`. It's none if the
+// surface is so wrinkled, or so nearly edge on, that a ray might cross it more than once.
+pub inline fn Facet.effort(self, beam: Beam, allowed_mm: F64) -> Effort? {
   gain = (1.0 - @tilt.dot(beam.slope)).abs() - @tilt.abs().dot(beam.spread)
-  if 2.0 * @wobble.dot(beam.slope.abs().plus(beam.spread)) < gain { @error_mm / gain } else { none }
+
+  // Each correction leaves at most this much of the doubt.
+  ratio = @wobble.dot(beam.slope.abs().plus(beam.spread)) / gain
+  if not (gain > 0.0 and ratio <= 0.7) { return none }
+
+  var error_mm = @error_mm
+  for corrections in 0..16 {
+    if error_mm <= allowed_mm { return Effort { corrections, doubt_mm: error_mm / gain } }
+    error_mm *= ratio
+  }
+
+  none
 }

@@ -143,7 +143,10 @@ pub inline fn Surface.filter(
   }
 }
 
-inline fn Surface.height_at(self, place: Point) -> F64 { @lift_mm + @curl.relief.height_at(place) }
+// Its height above the paper, at a place that's on the shape or its rim.
+pub inline fn Surface.height_at(self, place: Point) -> F64 {
+  @lift_mm + @curl.relief.height_at(place)
+}
 
 // Whether rays can cross the block in one step.
 inline fn Surface.is_plain(self, block: Block, near: Station, tolerance: F64) -> Bool {
