@@ -23,15 +23,9 @@ dist/test
 compile crowd
 STET_CORES=1 dist/crowd
 
-# The demo's pictures are the same on any number of cores.
+# The demo's pictures are the same on any number of cores. slow/demo.sh runs it at larger sizes.
 compile demo
 mkdir -p dist/pictures dist/one-core
-dist/demo dist/pictures >dist/report
-STET_CORES=1 dist/demo dist/one-core >/dev/null
+dist/demo dist/pictures 2 >dist/report
+STET_CORES=1 dist/demo dist/one-core 2 >/dev/null
 diff -r dist/pictures dist/one-core
-
-# A4 at 300 dpi, which is 8.7 million pixels, has the same open corner, and so the same stop.
-large=$(mktemp -d)
-trap 'rm -r "$large"' EXIT
-dist/demo "$large" 11.811 >"$large/report"
-diff dist/report "$large/report"

@@ -71,7 +71,9 @@ static void call(sunprint_Print *print, size_t pixels) {
   sunprint_Cloud cloud = {.start = integer(10), .end = integer(99), .cover = real(0.5)};
   sunprint_Pose place = pose();
   int64_t id = integer(rand() % 3), seconds = integer(rand() % 70);
-  switch (rand() % 12) {
+  double heights[MAX_SIZE];
+  for (int i = 0; i < MAX_SIZE; i++) heights[i] = rand() % 2 ? 0 : real(rand() % 30);
+  switch (rand() % 13) {
     case 0: (void)sunprint_Print_add_cloud(print, &cloud); break;
     case 1: (void)sunprint_Print_add_cutout(print, &shape, &place); break;
     case 2: (void)sunprint_Print_move_cutout(print, id, &place); break;
@@ -84,6 +86,7 @@ static void call(sunprint_Print *print, size_t pixels) {
     case 9: (void)sunprint_Print_draw(print, image); break;
     case 10: (void)sunprint_Print_preview(print, seconds, integer(600), image); break;
     case 11: (void)sunprint_describe(rand()); break;
+    case 12: (void)sunprint_Print_curl_cutout(print, id, (sunprint_F64Slice){heights, size(9)}); break;
   }
 }
 

@@ -1,4 +1,4 @@
-// Prints three ferns and two ginkgo leaves, and saves each stage as a picture.
+// Prints three ferns, one of which curls, and two ginkgo leaves, and saves each stage as a picture.
 //
 //     demo FOLDER [PIXELS_PER_MM]
 #include <math.h>
@@ -63,8 +63,11 @@ static double coating(double x, double y) {
   return fmin(fmin(ends / 3, sides), 0.95 + 0.02 * bristles + 0.02 * sin(y * 0.11 + x * 0.02));
 }
 
+// The frond curves.
+static double stem(double y) { return 0.0009 * y * y - 5; }
+
 static double fern(double x, double y) {
-  x -= 0.0009 * y * y - 5;  // The frond curves.
+  x -= stem(y);
   double level = inside(fmin(0.25 + (y + 100) * 0.004 - fabs(x), 99 - fabs(y)));
   for (int pair = 0; pair < 24; pair++) {
     double t = (pair + (x > 0) * 0.45) / 24;
@@ -76,6 +79,12 @@ static double fern(double x, double y) {
     level = fmax(level, inside(half_width - across) * (across < 0.3 ? 1 : 0.96));
   }
   return level;
+}
+
+// It's flat along the stem, and 20 mm up at the tips of the longest leaflets.
+static double fern_height(double x, double y) {
+  double out = fmin(fmax((fabs(x - stem(y)) - 1.5) / 36, 0), 1);
+  return 20 * out * out;
 }
 
 // A thin blade, which lets some light through between its veins.
@@ -111,6 +120,20 @@ static sunprint_Shape shape(Painting painting) {
   };
 }
 
+// Asks `height` for the millimeters at each corner of a cutout's cells, by its place from the center.
+static void curl(sunprint_Print *print, int64_t id, const sunprint_Shape *shape, double (*height)(double x, double y)) {
+  size_t across = shape->width + 1, size = across * (shape->height + 1);
+  double *heights = malloc(size * sizeof *heights);
+  if (!heights) die("malloc");
+  for (size_t i = 0; i < size; i++) {
+    double x = (i % across - shape->width / 2.0) * shape->cell_mm;
+    double y = (i / across - shape->height / 2.0) * shape->cell_mm;
+    heights[i] = height(x, y);
+  }
+  MUST(sunprint_Print_curl_cutout(print, id, (sunprint_F64Slice){heights, size}));
+  free(heights);
+}
+
 static void report_forecast(const sunprint_Print *print) {
   sunprint_IntOrNone stop = MUST(sunprint_Print_forecast_stop(print, 3600)).ok;
   printf("At %d s, ", (int)sunprint_Print_exposed_seconds(print));
@@ -142,10 +165,10 @@ int main(int argc, char **argv) {
   sunprint_Print print = MUST(sunprint_Print_new(&paper, (sunprint_PatchSlice){strip, 6}, &site)).ok;
 
   sunprint_Shape frond = shape(paint(90, 200, fern)), leaf = shape(paint(56, 60, ginkgo));
-  const sunprint_Pose flat = {.x_mm = 103, .y_mm = 168, .angle = 4, .lift_mm = 0};
+  const sunprint_Pose resting = {.x_mm = 103, .y_mm = 168, .angle = 4, .lift_mm = 0};
   const sunprint_Pose low = {.x_mm = 58, .y_mm = 135, .angle = -17, .lift_mm = 4};
   const sunprint_Pose high = {.x_mm = 172, .y_mm = 150, .angle = 16, .lift_mm = 30};
-  MUST(sunprint_Print_add_cutout(&print, &frond, &flat));
+  curl(&print, MUST(sunprint_Print_add_cutout(&print, &frond, &resting)).ok, &frond, fern_height);
   MUST(sunprint_Print_add_cutout(&print, &frond, &low));
   MUST(sunprint_Print_add_cutout(&print, &frond, &high));
 

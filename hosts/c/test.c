@@ -84,6 +84,25 @@ static void test_flat_card_from_sun_to_dry(void) {
   sunprint_drop_Print(&print);
 }
 
+static void test_curled_card_keeps_its_own_heights(void) {
+  sunprint_Print print = new_print();
+  uint8_t opaque[] = {255, 255};
+  double heights[] = {0, 0, 10, 0, 0, 10};
+  sunprint_Shape card = {.width = 2, .height = 1, .cell_mm = 10, .opacity = {opaque, 2, 0}};
+  int64_t id = sunprint_Print_add_cutout(&print, &card, &(sunprint_Pose){.x_mm = 20, .y_mm = 15}).ok;
+  EXPECT_OK(sunprint_Print_curl_cutout(&print, id, (sunprint_F64Slice){heights, 6}));
+  heights[0] = NAN;
+  EXPECT_REFUSED(sunprint_Print_curl_cutout(&print, id + 1, (sunprint_F64Slice){heights, 5}), no_such_cutout);
+  EXPECT_REFUSED(sunprint_Print_curl_cutout(&print, id, (sunprint_F64Slice){NULL, 0}), bad_curl_size);
+  EXPECT_REFUSED(sunprint_Print_curl_cutout(&print, id, (sunprint_F64Slice){heights, 6}), bad_height);
+
+  // The raised half hides the sun, but not all of the sky.
+  EXPECT_OK(sunprint_Print_expose(&print, 100));
+  EXPECT(sun_seconds(&print, 15, 15) == 0);
+  EXPECT(sun_seconds(&print, 28, 15) > 10 && sun_seconds(&print, 28, 15) < 30);
+  sunprint_drop_Print(&print);
+}
+
 static void test_stop_comes_as_forecast(void) {
   sunprint_Print print = new_print();
   uint8_t area[PIXELS] = {[100] = 1, [900] = 1};
@@ -137,12 +156,13 @@ static void test_vast_shape_is_refused_with_its_limit(void) {
 }
 
 static void test_code_that_is_no_problem_is_described(void) {
-  EXPECT(sunprint_describe(sunprint_Problem_no_mark + 1).size > 0);
+  EXPECT(sunprint_describe(sunprint_Problem_bad_height + 1).size > 0);
 }
 
 int main(void) {
   test_open_paper();
   test_flat_card_from_sun_to_dry();
+  test_curled_card_keeps_its_own_heights();
   test_stop_comes_as_forecast();
   test_target_from_an_int_of_seconds();
   test_bad_input_is_refused();
