@@ -146,7 +146,8 @@ pub fn wash_or_dry(edit print: Print, is_wash: Bool, seconds: Int) fails Problem
   }
 }
 
-// **No light gets under a flat, opaque cutout,** going by the shapes and poses that were given.
+// **No light gets under an opaque cell that lies flat,** whatever the rest of its leaf does. This
+// goes by the shapes, the curls and the poses that were given.
 pub fn expose_under_cutouts(edit print: Print, seconds: Int) fails Problem {
   spec setting = (old print).scene()
 
@@ -163,7 +164,7 @@ pub fn expose_under_cutouts(edit print: Print, seconds: Int) fails Problem {
   print.expose(seconds)
 }
 
-// **Paper that's clear of the flat cutouts gets all the light,** if none is lifted.
+// **Paper that's clear of the flat cutouts gets all the light,** if none is lifted or curled.
 pub fn expose_open_paper(edit print: Print, seconds: Int) fails Problem {
   spec setting = (old print).scene()
   spec start = old print.exposure.elapsed

@@ -21,19 +21,21 @@ pub spec fn Scene.view(self, pixel: Size, sun: Sun) -> View {
   view_from(@cutouts, sun, @paper, pixel % @paper.width, pixel / @paper.width)
 }
 
-// Whether a pixel's center is under an opaque part of a flat cutout, going by its shape and pose.
+// Whether a pixel's center is under an opaque cell that lies flat, going by the shape, the curl and
+// the pose.
 pub spec fn Scene.is_covered(self, pixel: Size) -> Bool {
   any slot in @cutouts {
     slot is some(cutout)
       and cutout.pose().lift_mm == 0.0
       and cutout.is_in_scope(@paper)
-      and geometry.is_under(cutout.shape(), cutout.pose(), @spot(pixel))
+      and geometry.is_under(cutout.shape(), cutout.heights(), cutout.pose(), @spot(pixel))
   }
 }
 
 // Whether the only cutout that's out is this stencil, which is turned by so many right angles.
 pub spec fn Scene.has_only(self, stencil: Cutout, id: Int, turns: Turns) -> Bool {
   is_alone(stencil, id, @cutouts)
+    and stencil.curl is none
     and geometry.is_stencil(stencil.shape(), stencil.pose(), @paper, turns)
 }
 
@@ -42,7 +44,8 @@ pub spec fn Scene.stencil_share(self, stencil: Cutout, turns: Turns, pixel: Size
   share_through(stencil.stencil_opacity(@paper, turns, pixel % @paper.width, pixel / @paper.width))
 }
 
-// Whether there are several flat cutouts, whose opaque parts leave no gap around a pixel's center.
+// Whether there are several cutouts on the paper, whose flat, opaque cells leave no gap around a
+// pixel's center.
 pub spec fn Scene.is_sealed(self, pixel: Size) -> Bool {
   @cutouts.count(slot => slot is some(cutout) and cutout.pose().lift_mm == 0.0) >= 2
     and seams.is_sealed(@cutouts, @paper, @spot(pixel))

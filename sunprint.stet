@@ -130,6 +130,7 @@ export fn Print.add_cutout(edit self, shape: Shape, pose: Pose) -> Size fails Pr
       and identical(@layout.cutouts[..result], old @layout.cutouts)
       and @layout.cutouts[result] is some(cutout)
       and cutout.is_given(shape, pose)
+      and cutout.curl is none
   }
 
   @layout.add(shape, pose)
@@ -142,6 +143,7 @@ export fn Print.move_cutout(edit self, id: Int, pose: Pose) fails Problem {
     (old @layout.cutouts)[id] is some(before)
       and @layout.cutouts.get(id) is some(some(cutout))
       and cutout.is_given(before.shape(), pose)
+      and identical(cutout.curl, before.curl)
       and identical(@layout.cutouts, (old @layout.cutouts).with_item_at(id, cutout))
   }
 
@@ -152,6 +154,16 @@ export fn Print.move_cutout(edit self, id: Int, pose: Pose) fails Problem {
 // above the pose's lift for each corner of the shape's cells, row by row from its top left, so 3 by
 // 2 cells take 4 by 3 heights. Within a cell, the height is blended linearly across and then down.
 export fn Print.curl_cutout(edit self, id: Int, heights: [F64]) fails Problem {
+  claim succeeds
+    == (old @layout.cutouts.get(id) is some(some(before)) and before.shape().takes_curl(heights))
+  claim if succeeds {
+    (old @layout.cutouts)[id] is some(before)
+      and @layout.cutouts.get(id) is some(some(cutout))
+      and cutout.is_given(before.shape(), before.pose())
+      and cutout.has_curl(heights)
+      and identical(@layout.cutouts, (old @layout.cutouts).with_item_at(id, cutout))
+  }
+
   @layout.curl(id, heights)
 }
 

@@ -169,7 +169,7 @@ pub proof fn cover_is_found(scene: Scene, layout: Layout, pixel: Size) {
   prove every slot in scene.cutouts {
     if slot is some(cutout)
         and cutout.is_in_scope(scene.paper)
-        and geometry.is_under(cutout.shape(), cutout.pose(), scene.spot(pixel)) {
+        and geometry.is_under(cutout.shape(), cutout.heights(), cutout.pose(), scene.spot(pixel)) {
       shadows.covers(cutout, Band.whole(scene.paper), pixel)
     }
   } by {

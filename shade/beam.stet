@@ -1,7 +1,7 @@
 // All the rays from some paper to the sun, and where they can meet a curled cutout. Places are
 // measured in cells, as `Cutout.locate` does, and heights in millimeters above the paper.
 
-import ./curl { Level }
+import ./curl { Curl, Level }
 import ./grid { Point, Window }
 import ./surface { Surface, greater, lesser }
 
@@ -74,8 +74,20 @@ pub data Meeting { x: Size, y: Size, span: Span }
 // The blocks of one level that may dim a beam.
 pub type Search { level: Level, pub readonly meetings: List<Meeting>, spare: List<Meeting> }
 
+pub spec fn Search.is_of(self, curl: Curl) -> Bool {
+  @level <= curl.top_level() and are_on(@meetings, curl)
+}
+
+spec fn are_on(meetings: [Meeting], curl: Curl) -> Bool {
+  every meeting in meetings {
+    meeting.x < curl.cells().width and meeting.y < curl.cells().height
+  }
+}
+
 // Begins with the whole surface.
 pub fn Search.new(surface: Surface) -> Search {
+  claim result.is_of(surface.curl)
+
   span = Span { low_mm: 0.0, high_mm: F64.infinity() }
   Search { level: surface.curl.top_level(), meetings: [Meeting { x: 0, y: 0, span }], spare: [] }
 }
@@ -83,6 +95,10 @@ pub fn Search.new(surface: Surface) -> Search {
 // Carries on from the search for a beam that has this one in it, until the blocks are about as wide
 // as this one.
 pub fn Search.narrow(edit self, wider: Search, beam: Beam, surface: Surface) {
+  proved require wider.is_of(surface.curl)
+
+  claim @is_of(surface.curl)
+
   @level = wider.level
   @meetings.clear()
   for meeting in wider.meetings {
@@ -92,6 +108,9 @@ pub fn Search.narrow(edit self, wider: Search, beam: Beam, surface: Surface) {
   while @level > 0
       and @span() is some(span)
       and F64(1 << @level) > 2.0 * beam.width_at(span.high_mm) {
+    invariant @is_of(surface.curl)
+    decreases @level
+
     swap(edit @meetings, edit @spare)
     @meetings.clear()
     for meeting in @spare {
@@ -115,6 +134,11 @@ inline fn add_if_met(
   x: Size,
   y: Size,
 ) {
+  proved require level <= surface.curl.top_level()
+  proved require x < surface.curl.cells().width, y < surface.curl.cells().height
+
+  claim if are_on(old meetings, surface.curl) { are_on(meetings, surface.curl) }
+
   block = surface.curl.block(level, x, y)
   if not surface.is_dimmed_by(block) { return }
 

@@ -9,7 +9,7 @@ pub type Relief { pub readonly cells: Grid, pub readonly heights: List<F64> }
   where heights.size == (cells.width + 1) * (cells.height + 1)
 
 pub inline fn Relief.corner(self, x: Size, y: Size) -> F64 {
-  require x <= @cells.width, y <= @cells.height
+  proved require x <= @cells.width, y <= @cells.height
 
   @heights[y * (@cells.width + 1) + x]
 }
@@ -97,6 +97,12 @@ pub type Level = Int where 0 <= it <= 56
 // The blocks of one level, row by row.
 type Layer { width: Side, height: Side, blocks: List<Block> } where blocks.size == width * height
 
+inline fn Layer.block(self, column: Size, row: Size) -> Block {
+  proved require column < @width, row < @height
+
+  @blocks[row * @width + column]
+}
+
 pub type Curl {
   pub readonly relief: Relief,
   // Each cell's opacity, and the same with 0 for each cell that isn't raised.
@@ -108,10 +114,27 @@ pub type Curl {
   where opacity.size == relief.cells.width * relief.cells.height
     and raised_opacity.size == opacity.size
     and layers.size <= 56
+  claim every below, layer in @layers {
+    layer.width == ((@relief.cells.width - 1) >> (below + 1)) + 1
+      and layer.height == ((@relief.cells.height - 1) >> (below + 1)) + 1
+  }
 
 // Returns none if the heights are all 0, so that such a curl is just like no curl.
 pub fn Curl.of(cells: Grid, opacity: [u8], heights: [F64]) -> Curl? fails Problem {
   require opacity.size == cells.width * cells.height
+
+  claim succeeds
+    == (heights.size == (cells.width + 1) * (cells.height + 1)
+      and every mm in heights { 0.0 <= mm <= 1e6 })
+  claim if succeeds {
+    (result is none) == every mm in heights { mm == 0.0 }
+  }
+
+  claim if succeeds and result is some(curl) {
+    identical(curl.cells(), cells)
+      and curl.opacity == opacity
+      and identical(curl.relief.heights, heights)
+  }
 
   if heights.size != (cells.width + 1) * (cells.height + 1) { fail :bad_curl_size }
   if not heights.all(mm => 0.0 <= mm <= max_length_mm) { fail :bad_height }
@@ -138,7 +161,9 @@ pub fn Curl.top_level(self) -> Level { @layers.size }
 
 // The cells of the block that has the cell (x, y).
 pub inline fn Curl.extent(self, level: Level, x: Size, y: Size) -> Window {
-  require x < @cells().width, y < @cells().height
+  proved require x < @cells().width, y < @cells().height
+
+  claim result.has(x, y) and result.right <= @cells().width and result.bottom <= @cells().height
 
   (left, top) = (x >> level << level, y >> level << level)
   Window {
@@ -151,11 +176,13 @@ pub inline fn Curl.extent(self, level: Level, x: Size, y: Size) -> Window {
 
 // The block that has the cell (x, y).
 pub inline fn Curl.block(self, level: Level, x: Size, y: Size) -> Block {
-  require level <= @top_level(), x < @cells().width, y < @cells().height
+  proved require level <= @top_level(), x < @cells().width, y < @cells().height
 
   if level > 0 {
     layer = @layers[level - 1]
-    return layer.blocks[(y >> level) * layer.width + (x >> level)]
+    proof shifts_keep_order(x, @cells().width - 1, level)
+    proof shifts_keep_order(y, @cells().height - 1, level)
+    return layer.block(x >> level, y >> level)
   }
 
   patch = @relief.cell(x, y)
@@ -168,6 +195,12 @@ pub inline fn Curl.block(self, level: Level, x: Size, y: Size) -> Block {
     stops_light: @opacity[i] > 0,
     has_raised_leaf: @raised_opacity[i] > 0,
   }
+}
+
+proof fn shifts_keep_order(less: Size, more: Size, level: Level) {
+  require less <= more
+
+  claim less >> level <= more >> level
 }
 
 // The greatest height of all.
@@ -193,6 +226,9 @@ pub inline fn Curl.any_block(self, window: Window, test: fn(Block) -> Bool) -> B
 
 fn Curl.next_layer(self, level: Level) -> Layer {
   require level == @top_level() + 1
+
+  claim result.width == ((@cells().width - 1) >> level) + 1
+  claim result.height == ((@cells().height - 1) >> level) + 1
 
   (width, height) = (((@cells().width - 1) >> level) + 1, ((@cells().height - 1) >> level) + 1)
   blocks = List.filled_by(width * height, i => {

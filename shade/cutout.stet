@@ -103,6 +103,21 @@ pub spec fn Cutout.shape(self) -> Shape {
   Shape { width: @cells.width, height: @cells.height, cell_mm: @cells.pitch_mm, opacity: @opacity }
 }
 
+// Whether these heights are a curl for the shape.
+pub spec fn Shape.takes_curl(self, heights: [F64]) -> Bool {
+  heights.size == (@width + 1) * (@height + 1) and every mm in heights { 0.0 <= mm <= 1e6 }
+}
+
+// The heights of its curl. There are none if it has no curl.
+pub spec fn Cutout.heights(self) -> [F64] {
+  if @curl is some(curl) { curl.relief.heights } else { [] }
+}
+
+// Whether it has the very heights that were given, or has no curl because they were all 0.
+pub spec fn Cutout.has_curl(self, heights: [F64]) -> Bool {
+  if every mm in heights { mm == 0.0 } { @curl is none } else { identical(@heights(), heights) }
+}
+
 pub spec fn Cutout.pose(self) -> Pose { @placement.pose }
 
 // Whether this is the very shape that was given, in the very pose.
@@ -112,7 +127,7 @@ pub spec fn Cutout.is_given(self, shape: Shape, pose: Pose) -> Bool {
 
 pub fn Cutout.new(shape: Shape, pose: Pose) -> Cutout fails Problem {
   claim succeeds == (shape.is_valid() and pose.is_valid())
-  claim if succeeds { result.is_given(shape, pose) }
+  claim if succeeds { result.is_given(shape, pose) and result.curl is none }
 
   cells = Grid.new(shape.width, shape.height, shape.cell_mm, shape.opacity.size)
   placement = Placement.new(pose)
@@ -122,6 +137,10 @@ pub fn Cutout.new(shape: Shape, pose: Pose) -> Cutout fails Problem {
 }
 
 pub fn Cutout.set_curl(edit self, heights: [F64]) fails Problem {
+  claim succeeds == @shape().takes_curl(heights)
+  claim if succeeds { @has_curl(heights) } else { identical(self, old self) }
+  claim @is_given(old @shape(), old @pose())
+
   @curl = Curl.of(@cells, @opacity, heights)
 }
 

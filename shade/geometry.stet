@@ -1,5 +1,6 @@
-// Where a shape is on the paper, going only by the shape and the pose that the caller gave. This is
-// only for claims. It measures in millimeters, and calls none of the code that casts shadows.
+// Where a shape is on the paper, going only by the shape, the curl and the pose that the caller
+// gave. This is only for claims. It measures in millimeters, and calls none of the code that casts
+// shadows.
 
 import ./cutout { Pose, Shape }
 import ./grid { Grid, Point }
@@ -73,16 +74,33 @@ pub spec fn opacity_of(shape: Shape, column: Int, row: Int) -> u8 {
   shape.opacity.get(row * shape.width + column) else 0
 }
 
+// Whether a cell's four corners are all at the height of the pose. With no curl there are no
+// heights.
+pub spec fn is_unraised(shape: Shape, heights: [F64], column: Int, row: Int) -> Bool {
+  (above, below) = (row * (shape.width + 1) + column, (row + 1) * (shape.width + 1) + column)
+  (heights.get(above) else 0.0) == 0.0
+    and (heights.get(above + 1) else 0.0) == 0.0
+    and (heights.get(below) else 0.0) == 0.0
+    and (heights.get(below + 1) else 0.0) == 0.0
+}
+
+// The opacity of a cell that isn't raised, and 0 for one that is.
+pub spec fn flat_opacity(shape: Shape, heights: [F64], column: Int, row: Int) -> u8 {
+  if is_unraised(shape, heights, column, row) { opacity_of(shape, column, row) } else { 0 }
+}
+
 // How far rounding may move the place where a point counts as lying. It's half the way off a
 // border.
 pub const doubt_mm = 5e-8
 
-// Whether a point counts as under an opaque part of the shape, beyond doubt.
-pub spec fn is_under(shape: Shape, pose: Pose, point: Point) -> Bool {
+// Whether a point counts as under an opaque part of the shape that isn't raised, beyond doubt.
+pub spec fn is_under(shape: Shape, heights: [F64], pose: Pose, point: Point) -> Bool {
   place = counted(shape, pose, point)
   every column: Int {
     every row: Int {
-      if is_by_cell(shape, place, column, row, doubt_mm) { opacity_of(shape, column, row) == 255 }
+      if is_by_cell(shape, place, column, row, doubt_mm) {
+        flat_opacity(shape, heights, column, row) == 255
+      }
     }
   }
 }
@@ -97,13 +115,14 @@ pub spec fn is_clear_of(shape: Shape, pose: Pose, point: Point) -> Bool {
   }
 }
 
-// Whether a point is in an opaque cell or on its edge, whichever side that is. It may miss by
-// 0.00000001 mm, so that edges which differ only by rounding leave no gap.
-pub spec fn is_on(shape: Shape, pose: Pose, point: Point) -> Bool {
+// Whether a point is in an opaque cell that isn't raised, or on its edge, whichever side that is.
+// It may miss by 0.00000001 mm, so that edges which differ only by rounding leave no gap.
+pub spec fn is_on(shape: Shape, heights: [F64], pose: Pose, point: Point) -> Bool {
   place = measure(shape, pose, point)
   any column: Int {
     any row: Int {
-      is_by_cell(shape, place, column, row, 1e-8) and opacity_of(shape, column, row) == 255
+      is_by_cell(shape, place, column, row, 1e-8)
+        and flat_opacity(shape, heights, column, row) == 255
     }
   }
 }

@@ -52,6 +52,7 @@ pub spec fn are_clear_of(cutouts: [Cutout?], paper: Grid, x: Size, y: Size) -> B
   every slot in cutouts {
     if slot is some(cutout) {
       cutout.pose().lift_mm == 0.0
+        and cutout.curl is none
         and cutout.is_in_scope(paper)
         and geometry.is_clear_of(cutout.shape(), cutout.pose(), geometry.spot(paper, x, y))
     }

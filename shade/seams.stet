@@ -23,7 +23,7 @@ pub spec fn is_sealed(cutouts: [Cutout?], paper: Grid, center: Point) -> Bool {
 pub spec fn lies_on(cutout: Cutout, paper: Grid, point: Point) -> Bool {
   cutout.pose().lift_mm == 0.0
     and cutout.is_in_scope(paper)
-    and geometry.is_on(cutout.shape(), cutout.pose(), point)
+    and geometry.is_on(cutout.shape(), cutout.heights(), cutout.pose(), point)
 }
 
 // A seam takes two flat cutouts.

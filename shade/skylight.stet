@@ -311,6 +311,8 @@ type CurledSight {
 }
 
 fn CurledSight.new(curled: Curled, samples: Grid, corner: Point, paper: Grid) -> CurledSight {
+  claim result.is_on_line.size == samples.width * samples.height
+
   is_on_line = List.filled_by(samples.width * samples.height, i => {
     curled.is_on_line(corner.plus(samples.center(i % samples.width, i / samples.width)), paper)
   })

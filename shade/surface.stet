@@ -26,7 +26,7 @@ pub inline fn Surface.is_dimmed_by(self, block: Block) -> Bool {
 }
 
 pub inline fn Surface.opacity_of(self, x: Size, y: Size) -> u8 {
-  require x < @curl.cells().width, y < @curl.cells().height
+  proved require x < @curl.cells().width, y < @curl.cells().height
 
   @opacity[y * @curl.cells().width + x]
 }
@@ -62,6 +62,9 @@ pub inline fn Surface.filter(
 ) {
   require lights.size == fan.slopes.size, lights.size > 0
 
+  claim never panics
+  claim terminates
+
   (grid, slopes) = (@curl.cells(), fan.slopes)
   across = Axis.new(fan.start.x, fan.heading.x, grid.width)
   down = Axis.new(fan.start.y, fan.heading.y, grid.height)
@@ -80,22 +83,19 @@ pub inline fn Surface.filter(
     height_mm: @height_at(within(entry, @curl.extent(0, x, y))),
   }
 
-  var level: Level = 0, above: Size = 0, lit = lights.size, is_bold = false
+  var level: Level = 0, above: Size = 0, is_bold = false
 
   // Each pass leaves a column or a row behind.
   for _ in 0..grid.width + grid.height {
-    // After a stretch that met no ray, it's worth trying to pass a larger block, however rough.
-    if is_bold {
-      level = min(level + 1, @curl.top_level())
-    } else {
-      while level > 0 and not @is_plain(@curl.block(level, x, y), near, tolerance) { level -= 1 }
-    }
+    invariant 0 <= x < grid.width and 0 <= y < grid.height and level <= @curl.top_level()
+    invariant above <= slopes.size
 
-    while level < @curl.top_level() and @is_plain(@curl.block(level + 1, x, y), near, tolerance) {
-      level += 1
-    }
-
+    level = @level_to_try(level, x, y, near, tolerance, is_bold)
     loop {
+      invariant 0 <= x < grid.width and 0 <= y < grid.height and level <= @curl.top_level()
+      invariant above <= slopes.size
+      decreases level
+
       (block, cells) = (@curl.block(level, x, y), @curl.extent(level, x, y))
       (to_side, to_end) = (across.exit(cells.left, cells.right), down.exit(cells.top, cells.bottom))
       run_mm = greater(lesser(to_side, to_end), near.run_mm)
@@ -111,8 +111,7 @@ pub inline fn Surface.filter(
           doubt_mm: if is_smooth { 0.0 } else { 2.0 * block.roughness_mm },
         }
 
-        while above > 0 and not stretch.is_under(slopes[above - 1]) { above -= 1 }
-        while above < slopes.size and stretch.is_under(slopes[above]) { above += 1 }
+        above = stretch.count_above(slopes, guess: above)
         is_met = above < slopes.size and not stretch.is_over(slopes[above])
         is_bold = not is_met
         if is_met and not is_smooth {
@@ -122,13 +121,11 @@ pub inline fn Surface.filter(
 
         for k in above..slopes.size {
           if stretch.is_over(slopes[k]) { break }
-          light = lights[k]
           lights[k] *= stretch.passes(slopes[k], run => @passes(fan.place(run), cells))
-          lit -= Int((light > 0.0) & (lights[k] == 0.0))
         }
       }
 
-      if lit == 0 or run_mm > last_mm { return }
+      if run_mm > last_mm or is_dark(lights) { return }
       near = far
       if to_side <= to_end {
         x = across.after(cells.left, cells.right) else return
@@ -141,6 +138,39 @@ pub inline fn Surface.filter(
       break
     }
   }
+}
+
+// The most slanted ray is likeliest to be lit still, so it's looked at first.
+inline fn is_dark(lights: [F32]) -> Bool {
+  lights.last() == 0.0 and lights.all(light => light == 0.0)
+}
+
+// The level of the largest plain block that has the cell (x, y), starting from the last one's.
+// After a stretch that met no ray, it's worth being bold, and trying to pass a larger block however
+// rough.
+inline fn Surface.level_to_try(
+  self,
+  last: Level,
+  x: Size,
+  y: Size,
+  near: Station,
+  tolerance: F64,
+  is_bold: Bool,
+) -> Level {
+  proved require last <= @curl.top_level(), x < @curl.cells().width, y < @curl.cells().height
+
+  claim result <= @curl.top_level()
+
+  var level: Level = if is_bold { min(last + 1, @curl.top_level()) } else { last }
+  while not is_bold and level > 0 and not @is_plain(@curl.block(level, x, y), near, tolerance) {
+    level -= 1
+  }
+
+  while level < @curl.top_level() and @is_plain(@curl.block(level + 1, x, y), near, tolerance) {
+    level += 1
+  }
+
+  level
 }
 
 // Its height above the paper, at a place that's on the shape or its rim.
@@ -227,6 +257,18 @@ inline fn Stretch.is_under(self, slope: F64) -> Bool {
 inline fn Stretch.is_over(self, slope: F64) -> Bool {
   margin_mm = @doubt_mm + greater(@sag_mm, 0.0) / 4.0
   (@near.lead(slope, -margin_mm) <= 0.0) & (@far.lead(slope, -margin_mm) <= 0.0)
+}
+
+// How many of a fan's rays are surely above it all the way.
+inline fn Stretch.count_above(self, slopes: [F64], guess: Size) -> Size {
+  require guess <= slopes.size
+
+  claim result <= slopes.size
+
+  var count = guess
+  while count > 0 and not @is_under(slopes[count - 1]) { count -= 1 }
+  while count < slopes.size and @is_under(slopes[count]) { count += 1 }
+  count
 }
 
 // The fraction of a ray's light that gets past, given what the surface passes after each run.

@@ -1,7 +1,7 @@
 // The terms of geometry.stet, tried on plain square cards. A slip that made one of them hold of
 // nothing would leave the laws true and empty, but would break these.
 
-import ../cutout { Cutout, right_angle_is_square }
+import ../cutout { Cutout, Shape, right_angle_is_square }
 import ../geometry
 import ../grid { Grid, Point }
 import ../seams
@@ -17,6 +17,7 @@ spec fn is_card(cutout: Cutout, x_mm: F64) -> Bool {
     and identical(pose.y_mm, 5.0)
     and geometry.is_turned(pose, 0)
     and pose.lift_mm == 0.0
+    and cutout.curl is none
 }
 
 const paper = Grid { width: 40, height: 10, pitch_mm: 1.0 }
@@ -40,7 +41,8 @@ proof fn card_is_measured(card: Cutout, x_mm: F64, point: Point) {
 pub proof fn card_covers_its_top_and_left_edges(card: Cutout, point: Point) {
   require is_card(card, 5.0) and 0.0 <= point.x <= 9.999999 and 0.0 <= point.y <= 9.999999
 
-  claim card.is_in_scope(paper) and geometry.is_under(card.shape(), card.pose(), point)
+  claim card.is_in_scope(paper)
+    and geometry.is_under(card.shape(), card.heights(), card.pose(), point)
 
   card_is_measured(card, 5.0, point)
   spec place = geometry.counted(card.shape(), card.pose(), point)
@@ -92,5 +94,14 @@ proof fn card_lies_on(card: Cutout, x_mm: F64, point: Point) {
 
   card_is_measured(card, x_mm, point)
   prove geometry.is_by_cell(card.shape(), card.measure(point), 0, 0, 1e-8)
-  prove geometry.opacity_of(card.shape(), 0, 0) == 255
+  prove card.flat_opacity(0, 0) == 255
+}
+
+// A shape of two cells whose right edge is raised has a flat left cell, and a raised right one.
+pub proof fn hinge_is_half_flat(shape: Shape, heights: [F64]) {
+  require shape.width == 2 and shape.height == 1 and shape.opacity == [255, 255]
+  require heights.size == 6 and every i, mm in heights { (mm == 0.0) == (i % 3 < 2) }
+
+  claim geometry.flat_opacity(shape, heights, 0, 0) == 255
+  claim geometry.flat_opacity(shape, heights, 1, 0) == 0
 }

@@ -22,6 +22,10 @@ pub spec fn Cutout.measure(self, point: Point) -> Point {
   geometry.measure(@shape(), @pose(), point)
 }
 
+pub spec fn Cutout.flat_opacity(self, column: Int, row: Int) -> u8 {
+  geometry.flat_opacity(@shape(), @heights(), column, row)
+}
+
 pub spec fn is_by_paper(point: Point) -> Bool { point.x.abs() <= 2e4 and point.y.abs() <= 2e4 }
 
 pub proof fn spot_is_center(cutout: Cutout, paper: Grid, x: Size, y: Size) {
@@ -82,7 +86,7 @@ pub proof fn lookup_is_right(cutout: Cutout, point: Point, nudge: Point) {
   require (place.x + nudge.x).abs() <= 1e10 and (place.y + nudge.y).abs() <= 1e10
 
   claim cutout.opacity_over(point, nudge)
-    == geometry.opacity_of(cutout.shape(), index(place.x + nudge.x), index(place.y + nudge.y))
+    == cutout.flat_opacity(index(place.x + nudge.x), index(place.y + nudge.y))
 
   axis.index_in_range(place.x + nudge.x, cutout.cells.width - 1)
   axis.index_in_range(place.y + nudge.y, cutout.cells.height - 1)
@@ -196,7 +200,7 @@ pub proof fn finds_the_cell(cutout: Cutout, paper: Grid, x: Size, y: Size) {
   claim is_by_cell(cutout.shape(), place, column, row, doubt_mm)
   claim column.abs() <= 10_000_000_001 and row.abs() <= 10_000_000_001
   claim cutout.opacity_over(paper.center(x, y), cutout.nudge(paper))
-    == geometry.opacity_of(cutout.shape(), column, row)
+    == cutout.flat_opacity(column, row)
 
   spec here = cutout.locate(paper.center(x, y))
   spec here_mm = cutout.measure(paper.center(x, y))
@@ -300,7 +304,12 @@ pub proof fn found_cell_is_near(cutout: Cutout, paper: Grid, x: Size, y: Size) {
 // A center that's under an opaque part of the shape is in the footprint, and finds an opaque cell.
 pub proof fn finds_what_covers(cutout: Cutout, paper: Grid, x: Size, y: Size) {
   require cutout.is_in_scope(paper) and x < paper.width and y < paper.height
-  require geometry.is_under(cutout.shape(), cutout.pose(), geometry.spot(paper, x, y))
+  require geometry.is_under(
+    cutout.shape(),
+    cutout.heights(),
+    cutout.pose(),
+    geometry.spot(paper, x, y),
+  )
 
   claim cutout.footprint(paper).has(x, y)
   claim cutout.opacity_over(paper.center(x, y), cutout.nudge(paper)) == opaque
@@ -382,7 +391,7 @@ pub spec fn Cutout.stencil_opacity(self, paper: Grid, turns: Turns, x: Int, y: I
 }
 
 pub proof fn stencil_finds_its_cell(cutout: Cutout, paper: Grid, turns: Turns, x: Size, y: Size) {
-  require geometry.is_stencil(cutout.shape(), cutout.pose(), paper, turns)
+  require geometry.is_stencil(cutout.shape(), cutout.pose(), paper, turns) and cutout.curl is none
   require x < paper.width and y < paper.height
 
   spec opacity = cutout.stencil_opacity(paper, turns, x, y)

@@ -69,6 +69,7 @@ pub proof fn stencil_filters_each_pixel(
 ) {
   require is_alone(stencil, id, cutouts) and x < paper.width and y < paper.height
   require geometry.is_stencil(stencil.shape(), stencil.pose(), paper, turns)
+    and stencil.curl is none
 
   spec view = view_from(cutouts, sun, paper, x, y)
   spec share = share_through(stencil.stencil_opacity(paper, turns, x, y))

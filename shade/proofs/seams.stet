@@ -6,7 +6,7 @@ import ../cutout {
   finds_the_cell, footprint_has, is_beside, found_cell_is_near, is_by_paper, locate_is_close,
   lookup_is_right, offset_is_short, spot_is_center, step_is_close,
 }
-import ../geometry { is_by_cell, opacity_of }
+import ../geometry { is_by_cell }
 import ./axis { index }
 
 // A place that's nudged by no more than a quarter of a step is still by the cell that it finds.
@@ -21,7 +21,7 @@ proof fn corner_finds_cell(cutout: Cutout, paper: Grid, point: Point, nudge: Poi
   require identical(nudge.y, reach) or identical(nudge.y, -reach)
 
   claim is_by_cell(cutout.shape(), cutout.measure(point), column, row, 2e-7)
-  claim cutout.opacity_over(point, nudge) == opacity_of(cutout.shape(), column, row)
+  claim cutout.opacity_over(point, nudge) == cutout.flat_opacity(column, row)
 
   spec cell = cutout.shape().cell_mm
   locate_is_close(cutout, paper, point)
@@ -49,7 +49,7 @@ pub proof fn clear_is_no_seam(cutout: Cutout, cutouts: [Cutout?], paper: Grid, x
 proof fn cell_is_touched(cutout: Cutout, paper: Grid, point: Point, column: Int, row: Int) {
   require cutout.is_in_scope(paper) and is_by_paper(point)
   require is_by_cell(cutout.shape(), cutout.measure(point), column, row, 1e-8)
-  require opacity_of(cutout.shape(), column, row) == 255
+  require cutout.flat_opacity(column, row) == 255
 
   claim is_touched(point, cutout, paper)
 
@@ -64,7 +64,7 @@ proof fn cell_is_touched(cutout: Cutout, paper: Grid, point: Point, column: Int,
 
   prove every nudge in corners(reach) {
     cutout.opacity_over(point, nudge)
-      == opacity_of(cutout.shape(), index(place.x + nudge.x), index(place.y + nudge.y))
+      == cutout.flat_opacity(index(place.x + nudge.x), index(place.y + nudge.y))
   } by {
     corner_finds_cell(cutout, paper, point, nudge)
   }
@@ -79,7 +79,7 @@ proof fn what_lies_on_is_touched(cutout: Cutout, paper: Grid, point: Point, x: S
   prove every column: Int {
     every row: Int {
       if is_by_cell(cutout.shape(), cutout.measure(point), column, row, 1e-8)
-          and opacity_of(cutout.shape(), column, row) == 255 {
+          and cutout.flat_opacity(column, row) == 255 {
         is_touched(point, cutout, paper) and cutout.footprint(paper).has(x, y)
       }
     }
@@ -154,7 +154,7 @@ proof fn cell_darkens(
   require cutout.is_in_scope(paper) and x < paper.width and y < paper.height
   require is_sealed(cutouts, paper, center)
   require is_by_cell(cutout.shape(), cutout.measure(center), column, row, 1e-8)
-  require opacity_of(cutout.shape(), column, row) == 255
+  require cutout.flat_opacity(column, row) == 255
 
   claim darkens(cutout, cutouts, paper, x, y)
 
@@ -214,7 +214,7 @@ pub proof fn sealed_is_darkened(cutouts: [Cutout?], paper: Grid, x: Size, y: Siz
       prove every column: Int {
         every row: Int {
           if is_by_cell(found.shape(), found.measure(center), column, row, 1e-8)
-              and opacity_of(found.shape(), column, row) == 255 {
+              and found.flat_opacity(column, row) == 255 {
             darkens(found, cutouts, paper, x, y)
           }
         }
