@@ -20,6 +20,7 @@ type Spot { x: Small, y: Small, angle: u8, lift: Small }
 type Action =
   | add(Spot, [Bool; 2])
   | move(Small, Spot)
+  | curl(Small, [Small; 6])
   | remove(Small)
   | cloud(Wait, Wait, u8)
   | mark(u16, Wait)
@@ -39,6 +40,9 @@ fn domino(is_opaque: [Bool; 2]) -> Shape {
   opacity = is_opaque.map(flag => if flag { u8(255) } else { u8(250) })
   Shape { width: 2, height: 1, cell_mm: 2.0, opacity }
 }
+
+// The heights of a domino's corners.
+fn heights(corners: [Small; 6]) -> List<F64> { corners.map(corner => [0.0, 0.0, 0.3, 5.0][corner]) }
 
 fn area(bits: u16) -> List<u8> { List.filled_by(pixels, i => u8((bits >> i) & 1)) }
 
@@ -61,6 +65,7 @@ fn perform(edit print: Print, action: Action) {
   match action {
     :add(spot, is_opaque) => { _ = print.add_cutout(domino(is_opaque), spot.pose()) }
     :move(id, spot) => print.move_cutout(id, spot.pose())
+    :curl(id, corners) => print.curl_cutout(id, heights(corners))
     :remove(id) => print.remove_cutout(id)
     :cloud(delay, length, cover) => {
       print.add_cloud(Cloud {
@@ -111,14 +116,23 @@ fn is_under(pose: Pose, is_opaque: [Bool; 2], pixel: Int) -> Bool {
 
 test "no light gets under a flat opaque cell, whatever else goes on" (actions: List<Action>) {
   var print = new_print(), placed = Map<Int, (Pose, [Bool; 2])>(), next_id = 0
+  var opaque_cells = Map<Int, [Bool; 2]>()
   for action in actions {
     if not attempt(edit print, action) { continue }
     match action {
       :add(spot, is_opaque) => {
         placed[next_id] = (spot.pose(), is_opaque)
+        opaque_cells[next_id] = is_opaque
         next_id += 1
       }
       :move(id, spot) => placed[id].0 = spot.pose()
+      // Only the cells that it leaves flat still count.
+      :curl(id, corners) => {
+        for cell in 0..2 {
+          placed[id].1[cell] =
+            opaque_cells[id][cell] and [0, 1, 3, 4].all(k => heights(corners)[cell + k] == 0.0)
+        }
+      }
       :remove(id) => { _ = placed.swap_remove(id) }
       else => {}
     }
@@ -195,6 +209,7 @@ test "a refused call changes nothing" (actions: List<Action>) {
     }) fails :bad_pose
 
     expect print.add_cloud(Cloud { start: 0, end: 9999, cover: 2.0 }) fails :bad_cloud
+    expect print.curl_cutout(0, [9.0, 9.0, 9.0, 9.0, 9.0, -1.0]) fails _
     expect print.mark(area(1), -1) fails :bad_target
     expect print.wash(-1) fails :bad_duration
   }
@@ -226,4 +241,41 @@ test "extreme sizes and poses under a low sun give sane doses" {
   print.expose(90)
   open.expose(90)
   for i, dose in print.doses() { expect 0 <= dose <= open.doses()[i] }
+}
+
+test "extreme curls give sane doses, and a vast opaque leaf lets in nothing however low it is" {
+  set_time_limit(120s)
+
+  var print = Print.new(
+    Paper { width: 2, height: 1, pixel_mm: each(0.001, 1.0, 1e6), coating: [9, 9], white },
+    [Patch { dose: Int.max_value(), depth: 1.0 }],
+    Site {
+      latitude: 0.0,
+      day: 80,
+      start_time: each(6 * 3600 - 15, 7 * 3600, 43_185),
+      bearing: 0.0,
+    },
+  )
+
+  var open = copy print, roofed = copy print
+  (mm, angle) = (each(5e-324, 1e-9, 1e6), each(0.0, 1e308))
+  pose = Pose { x_mm: 0.0, y_mm: 0.0, angle, lift_mm: each(0.0, 1e6) }
+  id = print.add_cutout(Shape { ..domino([true, false]), cell_mm: each(0.001, 1e6) }, pose)
+  print.curl_cutout(id, [0.0, mm, 0.0, 0.0, 0.0, mm])
+
+  // Its rim is on the paper all the way around.
+  tent = Shape { width: 8, height: 8, cell_mm: 1e6, opacity: List.filled(64, 255) }
+  _ = roofed.add_cutout(tent, Pose { ..pose, lift_mm: 0.0 })
+  roofed.curl_cutout(0, List.filled_by(81, i => if i % 9 % 8 == 0 or i / 9 % 8 == 0 {
+    0.0
+  } else {
+    mm
+  }))
+
+  print.expose(60)
+  roofed.expose(60)
+  open.expose(60)
+  for i, dose in print.doses() {
+    expect 0 <= dose <= open.doses()[i] and roofed.doses()[i] == 0
+  }
 }
