@@ -19,10 +19,22 @@ pub type Layout {
   pub readonly cutouts: List<Cutout?> = [],
   // The result of `still_views`, unless a cutout has changed since it was worked out.
   still: List<View>? = none,
+  // The last result of `views` too, if a cutout is curled. Its shadow is slow to trace, and a
+  // program may make many calls before the sun moves.
+  last: Lit? = none,
 }
   claim if @still is some(still) { is_dark_where_covered(still, @cutouts, Band.whole(@paper)) }
   // The saved views are never out of date.
   claim if @still is some(still) { are_still_views(still, @cutouts, Band.whole(@paper)) }
+  claim if @last is some(last) { last.is_under(@cutouts, @paper) }
+
+type Lit { sun: Sun, views: List<View> }
+
+spec fn Lit.is_under(self, cutouts: [Cutout?], paper: Grid) -> Bool {
+  is_dark_where_covered(@views, cutouts, Band.whole(paper)) and every i, view in @views {
+    view == view_from(cutouts, @sun, paper, i % paper.width, i / paper.width)
+  }
+}
 
 // The view from the pixel (x, y), which depends only on the cutouts and the sun.
 pub spec fn view_from(cutouts: [Cutout?], sun: Sun, paper: Grid, x: Int, y: Int) -> View {
@@ -93,7 +105,7 @@ pub fn Layout.new(paper: Grid) -> Layout { Layout { paper } }
 
 pub fn Layout.add(edit self, shape: Shape, pose: Pose) -> Size fails Problem {
   @cutouts.push(Cutout.new(shape, pose))
-  @still = none
+  (@still, @last) = (none, none)
   @cutouts.size - 1
 }
 
@@ -101,19 +113,19 @@ pub fn Layout.move(edit self, id: Int, pose: Pose) fails Problem {
   placement = Placement.new(pose)
   if not @has(id) { fail :no_such_cutout }
   if edit @cutouts[id] is some(cutout) { cutout.placement = placement }
-  @still = none
+  (@still, @last) = (none, none)
 }
 
 pub fn Layout.curl(edit self, id: Int, heights: [F64]) fails Problem {
   if not @has(id) { fail :no_such_cutout }
   if edit @cutouts[id] is some(cutout) { cutout.set_curl(heights) }
-  @still = none
+  (@still, @last) = (none, none)
 }
 
 pub fn Layout.remove(edit self, id: Int) fails Problem {
   if not @has(id) { fail :no_such_cutout }
   @cutouts[id] = none
-  @still = none
+  (@still, @last) = (none, none)
 }
 
 pub fn Layout.has(self, id: Int) -> Bool { 0 <= id < @cutouts.size and @cutouts[id] is not none }
@@ -125,6 +137,30 @@ pub fn Layout.views(edit self, sun: Sun) -> List<View> {
     if @covers(i) { view.is_dark() }
   }
 
+  claim every i, view in result {
+    view == view_from(@cutouts, sun, @paper, i % @paper.width, i / @paper.width)
+  }
+
+  claim identical(@cutouts, old @cutouts) and identical(@paper, old @paper)
+
+  if @last is some(last) and is_same(last.sun, sun) { return last.views }
+
+  views = @trace_views(sun)
+  if @cutouts.any(slot => slot is some(cutout) and cutout.curl is not none) {
+    @last = Lit { sun, views }
+  }
+
+  views
+}
+
+fn is_same(a: Sun, b: Sun) -> Bool {
+  claim if result { identical(a, b) }
+
+  a.x.bits() == b.x.bits() and a.y.bits() == b.y.bits() and a.z.bits() == b.z.bits()
+}
+
+fn Layout.trace_views(edit self, sun: Sun) -> List<View> {
+  claim is_dark_where_covered(result, @cutouts, Band.whole(@paper))
   claim every i, view in result {
     view == view_from(@cutouts, sun, @paper, i % @paper.width, i / @paper.width)
   }

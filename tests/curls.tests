@@ -230,6 +230,19 @@ test "a ramp that wilts flat keeps the light that got under it, and lets in no m
   expect dose > 0 and print.doses()[0] == dose
 }
 
+test "a new curl counts from the next second, though the sun hasn't moved" {
+  sheet = Sheet { weather: :clear }
+  steep = Leaf { ..ramp(), heights: [0.0, 0.0, 90.0, 90.0] }
+  var print = sheet.under([ramp()]), before = copy print, after = sheet.under([steep])
+  print.expose(10)
+  print.curl_cutout(0, steep.heights)
+  print.expose(10)
+  before.expose(10)
+  after.expose(10)
+  expect after.doses()[0] > 2 * before.doses()[0]
+  expect print.doses()[0] == before.doses()[0] + after.doses()[0]
+}
+
 test "a curl of all zeros gives exactly the doses of no curl, even in place of another" {
   sheet = Sheet { width: 50, weather: :clear }
   leaf = Leaf { ..hinge(), pose: at(25.3, 0.5, angle: 20.0, lift_mm: each(0.0, 5.0)) }
