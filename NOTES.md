@@ -29,6 +29,7 @@
 - Two lifts are equal only if they're the very same number. A cutout with any height above 0 in its curl counts as curled, even if all its heights are equal.
 - A cell with a corner above 0 is raised, however slightly. The lift and a height may each be up to 1 km, and so 2 km together.
 - On the line where a leaf leaves the paper, its own flat cells are averaged over the pixel too, unless the center is under an opaque one. Other cutouts' flat cells still go by the center.
+- A flat cutout that touches another cutout's raised part still goes by the pixel's center, so some light can get between them.
 - Skylight from within 3 degrees of the horizon, which is 0.25% of it, is counted as coming from higher up.
 - A pixel's shares of the sun and of the sky are rounded to the nearest thousandth, once, after all the shadows have been multiplied.
 - The blue is in proportion to the coating's thickness. The paper's white is the caller's, and the hues of the blue and of the unfixed yellow are the library's.

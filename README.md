@@ -1,8 +1,8 @@
 # A Blueprint in the Sun
 
-A library for C programs that exposes a virtual cyanotype under a moving sun, and then washes and dries it. You supply the coating, cutouts at any height, clouds and the response curve from your test strips. It adds up the light, tells you when to stop, and draws the print at any stage.
+A library for C programs that exposes a virtual cyanotype under a moving sun, and then washes and dries it. You supply the coating, cutouts at any height and with any curl, clouds and the response curve from your test strips. It adds up the light, tells you when to stop, and draws the print at any stage.
 
-A cutout that lies flat leaves a crisp outline. A lifted one casts a shadow that drifts with the sun and softens with height, while light from the sky creeps in beneath it. Lifted cutouts may touch or overlap, and then shade together. A short rinse leaves a yellow stain, and drying deepens the blue.
+A cutout that lies flat leaves a crisp outline. A lifted one casts a shadow that drifts with the sun and softens with height, while light from the sky creeps in beneath it. Lifted cutouts may touch or overlap, and then shade together. A curled one runs from crisp white where it lies flat to a soft glow at its tips. A short rinse leaves a yellow stain, and drying deepens the blue.
 
 ## Build it, and run the demo
 
@@ -10,7 +10,7 @@ A cutout that lies flat leaves a crisp outline. A lifted one casts a shadow that
     cc -O2 -iquote dist/c hosts/c/demo.c dist/c/libsunprint.a -pthread -lm -o dist/demo
     dist/demo dist
 
-That prints ferns on an A4 sheet, and writes five pictures, from `dist/1-coated.ppm` to `dist/5-if-barely-rinsed.ppm`. At 300 dpi (`dist/demo dist 11.811`) it takes about 14 seconds on four cores, and 360 MB.
+That prints ferns on an A4 sheet, and writes five pictures, from `dist/1-coated.ppm` to `dist/5-if-barely-rinsed.ppm`. The middle fern is flat along its stem, and rises to 20 mm at its tips. On four cores the demo takes 10 to 14 seconds, and it's allowed 20. At 300 dpi (`dist/demo dist 11.811`) it takes about a minute and 570 MB, and it's allowed 5 minutes. `slow/demo.sh` checks both.
 
 ## Call it
 
@@ -51,12 +51,41 @@ Each call's name begins with `sunprint_Print_`, and `dist/c/sunprint.h` document
 
 | To | Call |
 |-|-|
-| Set the scene | `new`, `add_cloud`, `add_cutout`, `move_cutout`, `remove_cutout` |
+| Set the scene | `new`, `add_cloud`, `add_cutout`, `move_cutout`, `curl_cutout`, `remove_cutout` |
 | Let time pass, in this order | `expose`, `wash`, `dry` |
 | Know when to stop | `mark` an area, and then ask `forecast_stop` beforehand or `suggested_stop` as you go |
 | Look | `draw`, `preview` (with any other wash and drying), `doses`, `exposed_seconds`, `stage` |
 
 Times are whole seconds, and lengths are millimeters. A shape's width and height, as its cells times their size, may each be up to 10,000,000 mm (10 km), and a larger one is refused as `bad_length`. The work of `expose` and `forecast_stop` grows with the time that they cover, and lifted cutouts take more under a low sun. Bad input comes back as a problem, which `sunprint_describe` puts into words. Don't use a print on one thread while another changes it. Running out of memory ends the process, unless you make the call inside `sunprint_TRY`.
+
+## Curl a leaf
+
+Give a cutout a height in millimeters for each corner of its cells, row by row from the shape's top left. This leaf has 2 by 1 cells, and so 3 by 2 heights. Its left half lies flat, and its right half rises to 10 mm.
+
+```c
+uint8_t halves[] = {255, 255};
+sunprint_Shape leaf = {.width = 2, .height = 1, .cell_mm = 20, .opacity = {halves, 2, 0}};
+int64_t id = MUST(sunprint_Print_add_cutout(&print, &leaf, &flat)).ok;
+
+double heights[] = {0, 0, 10,
+                    0, 0, 10};
+MUST(sunprint_Print_curl_cutout(&print, id, (sunprint_F64Slice){heights, 6}));
+```
+
+Within a cell, the height is blended linearly across and then down. The pose's lift is added to every height, and the curl stays with the cutout when you move it. A new curl replaces the old one from the next second, and a curl of all zeros is no curl. The call is refused as `no_such_cutout`, then as `bad_curl_size` for a wrong number of heights, and then as `bad_height` for one that isn't a number from 0 to 1,000,000.
+
+- **A cell lies flat** when the lift and its four corners are all 0. It then follows the rules for flat cutouts, below.
+- **The rest shades by straight rays,** averaged over the pixel. A ray is dimmed each time that it passes through the leaf, from either side.
+- **Where the leaf leaves the paper,** it prints no line. A pixel that's partly under a raised cell that stops light is shaded by rays through the leaf's flat cells too. A center under a flat opaque cell still gets nothing.
+- **The sky.** A pixel's share is within 6 percentage points of the rays', among any other cutouts too. On random scenes it was within 4.1.
+- **The sun.** One curled leaf's shadow is within 4% of all the light along a straight edge under any sun, and within 9 points of the sun's share under a high one. On random scenes those were 2.4% and 4.2 points. Where an opaque leaf hides the whole sun from a pixel, at most 1% gets through, however it bends.
+
+Two things are rough:
+
+- **A curled leaf's soft sun edges multiply with another cutout's.** A seam between two curled leaves, or between a curled and a level one, passed up to 26% of the sun. Two edges that fell together were up to 27 points too dark. So keep a leaf in one piece. That goes for its flat part too, since a separate flat cutout goes by the pixel's center, and can leave a line with up to half the light beside a raised one.
+- **Wrinkles and patterns that are finer than a pixel, or than their shadow's blur, are averaged,** which leaves a faint mottle. Under fine meshes, a pixel was off by up to 4.8 points of the sky and 15 of the sun. Under fine wrinkles and pleats, it was off by up to 3.1 and 3.3.
+
+A curled leaf takes far longer than a level one, and longest where it's close to the paper. At 4 pixels a millimeter, the sky under the demo's fern takes about 12 seconds of one core whenever a cutout has changed, and at 300 dpi it takes 70. Cells that are finer than the pixels take four times the rays. At 4 pixels a millimeter, each step of a high sun takes 0.3 seconds. It takes 1 if the fern is rippled, 3.5 under an evening sun, and 5 or more if the fern is crumpled or the sun is setting.
 
 ## Several lifted cutouts
 
@@ -89,8 +118,8 @@ For every sheet and every series of calls:
 - **Light is never taken back.** No call lowers any pixel's dose, and only `expose` changes one.
 - **Bare paper stays white.** In every image from `draw` or `preview`, uncoated pixels are exactly the paper's white.
 - **Valid input is accepted.** `new`, `mark` and `preview` are refused only for an argument of the wrong size or out of range, a strip whose doses don't rise, an empty strip or mark, or a preview that dries without washing.
-- **The scene is the one that you set.** Every valid cutout, move and cloud is accepted, and is kept just as you gave it. A shape that's over 10 km a side is refused. No other call changes it.
-- **Each second counts once.** `expose` gives each pixel the sum of each second's light, as shaded by the cutouts that are out then. How bright a second is, and how much lifted cutouts shade, are only tested.
+- **The scene is the one that you set.** Every valid cutout, move, curl and cloud is accepted, and is kept just as you gave it. A move keeps the curl, and a curl of all zeros leaves none. A curl with a wrong count or a bad height is refused. A shape that's over 10 km a side is refused. No other call changes it.
+- **Each second counts once.** `expose` gives each pixel the sum of each second's light, as shaded by the cutouts that are out then. How bright a second is, and how much lifted and curled cutouts shade, are only tested.
 - **The stop is neither early nor late.** There's a suggestion exactly when the marked pixels' mean dose is at least the target. It's the first second at which that was so, or the second of marking if it already was, and it stays until you mark again.
 - **A forecast comes true.** It's what `suggested_stop` says after you expose for that long.
 - **How you divide the time doesn't matter.** Any series of waits in the sun, the water or the air leaves the same print, with the same stop, as one call for their total.
@@ -98,12 +127,12 @@ For every sheet and every series of calls:
 - **A refused call changes nothing,** in the print or in your image.
 - **No call overflows or reads out of range,** as long as C passes true sizes and prints that the library made.
 
-For flat cutouts, the proofs go by the shape and the pose that you gave. They cover sheets and shapes of up to 10 m a side, with pixels of up to 1 m. Apart from the one about stencils, they suppose that an angle's sine and cosine make a unit vector, which is only tested.
+For cells that lie flat, the proofs go by the shape, the curl and the pose that you gave. They cover sheets and shapes of up to 10 m a side, with pixels of up to 1 m. Apart from the one about stencils, they suppose that an angle's sine and cosine make a unit vector, which is only tested.
 
-- **No light gets under an opaque part,** whatever else is out. That includes the rule for borders, except that a center from 0.00000005 to 0.00000015 mm short of a border may count as on either side.
-- **No light gets between cutouts that touch,** at whatever angles. A pixel is dark if their opaque parts leave no gap within 0.0000006 mm of its center.
-- **Open paper gets all the light.** That's a pixel whose center is over 0.0000003 mm from every cell that stops any. This is proved when no cutout is lifted.
-- **A stencil at the paper's pitch prints each cell once,** at any number of right angles and any position. Neighboring pixels get the light through neighboring cells, so that none is lost or doubled. This is proved when the stencil is the only cutout that's out.
+- **No light gets under an opaque cell that lies flat,** whatever the rest of its leaf does, and whatever else is out. That includes the rule for borders, except that a center from 0.00000005 to 0.00000015 mm short of a border may count as on either side.
+- **No light gets between cutouts that touch,** at whatever angles. A pixel is dark if their flat, opaque cells leave no gap within 0.0000006 mm of its center.
+- **Open paper gets all the light.** That's a pixel whose center is over 0.0000003 mm from every cell that stops any. This is proved when no cutout is lifted or curled.
+- **A stencil at the paper's pitch prints each cell once,** at any number of right angles and any position. Neighboring pixels get the light through neighboring cells, so that none is lost or doubled. This is proved when the stencil has no curl, and is the only cutout that's out.
 
 **Washing and drying never add unfixed color or weaken the blue,** in the amounts of pigment that the images are drawn from. That proof supposes that the exponential decays which it uses never rise. They're tested at every second until they reach 0.
 
@@ -115,6 +144,7 @@ laws.stet states the rules that span several calls. scene.stet and shade/geometr
 - The sun's position (against almanac heights), and how much light comes from the sun, the sky and clouds.
 - The shadows of lifted cutouts. Under any sun, one leaf's shadow from the sun is within 4% of all the light along a straight edge, and within 8% on a thin stalk. Against traced rays under a high sun, a leaf hides the right share of the sun to within 9%, and of the sky to within 6%, even at a corner. Under a fine mesh the sun's share was off by up to 16%.
 - All that's said above of several lifted cutouts. Piles of leaves are tested against traced rays, shapes are tested whole and in pieces, and faint shadows are tested to add up.
+- All that's said above of the light under a curled leaf's raised cells and its translucent flat ones, including the 1% of the sun. Leaves are tested against rays that are solved for cell by cell, and each shortcut is tested against tracing every ray.
 - The response curve between its patches, the colors, and that no image shows more stain or less blue than an earlier one.
 - Which problem a refused call gives.
 - The C interface: that every call returns whatever numbers it's given, that thousands of cutouts stay quick, and that the pictures are the same on one core as on several.

@@ -136,6 +136,7 @@ pub fn Cutout.new(shape: Shape, pose: Pose) -> Cutout fails Problem {
   Cutout { cells, opacity: shape.opacity, sums: AreaTable.new(cells, shape.opacity), placement }
 }
 
+// Takes the place of any earlier curl.
 pub fn Cutout.set_curl(edit self, heights: [F64]) fails Problem {
   claim succeeds == @shape().takes_curl(heights)
   claim if succeeds { @has_curl(heights) } else { identical(self, old self) }

@@ -26,7 +26,8 @@ pub spec fn lies_on(cutout: Cutout, paper: Grid, point: Point) -> Bool {
     and geometry.is_on(cutout.shape(), cutout.heights(), cutout.pose(), point)
 }
 
-// A seam takes two flat cutouts.
+// A seam takes two cutouts on the paper. Here a flat cutout includes the flat cells of a curled
+// one.
 pub fn can_meet(cutouts: [Cutout?]) -> Bool {
   cutouts.count(slot => slot is some(cutout) and cutout.is_on_paper()) >= 2
 }
