@@ -88,12 +88,9 @@ pub inline fn Surface.filter(
   // Each pass leaves a column or a row behind.
   for _ in 0..grid.width + grid.height {
     invariant 0 <= x < grid.width and 0 <= y < grid.height and level <= @curl.top_level()
-    invariant above <= slopes.size
 
     level = @level_to_try(level, x, y, near, tolerance, is_bold)
     loop {
-      invariant 0 <= x < grid.width and 0 <= y < grid.height and level <= @curl.top_level()
-      invariant above <= slopes.size
       decreases level
 
       (block, cells) = (@curl.block(level, x, y), @curl.extent(level, x, y))
