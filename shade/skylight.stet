@@ -1,7 +1,6 @@
 // How much of an evenly bright sky the lifted cutouts hide from each pixel. Rays are traced through
 // all of them at once, since each can only hide what the others leave.
 
-import arrays
 import parallel
 import ./curled { Curled }
 import ./cutout { Cutout }
@@ -27,7 +26,12 @@ const most_rays = sky_rays(4096)
 
 // Rays that lean the same way can share one walk along a curled cutout.
 fn sky_fans(count: Size, jitter: F64) -> List<Bundle> {
-  rays.spread_in_fans(count, jitter).map(bundle => arrays.map(bundle, toward_sky))
+  var fans = rays.spread_in_fans(count, jitter)
+  for edit fan in fans {
+    for k in 0..16 { fan[k] = toward_sky(fan[k]) }
+  }
+
+  fans
 }
 
 const few_fans = sky_fans(128, jitter: 0.0)
@@ -331,7 +335,8 @@ simd fn CurledSight.filter_fan(
 ) {
   require lights.size == samples.width * samples.height, @is_on_line.size == lights.size
 
-  slopes = arrays.map(rays, ray => ray.slope.length())
+  var slopes = [0.0; 16]
+  for k in 0..16 { slopes[k] = rays[k].slope.length() }
   (way, toward) = (rays[15].slope.times(1.0 / slopes[15]), @sight.toward)
   (behind_mm, aside_mm) =
     (-way.x * toward.x - way.y * toward.y, way.x * toward.y - way.y * toward.x)

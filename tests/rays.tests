@@ -1,7 +1,6 @@
 // Checks the light under several cutouts against rays that are traced through the shapes and poses
 // as they were given. It shares none of the library's geometry.
 
-import arrays
 import math { tau }
 import ../color/curve { Patch }
 import ../color/pigment { Color }
@@ -44,8 +43,10 @@ fn Leaf.place(self, x: F64, y: F64) -> (F64, F64) {
 fn Leaf.corners(self, cell: Int) -> [F64; 4] {
   first = cell + cell / @shape.width
   below = first + @shape.width + 1
-  arrays.map([first, first + 1, below, below + 1], i => @pose.lift_mm + (@heights.get(i) else 0.0))
+  [@height_mm(first), @height_mm(first + 1), @height_mm(below), @height_mm(below + 1)]
 }
+
+fn Leaf.height_mm(self, corner: Int) -> F64 { @pose.lift_mm + @heights[corner] }
 
 fn Leaf.lies_flat(self, cell: Int) -> Bool { @corners(cell) == [0.0; 4] }
 
