@@ -1,11 +1,11 @@
 # Notes
 
 ## Open questions about the spec
-- **Does a leaf leave the paper where its raised cells are clear?** I took it that it just ends there. So beside a clear raised cell, a flat cell keeps its crisp outline, and goes by the pixel's center. Only a pixel that's partly under a raised cell that stops some light is on the line where the leaf leaves the paper.
+- **Should the tea stain paper that has no coating?** The ticket adds the stain to a pixel "whatever its dose or the thickness of its coat", but SPEC.md and rule 2 keep uncoated paper exactly white, and the ticket doesn't lift that. I kept the rule. So a coat of 1 to 255 gets the whole stain, a coat of 0 gets none, and a toned print has a white border with a crisp edge.
 
 ## Rules that must always hold
 1. Light that a spot has received is never taken back.
-2. Paper that I didn't coat is exactly paper white, at every stage.
+2. Paper that I didn't coat is exactly paper white, at every stage and at any strength of tea.
 3. A spot gets no light while an opaque cutout lies flat on it. A spot on a border or a rim counts as lying just to the right of it, or just below it if it runs from left to right.
 4. I'm told to stop at the first second when my marked area has its target dose, no sooner and no later.
 5. The print is the same however my program divides the time among its calls.
@@ -18,6 +18,9 @@
 12. A curled leaf is one unbroken sheet. Where an opaque one hides the whole sun from a pixel, at most 1% gets through, however it bends.
 13. A spot under an opaque cell that lies flat gets no light, whatever the rest of the leaf does.
 14. All of these rules hold with curls too, and a forecast comes true if I change nothing.
+15. A strength of 0 gives exactly the untoned images, whatever strengths came before. So does any strength in an image with no wash.
+16. The tea changes no dose, stop or forecast.
+17. A preview is exactly the image that I later get from the same exposure, wash, drying and strength.
 
 ## Other rules
 - A spot is the center of a pixel. A flat cutout's edge is as smooth as the shape that was painted, since nothing is blended across it.
@@ -28,12 +31,14 @@
 - A lifted cutout's shadow is averaged over the whole pixel. So cutouts hide the whole sun from a pixel when they hide it from every point of that pixel.
 - Two lifts are equal only if they're the very same number. A cutout with any height above 0 in its curl counts as curled, even if all its heights are equal.
 - A cell with a corner above 0 is raised, however slightly. The lift and a height may each be up to 1 km, and so 2 km together.
+- A leaf just ends where its raised cells are clear, so a flat cell beside them keeps its crisp outline. Only a pixel that's partly under a raised cell that stops some light is on the line where the leaf leaves the paper.
 - On the line where a leaf leaves the paper, its own flat cells are averaged over the pixel too, unless the center is under an opaque one. Other cutouts' flat cells still go by the center.
 - A flat cutout that touches another cutout's raised part still goes by the pixel's center, so some light can get between them.
 - Skylight from within 3 degrees of the horizon, which is 0.25% of it, is counted as coming from higher up.
 - A pixel's shares of the sun and of the sky are rounded to the nearest thousandth, once, after all the shadows have been multiplied.
 - The blue is in proportion to the coating's thickness. The paper's white is the caller's, and the hues of the blue and of the unfixed yellow are the library's.
-- Ten minutes of washing clears a full coat to within one level of white. A thin coat clears sooner. Drying is all but done in half a day.
+- The tea shows in full from the first second of washing. It changes the hue of the fixed blue and not its amount, and its stain isn't unfixed color, so it never rinses out.
+- Ten minutes of washing clears an untoned full coat to within one level of white. A thin coat clears sooner. Drying is all but done in half a day.
 - Rinsing never fades fixed blue, however long it goes on.
 - Washing or drying for 0 seconds doesn't begin that stage.
 - Cutouts, their curls, clouds and the mark can still be changed after washing. Exposing and forecasting are refused.
