@@ -12,6 +12,7 @@ spec fn Print.is_same_as(self, other: Print) -> Bool {
     and identical(@scene(), other.scene())
     and identical(@exposure, other.exposure)
     and identical(@finish, other.finish)
+    and identical(@tea, other.tea)
 }
 
 // Whether this is what `earlier` comes to when it's left in the light.
@@ -23,6 +24,7 @@ spec fn Print.follows(self, earlier: Print) -> Bool {
     and identical(@scene(), earlier.scene())
     and identical(@exposure.mark, earlier.exposure.mark)
     and identical(@finish, earlier.finish)
+    and identical(@tea, earlier.tea)
     and @exposure.doses.size == earlier.exposure.doses.size
     and (every i, dose in @exposure.doses {
       dose == earlier.exposure.doses[i] + earlier.scene().received(i, start, now)

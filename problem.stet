@@ -16,4 +16,5 @@ pub table Problem | message: Str {
   no_mark         | "no area has been marked"
   bad_curl_size   | "a curl needs one height for each corner of the shape's cells, which is (width + 1) * (height + 1) heights"
   bad_height      | "each height in a curl must be a number from 0 to 1,000,000 mm"
+  bad_strength    | "the tea's strength must be a number from 0 to 1"
 }

@@ -1,4 +1,4 @@
-// Exposes, washes and dries a virtual cyanotype. This file is what a C program calls.
+// Exposes, washes, dries and tones a virtual cyanotype. This file is what a C program calls.
 
 // A panic would end the artist's whole program, so bad input has to come back as a Problem.
 must not panic
@@ -7,7 +7,7 @@ part laws
 
 import ./color/curve { Curve, Patch }
 import ./color/finish { Finish, Stage }
-import ./color/pigment { Chemistry, Color, Pigment }
+import ./color/pigment { Chemistry, Color, Pigment, Tea }
 import ./light/exposure { Exposure }
 import ./light/mark { Mark }
 import ./light/sky { Cloud, Sky }
@@ -46,6 +46,7 @@ pub type Print {
   layout: Layout,
   exposure: Exposure,
   finish: Finish,
+  tea: Tea,
 }
   claim @exposure.doses.size == @paper.coating.size
   claim @exposure.doses.size == @layout.paper.width * @layout.paper.height
@@ -64,6 +65,7 @@ pub type Print {
     identical(@layout.cutouts, old @layout.cutouts)
   }
   claim every method except [wash, dry] { identical(@finish, old @finish) }
+  claim every method except [tone] { identical(@tea, old @tea) }
   claim every method except [expose] { @exposure.elapsed == old @exposure.elapsed }
   claim every method except [expose] { @exposure.doses == old @exposure.doses }
   claim every method except [mark] { identical(@exposure.mark, old @exposure.mark) }
@@ -99,6 +101,7 @@ export fn Print.new(paper: Paper, strip: [Patch], site: Site) -> Print fails Pro
       and result.exposure.mark is none
       and result.exposure.elapsed == 0
       and result.finish.washed == 0
+      and result.tea == 0.0
       and every dose in result.exposure.doses { dose == 0 }
   }
 
@@ -110,6 +113,7 @@ export fn Print.new(paper: Paper, strip: [Patch], site: Site) -> Print fails Pro
     layout: Layout.new(pixels),
     exposure: Exposure.new(paper.coating.size),
     finish: Finish.new(),
+    tea: 0.0,
   }
 }
 
@@ -336,6 +340,15 @@ export fn Print.dry(edit self, seconds: Int) fails Problem {
   @finish.dry(seconds)
 }
 
+// Sets the strength of the tea, from 0 for none to 1 for full sepia, in place of any earlier one.
+// That can be done at any stage, and shows in every image that has a wash. Bare paper stays white.
+export fn Print.tone(edit self, strength: F64) fails Problem {
+  claim succeeds == (0.0 <= strength <= 1.0)
+  claim if succeeds { identical(self, Print { ..old self, tea: strength }) }
+
+  @tea = Tea.of(strength) else fail :bad_strength
+}
+
 export fn Print.stage(self) -> Stage { @finish.stage() }
 
 // Draws the print as it looks now, without the cutouts. `image` has an item for each pixel.
@@ -348,7 +361,7 @@ export fn Print.draw(self, edit image: [Color]) fails Problem {
 }
 
 // Draws the exposure so far as it would look after these total times of washing and drying,
-// whatever stage the print is really at.
+// whatever stage the print is really at. If there's any washing, the print's tea shows.
 export fn Print.preview(self, wash_seconds: Int, dry_seconds: Int, edit image: [Color])
     fails Problem {
   claim succeeds
@@ -386,8 +399,9 @@ spec fn Print.pigment(self, i: Int, finish: Finish) -> Pigment {
 }
 
 spec fn Print.is_drawn(self, finish: Finish, image: [Color]) -> Bool {
+  tea = if finish.washed > 0 { @tea } else { 0.0 }
   image.size == @paper.coating.size and every i in 0..image.size {
-    if @paper.coating[i] != 0 { image[i] == @pigment(i, finish).on(@paper.white) }
+    if @paper.coating[i] != 0 { image[i] == @pigment(i, finish).on(@paper.white, tea) }
   }
 }
 
@@ -395,12 +409,13 @@ fn Print.draw_finished(self, finish: Finish, edit image: [Color]) fails Problem 
   if image.size != @paper.coating.size { fail :bad_size }
 
   chemistry = Chemistry.new(finish)
+  tea = if finish.stage() is :exposing { 0.0 } else { @tea }
   image.parallel_each((i, edit color) => {
     coating = @paper.coating[i]
     color = if coating == 0 {
       @paper.white
     } else {
-      chemistry.pigment(coating, @curve.depth(@exposure.doses[i])).on(@paper.white)
+      chemistry.pigment(coating, @curve.depth(@exposure.doses[i])).on(@paper.white, tea)
     }
   })
 }

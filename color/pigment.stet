@@ -12,6 +12,9 @@ pub data Color { red: u8, green: u8, blue: u8 }
 // that the light has fixed, and `unfixed` is the yellow-green coating that's still soluble.
 pub data Pigment { blue: F64, unfixed: F64 }
 
+// The strength of the tea that a print is toned in, where 0 is no tea.
+pub type Tea = F64 where 0.0 <= it <= 1.0
+
 // Straight from the sun, much of the blue is still pale Prussian white. Water oxidizes some of that
 // in minutes, and air the rest in hours. Each time here is what it takes to get 63% of the way.
 const deepened_by_water = 0.2
@@ -91,13 +94,17 @@ pub fn Chemistry.pigment(self, coating: u8, depth: F64) -> Pigment {
 }
 
 // Each pigment absorbs its own part of the red, the green and the blue, by the Beer-Lambert law.
-pub fn Pigment.on(self, white: Color) -> Color {
+// Tea turns the fixed blue toward sepia, and adds a stain of its own.
+pub fn Pigment.on(self, white: Color, tea: Tea) -> Color {
   Color {
-    red: absorbed(white.red, 3.0 * @blue + 0.14 * @unfixed),
-    green: absorbed(white.green, 1.7 * @blue + 0.1 * @unfixed),
-    blue: absorbed(white.blue, 0.87 * @blue + 0.8 * @unfixed),
+    red: absorbed(white.red, toned(3.0, 1.9, tea) * @blue + 0.14 * @unfixed + 0.05 * tea),
+    green: absorbed(white.green, toned(1.7, 2.3, tea) * @blue + 0.1 * @unfixed + 0.12 * tea),
+    blue: absorbed(white.blue, toned(0.87, 2.6, tea) * @blue + 0.8 * @unfixed + 0.28 * tea),
   }
 }
+
+// What a unit of fixed blue absorbs, from what it does with no tea and at full strength.
+fn toned(plain: F64, sepia: F64, tea: Tea) -> F64 { plain + (sepia - plain) * tea }
 
 fn absorbed(level: u8, absorbance: F64) -> u8 {
   u8((F64(level) * (-absorbance).exp() + 0.5).to_int_clamped(0, 255))

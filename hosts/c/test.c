@@ -156,7 +156,7 @@ static void test_vast_shape_is_refused_with_its_limit(void) {
 }
 
 static void test_code_that_is_no_problem_is_described(void) {
-  EXPECT(sunprint_describe(sunprint_Problem_bad_height + 1).size > 0);
+  EXPECT(sunprint_describe(sunprint_Problem_bad_strength + 1).size > 0);
 }
 
 int main(void) {
