@@ -55,3 +55,21 @@ test "what remains never rises, which the proof about washing and drying suppose
   expect_to_fall(air_seconds)
   for coating in 0..256 { expect_to_fall(rinse_seconds(coating)) }
 }
+
+test "each level is the nearest one to what the blue, the yellow and the tea leave" (
+  white: Color,
+  amounts: [u8; 3],
+) {
+  [blue, unfixed, tea] = amounts.map(amount => F64(amount) / 255.0) else panic("there are three")
+  color = Pigment { blue, unfixed }.on(white, tea)
+  for (level, paper, plain, sepia, yellow, stain) in [
+    (color.red, white.red, 3.0, 1.9, 0.14, 0.05),
+    (color.green, white.green, 1.7, 2.3, 0.1, 0.12),
+    (color.blue, white.blue, 0.87, 2.6, 0.8, 0.28),
+  ] {
+    absorbances = [(1.0 - tea) * blue * plain, tea * blue * sepia, unfixed * yellow, tea * stain]
+    var left = F64(paper)
+    for absorbance in absorbances { left /= absorbance.exp() }
+    expect (F64(level) - left).abs() <= 0.5 + 1e-9
+  }
+}

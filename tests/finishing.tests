@@ -70,14 +70,16 @@ test "where there's no blue, washing only lightens, and drying changes nothing" 
   for colors in dry(edit print, spells) { expect colors == wet[wet.size - 1] }
 }
 
-test "drying never lightens a pixel" (
+test "drying never lightens a pixel, toned or not" (
   white: Color,
   depths: [u8; 2],
   seconds: u8,
   rinses: Waits,
   spells: Waits,
+  tea: u8,
 ) {
   var print = exposed(white, depths, seconds)
+  print.tone(each(0.0, F64(tea) / 255.0))
   _ = wash(edit print, rinses, is_endless: false)
   images = dry(edit print, spells)
   for k in 1..images.size {

@@ -25,6 +25,7 @@ type Action =
   | cloud(Wait, Wait, u8)
   | mark(u16, Wait)
   | expose(Wait)
+  | tone(u8)
 
 fn Spot.pose(self) -> Pose {
   Pose {
@@ -76,6 +77,7 @@ fn perform(edit print: Print, action: Action) {
     }
     :mark(bits, seconds) => print.mark(area(bits), seconds * sun_second)
     :expose(seconds) => print.expose(seconds)
+    :tone(level) => print.tone(F64(level) / 255.0)
   }
 }
 
@@ -197,6 +199,45 @@ test "a forecast comes true" (actions: List<Action>, bits: u16, extra: Wait, wit
   expect print.suggested_stop() == forecast
 }
 
+test "tea changes no light, and no image that has no wash or a strength of 0" (
+  actions: List<Action>,
+  rinse: u8,
+) {
+  set_time_limit(120s)
+
+  var print = new_print(), untoned = new_print()
+  print.tone(1.0)
+  for action in [Action.mark(0x0660, 20)] + actions {
+    if attempt(edit print, action) and action is not :tone(_) { perform(edit untoned, action) }
+    expect print.doses() == untoned.doses() and image(print) == image(untoned)
+    expect print.suggested_stop() == untoned.suggested_stop()
+  }
+
+  expect print.forecast_stop(40) == untoned.forecast_stop(40)
+  print.wash(1 + Int(rinse))
+  untoned.wash(1 + Int(rinse))
+  print.tone(0.0)
+  expect image(print) == image(untoned)
+}
+
+test "a preview comes true, whenever its strength is set" (
+  actions: List<Action>,
+  level: u8,
+  rinse: u8,
+  airing: u16,
+) {
+  var print = new_print(), preview = List.filled(pixels, white)
+  for action in actions { _ = attempt(edit print, action) }
+  var toned_first = copy print
+  perform(edit toned_first, :tone(level))
+  toned_first.preview(1 + Int(rinse), airing, edit preview)
+
+  print.wash(1 + Int(rinse))
+  print.dry(airing)
+  perform(edit print, :tone(level))
+  expect image(print) == preview
+}
+
 test "a refused call changes nothing" (actions: List<Action>) {
   var print = new_print(), untroubled = new_print()
   for action in actions {
@@ -212,12 +253,17 @@ test "a refused call changes nothing" (actions: List<Action>) {
     expect print.curl_cutout(0, [9.0, 9.0, 9.0, 9.0, 9.0, -1.0]) fails _
     expect print.mark(area(1), -1) fails :bad_target
     expect print.wash(-1) fails :bad_duration
+    expect print.tone(1.5) fails :bad_strength
   }
 
   print.expose(40)
   untroubled.expose(40)
   expect print.doses() == untroubled.doses() and image(print) == image(untroubled)
   expect print.suggested_stop() == untroubled.suggested_stop()
+
+  print.wash(60)
+  untroubled.wash(60)
+  expect image(print) == image(untroubled)
 }
 
 test "extreme sizes and poses under a low sun give sane doses" {

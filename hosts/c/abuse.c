@@ -73,7 +73,7 @@ static void call(sunprint_Print *print, size_t pixels) {
   int64_t id = integer(rand() % 3), seconds = integer(rand() % 70);
   double heights[MAX_SIZE];
   for (int i = 0; i < MAX_SIZE; i++) heights[i] = rand() % 2 ? 0 : real(rand() % 30);
-  switch (rand() % 13) {
+  switch (rand() % 14) {
     case 0: (void)sunprint_Print_add_cloud(print, &cloud); break;
     case 1: (void)sunprint_Print_add_cutout(print, &shape, &place); break;
     case 2: (void)sunprint_Print_move_cutout(print, id, &place); break;
@@ -87,6 +87,7 @@ static void call(sunprint_Print *print, size_t pixels) {
     case 10: (void)sunprint_Print_preview(print, seconds, integer(600), image); break;
     case 11: (void)sunprint_describe(rand()); break;
     case 12: (void)sunprint_Print_curl_cutout(print, id, (sunprint_F64Slice){heights, size(9)}); break;
+    case 13: (void)sunprint_Print_tone(print, real(0.5)); break;
   }
 }
 

@@ -103,6 +103,19 @@ static void test_curled_card_keeps_its_own_heights(void) {
   sunprint_drop_Print(&print);
 }
 
+static void test_tea_stains_all_but_bare_paper(void) {
+  sunprint_Print print = new_print();
+  EXPECT_OK(sunprint_Print_tone(&print, 1));
+  EXPECT_REFUSED(sunprint_Print_tone(&print, NAN), bad_strength);
+  EXPECT_OK(sunprint_Print_wash(&print, 900));
+
+  sunprint_Color image[PIXELS];
+  EXPECT_OK(sunprint_Print_draw(&print, (sunprint_MutableColorSlice){image, PIXELS}));
+  EXPECT(is_white(image[0]));
+  EXPECT(image[WIDTH].red == 238 && image[WIDTH].green == 219 && image[WIDTH].blue == 180);
+  sunprint_drop_Print(&print);
+}
+
 static void test_stop_comes_as_forecast(void) {
   sunprint_Print print = new_print();
   uint8_t area[PIXELS] = {[100] = 1, [900] = 1};
@@ -163,6 +176,7 @@ int main(void) {
   test_open_paper();
   test_flat_card_from_sun_to_dry();
   test_curled_card_keeps_its_own_heights();
+  test_tea_stains_all_but_bare_paper();
   test_stop_comes_as_forecast();
   test_target_from_an_int_of_seconds();
   test_bad_input_is_refused();
