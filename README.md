@@ -2,7 +2,7 @@
 
 A library for C programs that exposes a virtual cyanotype under a moving sun, and then washes and dries it. You supply the coating, cutouts at any height and with any curl, clouds and the response curve from your test strips. It adds up the light, tells you when to stop, and draws the print at any stage.
 
-A cutout that lies flat leaves a crisp outline. A lifted one casts a shadow that drifts with the sun and softens with height, while light from the sky creeps in beneath it. Lifted cutouts may touch or overlap, and then shade together. A curled one runs from crisp white where it lies flat to a soft glow at its tips. A short rinse leaves a yellow stain, and drying deepens the blue.
+A cutout that lies flat leaves a crisp outline. A lifted one casts a shadow that drifts with the sun and softens with height, while light from the sky creeps in beneath it. Lifted cutouts may touch or overlap, and then shade together. A curled one runs from crisp white where it lies flat to a soft glow at its tips. A short rinse leaves a yellow stain, drying deepens the blue, and tea turns it to sepia.
 
 ## Build it, and run the demo
 
@@ -10,7 +10,7 @@ A cutout that lies flat leaves a crisp outline. A lifted one casts a shadow that
     cc -O2 -iquote dist/c hosts/c/demo.c dist/c/libsunprint.a -pthread -lm -o dist/demo
     dist/demo dist
 
-That prints ferns on an A4 sheet, and writes five pictures, from `dist/1-coated.ppm` to `dist/5-if-barely-rinsed.ppm`. The middle fern is flat along its stem, and rises to 20 mm at its tips. On four cores the demo takes 10 to 14 seconds, and it's allowed 20. At 300 dpi (`dist/demo dist 11.811`) it takes about a minute and 570 MB, and it's allowed 5 minutes. `slow/demo.sh` checks both.
+That prints ferns on an A4 sheet, and writes six pictures, from `dist/1-coated.ppm` to `dist/6-toned.ppm`, which is the dry print in the strongest tea. The middle fern is flat along its stem, and rises to 20 mm at its tips. On four cores the demo takes 10 to 14 seconds, and it's allowed 20. At 300 dpi (`dist/demo dist 11.811`) it takes about a minute and 570 MB, and it's allowed 5 minutes. `slow/demo.sh` checks both.
 
 ## Call it
 
@@ -53,10 +53,30 @@ Each call's name begins with `sunprint_Print_`, and `dist/c/sunprint.h` document
 |-|-|
 | Set the scene | `new`, `add_cloud`, `add_cutout`, `move_cutout`, `curl_cutout`, `remove_cutout` |
 | Let time pass, in this order | `expose`, `wash`, `dry` |
+| Tone it in tea, at any stage | `tone` |
 | Know when to stop | `mark` an area, and then ask `forecast_stop` beforehand or `suggested_stop` as you go |
 | Look | `draw`, `preview` (with any other wash and drying), `doses`, `exposed_seconds`, `stage` |
 
 Times are whole seconds, and lengths are millimeters. A shape's width and height, as its cells times their size, may each be up to 10,000,000 mm (10 km), and a larger one is refused as `bad_length`. The work of `expose` and `forecast_stop` grows with the time that they cover, and lifted cutouts take more under a low sun. Bad input comes back as a problem, which `sunprint_describe` puts into words. Don't use a print on one thread while another changes it. Running out of memory ends the process, unless you make the call inside `sunprint_TRY`.
+
+## Tone it in tea
+
+Set the strength of the tea, from 0 to 1. A new print's is 0. You can set it at any stage, and a new strength replaces the old one, so you can try several.
+
+```c
+MUST(sunprint_Print_tone(&print, 0.8));
+MUST(sunprint_Print_preview(&print, 15 * 60, 24 * 3600, (sunprint_MutableColorSlice){image, 3}));
+```
+
+The tea shows in every image of a washed print, wet or dry, and in every preview that has a wash. A strength that isn't a number from 0 to 1 is refused as `bad_strength`.
+
+| Absorbance | Red | Green | Blue |
+|-|-|-|-|
+| A unit of fixed blue, with no tea | 3.0 | 1.7 | 0.87 |
+| A unit of fixed blue, at full strength | 1.9 | 2.3 | 2.6 |
+| The tea's stain, at full strength | 0.05 | 0.12 | 0.28 |
+
+In between, both the blue and the stain go linearly with the strength. Every coated pixel gets the same stain, whatever its dose and however thin its coat. **Bare paper gets none, and stays exactly white.** Unfixed yellow isn't changed.
 
 ## Curl a leaf
 

@@ -29,3 +29,10 @@ mkdir -p dist/pictures dist/one-core
 dist/demo dist/pictures 2 >dist/report
 STET_CORES=1 dist/demo dist/one-core 2 >/dev/null
 diff -r dist/pictures dist/one-core
+
+# Its last picture is the dry print again, but toned.
+test -s dist/pictures/6-toned.ppm
+if cmp -s dist/pictures/4-dry.ppm dist/pictures/6-toned.ppm; then
+  echo "The demo's tea doesn't show." >&2
+  exit 1
+fi

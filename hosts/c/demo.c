@@ -209,6 +209,10 @@ int main(int argc, char **argv) {
   MUST(sunprint_Print_preview(&print, 60, 24 * 3600, image));
   save(argv[1], "5-if-barely-rinsed", &paper, image);
 
+  MUST(sunprint_Print_tone(&print, 1));
+  MUST(sunprint_Print_draw(&print, image));
+  save(argv[1], "6-toned", &paper, image);
+
   sunprint_drop_Print(&print);
   free(image.data);
   free(area.levels.data);
