@@ -10,7 +10,7 @@ A cutout that lies flat leaves a crisp outline. A lifted one casts a shadow that
     cc -O2 -iquote dist/c hosts/c/demo.c dist/c/libsunprint.a -pthread -lm -o dist/demo
     dist/demo dist
 
-That prints ferns on an A4 sheet, and writes six pictures, from `dist/1-coated.ppm` to `dist/6-toned.ppm`, which is the dry print in the strongest tea. The middle fern is flat along its stem, and rises to 20 mm at its tips. On four cores the demo takes 10 to 14 seconds, and it's allowed 20. At 300 dpi (`dist/demo dist 11.811`) it takes about a minute and 570 MB, and it's allowed 5 minutes. `slow/demo.sh` checks both.
+That prints ferns on an A4 sheet, and writes six pictures, from `dist/1-coated.ppm` to `dist/6-toned.ppm`, which is the dry print in the strongest tea. The middle fern is flat along its stem, and rises to 20 mm at its tips. On four cores the demo takes 10 to 14 seconds, and it's allowed 20. At 300 dpi (`dist/demo dist 11.811`) it takes about a minute and 570 MB, and it's allowed 5 minutes. `slow/demo.sh` checks both. With that fern flat (`dist/demo dist 11.811 no-curl`), 300 dpi is quick enough that the usual tests run it.
 
 ## Call it
 

@@ -23,7 +23,7 @@ dist/test
 compile crowd
 STET_CORES=1 dist/crowd
 
-# The demo's pictures are the same on any number of cores. slow/demo.sh runs it at larger sizes.
+# The demo's pictures are the same on any number of cores. slow/demo.sh curls its fern at larger sizes.
 compile demo
 mkdir -p dist/pictures dist/one-core
 dist/demo dist/pictures 2 >dist/report
@@ -36,3 +36,12 @@ if cmp -s dist/pictures/4-dry.ppm dist/pictures/6-toned.ppm; then
   echo "The demo's tea doesn't show." >&2
   exit 1
 fi
+
+# A4 at 300 dpi, which is 8.7 million pixels, has the same open corner, and so the same stop. Its
+# leaves are flat and lifted.
+large=$(mktemp -d)
+trap 'rm -r "$large"' EXIT
+dist/demo "$large" 4 no-curl >dist/report
+dist/demo "$large" 11.811 no-curl >"$large/report"
+diff dist/report "$large/report"
+test "$(head -n 2 "$large/6-toned.ppm" | tail -n 1)" = "2480 3508"

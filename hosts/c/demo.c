@@ -1,9 +1,12 @@
 // Prints three ferns, one of which curls, and two ginkgo leaves, and saves each stage as a picture.
 //
-//     demo FOLDER [PIXELS_PER_MM]
+//     demo FOLDER [PIXELS_PER_MM [no-curl]]
+//
+// With no-curl, that fern lies flat, which is far quicker.
 #include <math.h>
 #include <stdio.h>
 #include <stdlib.h>
+#include <string.h>
 #include "sunprint.h"
 
 // Makes a call that can be refused, and ends the program if it is. Every such result has `kind` 0
@@ -142,9 +145,10 @@ static void report_forecast(const sunprint_Print *print) {
 }
 
 int main(int argc, char **argv) {
-  if (argc == 3) pixels_per_mm = atof(argv[2]);
-  if (argc < 2 || argc > 3 || !(pixels_per_mm >= 1 && pixels_per_mm <= 100)) {
-    fputs("usage: demo FOLDER [PIXELS_PER_MM, from 1 to 100]\n", stderr);
+  if (argc >= 3) pixels_per_mm = atof(argv[2]);
+  bool is_curled = !(argc == 4 && strcmp(argv[3], "no-curl") == 0);
+  if (argc < 2 || (argc > 3 && is_curled) || !(pixels_per_mm >= 1 && pixels_per_mm <= 100)) {
+    fputs("usage: demo FOLDER [PIXELS_PER_MM, from 1 to 100 [no-curl]]\n", stderr);
     return 2;
   }
 
@@ -168,7 +172,8 @@ int main(int argc, char **argv) {
   const sunprint_Pose resting = {.x_mm = 103, .y_mm = 168, .angle = 4, .lift_mm = 0};
   const sunprint_Pose low = {.x_mm = 58, .y_mm = 135, .angle = -17, .lift_mm = 4};
   const sunprint_Pose high = {.x_mm = 172, .y_mm = 150, .angle = 16, .lift_mm = 30};
-  curl(&print, MUST(sunprint_Print_add_cutout(&print, &frond, &resting)).ok, &frond, fern_height);
+  int64_t middle = MUST(sunprint_Print_add_cutout(&print, &frond, &resting)).ok;
+  if (is_curled) curl(&print, middle, &frond, fern_height);
   MUST(sunprint_Print_add_cutout(&print, &frond, &low));
   MUST(sunprint_Print_add_cutout(&print, &frond, &high));
 
