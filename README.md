@@ -136,14 +136,17 @@ On a sheet that's over 100 m wide, printing each of a stencil's cells once comes
 For every sheet and every series of calls:
 
 - **Light is never taken back.** No call lowers any pixel's dose, and only `expose` changes one.
-- **Bare paper stays white.** In every image from `draw` or `preview`, uncoated pixels are exactly the paper's white.
-- **Valid input is accepted.** `new`, `mark` and `preview` are refused only for an argument of the wrong size or out of range, a strip whose doses don't rise, an empty strip or mark, or a preview that dries without washing.
+- **Bare paper stays white.** In every image from `draw` or `preview`, uncoated pixels are exactly the paper's white, at any strength of tea.
+- **Valid input is accepted.** `new`, `mark`, `tone` and `preview` are refused only for an argument of the wrong size or out of range, a strip whose doses don't rise, an empty strip or mark, or a preview that dries without washing.
 - **The scene is the one that you set.** Every valid cutout, move, curl and cloud is accepted, and is kept just as you gave it. A move keeps the curl, and a curl of all zeros leaves none. A curl with a wrong count or a bad height is refused. A shape that's over 10 km a side is refused. No other call changes it.
 - **Each second counts once.** `expose` gives each pixel the sum of each second's light, as shaded by the cutouts that are out then. How bright a second is, and how much lifted and curled cutouts shade, are only tested.
 - **The stop is neither early nor late.** There's a suggestion exactly when the marked pixels' mean dose is at least the target. It's the first second at which that was so, or the second of marking if it already was, and it stays until you mark again.
 - **A forecast comes true.** It's what `suggested_stop` says after you expose for that long.
 - **How you divide the time doesn't matter.** Any series of waits in the sun, the water or the air leaves the same print, with the same stop, as one call for their total.
 - **The curve goes through your patches.** A dose that's a patch's gives that patch's depth, and one beyond the last patch gives the last depth.
+- **The tea changes only colors.** `tone` keeps the strength that you gave, in place of the old one, and no other call changes it. It changes no dose, stop or forecast.
+- **No tea leaves no trace.** At a strength of 0, or with no wash, an image is drawn from the untoned absorbances, whatever strengths came before. The colors themselves, toned or not, are only tested.
+- **A preview comes true.** It's exactly what `draw` gives once you've washed and dried for those times, with the same exposure and strength.
 - **A refused call changes nothing,** in the print or in your image.
 - **No call overflows or reads out of range,** as long as C passes true sizes and prints that the library made.
 
@@ -165,8 +168,8 @@ laws.stet states the rules that span several calls. scene.stet and shade/geometr
 - The shadows of lifted cutouts. Under any sun, one leaf's shadow from the sun is within 4% of all the light along a straight edge, and within 8% on a thin stalk. Against traced rays under a high sun, a leaf hides the right share of the sun to within 9%, and of the sky to within 6%, even at a corner. Under a fine mesh the sun's share was off by up to 16%.
 - All that's said above of several lifted cutouts. Piles of leaves are tested against traced rays, shapes are tested whole and in pieces, and faint shadows are tested to add up.
 - All that's said above of the light under a curled leaf's raised cells and its translucent flat ones, including the 1% of the sun. Leaves are tested against rays that are solved for cell by cell, and each shortcut is tested against tracing every ray.
-- The response curve between its patches, the colors, and that no image shows more stain or less blue than an earlier one.
+- The response curve between its patches, the colors, that no untoned image shows more stain or less blue than an earlier one, and that drying never lightens a pixel at any one strength of tea.
 - Which problem a refused call gives.
-- The C interface: that every call returns whatever numbers it's given, that thousands of cutouts stay quick, and that the pictures are the same on one core as on several.
+- The C interface: that every call returns whatever numbers it's given, that an A4 sheet with flat and lifted leaves has the same stop at 300 dpi as at 4 pixels a millimeter, that thousands of cutouts stay quick, and that the pictures are the same on one core as on several.
 
 The constants for air, water and pigment are plausible, but weren't measured from real prints. NOTES.md has the choices that the brief left open.

@@ -123,6 +123,74 @@ pub fn forecast_and_expose(edit print: Print, seconds: Int) -> Seconds? fails Pr
   forecast
 }
 
+// **The tea changes no dose, stop or forecast.**
+pub fn expose_toned_and_not(edit toned: Print, edit plain: Print, strength: Tea, seconds: Int)
+    fails Problem {
+  proved require toned.is_same_as(plain)
+
+  claim succeeds
+    == old (plain.finish.washed == 0 and 0 <= seconds <= max_seconds - plain.exposure.elapsed)
+  claim if succeeds {
+    toned.doses() == plain.doses() and toned.suggested_stop() == plain.suggested_stop()
+  }
+
+  toned.tone(strength)
+  toned.expose(seconds)
+  plain.expose(seconds)
+}
+
+pub fn forecast_and_tone(edit print: Print, strength: Tea, within: Int) -> Seconds? fails Problem {
+  claim if succeeds { result == print.forecast_stop(within) }
+
+  forecast = print.forecast_stop(within)
+  print.tone(strength)
+  forecast
+}
+
+// **A strength of 0 gives the untoned image,** whatever came before, and so does having no wash.
+pub fn tone_and_draw(edit print: Print, strength: Tea, edit image: [Color]) fails Problem {
+  claim succeeds == (image.size == print.paper.coating.size)
+  claim if succeeds and (strength == 0.0 or print.finish.washed == 0) {
+    every i, coating in print.paper.coating {
+      if coating != 0 {
+        image[i] == print.pigment(i, print.finish).untoned_on(print.paper.white)
+      }
+    }
+  }
+
+  print.tone(strength)
+  print.draw(edit image)
+  spec tea = if print.finish.washed > 0 { strength } else { 0.0 }
+  proof if tea == 0.0 {
+    prove every i in 0..image.size {
+      print.pigment(i, print.finish).on(print.paper.white, tea)
+        == print.pigment(i, print.finish).untoned_on(print.paper.white)
+    } by {
+      pigment.no_tea_changes_nothing(print.pigment(i, print.finish), print.paper.white, tea)
+    }
+  }
+}
+
+// **A preview comes true.** Its times are totals, so the print may be partway through them.
+pub fn preview_and_finish(
+  edit print: Print,
+  washed: Seconds,
+  dried: Seconds,
+  edit preview: [Color],
+  edit image: [Color],
+) fails Problem {
+  claim if old print.finish.washed == 0 and washed > 0 {
+    succeeds == (preview.size == print.paper.coating.size and image.size == preview.size)
+  }
+
+  claim if succeeds { image == preview }
+
+  print.preview(washed, dried, edit preview)
+  if washed != print.finish.washed { print.wash(washed - print.finish.washed) }
+  if dried != print.finish.dried { print.dry(dried - print.finish.dried) }
+  print.draw(edit image)
+}
+
 // **Washing and drying never add unfixed color, and never weaken the blue.**
 pub fn wash_or_dry(edit print: Print, is_wash: Bool, seconds: Int) fails Problem {
   spec before = old print

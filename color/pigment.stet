@@ -103,6 +103,15 @@ pub fn Pigment.on(self, white: Color, tea: Tea) -> Color {
   }
 }
 
+// The color with no tea. This is only for claims.
+pub spec fn Pigment.untoned_on(self, white: Color) -> Color {
+  Color {
+    red: absorbed(white.red, 3.0 * @blue + 0.14 * @unfixed),
+    green: absorbed(white.green, 1.7 * @blue + 0.1 * @unfixed),
+    blue: absorbed(white.blue, 0.87 * @blue + 0.8 * @unfixed),
+  }
+}
+
 // What a unit of fixed blue absorbs, from what it does with no tea and at full strength.
 fn toned(plain: F64, sepia: F64, tea: Tea) -> F64 { plain + (sepia - plain) * tea }
 
