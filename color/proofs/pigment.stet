@@ -46,8 +46,6 @@ proof fn no_stain_changes_nothing(level: u8, absorbance: F64, stain: F64) {
   claim absorbed(level, absorbance + stain) == absorbed(level, absorbance)
 
   prove absorbed(level, -0.0) == absorbed(level, 0.0)
-  prove identical(absorbance + stain, absorbance)
-    or (identical(absorbance, -0.0) and identical(absorbance + stain, 0.0))
 }
 
 pub proof fn no_tea_changes_nothing(spot: Pigment, white: Color, tea: Tea) {

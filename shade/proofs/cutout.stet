@@ -298,6 +298,8 @@ pub proof fn found_cell_is_near(cutout: Cutout, paper: Grid, x: Size, y: Size) {
   axis.step_is_short(place.x, off_border(pose.cos(), pose.sin()), column, cell)
   axis.step_is_short(place.y, off_border(-pose.sin(), pose.cos()), row, cell)
   axis.margin_widens(place.x, column, cell, 1.6e-7, 2e-7)
+
+  // The same goes for its row.
   axis.margin_widens(place.y, row, cell, 1.6e-7, 2e-7)
 }
 

@@ -57,7 +57,6 @@ proof fn cell_is_touched(cutout: Cutout, paper: Grid, point: Point, column: Int,
   spec reach = cutout.in_cells(nearness_mm(paper) / 4.0)
   spec place = cutout.locate(point)
   locate_is_close(cutout, paper, point)
-  step_is_close(cutout, paper)
   axis.quarter_is_close(nearness_mm(paper), cell)
   axis.reach_brackets(place.x, reach, cell, cutout.measure(point).x, 2.5e-8, column, 1e-8)
   axis.reach_brackets(place.y, reach, cell, cutout.measure(point).y, 2.5e-8, row, 1e-8)
