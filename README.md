@@ -137,27 +137,27 @@ For every sheet and every series of calls:
 
 - **Light is never taken back.** No call lowers any pixel's dose, and only `expose` changes one.
 - **Bare paper stays white.** In every image from `draw` or `preview`, uncoated pixels are exactly the paper's white, at any strength of tea.
-- **Valid input is accepted.** `new`, `mark`, `tone` and `preview` are refused only for an argument of the wrong size or out of range, a strip whose doses don't rise, an empty strip or mark, or a preview that dries without washing.
+- **Valid input is accepted.** `new`, `mark`, `tone` and `preview` refuse only bad input. That's an argument of the wrong size or out of range, an empty strip or mark, a strip whose doses don't rise, or a preview that dries without washing.
 - **The scene is the one that you set.** Every valid cutout, move, curl and cloud is accepted, and is kept just as you gave it. A move keeps the curl, and a curl of all zeros leaves none. A curl with a wrong count or a bad height is refused. A shape that's over 10 km a side is refused. No other call changes it.
-- **Each second counts once.** `expose` gives each pixel the sum of each second's light, as shaded by the cutouts that are out then. How bright a second is, and how much lifted and curled cutouts shade, are only tested.
+- **Each second counts once.** `expose` gives each pixel the sum of each second's light, as shaded by the cutouts that are out then. Where the sun is, how bright it is and how much a cutout shades are only tested, apart from the rules for flat cells below.
 - **The stop is neither early nor late.** There's a suggestion exactly when the marked pixels' mean dose is at least the target. It's the first second at which that was so, or the second of marking if it already was, and it stays until you mark again.
-- **A forecast comes true.** It's what `suggested_stop` says after you expose for that long.
-- **How you divide the time doesn't matter.** Any series of waits in the sun, the water or the air leaves the same print, with the same stop, as one call for their total.
+- **A forecast comes true if you change nothing.** `forecast_stop(n)` gives what `suggested_stop` will say after `expose(n)`.
+- **How you divide the time doesn't change the print.** Any series of waits in the sun, the water or the air leaves the same print, with the same stop, as one call for their total.
 - **The curve goes through your patches.** A dose that's a patch's gives that patch's depth, and one beyond the last patch gives the last depth.
 - **The tea changes only colors.** `tone` keeps the strength that you gave, in place of the old one, and no other call changes it. It changes no dose, stop or forecast.
-- **No tea leaves no trace.** At a strength of 0, or with no wash, an image is drawn from the untoned absorbances, whatever strengths came before. The colors themselves, toned or not, are only tested.
+- **The tea can be taken back.** At a strength of 0, or with no wash, you get exactly the untoned image, whatever strengths came before. That the colors are the right ones, toned or not, is only tested.
 - **A preview comes true.** It's exactly what `draw` gives once you've washed and dried for those times, with the same exposure and strength.
 - **A refused call changes nothing,** in the print or in your image.
 - **No call overflows or reads out of range,** as long as C passes true sizes and prints that the library made.
 
-For cells that lie flat, the proofs go by the shape, the curl and the pose that you gave. They cover sheets and shapes of up to 10 m a side, with pixels of up to 1 m. Apart from the one about stencils, they suppose that an angle's sine and cosine make a unit vector, which is only tested.
+The next four rules are for cells that lie flat. They're proved for sheets and shapes of up to 10 m a side, with pixels of up to 1 m. The first three suppose that the squares of an angle's sine and cosine add up to 1, which is only tested.
 
-- **No light gets under an opaque cell that lies flat,** whatever the rest of its leaf does, and whatever else is out. That includes the rule for borders, except that a center from 0.00000005 to 0.00000015 mm short of a border may count as on either side.
-- **No light gets between cutouts that touch,** at whatever angles. A pixel is dark if their flat, opaque cells leave no gap within 0.0000006 mm of its center.
-- **Open paper gets all the light.** That's a pixel whose center is over 0.0000003 mm from every cell that stops any. This is proved when no cutout is lifted or curled.
-- **A stencil at the paper's pitch prints each cell once,** at any number of right angles and any position. Neighboring pixels get the light through neighboring cells, so that none is lost or doubled. This is proved when the stencil has no curl, and is the only cutout that's out.
+- **No light gets under an opaque cell that lies flat,** whatever the rest of its leaf does, and whatever else is out. This goes by the pixel's center and the rule for borders, except that a center from 0.00000005 to 0.00000015 mm short of a border may count as on either side.
+- **No light gets between flat, opaque cutouts that touch,** at whatever angles. A pixel is dark if they leave no gap within 0.0000006 mm of its center.
+- **Open paper gets all the light.** A pixel is open if every cell within 0.0000003 mm of its center is clear. This is proved when no cutout is lifted or curled.
+- **A stencil at the paper's pitch prints each cell once,** at any number of right angles and any position. Neighboring pixels get the light through neighboring cells, so that none is lost or doubled. This is proved when the stencil has no curl, and is the only cutout that's out. That a cell lands in the right place is proved only for opaque and clear cells, by the rules above.
 
-**Washing and drying never add unfixed color or weaken the blue,** in the amounts of pigment that the images are drawn from. That proof supposes that the exponential decays which it uses never rise. They're tested at every second until they reach 0.
+**Washing and drying never add unfixed color or weaken the blue.** This is proved of the amounts of pigment, and not of the colors, which the tea changes. It supposes that the computer's `exp` never rises as a decay goes on, which is tested at every second until nothing remains. That washing does clear the yellow, and that drying does deepen the blue, are only tested.
 
 laws.stet states the rules that span several calls. scene.stet and shade/geometry.stet define their terms.
 
@@ -168,7 +168,7 @@ laws.stet states the rules that span several calls. scene.stet and shade/geometr
 - The shadows of lifted cutouts. Under any sun, one leaf's shadow from the sun is within 4% of all the light along a straight edge, and within 8% on a thin stalk. Against traced rays under a high sun, a leaf hides the right share of the sun to within 9%, and of the sky to within 6%, even at a corner. Under a fine mesh the sun's share was off by up to 16%.
 - All that's said above of several lifted cutouts. Piles of leaves are tested against traced rays, shapes are tested whole and in pieces, and faint shadows are tested to add up.
 - All that's said above of the light under a curled leaf's raised cells and its translucent flat ones, including the 1% of the sun. Leaves are tested against rays that are solved for cell by cell, and each shortcut is tested against tracing every ray.
-- The response curve between its patches, the colors, that no untoned image shows more stain or less blue than an earlier one, and that drying never lightens a pixel at any one strength of tea.
+- The response curve between its patches, the colors, that washing and drying never give an untoned image more stain or less blue, and that drying never lightens a pixel at any one strength of tea.
 - Which problem a refused call gives.
 - The C interface: that every call returns whatever numbers it's given, that an A4 sheet with flat and lifted leaves has the same stop at 300 dpi as at 4 pixels a millimeter, that thousands of cutouts stay quick, and that the pictures are the same on one core as on several.
 
