@@ -1,7 +1,7 @@
 # Notes
 
 ## Open questions about the spec
-- **Should the tea stain paper that has no coating?** The ticket adds the stain to a pixel "whatever its dose or the thickness of its coat", but SPEC.md and rule 2 keep uncoated paper exactly white, and the ticket doesn't lift that. I kept the rule. So a coat of 1 to 255 gets the whole stain, a coat of 0 gets none, and a toned print has a white border with a crisp edge.
+None.
 
 ## Rules that must always hold
 1. Light that a spot has received is never taken back.
@@ -37,6 +37,7 @@
 - Skylight from within 3 degrees of the horizon, which is 0.25% of it, is counted as coming from higher up.
 - A pixel's shares of the sun and of the sky are rounded to the nearest thousandth, once, after all the shadows have been multiplied.
 - The blue is in proportion to the coating's thickness. The paper's white is the caller's, and the hues of the blue and of the unfixed yellow are the library's.
+- The tea stains every coat from 1 to 255 alike, and bare paper not at all, so a toned print has a white border with a crisp edge.
 - The tea shows in full from the first second of washing. It changes the hue of the fixed blue and not its amount, and its stain isn't unfixed color, so it never rinses out.
 - Ten minutes of washing clears an untoned full coat to within one level of white. A thin coat clears sooner. Drying is all but done in half a day.
 - Rinsing never fades fixed blue, however long it goes on.
