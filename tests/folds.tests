@@ -1,5 +1,6 @@
 // Checks the skylight under one large sheet that has many folds, as a caller sees it.
 
+import math { tau }
 import ../color/curve { Patch }
 import ../color/pigment { Color }
 import ../light/sky { Cloud }
@@ -79,4 +80,136 @@ test "a ray that gets through a hole in pleated lace can be stopped by the next 
 
   pleated = Sheet.new(300, 1.0, lifted(50.0), (x, _) => F64(x % 2) * 3.0, lace)
   expect pleated.printed(80).is_near(41.6, 6.0)
+}
+
+// The fraction of a ray's light that gets through. Its start and its run for each millimeter of
+// height are in cells. This solves for the heights at which it meets each cell that it's over, and
+// shares none of the library's geometry.
+fn Sheet.passes(self, start: (F64, F64), run: (F64, F64)) -> F64 {
+  (count, (du, dv)) = (@shape.width, run)
+  var z = @pose.lift_mm, light = 1.0
+  var x = (start.0 + du * z).floor().to_int_clamped()
+  var y = (start.1 + dv * z).floor().to_int_clamped()
+  while 0 <= x < count and 0 <= y < count and light > 0.0 {
+    (u, v) = (start.0 - F64(x), start.1 - F64(y))
+    (side_z, end_z) = ((F64(Int(du > 0.0)) - u) / du, (F64(Int(dv > 0.0)) - v) / dv)
+    (above, below) = (@heights[y * (count + 1) + x..], @heights[(y + 1) * (count + 1) + x..])
+    (across, down) = (above[1] - above[0], below[0] - above[0])
+    twist = below[1] - below[0] - across
+    (a, b) = (twist * du * dv, across * du + down * dv + twist * (u * dv + v * du) - 1.0)
+    c = @pose.lift_mm + above[0] + across * u + down * v + twist * u * v
+    q = -(b + (b * b - 4.0 * a * c).sqrt().copysign(b)) / 2.0
+    for root in [c / q, q / a] {
+      if z - 1e-9 <= root < min(side_z, end_z) {
+        light *= 1.0 - F64(@shape.opacity[y * count + x]) / 255.0
+      }
+    }
+
+    z = min(side_z, end_z)
+    if side_z < end_z {
+      x += if du > 0.0 { 1 } else { -1 }
+    } else {
+      y += if dv > 0.0 { 1 } else { -1 }
+    }
+  }
+
+  light
+}
+
+// The percentage of the sky that rays bring to a pixel that's under the sheet's very middle.
+fn Sheet.traced(self) -> F64 {
+  (count, middle) = (3000, F64(@shape.width) / 2.0)
+  var total = 0.0
+  for k in 0..count {
+    n = F64(k) + 0.5
+    (run, way) = ((n / (F64(count) - n)).sqrt() / @shape.cell_mm, n * tau * 0.618033988749895)
+    (dx, dy) =
+      ((n * 0.7548776662466927).floor_mod(1.0) - 0.5, (n * 0.5698402909980532).floor_mod(1.0) - 0.5)
+    (turn, pixel) = (@pose.angle.to_radians(), pixel_mm / @shape.cell_mm)
+    start = (
+      middle + pixel * (dx * turn.cos() + dy * turn.sin()),
+      middle + pixel * (dy * turn.cos() - dx * turn.sin()),
+    )
+
+    total += @passes(start, (run * way.cos(), run * way.sin()))
+  }
+
+  100.0 * total / F64(count)
+}
+
+// It's over the center of the middle pixel.
+fn over_middle(side: Size, lift_mm: F64, angle: F64) -> Pose {
+  mm = (F64(side / 2) + 0.5) * pixel_mm
+  Pose { x_mm: mm, y_mm: mm, angle, lift_mm }
+}
+
+type Fold = pleats | sawteeth | egg_crate | rings | terraces | crumples | patch
+type Weave = tissue | lace | slats | mirrored_slats
+
+// It's from 0 to 1, and repeats every `period` cells. The corner is counted from the middle.
+fn Fold.height(self, x: Int, y: Int, period: Int) -> F64 {
+  match self {
+    :pleats => zigzag(F64(x), period)
+    :sawteeth => F64(x.floor_mod(period)) / F64(period - 1)
+    :egg_crate => zigzag(F64(x), period) * zigzag(F64(y), period)
+    :rings => zigzag(F64(x).hypot(F64(y)), period)
+    :terraces => F64(Int(x.floor_mod(period) < period / 2))
+    :crumples => F64((x * x * 7 + y * y * 3 + x * y * 5 + x).floor_mod(11)) / 10.0
+    :patch => if max(x.abs(), y.abs()) < 24 { zigzag(F64(x), period) } else { 0.0 }
+  }
+}
+
+fn zigzag(cells: F64, period: Int) -> F64 {
+  1.0 - (2.0 * (cells / F64(period)).floor_mod(1.0) - 1.0).abs()
+}
+
+// Slats are on one side of each pleat.
+fn Weave.opacity(self, x: Int, y: Int, period: Int) -> u8 {
+  is_rising = x.floor_mod(period) < period / 2
+  match self {
+    :tissue => 60
+    :lace => lace(x, y)
+    :slats => if is_rising { 255 } else { 0 }
+    :mirrored_slats => if is_rising != (x < 0) { 255 } else { 0 }
+  }
+}
+
+table Steepness | slope: F64 {
+  steep         | 2.0
+  sheer         | 6.0
+  mild          | 0.5
+  gentle        | 0.15
+  faint         | 0.035
+}
+
+table Lift | cells: F64 {
+  high     | 30.0
+  middle   | 12.0
+  low      | 2.0
+}
+
+type HalfPeriod = Int where 1 <= it <= 3
+
+test "under a sheet that's folded in any way, at any height, a pixel gets the sky that rays do" (
+  fold: Fold,
+  weave: Weave,
+  half: HalfPeriod,
+  steepness: Steepness,
+  lift: Lift,
+  is_fine: Bool,
+  angle: u8,
+) {
+  set_time_limit(120s)
+
+  cell_mm = if is_fine { pixel_mm } else { 1.0 }
+  depth_mm = steepness.slope * F64(half) * cell_mm
+  sheet = Sheet.new(
+    128,
+    cell_mm,
+    over_middle(2, lift.cells * cell_mm, F64(angle)),
+    (x, y) => 0.001 + depth_mm * fold.height(x - 64, y - 64, 2 * half),
+    (x, y) => weave.opacity(x - 64, y - 64, 2 * half),
+  )
+
+  expect sheet.printed(2).is_near(sheet.traced(), 6.0)
 }
