@@ -21,6 +21,7 @@ None.
 15. A strength of 0 gives exactly the untoned images, whatever strengths came before. So does any strength in an image with no wash.
 16. The tea changes no dose, stop or forecast.
 17. A preview is exactly the image that I later get from the same exposure, wash, drying and strength.
+18. Under one lifted or curled cutout, a pixel's share of the sky is within 6 points of the rays', however it's folded.
 
 ## Other rules
 - A spot is the center of a pixel. A flat cutout's edge is as smooth as the shape that was painted, since nothing is blended across it.

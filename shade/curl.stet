@@ -86,6 +86,8 @@ pub data Block {
   curvature: Curvature,
   // No height in it is further than this from the surface that has its corners and that curvature.
   roughness_mm: F64,
+  // How far away the block has to be for skylight to take it for that surface. It may be infinite.
+  smooth_from_mm: F64,
   // Whether any of its cells stops some light, and whether any raised one does.
   stops_light: Bool,
   has_raised_leaf: Bool,
@@ -192,6 +194,7 @@ pub inline fn Curl.block(self, level: Level, x: Size, y: Size) -> Block {
     high_mm: max(max(patch.top_left, patch.top_right), max(patch.bottom_left, patch.bottom_right)),
     curvature: Curvature { across: 0.0, twist: patch.twist(), down: 0.0 },
     roughness_mm: 0.0,
+    smooth_from_mm: 0.0,
     stops_light: @opacity[i] > 0,
     has_raised_leaf: @raised_opacity[i] > 0,
   }
@@ -245,10 +248,12 @@ fn Curl.joined(self, level: Level, window: Window) -> Block {
     window.top < window.bottom <= @cells().height
 
   curvature = @relief.curvature(window)
+  wrinkles = @relief.wrinkles(window, curvature)
   var whole = Block {
     ..@block(level, window.left, window.top),
     curvature,
-    roughness_mm: @relief.roughness_mm(window, curvature),
+    roughness_mm: wrinkles.height_mm,
+    smooth_from_mm: wrinkles.smooth_from_mm(),
   }
 
   for y in window.top..window.bottom by 1 << level {
@@ -285,22 +290,57 @@ fn bend(first: F64, middle: F64, last: F64, length: Size) -> F64 {
   (blend(first, last, before / F64(length)) - middle) / (before * after)
 }
 
-fn Relief.roughness_mm(self, window: Window, curvature: Curvature) -> F64 {
+// How a block differs from its smooth surface: the most that its height and its slope do, and how
+// much its slope does on average over its area. A slope here is a rise over a run.
+type Wrinkles { height_mm: F64, steepest: F64, mean_slope: F64, area_mm2: F64 }
+
+// Wrinkles move too little of the sky to matter if they're lower than this fraction of their
+// distance, and are gentle too. Smoothing slats away puts the sky off by half their slope.
+const slight_height = 0.08
+const gentle_slope = 0.04
+
+// A slanting ray crosses steep wrinkles again and again, however far away they are. A few may be
+// steep, as along a crease, but only from so far that it doesn't matter where in the block they
+// are.
+fn Wrinkles.smooth_from_mm(self) -> F64 {
+  if @steepest <= gentle_slope { return @height_mm / slight_height }
+  if @mean_slope > gentle_slope { return F64.infinity() }
+  max(@height_mm / slight_height, (@area_mm2 * @mean_slope / gentle_slope).sqrt())
+}
+
+fn Relief.wrinkles(self, window: Window, curvature: Curvature) -> Wrinkles {
   require window.left < window.right <= @cells.width, window.top < window.bottom <= @cells.height
 
   (width, height) = (F64(window.right - window.left), F64(window.bottom - window.top))
   patch = @patch(window)
-  var most_mm = 0.0
+
+  // The gap between the two surfaces at the last corner that was seen in each column.
+  var gaps_mm = List.filled(window.right - window.left + 1, 0.0)
+  var most_mm = 0.0, most_step_mm = 0.0, total_step_mm = 0.0
   for y in window.top..=window.bottom {
-    for x in window.left..=window.right {
-      (across, down) = (F64(x - window.left), F64(y - window.top))
+    for i in 0..gaps_mm.size {
+      (across, down) = (F64(i), F64(y - window.top))
       sag_mm =
         curvature.across * across * (width - across) + curvature.down * down * (height - down)
       smooth_mm = patch.height_at(across / width, down / height) - sag_mm
-      most_mm = max(most_mm, (@corner(x, y) - smooth_mm).abs())
+      gap_mm = @corner(window.left + i, y) - smooth_mm
+      step_mm = Point {
+        x: if i > 0 { gap_mm - gaps_mm[i - 1] } else { 0.0 },
+        y: if y > window.top { gap_mm - gaps_mm[i] } else { 0.0 },
+      }.length()
+
+      (most_mm, most_step_mm) = (max(most_mm, gap_mm.abs()), max(most_step_mm, step_mm))
+      total_step_mm += step_mm
+      gaps_mm[i] = gap_mm
     }
   }
 
   // The sides of a cell are straight, where the smooth surface sags.
-  most_mm + (curvature.across.abs() + curvature.down.abs()) / 4.0
+  (bend_mm, cell_mm) = (curvature.across.abs() + curvature.down.abs(), @cells.pitch_mm)
+  Wrinkles {
+    height_mm: most_mm + bend_mm / 4.0,
+    steepest: (most_step_mm + bend_mm / 2.0) / cell_mm,
+    mean_slope: (total_step_mm / (width * height) + bend_mm / 2.0) / cell_mm,
+    area_mm2: width * height * cell_mm * cell_mm,
+  }
 }

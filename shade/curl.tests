@@ -61,3 +61,11 @@ test "a trough is one block that's only as rough as its cells" {
   curl = Curl.of(Grid.new(11, 5, 1.0, 55), List.filled(55, 255), heights) else panic("curled")
   expect curl.block(curl.top_level(), 0, 0).roughness_mm.is_near(0.125, 1e-9)
 }
+
+test "pleats never pass for smooth unless they're gentle, and then only from afar" {
+  depth_mm = each(0.02, 0.5)
+  heights = List.filled_by(9 * 9, i => depth_mm * F64(i % 9 % 2))
+  curl = Curl.of(Grid.new(8, 8, 1.0, 64), List.filled(64, 255), heights) else panic("curled")
+  expected = if depth_mm < 0.04 { 0.25 } else { F64.infinity() }
+  expect curl.block(curl.top_level(), 0, 0).smooth_from_mm == expected
+}

@@ -279,7 +279,7 @@ simd fn CurledShadow.traced(
       }
 
       var light = [F32(1)]
-      surface.filter(edit light, fan, 0.999 * span.low_mm, span.high_mm, tolerance: 0.0)
+      surface.filter(edit light, fan, 0.999 * span.low_mm, span.high_mm, may_smooth: false)
       total += F64(light[0])
     }
   }

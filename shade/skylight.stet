@@ -300,10 +300,6 @@ simd fn trace_fans(
   hidden.map(total => total / F32(16 * fans.size))
 }
 
-// Wrinkles that are lower than this fraction of their distance move too little of the sky to
-// matter.
-const slight_roughness = 0.08
-
 // A curled cutout as some samples see it, and which of them are on the line where it leaves the
 // paper. Any that are, are pixels.
 type CurledSight {
@@ -348,7 +344,7 @@ simd fn CurledSight.filter_fan(
     for x in 0..samples.width - @spare {
       i = y * samples.width + x
       fan = Fan { start: @curled.cutout.locate(origin.plus(samples.center(x, y))), heading, slopes }
-      @curled.surface(@is_on_line[i]).filter(edit lights[i], fan, 0.0, top_mm, slight_roughness)
+      @curled.surface(@is_on_line[i]).filter(edit lights[i], fan, 0.0, top_mm, may_smooth: true)
     }
   }
 }

@@ -143,7 +143,7 @@ fn traced_exactly(paper: Grid, x: Int, y: Int, curled: Curled) -> F64 {
     start = curled.cutout.locate(paper.center(x, y).plus(ray.start.times(paper.pitch_mm)))
     var light = [F32(1)]
     fan = Fan { start, heading: curled.in_cells(ray.slope), slopes: [1.0] }
-    surface.filter(edit light, fan, 0.0, 2e6, tolerance: 0.0)
+    surface.filter(edit light, fan, 0.0, 2e6, may_smooth: false)
     stopped += 1.0 - F64(light[0])
   }
 

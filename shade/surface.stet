@@ -50,15 +50,15 @@ pub data Fan { start: Point, heading: Point, slopes: [F64] }
 
 inline fn Fan.place(self, run_mm: F64) -> Point { @start.plus(@heading.times(run_mm)) }
 
-// Dims the light of each ray, which is known to meet nothing below `low_mm` or above `high_mm`. A
-// block counts as smooth if its roughness is within `tolerance` times its distance.
+// Dims the light of each ray, which is known to meet nothing below `low_mm` or above `high_mm`. If
+// it `may_smooth`, it leaves out wrinkles that make no difference to skylight.
 pub inline fn Surface.filter(
   self,
   edit lights: [F32],
   fan: Fan,
   low_mm: F64,
   high_mm: F64,
-  tolerance: F64,
+  may_smooth: Bool,
 ) {
   require lights.size == fan.slopes.size, lights.size > 0
 
@@ -89,7 +89,7 @@ pub inline fn Surface.filter(
   for _ in 0..grid.width + grid.height {
     invariant 0 <= x < grid.width and 0 <= y < grid.height and level <= @curl.top_level()
 
-    level = @level_to_try(level, x, y, near, tolerance, is_bold)
+    level = @level_to_try(level, x, y, near, may_smooth, is_bold)
     loop {
       decreases level
 
@@ -100,7 +100,7 @@ pub inline fn Surface.filter(
       far = Station { run_mm, height_mm: @height_at(exit) }
       if @is_dimmed_by(block) {
         sag_mm = block.curvature.sag_mm(fan.heading.times(run_mm - near.run_mm))
-        is_smooth = level == 0 or @is_plain(block, near, tolerance)
+        is_smooth = level == 0 or @is_plain(block, near, may_smooth)
         stretch = Stretch {
           near,
           far,
@@ -151,7 +151,7 @@ inline fn Surface.level_to_try(
   x: Size,
   y: Size,
   near: Station,
-  tolerance: F64,
+  may_smooth: Bool,
   is_bold: Bool,
 ) -> Level {
   proved require last <= @curl.top_level(), x < @curl.cells().width, y < @curl.cells().height
@@ -159,11 +159,11 @@ inline fn Surface.level_to_try(
   claim result <= @curl.top_level()
 
   var level: Level = if is_bold { min(last + 1, @curl.top_level()) } else { last }
-  while not is_bold and level > 0 and not @is_plain(@curl.block(level, x, y), near, tolerance) {
+  while not is_bold and level > 0 and not @is_plain(@curl.block(level, x, y), near, may_smooth) {
     level -= 1
   }
 
-  while level < @curl.top_level() and @is_plain(@curl.block(level + 1, x, y), near, tolerance) {
+  while level < @curl.top_level() and @is_plain(@curl.block(level + 1, x, y), near, may_smooth) {
     level += 1
   }
 
@@ -176,9 +176,9 @@ pub inline fn Surface.height_at(self, place: Point) -> F64 {
 }
 
 // Whether rays can cross the block in one step.
-inline fn Surface.is_plain(self, block: Block, near: Station, tolerance: F64) -> Bool {
-  not @is_dimmed_by(block)
-    or block.roughness_mm <= tolerance * greater(near.run_mm, @lift_mm + block.low_mm)
+inline fn Surface.is_plain(self, block: Block, near: Station, may_smooth: Bool) -> Bool {
+  distance_mm = if may_smooth { greater(near.run_mm, @lift_mm + block.low_mm) } else { 0.0 }
+  not @is_dimmed_by(block) or block.smooth_from_mm <= distance_mm
 }
 
 inline fn within(place: Point, cells: Window) -> Point {

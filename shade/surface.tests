@@ -6,7 +6,7 @@ fn curl_of(width: Side, height: Side, opacity: [u8], heights: [F64]) -> Curl {
 
 fn traced(surface: Surface, fan: Fan) -> List<F32> {
   var lights = List.filled(fan.slopes.size, F32(1))
-  surface.filter(edit lights, fan, 0.0, 2e6, tolerance: 0.0)
+  surface.filter(edit lights, fan, 0.0, 2e6, may_smooth: false)
   lights
 }
 
