@@ -213,3 +213,28 @@ test "under a sheet that's folded in any way, at any height, a pixel gets the sk
 
   expect sheet.printed(2).is_near(sheet.traced(), 6.0)
 }
+
+// How far around a wheel of `count` spokes a place is from the start of the last one, from 0 to 1.
+fn past_spoke(x: F64, y: F64, count: Int) -> F64 {
+  (y.atan2(x) / tau * F64(count) + 0.2).floor_mod(1.0)
+}
+
+// Whether a cell, counted from the middle, is in a petal. They cover two fifths of a disc.
+fn petal(x: Int, y: Int, count: Int, radius: F64) -> u8 {
+  (across, down) = (F64(x) + 0.5, F64(y) + 0.5)
+  if across.hypot(down) < radius and past_spoke(across, down, count) < 0.4 { 255 } else { 0 }
+}
+
+test "the hub of a curled daisy gets the sky between its petals" {
+  set_time_limit(120s)
+
+  daisy = Sheet.new(
+    400,
+    0.25,
+    lifted(15.0),
+    (x, y) => 5.0 * (F64(x - 200).hypot(F64(y - 200)) / 200.0).powi(2),
+    (x, y) => petal(x - 200, y - 200, 48, 200.0),
+  )
+
+  expect daisy.printed(80).is_near(65.6, 6.0)
+}
