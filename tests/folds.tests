@@ -238,3 +238,66 @@ test "the hub of a curled daisy gets the sky between its petals" {
 
   expect daisy.printed(80).is_near(65.6, 6.0)
 }
+
+// Each of these looks very different from the spot under its middle than from anywhere else.
+type Aim = daisy | rosette | blinds | funnels
+
+table Petals | count: Int {
+  most       | 128
+  many       | 64
+  several    | 43
+  few        | 16
+}
+
+// Its places are in cells from the middle, and so are its lift and its heights.
+type Aimed { aim: Aim, petals: Petals, lift: F64 }
+
+const slat_cells = 6.0
+
+fn Aimed.outward(self, x: F64, y: F64) -> F64 {
+  if @aim is :blinds { x.abs() } else { x.hypot(y) }
+}
+
+fn Aimed.height(self, x: F64, y: F64) -> F64 {
+  out = @outward(x, y)
+  match @aim {
+    :daisy => out * out / 2000.0
+    :rosette => out * (past_spoke(x, y, @petals.count) - 0.5).abs()
+    // Each slat is edge on to the spot.
+    :blinds | :funnels => if out < slat_cells {
+      0.0
+    } else {
+      @lift * (out % slat_cells) / (out - out % slat_cells)
+    }
+  }
+}
+
+fn Aimed.opacity(self, x: Int, y: Int) -> u8 {
+  if @aim is :daisy | :rosette { return petal(x, y, @petals.count, 150.0) }
+
+  out = @outward(F64(x) + 0.5, F64(y) + 0.5)
+  if out > slat_cells and 0.4 < out % slat_cells < slat_cells - 1.0 { 255 } else { 0 }
+}
+
+type Side = Int where 1 <= it <= 12
+
+test "under petals or folds that all aim at one pixel, it gets the sky that rays do" (
+  aim: Aim,
+  petals: Petals,
+  is_low: Bool,
+  side: Side,
+  angle: u8,
+) {
+  set_time_limit(120s)
+
+  aimed = Aimed { aim, petals, lift: if is_low { 28.0 } else { 56.0 } }
+  sheet = Sheet.new(
+    300,
+    pixel_mm,
+    over_middle(side, aimed.lift * pixel_mm, F64(angle)),
+    (x, y) => pixel_mm * aimed.height(F64(x - 150), F64(y - 150)),
+    (x, y) => aimed.opacity(x - 150, y - 150),
+  )
+
+  expect sheet.printed(side).is_near(sheet.traced(), 6.0)
+}
