@@ -46,11 +46,13 @@ pub fn jittered(start: Point, k: Size, width: F64) -> Point {
 }
 
 // Rays that are spread in `count` bundles, each of whose rays have one start and lean the same way.
-// The steps make the most even lattice for 128 or 512 of them.
+// The steps make the most even lattice for 128 or 512 of them. Each leans a random way within its
+// own sector, or the spokes of a wheel could line up with them.
 pub fn spread_in_fans(count: Size, jitter: F64) -> List<Bundle> {
   List.filled_by(count, i => {
     (n, turn) = (F64(i), 1.0 / F64(count))
-    (angle, shift) = (tau * (n + 0.5) * turn, around_zero((173.0 * n + 0.5) * turn) + 0.5)
+    angle = tau * (n + 0.5 + around_zero(n * n * 0.618033988749895)) * turn
+    shift = around_zero((173.0 * n + 0.5) * turn) + 0.5
     even = Point {
       x: around_zero((79.0 * n + 0.5) * turn),
       y: around_zero((141.0 * n + 0.5) * turn),

@@ -34,8 +34,12 @@ fn sky_fans(count: Size, jitter: F64) -> List<Bundle> {
   fans
 }
 
-const few_fans = sky_fans(128, jitter: 0.0)
-const more_fans = sky_fans(512, jitter: 0.04)
+// Each set is four times the last, which halves the error.
+const fan_sets: [List<Bundle>; 3] = [
+  sky_fans(128, jitter: 0.0),
+  sky_fans(512, jitter: 0.04),
+  sky_fans(2048, jitter: 0.04),
+]
 
 // The more cells that a sample sees, the more rays it takes to average them. These kept the
 // standard error under 1% on random, checkered and striped meshes of every fineness.
@@ -153,7 +157,7 @@ fn trace_part(
   hidden = if curled.is_empty() {
     trace(samples, corner, level)
   } else {
-    trace_fans(samples, corner, level, curled, paper)
+    trace_curled(samples, corner, level, curled, paper)
   }
 
   var pixels = List.filled(tile_side * tile_side, F32(0))
@@ -270,8 +274,12 @@ simd fn trace(samples: Grid, corner: Point, cutouts: [read Cutout]) -> List<F32>
 // It takes more fans to average a pattern that's finer than a pixel.
 fn has_coarse_cells(cutout: Cutout, paper: Grid) -> Bool { cutout.in_cells(paper.pitch_mm) <= 1.25 }
 
-// The same, where some of the cutouts are curled.
-simd fn trace_fans(
+// A sample whose standard error seems to be over this is traced again.
+const max_doubt = 0.01
+
+// The same, where some of the cutouts are curled. Under the hub of a daisy, a fan's rays all meet
+// one petal or all miss it, so they tell no more than one ray would, and it takes more fans.
+fn trace_curled(
   samples: Grid,
   corner: Point,
   level: [read Cutout],
@@ -280,14 +288,75 @@ simd fn trace_fans(
 ) -> List<F32> {
   claim result.size == samples.width * samples.height
 
-  sights = sights_of(level, samples, corner)
-  leaves = curled.map(leaf => CurledSight.new(leaf, samples, corner, paper))
-  var past_curls = List.filled(samples.width * samples.height, [F32(1); 16])
-  var lights = List.filled(past_curls.size, F32(1)), hidden = List.filled(past_curls.size, F32(0))
-
   is_coarse = level.all(cutout => has_coarse_cells(cutout, paper))
     and curled.all(leaf => has_coarse_cells(leaf.cutout, paper))
-  fans = if is_coarse { few_fans[..] } else { more_fans[..] }
+  first = if is_coarse { 0 } else { 1 }
+
+  // If each pixel has a sample, nothing is blended in from the last column and row.
+  spare: u8 = if samples.pitch_mm == paper.pitch_mm { 1 } else { 0 }
+  tallies = trace_fans(fan_sets[first], samples, spare, corner, level, curled, paper)
+  List.filled_by(tallies.size, i => {
+    center = corner.plus(samples.center(i % samples.width, i / samples.width))
+    alone = Grid { ..samples, width: 1, height: 1 }
+    var tally = tallies[i]
+    for fans in fan_sets[first + 1..] {
+      if tally.doubt() <= max_doubt or is_under_low_edge(center, samples.pitch_mm, level, curled) {
+        break
+      }
+
+      tally = trace_fans(fans, alone, 0, center.minus(alone.center(0, 0)), level, curled, paper)[0]
+    }
+
+    tally.hidden()
+  })
+}
+
+// Under an edge that's close to the paper, fans differ by where they start, which is no sign of an
+// error, since their starts are spread evenly.
+fn is_under_low_edge(
+  center: Point,
+  sample_mm: F64,
+  level: [read Cutout],
+  curled: [Curled],
+) -> Bool {
+  (reach, low_mm) = (Point { x: sample_mm, y: sample_mm }.times(1.5), 2.0 * sample_mm)
+  level.any(cutout => cutout.lift_mm() < low_mm and cutout.contrast(center, reach) > 0.0)
+    or curled.any(leaf => {
+      leaf.is_low_over(center, reach.x, low_mm) and leaf.cutout.contrast(center, reach) > 0.0
+    })
+}
+
+// What one sample's fans have found, as fractions of their light that were hidden. `jumps` adds up
+// the squares of the changes from each fan to the next.
+type Tally { fans: F32 = 0.0, total: F32 = 0.0, last: F32 = 0.0, jumps: F32 = 0.0 }
+
+inline fn Tally.add(edit self, hidden: F32) {
+  if @fans > 0.0 { @jumps += (hidden - @last) * (hidden - @last) }
+  (@fans, @total, @last) = (@fans + 1.0, @total + hidden, hidden)
+}
+
+fn Tally.hidden(self) -> F32 { @total / @fans }
+
+// The standard error of that, going by how much neighboring fans differ.
+fn Tally.doubt(self) -> F32 { (@jumps / 2.0).sqrt() / @fans }
+
+// Traces the samples, apart from the last `spare` columns and rows.
+simd fn trace_fans(
+  fans: [Bundle],
+  samples: Grid,
+  spare: u8,
+  corner: Point,
+  level: [read Cutout],
+  curled: [Curled],
+  paper: Grid,
+) -> List<Tally> {
+  claim result.size == samples.width * samples.height
+
+  sights = sights_of(level, samples, corner)
+  leaves = curled.map(leaf => CurledSight.new(leaf, samples, spare, corner, paper))
+  var past_curls = List.filled(samples.width * samples.height, [F32(1); 16])
+  var lights = List.filled(past_curls.size, F32(1)), hidden = List.filled(past_curls.size, F32(0))
+  var tallies = List.filled(past_curls.size, Tally {})
   for fan in fans {
     for leaf in leaves { leaf.filter_fan(edit past_curls, fan, samples, corner) }
     for k, ray in fan {
@@ -295,29 +364,30 @@ simd fn trace_fans(
       filter_ray(edit lights, ray, sights, samples, corner)
       for i in 0..lights.size { hidden[i] += 1.0 - lights[i] }
     }
+
+    for i in 0..lights.size { tallies[i].add(replace(edit hidden[i], 0.0) / 16.0) }
   }
 
-  hidden.map(total => total / F32(16 * fans.size))
+  tallies
 }
 
 // A curled cutout as some samples see it, and which of them are on the line where it leaves the
 // paper. Any that are, are pixels.
-type CurledSight {
-  curled: Curled,
-  sight: Sight,
-  is_on_line: List<Bool>,
-  // If each pixel has a sample, nothing is blended in from the last column and row.
-  spare: u8,
-}
+type CurledSight { curled: Curled, sight: Sight, is_on_line: List<Bool>, spare: u8 }
 
-fn CurledSight.new(curled: Curled, samples: Grid, corner: Point, paper: Grid) -> CurledSight {
+fn CurledSight.new(
+  curled: Curled,
+  samples: Grid,
+  spare: u8,
+  corner: Point,
+  paper: Grid,
+) -> CurledSight {
   claim result.is_on_line.size == samples.width * samples.height
 
   is_on_line = List.filled_by(samples.width * samples.height, i => {
     curled.is_on_line(corner.plus(samples.center(i % samples.width, i / samples.width)), paper)
   })
 
-  spare: u8 = if samples.pitch_mm == paper.pitch_mm { 1 } else { 0 }
   CurledSight { curled, sight: Sight.new(curled.cutout, samples, corner), is_on_line, spare }
 }
 
