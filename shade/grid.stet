@@ -60,6 +60,16 @@ pub fn Window.has_row(self, y: Int) -> Bool { @top <= y < @bottom }
 
 pub fn Window.has(self, x: Int, y: Int) -> Bool { @has_row(y) and @left <= x < @right }
 
+// The cells that are in both.
+pub fn Window.within(self, other: Window) -> Window {
+  Window {
+    left: max(@left, other.left),
+    right: min(@right, other.right),
+    top: max(@top, other.top),
+    bottom: min(@bottom, other.bottom),
+  }
+}
+
 // The cells that touch the rectangle that extends `reach` millimeters each way from `center`.
 pub fn Grid.window(self, center: Point, reach: Point) -> Window {
   claim result.left <= @width and result.right <= @width and result.bottom <= @height

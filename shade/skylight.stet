@@ -108,25 +108,20 @@ fn trace_tile(tile: Window, cutouts: [read Cutout], paper: Grid) -> List<F32> {
   require 0 <= tile.right - tile.left <= tile_side, 0 <= tile.bottom - tile.top <= tile_side
 
   (level, curled) = (cutouts.filter(cutout => cutout.hovers()), cutouts.filter_map(Curled.of))
-  steps = steps_for(tile, level, curled, paper)
-  if curled.is_empty() or steps < 15 { return trace_part(tile, steps, level, curled, paper) }
-
+  is_divided = not curled.is_empty() and steps_for(tile, level, curled, paper) >= 15
+  side = if is_divided { part_side } else { tile_side }
   var pixels = List.filled(tile_side * tile_side, F32(0))
-  for top in tile.top..tile.bottom by part_side {
-    for left in tile.left..tile.right by part_side {
-      part = Window {
-        left,
-        right: min(left + part_side, tile.right),
-        top,
-        bottom: min(top + part_side, tile.bottom),
-      }
+  for top in tile.top..tile.bottom by side {
+    for left in tile.left..tile.right by side {
+      part = Window { left, right: left + side, top, bottom: top + side }.within(tile)
+      samples = Samples.trace(part, steps_for(part, level, curled, paper), level, curled, paper)
+      samples.blend_into(edit pixels, tile)
+      if curled.is_empty() or samples.steps == tile_side { continue }
 
-      hidden = trace_part(part, steps_for(part, level, curled, paper), level, curled, paper)
-      for y in 0..part.bottom - top {
-        for x in 0..part.right - left {
-          pixels[(top - tile.top + y) * tile_side + left - tile.left + x] =
-            hidden[y * tile_side + x]
-        }
+      // Folds that aim at one spot light it far more than its neighbors, however high they are.
+      for kink in samples.kinks() {
+        Samples.trace(kink, min(3 * samples.steps, tile_side), level, curled, paper)
+          .blend_into(edit pixels, tile)
       }
     }
   }
@@ -134,46 +129,87 @@ fn trace_tile(tile: Window, cutouts: [read Cutout], paper: Grid) -> List<F32> {
   pixels
 }
 
-// Traces some of a tile, and puts it at the top left of a whole one.
-fn trace_part(
-  tile: Window,
+// The fraction of the sky that's hidden at each step from the first pixel of some part of a tile.
+type Samples { part: Window, steps: Steps, grid: Grid, hidden: List<F32> }
+  where hidden.size == grid.width * grid.height
+
+fn Samples.trace(
+  part: Window,
   steps: Steps,
   level: [read Cutout],
   curled: [Curled],
   paper: Grid,
-) -> List<F32> {
-  require 0 <= tile.right - tile.left <= tile_side, 0 <= tile.bottom - tile.top <= tile_side
+) -> Samples {
+  require part.right - part.left <= tile_side, part.bottom - part.top <= tile_side
 
-  claim result.size == tile_side * tile_side
-
-  (width, height) = (tile.right - tile.left, tile.bottom - tile.top)
-  samples = Grid {
-    width: max(width - 1, 0) * steps / tile_side + 2,
-    height: max(height - 1, 0) * steps / tile_side + 2,
+  // It takes three in a line to show a kink.
+  fewest = if curled.is_empty() or steps == tile_side { 2 } else { 3 }
+  grid = Grid {
+    width: max((part.right - part.left - 1) * steps / tile_side + 2, fewest),
+    height: max((part.bottom - part.top - 1) * steps / tile_side + 2, fewest),
     pitch_mm: step_mm(steps, paper),
   }
 
-  corner = paper.center(tile.left, tile.top).minus(samples.center(0, 0))
+  corner = paper.center(part.left, part.top).minus(grid.center(0, 0))
   hidden = if curled.is_empty() {
-    trace(samples, corner, level)
+    trace(grid, corner, level)
   } else {
-    trace_curled(samples, corner, level, curled, paper)
+    trace_curled(grid, corner, level, curled, paper)
   }
 
-  var pixels = List.filled(tile_side * tile_side, F32(0))
-  for y in 0..height {
-    for x in 0..width {
-      ((i, across), (j, down)) = (split(x, steps), split(y, steps))
-      (above, below) = (j * samples.width + i, (j + 1) * samples.width + i)
-      pixels[y * tile_side + x] = blend(
-        blend(hidden[above], hidden[above + 1], across),
-        blend(hidden[below], hidden[below + 1], across),
+  Samples { part, steps, grid, hidden }
+}
+
+inline fn Samples.at(self, i: Size, j: Size) -> F32 {
+  require i < @grid.width, j < @grid.height
+
+  @hidden[j * @grid.width + i]
+}
+
+// Fills in the part's pixels, among those of its tile.
+fn Samples.blend_into(self, edit pixels: [F32], tile: Window) {
+  for y in @part.top..@part.bottom {
+    for x in @part.left..@part.right {
+      ((i, across), (j, down)) = (split(x - @part.left, @steps), split(y - @part.top, @steps))
+      pixels[(y - tile.top) * tile_side + x - tile.left] = blend(
+        blend(@at(i, j), @at(i + 1, j), across),
+        blend(@at(i, j + 1), @at(i + 1, j + 1), across),
         down,
       )
     }
   }
+}
 
-  pixels
+// Blending can be off by about as much as the change from one step to the next itself changes.
+const max_kink = 0.04
+
+// The pixels between any four samples that can't be blended.
+fn Samples.kinks(self) -> List<Window> {
+  var kinks = List<Window>()
+  for j in 0..@grid.height - 1 {
+    for i in 0..@grid.width - 1 {
+      cell = Window {
+        left: @part.left + (i * tile_side).ceil_div(@steps),
+        right: @part.left + ((i + 1) * tile_side).ceil_div(@steps),
+        top: @part.top + (j * tile_side).ceil_div(@steps),
+        bottom: @part.top + ((j + 1) * tile_side).ceil_div(@steps),
+      }.within(@part)
+
+      is_kinked =
+        @has_kink(i, j) or @has_kink(i + 1, j) or @has_kink(i, j + 1) or @has_kink(i + 1, j + 1)
+      if is_kinked and cell.left < cell.right and cell.top < cell.bottom { kinks.push(cell) }
+    }
+  }
+
+  kinks
+}
+
+fn Samples.has_kink(self, i: Size, j: Size) -> Bool {
+  require i < @grid.width, j < @grid.height
+
+  (0 < i < @grid.width - 1 and (@at(i - 1, j) - 2.0 * @at(i, j) + @at(i + 1, j)).abs() > max_kink)
+    or (0 < j < @grid.height - 1
+      and (@at(i, j - 1) - 2.0 * @at(i, j) + @at(i, j + 1)).abs() > max_kink)
 }
 
 // A fold in a curled cutout can come into view abruptly, so every part of one counts as an edge.
