@@ -5,9 +5,14 @@ import ./grid { Grid, Point, Side, Window }
 
 type Sum = Int where 0 <= it <= 1 << 60
 
-// The sum at each cell corner is that of all the cells above it and to its left.
-pub type AreaTable { pub readonly width: Side, pub readonly height: Side, sums: List<Sum> }
-  where sums.size == (width + 1) * (height + 1)
+pub type AreaTable {
+  pub readonly width: Side,
+  pub readonly height: Side,
+  // The sum at each cell corner is that of all the cells above it and to its left.
+  sums: List<Sum>,
+  // For each cell, the side of the largest square of equal cells that has it at its bottom right.
+  even_sides: List<u8>,
+} where sums.size == (width + 1) * (height + 1) and even_sides.size == width * height
 
 pub fn AreaTable.new(grid: Grid, cells: [u8]) -> AreaTable {
   require cells.size == grid.width * grid.height
@@ -26,7 +31,34 @@ pub fn AreaTable.new(grid: Grid, cells: [u8]) -> AreaTable {
     }
   }
 
-  AreaTable { width: grid.width, height: grid.height, sums }
+  AreaTable { width: grid.width, height: grid.height, sums, even_sides: even_sides(grid, cells) }
+}
+
+// Sides stop growing at 255.
+fn even_sides(grid: Grid, cells: [u8]) -> List<u8> {
+  require cells.size == grid.width * grid.height
+
+  claim result.size == cells.size
+
+  var sides = List.filled(cells.size, u8(1))
+  for y in 1..grid.height {
+    for i in y * grid.width + 1..(y + 1) * grid.width {
+      above = i - grid.width
+      if cells[i] == cells[i - 1] and cells[i] == cells[above] and cells[i] == cells[above - 1] {
+        sides[i] = min(min(sides[i - 1], sides[above]), min(sides[above - 1], 254)) + 1
+      }
+    }
+  }
+
+  sides
+}
+
+// Whether the cells are known to be all equal. They may be anyway.
+pub inline fn AreaTable.is_even(self, cells: Window) -> Bool {
+  require cells.left < cells.right <= @width and cells.top < cells.bottom <= @height
+
+  side = max(cells.right - cells.left, cells.bottom - cells.top)
+  @even_sides[(cells.bottom - 1) * @width + cells.right - 1] >= side
 }
 
 // Adds up the rectangle that extends `reach` cells each way from `center`. A cell that's partly

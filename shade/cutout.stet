@@ -255,6 +255,7 @@ pub fn Cutout.contrast(self, point: Point, reach: Point) -> F64 {
     and cells.y <= place.y <= F64(@cells.height) - cells.y
   (count, total) = ((block.right - block.left) * (block.bottom - block.top), @sums.total(block))
   if total == 0 or (is_inside and total == i128(count) * opaque) { return 0.0 }
+  if is_inside and @sums.is_even(block) { return 0.0 }
   if count > max_cells_compared { return 1.0 }
 
   var least: u8 = if is_inside { opaque } else { 0 }, most: u8 = 0
