@@ -1,7 +1,7 @@
 // A summed-area table, which adds up a picture over any rectangle in constant time. That makes a
 // wide blur as cheap as a narrow one.
 
-import ./grid { Grid, Point, Side, Window }
+import ./grid { Grid, Side, Window }
 
 type Sum = Int where 0 <= it <= 1 << 60
 
@@ -61,52 +61,10 @@ pub inline fn AreaTable.is_even(self, cells: Window) -> Bool {
   @even_sides[(cells.bottom - 1) * @width + cells.right - 1] >= side
 }
 
-// Adds up the rectangle that extends `reach` cells each way from `center`. A cell that's partly
-// inside counts in part, and what's outside the picture counts as 0.
-pub fn AreaTable.sum(self, center: Point, reach: Point) -> F64 {
-  columns = span(center.x, reach.x, @width) else return 0.0
-  rows = span(center.y, reach.y, @height) else return 0.0
-
-  // Each block is summed in integers before it's weighted, since a small difference between large
-  // floats would be mostly rounding error.
-  var total = 0.0
-  for j in 0..3 {
-    for i in 0..3 {
-      block = @block(columns.cuts[i], columns.cuts[i + 1], rows.cuts[j], rows.cuts[j + 1])
-      total += F64(block) * columns.weights[i] * rows.weights[j]
-    }
-  }
-
-  total
-}
-
-// Adds up whole cells.
-pub fn AreaTable.total(self, cells: Window) -> Int {
+pub inline fn AreaTable.total(self, cells: Window) -> Int {
   require cells.left <= cells.right <= @width and cells.top <= cells.bottom <= @height
 
-  @block(cells.left, cells.right, cells.top, cells.bottom)
-}
-
-inline fn AreaTable.block(self, left: Size, right: Size, top: Size, bottom: Size) -> Int {
-  (above, below) = (top * (@width + 1), bottom * (@width + 1))
-  (@sums[below + right] - @sums[below + left]) - (@sums[above + right] - @sums[above + left])
-}
-
-// An interval that's cut into its first cell, the whole cells after that, and its last cell. The
-// weights say how much of each of those is inside it.
-type Span { cuts: [Size; 4], weights: [F64; 3] }
-
-inline fn span(center: F64, reach: F64, size: Side) -> Span? {
-  (low, high) = (max(center - reach, 0.0), min(center + reach, F64(size)))
-  if not low < high { return none }
-
-  (first, last) = (low.to_int_clamped(0, size - 1), high.to_int_clamped(0, size - 1))
-  if first == last {
-    return Span { cuts: [first, first + 1, first + 1, first + 1], weights: [high - low, 0.0, 0.0] }
-  }
-
-  Span {
-    cuts: [first, first + 1, last, last + 1],
-    weights: [F64(first + 1) - low, 1.0, high - F64(last)],
-  }
+  (above, below) = (cells.top * (@width + 1), cells.bottom * (@width + 1))
+  (@sums[below + cells.right] - @sums[below + cells.left])
+    - (@sums[above + cells.right] - @sums[above + cells.left])
 }

@@ -4,6 +4,7 @@ part proofs/cutout
 
 import ../problem { Problem }
 import ./area_table { AreaTable }
+import ./blur { Blur }
 import ./curl { Curl }
 import ./grid { Grid, Point, Window, max_length_mm }
 import ./rays { Bundle, Ray }
@@ -233,26 +234,38 @@ pub fn Cutout.opacity_over(self, point: Point, nudge: Point) -> u8 {
   @opacity[y * @cells.width + x]
 }
 
-// The mean opacity, from 0 to 1, of the rectangle that extends `reach` millimeters each way along
-// the cutout's own axes from the place over `point`.
-pub fn Cutout.mean_opacity(self, point: Point, reach: Point) -> F64 {
-  cells = Point { x: reach.x / @cells.pitch_mm, y: reach.y / @cells.pitch_mm }
-  @sums.sum(@locate(point), cells) / (4.0 * cells.x * cells.y * F64(opaque))
+// The cells that touch the rectangle that extends `reach` cells each way from a place, unless there
+// are none, and whether all of it is within the rim. Beyond the rim it's clear.
+inline fn Cutout.cells_around(self, place: Point, reach: Point) -> (Window, Bool)? {
+  block = Grid { ..@cells, pitch_mm: 1.0 }.window(place, reach)
+  if block.is_empty() { return none }
+
+  is_inside = reach.x <= place.x <= F64(@cells.width) - reach.x
+    and reach.y <= place.y <= F64(@cells.height) - reach.y
+  (block, is_inside)
+}
+
+// The mean opacity, from 0 to 1, where a blur's rays cross it, if their middle is over `point`.
+pub inline fn Cutout.mean_opacity(self, point: Point, blur: Blur) -> F64 {
+  place = @locate(point)
+  (block, is_inside) = @cells_around(place, blur.reach) else return 0.0
+  if @sums.total(block) == 0 { return 0.0 }
+  if is_inside and @sums.is_even(block) {
+    return F64(@opacity[block.top * @cells.width + block.left]) / F64(opaque)
+  }
+
+  blur.mean(@sums, block, place) / F64(opaque)
 }
 
 // Looking through more cells than this would take longer than tracing rays.
 const max_cells_compared = 1 << 16
 
-// At least the difference between the greatest and the least opacity in such a rectangle, from 0 to
-// 1. It's exact unless the rectangle has very many cells.
+// At least the difference between the greatest and the least opacity in the rectangle that extends
+// `reach` millimeters each way along the cutout's own axes from the place over `point`. It's from 0
+// to 1, and is exact unless the rectangle has very many cells.
 pub fn Cutout.contrast(self, point: Point, reach: Point) -> F64 {
-  (place, cells) = (@locate(point), Point { x: @in_cells(reach.x), y: @in_cells(reach.y) })
-  block = Grid { ..@cells, pitch_mm: 1.0 }.window(place, cells)
-  if block.left >= block.right or block.top >= block.bottom { return 0.0 }
-
-  // Beyond the rim it's clear.
-  is_inside = cells.x <= place.x <= F64(@cells.width) - cells.x
-    and cells.y <= place.y <= F64(@cells.height) - cells.y
+  cells = Point { x: @in_cells(reach.x), y: @in_cells(reach.y) }
+  (block, is_inside) = @cells_around(@locate(point), cells) else return 0.0
   (count, total) = ((block.right - block.left) * (block.bottom - block.top), @sums.total(block))
   if total == 0 or (is_inside and total == i128(count) * opaque) { return 0.0 }
   if is_inside and @sums.is_even(block) { return 0.0 }

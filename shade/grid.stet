@@ -60,6 +60,8 @@ pub fn Window.has_row(self, y: Int) -> Bool { @top <= y < @bottom }
 
 pub fn Window.has(self, x: Int, y: Int) -> Bool { @has_row(y) and @left <= x < @right }
 
+pub fn Window.is_empty(self) -> Bool { @left >= @right or @top >= @bottom }
+
 // The cells that are in both.
 pub fn Window.within(self, other: Window) -> Window {
   Window {

@@ -197,7 +197,7 @@ fn Samples.kinks(self) -> List<Window> {
 
       is_kinked =
         @has_kink(i, j) or @has_kink(i + 1, j) or @has_kink(i, j + 1) or @has_kink(i + 1, j + 1)
-      if is_kinked and cell.left < cell.right and cell.top < cell.bottom { kinks.push(cell) }
+      if is_kinked and not cell.is_empty() { kinks.push(cell) }
     }
   }
 

@@ -5,6 +5,7 @@
 // instead. A curled cutout's shadow is traced alone, and is multiplied with the rest.
 
 import ../light/sun { Sun }
+import ./blur { Blur }
 import ./curled { Curled }
 import ./curled_sun { CurledShadow, SunRays }
 import ./cutout { Cutout }
@@ -35,10 +36,11 @@ pub fn SunShadows.new(cutouts: [Cutout?], sun: Sun, paper: Grid) -> SunShadows {
   claim identical(result.paper, paper)
   claim terminates
 
+  many_rays = aimed(many_in_disc, sun)
   var shadows = List<Shadow>(), curled = List<CurledShadow>()
   for slot in cutouts {
     cutout = slot else continue
-    if cutout.hovers() { shadows.push(Shadow.new(cutout, sun, paper)) }
+    if cutout.hovers() { shadows.push(Shadow.new(cutout, sun, many_rays, paper)) }
     if Curled.of(cutout) is some(leaf) { curled.push(CurledShadow.new(leaf, sun, paper)) }
   }
 
@@ -48,7 +50,7 @@ pub fn SunShadows.new(cutouts: [Cutout?], sun: Sun, paper: Grid) -> SunShadows {
     shadows,
     curled,
     few_rays: aimed(few_in_disc, sun),
-    many_rays: aimed(many_in_disc, sun),
+    many_rays,
     curled_rays: if curled.is_empty() { none } else { SunRays.new(sun) },
   }
 }
@@ -112,17 +114,18 @@ const slight = 0.005
 
 // The fraction of the sun that gets past some cutouts at one height, to the pixel around `center`.
 fn SunShadows.passed(self, near: [read Shadow], center: Point) -> F64 {
-  var product = 1.0
+  var product = 1.0, dimming = 0
   for shadow in near {
     share = 1.0 - shadow.at(center)
     if share <= slight { return product * share }
     product *= share
+    if share < 1.0 { dimming += 1 }
   }
 
-  if product == 1.0 { return 1.0 }
-  if near.size > 1 and @passed_where_edges_meet(near, center) is some(share) { return share }
+  if dimming == 0 { return 1.0 }
+  if dimming > 1 and @passed_where_edges_meet(near, center) is some(share) { return share }
 
-  // A rectangle's corners can see past an edge that hides the whole sun.
+  // A blur's bins can reach past an edge that hides the whole sun.
   for bundle in reverse @many_rays {
     for ray in bundle {
       if not near.any(shadow => shadow.cutout.stops(ray, center, @paper.pitch_mm)) {
@@ -168,79 +171,41 @@ simd fn traced(bundles: [Bundle], shadows: [read Shadow], center: Point, paper: 
 }
 
 // Seen from a pixel, the sun's disc covers an ellipse of the cutout, which a slanting sun
-// stretches. We can only average rectangles that are square to the cutout's own axes, so an ellipse
-// that's aslant to those becomes a row of them.
+// stretches.
 type Shadow {
   cutout: read Cutout,
   // The pixels that may be shaded.
   window: Window,
-  // From a pixel's center to the middle of the row, and from one rectangle to the next, on the
-  // paper.
+  // From a pixel's center to the middle of the ellipse, on the paper.
   offset: Point,
-  stride: Point,
-  count: Rectangles,
-  // How far each rectangle extends along the cutout's own axes, and how far the whole row does.
-  blur: Point,
-  reach: Point,
-  // How far either that row or any ray from the pixel extends along those axes.
+  // How far any ray from the pixel extends from there, along the cutout's own axes.
   span: Point,
+  blur: Box<Blur>,
 }
 
-// A sun that's low enough to need more gives little of the light.
-const max_rectangles = 8
-type Rectangles = Int where 1 <= it <= max_rectangles
+simd fn Shadow.new(cutout: Cutout, sun: Sun, rays: [Bundle], paper: Grid) -> Shadow {
+  claim result.window.left <= paper.width
 
-// The most covariance that a rectangle may leave out, as a fraction of the blur's least variance.
-const tolerated_skew = 0.25
-
-fn Shadow.new(cutout: Cutout, sun: Sun, paper: Grid) -> Shadow {
   lift = cutout.lift_mm()
   slope = Point { x: sun.x / sun.z, y: sun.y / sun.z }
   own_slope = cutout.placement.to_own_axes(slope)
   radius = lift * sun_radius / sun.z
-
-  // The ellipse is a round blur, which includes the pixel's own, that's drawn out along a line of
-  // `length` times the slope. Each rectangle has the variance of that blur and of its own piece of
-  // the line.
-  round_variance = radius * radius / 4.0 + paper.pitch_mm * paper.pitch_mm / 12.0
-  length = (3.0).sqrt() * radius
-  skew = length * length / 12.0 * (own_slope.x * own_slope.y).abs() / round_variance
-  count = (skew / tolerated_skew).sqrt().ceil().to_int_clamped(1, max_rectangles)
-  piece = length / F64(count)
-  blur = Point {
-    x: blur_reach(round_variance, piece * own_slope.x),
-    y: blur_reach(round_variance, piece * own_slope.y),
-  }
-
-  to_end = (length - piece) / 2.0
-  reach = Point { x: blur.x + to_end * own_slope.x.abs(), y: blur.y + to_end * own_slope.y.abs() }
   side = cutout.placement.to_own_axes(Point { x: paper.pitch_mm, y: 0.0 })
   half_pixel = (side.x.abs() + side.y.abs()) / 2.0
   span = Point {
-    x: max(reach.x, radius * own_slope.x.hypot(1.0) + half_pixel),
-    y: max(reach.y, radius * own_slope.y.hypot(1.0) + half_pixel),
+    x: radius * own_slope.x.hypot(1.0) + half_pixel,
+    y: radius * own_slope.y.hypot(1.0) + half_pixel,
   }
 
-  offset = slope.times(lift)
-  window = cutout.window(paper, offset, span)
-  Shadow { cutout, window, offset, stride: slope.times(piece), count, blur, reach, span }
+  (offset, cells_per_mm) = (slope.times(lift), cutout.in_cells(1.0))
+  blur = Blur.new(span.times(cells_per_mm), rays, ray => {
+    cutout.placement.to_own_axes(ray.offset(paper.pitch_mm, lift).minus(offset)).times(cells_per_mm)
+  })
+
+  Shadow { cutout, window: cutout.window(paper, offset, span), offset, span, blur: Box.of(blur) }
 }
 
-// The fraction of the sun that the cutout hides from a pixel's center.
+// The fraction of the sun that the cutout hides from the pixel around `center`.
 inline fn Shadow.at(self, center: Point) -> F64 {
-  // One look is enough where there's just one rectangle, or nothing near them.
-  middle = center.plus(@offset)
-  overall = @cutout.mean_opacity(middle, @reach)
-  if @count == 1 or overall == 0.0 { return overall }
-
-  var total = 0.0
-  for k in 0..@count {
-    total += @cutout.mean_opacity(middle.plus(@stride.times(F64(k) - F64(@count - 1) / 2.0)), @blur)
-  }
-
-  total / F64(@count)
-}
-
-fn blur_reach(round_variance: F64, line_mm: F64) -> F64 {
-  (3.0 * round_variance + line_mm * line_mm / 4.0).sqrt()
+  @cutout.mean_opacity(center.plus(@offset), @blur)
 }

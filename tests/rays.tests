@@ -233,8 +233,7 @@ fn multiplied(first: [Shares], second: [Shares]) -> List<Shares> {
   })
 }
 
-// The library blurs with rectangles along a leaf's own axes, which is least true at its corners.
-// There it's off by up to 7.5% of the sun and 4.5% of the sky, and these rays add another 1.5%.
+// These are README.md's limits for each lifted leaf.
 fn expect_close(shares: [Shares], expected: [Shares], lifted_leaves: F64) {
   var total = 0.0
   for i, share in shares {
@@ -435,7 +434,7 @@ test "a lifted veil casts the same shadow when it's cut into any number of piece
     })
   })
 
-  // The whole veil's sun shadow is blurred with a rectangle, and its pieces' is traced.
+  // The whole veil's sun shadow is blurred, and its pieces' is traced.
   whole = printed([grain(veil.mm, ~clearness, pose)], site)
   for i, share in printed(pieces, site) {
     expect share.sun.is_near(whole[i].sun, 0.003 + 0.04 * F64(~clearness) / 255.0)
