@@ -7,56 +7,9 @@
 #include <stdio.h>
 #include <stdlib.h>
 #include <string.h>
-#include "sunprint.h"
-
-// Makes a call that can be refused, and ends the program if it is. Every such result has `kind` 0
-// for success.
-#define MUST(call)                                                   \
-  ({                                                                 \
-    __auto_type result = (call);                                     \
-    if (result.kind != 0) refused(#call, result.failed);             \
-    result;                                                          \
-  })
-
-static void refused(const char *call, sunprint_Problem problem) {
-  sunprint_Str why = sunprint_describe(problem);
-  fprintf(stderr, "%s: %.*s\n", call, (int)why.size, why.data);
-  exit(1);
-}
-
-static void die(const char *what) {
-  perror(what);
-  exit(1);
-}
-
-// The sheet is A4.
-enum { WIDTH_MM = 210, HEIGHT_MM = 297 };
-
-static double pixels_per_mm = 4;
+#include "fern.h"
 
 // ---- Painting ----
-
-typedef struct {
-  int width, height;
-  sunprint_U8List levels;
-} Painting;
-
-// Asks `level` for a value from 0 to 1 at each pixel, by its millimeters from the center.
-static Painting paint(double width_mm, double height_mm, double (*level)(double x, double y)) {
-  int width = lround(width_mm * pixels_per_mm), height = lround(height_mm * pixels_per_mm);
-  size_t size = (size_t)width * height;
-  uint8_t *data = malloc(size);
-  if (!data) die("malloc");
-  for (size_t i = 0; i < size; i++) {
-    double x = (i % width + 0.5 - width / 2.0) / pixels_per_mm;
-    double y = (i / width + 0.5 - height / 2.0) / pixels_per_mm;
-    data[i] = lround(255 * fmin(fmax(level(x, y), 0), 1));
-  }
-  return (Painting){width, height, {data, size, 0}};
-}
-
-// Turns a distance inside an outline, in millimeters, into a smooth edge.
-static double inside(double mm) { return fmin(fmax(mm * pixels_per_mm + 0.5, 0), 1); }
 
 // Brushed from side to side, with ragged ends and a bare border.
 static double coating(double x, double y) {
@@ -64,30 +17,6 @@ static double coating(double x, double y) {
   double ends = 93 + 3 * sin(y * 0.19 + (x > 0)) + 2.2 * bristles - fabs(x);
   double sides = 135 + 1.2 * sin(x * 0.05 + y) + 0.4 * sin(x * 0.31) - fabs(y);
   return fmin(fmin(ends / 3, sides), 0.95 + 0.02 * bristles + 0.02 * sin(y * 0.11 + x * 0.02));
-}
-
-// The frond curves.
-static double stem(double y) { return 0.0009 * y * y - 5; }
-
-static double fern(double x, double y) {
-  x -= stem(y);
-  double level = inside(fmin(0.25 + (y + 100) * 0.004 - fabs(x), 99 - fabs(y)));
-  for (int pair = 0; pair < 24; pair++) {
-    double t = (pair + (x > 0) * 0.45) / 24;
-    double root = 72 - 168 * t * (1.45 - 0.45 * t), length = 37 * sin(2.25 * (1 - t)) + 1;
-    double along = fabs(x) / length, across = fabs(y - root + fabs(x) * (0.2 + 0.7 * along * t));
-    if (along > 1 || across > 6) continue;
-    double lobes = 0.45 + 0.55 * fabs(sin(fabs(x) * 0.95 - across * 0.5));
-    double half_width = (0.9 + length * 0.1) * pow(1 - along, 0.6) * lobes;
-    level = fmax(level, inside(half_width - across) * (across < 0.3 ? 1 : 0.96));
-  }
-  return level;
-}
-
-// It's flat along the stem, and 20 mm up at the tips of the longest leaflets.
-static double fern_height(double x, double y) {
-  double out = fmin(fmax((fabs(x - stem(y)) - 1.5) / 36, 0), 1);
-  return 20 * out * out;
 }
 
 // A thin blade, which lets some light through between its veins.
@@ -113,29 +42,6 @@ static void save(const char *folder, const char *name, const sunprint_Paper *pap
 }
 
 // ---- The print ----
-
-static sunprint_Shape shape(Painting painting) {
-  return (sunprint_Shape){
-      .width = painting.width,
-      .height = painting.height,
-      .cell_mm = 1 / pixels_per_mm,
-      .opacity = painting.levels,
-  };
-}
-
-// Asks `height` for the millimeters at each corner of a cutout's cells, by its place from the center.
-static void curl(sunprint_Print *print, int64_t id, const sunprint_Shape *shape, double (*height)(double x, double y)) {
-  size_t across = shape->width + 1, size = across * (shape->height + 1);
-  double *heights = malloc(size * sizeof *heights);
-  if (!heights) die("malloc");
-  for (size_t i = 0; i < size; i++) {
-    double x = (i % across - shape->width / 2.0) * shape->cell_mm;
-    double y = (i / across - shape->height / 2.0) * shape->cell_mm;
-    heights[i] = height(x, y);
-  }
-  MUST(sunprint_Print_curl_cutout(print, id, (sunprint_F64Slice){heights, size}));
-  free(heights);
-}
 
 static void report_forecast(const sunprint_Print *print) {
   sunprint_IntOrNone stop = MUST(sunprint_Print_forecast_stop(print, 3600)).ok;
