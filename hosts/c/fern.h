@@ -2,6 +2,7 @@
 #include <math.h>
 #include <stdio.h>
 #include <stdlib.h>
+#include <string.h>
 #include "sunprint.h"
 
 // Makes a call that can be refused, and ends the program if it is. Every such result has `kind` 0
@@ -96,4 +97,29 @@ static void curl(sunprint_Print *print, int64_t id, const sunprint_Shape *shape,
   }
   MUST(sunprint_Print_curl_cutout(print, id, (sunprint_F64Slice){heights, size}));
   free(heights);
+}
+
+static inline double full_coat(double x, double y) { return (void)x, (void)y, 1; }
+
+static inline sunprint_Print new_sheet(sunprint_Site site) {
+  Painting coat = paint(WIDTH_MM, HEIGHT_MM, full_coat);
+  sunprint_Paper paper = {.width = coat.width, .height = coat.height, .pixel_mm = 1 / pixels_per_mm, .coating = coat.levels};
+  sunprint_Patch patch = {.dose = 1, .depth = 1};
+  sunprint_Print print = MUST(sunprint_Print_new(&paper, (sunprint_PatchSlice){&patch, 1}, &site)).ok;
+  free(coat.levels.data);
+  return print;
+}
+
+// Puts a fern in the middle of the sheet.
+static inline void add_fern(sunprint_Print *print, double angle, double lift_mm, bool is_curled) {
+  sunprint_Shape frond = shape(paint(90, 200, fern));
+  sunprint_Pose pose = {.x_mm = 105, .y_mm = 150, .angle = angle, .lift_mm = lift_mm};
+  int64_t id = MUST(sunprint_Print_add_cutout(print, &frond, &pose)).ok;
+  if (is_curled) curl(print, id, &frond, fern_height);
+  free(frond.opacity.data);
+}
+
+static inline bool have_same_doses(const sunprint_Print *a, const sunprint_Print *b) {
+  sunprint_IntSlice doses = sunprint_Print_doses(a);
+  return memcmp(doses.data, sunprint_Print_doses(b).data, doses.size * sizeof *doses.data) == 0;
 }

@@ -1,0 +1,54 @@
+// Checks that ordinary jobs on an A4 sheet are in time, on four cores that have nothing else to do.
+#include <time.h>
+#include "fern.h"
+
+static const sunprint_Site noon = {.latitude = 51.5, .day = 172, .start_time = 12 * 3600};
+
+static double now(void) {
+  struct timespec time;
+  clock_gettime(CLOCK_MONOTONIC, &time);
+  return time.tv_sec + time.tv_nsec / 1e9;
+}
+
+// The seconds that it takes to make `count` exposures.
+static double time_exposing(sunprint_Print *print, int count, int seconds) {
+  double start = now();
+  for (int i = 0; i < count; i++) MUST(sunprint_Print_expose(print, seconds));
+  return now() - start;
+}
+
+static bool is_within(const char *name, double seconds, double limit) {
+  printf("%s: %.2f s, and the limit is %.2f\n", name, seconds, limit);
+  return seconds <= limit;
+}
+
+static bool is_true(const char *name, bool is_so) {
+  if (!is_so) printf("It isn't true that %s.\n", name);
+  return is_so;
+}
+
+static sunprint_Print crossed_ferns(double lift_mm) {
+  sunprint_Print print = new_sheet(noon);
+  add_fern(&print, 20, lift_mm, false);
+  add_fern(&print, -20, lift_mm, false);
+  return print;
+}
+
+static bool check_clock(double resolution) {
+  pixels_per_mm = resolution;
+  sunprint_Print flat = crossed_ferns(0), lifted = crossed_ferns(30), whole = crossed_ferns(30);
+  double flat_time = time_exposing(&flat, 600, 1);
+  bool is_right = is_within("600 single seconds under lifted ferns", time_exposing(&lifted, 600, 1), 2 * flat_time);
+  MUST(sunprint_Print_expose(&whole, 600));
+  is_right &= is_true("they give the doses of one call", have_same_doses(&lifted, &whole));
+  sunprint_drop_Print(&flat);
+  sunprint_drop_Print(&lifted);
+  sunprint_drop_Print(&whole);
+  return is_right;
+}
+
+int main(void) {
+  bool is_right = check_clock(4);
+  is_right &= check_clock(11.811);
+  return !is_right;
+}
