@@ -1,0 +1,58 @@
+// Checks that no call traces shadows that it has no use for, under any kind of raised cutout. It
+// compares times on one core of one machine, so it doesn't matter how fast that is.
+#include <time.h>
+#include "fern.h"
+
+typedef struct {
+  const char *name;
+  // The ferns cross, and only the first is ever curled.
+  int count;
+  double lift_mm;
+  bool is_curled;
+} Scene;
+
+static sunprint_Print put_out(Scene scene) {
+  sunprint_Print print = new_sheet((sunprint_Site){.latitude = 51.5, .day = 172, .start_time = 16 * 3600});
+  for (int i = 0; i < scene.count; i++) add_fern(&print, 20 - 40 * i, scene.lift_mm, scene.is_curled && i == 0);
+  return print;
+}
+
+static double seconds_since(clock_t start) { return (double)(clock() - start) / CLOCKS_PER_SEC; }
+
+// The processor's time for `count` exposures.
+static double time_exposing(sunprint_Print *print, int count, int seconds) {
+  clock_t start = clock();
+  for (int i = 0; i < count; i++) MUST(sunprint_Print_expose(print, seconds));
+  return seconds_since(start);
+}
+
+static bool is_within(Scene scene, const char *job, double ratio, double limit) {
+  printf("%s, %s: %.2f times as long, and the limit is %g\n", scene.name, job, ratio, limit);
+  return ratio <= limit;
+}
+
+// Single seconds cost what they do under flat ferns, and what one call for all of them does.
+static bool check_single_seconds(Scene scene) {
+  sunprint_Print print = put_out(scene), flat = put_out((Scene){.count = scene.count});
+  MUST(sunprint_Print_expose(&print, 30));
+  double needed = time_exposing(&print, 1, 120) + time_exposing(&flat, 120, 1);
+  bool is_fast = is_within(scene, "single seconds", time_exposing(&print, 120, 1) / needed, 2.5);
+  sunprint_drop_Print(&print);
+  sunprint_drop_Print(&flat);
+  return is_fast;
+}
+
+int main(void) {
+  const Scene scenes[] = {
+      {.name = "a lifted fern", .count = 1, .lift_mm = 30},
+      {.name = "two lifted ferns", .count = 2, .lift_mm = 30},
+      {.name = "a curled fern", .count = 1, .lift_mm = 10, .is_curled = true},
+      {.name = "a curled fern and a lifted one", .count = 2, .lift_mm = 10, .is_curled = true},
+  };
+  pixels_per_mm = 2;
+  bool is_fast = true;
+  for (size_t i = 0; i < sizeof scenes / sizeof *scenes; i++) {
+    is_fast &= check_single_seconds(scenes[i]);
+  }
+  return !is_fast;
+}
