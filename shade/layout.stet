@@ -19,8 +19,8 @@ pub type Layout {
   pub readonly cutouts: List<Cutout?> = [],
   // The result of `still_views`, unless a cutout has changed since it was worked out.
   still: List<View>? = none,
-  // The last result of `views` too, if a cutout is curled. Its shadow is slow to trace, and a
-  // program may make many calls before the sun moves.
+  // The last result of `views` too, if a cutout is lifted or curled. Its shadow is slow to trace,
+  // and a program may make many calls before the sun moves.
   last: Lit? = none,
 }
   claim if @still is some(still) { is_dark_where_covered(still, @cutouts, Band.whole(@paper)) }
@@ -28,7 +28,7 @@ pub type Layout {
   claim if @still is some(still) { are_still_views(still, @cutouts, Band.whole(@paper)) }
   claim if @last is some(last) { last.is_under(@cutouts, @paper) }
 
-type Lit { sun: Sun, views: List<View> }
+type Lit { sun: Sun, views: Frozen<List<View>> }
 
 spec fn Lit.is_under(self, cutouts: [Cutout?], paper: Grid) -> Bool {
   is_dark_where_covered(@views, cutouts, Band.whole(paper)) and every i, view in @views {
@@ -131,7 +131,7 @@ pub fn Layout.remove(edit self, id: Int) fails Problem {
 pub fn Layout.has(self, id: Int) -> Bool { 0 <= id < @cutouts.size and @cutouts[id] is not none }
 
 // How much of the light reaches each pixel while the sun is at `sun`.
-pub fn Layout.views(edit self, sun: Sun) -> List<View> {
+pub fn Layout.views(edit self, sun: Sun) -> Frozen<List<View>> {
   claim result.size == @paper.width * @paper.height
   claim every i, view in result {
     if @covers(i) { view.is_dark() }
@@ -145,11 +145,9 @@ pub fn Layout.views(edit self, sun: Sun) -> List<View> {
 
   if @last is some(last) and is_same(last.sun, sun) { return last.views }
 
-  views = @trace_views(sun)
-  if @cutouts.any(slot => slot is some(cutout) and cutout.curl is not none) {
-    @last = Lit { sun, views }
-  }
-
+  @last = none
+  views = Frozen.of(@trace_views(sun))
+  if shadows.any_is_lifted(@cutouts) { @last = Lit { sun, views } }
   views
 }
 
