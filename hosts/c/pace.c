@@ -47,8 +47,28 @@ static bool check_clock(double resolution) {
   return is_right;
 }
 
+// It's midwinter, and one cloud hides the sun from the start until the second `end`.
+static sunprint_Print overcast_fern(int64_t end) {
+  sunprint_Print print = new_sheet((sunprint_Site){.latitude = 51.5, .day = 355, .start_time = 11 * 3600, .bearing = 90});
+  add_fern(&print, 4, 0, true);
+  MUST(sunprint_Print_add_cloud(&print, &(sunprint_Cloud){.start = 0, .end = end, .cover = 1}));
+  return print;
+}
+
+static bool check_overcast(void) {
+  pixels_per_mm = 4;
+  sunprint_Print print = overcast_fern(24 * 3600);
+  MUST(sunprint_Print_expose(&print, 30));
+  bool is_right = is_within("the rest of an overcast hour", time_exposing(&print, 1, 3570), 3);
+  double corner = (double)sunprint_Print_doses(&print).data[0] / sunprint_sun_second;
+  is_right &= is_true("open paper has 156.3 seconds of full sun", fabs(corner - 156.3) < 0.2);
+  sunprint_drop_Print(&print);
+  return is_right;
+}
+
 int main(void) {
   bool is_right = check_clock(4);
   is_right &= check_clock(11.811);
+  is_right &= check_overcast();
   return !is_right;
 }
