@@ -42,6 +42,24 @@ static bool check_single_seconds(Scene scene) {
   return is_fast;
 }
 
+// Once the sky is traced, time with no direct sun costs what it does under flat ferns. Each of the
+// sun's steps is under two clouds, one after the other.
+static double time_overcast(Scene scene) {
+  sunprint_Print print = put_out(scene);
+  for (int start = 0; start < 1200; start += 20) {
+    MUST(sunprint_Print_add_cloud(&print, &(sunprint_Cloud){.start = start, .end = start + 20, .cover = 1}));
+  }
+
+  MUST(sunprint_Print_expose(&print, 30));
+  double seconds = time_exposing(&print, 1, 600) + time_exposing(&print, 50, 11);
+  sunprint_drop_Print(&print);
+  return seconds;
+}
+
+static bool check_overcast(Scene scene) {
+  return is_within(scene, "overcast", time_overcast(scene) / time_overcast((Scene){.count = scene.count}), 2.5);
+}
+
 int main(void) {
   const Scene scenes[] = {
       {.name = "a lifted fern", .count = 1, .lift_mm = 30},
@@ -53,6 +71,7 @@ int main(void) {
   bool is_fast = true;
   for (size_t i = 0; i < sizeof scenes / sizeof *scenes; i++) {
     is_fast &= check_single_seconds(scenes[i]);
+    is_fast &= check_overcast(scenes[i]);
   }
   return !is_fast;
 }
