@@ -244,7 +244,7 @@ export fn Print.forecast_stop(self, within: Int) -> Seconds? fails Problem {
     invariant shortfall == mark.target * mark.spots.size - wait.total(mark.spots, now)
 
     step = @sky.step(now, end)
-    views = @layout.add_sun_shadows(still, band, step.sun)
+    views = @layout.add_sun_shadows(still, band, step.visible_sun())
     opening = mark.opening(views, band.start())
     proof scene.opening_adds_up(wait, now, views, band, opening, step)
     if opening.seconds_to_gain(shortfall, step.lights) is some(seconds) { return now + seconds }
@@ -300,7 +300,7 @@ export fn Print.expose(edit self, seconds: Int) fails Problem {
 
     spec now = @exposure.elapsed
     step = @sky.step(@exposure.elapsed, end)
-    views = @layout.views(step.sun)
+    views = @layout.views(step.visible_sun())
     proof if @exposure.mark is some(mark) {
       scene.step_judges_rightly((old self).wait_for(mark), now, @exposure.doses, views, step)
     }

@@ -61,6 +61,11 @@ spec fn clearness_at(clouds: [Cloud], second: Int) -> F64 {
 // Some consecutive seconds within one of the sun's steps, and the light in each.
 pub data Step { sun: Sun, lights: List<Light> } where 1 <= lights.size <= step_seconds
 
+// The sun, unless none of these seconds has any of its direct light. Its shadows don't matter then.
+pub fn Step.visible_sun(self) -> Sun? {
+  if @lights.all(light => light.direct == 0) { none } else { @sun }
+}
+
 // Returns the seconds from `start` until the sun next moves, or until `end` if that's sooner.
 pub fn Sky.step(self, start: Seconds, end: Seconds) -> Step {
   require start < end

@@ -28,12 +28,30 @@ pub type Layout {
   claim if @still is some(still) { are_still_views(still, @cutouts, Band.whole(@paper)) }
   claim if @last is some(last) { last.is_under(@cutouts, @paper) }
 
-type Lit { sun: Sun, views: Frozen<List<View>> }
+type Lit { sun: Sun?, views: Frozen<List<View>> }
 
 spec fn Lit.is_under(self, cutouts: [Cutout?], paper: Grid) -> Bool {
-  is_dark_where_covered(@views, cutouts, Band.whole(paper)) and every i, view in @views {
-    view == view_from(cutouts, @sun, paper, i % paper.width, i / paper.width)
+  is_dark_where_covered(@views, cutouts, Band.whole(paper))
+    and are_views(@views, cutouts, @sun, paper)
+}
+
+spec fn are_views(views: [View], cutouts: [Cutout?], sun: Sun?, paper: Grid) -> Bool {
+  views.size == paper.width * paper.height and every i, view in views {
+    is_view(view, cutouts, sun, paper, i % paper.width, i / paper.width)
   }
+}
+
+// Whether it's the view from the pixel (x, y). With no sun, only its share of the sky has to be.
+pub spec fn is_view(
+  view: View,
+  cutouts: [Cutout?],
+  sun: Sun?,
+  paper: Grid,
+  x: Size,
+  y: Size,
+) -> Bool {
+  view.sky == still_view(cutouts, paper, x, y).sky
+    and if sun is some(visible) { view == view_from(cutouts, visible, paper, x, y) }
 }
 
 // The view from the pixel (x, y), which depends only on the cutouts and the sun.
@@ -130,20 +148,16 @@ pub fn Layout.remove(edit self, id: Int) fails Problem {
 
 pub fn Layout.has(self, id: Int) -> Bool { 0 <= id < @cutouts.size and @cutouts[id] is not none }
 
-// How much of the light reaches each pixel while the sun is at `sun`.
-pub fn Layout.views(edit self, sun: Sun) -> Frozen<List<View>> {
-  claim result.size == @paper.width * @paper.height
-  claim every i, view in result {
+// How much of the light reaches each pixel while the sun is at `sun`, or is hidden.
+pub fn Layout.views(edit self, sun: Sun?) -> Frozen<List<View>> {
+  claim are_views(result, @cutouts, sun, @paper)
+  claim every i, view in result.value {
     if @covers(i) { view.is_dark() }
-  }
-
-  claim every i, view in result {
-    view == view_from(@cutouts, sun, @paper, i % @paper.width, i / @paper.width)
   }
 
   claim identical(@cutouts, old @cutouts) and identical(@paper, old @paper)
 
-  if @last is some(last) and is_same(last.sun, sun) { return last.views }
+  if @last is some(last) and last.serves(sun) { return last.views }
 
   @last = none
   views = Frozen.of(@trace_views(sun))
@@ -151,18 +165,19 @@ pub fn Layout.views(edit self, sun: Sun) -> Frozen<List<View>> {
   views
 }
 
-fn is_same(a: Sun, b: Sun) -> Bool {
-  claim if result { identical(a, b) }
+// The sky's shadows are the same wherever the sun is, so any views will do while it's hidden.
+fn Lit.serves(self, sun: Sun?) -> Bool {
+  claim if result { sun is none or identical(@sun, sun) }
 
-  a.x.bits() == b.x.bits() and a.y.bits() == b.y.bits() and a.z.bits() == b.z.bits()
+  (wanted, kept) = (sun else return true, @sun else return false)
+  wanted.x.bits() == kept.x.bits()
+    and wanted.y.bits() == kept.y.bits()
+    and wanted.z.bits() == kept.z.bits()
 }
 
-fn Layout.trace_views(edit self, sun: Sun) -> List<View> {
+fn Layout.trace_views(edit self, sun: Sun?) -> List<View> {
   claim is_dark_where_covered(result, @cutouts, Band.whole(@paper))
-  claim every i, view in result {
-    view == view_from(@cutouts, sun, @paper, i % @paper.width, i / @paper.width)
-  }
-
+  claim are_views(result, @cutouts, sun, @paper)
   claim identical(@cutouts, old @cutouts) and identical(@paper, old @paper)
 
   band = Band.whole(@paper)
@@ -195,15 +210,22 @@ pub fn Layout.still_views(self, band: Band) -> List<View> {
   views
 }
 
-pub fn Layout.add_sun_shadows(self, still: [View], band: Band, sun: Sun) -> List<View> {
+pub fn Layout.add_sun_shadows(self, still: [View], band: Band, sun: Sun?) -> List<View> {
   require still.size == band.size()
 
   claim shadows.is_no_brighter(result, still)
-  claim every i, view in result {
-    view == shadows.after_sun_shadows(still[i], @cutouts, sun, band.grid, band.x(i), band.y(i))
+  claim every i, view in result { view.sky == still[i].sky }
+  claim if sun is some(visible) {
+    every i, view in result {
+      view
+        == shadows.after_sun_shadows(still[i], @cutouts, visible, band.grid, band.x(i), band.y(i))
+    }
   }
 
   var views = copy still
-  shadows.cast_sun_shadows(@cutouts, sun, band, edit views)
+  if sun is some(visible) {
+    shadows.cast_sun_shadows(@cutouts, visible, band, edit views)
+  }
+
   views
 }

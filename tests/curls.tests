@@ -281,3 +281,35 @@ test "the problems of a curl have new codes, and words of their own" {
   expect Problem.bad_curl_size.message.contains("one height for each corner")
   expect Problem.bad_height.message.contains("from 0 to 1,000,000")
 }
+
+// A hinge on a winter morning, under a cloud that hides the sun until the second `end`.
+fn clouded_until(end: Int) -> Print {
+  white = Color { red: 255, green: 255, blue: 255 }
+  var print = Print.new(
+    Paper { width: 50, height: 1, pixel_mm: 1.0, coating: List.filled(50, 255), white },
+    [Patch { dose: 1, depth: 1.0 }],
+    Site { latitude: 51.5, day: 355, start_time: 11 * 3600, bearing: 90.0 },
+  )
+
+  print.add_cloud(Cloud { start: 0, end, cover: 1.0 })
+  print.curl_cutout(print.add_cutout(hinge().shape, hinge().pose), hinge().heights)
+  print
+}
+
+test "a sun shadow counts from the very second that a cloud ends, however the time is divided" {
+  set_time_limit(120s)
+
+  var whole = clouded_until(1815), divided = copy whole, clear = clouded_until(0)
+  whole.expose(30)
+  whole.expose(3570)
+  divided.expose(1815)
+  clear.expose(1815)
+  (overcast, sunny) = (copy divided.doses(), copy clear.doses())
+  for seconds in [1, 1784] {
+    divided.expose(seconds)
+    clear.expose(seconds)
+    for i, dose in divided.doses() { expect dose - overcast[i] == clear.doses()[i] - sunny[i] }
+  }
+
+  expect divided.doses() == whole.doses()
+}
