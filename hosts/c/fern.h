@@ -123,3 +123,15 @@ static inline bool have_same_doses(const sunprint_Print *a, const sunprint_Print
   sunprint_IntSlice doses = sunprint_Print_doses(a);
   return memcmp(doses.data, sunprint_Print_doses(b).data, doses.size * sizeof *doses.data) == 0;
 }
+
+// Marks the pixels where `area` isn't 0. It's asked as `paint` asks.
+static inline void mark(sunprint_Print *print, double (*area)(double x, double y), int64_t sun_seconds) {
+  Painting flags = paint(WIDTH_MM, HEIGHT_MM, area);
+  MUST(sunprint_Print_mark(print, (sunprint_Bytes){flags.levels.data, flags.levels.size}, sun_seconds * sunprint_sun_second));
+  free(flags.levels.data);
+}
+
+// Squares of 5 mm.
+static inline double corners(double x, double y) { return fabs(x) > WIDTH_MM / 2.0 - 5 && fabs(y) > HEIGHT_MM / 2.0 - 5; }
+static inline double left_corners(double x, double y) { return corners(x, y) && x < 0; }
+static inline double opposite_corners(double x, double y) { return corners(x, y) && x * y > 0; }

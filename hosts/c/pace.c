@@ -66,9 +66,24 @@ static bool check_overcast(void) {
   return is_right;
 }
 
+static bool check_forecast(double (*area)(double x, double y)) {
+  pixels_per_mm = 11.811;
+  sunprint_Print print = new_sheet((sunprint_Site){.latitude = 51.5, .day = 172, .start_time = 17 * 3600});
+  add_fern(&print, 4, 0, true);
+  mark(&print, area, 480);
+  double start = now();
+  sunprint_IntOrNone stop = MUST(sunprint_Print_forecast_stop(&print, 3600)).ok;
+  bool is_right = is_within("a forecast for two open corners", now() - start, 1);
+  is_right &= is_true("it says 1344 s", stop.is_some && stop.value == 1344);
+  sunprint_drop_Print(&print);
+  return is_right;
+}
+
 int main(void) {
   bool is_right = check_clock(4);
   is_right &= check_clock(11.811);
   is_right &= check_overcast();
+  is_right &= check_forecast(left_corners);
+  is_right &= check_forecast(opposite_corners);
   return !is_right;
 }
