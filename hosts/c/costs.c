@@ -60,6 +60,28 @@ static bool check_overcast(Scene scene) {
   return is_within(scene, "overcast", time_overcast(scene) / time_overcast((Scene){.count = scene.count}), 2.5);
 }
 
+static double time_forecast(sunprint_Print *print, double (*area)(double x, double y)) {
+  mark(print, area, 9000);
+  clock_t start = clock();
+  MUST(sunprint_Print_forecast_stop(print, 180));
+  return seconds_since(start);
+}
+
+static double sides(double x, double y) { return (void)y, fabs(x) > WIDTH_MM / 2.0 - 1; }
+static double ends(double x, double y) { return (void)x, fabs(y) > HEIGHT_MM / 2.0 - 1; }
+
+// A forecast for a little of the sheet costs a little of one for all of it, wherever its parts are.
+static bool check_forecasts(Scene scene) {
+  sunprint_Print print = put_out(scene);
+  double whole = time_forecast(&print, full_coat);
+  bool is_fast = is_within(scene, "left corners", time_forecast(&print, left_corners) / whole, 0.3);
+  is_fast &= is_within(scene, "opposite corners", time_forecast(&print, opposite_corners) / whole, 0.3);
+  is_fast &= is_within(scene, "both sides", time_forecast(&print, sides) / whole, 0.3);
+  is_fast &= is_within(scene, "both ends", time_forecast(&print, ends) / whole, 0.3);
+  sunprint_drop_Print(&print);
+  return is_fast;
+}
+
 int main(void) {
   const Scene scenes[] = {
       {.name = "a lifted fern", .count = 1, .lift_mm = 30},
@@ -72,6 +94,7 @@ int main(void) {
   for (size_t i = 0; i < sizeof scenes / sizeof *scenes; i++) {
     is_fast &= check_single_seconds(scenes[i]);
     is_fast &= check_overcast(scenes[i]);
+    is_fast &= check_forecasts(scenes[i]);
   }
   return !is_fast;
 }
