@@ -1,5 +1,5 @@
 // The light that a pixel should get, worked out one second at a time. This is only for claims. It
-// knows nothing of calls, of the rows that a forecast looks at, or of shadows that were saved.
+// knows nothing of calls, of the pixels that a forecast looks at, or of shadows that were saved.
 
 part proofs/scene
 

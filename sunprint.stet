@@ -9,14 +9,15 @@ import ./color/curve { Curve, Patch }
 import ./color/finish { Finish, Stage }
 import ./color/pigment { Chemistry, Color, Pigment, Tea }
 import ./light/exposure { Exposure }
-import ./light/mark { Mark }
+import ./light/mark { Mark, Opening }
 import ./light/sky { Cloud, Sky }
 import ./light/sun { Site }
 import ./problem { Problem }
 import ./scene { Scene, Wait }
 import ./shade/cutout { Pose, Shape }
-import ./shade/grid { Band, Grid }
+import ./shade/grid { Grid }
 import ./shade/layout { Layout }
+import ./shade/pixels { Pixels }
 import ./units { Dose, Seconds, max_seconds }
 
 // A dose counts billionths of a second of full sun. A constant of this type is an int64_t in C. A
@@ -225,16 +226,15 @@ export fn Print.forecast_stop(self, within: Int) -> Seconds? fails Problem {
   end = units.later(@exposure.elapsed, within)
   if @exposure.stop is not none { return @exposure.stop }
 
-  // Only the rows that the mark is in need any shadows.
-  band = Band.around(@layout.paper, mark.spots[0], mark.spots[mark.spots.size - 1])
-  still = @layout.still_views(band)
+  // Only the marked pixels need any shadows.
+  pixels = Pixels.only(@layout.paper, mark.spots)
+  still = @layout.still_views(pixels)
 
   // If no light can get to the mark, there's no need to look through years of weather.
-  most = mark.opening(still, band.start())
+  most = Opening.of(still)
   spec wait = @wait_for(mark)
-  proof scene.band_has_the_mark(wait, band)
   if most.sun == 0 and most.sky == 0 {
-    proof scene.darkness_lasts(wait, still, band, end)
+    proof scene.darkness_lasts(wait, still, end)
     return none
   }
 
@@ -244,9 +244,9 @@ export fn Print.forecast_stop(self, within: Int) -> Seconds? fails Problem {
     invariant shortfall == mark.target * mark.spots.size - wait.total(mark.spots, now)
 
     step = @sky.step(now, end)
-    views = @layout.add_sun_shadows(still, band, step.visible_sun())
-    opening = mark.opening(views, band.start())
-    proof scene.opening_adds_up(wait, now, views, band, opening, step)
+    views = @layout.add_sun_shadows(still, pixels, step.visible_sun())
+    opening = Opening.of(views)
+    proof scene.opening_adds_up(wait, now, views, opening, step)
     if opening.seconds_to_gain(shortfall, step.lights) is some(seconds) { return now + seconds }
     shortfall -= opening.gain(step.lights)
     now += step.lights.size
@@ -309,7 +309,7 @@ export fn Print.expose(edit self, seconds: Int) fails Problem {
     prove every i, dose in @exposure.doses {
       dose == (old @exposure.doses)[i] + setting.received(i, start, @exposure.elapsed)
     } by {
-      scene.step_adds_up(setting, i, start, now, step.sun, step.lights)
+      scene.step_adds_up(setting, i, views[i], start, now, step.sun, step.lights)
     }
   }
 }

@@ -7,8 +7,7 @@ import ../light/sky { Light, Step }
 import ../shade/cutout { finds_what_covers }
 import ../shade/grid { Band }
 import ../shade/layout {
-  Layout, are_still_views, open_paper_sees_all, sealed_paper_sees_nothing,
-  stencil_filters_each_pixel, still_view,
+  Layout, open_paper_sees_all, sealed_paper_sees_nothing, stencil_filters_each_pixel, still_view,
 }
 import ../shade/shadows
 import ../units { max_seconds }
@@ -26,19 +25,25 @@ pub proof fn light_adds_up(
     == scene.received(pixel, start, middle) + scene.received(pixel, middle, end)
 }
 
+// Whether a view gives a pixel the right light in these seconds. Its share of the sun doesn't
+// matter if they have no direct light.
+pub spec fn Scene.is_lit_by(self, pixel: Size, view: View, sun: Sun, lights: [Light]) -> Bool {
+  view.sky == @view(pixel, sun).sky
+    and (view.sun == @view(pixel, sun).sun or every light in lights { light.direct == 0 })
+}
+
 // A step's seconds all have the same view, so their light can be added up before it's shaded.
 pub proof fn step_adds_up(
   scene: Scene,
   pixel: Size,
+  view: View,
   start: Seconds,
   now: Seconds,
   sun: Sun,
   lights: [Light],
 ) {
   require start <= now and now + lights.size <= max_seconds
-  require scene.sky.shines(now, sun, lights)
-
-  spec view = scene.view(pixel, sun)
+  require scene.sky.shines(now, sun, lights) and scene.is_lit_by(pixel, view, sun, lights)
 
   claim scene.received(pixel, start, now + lights.size)
     == scene.received(pixel, start, now)
@@ -46,7 +51,7 @@ pub proof fn step_adds_up(
       + view.sky_share() * lights.sum(light => light.diffuse)
 
   if lights.size > 0 {
-    step_adds_up(scene, pixel, start, now, sun, lights[..lights.size - 1])
+    step_adds_up(scene, pixel, view, start, now, sun, lights[..lights.size - 1])
   }
 }
 
@@ -64,7 +69,7 @@ pub proof fn step_judges_rightly(
     dose == wait.doses[i] + wait.scene.received(i, wait.start, now)
   }
 
-  require every i, view in views { view == wait.scene.view(i, step.sun) }
+  require every i, view in views { wait.scene.is_lit_by(i, view, step.sun, step.lights) }
 
   claim every time in now..now + step.lights.size + 1 {
     wait.is_over(time) == wait.mark.is_reached_after(doses, views, step.lights[..time - now])
@@ -74,32 +79,23 @@ pub proof fn step_judges_rightly(
       dose_after(doses, views, lights, spot)
         == wait.doses[spot] + wait.scene.received(spot, wait.start, time)
     } by {
-      step_adds_up(wait.scene, spot, wait.start, now, step.sun, lights)
+      step_adds_up(wait.scene, spot, views[spot], wait.start, now, step.sun, lights)
     }
   }
 }
 
-// Whether the band is of the scene's paper, and has all the marked pixels.
-pub spec fn Wait.is_within(self, band: Band) -> Bool {
-  identical(band.grid, @scene.paper) and every spot in @mark.spots {
-    band.start() <= spot < band.start() + band.size()
-      and band.x(spot - band.start()) == spot % band.grid.width
-      and band.y(spot - band.start()) == spot / band.grid.width
+// Whether these are the views from the marked pixels, with just the shadows that don't move.
+pub spec fn Wait.has_still_views(self, still: [View]) -> Bool {
+  paper = @scene.paper
+  still.size == @mark.spots.size and every k, spot in @mark.spots {
+    still[k] == still_view(@scene.cutouts, paper, spot % paper.width, spot / paper.width)
   }
 }
 
-pub proof fn band_has_the_mark(wait: Wait, band: Band) {
-  require identical(band.grid, wait.scene.paper)
-  require every spot in wait.mark.spots { band.start() <= spot < band.start() + band.size() }
-
-  claim wait.is_within(band)
-}
-
 // An area that's dark before the sun's shadows are added never gets any light.
-pub proof fn darkness_lasts(wait: Wait, still: [View], band: Band, end: Seconds) {
-  require wait.is_within(band) and are_still_views(still, wait.scene.cutouts, band)
-  require wait.mark.spots.sum(spot => still[spot - band.start()].sun_share()) == 0
-  require wait.mark.spots.sum(spot => still[spot - band.start()].sky_share()) == 0
+pub proof fn darkness_lasts(wait: Wait, still: [View], end: Seconds) {
+  require wait.has_still_views(still)
+  require still.sum(view => view.sun_share()) == 0 and still.sum(view => view.sky_share()) == 0
   require not wait.mark.is_reached(wait.doses)
 
   claim wait.stops_at(none, end)
@@ -107,28 +103,27 @@ pub proof fn darkness_lasts(wait: Wait, still: [View], band: Band, end: Seconds)
   prove every time in wait.start..end + 1 {
     wait.total(wait.mark.spots, time) == wait.mark.spots.sum(spot => wait.doses.get(spot) else 0)
   } by {
-    prove every spot in wait.mark.spots { wait.scene.received(spot, wait.start, time) == 0 } by {
-      prove still[spot - band.start()].is_dark()
+    prove every k, spot in wait.mark.spots { wait.scene.received(spot, wait.start, time) == 0 } by {
+      prove still[k].sun_share() == 0 and still[k].sky_share() == 0
     }
   }
 }
 
-// A forecast's sums of the views in a band give what the area really gains in a step.
+// A forecast's sums of the marked pixels' views give what the area really gains in a step.
 pub proof fn opening_adds_up(
   wait: Wait,
   now: Seconds,
   views: [View],
-  band: Band,
   opening: Opening,
   step: Step,
 ) {
   require wait.start <= now and wait.scene.sky.shines(now, step.sun, step.lights)
-  require every spot in wait.mark.spots {
-    views.get(spot - band.start()) == wait.scene.view(spot, step.sun)
+  require views.size == wait.mark.spots.size and every k, spot in wait.mark.spots {
+    wait.scene.is_lit_by(spot, views[k], step.sun, step.lights)
   }
 
-  require opening.sun == wait.mark.spots.sum(spot => views[spot - band.start()].sun_share())
-  require opening.sky == wait.mark.spots.sum(spot => views[spot - band.start()].sky_share())
+  require opening.sun == views.sum(view => view.sun_share())
+  require opening.sky == views.sum(view => view.sky_share())
 
   claim every time in now..now + step.lights.size + 1 {
     wait.total(wait.mark.spots, time)
@@ -136,25 +131,31 @@ pub proof fn opening_adds_up(
         + opening.sun * step.lights[..time - now].sum(light => light.direct)
         + opening.sky * step.lights[..time - now].sum(light => light.diffuse)
   } by {
-    spots_add_up(wait, wait.mark.spots, now, step.sun, step.lights[..time - now])
+    spots_add_up(wait, wait.mark.spots, views, now, step.sun, step.lights[..time - now])
   }
 }
 
-proof fn spots_add_up(wait: Wait, spots: [Size], now: Seconds, sun: Sun, lights: [Light]) {
+proof fn spots_add_up(
+  wait: Wait,
+  spots: [Size],
+  views: [View],
+  now: Seconds,
+  sun: Sun,
+  lights: [Light],
+) {
   require wait.start <= now and wait.scene.sky.shines(now, sun, lights)
+  require views.size == spots.size
+    and every k, spot in spots { wait.scene.is_lit_by(spot, views[k], sun, lights) }
 
   claim wait.total(spots, now + lights.size)
     == wait.total(spots, now)
-      + spots.sum(spot => wait.scene.view(spot, sun).sun_share()) * lights.sum(
-        light => light.direct
-      )
-      + spots.sum(spot => wait.scene.view(spot, sun).sky_share()) * lights.sum(
-        light => light.diffuse
-      )
+      + views.sum(view => view.sun_share()) * lights.sum(light => light.direct)
+      + views.sum(view => view.sky_share()) * lights.sum(light => light.diffuse)
 
-  if spots.last() is some(spot) {
-    spots_add_up(wait, spots[..spots.size - 1], now, sun, lights)
-    step_adds_up(wait.scene, spot, wait.start, now, sun, lights)
+  if spots.size > 0 {
+    spec last = spots.size - 1
+    spots_add_up(wait, spots[..last], views[..last], now, sun, lights)
+    step_adds_up(wait.scene, spots[last], views[last], wait.start, now, sun, lights)
   }
 }
 

@@ -96,16 +96,15 @@ inline fn CurledShadow.thickness_mm(self, height_mm: F64) -> F64 {
 // This many pixels of a row share the start of a search.
 const run_length = 16
 
-// Adds the shadow to the fractions of the sun that are hidden from the row `y`.
-pub fn CurledShadow.add_to_row(self, edit hidden: [F64], y: Int, all_rays: SunRays) {
-  require @window.right <= hidden.size
-
+// Adds the shadow to the fractions of the sun that are hidden from the row `y`, which begin at the
+// column `first`.
+pub fn CurledShadow.add_to_row(self, edit hidden: [F64], first: Size, y: Int, all_rays: SunRays) {
   whole = @curled.surface(is_on_line: true)
   everything = Search.new(whole)
   var in_run = copy everything, in_pixel = copy everything
   var spans = List<Span>(), lights = List<[F32; 16]>()
-  for left in @window.left..@window.right by run_length {
-    right = min(left + run_length, @window.right)
+  for left in first..first + hidden.size by run_length {
+    right = min(left + run_length, first + hidden.size)
     in_run.narrow(everything, @beam_from(left, right - 1, y), whole)
     if in_run.meetings.is_empty() { continue }
     for x in left..right {
@@ -123,7 +122,7 @@ pub fn CurledShadow.add_to_row(self, edit hidden: [F64], y: Int, all_rays: SunRa
       in_pixel.list_spans(edit spans, @thickness_mm(span.high_mm))
       passed = @traced_through_planes(edit lights, rays, beam, surface, spans)
         else @traced(rays, center, surface, span)
-      hidden[x] += (1.0 - hidden[x]) * (1.0 - passed)
+      hidden[x - first] += (1.0 - hidden[x - first]) * (1.0 - passed)
     }
   }
 }

@@ -37,7 +37,7 @@ fn leaf(bend: Bend, opacity: [u8], angle: F64, lift_mm: F64, sun: Sun) -> Cutout
 fn hidden_in_row(cutout: Cutout, sun: Sun, paper: Grid) -> List<F64> {
   var hidden = List.filled(paper.width, 0.0)
   curled = Curled.of(cutout) else panic("it's curled")
-  CurledShadow.new(curled, sun, paper).add_to_row(edit hidden, 0, SunRays.new(sun))
+  CurledShadow.new(curled, sun, paper).add_to_row(edit hidden, 0, 0, SunRays.new(sun))
   hidden
 }
 
@@ -66,7 +66,7 @@ test "a search and its planes find the shadow that tracing every ray through the
   (shadow, everywhere) = (CurledShadow.new(curled, sun, paper), Span { low_mm: 0.0, high_mm: 99.0 })
   bundles = SunRays.new(sun).narrow
   var row = List.filled(paper.width, 0.0)
-  shadow.add_to_row(edit row, 0, SunRays { narrow: bundles, wide: bundles })
+  shadow.add_to_row(edit row, 0, 0, SunRays { narrow: bundles, wide: bundles })
   for x, hidden in row {
     center = paper.center(x, 0)
     surface = curled.surface(curled.is_on_line(center, paper))

@@ -62,6 +62,10 @@ pub fn Window.has(self, x: Int, y: Int) -> Bool { @has_row(y) and @left <= x < @
 
 pub fn Window.is_empty(self) -> Bool { @left >= @right or @top >= @bottom }
 
+pub fn Window.shares_rows_with(self, other: Window) -> Bool {
+  @top < other.bottom and other.top < @bottom
+}
+
 // The cells that are in both.
 pub fn Window.within(self, other: Window) -> Window {
   Window {

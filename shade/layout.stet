@@ -9,6 +9,7 @@ import ../units { whole_fraction }
 import ./cutout { Cutout, Placement, Pose, Shape }
 import ./geometry { Turns }
 import ./grid { Band, Grid }
+import ./pixels { Pixels }
 import ./seams { Neighbors }
 import ./shadows
 
@@ -25,7 +26,7 @@ pub type Layout {
 }
   claim if @still is some(still) { is_dark_where_covered(still, @cutouts, Band.whole(@paper)) }
   // The saved views are never out of date.
-  claim if @still is some(still) { are_still_views(still, @cutouts, Band.whole(@paper)) }
+  claim if @still is some(still) { are_still_views(still, @cutouts, Pixels.all(@paper)) }
   claim if @last is some(last) { last.is_under(@cutouts, @paper) }
 
 type Lit { sun: Sun?, views: Frozen<List<View>> }
@@ -99,9 +100,10 @@ pub spec fn is_alone(stencil: Cutout, id: Int, cutouts: [Cutout?]) -> Bool {
 // The thousandths of the light that get through a cell.
 pub spec fn share_through(opacity: u8) -> Int { (1000 * (255 - Int(opacity)) + 127) / 255 }
 
-pub spec fn are_still_views(views: [View], cutouts: [Cutout?], band: Band) -> Bool {
-  views.size == band.size()
-    and every i, view in views { view == still_view(cutouts, band.grid, band.x(i), band.y(i)) }
+pub spec fn are_still_views(views: [View], cutouts: [Cutout?], pixels: Pixels) -> Bool {
+  views.size == pixels.size() and every i, view in views {
+    view == still_view(cutouts, pixels.paper(), pixels.x(i), pixels.y(i))
+  }
 }
 
 // Whether an opaque part of some flat cutout is on the pixel whose index is `i`.
@@ -180,18 +182,31 @@ fn Layout.trace_views(edit self, sun: Sun?) -> List<View> {
   claim are_views(result, @cutouts, sun, @paper)
   claim identical(@cutouts, old @cutouts) and identical(@paper, old @paper)
 
-  band = Band.whole(@paper)
-  if @still is some(still) { return @add_sun_shadows(still, band, sun) }
+  pixels = Pixels.all(@paper)
+  if @still is some(still) { return @add_sun_shadows(still, pixels, sun) }
 
-  still = @still_views(band)
+  still = @still_views(pixels)
   @still = still
-  @add_sun_shadows(still, band, sun)
+  @add_sun_shadows(still, pixels, sun)
 }
 
 // The views with just the shadows that don't depend on where the sun is.
-pub fn Layout.still_views(self, band: Band) -> List<View> {
+pub fn Layout.still_views(self, pixels: Pixels) -> List<View> {
+  claim if pixels.spots is none { is_dark_where_covered(result, @cutouts, pixels.band) }
+  claim are_still_views(result, @cutouts, pixels)
+
+  var views = @flat_views(pixels.band)
+  if pixels.spots is some(spots) { views = spots.map(spot => views[spot - pixels.band.start()]) }
+  shadows.cast_sky_shadows(@cutouts, pixels, edit views)
+  views
+}
+
+// The views with just the shadows of cells that lie flat. Those are quick to cast on whole rows.
+fn Layout.flat_views(self, band: Band) -> List<View> {
   claim is_dark_where_covered(result, @cutouts, band)
-  claim are_still_views(result, @cutouts, band)
+  claim every i, view in result {
+    view == flat_view(@cutouts, @cutouts.size, band.grid, band.x(i), band.y(i))
+  }
 
   neighbors = Neighbors.new(@cutouts, band)
   var views = List.filled(band.size(), View { sun: whole_fraction, sky: whole_fraction })
@@ -206,25 +221,30 @@ pub fn Layout.still_views(self, band: Band) -> List<View> {
     }
   }
 
-  shadows.cast_sky_shadows(@cutouts, band, edit views)
   views
 }
 
-pub fn Layout.add_sun_shadows(self, still: [View], band: Band, sun: Sun?) -> List<View> {
-  require still.size == band.size()
+pub fn Layout.add_sun_shadows(self, still: [View], pixels: Pixels, sun: Sun?) -> List<View> {
+  require still.size == pixels.size()
 
   claim shadows.is_no_brighter(result, still)
   claim every i, view in result { view.sky == still[i].sky }
   claim if sun is some(visible) {
     every i, view in result {
-      view
-        == shadows.after_sun_shadows(still[i], @cutouts, visible, band.grid, band.x(i), band.y(i))
+      view == shadows.after_sun_shadows(
+        still[i],
+        @cutouts,
+        visible,
+        pixels.paper(),
+        pixels.x(i),
+        pixels.y(i),
+      )
     }
   }
 
   var views = copy still
   if sun is some(visible) {
-    shadows.cast_sun_shadows(@cutouts, visible, band, edit views)
+    shadows.cast_sun_shadows(@cutouts, visible, pixels, edit views)
   }
 
   views

@@ -1,5 +1,5 @@
 // The shadows that cutouts cast. Each function dims `views`, which has an item for each pixel
-// of a band of the paper.
+// that it's given.
 
 import parallel
 import ../light/exposure { View }
@@ -8,8 +8,9 @@ import ../units { Fraction }
 import ./curled { Curled }
 import ./cutout { Cutout, opaque }
 import ./grid { Band, Grid, Point, Window }
+import ./pixels { Pixels, tile_side }
 import ./seams { Neighbors, is_in_seam }
-import ./skylight { Strip, tile_side }
+import ./skylight { Strip, hidden_at }
 import ./sunlight { SunShadows }
 
 pub spec fn is_no_brighter(views: [View], before: [View]) -> Bool {
@@ -28,7 +29,7 @@ pub spec fn covers(cutout: Cutout, band: Band, i: Int) -> Bool {
 }
 
 // What's left of the view from the pixel (x, y) after each kind of shadow. None of these depends on
-// the band that's being worked out.
+// which other pixels are being worked out.
 pub spec fn after_contact_shadow(
   view: View,
   cutout: Cutout,
@@ -58,7 +59,7 @@ pub spec fn after_sky_shadows(
 ) -> View {
   if y >= paper.height or not any_is_lifted(cutouts) { return view }
 
-  View { ..view, sky: dimmed(view.sky, Strip.new(cutouts, paper, y / tile_side).hidden_at(x, y)) }
+  with_less_sky(view, Strip.new(cutouts, paper, y / tile_side).hidden_in_tile(x / tile_side), x, y)
 }
 
 pub spec fn after_sun_shadows(
@@ -66,16 +67,24 @@ pub spec fn after_sun_shadows(
   cutouts: [Cutout?],
   sun: Sun,
   paper: Grid,
-  x: Int,
-  y: Int,
+  x: Size,
+  y: Size,
 ) -> View {
-  if sun.z <= 0.0 or not any_is_lifted(cutouts) { return view }
+  if y >= paper.height or sun.z <= 0.0 or not any_is_lifted(cutouts) { return view }
 
-  with_less_sun(view, SunShadows.new(cutouts, sun, paper).hidden_in_row(y), x)
+  with_less_sun(
+    view,
+    SunShadows.new(cutouts, sun, paper, y / tile_side).hidden_in_row(x / tile_side, y),
+    x,
+  )
 }
 
-spec fn with_less_sun(view: View, hidden: [F64], x: Int) -> View {
-  stopped = hidden.get(x) else return view
+inline fn with_less_sky(view: View, tile: [F32], x: Size, y: Size) -> View {
+  View { ..view, sky: dimmed(view.sky, hidden_at(tile, x, y)) }
+}
+
+inline fn with_less_sun(view: View, row: [F64], x: Size) -> View {
+  stopped = row.get(x % tile_side) else return view
   View { ..view, sun: dimmed(view.sun, stopped) }
 }
 
@@ -129,52 +138,86 @@ pub fn any_is_lifted(cutouts: [Cutout?]) -> Bool {
 }
 
 // The lifted cutouts hide part of the sky, which makes wide, faint shadows straight below them.
-pub fn cast_sky_shadows(cutouts: [Cutout?], band: Band, edit views: [View]) {
-  require views.size == band.size()
+pub fn cast_sky_shadows(cutouts: [Cutout?], pixels: Pixels, edit views: [View]) {
+  require views.size == pixels.size()
 
   claim is_no_brighter(views, old views)
   claim every i, view in views {
-    view == after_sky_shadows((old views)[i], cutouts, band.grid, band.x(i), band.y(i))
+    view == after_sky_shadows((old views)[i], cutouts, pixels.paper(), pixels.x(i), pixels.y(i))
   }
 
   if not any_is_lifted(cutouts) { return }
 
-  first = band.top / tile_side
-  strips = parallel.filled_by(band.bottom.ceil_div(tile_side) - first, j => {
-    Strip.new(cutouts, band.grid, first + j)
-  })
-
-  window = Window { left: 0, right: band.grid.width, top: band.top, bottom: band.bottom }
-  change_each(edit views, band, window, (x, y, view) => {
-    View { ..view, sky: dimmed(view.sky, strips[y / tile_side - first].hidden_at(x, y)) }
+  tiles = parallel.filled_by(
+    pixels.tiles.size,
+    j => sky_tiles(cutouts, pixels.paper(), j, pixels.tiles[j]),
+  )
+  views.parallel_each((i, edit view) => {
+    (x, y) = (pixels.x(i), pixels.y(i))
+    view = with_less_sky(view, tiles[y / tile_side][x / tile_side], x, y)
   })
 }
 
+// Traces the tiles of a strip that are wanted, and leaves the rest empty.
+fn sky_tiles(cutouts: [Cutout?], paper: Grid, index: Size, is_wanted: [Bool]) -> List<List<F32>> {
+  require index <= paper.height / tile_side
+
+  claim result.size == is_wanted.size
+  claim every i, tile in result {
+    if is_wanted[i] {
+      identical(tile, Strip.new(cutouts, paper, index).hidden_in_tile(i))
+    }
+  }
+
+  strip = Strip.new(cutouts, paper, index)
+  parallel.filled_by(is_wanted.size, i => if is_wanted[i] { strip.hidden_in_tile(i) } else { [] })
+}
+
 // A lifted cutout's shadow falls away from the sun, and is blurred by the width of the sun's disc.
-pub fn cast_sun_shadows(cutouts: [Cutout?], sun: Sun, band: Band, edit views: [View]) {
-  require views.size == band.size()
+pub fn cast_sun_shadows(cutouts: [Cutout?], sun: Sun, pixels: Pixels, edit views: [View]) {
+  require views.size == pixels.size()
 
   claim is_no_brighter(views, old views)
   claim every i, view in views { view.sky == (old views)[i].sky }
   claim every i, view in views {
-    view == after_sun_shadows((old views)[i], cutouts, sun, band.grid, band.x(i), band.y(i))
+    view
+      == after_sun_shadows((old views)[i], cutouts, sun, pixels.paper(), pixels.x(i), pixels.y(i))
   }
 
   if sun.z <= 0.0 or not any_is_lifted(cutouts) { return }
 
-  shadows = SunShadows.new(cutouts, sun, band.grid)
-  views.parallel_chunks(band.grid.width, (start, edit row) => {
-    y = band.top + start / band.grid.width
-    dim_sun(edit row, shadows.hidden_in_row(y))
+  strips: List<SunShadows?> = parallel.filled_by(pixels.tiles.size, j => {
+    if pixels.tiles[j].has(true) { SunShadows.new(cutouts, sun, pixels.paper(), j) } else { none }
   })
+
+  // A thread takes a row of the paper at a time, or less of a small mark.
+  views.parallel_chunks(
+    min(pixels.paper().width, views.size / 64 + tile_side),
+    (start, edit chunk) => { dim_sun(edit chunk, start, pixels, strips) },
+  )
 }
 
-fn dim_sun(edit row: [View], hidden: [F64]) {
-  require hidden.size <= row.size
+// The first of the views is that of the pixel that's `start` from the first of all.
+fn dim_sun(edit views: [View], start: Size, pixels: Pixels, strips: [SunShadows?]) {
+  require start + views.size <= pixels.size(), strips.size == pixels.tiles.size
 
-  claim every x, view in row { view == with_less_sun((old row)[x], hidden, x) }
+  claim every k, view in views {
+    (x, y) = (pixels.x(start + k), pixels.y(start + k))
+    if strips[y / tile_side] is some(shadows) {
+      view == with_less_sun((old views)[k], shadows.hidden_in_row(x / tile_side, y), x)
+    }
+  }
 
-  for x, stopped in hidden { row[x].sun = dimmed(row[x].sun, stopped) }
+  var row = List<F64>(), last = (-1, -1)
+  for k in 0..views.size {
+    (x, y) = (pixels.x(start + k), pixels.y(start + k))
+    if (x / tile_side, y) != last {
+      shadows = strips[y / tile_side] else continue
+      (row, last) = (shadows.hidden_in_row(x / tile_side, y), (x / tile_side, y))
+    }
+
+    views[k] = with_less_sun(views[k], row, x)
+  }
 }
 
 fn dimmed(light: Fraction, stopped: F64) -> Fraction {

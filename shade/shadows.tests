@@ -8,7 +8,7 @@ fn open_views(paper: Grid) -> List<View> {
 
 fn views_under(cutouts: [Cutout], sun: Sun, paper: Grid) -> List<View> {
   var views = open_views(paper)
-  cast_sun_shadows(cutouts.map(cutout => some(cutout)), sun, Band.whole(paper), edit views)
+  cast_sun_shadows(cutouts.map(cutout => some(cutout)), sun, Pixels.all(paper), edit views)
   views
 }
 

@@ -1,10 +1,10 @@
 // How much of an evenly bright sky the lifted cutouts hide from each pixel. Rays are traced through
 // all of them at once, since each can only hide what the others leave.
 
-import parallel
 import ./curled { Curled }
 import ./cutout { Cutout }
 import ./grid { Grid, Point, Window }
+import ./pixels { tile_at, tile_side }
 import ./rays { Bundle, Ray }
 import ./surface { Fan }
 
@@ -49,47 +49,47 @@ fn rays_for(cutouts: [read Cutout], samples: Grid) -> [Ray] {
   if cells.all(across => across <= 12.0) { more_rays } else { most_rays }
 }
 
-// The paper is traced in square tiles, which each look only at the cutouts in their own sight.
-pub const tile_side = 48
+// The cutouts that are in sight of one strip of the paper, and the pixels that may see each. Each
+// tile then looks only at those in its own sight.
+pub type Strip { paper: Grid, index: Size, shading: List<(read Cutout, Window)> }
+  where index <= paper.height / tile_side
 
-// One row of tiles. Each has the fraction of the sky that's hidden from its pixels, row by row, or
-// is empty if it sees no cutout.
-pub type Strip { tiles: List<List<F32>> }
-
-// Traces the strip that's `index` tiles from the top.
 pub fn Strip.new(cutouts: [Cutout?], paper: Grid, index: Size) -> Strip {
   require index <= paper.height / tile_side
 
   claim terminates
 
-  top = index * tile_side
-  bottom = min(top + tile_side, paper.height)
+  rows = tile_at(paper, 0, index)
   var shading = List<(read Cutout, Window)>()
   for slot in cutouts {
     cutout = slot else continue
     if cutout.is_flat() { continue }
     mm = max_slope * cutout.top_mm()
     window = cutout.window(paper, Point { x: 0.0, y: 0.0 }, Point { x: mm, y: mm })
-    if window.top < bottom and top < window.bottom { shading.push((cutout, window)) }
+    if window.shares_rows_with(rows) { shading.push((cutout, window)) }
   }
 
-  Strip {
-    tiles: parallel.filled_by(paper.width.ceil_div(tile_side), i => {
-      left = i * tile_side
-      tile = Window { left, right: min(left + tile_side, paper.width), top, bottom }
-      var in_sight = List<read Cutout>()
-      for (cutout, window) in shading {
-        if window.left < tile.right and left < window.right { in_sight.push(cutout) }
-      }
-
-      if in_sight.is_empty() { [] } else { trace_tile(tile, in_sight, paper) }
-    }),
-  }
+  Strip { paper, index, shading }
 }
 
-// The fraction of the sky that's hidden from the paper's pixel (x, y), which is in this strip.
-pub inline fn Strip.hidden_at(self, x: Size, y: Size) -> F64 {
-  tile = @tiles.get(x / tile_side) else return 0.0
+// The fraction of the sky that's hidden from each pixel of a tile, row by row. It's empty if the
+// tile sees no cutout.
+pub fn Strip.hidden_in_tile(self, column: Size) -> List<F32> {
+  claim terminates
+
+  if column > @paper.width / tile_side { return [] }
+
+  tile = tile_at(@paper, column, @index)
+  var in_sight = List<read Cutout>()
+  for (cutout, window) in @shading {
+    if window.left < tile.right and tile.left < window.right { in_sight.push(cutout) }
+  }
+
+  if in_sight.is_empty() { [] } else { trace_tile(tile, in_sight, @paper) }
+}
+
+// Picks the paper's pixel (x, y) out of its tile.
+pub inline fn hidden_at(tile: [F32], x: Size, y: Size) -> F64 {
   F64(tile.get(y % tile_side * tile_side + x % tile_side) else 0.0)
 }
 

@@ -1,6 +1,25 @@
 import math { tau }
 import ./cutout { Pose, Shape }
 
+// The fraction of the sky that's hidden from each pixel, row by row.
+type HiddenSky { width: Size, fractions: List<F64> }
+
+fn HiddenSky.new(cutouts: [Cutout?], paper: Grid) -> HiddenSky {
+  tiles = List.filled_by(paper.height.ceil_div(tile_side), j => {
+    strip = Strip.new(cutouts, paper, j)
+    List.filled_by(paper.width.ceil_div(tile_side), i => strip.hidden_in_tile(i))
+  })
+
+  fractions = List.filled_by(paper.width * paper.height, i => {
+    (x, y) = (i % paper.width, i / paper.width)
+    hidden_at(tiles[y / tile_side][x / tile_side], x, y)
+  })
+
+  HiddenSky { width: paper.width, fractions }
+}
+
+fn HiddenSky.at(self, x: Size, y: Size) -> F64 { @fractions[y * @width + x] }
+
 // Sends rays up from a pixel, spread as skylight is, and returns the fraction that are stopped.
 fn traced(paper: Grid, x: Int, y: Int, cutouts: [Cutout], rays: Size = 2000) -> F64 {
   var stopped = 0.0
@@ -30,10 +49,10 @@ test "the hidden sky is close to what ray tracing finds" {
   shape = Shape { width: 3, height: 2, cell_mm: 6.0, opacity: [255, 255, 128, 255, 0, 255] }
   pose = Pose { x_mm: 14.0, y_mm: 16.0, angle: 25.0, lift_mm: each(2.0, 6.0, 20.0, 50.0) }
   cutout = Cutout.new(shape, pose)
-  sky = Strip.new([cutout], paper, 0)
+  sky = HiddenSky.new([cutout], paper)
   for y in 0..30 by 7 {
     for x in 0..30 by 7 {
-      expect sky.hidden_at(x, y).is_near(traced(paper, x, y, [cutout]), 0.03)
+      expect sky.at(x, y).is_near(traced(paper, x, y, [cutout]), 0.03)
     }
   }
 }
@@ -41,18 +60,18 @@ test "the hidden sky is close to what ray tracing finds" {
 test "a wide roof hides the whole sky, however low it is" {
   roof = Shape { width: 1, height: 1, cell_mm: 1000.0, opacity: [255] }
   pose = Pose { x_mm: 0.0, y_mm: 0.0, angle: 0.0, lift_mm: each(1e-300, 0.1, 20.0) }
-  sky = Strip.new([Cutout.new(roof, pose)], Grid.new(3, 3, 1.0, 9), 0)
-  expect sky.hidden_at(1, 2).is_near(1.0, 1e-6)
+  sky = HiddenSky.new([Cutout.new(roof, pose)], Grid.new(3, 3, 1.0, 9))
+  expect sky.at(1, 2).is_near(1.0, 1e-6)
 }
 
 // Compares pixels along a line that runs down the paper, through several tiles.
 fn expect_like_rays(cutouts: [Cutout], paper: Grid) {
   slots: List<Cutout?> = cutouts.map(cutout => some(cutout))
-  strips = List.filled_by(paper.height.ceil_div(tile_side), j => Strip.new(slots, paper, j))
+  sky = HiddenSky.new(slots, paper)
   for y in 0..paper.height {
     x = y * paper.width / paper.height
     expected = traced(paper, x, y, cutouts, rays: 5000)
-    expect strips[y / tile_side].hidden_at(x, y).is_near(expected, 0.06)
+    expect sky.at(x, y).is_near(expected, 0.06)
   }
 }
 
@@ -119,19 +138,19 @@ test "a fine mesh hides half the sky from every pixel, however its cells fall am
   (cell_mm, lift_mm) = (each(0.16, 0.19, 0.23, 0.29), each(0.6, 0.7, 0.9))
   shape = Shape { width: 600, height: 600, cell_mm, opacity }
   mesh = Cutout.new(shape, Pose { x_mm: 20.0, y_mm: 20.0, angle: 33.0, lift_mm })
-  sky = Strip.new([mesh], Grid.new(40, 40, 1.0, 1600), 0)
+  sky = HiddenSky.new([mesh], Grid.new(40, 40, 1.0, 1600))
 
   // The worst of a real sheet's millions of pixels is a third further off than the worst of these.
-  for i in 0..1600 { expect sky.hidden_at(i % 40, i / 40).is_near(0.5, 0.045) }
+  for i in 0..1600 { expect sky.at(i % 40, i / 40).is_near(0.5, 0.045) }
 }
 
 test "meshes at two heights that make a moire are averaged, wherever the samples fall in it" {
   // They open and close every 2 mm, which is just how far apart the samples are.
   x_mm = each(0.0, 0.5, 1.0, 1.5)
   meshes: List<Cutout?> = [stripes(0.5, x_mm, 16.0), stripes(1.0, x_mm, 32.0)]
-  sky = Strip.new(meshes, Grid.new(16, 1, 0.25, 16), 0)
+  sky = HiddenSky.new(meshes, Grid.new(16, 1, 0.25, 16))
   var total = 0.0
-  for x in 0..16 { total += sky.hidden_at(x, 0) }
+  for x in 0..16 { total += sky.at(x, 0) }
   expect (total / 16.0).is_near(0.7, 0.06)
 }
 
@@ -170,8 +189,8 @@ test "a sheet of several tiles gets the sky that single rays do, under smooth an
   pose = Pose { x_mm: 3.0, y_mm: 0.0, angle: 20.0, lift_mm: 0.0 }
   var cutout = Cutout.new(Shape { width: 60, height: 40, cell_mm: each(0.1, 0.07), opacity }, pose)
   cutout.set_curl(List.filled_by(61 * 41, i => bend.height_mm(i % 61, i / 61)))
-  (sky, curled) = (Strip.new([cutout], paper, 0), Curled.of(cutout) else panic("it's curled"))
+  (sky, curled) = (HiddenSky.new([cutout], paper), Curled.of(cutout) else panic("it's curled"))
   for x in 0..70 by 3 {
-    expect sky.hidden_at(x, x % 2).is_near(traced_exactly(paper, x, x % 2, curled), 0.05)
+    expect sky.at(x, x % 2).is_near(traced_exactly(paper, x, x % 2, curled), 0.05)
   }
 }

@@ -10,14 +10,16 @@ import ./curled { Curled }
 import ./curled_sun { CurledShadow, SunRays }
 import ./cutout { Cutout }
 import ./grid { Grid, Point, Window }
+import ./pixels { tile_at, tile_side }
 import ./rays { Bundle, Ray }
 
 // The angle from the center of the sun's disc to its rim, in radians.
 pub const sun_radius = 0.00465
 
-// The shadows of all the lifted cutouts, while the sun is in one place above the horizon.
+// The shadows of all the lifted cutouts on one strip of the paper, while the sun is in one place
+// above the horizon.
 pub type SunShadows {
-  pub readonly paper: Grid,
+  paper: Grid,
   // They're in order of height, and then of their left edges.
   shadows: List<Shadow>,
   curled: List<CurledShadow>,
@@ -26,22 +28,27 @@ pub type SunShadows {
   // There are none unless a cutout is curled.
   curled_rays: SunRays?,
 }
-  claim every shadow in @shadows { shadow.window.left <= @paper.width }
-  claim every shadow in @curled { shadow.window.right <= @paper.width }
 
 const few_in_disc = rays.spread(256)
 const many_in_disc = rays.spread(1024)
 
-pub fn SunShadows.new(cutouts: [Cutout?], sun: Sun, paper: Grid) -> SunShadows {
-  claim identical(result.paper, paper)
+pub fn SunShadows.new(cutouts: [Cutout?], sun: Sun, paper: Grid, strip: Size) -> SunShadows {
+  require strip <= paper.height / tile_side
+
   claim terminates
 
-  many_rays = aimed(many_in_disc, sun)
+  (rows, many_rays) = (tile_at(paper, 0, strip), aimed(many_in_disc, sun))
   var shadows = List<Shadow>(), curled = List<CurledShadow>()
   for slot in cutouts {
     cutout = slot else continue
-    if cutout.hovers() { shadows.push(Shadow.new(cutout, sun, many_rays, paper)) }
-    if Curled.of(cutout) is some(leaf) { curled.push(CurledShadow.new(leaf, sun, paper)) }
+    if cutout.hovers() and Shadow.on(rows, cutout, sun, many_rays, paper) is some(shadow) {
+      shadows.push(shadow)
+    }
+
+    if Curled.of(cutout) is some(leaf) {
+      shadow = CurledShadow.new(leaf, sun, paper)
+      if shadow.window.shares_rows_with(rows) { curled.push(shadow) }
+    }
   }
 
   shadows.sort_by(shadow => (shadow.cutout.lift_mm(), shadow.window.left))
@@ -71,41 +78,60 @@ pub fn aimed(in_disc: [Ray], sun: Sun) -> List<Bundle> {
   })
 }
 
-// The fraction of the sun that's hidden from each pixel of a row. It's empty if none is shaded.
-pub fn SunShadows.hidden_in_row(self, y: Int) -> List<F64> {
-  claim result.size <= @paper.width
+// The fraction of the sun that's hidden from each pixel of the row `y` that's in one of the strip's
+// tiles. It's empty if none is shaded.
+pub fn SunShadows.hidden_in_row(self, column: Size, y: Size) -> List<F64> {
   claim terminates
 
+  if column > @paper.width / tile_side or y >= @paper.height { return [] }
+
+  row = Window { ..tile_at(@paper, column, 0), top: y, bottom: y + 1 }
+
   // This sweeps from left to right once for each height, and `near` has the shadows that it's in.
-  var hidden = List<F64>(), near = List<read Shadow>(), x: Size = 0
+  var hidden = List<F64>(), near = List<read Shadow>(), from: Size = 0
   for shadow in @shadows {
-    if not shadow.window.has_row(y) { continue }
-    hidden.grow_to(@paper.width, 0.0)
+    shaded = shadow.window.within(row)
+    if shaded.is_empty() { continue }
+    hidden.grow_to(row.right - row.left, 0.0)
     is_higher = near.first() is some(other) and other.cutout.lift_mm() < shadow.cutout.lift_mm()
-    end = if is_higher { hidden.size } else { shadow.window.left }
-    @sweep(edit hidden[..end], edit near, x, y)
+    end = if is_higher { hidden.size } else { shaded.left - row.left }
+    @sweep(edit hidden[..end], edit near, from, row)
     if is_higher { near.clear() }
     near.push(shadow)
-    x = shadow.window.left
+    from = shaded.left - row.left
   }
 
-  @sweep(edit hidden, edit near, x, y)
+  @sweep(edit hidden, edit near, from, row)
   curled_rays = @curled_rays else return hidden
   for shadow in @curled {
-    if not shadow.window.has_row(y) { continue }
-    hidden.grow_to(@paper.width, 0.0)
-    shadow.add_to_row(edit hidden, y, curled_rays)
+    shaded = shadow.window.within(row)
+    if shaded.is_empty() { continue }
+    hidden.grow_to(row.right - row.left, 0.0)
+    shadow.add_to_row(
+      edit hidden[shaded.left - row.left..shaded.right - row.left],
+      shaded.left,
+      y,
+      curled_rays,
+    )
   }
 
   hidden
 }
 
-// Adds the shadows that are `near` to the pixels from `left` on, and drops each one as it ends.
-fn SunShadows.sweep(self, edit hidden: [F64], edit near: List<read Shadow>, left: Size, y: Int) {
-  for x in left..hidden.size {
+// Adds the shadows that are `near` to the row's pixels, starting `from` so many along it, and drops
+// each one as it ends.
+fn SunShadows.sweep(
+  self,
+  edit hidden: [F64],
+  edit near: List<read Shadow>,
+  from: Size,
+  row: Window,
+) {
+  for i in from..hidden.size {
+    x = row.left + i
     near.retain(shadow => x < shadow.window.right)
     if near.is_empty() { return }
-    hidden[x] += (1.0 - hidden[x]) * (1.0 - @passed(near, @paper.center(x, y)))
+    hidden[i] += (1.0 - hidden[i]) * (1.0 - @passed(near, @paper.center(x, row.top)))
   }
 }
 
@@ -183,9 +209,8 @@ type Shadow {
   blur: Box<Blur>,
 }
 
-simd fn Shadow.new(cutout: Cutout, sun: Sun, rays: [Bundle], paper: Grid) -> Shadow {
-  claim result.window.left <= paper.width
-
+// Returns none if the shadow misses these rows of the paper.
+simd fn Shadow.on(rows: Window, cutout: Cutout, sun: Sun, rays: [Bundle], paper: Grid) -> Shadow? {
   lift = cutout.lift_mm()
   slope = Point { x: sun.x / sun.z, y: sun.y / sun.z }
   own_slope = cutout.placement.to_own_axes(slope)
@@ -198,11 +223,14 @@ simd fn Shadow.new(cutout: Cutout, sun: Sun, rays: [Bundle], paper: Grid) -> Sha
   }
 
   (offset, cells_per_mm) = (slope.times(lift), cutout.in_cells(1.0))
+  window = cutout.window(paper, offset, span)
+  if not window.shares_rows_with(rows) { return none }
+
   blur = Blur.new(span.times(cells_per_mm), rays, ray => {
     cutout.placement.to_own_axes(ray.offset(paper.pitch_mm, lift).minus(offset)).times(cells_per_mm)
   })
 
-  Shadow { cutout, window: cutout.window(paper, offset, span), offset, span, blur: Box.of(blur) }
+  Shadow { cutout, window, offset, span, blur: Box.of(blur) }
 }
 
 // The fraction of the sun that the cutout hides from the pixel around `center`.

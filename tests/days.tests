@@ -209,3 +209,51 @@ test "a stop that's days away is found, through nights, clouds and a passing sha
   print.mark(area, target)
   expect print.forecast_stop(96 * hour) is some(stop) and stop > 70 * hour
 }
+
+type Across = Int where 0 <= it < 110
+type Parts = List<(Across, Across)> where 1 <= it.size <= 5
+
+test "a forecast comes true wherever the parts of the mark lie, on a sheet of many tiles" (
+  parts: Parts,
+  hours: Side,
+  clouds: Few<u8>,
+  seconds: u8,
+  extra: Bool,
+) {
+  set_time_limit(120s)
+
+  // The card's shadows are over the whole sheet, and the leaf's are on one corner.
+  (side, mm) = (110, 0.1)
+  var print = Print.new(
+    Paper {
+      width: side,
+      height: side,
+      pixel_mm: mm,
+      coating: List.filled(side * side, 255),
+      white,
+    },
+    [Patch { dose: 1, depth: 1.0 }],
+    Site { latitude: 45.0, day: 150, start_time: (8 + hours) * hour, bearing: 0.0 },
+  )
+
+  opacity = List.filled_by(81, i => u8.wrap(97 * i))
+  card = Shape { width: 9, height: 9, cell_mm: 2.0, opacity }
+  _ = print.add_cutout(card, Pose { x_mm: 5.0, y_mm: 7.0, angle: 20.0, lift_mm: 6.0 })
+  _ = print.add_cutout(card, Pose { x_mm: -4.0, y_mm: 3.0, angle: 50.0, lift_mm: 0.0 })
+  leaf = Shape { width: 1, height: 1, cell_mm: 2.0, opacity: [200] }
+  id = print.add_cutout(leaf, Pose { x_mm: 9.5, y_mm: 11.0, angle: 10.0, lift_mm: 4.0 })
+  print.curl_cutout(id, [0.0, 1.0, 0.0, 2.0])
+  for start in clouds {
+    print.add_cloud(Cloud { start, end: Int(start) + 40, cover: 1.0 })
+  }
+
+  var area = List.filled(side * side, u8(0))
+  for k, (x, y) in parts { area[(y + 47 * k) % side * side + (x + 61 * k) % side] = 1 }
+
+  // The target is just what the area will have at some second, or the least bit more.
+  wait = Int(seconds) % 90 + 1
+  dose = mean_dose(after(print, wait), area)
+  print.mark(area, if extra { dose + 1 } else { dose })
+  forecast = print.forecast_stop(wait)
+  expect (forecast is none) == extra and (extra or dose == 0 or forecast == wait)
+}
