@@ -66,6 +66,10 @@ pub fn Window.shares_rows_with(self, other: Window) -> Bool {
   @top < other.bottom and other.top < @bottom
 }
 
+pub fn Window.contains(self, other: Window) -> Bool {
+  @left <= other.left and other.right <= @right and @top <= other.top and other.bottom <= @bottom
+}
+
 // The cells that are in both.
 pub fn Window.within(self, other: Window) -> Window {
   Window {

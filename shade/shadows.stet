@@ -199,24 +199,44 @@ pub fn cast_sun_shadows(cutouts: [Cutout?], sun: Sun, pixels: Pixels, edit views
 
 // The first of the views is that of the pixel that's `start` from the first of all.
 fn dim_sun(edit views: [View], start: Size, pixels: Pixels, strips: [SunShadows?]) {
-  require start + views.size <= pixels.size(), strips.size == pixels.tiles.size
+  require start + views.size <= pixels.size()
 
   claim every k, view in views {
-    (x, y) = (pixels.x(start + k), pixels.y(start + k))
-    if strips[y / tile_side] is some(shadows) {
-      view == with_less_sun((old views)[k], shadows.hidden_in_row(x / tile_side, y), x)
-    }
+    is_dimmed(view, (old views)[k], strips, pixels.x(start + k), pixels.y(start + k))
   }
 
-  var row = List<F64>(), last = (-1, -1)
+  // Neighboring pixels share one tracing of their tile's row.
+  var row = List<F64>(), column: Size = 0, row_y: Size? = none
   for k in 0..views.size {
+    invariant every j, view in views {
+      if j < k {
+        is_dimmed(view, (old views)[j], strips, pixels.x(start + j), pixels.y(start + j))
+      } else {
+        view == (old views)[j]
+      }
+    }
+
+    invariant if row_y is some(y) { identical(row, hidden_in_row(strips, column, y)) }
+
     (x, y) = (pixels.x(start + k), pixels.y(start + k))
-    if (x / tile_side, y) != last {
-      shadows = strips[y / tile_side] else continue
-      (row, last) = (shadows.hidden_in_row(x / tile_side, y), (x / tile_side, y))
+    if row_y != y or column != x / tile_side {
+      (column, row_y) = (x / tile_side, y)
+      row = hidden_in_row(strips, column, y)
     }
 
     views[k] = with_less_sun(views[k], row, x)
+  }
+}
+
+spec fn is_dimmed(view: View, before: View, strips: [SunShadows?], x: Size, y: Size) -> Bool {
+  view == with_less_sun(before, hidden_in_row(strips, x / tile_side, y), x)
+}
+
+fn hidden_in_row(strips: [SunShadows?], column: Size, y: Size) -> List<F64> {
+  if strips.get(y / tile_side) is some(some(shadows)) {
+    shadows.hidden_in_row(column, y)
+  } else {
+    []
   }
 }
 

@@ -105,7 +105,7 @@ fn step_mm(steps: Steps, paper: Grid) -> F64 { F64(tile_side) / F64(steps) * pap
 const part_side = 16
 
 fn trace_tile(tile: Window, cutouts: [read Cutout], paper: Grid) -> List<F32> {
-  require 0 <= tile.right - tile.left <= tile_side, 0 <= tile.bottom - tile.top <= tile_side
+  require fits_tile(tile)
 
   (level, curled) = (cutouts.filter(cutout => cutout.hovers()), cutouts.filter_map(Curled.of))
   is_divided = not curled.is_empty() and steps_for(tile, level, curled, paper) >= 15
@@ -113,7 +113,13 @@ fn trace_tile(tile: Window, cutouts: [read Cutout], paper: Grid) -> List<F32> {
   var pixels = List.filled(tile_side * tile_side, F32(0))
   for top in tile.top..tile.bottom by side {
     for left in tile.left..tile.right by side {
-      part = Window { left, right: left + side, top, bottom: top + side }.within(tile)
+      part = Window {
+        left,
+        right: min(left + side, tile.right),
+        top,
+        bottom: min(top + side, tile.bottom),
+      }
+
       samples = Samples.trace(part, steps_for(part, level, curled, paper), level, curled, paper)
       samples.blend_into(edit pixels, tile)
       if curled.is_empty() or samples.steps == tile_side { continue }
@@ -132,6 +138,20 @@ fn trace_tile(tile: Window, cutouts: [read Cutout], paper: Grid) -> List<F32> {
 // The fraction of the sky that's hidden at each step from the first pixel of some part of a tile.
 type Samples { part: Window, steps: Steps, grid: Grid, hidden: List<F32> }
   where hidden.size == grid.width * grid.height
+    and fits_tile(part)
+    and grid.width >= samples_along(part.right - part.left, steps)
+    and grid.height >= samples_along(part.bottom - part.top, steps)
+
+fn fits_tile(part: Window) -> Bool {
+  0 <= part.right - part.left <= tile_side and 0 <= part.bottom - part.top <= tile_side
+}
+
+// How many samples it takes to have one on each side of so many pixels in a line.
+inline fn samples_along(pixels: Size, steps: Steps) -> Size {
+  require pixels <= tile_side
+
+  max(pixels - 1, 0) * steps / tile_side + 2
+}
 
 fn Samples.trace(
   part: Window,
@@ -140,13 +160,15 @@ fn Samples.trace(
   curled: [Curled],
   paper: Grid,
 ) -> Samples {
-  require part.right - part.left <= tile_side, part.bottom - part.top <= tile_side
+  require fits_tile(part)
+
+  claim result.part == part
 
   // It takes three in a line to show a kink.
   fewest = if curled.is_empty() or steps == tile_side { 2 } else { 3 }
   grid = Grid {
-    width: max((part.right - part.left - 1) * steps / tile_side + 2, fewest),
-    height: max((part.bottom - part.top - 1) * steps / tile_side + 2, fewest),
+    width: max(samples_along(part.right - part.left, steps), fewest),
+    height: max(samples_along(part.bottom - part.top, steps), fewest),
     pitch_mm: step_mm(steps, paper),
   }
 
@@ -168,6 +190,8 @@ inline fn Samples.at(self, i: Size, j: Size) -> F32 {
 
 // Fills in the part's pixels, among those of its tile.
 fn Samples.blend_into(self, edit pixels: [F32], tile: Window) {
+  require pixels.size == tile_side * tile_side, fits_tile(tile), tile.contains(@part)
+
   for y in @part.top..@part.bottom {
     for x in @part.left..@part.right {
       ((i, across), (j, down)) = (split(x - @part.left, @steps), split(y - @part.top, @steps))
@@ -185,23 +209,30 @@ const max_kink = 0.04
 
 // The pixels between any four samples that can't be blended.
 fn Samples.kinks(self) -> List<Window> {
+  claim every kink in result { not kink.is_empty() and @part.contains(kink) }
+
   var kinks = List<Window>()
   for j in 0..@grid.height - 1 {
     for i in 0..@grid.width - 1 {
-      cell = Window {
-        left: @part.left + (i * tile_side).ceil_div(@steps),
-        right: @part.left + ((i + 1) * tile_side).ceil_div(@steps),
-        top: @part.top + (j * tile_side).ceil_div(@steps),
-        bottom: @part.top + ((j + 1) * tile_side).ceil_div(@steps),
-      }.within(@part)
+      between = Window {
+        left: @pixel_at(i, @part.left, @part.right),
+        right: @pixel_at(i + 1, @part.left, @part.right),
+        top: @pixel_at(j, @part.top, @part.bottom),
+        bottom: @pixel_at(j + 1, @part.top, @part.bottom),
+      }
 
       is_kinked =
         @has_kink(i, j) or @has_kink(i + 1, j) or @has_kink(i, j + 1) or @has_kink(i + 1, j + 1)
-      if is_kinked and not cell.is_empty() { kinks.push(cell) }
+      if is_kinked and not between.is_empty() { kinks.push(between) }
     }
   }
 
   kinks
+}
+
+// The first of the pixels `first..end` that's at or after a sample, or `end` if none is.
+fn Samples.pixel_at(self, sample: Size, first: Size, end: Size) -> Size {
+  min(first + (sample * tile_side).ceil_div(@steps), end)
 }
 
 fn Samples.has_kink(self, i: Size, j: Size) -> Bool {
