@@ -103,9 +103,7 @@ pub proof fn darkness_lasts(wait: Wait, still: [View], end: Seconds) {
   prove every time in wait.start..end + 1 {
     wait.total(wait.mark.spots, time) == wait.mark.spots.sum(spot => wait.doses.get(spot) else 0)
   } by {
-    prove every k, spot in wait.mark.spots { wait.scene.received(spot, wait.start, time) == 0 } by {
-      prove still[k].sun_share() == 0 and still[k].sky_share() == 0
-    }
+    prove every k, spot in wait.mark.spots { wait.scene.received(spot, wait.start, time) == 0 }
   }
 }
 

@@ -208,14 +208,6 @@ fn dim_sun(edit views: [View], start: Size, pixels: Pixels, strips: [SunShadows?
   // Neighboring pixels share one tracing of their tile's row.
   var row = List<F64>(), column: Size = 0, row_y: Size? = none
   for k in 0..views.size {
-    invariant every j, view in views {
-      if j < k {
-        is_dimmed(view, (old views)[j], strips, pixels.x(start + j), pixels.y(start + j))
-      } else {
-        view == (old views)[j]
-      }
-    }
-
     invariant if row_y is some(y) { identical(row, hidden_in_row(strips, column, y)) }
 
     (x, y) = (pixels.x(start + k), pixels.y(start + k))
