@@ -161,6 +161,7 @@ pub fn Layout.views(edit self, sun: Sun?) -> Frozen<List<View>> {
 
   if @last is some(last) and last.serves(sun) { return last.views }
 
+  // The old views are dropped first, so that there's never a third set in memory.
   @last = none
   views = Frozen.of(@trace_views(sun))
   if shadows.any_is_lifted(@cutouts) { @last = Lit { sun, views } }

@@ -11,7 +11,7 @@ import ./grid { Band, Grid, Point, Window }
 import ./pixels { Pixels, tile_side }
 import ./seams { Neighbors, is_in_seam }
 import ./skylight { Strip, hidden_at }
-import ./sunlight { SunShadows }
+import ./sunlight { Aim, SunShadows }
 
 pub spec fn is_no_brighter(views: [View], before: [View]) -> Bool {
   views.size == before.size
@@ -72,11 +72,9 @@ pub spec fn after_sun_shadows(
 ) -> View {
   if y >= paper.height or sun.z <= 0.0 or not any_is_lifted(cutouts) { return view }
 
-  with_less_sun(
-    view,
-    SunShadows.new(cutouts, sun, paper, y / tile_side).hidden_in_row(x / tile_side, y),
-    x,
-  )
+  aim = Aim.new(cutouts, sun)
+  strip = SunShadows.new(cutouts, aim, paper, y / tile_side)
+  with_less_sun(view, strip.hidden_in_row(x / tile_side, y), x)
 }
 
 inline fn with_less_sky(view: View, tile: [F32], x: Size, y: Size) -> View {
@@ -148,10 +146,8 @@ pub fn cast_sky_shadows(cutouts: [Cutout?], pixels: Pixels, edit views: [View]) 
 
   if not any_is_lifted(cutouts) { return }
 
-  tiles = parallel.filled_by(
-    pixels.tiles.size,
-    j => sky_tiles(cutouts, pixels.paper(), j, pixels.tiles[j]),
-  )
+  (paper, wanted) = (pixels.paper(), pixels.tiles)
+  tiles = parallel.filled_by(wanted.size, j => sky_tiles(cutouts, paper, j, wanted[j]))
   views.parallel_each((i, edit view) => {
     (x, y) = (pixels.x(i), pixels.y(i))
     view = with_less_sky(view, tiles[y / tile_side][x / tile_side], x, y)
@@ -186,14 +182,16 @@ pub fn cast_sun_shadows(cutouts: [Cutout?], sun: Sun, pixels: Pixels, edit views
 
   if sun.z <= 0.0 or not any_is_lifted(cutouts) { return }
 
+  aim = Aim.new(cutouts, sun)
   strips: List<SunShadows?> = parallel.filled_by(pixels.tiles.size, j => {
-    if pixels.tiles[j].has(true) { SunShadows.new(cutouts, sun, pixels.paper(), j) } else { none }
+    if pixels.tiles[j].has(true) { SunShadows.new(cutouts, aim, pixels.paper(), j) } else { none }
   })
 
   // A thread takes a row of the paper at a time, or less of a small mark.
+  chunk_size = min(pixels.paper().width, views.size / 64 + tile_side)
   views.parallel_chunks(
-    min(pixels.paper().width, views.size / 64 + tile_side),
-    (start, edit chunk) => { dim_sun(edit chunk, start, pixels, strips) },
+    chunk_size,
+    (start, edit chunk) => dim_sun(edit chunk, start, pixels, strips),
   )
 }
 

@@ -16,13 +16,9 @@ import ./rays { Bundle, Ray }
 // The angle from the center of the sun's disc to its rim, in radians.
 pub const sun_radius = 0.00465
 
-// The shadows of all the lifted cutouts on one strip of the paper, while the sun is in one place
-// above the horizon.
-pub type SunShadows {
-  paper: Grid,
-  // They're in order of height, and then of their left edges.
-  shadows: List<Shadow>,
-  curled: List<CurledShadow>,
+// The rays from any pixel to the sun, while it's in one place above the horizon.
+pub type Aim {
+  sun: Sun,
   few_rays: List<Bundle>,
   many_rays: List<Bundle>,
   // There are none unless a cutout is curled.
@@ -32,34 +28,48 @@ pub type SunShadows {
 const few_in_disc = rays.spread(256)
 const many_in_disc = rays.spread(1024)
 
-pub fn SunShadows.new(cutouts: [Cutout?], sun: Sun, paper: Grid, strip: Size) -> SunShadows {
+pub fn Aim.new(cutouts: [Cutout?], sun: Sun) -> Aim {
+  claim terminates
+
+  is_curled = cutouts.any(slot => slot is some(cutout) and cutout.curl is not none)
+  Aim {
+    sun,
+    few_rays: aimed(few_in_disc, sun),
+    many_rays: aimed(many_in_disc, sun),
+    curled_rays: if is_curled { SunRays.new(sun) } else { none },
+  }
+}
+
+// The shadows of all the lifted cutouts on one strip of the paper.
+pub type SunShadows {
+  paper: Grid,
+  aim: read Aim,
+  // They're in order of height, and then of their left edges.
+  shadows: List<Shadow>,
+  curled: List<CurledShadow>,
+}
+
+pub fn SunShadows.new(cutouts: [Cutout?], aim: Aim, paper: Grid, strip: Size) -> SunShadows {
   require strip <= paper.height / tile_side
 
   claim terminates
 
-  (rows, many_rays) = (tile_at(paper, 0, strip), aimed(many_in_disc, sun))
+  rows = tile_at(paper, 0, strip)
   var shadows = List<Shadow>(), curled = List<CurledShadow>()
   for slot in cutouts {
     cutout = slot else continue
-    if cutout.hovers() and Shadow.on(rows, cutout, sun, many_rays, paper) is some(shadow) {
+    if cutout.hovers() and Shadow.on(rows, cutout, aim, paper) is some(shadow) {
       shadows.push(shadow)
     }
 
     if Curled.of(cutout) is some(leaf) {
-      shadow = CurledShadow.new(leaf, sun, paper)
+      shadow = CurledShadow.new(leaf, aim.sun, paper)
       if shadow.window.shares_rows_with(rows) { curled.push(shadow) }
     }
   }
 
   shadows.sort_by(shadow => (shadow.cutout.lift_mm(), shadow.window.left))
-  SunShadows {
-    paper,
-    shadows,
-    curled,
-    few_rays: aimed(few_in_disc, sun),
-    many_rays,
-    curled_rays: if curled.is_empty() { none } else { SunRays.new(sun) },
-  }
+  SunShadows { paper, aim, shadows, curled }
 }
 
 // Turns rays to points of the unit disc into rays to the same points of the sun.
@@ -102,7 +112,7 @@ pub fn SunShadows.hidden_in_row(self, column: Size, y: Size) -> List<F64> {
   }
 
   @sweep(edit hidden, edit near, from, row)
-  curled_rays = @curled_rays else return hidden
+  curled_rays = @aim.curled_rays else return hidden
   for shadow in @curled {
     shaded = shadow.window.within(row)
     if shaded.is_empty() { continue }
@@ -152,7 +162,7 @@ fn SunShadows.passed(self, near: [read Shadow], center: Point) -> F64 {
   if dimming > 1 and @passed_where_edges_meet(near, center) is some(share) { return share }
 
   // A blur's bins can reach past an edge that hides the whole sun.
-  for bundle in reverse @many_rays {
+  for bundle in reverse @aim.many_rays {
     for ray in bundle {
       if not near.any(shadow => shadow.cutout.stops(ray, center, @paper.pitch_mm)) {
         return product
@@ -178,7 +188,7 @@ fn SunShadows.passed_where_edges_meet(self, near: [read Shadow], center: Point) 
   if error <= slight { return none }
 
   is_coarse = uneven.all(shadow => shadow.cutout.in_cells(max(shadow.span.x, shadow.span.y)) <= 2.0)
-  bundles = if is_coarse { @few_rays[..] } else { @many_rays[..] }
+  bundles = if is_coarse { @aim.few_rays[..] } else { @aim.many_rays[..] }
   even_share * traced(bundles, uneven, center, @paper)
 }
 
@@ -210,8 +220,8 @@ type Shadow {
 }
 
 // Returns none if the shadow misses these rows of the paper.
-simd fn Shadow.on(rows: Window, cutout: Cutout, sun: Sun, rays: [Bundle], paper: Grid) -> Shadow? {
-  lift = cutout.lift_mm()
+simd fn Shadow.on(rows: Window, cutout: Cutout, aim: Aim, paper: Grid) -> Shadow? {
+  (sun, lift) = (aim.sun, cutout.lift_mm())
   slope = Point { x: sun.x / sun.z, y: sun.y / sun.z }
   own_slope = cutout.placement.to_own_axes(slope)
   radius = lift * sun_radius / sun.z
@@ -226,7 +236,7 @@ simd fn Shadow.on(rows: Window, cutout: Cutout, sun: Sun, rays: [Bundle], paper:
   window = cutout.window(paper, offset, span)
   if not window.shares_rows_with(rows) { return none }
 
-  blur = Blur.new(span.times(cells_per_mm), rays, ray => {
+  blur = Blur.new(span.times(cells_per_mm), aim.many_rays, ray => {
     cutout.placement.to_own_axes(ray.offset(paper.pitch_mm, lift).minus(offset)).times(cells_per_mm)
   })
 
