@@ -8,7 +8,7 @@ None.
 2. Paper that I didn't coat is exactly paper white, at every stage and at any strength of tea.
 3. A spot gets no light while an opaque cutout lies flat on it. A spot on a border or a rim counts as lying just to the right of it, or just below it if it runs from left to right.
 4. I'm told to stop at the first second when my marked area has its target dose, no sooner and no later.
-5. The print is the same however my program divides the time among its calls.
+5. The print is exactly the same however my program divides the time among its calls, and whatever I move, curl or cloud over between them.
 6. Washing and drying never add unfixed color, and never weaken the blue that the light fixed.
 7. A call that's refused changes nothing, and bad input never crashes my program.
 8. A flat stencil at the paper's pitch, turned by any number of right angles, prints each cell that's over the sheet on exactly one pixel, wherever I put it.
@@ -17,7 +17,7 @@ None.
 11. A shape that's accepted obeys the rule for borders. For a stencil on a sheet that's over 100 m wide, rule 8 wins.
 12. A curled leaf is one unbroken sheet. Where an opaque one hides the whole sun from a pixel, at most 1% gets through, however it bends.
 13. A spot under an opaque cell that lies flat gets no light, whatever the rest of the leaf does.
-14. All of these rules hold with curls too, and a forecast comes true if I change nothing.
+14. All of these rules hold with curls too, and a forecast comes true if I change nothing, wherever the parts of my mark lie.
 15. A strength of 0 gives exactly the untoned images, whatever strengths came before. So does any strength in an image with no wash.
 16. The tea changes no dose, stop or forecast.
 17. A preview is exactly the image that I later get from the same exposure, wash, drying and strength.

@@ -10,7 +10,7 @@ A cutout that lies flat leaves a crisp outline. A lifted one casts a shadow that
     cc -O2 -iquote dist/c hosts/c/demo.c dist/c/libsunprint.a -pthread -lm -o dist/demo
     dist/demo dist
 
-That prints ferns on an A4 sheet, and writes six pictures, from `dist/1-coated.ppm` to `dist/6-toned.ppm`, which is the dry print in the strongest tea. The middle fern is flat along its stem, and rises to 20 mm at its tips. On four cores the demo takes 10 to 14 seconds, and it's allowed 20. At 300 dpi (`dist/demo dist 11.811`) it takes about a minute and 570 MB, and it's allowed 5 minutes. `slow/demo.sh` checks both. With that fern flat (`dist/demo dist 11.811 no-curl`), 300 dpi is quick enough that the usual tests run it.
+That prints ferns on an A4 sheet, and writes six pictures, from `dist/1-coated.ppm` to `dist/6-toned.ppm`, which is the dry print in the strongest tea. The middle fern is flat along its stem, and rises to 20 mm at its tips. On four cores the demo takes 12 to 16 seconds, and it's allowed 20. At 300 dpi (`dist/demo dist 11.811`) it takes about 70 seconds and 460 MB, and it's allowed 5 minutes. `slow/demo.sh` checks both. With that fern flat (`dist/demo dist 11.811 no-curl`), 300 dpi is quick enough that the usual tests run it.
 
 ## Call it
 
@@ -57,7 +57,13 @@ Each call's name begins with `sunprint_Print_`, and `dist/c/sunprint.h` document
 | Know when to stop | `mark` an area, and then ask `forecast_stop` beforehand or `suggested_stop` as you go |
 | Look | `draw`, `preview` (with any other wash and drying), `doses`, `exposed_seconds`, `stage` |
 
-Times are whole seconds, and lengths are millimeters. A shape's width and height, as its cells times their size, may each be up to 10,000,000 mm (10 km), and a larger one is refused as `bad_length`. The work of `expose` and `forecast_stop` grows with the time that they cover, and lifted cutouts take more under a low sun. Bad input comes back as a problem, which `sunprint_describe` puts into words. Don't use a print on one thread while another changes it. Running out of memory ends the process, unless you make the call inside `sunprint_TRY`.
+Times are whole seconds, and lengths are millimeters. A shape's width and height, as its cells times their size, may each be up to 10,000,000 mm (10 km), and a larger one is refused as `bad_length`. Bad input comes back as a problem, which `sunprint_describe` puts into words. Don't use a print on one thread while another changes it. Running out of memory ends the process, unless you make the call inside `sunprint_TRY`.
+
+The work of `expose` and `forecast_stop` grows with the time that they cover, and lifted cutouts take more under a low sun. These times are for A4 on four cores, and `slow/pace.sh` checks such jobs:
+
+- **You can expose a second at a time.** The sun moves every 30 seconds, and its shadows are traced once for each step, unless a cutout changes. At 300 dpi, 600 single seconds take about half a minute, whether two ferns are flat or lifted.
+- **Full cloud needs no sun shadows.** Once the sky is traced, an overcast hour under the demo's curled fern takes under a second at 4 pixels a millimeter.
+- **A forecast traces only the shadows around the marked pixels,** however far apart they are. For two open corners at 300 dpi, it takes about a tenth of a second. A part that's under a leaf costs its share of that leaf.
 
 ## Tone it in tea
 
@@ -97,15 +103,23 @@ Within a cell, the height is blended linearly across and then down. The pose's l
 - **A cell lies flat** when the lift and its four corners are all 0. It then follows the rules for flat cutouts, below.
 - **The rest shades by straight rays,** averaged over the pixel. A ray is dimmed each time that it passes through the leaf, from either side.
 - **Where the leaf leaves the paper,** it prints no line. A pixel that's partly under a raised cell that stops light is shaded by rays through the leaf's flat cells too. A center under a flat opaque cell still gets nothing.
-- **The sky.** A pixel's share is within 6 percentage points of the rays', among any other cutouts too. On random scenes it was within 4.1.
+- **The sky.** A pixel's share is within 6 percentage points of the rays', however the leaf is folded, and among any other cutouts too. On random scenes it was within 4.1, and under folds that all aim at one pixel it was within 4.7.
 - **The sun.** One curled leaf's shadow is within 4% of all the light along a straight edge under any sun, and within 9 points of the sun's share under a high one. On random scenes those were 2.4% and 4.2 points. Where an opaque leaf hides the whole sun from a pixel, at most 1% gets through, however it bends.
 
 Two things are rough:
 
 - **A curled leaf's soft sun edges multiply with another cutout's.** A seam between two curled leaves, or between a curled and a level one, passed up to 26% of the sun. Two edges that fell together were up to 27 points too dark. So keep a leaf in one piece. That goes for its flat part too, since a separate flat cutout goes by the pixel's center, and can leave a line with up to half the light beside a raised one.
-- **Wrinkles and patterns that are finer than a pixel, or than their shadow's blur, are averaged,** which leaves a faint mottle. Under fine meshes, a pixel was off by up to 4.8 points of the sky and 15 of the sun. Under fine wrinkles and pleats, it was off by up to 3.1 and 3.3.
+- **Wrinkles and patterns that are finer than a pixel, or than their shadow's blur, are averaged,** which leaves a faint mottle. Under fine meshes, a pixel was off by up to 4.8 points of the sky and 15 of the sun. Under fine wrinkles and pleats, it was off by up to 3.7 and 3.3.
 
-A curled leaf takes far longer than a level one, and longest where it's close to the paper. At 4 pixels a millimeter, the sky under the demo's fern takes about 12 seconds of one core whenever a cutout has changed, and at 300 dpi it takes 70. Cells that are finer than the pixels take four times the rays. At 4 pixels a millimeter, each step of a high sun takes 0.3 seconds. It takes 1 if the fern is rippled, 3.5 under an evening sun, and 5 or more if the fern is crumpled or the sun is setting.
+A curled leaf takes far longer than a level one, and longest where it's close to the paper. Steep wrinkles take longer still, since rays are traced through each fold. These are seconds of one core, at 4 pixels a millimeter:
+
+| Under | The sky, whenever a cutout has changed | Each step of a high sun |
+|-|-|-|
+| The demo's fern | 16, or 80 at 300 dpi | 0.3 |
+| That fern, rippled by 0.6 mm | 70 | 0.5 |
+| That fern, crumpled | 120 | 4 |
+
+The sky under a whole A4 sheet of pleated tissue takes 8 if it's lifted 50 mm, and 120 at 5 mm. Cells that are finer than the pixels take four times the rays, and the hub of a daisy takes up to twenty times. A low sun is slow too. Under the demo's fern in midsummer, a step takes 1.2 seconds at 17:00, 5 at 18:00 and 40 at 19:00, when the sun is 9 degrees up.
 
 ## Several lifted cutouts
 
@@ -119,7 +133,9 @@ Two things are rough:
 - **Soft edges of sun shadows from different heights multiply** where they fall on one pixel, even if the lifts differ only slightly. A seam between two cards passed 25% of the sun, and a roof of small tiles was up to 37 points too bright. Two edges that fell together were up to 27 points too dark, and five were up to 57. Give cutouts the same lift if their edges have to meet.
 - **Fine patterns at different heights are averaged,** and aren't lined up. Two meshes that lined up in perspective were off by up to 23 points of the sky. They were within 6 if the lower one's bars were at least half as wide as its lift. In the sun, two meshes were off by up to 36 points.
 
-The skylight is traced again whenever a cutout has changed, and for each forecast. That takes longest for low leaves on fine pixels. At 300 dpi, the demo's fern takes about 1 second of one core at a lift of 30 mm, 5 at 1 mm, and 15 at 0.3 mm. The sun is traced at each of its steps wherever edges at one height meet. For two crossed ferns at 30 mm that's 2 seconds of one core a step, and for two fine meshes of 100 mm it's 10.
+The skylight is traced again whenever a cutout has changed, and around the mark for each forecast. That takes longest for low leaves on fine pixels. At 300 dpi, the demo's fern takes about 1 second of one core at a lift of 30 mm, 5 at 1 mm, and 15 at 0.3 mm.
+
+The sun takes longest where a cutout's cells differ within its shadow's blur. At 300 dpi and a lift of 30 mm, a step takes 0.4 seconds of one core under that fern, and 3 under a grainy A4 negative. Rays are traced wherever edges at one height meet. For two crossed ferns at 30 mm that's 2 seconds of one core a step, and for two fine meshes of 100 mm it's 13.
 
 ## Borders of flat cutouts
 
@@ -141,7 +157,7 @@ For every sheet and every series of calls:
 - **The scene is the one that you set.** Every valid cutout, move, curl and cloud is accepted, and is kept just as you gave it. A move keeps the curl, and a curl of all zeros leaves none. A curl with a wrong count or a bad height is refused. A shape that's over 10 km a side is refused. No other call changes it.
 - **Each second counts once.** `expose` gives each pixel the sum of each second's light, as shaded by the cutouts that are out then. Where the sun is, how bright it is and how much a cutout shades are only tested, apart from the rules for flat cells below.
 - **The stop is neither early nor late.** There's a suggestion exactly when the marked pixels' mean dose is at least the target. It's the first second at which that was so, or the second of marking if it already was, and it stays until you mark again.
-- **A forecast comes true if you change nothing.** `forecast_stop(n)` gives what `suggested_stop` will say after `expose(n)`.
+- **A forecast comes true if you change nothing.** `forecast_stop(n)` gives what `suggested_stop` will say after `expose(n)`, wherever the marked pixels are.
 - **How you divide the time doesn't change the print.** Any series of waits in the sun, the water or the air leaves the same print, with the same stop, as one call for their total.
 - **The curve goes through your patches.** A dose that's a patch's gives that patch's depth, and one beyond the last patch gives the last depth.
 - **The tea changes only colors.** `tone` keeps the strength that you gave, in place of the old one, and no other call changes it. It changes no dose, stop or forecast.
@@ -165,11 +181,11 @@ laws.stet states the rules that span several calls. scene.stet and shade/geometr
 
 - Flat cutouts beyond those limits: sizes of up to 10 km, a stencil among other cutouts, and the share of light through a translucent cell that isn't a stencil's. The tests include positions at the very limit of how near counts as on.
 - The sun's position (against almanac heights), and how much light comes from the sun, the sky and clouds.
-- The shadows of lifted cutouts. Under any sun, one leaf's shadow from the sun is within 4% of all the light along a straight edge, and within 8% on a thin stalk. Against traced rays under a high sun, a leaf hides the right share of the sun to within 9%, and of the sky to within 6%, even at a corner. Under a fine mesh the sun's share was off by up to 16%.
+- The shadows of lifted cutouts. Under any sun, one leaf's shadow from the sun is within 4% of all the light along a straight edge, and within 8% on a thin stalk. Against traced rays under a high sun, a leaf hides the right share of the sun to within 9%, and of the sky to within 6%, even at a corner, under a fine mesh, or if it's a speck or a hole about as large as its shadow's blur. On 10,000 such shapes, the sun's share was within 6.7.
 - All that's said above of several lifted cutouts. Piles of leaves are tested against traced rays, shapes are tested whole and in pieces, and faint shadows are tested to add up.
-- All that's said above of the light under a curled leaf's raised cells and its translucent flat ones, including the 1% of the sun. Leaves are tested against rays that are solved for cell by cell, and each shortcut is tested against tracing every ray.
+- All that's said above of the light under a curled leaf's raised cells and its translucent flat ones, including the 1% of the sun. Leaves, pleats, lace and daisies are tested against rays that are solved for cell by cell, and each shortcut is tested against tracing every ray.
 - The response curve between its patches, the colors, that washing and drying never give an untoned image more stain or less blue, and that drying never lightens a pixel at any one strength of tea.
 - Which problem a refused call gives.
-- The C interface: that every call returns whatever numbers it's given, that an A4 sheet with flat and lifted leaves has the same stop at 300 dpi as at 4 pixels a millimeter, that thousands of cutouts stay quick, and that the pictures are the same on one core as on several.
+- The C interface: that every call returns whatever numbers it's given, that an A4 sheet with flat and lifted leaves has the same stop at 300 dpi as at 4 pixels a millimeter, that thousands of cutouts stay quick, that single seconds, full cloud and scattered marks cost no needless tracing, and that the pictures are the same on one core as on several.
 
 The constants for air, water and pigment are plausible, but weren't measured from real prints. NOTES.md has the choices that the brief left open.
