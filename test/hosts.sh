@@ -23,9 +23,6 @@ dist/test
 compile crowd
 STET_CORES=1 dist/crowd
 
-compile costs
-STET_CORES=1 dist/costs
-
 # The demo's pictures are the same on any number of cores. slow/demo.sh curls its fern at larger sizes.
 compile demo
 mkdir -p dist/pictures dist/one-core

@@ -1,0 +1,10 @@
+#!/bin/sh
+# Checks that no call traces shadows that it has no use for. It runs in the package's folder, at the
+# same time as hosts.sh, so it builds the library somewhere else.
+set -eu
+
+out=$(mktemp -d)
+trap 'rm -r "$out"' EXIT
+stet build --lib c sunprint.stet -o "$out/c"
+cc -O2 -Wall -Wextra -Werror -iquote "$out/c" hosts/c/costs.c "$out/c/libsunprint.a" -pthread -lm -o "$out/costs"
+STET_CORES=1 "$out/costs"
