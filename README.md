@@ -61,7 +61,7 @@ Times are whole seconds, and lengths are millimeters. A shape's width and height
 
 The work of `expose` and `forecast_stop` grows with the time that they cover, and lifted cutouts take more under a low sun. These times are for A4 on four cores, and `slow/pace.sh` checks such jobs:
 
-- **You can expose a second at a time.** The sun moves every 30 seconds, and its shadows are traced once for each step, unless a cutout changes. At 300 dpi, 600 single seconds take about half a minute, whether two ferns are flat or lifted.
+- **You can expose a second at a time.** The sun moves every 30 seconds, and its shadows are traced once for each step, unless a cutout changes. At 300 dpi, 600 single seconds take 15 to 30 seconds, whether two ferns are flat or lifted.
 - **Full cloud needs no sun shadows.** Once the sky is traced, an overcast hour under the demo's curled fern takes under a second at 4 pixels a millimeter.
 - **A forecast traces only the shadows around the marked pixels,** however far apart they are. For two open corners at 300 dpi, it takes about a tenth of a second. A part that's under a leaf costs its share of that leaf.
 
