@@ -1,72 +1,21 @@
 // Checks scenes of curled leaves whose light is known.
 
-import ../color/curve { Patch }
-import ../color/pigment { Color }
 import ../light/sky { Cloud }
 import ../light/sun { Site }
 import ../problem { Problem }
-import ../shade/cutout { Pose, Shape }
-import ../sunprint { Paper, Print }
+import ../shade/cutout { Shape }
+import ../sunprint { Print }
 import ../units { sun_second }
+import ./sheet { Leaf, Sheet, at, cells, fine_mm, midsummer_noon, sky_limit, sun_limit }
 
-// How many percentage points a share may be off by in each weather.
-table Weather | cover: F64 | points: F64 {
-  cloud       | 1.0        | 6.0
-  clear       | 0.0        | 9.0
+// How far off a share may be in each weather.
+table Weather | cover: F64 | limit: F64 {
+  cloud       | 1.0        | sky_limit
+  clear       | 0.0        | sun_limit
 }
 
-// The sun is toward the paper's bottom edge.
-type Sheet {
-  width: Size = 1,
-  height: Size = 1,
-  pixel_mm: F64 = 1.0,
-  weather: Weather = :cloud,
-  day: Int = 172,
-}
-
-type Leaf { shape: Shape, heights: List<F64>, pose: Pose }
-
-fn Sheet.under(self, leaves: [Leaf]) -> Print {
-  white = Color { red: 255, green: 255, blue: 255 }
-  coating = List.filled(@width * @height, u8(255))
-  var print = Print.new(
-    Paper { width: @width, height: @height, pixel_mm: @pixel_mm, coating, white },
-    [Patch { dose: 1, depth: 1.0 }],
-    Site { latitude: 51.5, day: @day, start_time: 12 * 3600, bearing: 0.0 },
-  )
-
-  print.add_cloud(Cloud { start: 0, end: 3600, cover: @weather.cover })
-  for leaf in leaves {
-    print.curl_cutout(print.add_cutout(leaf.shape, leaf.pose), leaf.heights)
-  }
-
-  print
-}
-
-// Each pixel's light in the next 30 seconds, as a percentage of open paper's.
-fn Sheet.expose(self, edit print: Print) -> List<F64> {
-  var open = Sheet { ..self, width: 1, height: 1 }.under([])
-  open.expose(print.exposed_seconds())
-  (before, open_before) = (copy print.doses(), open.doses()[0])
-  print.expose(30)
-  open.expose(30)
-  List.filled_by(before.size, i => {
-    100.0 * F64(print.doses()[i] - before[i]) / F64(open.doses()[0] - open_before)
-  })
-}
-
-fn Sheet.shares(self, leaves: [Leaf]) -> List<F64> {
-  var print = @under(leaves)
-  @expose(edit print)
-}
-
-fn at(x_mm: F64, y_mm: F64, angle: F64 = 0.0, lift_mm: F64 = 0.0) -> Pose {
-  Pose { x_mm, y_mm, angle, lift_mm }
-}
-
-fn cells(width: Size, height: Size, cell_mm: F64, opacity: u8 = 255) -> Shape {
-  Shape { width, height, cell_mm, opacity: List.filled(width * height, opacity) }
-}
+const overcast_pixel = Sheet { cover: 1.0 }
+const overcast_row = Sheet { width: 50, cover: 1.0 }
 
 // It's centered over the first pixel of 1 mm, and rises to the right.
 fn ramp() -> Leaf {
@@ -80,9 +29,9 @@ fn hinge(lift_mm: F64 = 0.0) -> Leaf {
 }
 
 test "the flat half of a leaf prints a crisp white" {
-  shares = Sheet { width: 50, weather: each(Weather.all) }.shares([hinge()])
+  shares = Sheet { width: 50, cover: each(Weather.all).cover }.shares([hinge()])
   expect shares[5..25].all(share => share == 0.0)
-  expect shares[4].is_near(99.4, 6.0) and shares[40] > 0.0
+  expect shares[4].is_near(0.994, sky_limit) and shares[40] > 0.0
 }
 
 // The same surface, with `count` by `count` cells in place of each one.
@@ -113,32 +62,29 @@ test "a ramp hides the same sky in one cell or many, and twice over under a card
     pose: at(0.5, 0.5, lift_mm: 30.0),
   }
 
-  expect Sheet {}.shares([ramp().divided(each(1, 40))])[0].is_near(20.3, 6.0)
-  expect Sheet {}.shares([ramp(), ramp(), card])[0].is_near(20.3, 6.0)
+  expect overcast_pixel.shares([ramp().divided(each(1, 40))])[0].is_near(0.203, sky_limit)
+  expect overcast_pixel.shares([ramp(), ramp(), card])[0].is_near(0.203, sky_limit)
 }
 
 test "a cell with one corner raised is twisted" {
   leaf = Leaf { ..ramp(), heights: [0.0, 0.0, 0.0, 40.0] }
-  expect Sheet {}.shares([leaf.divided(each(1, 40))])[0].is_near(21.1, 6.0)
+  expect overcast_pixel.shares([leaf.divided(each(1, 40))])[0].is_near(0.211, sky_limit)
 }
 
 test "a curl stays with its cutout when that's turned or lifted" {
-  sheet = Sheet {}
-  var print = sheet.under([Leaf { ..ramp(), pose: at(-14.5, 0.5) }])
-  expect sheet.expose(edit print)[0].is_near(46.7, 6.0)
+  var print = overcast_pixel.under([Leaf { ..ramp(), pose: at(-14.5, 0.5) }])
+  expect overcast_pixel.expose_for_shares(edit print, 30)[0].is_near(0.467, sky_limit)
   print.move_cutout(0, at(-14.5, 0.5, angle: 180.0))
-  expect sheet.expose(edit print)[0].is_near(7.6, 6.0)
+  expect overcast_pixel.expose_for_shares(edit print, 30)[0].is_near(0.076, sky_limit)
   print.move_cutout(0, at(-14.5, 0.5, angle: 180.0, lift_mm: 10.0))
-  expect sheet.expose(edit print)[0].is_near(47.7, 6.0)
+  expect overcast_pixel.expose_for_shares(edit print, 30)[0].is_near(0.477, sky_limit)
 }
 
 test "the sky creeps in under the raised half of a leaf, and under all of it once it's lifted" {
-  shares = Sheet { width: 50 }.shares([hinge()])
-  expect shares[30].is_near(11.6, 6.0) and shares[40].is_near(37.9, 6.0)
-  expect Sheet { width: 50 }.shares([hinge(lift_mm: 5.0)])[15].is_near(16.7, 6.0)
+  shares = overcast_row.shares([hinge()])
+  expect shares[30].is_near(0.116, sky_limit) and shares[40].is_near(0.379, sky_limit)
+  expect overcast_row.shares([hinge(lift_mm: 5.0)])[15].is_near(0.167, sky_limit)
 }
-
-const fine_mm = 25.4 / 300.0
 
 // It leaves the paper `x_mm` from the left edge.
 fn film(x_mm: F64, angle: F64) -> Leaf {
@@ -150,43 +96,46 @@ fn film(x_mm: F64, angle: F64) -> Leaf {
 }
 
 test "a film prints no line where it leaves the paper" {
-  sheet = Sheet { width: 24, pixel_mm: fine_mm, weather: each(Weather.all) }
+  weather = each(Weather.all)
+  sheet = Sheet { width: 24, pixel_mm: fine_mm, cover: weather.cover }
   leaf = film(each(1.0, 11.2 * fine_mm, 11.5 * fine_mm, 12.0 * fine_mm), each(0.0, 180.0, 33.0))
-  for share in sheet.shares([leaf]) { expect share.is_near(50.0, sheet.weather.points) }
+  for share in sheet.shares([leaf]) { expect share.is_near(0.5, weather.limit) }
 }
 
 test "an opaque leaf prints no line where it leaves the paper" {
-  sheet = Sheet { width: 24, pixel_mm: fine_mm, weather: each(Weather.all) }
+  sheet = Sheet { width: 24, pixel_mm: fine_mm, cover: each(Weather.all).cover }
   leaf = Leaf {
     ..film(each(11.3, 11.7) * fine_mm, each(0.0, 180.0, 33.0)),
     shape: cells(2, 1, 200.0),
   }
 
-  for share in sheet.shares([leaf]) { expect share <= 2.0 }
+  for share in sheet.shares([leaf]) { expect share <= 0.02 }
 }
 
 test "each part of a leaf casts its sun shadow by its own height, with no stripes" {
   set_time_limit(120s)
 
-  (sheet, count) = (Sheet { height: 1400, pixel_mm: fine_mm, weather: :clear }, each(1, 40))
+  (sheet, count) = (Sheet { height: 1400, pixel_mm: fine_mm }, each(1, 40))
   heights: List<F64> = [0.0, 0.0, 0.0, 0.0, 20.0, 20.0]
   leaf = Leaf { shape: cells(1, 2, 40.0), heights, pose: at(0.0, 60.0) }.divided(count)
   shares = sheet.shares([leaf])
-  expect shares[236..709].all(share => share == 0.0) and shares[709..733].all(share => share <= 5.0)
-  expect shares[1003].is_near(8.5, 9.0) and shares[1074].is_near(80.5, 9.0)
+  expect shares[236..709].all(share => share == 0.0)
+    and shares[709..733].all(share => share <= 0.05)
+  expect shares[1003].is_near(0.085, sun_limit) and shares[1074].is_near(0.805, sun_limit)
 
   turned = sheet.shares([Leaf { ..leaf, pose: at(0.0, 60.0, angle: 180.0) }])
-  expect turned[82].is_near(95.0, 9.0) and turned[141].is_near(24.0, 9.0)
+  expect turned[82].is_near(0.95, sun_limit) and turned[141].is_near(0.24, sun_limit)
 }
 
 test "the sun is dimmed by both slopes of a folded film" {
   heights: List<F64> = [0.0, 0.0, 40.0, 40.0, 0.0, 0.0]
   leaf = Leaf { shape: cells(1, 2, 20.0, 128), heights, pose: at(0.5, 25.5) }.divided(each(1, 40))
-  expect Sheet { weather: :clear, day: 80 }.shares([leaf])[0].is_near(48.3, 9.0)
+  expect Sheet { site: Site { ..midsummer_noon, day: 80 } }.shares([leaf])[0]
+    .is_near(0.483, sun_limit)
 }
 
 test "flat cells keep their crisp outline beside raised cells that are clear" {
-  sheet = Sheet { width: 50, weather: :clear }
+  sheet = Sheet { width: 50 }
   leaf = Leaf {
     ..hinge(),
     shape: Shape { ..hinge().shape, opacity: [each(100, 255), 0] },
@@ -204,12 +153,12 @@ test "no light gets between the flat half of a leaf and a flat card that touches
   }
 
   leaf = Leaf { ..hinge(), pose: at(each(25.5, 25.5000001, 25.50000010000001), 0.5) }
-  shares = Sheet { width: 25, weather: :clear }.shares([card, leaf])
+  shares = Sheet { width: 25 }.shares([card, leaf])
   expect shares.all(share => share == 0.0)
 }
 
 test "a forecast under a ramp comes true, however the time is divided" {
-  var print = Sheet {}.under([ramp()])
+  var print = overcast_pixel.under([ramp()])
   print.mark([1], 10 * sun_second)
   var watched = copy print
   forecast = print.forecast_stop(3600)
@@ -220,7 +169,7 @@ test "a forecast under a ramp comes true, however the time is divided" {
 }
 
 test "a ramp that wilts flat keeps the light that got under it, and lets in no more" {
-  var print = Sheet {}.under([ramp()])
+  var print = overcast_pixel.under([ramp()])
   print.mark([1], 10 * sun_second)
   print.expose(30)
   dose = print.doses()[0]
@@ -231,7 +180,7 @@ test "a ramp that wilts flat keeps the light that got under it, and lets in no m
 }
 
 test "a new curl counts from the next second, though the sun hasn't moved" {
-  sheet = Sheet { weather: :clear }
+  sheet = Sheet {}
   steep = Leaf { ..ramp(), heights: [0.0, 0.0, 90.0, 90.0] }
   var print = sheet.under([ramp()]), before = copy print, after = sheet.under([steep])
   print.expose(10)
@@ -244,17 +193,16 @@ test "a new curl counts from the next second, though the sun hasn't moved" {
 }
 
 test "a curl of all zeros gives exactly the doses of no curl, even in place of another" {
-  sheet = Sheet { width: 50, weather: :clear }
+  sheet = Sheet { width: 50 }
   leaf = Leaf { ..hinge(), pose: at(25.3, 0.5, angle: 20.0, lift_mm: each(0.0, 5.0)) }
   var print = sheet.under([leaf]), plain = sheet.under([])
   print.curl_cutout(0, List.filled(6, each(0.0, -0.0)))
   _ = plain.add_cutout(leaf.shape, leaf.pose)
-  expect sheet.expose(edit print) == sheet.expose(edit plain)
+  expect sheet.expose_for_shares(edit print, 30) == sheet.expose_for_shares(edit plain, 30)
 }
 
 test "a refused curl says what's wrong first, and changes nothing" {
-  sheet = Sheet {}
-  var print = sheet.under([ramp(), ramp()])
+  var print = overcast_pixel.under([ramp(), ramp()])
   print.remove_cutout(1)
   print.expose(each(0, 30))
   var untroubled = copy print
@@ -265,11 +213,12 @@ test "a refused curl says what's wrong first, and changes nothing" {
     expect print.curl_cutout(0, [0.0, 0.0, 0.0, mm]) fails :bad_height
   }
 
-  expect sheet.expose(edit print) == sheet.expose(edit untroubled)
+  expect overcast_pixel.expose_for_shares(edit print, 30)
+    == overcast_pixel.expose_for_shares(edit untroubled, 30)
 }
 
 test "a height of 1 km is accepted, and so is a curl after washing" {
-  var print = Sheet {}.under([ramp()])
+  var print = overcast_pixel.under([ramp()])
   print.curl_cutout(0, [0.0, 1e6, 0.0, 1e6])
   print.expose(30)
   print.wash(1)
@@ -284,15 +233,9 @@ test "the problems of a curl have new codes, and words of their own" {
 
 // A hinge on a winter morning, under a cloud that hides the sun until the second `end`.
 fn clouded_until(end: Int) -> Print {
-  white = Color { red: 255, green: 255, blue: 255 }
-  var print = Print.new(
-    Paper { width: 50, height: 1, pixel_mm: 1.0, coating: List.filled(50, 255), white },
-    [Patch { dose: 1, depth: 1.0 }],
-    Site { latitude: 51.5, day: 355, start_time: 11 * 3600, bearing: 90.0 },
-  )
-
+  site = Site { latitude: 51.5, day: 355, start_time: 11 * 3600, bearing: 90.0 }
+  var print = Sheet { width: 50, site }.under([hinge()])
   print.add_cloud(Cloud { start: 0, end, cover: 1.0 })
-  print.curl_cutout(print.add_cutout(hinge().shape, hinge().pose), hinge().heights)
   print
 }
 

@@ -1,130 +1,89 @@
 // Checks scenes of several lifted cutouts whose light is known.
 
-import ../color/curve { Patch }
-import ../color/pigment { Color }
-import ../light/sky { Cloud }
 import ../light/sun { Site }
-import ../shade/cutout { Pose, Shape }
-import ../sunprint { Paper, Print }
+import ./sheet { Leaf, Sheet, at, card, cells, fine_mm, midsummer_noon, sky_limit }
 
-fn row_of_pixels(width: Size, pixel_mm: F64) -> Print {
-  white = Color { red: 255, green: 255, blue: 255 }
-  Print.new(
-    Paper { width, height: 1, pixel_mm, coating: List.filled(width, 255), white },
-    [Patch { dose: 1, depth: 1.0 }],
-    Site { latitude: 51.5, day: 172, start_time: 10 * 3600, bearing: 0.0 },
-  )
-}
-
-// One pixel of 1 mm, under full cloud.
-fn overcast_pixel() -> Print {
-  var print = row_of_pixels(1, 1.0)
-  print.add_cloud(Cloud { start: 0, end: 1200, cover: 1.0 })
-  print
-}
+const morning = Site { ..midsummer_noon, start_time: 10 * 3600 }
+const overcast_pixel = Sheet { site: morning, cover: 1.0 }
 
 // A square card, whose center is (x, y) from that of the pixel.
-type Card { side_mm: F64, lift_mm: F64, x: F64 = 0.0, y: F64 = 0.0, opacity: u8 = 255 }
-
-fn Card.pose(self) -> Pose {
-  Pose { x_mm: 0.5 + @x, y_mm: 0.5 + @y, angle: 0.0, lift_mm: @lift_mm }
+fn lifted(side_mm: F64, lift_mm: F64, x: F64 = 0.0, y: F64 = 0.0, opacity: u8 = 255) -> Leaf {
+  card(side_mm, at(0.5 + x, 0.5 + y, lift_mm: lift_mm), opacity)
 }
 
-fn under(cards: [Card]) -> Print {
-  var print = overcast_pixel()
-  for card in cards {
-    shape = Shape { width: 1, height: 1, cell_mm: card.side_mm, opacity: [card.opacity] }
-    _ = print.add_cutout(shape, card.pose())
-  }
-
-  print
-}
-
-// The pixel's light in the next 600 seconds, as a percentage of open paper's.
-fn expose_for_share(edit print: Print) -> F64 {
-  var open = overcast_pixel()
-  open.expose(print.exposed_seconds())
-  (before, open_before) = (print.doses()[0], open.doses()[0])
-  print.expose(600)
-  open.expose(600)
-  100.0 * F64(print.doses()[0] - before) / F64(open.doses()[0] - open_before)
-}
-
-fn share_under(cards: [Card]) -> F64 {
-  var print = under(cards)
-  expose_for_share(edit print)
+// The pixel's share of the light in ten minutes.
+fn share_under(cards: [Leaf]) -> F64 {
+  var print = overcast_pixel.under(cards)
+  overcast_pixel.expose_for_shares(edit print, 600)[0]
 }
 
 test "three cards in the same place hide as much sky as one" {
-  card = Card { side_mm: 20.0, lift_mm: 10.0 }
-  expect share_under([card]).is_near(44.6, 6.0)
-  expect share_under([card, card, card]).is_near(44.6, 6.0)
+  one = lifted(20.0, lift_mm: 10.0)
+  expect share_under([one]).is_near(0.446, sky_limit)
+  expect share_under([one, one, one]).is_near(0.446, sky_limit)
 }
 
 test "cards that are hidden behind a lower one take no more sky, in any order" {
   var cards = [
-    Card { side_mm: 20.0, lift_mm: 10.0 },
-    Card { side_mm: 30.0, lift_mm: 15.0 },
-    Card { side_mm: 32.0, lift_mm: 20.0 },
+    lifted(20.0, lift_mm: 10.0),
+    lifted(30.0, lift_mm: 15.0),
+    lifted(32.0, lift_mm: 20.0),
   ]
 
   cards.swap(0, each(0..3))
   cards.swap(1, each(1..3))
-  expect share_under(cards).is_near(44.6, 6.0)
+  expect share_under(cards).is_near(0.446, sky_limit)
 }
 
 test "two cards at different heights each hide their half of the sky" {
-  left = Card { side_mm: 100.0, lift_mm: 5.0, x: -50.0 }
-  right = Card { side_mm: 100.0, lift_mm: 10.0, x: 50.0 }
-  expect share_under([left, right]).is_near(1.3, 6.0)
+  left = lifted(100.0, lift_mm: 5.0, x: -50.0)
+  right = lifted(100.0, lift_mm: 10.0, x: 50.0)
+  expect share_under([left, right]).is_near(0.013, sky_limit)
 }
 
 // A card of 40 mm at a lift of 10 mm, as `count` by `count` tiles.
-fn tiles(count: Size) -> List<Card> {
+fn tiles(count: Size) -> List<Leaf> {
   side_mm = 40.0 / F64(count)
   List.filled_by(count * count, i => {
     (x, y) = ((F64(i % count) + 0.5) * side_mm - 20.0, (F64(i / count) + 0.5) * side_mm - 20.0)
-    Card { side_mm, lift_mm: 10.0, x, y }
+    lifted(side_mm, 10.0, x, y)
   })
 }
 
 test "a card hides as much sky when it's cut into tiles" {
-  expect share_under(tiles(each(1, 4, 40))).is_near(16.9, 6.0)
+  expect share_under(tiles(each(1, 4, 40))).is_near(0.169, sky_limit)
 }
 
 test "tiles that are removed or moved away let the sky in from the next second" {
-  var print = under(tiles(4))
-  expect expose_for_share(edit print).is_near(16.9, 6.0)
+  var print = overcast_pixel.under(tiles(4))
+  expect overcast_pixel.expose_for_shares(edit print, 600)[0].is_near(0.169, sky_limit)
 
   is_removed = each(true, false)
-  away = Pose { x_mm: 900.0, y_mm: 0.0, angle: 0.0, lift_mm: 10.0 }
+  away = at(900.0, 0.0, lift_mm: 10.0)
   for id in [5, 6, 9, 10] {
     if is_removed { print.remove_cutout(id) } else { print.move_cutout(id, away) }
   }
 
-  expect expose_for_share(edit print).is_near(72.3, 6.0)
+  expect overcast_pixel.expose_for_shares(edit print, 600)[0].is_near(0.723, sky_limit)
 }
 
 test "two films each dim the sky once" {
-  film = Card { side_mm: 200.0, lift_mm: 5.0, opacity: 128 }
-  expect share_under([film, Card { ..film, lift_mm: each(5.0, 6.0) }]).is_near(25.0, 6.0)
+  films = [5.0, each(5.0, 6.0)].map(lift_mm => lifted(200.0, lift_mm, opacity: 128))
+  expect share_under(films).is_near(0.25, sky_limit)
 }
 
-// The brightest of 236 pixels at 300 dpi under a clear sky, as a percentage of open paper. Two
-// cards that are 50 mm wide are over them, with a gap between them.
+// The share of the brightest of 236 pixels at 300 dpi, under a clear sky. Two cards that are 50 mm
+// wide are over them, with a gap between them.
 fn brightest_under_seam(gap_mm: F64) -> F64 {
-  var print = row_of_pixels(236, 25.4 / 300.0), open = copy print
-  card = Shape { width: 1, height: 2, cell_mm: 50.0, opacity: [255, 255] }
-  for x_mm in [-15.0 - gap_mm / 2.0, 35.0 + gap_mm / 2.0] {
-    _ = print.add_cutout(card, Pose { x_mm, y_mm: 0.0, angle: 0.0, lift_mm: 5.0 })
-  }
+  cards = [-15.0 - gap_mm / 2.0, 35.0 + gap_mm / 2.0].map(x_mm => {
+    Leaf { shape: cells(1, 2, 50.0), pose: at(x_mm, 0.0, lift_mm: 5.0) }
+  })
 
-  print.expose(30)
-  open.expose(30)
-  100.0 * F64(print.doses().max() else 0) / F64(open.doses()[0])
+  Sheet { width: 236, pixel_mm: fine_mm, site: morning }.shares(cards).max()
+    else panic("it has pixels")
 }
 
 test "the sun prints no line between lifted cards that touch, and does if they're apart" {
-  expect brightest_under_seam(0.0) <= 3.0
-  expect brightest_under_seam(2.0).is_near(73.0, 6.0)
+  expect brightest_under_seam(0.0) <= 0.03
+  expect brightest_under_seam(2.0).is_near(0.73, 0.06)
 }
