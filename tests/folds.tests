@@ -1,50 +1,29 @@
-// Checks the skylight under one large sheet that has many folds, as a caller sees it.
+// Checks the skylight under one large leaf that has many folds, as a caller sees it.
 
 import math { tau }
-import ../color/curve { Patch }
-import ../color/pigment { Color }
-import ../light/sky { Cloud }
-import ../light/sun { Site }
 import ../shade/cutout { Pose, Shape }
-import ../sunprint { Paper, Print }
+import ./sheet { Leaf, Sheet, sky_limit }
 
 const pixel_mm = 0.25
 
-type Sheet { shape: Shape, heights: List<F64>, pose: Pose }
-
 // A square of `count` cells a side. The functions are given a column and a row.
-fn Sheet.new(
+fn folded(
   count: Size,
   cell_mm: F64,
   pose: Pose,
   height_mm: fn(Int, Int) -> F64,
   opacity: fn(Int, Int) -> u8,
-) -> Sheet {
+) -> Leaf {
   cells = List.filled_by(count * count, i => opacity(i % count, i / count))
   heights =
     List.filled_by((count + 1) * (count + 1), i => height_mm(i % (count + 1), i / (count + 1)))
-  Sheet { shape: Shape { width: count, height: count, cell_mm, opacity: cells }, heights, pose }
+  Leaf { shape: Shape { width: count, height: count, cell_mm, opacity: cells }, heights, pose }
 }
 
-fn overcast(side: Size) -> Print {
-  white = Color { red: 255, green: 255, blue: 255 }
-  var print = Print.new(
-    Paper { width: side, height: side, pixel_mm, coating: List.filled(side * side, 255), white },
-    [Patch { dose: 1, depth: 1.0 }],
-    Site { latitude: 51.5, day: 172, start_time: 12 * 3600, bearing: 0.0 },
-  )
-
-  print.add_cloud(Cloud { start: 0, end: 30, cover: 1.0 })
-  print
-}
-
-// The percentage of the sky that the middle pixel of a square of paper gets.
-fn Sheet.printed(self, side: Size) -> F64 {
-  var print = overcast(side), open = overcast(1)
-  print.curl_cutout(print.add_cutout(@shape, @pose), @heights)
-  print.expose(30)
-  open.expose(30)
-  100.0 * F64(print.doses()[side / 2 * side + side / 2]) / F64(open.doses()[0])
+// The share of the sky that the middle pixel of a square of paper gets.
+fn Leaf.printed(self, side: Size) -> F64 {
+  Sheet { width: side, height: side, pixel_mm, cover: 1.0 }.shares([self])[side / 2 * side
+    + side / 2]
 }
 
 // It's over the middle of 80 by 80 pixels.
@@ -52,23 +31,23 @@ fn lifted(lift_mm: F64, angle: F64 = 0.0) -> Pose {
   Pose { x_mm: 10.0, y_mm: 10.0, angle, lift_mm }
 }
 
-fn pleated_tissue(count: Size, pleat_mm: F64, pose: Pose) -> Sheet {
-  Sheet.new(count, 300.0 / F64(count), pose, (x, _) => F64(x % 2) * pleat_mm, (_, _) => 60)
+fn pleated_tissue(count: Size, pleat_mm: F64, pose: Pose) -> Leaf {
+  folded(count, 300.0 / F64(count), pose, (x, _) => F64(x % 2) * pleat_mm, (_, _) => 60)
 }
 
 test "slanting rays cross several pleats of a lifted tissue, however it's turned" {
   set_time_limit(120s)
 
   tissue = pleated_tissue(300, 3.0, lifted(50.0, each(0.0, 30.0, 90.0)))
-  expect tissue.printed(80).is_near(63.1, 6.0)
+  expect tissue.printed(80).is_near(0.631, sky_limit)
 }
 
 test "pleats that are lower or finer dim the sky too, and level tissue dims it once" {
   set_time_limit(120s)
 
-  expect pleated_tissue(300, 3.0, lifted(20.0)).printed(80).is_near(57.6, 6.0)
-  expect pleated_tissue(600, 2.0, lifted(30.0)).printed(80).is_near(53.0, 6.0)
-  expect pleated_tissue(300, 0.0, lifted(50.0)).printed(80).is_near(78.4, 0.15)
+  expect pleated_tissue(300, 3.0, lifted(20.0)).printed(80).is_near(0.576, sky_limit)
+  expect pleated_tissue(600, 2.0, lifted(30.0)).printed(80).is_near(0.53, sky_limit)
+  expect pleated_tissue(300, 0.0, lifted(50.0)).printed(80).is_near(0.784, 0.0015)
 }
 
 fn lace(x: Int, y: Int) -> u8 {
@@ -78,14 +57,14 @@ fn lace(x: Int, y: Int) -> u8 {
 test "a ray that gets through a hole in pleated lace can be stopped by the next pleat" {
   set_time_limit(120s)
 
-  pleated = Sheet.new(300, 1.0, lifted(50.0), (x, _) => F64(x % 2) * 3.0, lace)
-  expect pleated.printed(80).is_near(41.6, 6.0)
+  pleated = folded(300, 1.0, lifted(50.0), (x, _) => F64(x % 2) * 3.0, lace)
+  expect pleated.printed(80).is_near(0.416, sky_limit)
 }
 
 // The fraction of a ray's light that gets through. Its start and its run for each millimeter of
 // height are in cells. This solves for the heights at which it meets each cell that it's over, and
 // shares none of the library's geometry.
-fn Sheet.passes(self, start: (F64, F64), run: (F64, F64)) -> F64 {
+fn Leaf.passes(self, start: (F64, F64), run: (F64, F64)) -> F64 {
   (count, (du, dv)) = (@shape.width, run)
   var z = @pose.lift_mm, light = 1.0
   var x = (start.0 + du * z).floor().to_int_clamped()
@@ -116,8 +95,8 @@ fn Sheet.passes(self, start: (F64, F64), run: (F64, F64)) -> F64 {
   light
 }
 
-// The percentage of the sky that rays bring to a pixel that's under the sheet's very middle.
-fn Sheet.traced(self) -> F64 {
+// The share of the sky that rays bring to a pixel that's under the leaf's very middle.
+fn Leaf.traced(self) -> F64 {
   (count, middle) = (3000, F64(@shape.width) / 2.0)
   var total = 0.0
   for k in 0..count {
@@ -134,7 +113,7 @@ fn Sheet.traced(self) -> F64 {
     total += @passes(start, (run * way.cos(), run * way.sin()))
   }
 
-  100.0 * total / F64(count)
+  total / F64(count)
 }
 
 // It's over the center of the middle pixel.
@@ -203,7 +182,7 @@ test "under a sheet that's folded in any way, at any height, a pixel gets the sk
 
   cell_mm = if is_fine { pixel_mm } else { 1.0 }
   depth_mm = steepness.slope * F64(half) * cell_mm
-  sheet = Sheet.new(
+  leaf = folded(
     128,
     cell_mm,
     over_middle(2, lift.cells * cell_mm, F64(angle)),
@@ -211,7 +190,7 @@ test "under a sheet that's folded in any way, at any height, a pixel gets the sk
     (x, y) => weave.opacity(x - 64, y - 64, 2 * half),
   )
 
-  expect sheet.printed(2).is_near(sheet.traced(), 6.0)
+  expect leaf.printed(2).is_near(leaf.traced(), sky_limit)
 }
 
 // How far around a wheel of `count` spokes a place is from the start of the last one, from 0 to 1.
@@ -228,7 +207,7 @@ fn petal(x: Int, y: Int, count: Int, radius: F64) -> u8 {
 test "the hub of a curled daisy gets the sky between its petals" {
   set_time_limit(120s)
 
-  daisy = Sheet.new(
+  daisy = folded(
     400,
     0.25,
     lifted(15.0),
@@ -236,7 +215,7 @@ test "the hub of a curled daisy gets the sky between its petals" {
     (x, y) => petal(x - 200, y - 200, 48, 200.0),
   )
 
-  expect daisy.printed(80).is_near(65.6, 6.0)
+  expect daisy.printed(80).is_near(0.656, sky_limit)
 }
 
 // Each of these looks very different from the spot under its middle than from anywhere else.
@@ -291,7 +270,7 @@ test "under petals or folds that all aim at one pixel, it gets the sky that rays
   set_time_limit(120s)
 
   aimed = Aimed { aim, petals, lift: if is_low { 28.0 } else { 56.0 } }
-  sheet = Sheet.new(
+  leaf = folded(
     300,
     pixel_mm,
     over_middle(side, aimed.lift * pixel_mm, F64(angle)),
@@ -299,5 +278,5 @@ test "under petals or folds that all aim at one pixel, it gets the sky that rays
     (x, y) => aimed.opacity(x - 150, y - 150),
   )
 
-  expect sheet.printed(side).is_near(sheet.traced(), 6.0)
+  expect leaf.printed(side).is_near(leaf.traced(), sky_limit)
 }

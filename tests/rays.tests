@@ -2,13 +2,9 @@
 // as they were given. It shares none of the library's geometry.
 
 import math { tau }
-import ../color/curve { Patch }
-import ../color/pigment { Color }
-import ../light/sky { Cloud }
 import ../light/sun { Site }
 import ../shade/cutout { Pose, Shape }
-import ../sunprint { Paper, Print }
-import ../units { sun_second }
+import ./sheet { Leaf, Sheet, SunAndSky, at, card, sky_limit, sun_limit }
 
 // The sheet is square, with pixels of 1 mm.
 const side = 12
@@ -16,9 +12,6 @@ const ray_count = 1000
 
 // A direction, with x to the paper's right, y toward its bottom edge, and z up.
 type Ray { x: F64, y: F64, z: F64 }
-
-// It has no heights unless it's curled.
-type Leaf { shape: Shape, pose: Pose, heights: List<F64> = [] }
 
 // The fraction of the light along a ray from (x, y) on the paper that gets through the leaf.
 fn Leaf.passes(self, x: F64, y: F64, ray: Ray) -> F64 {
@@ -167,33 +160,8 @@ fn traced(leaves: [Leaf], pixel: Int, rays: [Ray]) -> F64 {
   total / F64(rays.size)
 }
 
-// Each pixel's dose after 30 seconds.
-fn doses(leaves: [Leaf], site: Site, cover: F64) -> List<F64> {
-  white = Color { red: 255, green: 255, blue: 255 }
-  coating = List.filled(side * side, u8(255))
-  paper = Paper { width: side, height: side, pixel_mm: 1.0, coating, white }
-  var print = Print.new(paper, [Patch { dose: 1, depth: 1.0 }], site)
-  print.add_cloud(Cloud { start: 0, end: 30, cover })
-  for leaf in leaves {
-    id = print.add_cutout(leaf.shape, leaf.pose)
-    if not leaf.heights.is_empty() { print.curl_cutout(id, leaf.heights) }
-  }
-
-  print.expose(30)
-  print.doses().map(dose => F64(dose) / F64(sun_second))
-}
-
-// The fractions of the sun's and of the sky's light that reached a pixel.
-type Shares { sun: F64, sky: F64 }
-
-// Under full cloud all the light is from the sky, which tells the two apart on a clear day.
-fn printed(leaves: [Leaf], site: Site) -> List<Shares> {
-  (clear, overcast) = (doses(leaves, site, 0.0), doses(leaves, site, 1.0))
-  (open, daylight) = (doses([], site, 1.0)[0], site.sun(15.0).clear_daylight())
-  List.filled_by(side * side, i => {
-    sky = overcast[i] / open
-    Shares { sun: (clear[i] / 30.0 - sky * daylight.diffuse) / daylight.direct, sky }
-  })
+fn printed(leaves: [Leaf], site: Site) -> List<SunAndSky> {
+  Sheet { width: side, height: side, site }.sun_and_sky(leaves)
 }
 
 type Offset = Int where -6 <= it <= 6
@@ -220,25 +188,25 @@ fn site_at(hours: Hours, bearing: i8) -> Site {
   Site { latitude: 45.0, day: 150, start_time: (12 + hours) * 3600, bearing: 2.0 * F64(bearing) }
 }
 
-fn traced_shares(leaves: [Leaf], site: Site) -> List<Shares> {
+fn traced_shares(leaves: [Leaf], site: Site) -> List<SunAndSky> {
   (sun, sky) = (sun_rays(site), sky_rays())
   List.filled_by(side * side, i => {
-    Shares { sun: traced(leaves, i, sun), sky: traced(leaves, i, sky) }
+    SunAndSky { sun: traced(leaves, i, sun), sky: traced(leaves, i, sky) }
   })
 }
 
-fn multiplied(first: [Shares], second: [Shares]) -> List<Shares> {
+fn multiplied(first: [SunAndSky], second: [SunAndSky]) -> List<SunAndSky> {
   List.filled_by(first.size, i => {
-    Shares { sun: first[i].sun * second[i].sun, sky: first[i].sky * second[i].sky }
+    SunAndSky { sun: first[i].sun * second[i].sun, sky: first[i].sky * second[i].sky }
   })
 }
 
 // These are README.md's limits for each lifted leaf.
-fn expect_close(shares: [Shares], expected: [Shares], lifted_leaves: F64) {
+fn expect_close(shares: [SunAndSky], expected: [SunAndSky], lifted_leaves: F64) {
   var total = 0.0
   for i, share in shares {
-    expect share.sun.is_near(expected[i].sun, 0.09 * lifted_leaves)
-    expect share.sky.is_near(expected[i].sky, 0.06 * lifted_leaves)
+    expect share.sun.is_near(expected[i].sun, sun_limit * lifted_leaves)
+    expect share.sky.is_near(expected[i].sky, sky_limit * lifted_leaves)
     total += max((share.sun - expected[i].sun).abs(), (share.sky - expected[i].sky).abs())
   }
 
@@ -272,7 +240,7 @@ test "two leaves hide the sky that rays find, and sun shadows from different hei
   (first, second) = (a.at(a.lift_mm, site), b.at(b.lift_mm, site))
   (sun, sky) = (sun_rays(site), sky_rays())
   expected = List.filled_by(side * side, i => {
-    Shares {
+    SunAndSky {
       sun: if a.lift_mm == b.lift_mm {
         traced([first, second], i, sun)
       } else {
@@ -290,8 +258,8 @@ fn by_height(leaves: [Leaf]) -> List<List<Leaf>> {
 }
 
 // The product of the shares that each group of leaves passes when it's alone.
-fn printed_apart(groups: [List<Leaf>], site: Site) -> List<Shares> {
-  var product = List.filled(side * side, Shares { sun: 1.0, sky: 1.0 })
+fn printed_apart(groups: [List<Leaf>], site: Site) -> List<SunAndSky> {
+  var product = List.filled(side * side, SunAndSky { sun: 1.0, sky: 1.0 })
   for group in groups { product = multiplied(product, printed(group, site)) }
   product
 }
@@ -364,7 +332,9 @@ test "under any pile of lifted leaves, a pixel gets the share of the sky that ra
 
   site = site_at(0, bearing)
   (leaves, rays) = (piled(first, pile, site), sky_rays())
-  for i, share in printed(leaves, site) { expect share.sky.is_near(traced(leaves, i, rays), 0.06) }
+  for i, share in printed(leaves, site) {
+    expect share.sky.is_near(traced(leaves, i, rays), sky_limit)
+  }
 }
 
 test "leaves at one height cast the sun shadow of the shape that they make together" (
@@ -385,18 +355,14 @@ test "leaves at one height cast the sun shadow of the shape that they make toget
   (leaves, rays) = (piled(first, level, site), sun_rays(site))
   for i, share in printed(leaves, site) {
     expected = traced(leaves, i, rays)
-    expect share.sun.is_near(expected, if expected == 0.0 { 0.01 } else { 0.09 })
+    expect share.sun.is_near(expected, if expected == 0.0 { 0.01 } else { sun_limit })
   }
-}
-
-fn grain(cell_mm: F64, opacity: u8, pose: Pose) -> Leaf {
-  Leaf { shape: Shape { width: 1, height: 1, cell_mm, opacity: [opacity] }, pose }
 }
 
 test "seeds that are scattered on a raised pane hide part of the sky" {
   seeds = List.filled_by(900, i => {
     (x_mm, y_mm) = (F64(i % 30) * 2.0 - 23.0, F64(i / 30) * 2.0 - 23.0)
-    grain(1.0, 255, Pose { x_mm, y_mm, angle: 0.0, lift_mm: 30.0 })
+    card(1.0, at(x_mm, y_mm, lift_mm: 30.0))
   })
 
   // The pane is 55% of the sky, and they cover a quarter of it.
@@ -423,19 +389,14 @@ test "a lifted veil casts the same shadow when it's cut into any number of piece
   (site, count, lift_mm) = (site_at(hours, 0), 41 - fewer, F64(31 - drop_mm))
   sun = site.sun(15.0)
   (x_mm, y_mm) = (6.5 + lift_mm * sun.x / sun.z, 6.5 + lift_mm * sun.y / sun.z)
-  pose = Pose { x_mm, y_mm, angle: 0.0, lift_mm }
   piece_mm = veil.mm / F64(count)
   pieces = List.filled_by(count * count, i => {
     (dx, dy) = (F64(2 * (i % count) + 1 - count) / 2.0, F64(2 * (i / count) + 1 - count) / 2.0)
-    grain(piece_mm, ~clearness, Pose {
-      ..pose,
-      x_mm: x_mm + dx * piece_mm,
-      y_mm: y_mm + dy * piece_mm,
-    })
+    card(piece_mm, at(x_mm + dx * piece_mm, y_mm + dy * piece_mm, 0.0, lift_mm), ~clearness)
   })
 
   // The whole veil's sun shadow is blurred, and its pieces' is traced.
-  whole = printed([grain(veil.mm, ~clearness, pose)], site)
+  whole = printed([card(veil.mm, at(x_mm, y_mm, 0.0, lift_mm), ~clearness)], site)
   for i, share in printed(pieces, site) {
     expect share.sun.is_near(whole[i].sun, 0.003 + 0.04 * F64(~clearness) / 255.0)
     expect share.sky.is_near(whole[i].sky, 0.003 + 0.02 * F64(~clearness) / 255.0)
@@ -451,13 +412,13 @@ test "any stack of flat films passes the product of their shares, to the nearest
   var films = List<Leaf>(), expected = 1.0
   for opacity in opacities {
     for _ in 0..copies {
-      films.push(grain(1.0, opacity, Pose { x_mm: 0.5, y_mm: 0.5, angle: 0.0, lift_mm: 0.0 }))
+      films.push(card(1.0, at(0.5, 0.5), opacity))
       expected *= 1.0 - F64(opacity) / 255.0
     }
   }
 
-  site = site_at(0, 0)
-  expect (doses(films, site, 0.0)[0] / doses([], site, 0.0)[0]).is_near(expected, 0.00051)
+  sheet = Sheet { width: side, height: side, site: site_at(0, 0) }
+  expect sheet.shares(films)[0].is_near(expected, 0.00051)
 }
 
 // A leaf whose corners are from 0.25 to 16 mm above its lift, except in its first columns.
@@ -496,10 +457,8 @@ test "under curled leaves among others, a pixel gets the share of the sky that r
     others[1].at(0, site),
   ]
   leaves = all[..[1, 2, 4][count]]
-  (overcast, open) = (doses(leaves, site, 1.0), doses([], site, 1.0)[0])
-  for i in some_pixels {
-    expect (overcast[i] / open).is_near(traced(leaves, i, rays), 0.06)
-  }
+  shares = Sheet { width: side, height: side, site, cover: 1.0 }.shares(leaves)
+  for i in some_pixels { expect shares[i].is_near(traced(leaves, i, rays), sky_limit) }
 }
 
 test "a curled leaf hides the share of the sun that rays find, and lets none past where it hides all" (

@@ -1,66 +1,40 @@
 // Checks the sun under lifted shapes that are about as large as their shadows' blur.
 
 import math { tau }
-import ../color/curve { Patch }
-import ../color/pigment { Color }
-import ../light/sky { Cloud }
-import ../light/sun { Site }
+import ../light/sun { Site, Sun }
 import ../shade/cutout { Pose, Shape }
-import ../sunprint { Paper, Print }
-import ../units { sun_second }
+import ./sheet { Leaf, Sheet, SunAndSky, at, card, equator_at_noon, sun_limit }
 
-// The sun is all but overhead.
-const equator = Site { latitude: 0.0, day: 80, start_time: 43_185, bearing: 0.0 }
+// The sun is all but overhead, halfway through the first 30 seconds.
+const equator = Site { ..equator_at_noon, start_time: 43_185 }
 
-// A square of paper, and the one pixel of it that's looked at.
-type Spot { side: Size, pixel_mm: F64, x: Size, y: Size, site: Site = equator }
+const high_up = at(5.125, 5.125, lift_mm: 500.0)
 
-// In seconds of full sun, after 30 seconds.
-fn Spot.dose(self, leaves: [(Shape, Pose)], cover: F64) -> F64 {
-  (white, coating) =
-    (Color { red: 255, green: 255, blue: 255 }, List.filled(@side * @side, u8(255)))
-  paper = Paper { width: @side, height: @side, pixel_mm: @pixel_mm, coating, white }
-  var print = Print.new(paper, [Patch { dose: 1, depth: 1.0 }], @site)
-  print.add_cloud(Cloud { start: 0, end: 30, cover })
-  for (shape, pose) in leaves { _ = print.add_cutout(shape, pose) }
-  print.expose(30)
-  F64(print.doses()[@y * @side + @x]) / F64(sun_second)
+// The light in the middle of the shadow of a leaf that's `high_up`.
+fn mid_shadow(leaf: Leaf) -> SunAndSky {
+  Sheet { width: 41, height: 41, pixel_mm: 0.25, site: equator }.sun_and_sky([leaf])[17 * 41 + 20]
 }
-
-// The percentages of the sun's and of the sky's light that reach the pixel.
-type Shares { sun: F64, sky: F64 }
-
-// Under full cloud all the light is from the sky, which tells the two apart on a clear day.
-fn Spot.printed(self, shape: Shape, pose: Pose) -> Shares {
-  (sky, daylight) = (@dose([(shape, pose)], 1.0) / @dose([], 1.0), @site.sun(15.0).clear_daylight())
-  sun = (@dose([(shape, pose)], 0.0) / 30.0 - sky * daylight.diffuse) / daylight.direct
-  Shares { sun: 100.0 * sun, sky: 100.0 * sky }
-}
-
-const mid_shadow = Spot { side: 41, pixel_mm: 0.25, x: 20, y: 17 }
-const high_up = Pose { x_mm: 5.125, y_mm: 5.125, angle: 0.0, lift_mm: 500.0 }
 
 test "the sun's disc shows past the sides of a square that's nearly its size" {
-  shares = mid_shadow.printed(Shape { width: 1, height: 1, cell_mm: 4.0, opacity: [255] }, high_up)
-  expect shares.sun.is_near(12.5, 9.0) and shares.sky == 100.0
+  shares = mid_shadow(card(4.0, high_up))
+  expect shares.sun.is_near(0.125, sun_limit) and shares.sky == 1.0
 }
 
 test "a square hole of that size doesn't pass the whole disc" {
   opacity = List.filled_by(81, i => if i == 40 { u8(0) } else { 255 })
-  card = Shape { width: 9, height: 9, cell_mm: 4.0, opacity }
-  expect mid_shadow.printed(card, high_up).sun.is_near(87.5, 9.0)
+  shape = Shape { width: 9, height: 9, cell_mm: 4.0, opacity }
+  expect mid_shadow(Leaf { shape, pose: high_up }).sun.is_near(0.875, sun_limit)
 }
 
 test "a turned speck of a pixel's size leaves the pixel's corners in the sun" {
-  speck = Shape { width: 1, height: 1, cell_mm: 1.0, opacity: [255] }
-  pose = Pose { x_mm: 0.5, y_mm: 0.5, angle: 45.0, lift_mm: 0.01 }
-  expect Spot { side: 1, pixel_mm: 1.0, x: 0, y: 0 }.printed(speck, pose).sun.is_near(17.2, 9.0)
+  speck = card(1.0, at(0.5, 0.5, angle: 45.0, lift_mm: 0.01))
+  expect Sheet { site: equator }.sun_and_sky([speck])[0].sun.is_near(0.172, sun_limit)
 }
 
-// The percentage of the rays from all over the pixel to the sun's disc that get through. This
+// The fraction of the rays from all over one pixel of 1 mm to the sun's disc that get through. This
 // shares none of the library's geometry.
-fn Spot.traced(self, shape: Shape, pose: Pose) -> F64 {
-  (sun, count) = (@site.sun(15.0), 2000)
+fn traced(shape: Shape, pose: Pose, sun: Sun) -> F64 {
+  count = 2000
   (level, turn) = (sun.x.hypot(sun.y), pose.angle.to_radians())
   var total = 0.0
   for k in 0..count {
@@ -68,10 +42,10 @@ fn Spot.traced(self, shape: Shape, pose: Pose) -> F64 {
     (radius, way) = (0.2665.to_radians() * (n / F64(count)).sqrt(), n * tau * 0.618033988749895)
     (across, up) = (radius * way.cos() / level, radius * way.sin() / level)
     run_mm = pose.lift_mm / (sun.z + up * level * level)
-    dx = (F64(@x) + (n * 0.7548776662466927).floor_mod(1.0)) * @pixel_mm
+    dx = (n * 0.7548776662466927).floor_mod(1.0)
       - pose.x_mm
       + run_mm * (sun.x - across * sun.y - up * sun.x * sun.z)
-    dy = (F64(@y) + (n * 0.5698402909980532).floor_mod(1.0)) * @pixel_mm
+    dy = (n * 0.5698402909980532).floor_mod(1.0)
       - pose.y_mm
       + run_mm * (sun.y + across * sun.x - up * sun.y * sun.z)
     column = (dx * turn.cos() + dy * turn.sin()) / shape.cell_mm + F64(shape.width) / 2.0
@@ -82,7 +56,7 @@ fn Spot.traced(self, shape: Shape, pose: Pose) -> F64 {
     total -= F64(shape.opacity[y * shape.width + x]) / 255.0
   }
 
-  100.0 * total / F64(count)
+  total / F64(count)
 }
 
 type Figure = square | disc | diamond | ring | stripes | checkers
@@ -150,6 +124,6 @@ test "under a high sun, any shape or hole of about its blur's size hides what ra
 
   (x_mm, y_mm) = (0.5 + lift_mm * sun.x / sun.z, 0.5 + lift_mm * sun.y / sun.z)
   pose = Pose { x_mm, y_mm, angle: 360.0 * scattered(drawn[3]), lift_mm }
-  spot = Spot { side: 1, pixel_mm: 1.0, x: 0, y: 0, site }
-  expect spot.printed(shape, pose).sun.is_near(spot.traced(shape, pose), 9.0)
+  shares = Sheet { site }.sun_and_sky([Leaf { shape, pose }])
+  expect shares[0].sun.is_near(traced(shape, pose, sun), sun_limit)
 }
