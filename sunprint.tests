@@ -1,9 +1,5 @@
+import ./tests/sheet as shared { at, cells, equator_at_noon, image, white }
 import ./units { max_seconds }
-
-// The sun is overhead here, to within a fraction of a degree.
-const equator_at_noon = Site { latitude: 0.0, day: 80, start_time: 43_200, bearing: 0.0 }
-
-const white = Color { red: 250, green: 247, blue: 238 }
 
 const strip: [Patch; 2] = [
   Patch { dose: 100 * units.sun_second, depth: 0.6 },
@@ -73,13 +69,6 @@ test "a cloud dims only the seconds that are still to come" {
   expect print.sun_seconds(0, 0).is_near(20.0 + 40.0 / 4.0 + 10.0, 0.01)
 }
 
-// A rectangle of even opacity, in cells of 1 mm.
-fn card(width: Size, height: Size, opacity: u8 = 255) -> Shape {
-  Shape { width, height, cell_mm: 1.0, opacity: List.filled(width * height, opacity) }
-}
-
-fn at(x_mm: F64, y_mm: F64, lift_mm: F64 = 0.0) -> Pose { Pose { x_mm, y_mm, angle: 0.0, lift_mm } }
-
 // Draws the pixels that have had no light as #, with a / after each row.
 fn Print.silhouette(self) -> Text {
   var picture = ""
@@ -102,22 +91,22 @@ test "a flat cutout leaves its own outline, and turns clockwise" {
 
 test "a coarse cutout that hangs over the edge is dark right to its rim" {
   var print = sheet(4, 3)
-  _ = print.add_cutout(Shape { ..card(1, 1), cell_mm: 4.0 }, at(0.0, 0.0))
+  _ = print.add_cutout(cells(1, 1, 4.0), at(0.0, 0.0))
   print.expose(100)
   expect print.silhouette() == "##../##../..../"
 }
 
 test "translucent cutouts each take their share" {
   var print = sheet(3, 1)
-  _ = print.add_cutout(card(2, 1, opacity: 102), at(1.0, 0.5))
-  _ = print.add_cutout(card(1, 1, opacity: 102), at(0.5, 0.5))
+  _ = print.add_cutout(cells(2, 1, 1.0, opacity: 102), at(1.0, 0.5))
+  _ = print.add_cutout(cells(1, 1, 1.0, opacity: 102), at(0.5, 0.5))
   print.expose(100)
   expect print.sun_seconds(0, 0).is_near(36.0, 0.01) and print.sun_seconds(1, 0).is_near(60.0, 0.01)
 }
 
 test "a cutout that's shifted and then removed leaves a ghost in each place" {
   var print = sheet(3, 1)
-  id = print.add_cutout(card(1, 1), at(0.5, 0.5))
+  id = print.add_cutout(cells(1, 1, 1.0), at(0.5, 0.5))
   print.expose(10)
   print.move_cutout(id, at(1.5, 0.5))
   print.expose(20)
@@ -128,20 +117,27 @@ test "a cutout that's shifted and then removed leaves a ghost in each place" {
 
 test "a removed cutout's id is never good again" {
   var print = sheet(1, 1)
-  id = print.add_cutout(card(1, 1), at(0.0, 0.0))
+  id = print.add_cutout(cells(1, 1, 1.0), at(0.0, 0.0))
   print.remove_cutout(id)
-  expect print.add_cutout(card(1, 1), at(0.0, 0.0)) != id
+  expect print.add_cutout(cells(1, 1, 1.0), at(0.0, 0.0)) != id
   expect print.move_cutout(each(id, -1, 99), at(0.0, 0.0)) fails :no_such_cutout
   expect print.remove_cutout(id) fails :no_such_cutout
 }
 
 test "a cutout that makes no sense is refused" {
   var print = sheet(1, 1)
-  expect print.add_cutout(Shape { ..card(2, 2), width: 3 }, at(0.0, 0.0)) fails :bad_size
-  expect print.add_cutout(Shape { ..card(2, 2), cell_mm: -1.0 }, at(0.0, 0.0)) fails :bad_length
-  expect print.add_cutout(card(1, 1), at(each(F64.nan(), 2e6), 0.0)) fails :bad_pose
-  expect print.add_cutout(card(1, 1), Pose { ..at(0.0, 0.0), angle: F64.nan() }) fails :bad_pose
-  expect print.add_cutout(card(1, 1), at(0.0, 0.0, each(-0.1, F64.infinity()))) fails :bad_pose
+  expect print.add_cutout(Shape { ..cells(2, 2, 1.0), width: 3 }, at(0.0, 0.0)) fails :bad_size
+  expect print.add_cutout(cells(2, 2, -1.0), at(0.0, 0.0)) fails :bad_length
+  expect print.add_cutout(cells(1, 1, 1.0), at(each(F64.nan(), 2e6), 0.0)) fails :bad_pose
+  expect print.add_cutout(cells(1, 1, 1.0), Pose {
+    ..at(0.0, 0.0),
+    angle: F64.nan(),
+  }) fails :bad_pose
+
+  expect print.add_cutout(
+    cells(1, 1, 1.0),
+    at(0.0, 0.0, lift_mm: each(-0.1, F64.infinity())),
+  ) fails :bad_pose
 }
 
 fn Print.darkest(self) -> (Int, Int) {
@@ -153,7 +149,7 @@ test "a lifted cutout's shadow moves from west to east through the day" {
   // At 9 and at 15 the sun is 45 degrees up, so the shadow is as far away as the cutout is high.
   for (hour, x) in [(9, 0), (12, 10), (15, 20)] {
     var print = sheet(21, 3, Site { ..equator_at_noon, start_time: hour * 3600 })
-    _ = print.add_cutout(card(1, 1), at(10.5, 1.5, lift_mm: 10.0))
+    _ = print.add_cutout(cells(1, 1, 1.0), at(10.5, 1.5, lift_mm: 10.0))
     print.expose(30)
     expect print.darkest() == (x, 1)
   }
@@ -161,7 +157,7 @@ test "a lifted cutout's shadow moves from west to east through the day" {
 
 test "a cutout that's beside the paper can still shade it" {
   var print = sheet(3, 9, Site { ..equator_at_noon, latitude: 45.0 })
-  _ = print.add_cutout(card(1, 1), at(1.5, 22.5, lift_mm: 20.0))
+  _ = print.add_cutout(cells(1, 1, 1.0), at(1.5, 22.5, lift_mm: 20.0))
   print.expose(30)
   expect print.darkest() == (1, 2)
 }
@@ -170,18 +166,12 @@ test "under cloud, the higher a leaf is, the more light creeps beneath it" {
   doses = [0.0, 1.0, 4.0, 16.0].map(lift_mm => {
     var print = sheet(1, 1)
     print.add_cloud(Cloud { start: 0, end: 60, cover: 1.0 })
-    _ = print.add_cutout(card(8, 8), at(0.5, 0.5, lift_mm))
+    _ = print.add_cutout(cells(8, 8, 1.0), at(0.5, 0.5, lift_mm: lift_mm))
     print.expose(60)
     print.doses()[0]
   })
 
   expect 0 == doses[0] and doses[0] < doses[1] < doses[2] < doses[3] < 15 * units.sun_second
-}
-
-fn Print.image(self) -> List<Color> {
-  var image = List.filled(@paper.coating.size, Color { red: 1, green: 2, blue: 3 })
-  @draw(edit image)
-  image
 }
 
 // A row of pixels that are bare, thinly coated and fully coated.
@@ -191,28 +181,28 @@ fn swatches() -> Print {
 
 test "fresh coating is yellow, and darkens in the sun, most where it's thickest" {
   var print = swatches()
-  fresh = print.image()
+  fresh = image(print)
   expect fresh[2].red > 200 and fresh[2].green > 200 and fresh[2].blue < 120
 
   print.expose(300)
-  exposed = print.image()
+  exposed = image(print)
   expect exposed[2].red < exposed[1].red < fresh[1].red
   expect fresh[0] == white and exposed[0] == white
 }
 
 test "an image of the wrong size is refused" {
-  var image = List.filled(each(0, 2, 4), white)
-  expect swatches().draw(edit image) fails :bad_size
+  var colors = List.filled(each(0, 2, 4), white)
+  expect swatches().draw(edit colors) fails :bad_size
 }
 
 test "washing clears the yellow, and drying deepens the blue" {
   var print = sheet(2, 1)
-  _ = print.add_cutout(card(1, 1), at(0.5, 0.5))
+  _ = print.add_cutout(cells(1, 1, 1.0), at(0.5, 0.5))
   print.expose(400)
   print.wash(1200)
-  wet = print.image()
+  wet = image(print)
   print.dry(24 * 3600)
-  dry = print.image()
+  dry = image(print)
   expect wet[0] == white and dry[0] == white
   expect dry[1].red < wet[1].red and dry[1].green < wet[1].green and dry[1].blue < wet[1].blue
   expect dry[1] == Color { red: 12, green: 45, blue: 100 }
@@ -222,7 +212,7 @@ test "a short rinse leaves a stain in a thick coat, which drying doesn't remove"
   var print = swatches()
   print.wash(240)
   print.dry(24 * 3600)
-  stains = print.image().map(color => white.blue - color.blue)
+  stains = image(print).map(color => white.blue - color.blue)
   expect stains[1] <= 1 and stains[2] > 10
 }
 
@@ -233,12 +223,12 @@ test "a preview shows what washing and drying then give" (wash_seconds: u8, dry_
   print.wash(1)
   print.wash(wash_seconds)
   print.dry(dry_seconds)
-  expect print.image() == preview
+  expect image(print) == preview
 }
 
 test "a preview can look back at the unwashed print" {
   var print = swatches(), preview = List.filled(3, white)
-  unwashed = print.image()
+  unwashed = image(print)
   print.wash(60)
   print.preview(0, 0, edit preview)
   expect preview == unwashed
@@ -286,7 +276,7 @@ test "a dose that equals the target has reached it" {
 
 test "only marked pixels count, and one in the dark halves the mean of two" {
   var print = sheet(3, 1)
-  _ = print.add_cutout(card(1, 1), at(0.5, 0.5))
+  _ = print.add_cutout(cells(1, 1, 1.0), at(0.5, 0.5))
   print.mark([255, 1, 0], almost(50))
   print.expose(200)
   expect print.suggested_stop() == 100
@@ -324,7 +314,7 @@ test "a forecast sees the clouds that are coming, and as far ahead as it's asked
 
 test "a forecast waits for a shadow to move off the mark" {
   var print = sheet(3, 3)
-  _ = print.add_cutout(card(2, 2), at(1.5, 1.5, lift_mm: 100.0))
+  _ = print.add_cutout(cells(2, 2, 1.0), at(1.5, 1.5, lift_mm: 100.0))
   print.mark([0, 0, 0, 0, 1, 0, 0, 0, 0], almost(300))
   forecast = print.forecast_stop(3600)
   print.expose(3600)
@@ -334,7 +324,7 @@ test "a forecast waits for a shadow to move off the mark" {
 
 test "a forecast for a mark that's wholly covered answers at once, however far it looks" {
   var print = sheet(1, 1)
-  _ = print.add_cutout(card(1, 1), at(0.5, 0.5))
+  _ = print.add_cutout(cells(1, 1, 1.0), at(0.5, 0.5))
   print.mark([1], 1)
   expect print.forecast_stop(max_seconds) is none
 }
@@ -356,23 +346,19 @@ test "each problem's code is described as that problem" {
 
 test "a shape that's over 10 km wide or tall is refused, and uses up no id" {
   var print = sheet(5, 1), untroubled = sheet(5, 1)
-  vast = each(
-    Shape { ..card(4096, 1), cell_mm: 1e6 },
-    Shape { ..card(11, 1), cell_mm: 1e6 },
-    Shape { ..card(1, 11), cell_mm: 1e6 },
-    Shape { ..card(1, 20), cell_mm: 500_000.000001 },
-  )
+  vast =
+    each(cells(4096, 1, 1e6), cells(11, 1, 1e6), cells(1, 11, 1e6), cells(1, 20, 500_000.000001))
 
   expect print.add_cutout(vast, at(2.5, 0.5, lift_mm: each(0.0, 5.0))) fails :bad_length
   print.expose(30)
   untroubled.expose(30)
   expect print.doses() == untroubled.doses()
-  expect print.add_cutout(Shape { ..card(20, 20), cell_mm: 500_000.0 }, at(2.5, 0.5)) == 0
+  expect print.add_cutout(cells(20, 20, 500_000.0), at(2.5, 0.5)) == 0
 }
 
 test "a vast shape is refused for its other faults first" {
   var print = sheet(1, 1)
-  vast = Shape { ..card(11, 1), cell_mm: 1e6 }
+  vast = cells(11, 1, 1e6)
   expect print.add_cutout(Shape { ..vast, width: 12 }, at(0.0, 0.0)) fails :bad_size
   expect print.add_cutout(vast, at(2e6, 0.0)) fails :bad_pose
 }
@@ -385,7 +371,7 @@ test "paper may be over 10 km wide" {
 test "a forecast comes true for a mark that's far down the sheet, under several lifted cards" {
   var print = sheet(3, 150)
   for lift_mm in [2.0, 2.0, 30.0] {
-    _ = print.add_cutout(card(9, 9), at(1.5, 90.0 + lift_mm, lift_mm))
+    _ = print.add_cutout(cells(9, 9, 1.0), at(1.5, 90.0 + lift_mm, lift_mm: lift_mm))
   }
 
   first = each(47, 95, 96)

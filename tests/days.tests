@@ -1,16 +1,14 @@
 // Checks the stop, the forecast and the division of time on sheets of many shapes, anywhere on
 // earth, at any hour, and over waits of hours or days. It uses only what a caller can see.
 
-import ../color/curve { Patch }
-import ../color/pigment { Color }
 import ../light/sky { Cloud }
 import ../light/sun { Site }
-import ../shade/cutout { Pose, Shape }
-import ../sunprint { Paper, Print }
+import ../shade/cutout { Shape }
+import ../sunprint { Print }
 import ../units { sun_second }
+import ./sheet { Leaf, Sheet, at, card, fine_mm, image, patch }
 
 const hour = 3600
-const white = Color { red: 251, green: 240, blue: 229 }
 
 type Side = Int where 1 <= it <= 7
 type Latitude = Int where -90 <= it <= 90
@@ -23,7 +21,7 @@ type FromNoon = Int where -12 * hour <= it < 12 * hour
 
 table Pitch | mm: F64 {
   whole     | 1.0
-  dpi_300   | 25.4 / 300.0
+  dpi_300   | fine_mm
   coarse    | 12.5
 }
 
@@ -34,39 +32,40 @@ table Lift | pixels: F64 {
   high     | 40.0
 }
 
-type Sheet { width: Side, height: Side, pitch: Pitch }
+type DrawnSheet { width: Side, height: Side, pitch: Pitch }
 type Place { latitude: Latitude, day: Day, time: FromNoon, bearing: Degrees }
 
 // Two by two cells, each as wide as a pixel and a half.
-type Leaf { opacity: [u8; 4], x: Side, y: Side, angle: Degrees, lift: Lift }
-type Weather { delay: Wait, length: Wait, cover: u8 }
+type DrawnLeaf { opacity: [u8; 4], x: Side, y: Side, angle: Degrees, lift: Lift }
+type DrawnCloud { delay: Wait, length: Wait, cover: u8 }
 
 // What's added to the scene, and how long it's then left.
-type Spell { leaves: Few<Leaf>, clouds: Few<Weather>, wait: Wait }
+type Spell { leaves: Few<DrawnLeaf>, clouds: Few<DrawnCloud>, wait: Wait }
 type Few<T> = List<T> where it.size <= 3
 
-fn Sheet.pixels(self) -> Size { @width * @height }
+fn DrawnSheet.pixels(self) -> Size { @width * @height }
 
-fn Sheet.put_out(self, place: Place) -> Print {
-  coating = List.filled_by(@pixels(), i => u8.wrap(255 + 37 * i))
-  Print.new(
-    Paper { width: @width, height: @height, pixel_mm: @pitch.mm, coating, white },
-    [Patch { dose: 60 * sun_second, depth: 0.3 }, Patch { dose: 9000 * sun_second, depth: 1.0 }],
-    Site {
+fn DrawnSheet.put_out(self, place: Place) -> Print {
+  Sheet {
+    width: @width,
+    height: @height,
+    pixel_mm: @pitch.mm,
+    coating: List.filled_by(@pixels(), i => u8.wrap(255 + 37 * i)),
+    strip: [patch(60, 0.3), patch(9000, 1.0)],
+    site: Site {
       latitude: F64(place.latitude),
       day: place.day,
       start_time: 12 * hour + place.time,
       bearing: F64(place.bearing),
     },
-  )
+  }.under([])
 }
 
-fn Sheet.arrange(self, edit print: Print, spell: Spell) {
+fn DrawnSheet.arrange(self, edit print: Print, spell: Spell) {
   mm = @pitch.mm
   for leaf in spell.leaves {
     shape = Shape { width: 2, height: 2, cell_mm: 1.5 * mm, opacity: leaf.opacity.map(o => ~o) }
-    (x_mm, y_mm) = (F64(leaf.x) * mm, F64(leaf.y) * mm)
-    pose = Pose { x_mm, y_mm, angle: F64(leaf.angle), lift_mm: leaf.lift.pixels * mm }
+    pose = at(F64(leaf.x) * mm, F64(leaf.y) * mm, F64(leaf.angle), leaf.lift.pixels * mm)
     _ = print.add_cutout(shape, pose)
   }
 
@@ -77,7 +76,7 @@ fn Sheet.arrange(self, edit print: Print, spell: Spell) {
 }
 
 // Marks up to a few pixels, in any rows.
-fn Sheet.area(self, first: u8, others: [u8]) -> List<u8> {
+fn DrawnSheet.area(self, first: u8, others: [u8]) -> List<u8> {
   var area = List.filled(@pixels(), u8(0))
   area[Int(first) % area.size] = 1
   for other in others { area[Int(other) % area.size] = 255 }
@@ -97,12 +96,6 @@ fn after(print: Print, seconds: Int) -> Print {
   var later = copy print
   later.expose(seconds)
   later
-}
-
-fn image(print: Print) -> List<Color> {
-  var colors = List.filled(print.doses().size, white)
-  print.draw(edit colors)
-  colors
 }
 
 // Cuts a wait into pieces, each of which is some 255ths of what's left.
@@ -133,7 +126,7 @@ fn check_stop(unmarked: Print, area: [u8], target: Int, wait: Int) {
 }
 
 test "the stop and its forecast are the first second of the target, hours ahead" (
-  sheet: Sheet,
+  sheet: DrawnSheet,
   place: Place,
   earlier: Spell,
   spell: Spell,
@@ -156,7 +149,7 @@ test "the stop and its forecast are the first second of the target, hours ahead"
 }
 
 test "the print is the same however hours of sun, water and air are divided" (
-  sheet: Sheet,
+  sheet: DrawnSheet,
   place: Place,
   spells: Few<Spell>,
   cuts: List<u8>,
@@ -197,9 +190,9 @@ test "a stop that's days away is found, through nights, clouds and a passing sha
     Place { latitude: 70, day: 21, time: -12 * hour, bearing: 0 },
   )
 
-  sheet = Sheet { width: 2, height: 5, pitch: :whole }
-  leaf = Leaf { opacity: [0, 0, 90, 0], x: 1, y: 4, angle: 30, lift: :low }
-  cloud = Weather { delay: 3 * hour, length: 3 * hour, cover: 200 }
+  sheet = DrawnSheet { width: 2, height: 5, pitch: :whole }
+  leaf = DrawnLeaf { opacity: [0, 0, 90, 0], x: 1, y: 4, angle: 30, lift: :low }
+  cloud = DrawnCloud { delay: 3 * hour, length: 3 * hour, cover: 200 }
   var print = sheet.put_out(place)
   sheet.arrange(edit print, Spell { leaves: [leaf], clouds: [cloud], wait: 0 })
 
@@ -223,26 +216,19 @@ test "a forecast comes true wherever the parts of the mark lie, on a sheet of ma
   set_time_limit(120s)
 
   // The card's shadows are over the whole sheet, and the leaf's are on one corner.
-  (side, mm) = (110, 0.1)
-  var print = Print.new(
-    Paper {
-      width: side,
-      height: side,
-      pixel_mm: mm,
-      coating: List.filled(side * side, 255),
-      white,
-    },
-    [Patch { dose: 1, depth: 1.0 }],
-    Site { latitude: 45.0, day: 150, start_time: (8 + hours) * hour, bearing: 0.0 },
-  )
-
+  side = 110
   opacity = List.filled_by(81, i => u8.wrap(97 * i))
-  card = Shape { width: 9, height: 9, cell_mm: 2.0, opacity }
-  _ = print.add_cutout(card, Pose { x_mm: 5.0, y_mm: 7.0, angle: 20.0, lift_mm: 6.0 })
-  _ = print.add_cutout(card, Pose { x_mm: -4.0, y_mm: 3.0, angle: 50.0, lift_mm: 0.0 })
-  leaf = Shape { width: 1, height: 1, cell_mm: 2.0, opacity: [200] }
-  id = print.add_cutout(leaf, Pose { x_mm: 9.5, y_mm: 11.0, angle: 10.0, lift_mm: 4.0 })
-  print.curl_cutout(id, [0.0, 1.0, 0.0, 2.0])
+  shape = Shape { width: 9, height: 9, cell_mm: 2.0, opacity }
+  site = Site { latitude: 45.0, day: 150, start_time: (8 + hours) * hour, bearing: 0.0 }
+  var print = Sheet { width: side, height: side, pixel_mm: 0.1, site }.under([
+    Leaf { shape, pose: at(5.0, 7.0, angle: 20.0, lift_mm: 6.0) },
+    Leaf { shape, pose: at(-4.0, 3.0, angle: 50.0) },
+    Leaf {
+      ..card(2.0, at(9.5, 11.0, angle: 10.0, lift_mm: 4.0), 200),
+      heights: [0.0, 1.0, 0.0, 2.0],
+    },
+  ])
+
   for start in clouds {
     print.add_cloud(Cloud { start, end: Int(start) + 40, cover: 1.0 })
   }

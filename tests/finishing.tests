@@ -1,30 +1,23 @@
 // Checks that washing and drying never add stain or weaken the blue, going by the images alone.
 
-import ../color/curve { Patch }
 import ../color/pigment { Color }
-import ../light/sun { Site }
-import ../sunprint { Paper, Print }
-import ../units { max_seconds, sun_second }
+import ../sunprint { Print }
+import ../units { max_seconds }
+import ./sheet { Sheet, equator_at_noon, image, patch }
 
 // A sheet with a pixel of every thickness, after some seconds under an overhead sun.
 fn exposed(white: Color, depths: [u8; 2], seconds: u8) -> Print {
-  var print = Print.new(
-    Paper { width: 16, height: 16, pixel_mm: 1.0, coating: List.filled_by(256, i => u8(i)), white },
-    [
-      Patch { dose: 20 * sun_second, depth: 1.0 - F64(depths[0]) / 255.0 },
-      Patch { dose: 200 * sun_second, depth: 1.0 - F64(depths[1]) / 255.0 },
-    ],
-    Site { latitude: 0.0, day: 80, start_time: 43_200, bearing: 0.0 },
-  )
+  var print = Sheet {
+    width: 16,
+    height: 16,
+    coating: List.filled_by(256, i => u8(i)),
+    white,
+    strip: [patch(20, 1.0 - F64(depths[0]) / 255.0), patch(200, 1.0 - F64(depths[1]) / 255.0)],
+    site: equator_at_noon,
+  }.under([])
 
   print.expose(seconds)
   print
-}
-
-fn image(print: Print) -> List<Color> {
-  var colors = List.filled(256, Color { red: 0, green: 0, blue: 0 })
-  print.draw(edit colors)
-  colors
 }
 
 type Waits = List<u8> where it.size <= 5

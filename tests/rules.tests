@@ -5,12 +5,13 @@ import ../color/pigment { Color }
 import ../light/sky { Cloud }
 import ../light/sun { Site }
 import ../shade/cutout { Pose, Shape }
-import ../sunprint { Paper, Print }
+import ../sunprint { Print }
 import ../units { sun_second }
+import ./sheet { Sheet, cells, equator_at_noon, image, patch, rgb }
 
 const width = 4
 const pixels = 16
-const white = Color { red: 251, green: 240, blue: 229 }
+const white = rgb(251, 240, 229)
 const coating: [u8; 16] = [0, 9, 255, 0, 128, 255, 255, 1, 255, 0, 70, 255, 0, 255, 255, 200]
 
 type Small = Int where 0 <= it <= 3
@@ -48,17 +49,14 @@ fn heights(corners: [Small; 6]) -> List<F64> { corners.map(corner => [0.0, 0.0, 
 fn area(bits: u16) -> List<u8> { List.filled_by(pixels, i => u8((bits >> i) & 1)) }
 
 fn new_print() -> Print {
-  Print.new(
-    Paper { width, height: width, pixel_mm: 1.0, coating: copy coating[..], white },
-    [Patch { dose: 0, depth: 0.1 }, Patch { dose: 99 * sun_second, depth: 1.0 }],
-    Site { latitude: 35.0, day: 150, start_time: 40_000, bearing: 20.0 },
-  )
-}
-
-fn image(print: Print) -> List<Color> {
-  var colors = List.filled(pixels, Color { red: 0, green: 0, blue: 0 })
-  print.draw(edit colors)
-  colors
+  Sheet {
+    width,
+    height: width,
+    coating: copy coating[..],
+    white,
+    strip: [patch(0, 0.1), patch(99, 1.0)],
+    site: Site { latitude: 35.0, day: 150, start_time: 40_000, bearing: 20.0 },
+  }.under([])
 }
 
 fn perform(edit print: Print, action: Action) {
@@ -267,11 +265,14 @@ test "a refused call changes nothing" (actions: List<Action>) {
 }
 
 test "extreme sizes and poses under a low sun give sane doses" {
-  var print = Print.new(
-    Paper { width: 2, height: 2, pixel_mm: each(0.001, 1e6), coating: [9, 9, 9, 9], white },
-    [Patch { dose: Int.max_value(), depth: 1.0 }],
-    Site { latitude: each(0.0, 90.0), day: 80, start_time: 6 * 3600 - 15, bearing: 0.0 },
-  )
+  var print = Sheet {
+    width: 2,
+    height: 2,
+    pixel_mm: each(0.001, 1e6),
+    coating: [9, 9, 9, 9],
+    strip: [Patch { dose: Int.max_value(), depth: 1.0 }],
+    site: Site { latitude: each(0.0, 90.0), day: 80, start_time: 6 * 3600 - 15, bearing: 0.0 },
+  }.under([])
 
   var open = copy print
   _ = print.add_cutout(
@@ -292,16 +293,13 @@ test "extreme sizes and poses under a low sun give sane doses" {
 test "extreme curls give sane doses, and a vast opaque leaf lets in nothing however low it is" {
   set_time_limit(120s)
 
-  var print = Print.new(
-    Paper { width: 2, height: 1, pixel_mm: each(0.001, 1.0, 1e6), coating: [9, 9], white },
-    [Patch { dose: Int.max_value(), depth: 1.0 }],
-    Site {
-      latitude: 0.0,
-      day: 80,
-      start_time: each(6 * 3600 - 15, 7 * 3600, 43_185),
-      bearing: 0.0,
-    },
-  )
+  var print = Sheet {
+    width: 2,
+    pixel_mm: each(0.001, 1.0, 1e6),
+    coating: [9, 9],
+    strip: [Patch { dose: Int.max_value(), depth: 1.0 }],
+    site: Site { ..equator_at_noon, start_time: each(6 * 3600 - 15, 7 * 3600, 43_185) },
+  }.under([])
 
   var open = copy print, roofed = copy print
   (mm, angle) = (each(5e-324, 1e-9, 1e6), each(0.0, 1e308))
@@ -310,7 +308,7 @@ test "extreme curls give sane doses, and a vast opaque leaf lets in nothing howe
   print.curl_cutout(id, [0.0, mm, 0.0, 0.0, 0.0, mm])
 
   // Its rim is on the paper all the way around.
-  tent = Shape { width: 8, height: 8, cell_mm: 1e6, opacity: List.filled(64, 255) }
+  tent = cells(8, 8, 1e6)
   _ = roofed.add_cutout(tent, Pose { ..pose, lift_mm: 0.0 })
   roofed.curl_cutout(0, List.filled_by(81, i => if i % 9 % 8 == 0 or i / 9 % 8 == 0 {
     0.0

@@ -67,15 +67,12 @@ pub fn Sheet.under(self, leaves: [Leaf]) -> Print {
     print.add_cloud(Cloud { start: 0, end: max_seconds, cover: @cover })
   }
 
-  for leaf in leaves { _ = add_leaf(edit print, leaf) }
-  print
-}
+  for leaf in leaves {
+    id = print.add_cutout(leaf.shape, leaf.pose)
+    if not leaf.heights.is_empty() { print.curl_cutout(id, leaf.heights) }
+  }
 
-// Returns its id.
-pub fn add_leaf(edit print: Print, leaf: Leaf) -> Size {
-  id = print.add_cutout(leaf.shape, leaf.pose)
-  if not leaf.heights.is_empty() { print.curl_cutout(id, leaf.heights) }
-  id
+  print
 }
 
 // Each pixel's dose after the first 30 seconds, in which the sun stands still.

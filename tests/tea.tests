@@ -1,36 +1,20 @@
 // Checks the colors of prints that are toned in tea.
 
-import ../color/curve { Patch }
 import ../color/pigment { Color }
-import ../light/sun { Site }
 import ../problem { Problem }
-import ../shade/cutout { Pose, Shape }
-import ../sunprint { Paper, Print }
+import ../sunprint { Print }
 import ../units { sun_second }
-
-fn rgb(red: u8, green: u8, blue: u8) -> Color { Color { red, green, blue } }
-
-const white = rgb(250, 247, 238)
+import ./sheet { Sheet, at, card, image, patch, rgb, white }
 
 // One pixel, which may be under a flat opaque card.
-type Sheet { coat: u8 = 255, depth: F64 = 1.0, has_card: Bool = false }
+type Swatch { coat: u8 = 255, depth: F64 = 1.0, has_card: Bool = false }
 
-fn Sheet.fresh(self) -> Print {
-  var print = Print.new(
-    Paper { width: 1, height: 1, pixel_mm: 1.0, coating: [@coat], white },
-    [Patch { dose: 480 * sun_second, depth: @depth }],
-    Site { latitude: 51.5, day: 172, start_time: 12 * 3600, bearing: 0.0 },
-  )
-
-  if @has_card {
-    card = Shape { width: 1, height: 1, cell_mm: 10.0, opacity: [255] }
-    _ = print.add_cutout(card, Pose { x_mm: 0.5, y_mm: 0.5, angle: 0.0, lift_mm: 0.0 })
-  }
-
-  print
+fn Swatch.fresh(self) -> Print {
+  sheet = Sheet { coating: [@coat], strip: [patch(480, @depth)] }
+  if @has_card { sheet.under([card(10.0, at(0.5, 0.5))]) } else { sheet.under([]) }
 }
 
-fn Sheet.finished(self, washed: Int = 900, dried: Int = 86_400) -> Print {
+fn Swatch.finished(self, washed: Int = 900, dried: Int = 86_400) -> Print {
   var print = @fresh()
   print.expose(900)
   print.wash(washed)
@@ -38,16 +22,12 @@ fn Sheet.finished(self, washed: Int = 900, dried: Int = 86_400) -> Print {
   print
 }
 
-fn drawn(print: Print) -> Color {
-  var image = [rgb(1, 2, 3)]
-  print.draw(edit image)
-  image[0]
-}
+fn drawn(print: Print) -> Color { image(print)[0] }
 
 fn previewed(print: Print, washed: Int, dried: Int) -> Color {
-  var image = [rgb(1, 2, 3)]
-  print.preview(washed, dried, edit image)
-  image[0]
+  var colors = [rgb(1, 2, 3)]
+  print.preview(washed, dried, edit colors)
+  colors[0]
 }
 
 fn toned(take print: Print, strength: F64) -> Color {
@@ -56,20 +36,20 @@ fn toned(take print: Print, strength: F64) -> Color {
 }
 
 test "tea turns a deep blue to sepia, wet or dry" {
-  expect drawn(Sheet {}.finished()) == rgb(12, 45, 100)
-  expect toned(Sheet {}.finished(), 1.0) == rgb(36, 22, 13)
-  expect toned(Sheet {}.finished(dried: 0), 1.0) == rgb(57, 39, 26)
+  expect drawn(Swatch {}.finished()) == rgb(12, 45, 100)
+  expect toned(Swatch {}.finished(), 1.0) == rgb(36, 22, 13)
+  expect toned(Swatch {}.finished(dried: 0), 1.0) == rgb(57, 39, 26)
 }
 
 test "tea warms a highlight" {
-  print = Sheet { has_card: true }.finished()
+  print = Swatch { has_card: true }.finished()
   expect drawn(print) == white
   expect toned(print, 0.5) == rgb(244, 233, 207)
   expect toned(print, 1.0) == rgb(238, 219, 180)
 }
 
 test "a new strength replaces the old one" {
-  var print = Sheet { depth: 0.5 }.finished()
+  var print = Swatch { depth: 0.5 }.finished()
   print.tone(1.0)
   expect drawn(print) == rgb(92, 69, 49)
   print.tone(0.5)
@@ -79,29 +59,29 @@ test "a new strength replaces the old one" {
 }
 
 test "a thin coat has less sepia, and all of the stain" {
-  expect toned(Sheet { coat: 64 }.finished(), 1.0) == rgb(148, 123, 94)
-  expect toned(Sheet { coat: each(1, 64), has_card: true }.finished(), 1.0) == rgb(238, 219, 180)
+  expect toned(Swatch { coat: 64 }.finished(), 1.0) == rgb(148, 123, 94)
+  expect toned(Swatch { coat: each(1, 64), has_card: true }.finished(), 1.0) == rgb(238, 219, 180)
 }
 
 test "tea leaves bare paper white" {
-  var print = Sheet { coat: 0, has_card: each(false, true) }.finished(dried: each(0, 86_400))
+  var print = Swatch { coat: 0, has_card: each(false, true) }.finished(dried: each(0, 86_400))
   print.tone(each(0.5, 1.0))
   expect drawn(print) == white and previewed(print, 60, 0) == white
 }
 
 test "the tea's stain adds to the yellow that a short rinse leaves" {
-  print = Sheet { has_card: true }.finished(washed: 60)
+  print = Swatch { has_card: true }.finished(washed: 60)
   expect drawn(print) == rgb(233, 235, 158)
   expect toned(print, 1.0) == rgb(221, 208, 119)
 }
 
 test "a strength that's set before exposing changes no light, and shows only with a wash" {
-  var print = Sheet {}.fresh()
+  var print = Swatch {}.fresh()
   print.tone(1.0)
   print.mark([1], 480 * sun_second)
   expect print.forecast_stop(900) == 555
   print.expose(900)
-  expect print.suggested_stop() == 555 and print.doses() == Sheet {}.finished().doses()
+  expect print.suggested_stop() == 555 and print.doses() == Swatch {}.finished().doses()
 
   print.wash(0)
   expect drawn(print) == rgb(45, 92, 99) and previewed(print, 0, 0) == rgb(45, 92, 99)
@@ -113,7 +93,7 @@ test "a strength that's set before exposing changes no light, and shows only wit
 }
 
 test "a strength that isn't a number from 0 to 1 is refused, and the old one stays" {
-  var print = Sheet { depth: 0.5 }.finished()
+  var print = Swatch { depth: 0.5 }.finished()
   print.tone(0.5)
   for strength in [-0.1, 1.1, F64.infinity(), F64.nan(), -5e-324, 1.0 + F64.epsilon()] {
     expect print.tone(strength) fails :bad_strength
