@@ -1,7 +1,5 @@
+import ../tests/numbers { degrees_below, disc_left_of }
 import ./cutout { Cutout, Pose, Shape }
-
-// Drawn numbers lean toward 0, so this scatters them over `0..count`.
-fn scattered(drawn: u8, count: Int) -> F64 { F64((20 + 139 * Int(drawn)) % count) }
 
 fn sun_at(up: F64, around: F64) -> Sun {
   (level, bearing) = (up.to_radians().cos(), around.to_radians())
@@ -56,9 +54,10 @@ test "a search and its planes find the shadow that tracing every ray through the
 ) {
   set_time_limit(120s)
 
-  sun = sun_at(90.0 - scattered(angles[0], 84), scattered(angles[1], 360))
+  sun = sun_at(90.0 - degrees_below(84, angles[0]), degrees_below(360, angles[1]))
   opacity = List.filled_by(side * side, i => pattern.opacity[(i % side / 2 + i / side / 3) % 3])
-  cutout = leaf(bend, opacity, scattered(angles[2], 360), if is_lifted { 20.0 } else { 0.0 }, sun)
+  cutout =
+    leaf(bend, opacity, degrees_below(360, angles[2]), if is_lifted { 20.0 } else { 0.0 }, sun)
   (paper, curled) = (
     Grid.new(20, 1, if is_fine { 0.05 } else { 0.3 }, 20),
     Curled.of(cutout) else panic("it's curled"),
@@ -74,20 +73,14 @@ test "a search and its planes find the shadow that tracing every ray through the
   }
 }
 
-// The fraction of a disc of radius 1 that's left of the line at `x`.
-fn disc_left_of(x: F64) -> F64 {
-  t = x.clamp(-1.0, 1.0)
-  0.5 + (t.asin() + t * (1.0 - t * t).sqrt()) / 3.141592653589793
-}
-
 test "the raised edge of a ramp is as soft as its height makes it, under any sun" (
   angles: [u8; 3],
   is_coarse: Bool,
 ) {
   set_time_limit(120s)
 
-  sun = sun_at(90.0 - scattered(angles[0], 88), scattered(angles[1], 360))
-  (angle, edge_mm, side_mm) = (scattered(angles[2], 360), 100.0, 1e5)
+  sun = sun_at(90.0 - degrees_below(88, angles[0]), degrees_below(360, angles[1]))
+  (angle, edge_mm, side_mm) = (degrees_below(360, angles[2]), 100.0, 1e5)
   facing = Point { x: angle.to_radians().cos(), y: angle.to_radians().sin() }
   slope = Point { x: sun.x, y: sun.y }.times(1.0 / sun.z)
   penumbra = edge_mm * 0.2665.to_radians() / sun.z * slope.dot(facing).hypot(1.0)

@@ -1,3 +1,4 @@
+import ../tests/numbers { degrees_below, disc_left_of }
 import ../units { whole_fraction }
 import ./cutout { Pose, Shape }
 import ./grid { Grid, Point }
@@ -15,12 +16,6 @@ fn views_under(cutouts: [Cutout], sun: Sun, paper: Grid) -> List<View> {
 // An opaque square.
 fn square(side_mm: F64, pose: Pose) -> Cutout {
   Cutout.new(Shape { width: 1, height: 1, cell_mm: side_mm, opacity: [255] }, pose)
-}
-
-// The fraction of a disc of radius 1 that's left of the line at `x`.
-fn disc_left_of(x: F64) -> F64 {
-  t = x.clamp(-1.0, 1.0)
-  0.5 + (t.asin() + t * (1.0 - t * t).sqrt()) / 3.141592653589793
 }
 
 test "the edge of a sun shadow is as soft as the sun's disc makes it" {
@@ -84,9 +79,6 @@ test "an edge that points at a low sun is as sharp when it's painted aslant" {
   }
 }
 
-// Drawn numbers lean toward 0, so this scatters them over `0..count`.
-fn scattered(drawn: u8, count: Int) -> F64 { F64((20 + 139 * Int(drawn)) % count) }
-
 // The width of a pixel and of a band, in radii of the sun's disc as the cutout sees it.
 table Fineness | radii: F64 {
   fine         | 0.4
@@ -141,8 +133,8 @@ test "a shadow is as soft as the sun's disc makes it, however it's painted, cut,
   set_time_limit(120s)
 
   (up, around) =
-    ((scattered(angles[0], 90) + 1.0).to_radians(), scattered(angles[1], 360).to_radians())
-  (painted, turned, lift_mm) = (scattered(angles[2], 360), scattered(angles[3], 360), 100.0)
+    ((degrees_below(90, angles[0]) + 1.0).to_radians(), degrees_below(360, angles[1]).to_radians())
+  (painted, turned, lift_mm) = (degrees_below(360, angles[2]), degrees_below(360, angles[3]), 100.0)
   sun = Sun { x: up.cos() * around.cos(), y: up.cos() * around.sin(), z: up.sin() }
   radius = lift_mm * 0.2665.to_radians() / sun.z
   (pixel_mm, width_mm) = (pixel.radii * radius, breadth.radii * radius)
@@ -175,8 +167,8 @@ test "no sun gets through a seam or past an edge where cards at one height hide 
   is_seam: Bool,
 ) {
   (up, around) =
-    ((scattered(angles[0], 90) + 1.0).to_radians(), scattered(angles[1], 360).to_radians())
-  (turned, lift_mm) = (scattered(angles[2], 360), 100.0)
+    ((degrees_below(90, angles[0]) + 1.0).to_radians(), degrees_below(360, angles[1]).to_radians())
+  (turned, lift_mm) = (degrees_below(360, angles[2]), 100.0)
   sun = Sun { x: up.cos() * around.cos(), y: up.cos() * around.sin(), z: up.sin() }
   radius = lift_mm * 0.2665.to_radians() / sun.z
   paper = Grid.new(1, 1, pixel.radii * radius, 1)
@@ -187,7 +179,7 @@ test "no sun gets through a seam or past an edge where cards at one height hide 
   // One card's edge is on the pixel and meets another's, or is only just clear of the pixel.
   side_mm = 4.0 * radius / sun.z + 4.0 * paper.pitch_mm
   over = paper.center(0, 0).plus(Point { x: sun.x, y: sun.y }.times(lift_mm / sun.z))
-  painted = scattered(angles[3], 360)
+  painted = degrees_below(360, angles[3])
   cards = if is_seam {
     [-0.5, 0.5].map(side => {
       middle = over.plus(facing.times(side * side_mm + 0.1 * penumbra))

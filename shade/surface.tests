@@ -1,3 +1,4 @@
+import ../tests/numbers { scattered }
 import ./grid { Grid }
 
 fn curl_of(width: Side, height: Side, opacity: [u8], heights: [F64]) -> Curl {
@@ -64,11 +65,6 @@ fn marched(surface: Surface, fan: Fan, slope: F64) -> F64? {
   }
 
   light
-}
-
-// Drawn numbers lean toward 0, so this scatters them from 0 to 1.
-fn scattered(drawn: u8, salt: Int) -> F64 {
-  (F64(Int(drawn) + salt) * 0.618033988749895).floor_mod(1.0)
 }
 
 test "rays through any crumpled film lose what a march along each one finds" (

@@ -3,6 +3,7 @@
 import math { tau }
 import ../light/sun { Site, Sun }
 import ../shade/cutout { Pose, Shape }
+import ./numbers { scattered }
 import ./sheet { Leaf, Sheet, SunAndSky, at, card, equator_at_noon, sun_limit }
 
 // The sun is all but overhead, halfway through the first 30 seconds.
@@ -87,9 +88,6 @@ table Grain | cells: Size {
   medium    | 20
   fine      | 60
 }
-
-// Drawn numbers lean toward 0, so this scatters them from 0 to 1.
-fn scattered(drawn: u8) -> F64 { (F64(drawn) * 0.618033988749895).floor_mod(1.0) }
 
 test "under a high sun, any shape or hole of about its blur's size hides what rays find" (
   figure: Figure,
