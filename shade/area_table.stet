@@ -1,5 +1,5 @@
-// A summed-area table, which adds up a picture over any rectangle in constant time. That makes a
-// wide blur as cheap as a narrow one.
+// A summed-area table, which adds up a picture over any rectangle in constant time. That lets a
+// wide blur take the cells in blocks, and tells at once when a rectangle is wholly clear.
 
 import ./grid { Grid, Side, Window }
 

@@ -1,7 +1,7 @@
 // All the rays from some paper to the sun, and where they can meet a curled cutout. Places are
 // measured in cells, as `Cutout.locate` does, and heights in millimeters above the paper.
 
-import ./curl { Curl, Level }
+import ./curl { Curl, Tier }
 import ./grid { Point, Window }
 import ./surface { Surface, greater, lesser }
 
@@ -71,11 +71,11 @@ pub fn Beam.width_at(self, height_mm: F64) -> F64 {
 // The block that has the cell (x, y), and the heights at which a beam may meet it.
 pub data Meeting { x: Size, y: Size, span: Span }
 
-// The blocks of one level that may dim a beam.
-pub type Search { level: Level, pub readonly meetings: List<Meeting>, spare: List<Meeting> }
+// The blocks of one tier that may dim a beam.
+pub type Search { tier: Tier, pub readonly meetings: List<Meeting>, spare: List<Meeting> }
 
 pub spec fn Search.is_of(self, curl: Curl) -> Bool {
-  @level <= curl.top_level() and are_on(@meetings, curl)
+  @tier <= curl.top_tier() and are_on(@meetings, curl)
 }
 
 spec fn are_on(meetings: [Meeting], curl: Curl) -> Bool {
@@ -89,7 +89,7 @@ pub fn Search.new(surface: Surface) -> Search {
   claim result.is_of(surface.curl)
 
   span = Span { low_mm: 0.0, high_mm: F64.infinity() }
-  Search { level: surface.curl.top_level(), meetings: [Meeting { x: 0, y: 0, span }], spare: [] }
+  Search { tier: surface.curl.top_tier(), meetings: [Meeting { x: 0, y: 0, span }], spare: [] }
 }
 
 // Carries on from the search for a beam that has this one in it, until the blocks are about as wide
@@ -99,30 +99,30 @@ pub fn Search.narrow(edit self, wider: Search, beam: Beam, surface: Surface) {
 
   claim @is_of(surface.curl)
 
-  @level = wider.level
+  @tier = wider.tier
   @meetings.clear()
   for meeting in wider.meetings {
-    add_if_met(edit @meetings, beam, surface, @level, meeting.x, meeting.y)
+    add_if_met(edit @meetings, beam, surface, @tier, meeting.x, meeting.y)
   }
 
-  while @level > 0
+  while @tier > 0
       and @span() is some(span)
-      and F64(1 << @level) > 2.0 * beam.width_at(span.high_mm) {
+      and F64(1 << @tier) > 2.0 * beam.width_at(span.high_mm) {
     invariant @is_of(surface.curl)
-    decreases @level
+    decreases @tier
 
     swap(edit @meetings, edit @spare)
     @meetings.clear()
     for meeting in @spare {
-      cells = surface.curl.extent(@level, meeting.x, meeting.y)
-      for y in cells.top..cells.bottom by 1 << (@level - 1) {
-        for x in cells.left..cells.right by 1 << (@level - 1) {
-          add_if_met(edit @meetings, beam, surface, @level - 1, x, y)
+      cells = surface.curl.extent(@tier, meeting.x, meeting.y)
+      for y in cells.top..cells.bottom by 1 << (@tier - 1) {
+        for x in cells.left..cells.right by 1 << (@tier - 1) {
+          add_if_met(edit @meetings, beam, surface, @tier - 1, x, y)
         }
       }
     }
 
-    @level -= 1
+    @tier -= 1
   }
 }
 
@@ -130,16 +130,16 @@ inline fn add_if_met(
   edit meetings: List<Meeting>,
   beam: Beam,
   surface: Surface,
-  level: Level,
+  tier: Tier,
   x: Size,
   y: Size,
 ) {
-  proved require level <= surface.curl.top_level()
+  proved require tier <= surface.curl.top_tier()
   proved require x < surface.curl.cells().width, y < surface.curl.cells().height
 
   claim if are_on(old meetings, surface.curl) { are_on(meetings, surface.curl) }
 
-  block = surface.curl.block(level, x, y)
+  block = surface.curl.block(tier, x, y)
   if not surface.is_dimmed_by(block) { return }
 
   heights = Span {
@@ -147,7 +147,7 @@ inline fn add_if_met(
     high_mm: surface.lift_mm + block.high_mm,
   }
 
-  span = beam.over(surface.curl.extent(level, x, y), heights)
+  span = beam.over(surface.curl.extent(tier, x, y), heights)
   if not span.is_empty() { meetings.push(Meeting { x, y, span }) }
 }
 

@@ -50,7 +50,7 @@ pub inline fn Blur.new(reach: Point, rays: [Bundle], place: fn(Ray) -> Point) ->
 // A blur that's over more cells than this each way takes them in blocks.
 const max_blocks = 10
 
-// The mean level of a picture where the rays cross it, if their middle is at `center`. A ray that
+// The mean opacity of a picture where the rays cross it, if their middle is at `center`. A ray that
 // misses the `cells` counts as 0.
 pub inline fn Blur.mean(self, picture: AreaTable, cells: Window, center: Point) -> F64 {
   require cells.left < cells.right <= picture.width, cells.top < cells.bottom <= picture.height
@@ -76,7 +76,7 @@ pub inline fn Blur.mean(self, picture: AreaTable, cells: Window, center: Point) 
     above[i] = @share_before(columns[i], top)
   }
 
-  // Each block's mean level is weighed by its share of the rays.
+  // Each block's mean opacity is weighed by its share of the rays.
   for j in 1..=down.blocks() {
     bottom = down.border(j)
     var in_row = F32(0), before = F32(0)

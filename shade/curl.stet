@@ -1,4 +1,4 @@
-// How a cutout bends away from the level of its pose. Places are measured in cells from its top
+// How a cutout bends away from the height of its pose. Places are measured in cells from its top
 // left corner, as `Cutout.locate` does.
 
 import ../problem { Problem }
@@ -31,19 +31,19 @@ pub inline fn Relief.height_at(self, place: Point) -> F64 {
   @cell(x, y).height_at(place.x - F64(x), place.y - F64(y))
 }
 
-pub inline fn Relief.cell(self, x: Size, y: Size) -> Patch {
+pub inline fn Relief.cell(self, x: Size, y: Size) -> Corners {
   require x < @cells.width, y < @cells.height
 
-  @patch(Window { left: x, right: x + 1, top: y, bottom: y + 1 })
+  @corners(Window { left: x, right: x + 1, top: y, bottom: y + 1 })
 }
 
 // The heights at the corners of a rectangle.
-pub type Patch { top_left: F64, top_right: F64, bottom_left: F64, bottom_right: F64 }
+pub type Corners { top_left: F64, top_right: F64, bottom_left: F64, bottom_right: F64 }
 
-inline fn Relief.patch(self, window: Window) -> Patch {
+inline fn Relief.corners(self, window: Window) -> Corners {
   require window.left <= window.right <= @cells.width, window.top <= window.bottom <= @cells.height
 
-  Patch {
+  Corners {
     top_left: @corner(window.left, window.top),
     top_right: @corner(window.right, window.top),
     bottom_left: @corner(window.left, window.bottom),
@@ -52,19 +52,19 @@ inline fn Relief.patch(self, window: Window) -> Patch {
 }
 
 // Blends the corners, at fractions of the way across and down.
-pub inline fn Patch.height_at(self, across: F64, down: F64) -> F64 {
+pub inline fn Corners.height_at(self, across: F64, down: F64) -> F64 {
   blend(blend(@top_left, @top_right, across), blend(@bottom_left, @bottom_right, across), down)
 }
 
 // How fast that blend rises there, across and down.
-pub inline fn Patch.tilt_at(self, across: F64, down: F64) -> Point {
+pub inline fn Corners.tilt_at(self, across: F64, down: F64) -> Point {
   Point {
     x: @top_right - @top_left + @twist() * down,
     y: @bottom_left - @top_left + @twist() * across,
   }
 }
 
-inline fn Patch.twist(self) -> F64 { (@bottom_right - @bottom_left) - (@top_right - @top_left) }
+inline fn Corners.twist(self) -> F64 { (@bottom_right - @bottom_left) - (@top_right - @top_left) }
 
 // This gives each end exactly, so the cells on both sides of a border agree about its height.
 inline fn blend(from: F64, to: F64, fraction: F64) -> F64 {
@@ -93,10 +93,10 @@ pub data Block {
   has_raised_leaf: Bool,
 }
 
-// The blocks at a level are 2^level cells a side, or less at the right and bottom rims.
-pub type Level = Int where 0 <= it <= 56
+// The blocks at a tier are 2^tier cells a side, or less at the right and bottom rims.
+pub type Tier = Int where 0 <= it <= 56
 
-// The blocks of one level, row by row.
+// The blocks of one tier, row by row.
 type Layer { width: Side, height: Side, blocks: List<Block> } where blocks.size == width * height
 
 inline fn Layer.block(self, column: Size, row: Size) -> Block {
@@ -110,7 +110,7 @@ pub type Curl {
   // Each cell's opacity, and the same with 0 for each cell that isn't raised.
   pub readonly opacity: List<u8>,
   pub readonly raised_opacity: List<u8>,
-  // These go from level 1 up to the level that has a single block.
+  // These go from tier 1 up to the tier that has a single block.
   layers: List<Layer>,
 }
   where opacity.size == relief.cells.width * relief.cells.height
@@ -148,9 +148,9 @@ pub fn Curl.of(cells: Grid, opacity: [u8], heights: [F64]) -> Curl? fails Proble
   })
 
   var curl = Curl { relief, opacity, raised_opacity, layers: [] }
-  for level in 1..=56 {
-    if max(cells.width, cells.height) <= 1 << (level - 1) { break }
-    curl.layers.push(curl.next_layer(level))
+  for tier in 1..=56 {
+    if max(cells.width, cells.height) <= 1 << (tier - 1) { break }
+    curl.layers.push(curl.next_layer(tier))
   }
 
   curl
@@ -158,41 +158,47 @@ pub fn Curl.of(cells: Grid, opacity: [u8], heights: [F64]) -> Curl? fails Proble
 
 pub fn Curl.cells(self) -> Grid { @relief.cells }
 
-// The level whose one block is the whole shape.
-pub fn Curl.top_level(self) -> Level { @layers.size }
+// The tier whose one block is the whole shape.
+pub fn Curl.top_tier(self) -> Tier { @layers.size }
 
 // The cells of the block that has the cell (x, y).
-pub inline fn Curl.extent(self, level: Level, x: Size, y: Size) -> Window {
+pub inline fn Curl.extent(self, tier: Tier, x: Size, y: Size) -> Window {
   proved require x < @cells().width, y < @cells().height
 
   claim result.has(x, y) and result.right <= @cells().width and result.bottom <= @cells().height
 
-  (left, top) = (x >> level << level, y >> level << level)
+  (left, top) = (x >> tier << tier, y >> tier << tier)
   Window {
     left,
-    right: min(left + (1 << level), @cells().width),
+    right: min(left + (1 << tier), @cells().width),
     top,
-    bottom: min(top + (1 << level), @cells().height),
+    bottom: min(top + (1 << tier), @cells().height),
   }
 }
 
 // The block that has the cell (x, y).
-pub inline fn Curl.block(self, level: Level, x: Size, y: Size) -> Block {
-  proved require level <= @top_level(), x < @cells().width, y < @cells().height
+pub inline fn Curl.block(self, tier: Tier, x: Size, y: Size) -> Block {
+  proved require tier <= @top_tier(), x < @cells().width, y < @cells().height
 
-  if level > 0 {
-    layer = @layers[level - 1]
-    proof shifts_keep_order(x, @cells().width - 1, level)
-    proof shifts_keep_order(y, @cells().height - 1, level)
-    return layer.block(x >> level, y >> level)
+  if tier > 0 {
+    layer = @layers[tier - 1]
+    proof shifts_keep_order(x, @cells().width - 1, tier)
+    proof shifts_keep_order(y, @cells().height - 1, tier)
+    return layer.block(x >> tier, y >> tier)
   }
 
-  patch = @relief.cell(x, y)
+  corners = @relief.cell(x, y)
   i = y * @cells().width + x
   Block {
-    low_mm: min(min(patch.top_left, patch.top_right), min(patch.bottom_left, patch.bottom_right)),
-    high_mm: max(max(patch.top_left, patch.top_right), max(patch.bottom_left, patch.bottom_right)),
-    curvature: Curvature { across: 0.0, twist: patch.twist(), down: 0.0 },
+    low_mm: min(
+      min(corners.top_left, corners.top_right),
+      min(corners.bottom_left, corners.bottom_right),
+    ),
+    high_mm: max(
+      max(corners.top_left, corners.top_right),
+      max(corners.bottom_left, corners.bottom_right),
+    ),
+    curvature: Curvature { across: 0.0, twist: corners.twist(), down: 0.0 },
     roughness_mm: 0.0,
     smooth_from_mm: 0.0,
     stops_light: @opacity[i] > 0,
@@ -200,14 +206,14 @@ pub inline fn Curl.block(self, level: Level, x: Size, y: Size) -> Block {
   }
 }
 
-proof fn shifts_keep_order(less: Size, more: Size, level: Level) {
+proof fn shifts_keep_order(less: Size, more: Size, tier: Tier) {
   require less <= more
 
-  claim less >> level <= more >> level
+  claim less >> tier <= more >> tier
 }
 
 // The greatest height of all.
-pub fn Curl.high_mm(self) -> F64 { @block(@top_level(), 0, 0).high_mm }
+pub fn Curl.high_mm(self) -> F64 { @block(@top_tier(), 0, 0).high_mm }
 
 // Tests some blocks that cover a window. They reach beyond it by less than an eighth of its size.
 pub inline fn Curl.any_block(self, window: Window, test: fn(Block) -> Bool) -> Bool {
@@ -215,50 +221,50 @@ pub inline fn Curl.any_block(self, window: Window, test: fn(Block) -> Bool) -> B
 
   if window.left >= window.right or window.top >= window.bottom { return false }
 
-  var level: Level = 0
+  var tier: Tier = 0
   side = max(window.right - window.left, window.bottom - window.top)
-  while level < @top_level() and side >> level >= 16 { level += 1 }
-  for y in window.top >> level << level..window.bottom by 1 << level {
-    for x in window.left >> level << level..window.right by 1 << level {
-      if test(@block(level, x, y)) { return true }
+  while tier < @top_tier() and side >> tier >= 16 { tier += 1 }
+  for y in window.top >> tier << tier..window.bottom by 1 << tier {
+    for x in window.left >> tier << tier..window.right by 1 << tier {
+      if test(@block(tier, x, y)) { return true }
     }
   }
 
   false
 }
 
-fn Curl.next_layer(self, level: Level) -> Layer {
-  require level == @top_level() + 1
+fn Curl.next_layer(self, tier: Tier) -> Layer {
+  require tier == @top_tier() + 1
 
-  claim result.width == ((@cells().width - 1) >> level) + 1
-  claim result.height == ((@cells().height - 1) >> level) + 1
+  claim result.width == ((@cells().width - 1) >> tier) + 1
+  claim result.height == ((@cells().height - 1) >> tier) + 1
 
-  (width, height) = (((@cells().width - 1) >> level) + 1, ((@cells().height - 1) >> level) + 1)
+  (width, height) = (((@cells().width - 1) >> tier) + 1, ((@cells().height - 1) >> tier) + 1)
   blocks = List.filled_by(width * height, i => {
-    @joined(level - 1, @extent(level, (i % width) << level, (i / width) << level))
+    @joined(tier - 1, @extent(tier, (i % width) << tier, (i / width) << tier))
   })
 
   Layer { width, height, blocks }
 }
 
-// Makes one block of those at a level that fill a window.
-fn Curl.joined(self, level: Level, window: Window) -> Block {
-  require level <= @top_level()
+// Makes one block of those at a tier that fill a window.
+fn Curl.joined(self, tier: Tier, window: Window) -> Block {
+  require tier <= @top_tier()
   require window.left < window.right <= @cells().width,
     window.top < window.bottom <= @cells().height
 
   curvature = @relief.curvature(window)
   wrinkles = @relief.wrinkles(window, curvature)
   var whole = Block {
-    ..@block(level, window.left, window.top),
+    ..@block(tier, window.left, window.top),
     curvature,
     roughness_mm: wrinkles.height_mm,
     smooth_from_mm: wrinkles.smooth_from_mm(),
   }
 
-  for y in window.top..window.bottom by 1 << level {
-    for x in window.left..window.right by 1 << level {
-      part = @block(level, x, y)
+  for y in window.top..window.bottom by 1 << tier {
+    for x in window.left..window.right by 1 << tier {
+      part = @block(tier, x, y)
       whole.low_mm = min(whole.low_mm, part.low_mm)
       whole.high_mm = max(whole.high_mm, part.high_mm)
       whole.stops_light = whole.stops_light or part.stops_light
@@ -277,7 +283,7 @@ fn Relief.curvature(self, window: Window) -> Curvature {
   (x, y) = (window.left + width / 2, window.top + height / 2)
   Curvature {
     across: bend(@corner(window.left, y), @corner(x, y), @corner(window.right, y), width),
-    twist: @patch(window).twist() / (F64(width) * F64(height)),
+    twist: @corners(window).twist() / (F64(width) * F64(height)),
     down: bend(@corner(x, window.top), @corner(x, y), @corner(x, window.bottom), height),
   }
 }
@@ -312,7 +318,7 @@ fn Relief.wrinkles(self, window: Window, curvature: Curvature) -> Wrinkles {
   require window.left < window.right <= @cells.width, window.top < window.bottom <= @cells.height
 
   (width, height) = (F64(window.right - window.left), F64(window.bottom - window.top))
-  patch = @patch(window)
+  corners = @corners(window)
 
   // The gap between the two surfaces at the last corner that was seen in each column.
   var gaps_mm = List.filled(window.right - window.left + 1, 0.0)
@@ -322,7 +328,7 @@ fn Relief.wrinkles(self, window: Window, curvature: Curvature) -> Wrinkles {
       (across, down) = (F64(i), F64(y - window.top))
       sag_mm =
         curvature.across * across * (width - across) + curvature.down * down * (height - down)
-      smooth_mm = patch.height_at(across / width, down / height) - sag_mm
+      smooth_mm = corners.height_at(across / width, down / height) - sag_mm
       gap_mm = @corner(window.left + i, y) - smooth_mm
       step_mm = Point {
         x: if i > 0 { gap_mm - gaps_mm[i - 1] } else { 0.0 },

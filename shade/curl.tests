@@ -11,7 +11,7 @@ test "a cell's height is blended across and then down" {
 fn smooth_height(curl: Curl, block: Block, cells: Window, place: Point) -> F64 {
   (x, y) = (place.x - F64(cells.left), place.y - F64(cells.top))
   (width, height) = (F64(cells.right - cells.left), F64(cells.bottom - cells.top))
-  curl.relief.patch(cells).height_at(x / width, y / height)
+  curl.relief.corners(cells).height_at(x / width, y / height)
     + block.curvature.across * x * (x - width)
     + block.curvature.down * y * (y - height)
 }
@@ -25,12 +25,12 @@ test "every block is true of all its cells" (
   heights = List.filled_by((width + 1) * (height + 1), i => F64(drawn[i] / 4))
   opacity = List.filled_by(width * height, i => if is_clear[i] { u8(0) } else { u8(1) })
   curl = Curl.of(Grid.new(width, height, 1.0, opacity.size), opacity, heights) else return
-  expect curl.extent(curl.top_level(), 0, 0)
+  expect curl.extent(curl.top_tier(), 0, 0)
     == Window { left: 0, right: width, top: 0, bottom: height }
-  for level in 0..=curl.top_level() {
+  for tier in 0..=curl.top_tier() {
     for i in 0..opacity.size {
       (x, y) = (i % width, i / width)
-      (block, cells) = (curl.block(level, x, y), curl.extent(level, x, y))
+      (block, cells) = (curl.block(tier, x, y), curl.extent(tier, x, y))
       expect cells.has(x, y)
       expect is_clear[i] or block.stops_light
       expect is_clear[i] or not curl.relief.raises(x, y) or block.has_raised_leaf
@@ -52,14 +52,14 @@ test "every block is true of all its cells" (
 test "a twisted sheet is one smooth block, however many cells it has" {
   heights = List.filled_by(12 * 6, i => 0.5 * F64(i % 12 * (i / 12)))
   curl = Curl.of(Grid.new(11, 5, 1.0, 55), List.filled(55, 255), heights) else panic("curled")
-  block = curl.block(curl.top_level(), 0, 0)
+  block = curl.block(curl.top_tier(), 0, 0)
   expect block.roughness_mm <= 1e-12 and block.curvature.twist == 0.5
 }
 
 test "a trough is one block that's only as rough as its cells" {
   heights = List.filled_by(12 * 6, i => 0.5 * F64(i % 12 - 4).powi(2))
   curl = Curl.of(Grid.new(11, 5, 1.0, 55), List.filled(55, 255), heights) else panic("curled")
-  expect curl.block(curl.top_level(), 0, 0).roughness_mm.is_near(0.125, 1e-9)
+  expect curl.block(curl.top_tier(), 0, 0).roughness_mm.is_near(0.125, 1e-9)
 }
 
 test "pleats never pass for smooth unless they're gentle, and then only from afar" {
@@ -67,5 +67,5 @@ test "pleats never pass for smooth unless they're gentle, and then only from afa
   heights = List.filled_by(9 * 9, i => depth_mm * F64(i % 9 % 2))
   curl = Curl.of(Grid.new(8, 8, 1.0, 64), List.filled(64, 255), heights) else panic("curled")
   expected = if depth_mm < 0.04 { 0.25 } else { F64.infinity() }
-  expect curl.block(curl.top_level(), 0, 0).smooth_from_mm == expected
+  expect curl.block(curl.top_tier(), 0, 0).smooth_from_mm == expected
 }

@@ -35,7 +35,7 @@ pub fn Curled.is_on_line(self, center: Point, paper: Grid) -> Bool {
 fn Curled.has_raised_leaf_over(self, center: Point, reach_mm: F64) -> Bool {
   (place, cells) = (@cutout.locate(center), @cells_over(center, reach_mm))
   side = @cutout.placement.to_paper_axes(Point { x: 0.5, y: 0.0 })
-  reach = @cutout.in_cells(reach_mm) + side.x.abs() + side.y.abs()
+  reach = @cutout.length_in_cells(reach_mm) + side.x.abs() + side.y.abs()
   for y in cells.top..cells.bottom {
     for x in cells.left..cells.right {
       if @curl.raised_opacity[y * @curl.cells().width + x] == 0 { continue }
@@ -49,13 +49,13 @@ fn Curled.has_raised_leaf_over(self, center: Point, reach_mm: F64) -> Bool {
 }
 
 // Turns a displacement on the paper into cells along the cutout's own rows and columns.
-pub inline fn Curled.in_cells(self, step: Point) -> Point {
-  @cutout.placement.to_own_axes(step).times(@cutout.in_cells(1.0))
+pub inline fn Curled.step_in_cells(self, step: Point) -> Point {
+  @cutout.placement.to_own_axes(step).times(@cutout.length_in_cells(1.0))
 }
 
 // How many cells a square of paper extends along those, if it extends `reach_mm` each way.
 pub inline fn Curled.reach_in_cells(self, reach_mm: F64) -> F64 {
-  side = @in_cells(Point { x: reach_mm, y: 0.0 })
+  side = @step_in_cells(Point { x: reach_mm, y: 0.0 })
   side.x.abs() + side.y.abs()
 }
 

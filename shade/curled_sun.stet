@@ -73,9 +73,9 @@ pub fn CurledShadow.new(curled: Curled, sun: Sun, paper: Grid) -> CurledShadow {
   half_pixel = curled.reach_in_cells(paper.pitch_mm / 2.0)
   beam = Beam {
     start: Point { x: 0.0, y: 0.0 },
-    slope: curled.in_cells(slope),
+    slope: curled.step_in_cells(slope),
     reach: Point { x: half_pixel, y: half_pixel },
-    spread: spread.times(cutout.in_cells(1.0)),
+    spread: spread.times(cutout.length_in_cells(1.0)),
   }
 
   CurledShadow {
@@ -130,7 +130,7 @@ pub fn CurledShadow.add_to_row(self, edit hidden: [F64], first: Size, y: Int, al
 // The beam from the pixels of a row that are from `first` to `last`.
 inline fn CurledShadow.beam_from(self, first: Int, last: Int, y: Int) -> Beam {
   middle = @paper.center(first, y).midway_to(@paper.center(last, y))
-  to_end = @curled.in_cells(Point { x: F64(last - first) * @paper.pitch_mm / 2.0, y: 0.0 })
+  to_end = @curled.step_in_cells(Point { x: F64(last - first) * @paper.pitch_mm / 2.0, y: 0.0 })
   Beam {
     ..@beam,
     start: @curled.cutout.locate(middle),
@@ -228,8 +228,8 @@ inline fn CurledShadow.filter_bundle(
     }
 
     for k in 0..16 {
-      start = @curled.in_cells(rays[k].start.times(@paper.pitch_mm))
-      slope = @curled.in_cells(rays[k].slope)
+      start = @curled.step_in_cells(rays[k].start.times(@paper.pitch_mm))
+      slope = @curled.step_in_cells(rays[k].slope)
       mms[k] = (facet.base_mm + gaps_mm[k] + facet.tilt.dot(start)) / (1.0 - facet.tilt.dot(slope))
       place = beam.start.plus(start).plus(slope.times(mms[k]))
       (xs[k], ys[k]) = (place.x, place.y)
@@ -272,8 +272,8 @@ simd fn CurledShadow.traced(
       // The walk goes by the ray's own heading, and so its slope is 1. It starts a little early,
       // or rounding could put it past a crossing at the very bottom of the span.
       fan = Fan {
-        start: start.plus(@curled.in_cells(ray.start.times(@paper.pitch_mm))),
-        heading: @curled.in_cells(ray.slope),
+        start: start.plus(@curled.step_in_cells(ray.start.times(@paper.pitch_mm))),
+        heading: @curled.step_in_cells(ray.slope),
         slopes: [1.0],
       }
 

@@ -149,11 +149,11 @@ pub fn Cutout.set_curl(edit self, heights: [F64]) fails Problem {
 // Whether the cells that no curl raises lie flat.
 pub fn Cutout.is_on_paper(self) -> Bool { @placement.pose.lift_mm == 0.0 }
 
-// Whether every cell lies flat.
+// Whether every cell lies flat. Any other cutout is raised, and is either level or curled.
 pub fn Cutout.is_flat(self) -> Bool { @is_on_paper() and @curl is none }
 
-// Whether it's above the paper and parallel to it.
-pub fn Cutout.hovers(self) -> Bool { not @is_on_paper() and @curl is none }
+// Whether it's lifted and has no curl, so that it's above the paper and parallel to it.
+pub fn Cutout.is_level(self) -> Bool { not @is_on_paper() and @curl is none }
 
 pub fn Cutout.lift_mm(self) -> F64 { @placement.pose.lift_mm }
 
@@ -169,7 +169,7 @@ pub fn Cutout.radius_mm(self) -> F64 {
   Point { x: F64(@cells.width), y: F64(@cells.height) }.length() * @cells.pitch_mm / 2.0
 }
 
-pub fn Cutout.in_cells(self, mm: F64) -> F64 { mm / @cells.pitch_mm }
+pub fn Cutout.length_in_cells(self, mm: F64) -> F64 { mm / @cells.pitch_mm }
 
 // Finds the place that's over a point of the paper, in cells from the shape's top left corner.
 pub fn Cutout.locate(self, point: Point) -> Point {
@@ -197,7 +197,7 @@ fn rightward(x: F64, y: F64) -> F64 {
 // A step, in cells along the cutout's own axes, that takes a pixel's center off any border that
 // it's on, to the side where it counts as lying.
 pub fn Cutout.step_off_border(self, paper: Grid) -> Point {
-  cells = @in_cells(nearness_mm(paper))
+  cells = @length_in_cells(nearness_mm(paper))
   Point {
     x: cells * rightward(@placement.cos, @placement.sin),
     y: cells * rightward(-@placement.sin, @placement.cos),
@@ -264,7 +264,7 @@ const max_cells_compared = 1 << 16
 // `reach` millimeters each way along the cutout's own axes from the place over `point`. It's from 0
 // to 1, and is exact unless the rectangle has very many cells.
 pub fn Cutout.contrast(self, point: Point, reach: Point) -> F64 {
-  cells = Point { x: @in_cells(reach.x), y: @in_cells(reach.y) }
+  cells = Point { x: @length_in_cells(reach.x), y: @length_in_cells(reach.y) }
   (block, is_inside) = @cells_around(@locate(point), cells) else return 0.0
   (count, total) = ((block.right - block.left) * (block.bottom - block.top), @sums.total(block))
   if total == 0 or (is_inside and total == i128(count) * opaque) { return 0.0 }
@@ -304,7 +304,7 @@ pub inline fn Cutout.filter_bundle(
   center: Point,
   pixel_mm: F64,
 ) {
-  (above, pixel, lift) = (@locate(center), @in_cells(pixel_mm), @in_cells(@lift_mm()))
+  (above, pixel, lift) = (@locate(center), @length_in_cells(pixel_mm), @length_in_cells(@lift_mm()))
   (width, height) = (F64(@cells.width), F64(@cells.height))
   var cells = [0.0; 16], opacities = [u8(0); 16], weights = [F32(0); 16]
   for k in 0..16 {
@@ -329,7 +329,7 @@ pub simd fn Cutout.filter_grid(self, edit lights: [F32], grid: Grid, offset: Poi
 
   window = @window(grid, offset, Point { x: 0.0, y: 0.0 })
   first = @locate(grid.center(0, 0).plus(offset))
-  across = @placement.to_own_axes(Point { x: @in_cells(grid.pitch_mm), y: 0.0 })
+  across = @placement.to_own_axes(Point { x: @length_in_cells(grid.pitch_mm), y: 0.0 })
   down = Point { x: -across.y, y: across.x }
   for y in window.top..window.bottom {
     var place = first.plus(down.times(F64(y))).plus(across.times(F64(window.left)))

@@ -1,12 +1,12 @@
 // The plane that's nearest to a curled cutout where a beam meets it. Most leaves are all but plane
-// over so small a patch, and rays are far quicker to trace through a plane.
+// over so small an area, and rays are far quicker to trace through a plane.
 
 import ./beam { Beam, Span }
 import ./grid { Grid, Point }
 import ./surface { Surface, greater, lesser }
 
 pub data Facet {
-  // The patch's top left and bottom right corners.
+  // The top left and bottom right corners of the area that it fits.
   low: Point,
   high: Point,
   // The plane's height above the paper over the beam's start, and its rise for each cell.
@@ -15,7 +15,7 @@ pub data Facet {
   // How far the surface's height and its tilt can be from the plane's.
   error_mm: F64,
   wobble: Point,
-  // The opacity of the whole patch, if it has just one, and is within the rim.
+  // The opacity of the whole area, if it has just one, and is within the rim.
   opacity: u8?,
 }
 
@@ -43,7 +43,7 @@ pub inline fn Facet.fit(surface: Surface, beam: Beam, span: Span) -> Facet? {
   )
   tilt = Point { x: (falling + rising) / (2.0 * size.x), y: (falling - rising) / (2.0 * size.y) }
 
-  // Within each cell, the surface is furthest from the plane at a corner of the patch's part of it.
+  // Within each cell, the surface is furthest from the plane at a corner of the area's part of it.
   var least_mm = F64.infinity(), most_mm = -F64.infinity(), wobble = Point { x: 0.0, y: 0.0 }
   var is_even = low == near and high == far
   opacity = surface.opacity_of(cells.left, cells.top)
@@ -51,13 +51,13 @@ pub inline fn Facet.fit(surface: Surface, beam: Beam, span: Span) -> Facet? {
     downs = [greater(low.y - F64(y), 0.0), lesser(high.y - F64(y), 1.0)]
     for x in cells.left..cells.right {
       acrosses = [greater(low.x - F64(x), 0.0), lesser(high.x - F64(x), 1.0)]
-      patch = relief.cell(x, y)
+      corners = relief.cell(x, y)
       for corner in 0..4 {
         (across, down) = (acrosses[corner % 2], downs[corner / 2])
         from_middle = Point { x: F64(x) + across, y: F64(y) + down }.minus(middle)
         (mm, skew) = (
-          patch.height_at(across, down) - tilt.dot(from_middle),
-          patch.tilt_at(across, down).minus(tilt),
+          corners.height_at(across, down) - tilt.dot(from_middle),
+          corners.tilt_at(across, down).minus(tilt),
         )
         (least_mm, most_mm) = (lesser(least_mm, mm), greater(most_mm, mm))
         wobble = Point { x: greater(wobble.x, skew.x.abs()), y: greater(wobble.y, skew.y.abs()) }
@@ -89,7 +89,7 @@ pub inline fn Facet.crossing(self, beam: Beam) -> Span {
     .cut(rise - widening - 1.0, margin_mm - @base_mm)
 }
 
-// How far the surface is above the plane, at the patch's nearest place to this one.
+// How far the surface is above the plane, at the area's nearest place to this one.
 pub inline fn Facet.gap_mm(self, surface: Surface, beam: Beam, place: Point) -> F64 {
   nearest = Point {
     x: lesser(greater(place.x, @low.x), @high.x),

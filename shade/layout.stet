@@ -164,7 +164,7 @@ pub fn Layout.views(edit self, sun: Sun?) -> Frozen<List<View>> {
   // The old views are dropped first, so that there's never a third set in memory.
   @last = none
   views = Frozen.of(@trace_views(sun))
-  if shadows.any_is_lifted(@cutouts) { @last = Lit { sun, views } }
+  if shadows.any_is_raised(@cutouts) { @last = Lit { sun, views } }
   views
 }
 

@@ -2,7 +2,7 @@
 
 import ./grid { Band, Grid, Window }
 
-// Lifted cutouts' shadows are traced in square tiles, which make up strips across the paper. A tile
+// Raised cutouts' shadows are traced in square tiles, which make up strips across the paper. A tile
 // is always traced the same way, so a pixel's light doesn't depend on which others are wanted.
 pub const tile_side = 48
 

@@ -151,7 +151,7 @@ fn beside(center: Point, own: Point, cutout: Cutout) -> Point {
 // Whether a point is in an opaque cell or on its edge, whichever side that is. It may miss by a
 // quarter of a step, which allows for rounding.
 fn is_touched(point: Point, cutout: Cutout, paper: Grid) -> Bool {
-  corners(cutout.in_cells(nearness_mm(paper) / 4.0))
+  corners(cutout.length_in_cells(nearness_mm(paper) / 4.0))
     .any(nudge => { cutout.opacity_over(point, nudge) == opaque })
 }
 

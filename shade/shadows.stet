@@ -57,7 +57,7 @@ pub spec fn after_sky_shadows(
   x: Size,
   y: Size,
 ) -> View {
-  if y >= paper.height or not any_is_lifted(cutouts) { return view }
+  if y >= paper.height or not any_is_raised(cutouts) { return view }
 
   with_less_sky(view, Strip.new(cutouts, paper, y / tile_side).hidden_in_tile(x / tile_side), x, y)
 }
@@ -70,7 +70,7 @@ pub spec fn after_sun_shadows(
   x: Size,
   y: Size,
 ) -> View {
-  if y >= paper.height or sun.z <= 0.0 or not any_is_lifted(cutouts) { return view }
+  if y >= paper.height or sun.z <= 0.0 or not any_is_raised(cutouts) { return view }
 
   aim = Aim.new(cutouts, sun)
   strip = SunShadows.new(cutouts, aim, paper, y / tile_side)
@@ -131,11 +131,12 @@ fn filtered(light: Fraction, opacity: u8) -> Fraction {
   Fraction((Int(light) * (opaque - Int(opacity)) + opaque / 2) / opaque)
 }
 
-pub fn any_is_lifted(cutouts: [Cutout?]) -> Bool {
+// Whether any is lifted or curled.
+pub fn any_is_raised(cutouts: [Cutout?]) -> Bool {
   cutouts.any(slot => slot is some(cutout) and not cutout.is_flat())
 }
 
-// The lifted cutouts hide part of the sky, which makes wide, faint shadows straight below them.
+// The raised cutouts hide part of the sky, which makes wide, faint shadows straight below them.
 pub fn cast_sky_shadows(cutouts: [Cutout?], pixels: Pixels, edit views: [View]) {
   require views.size == pixels.size()
 
@@ -144,7 +145,7 @@ pub fn cast_sky_shadows(cutouts: [Cutout?], pixels: Pixels, edit views: [View]) 
     view == after_sky_shadows((old views)[i], cutouts, pixels.paper(), pixels.x(i), pixels.y(i))
   }
 
-  if not any_is_lifted(cutouts) { return }
+  if not any_is_raised(cutouts) { return }
 
   (paper, wanted) = (pixels.paper(), pixels.tiles)
   tiles = parallel.filled_by(wanted.size, j => sky_tiles(cutouts, paper, j, wanted[j]))
@@ -169,7 +170,7 @@ fn sky_tiles(cutouts: [Cutout?], paper: Grid, index: Size, is_wanted: [Bool]) ->
   parallel.filled_by(is_wanted.size, i => if is_wanted[i] { strip.hidden_in_tile(i) } else { [] })
 }
 
-// A lifted cutout's shadow falls away from the sun, and is blurred by the width of the sun's disc.
+// A raised cutout's shadow falls away from the sun, and is blurred by the width of the sun's disc.
 pub fn cast_sun_shadows(cutouts: [Cutout?], sun: Sun, pixels: Pixels, edit views: [View]) {
   require views.size == pixels.size()
 
@@ -180,7 +181,7 @@ pub fn cast_sun_shadows(cutouts: [Cutout?], sun: Sun, pixels: Pixels, edit views
       == after_sun_shadows((old views)[i], cutouts, sun, pixels.paper(), pixels.x(i), pixels.y(i))
   }
 
-  if sun.z <= 0.0 or not any_is_lifted(cutouts) { return }
+  if sun.z <= 0.0 or not any_is_raised(cutouts) { return }
 
   aim = Aim.new(cutouts, sun)
   strips: List<SunShadows?> = parallel.filled_by(pixels.tiles.size, j => {

@@ -1,4 +1,4 @@
-// How much of an evenly bright sky the lifted cutouts hide from each pixel. Rays are traced through
+// How much of an evenly bright sky the raised cutouts hide from each pixel. Rays are traced through
 // all of them at once, since each can only hide what the others leave.
 
 import ./curled { Curled }
@@ -16,8 +16,8 @@ fn sky_rays(count: Size) -> List<Ray> { rays.spread(count).map(toward_sky) }
 
 fn toward_sky(in_disc: Ray) -> Ray {
   max_sine = max_slope / (1.0 + max_slope * max_slope).sqrt()
-  level = in_disc.slope.times(max_sine)
-  Ray { ..in_disc, slope: level.times(1.0 / (1.0 - level.squared()).sqrt()) }
+  sideways = in_disc.slope.times(max_sine)
+  Ray { ..in_disc, slope: sideways.times(1.0 / (1.0 - sideways.squared()).sqrt()) }
 }
 
 const few_rays = sky_rays(1024)
@@ -44,7 +44,7 @@ const fan_sets: [List<Bundle>; 3] = [
 // The more cells that a sample sees, the more rays it takes to average them. These kept the
 // standard error under 1% on random, checkered and striped meshes of every fineness.
 fn rays_for(cutouts: [read Cutout], samples: Grid) -> [Ray] {
-  cells = cutouts.map(cutout => cutout.in_cells(3.0 * cutout.lift_mm() + samples.pitch_mm))
+  cells = cutouts.map(cutout => cutout.length_in_cells(3.0 * cutout.lift_mm() + samples.pitch_mm))
   if cells.all(across => across <= 4.0) { return few_rays }
   if cells.all(across => across <= 12.0) { more_rays } else { most_rays }
 }
@@ -107,7 +107,7 @@ const part_side = 16
 fn trace_tile(tile: Window, cutouts: [read Cutout], paper: Grid) -> List<F32> {
   require fits_tile(tile)
 
-  (level, curled) = (cutouts.filter(cutout => cutout.hovers()), cutouts.filter_map(Curled.of))
+  (level, curled) = (cutouts.filter(cutout => cutout.is_level()), cutouts.filter_map(Curled.of))
   is_divided = not curled.is_empty() and steps_for(tile, level, curled, paper) >= 15
   side = if is_divided { part_side } else { tile_side }
   var pixels = List.filled(tile_side * tile_side, F32(0))
@@ -339,7 +339,9 @@ simd fn trace(samples: Grid, corner: Point, cutouts: [read Cutout]) -> List<F32>
 }
 
 // It takes more fans to average a pattern that's finer than a pixel.
-fn has_coarse_cells(cutout: Cutout, paper: Grid) -> Bool { cutout.in_cells(paper.pitch_mm) <= 1.25 }
+fn has_coarse_cells(cutout: Cutout, paper: Grid) -> Bool {
+  cutout.length_in_cells(paper.pitch_mm) <= 1.25
+}
 
 // A sample whose standard error seems to be over this is traced again.
 const max_doubt = 0.01
@@ -475,7 +477,8 @@ simd fn CurledSight.filter_fan(
     (-way.x * toward.x - way.y * toward.y, way.x * toward.y - way.y * toward.x)
   if @sight.least_slope > slopes[15] or max(behind_mm, aside_mm.abs()) > @sight.radius_mm { return }
 
-  (origin, heading) = (corner.plus(rays[0].start.times(samples.pitch_mm)), @curled.in_cells(way))
+  (origin, heading) =
+    (corner.plus(rays[0].start.times(samples.pitch_mm)), @curled.step_in_cells(way))
   top_mm = @curled.cutout.top_mm()
   for y in 0..samples.height - @spare {
     for x in 0..samples.width - @spare {

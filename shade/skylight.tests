@@ -84,27 +84,22 @@ table Lift | pixels: F64 {
 }
 
 // Nine cells, whose middle is some pixels from the paper's top left corner.
-type Patch { is_clear: [Bool; 9], cell: Few, x: Across, y: Across, angle: u8, lift: Lift }
+type DrawnLeaf { is_clear: [Bool; 9], cell: Few, x: Across, y: Across, angle: u8, lift: Lift }
 type Few = Int where 1 <= it <= 5
 type Across = Int where 0 <= it <= 60
 
 test "a sheet of several tiles gets the sky that rays do, under high and low cutouts at once" (
-  patches: [Patch; 3],
+  leaves: [DrawnLeaf; 3],
 ) {
   set_time_limit(120s)
 
   paper = Grid.new(53, 60, 0.1, 53 * 60)
   cutouts = List.filled_by(3, k => {
-    patch = patches[k]
-    opacity = patch.is_clear.map(flag => if flag { u8(0) } else { u8(255) })
-    shape = Shape { width: 3, height: 3, cell_mm: 0.1 * F64(patch.cell).powi(3), opacity }
-    (x_mm, y_mm) = (0.1 * F64(patch.x), 0.1 * F64(60 - patch.y))
-    Cutout.new(shape, Pose {
-      x_mm,
-      y_mm,
-      angle: F64(patch.angle),
-      lift_mm: 0.1 * patch.lift.pixels,
-    })
+    leaf = leaves[k]
+    opacity = leaf.is_clear.map(flag => if flag { u8(0) } else { u8(255) })
+    shape = Shape { width: 3, height: 3, cell_mm: 0.1 * F64(leaf.cell).powi(3), opacity }
+    (x_mm, y_mm) = (0.1 * F64(leaf.x), 0.1 * F64(60 - leaf.y))
+    Cutout.new(shape, Pose { x_mm, y_mm, angle: F64(leaf.angle), lift_mm: 0.1 * leaf.lift.pixels })
   })
 
   expect_like_rays(cutouts, paper)
@@ -161,7 +156,7 @@ fn traced_exactly(paper: Grid, x: Int, y: Int, curled: Curled) -> F64 {
   for ray in all_rays {
     start = curled.cutout.locate(paper.center(x, y).plus(ray.start.times(paper.pitch_mm)))
     var light = [F32(1)]
-    fan = Fan { start, heading: curled.in_cells(ray.slope), slopes: [1.0] }
+    fan = Fan { start, heading: curled.step_in_cells(ray.slope), slopes: [1.0] }
     surface.filter(edit light, fan, 0.0, 2e6, may_smooth: false)
     stopped += 1.0 - F64(light[0])
   }

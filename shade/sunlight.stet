@@ -1,4 +1,4 @@
-// How much of the sun's disc the lifted cutouts hide from each pixel.
+// How much of the sun's disc the raised cutouts hide from each pixel.
 //
 // Each cutout's shadow is blurred alone, and the shadows are multiplied. That's wrong where the
 // soft edges of several meet. If they're at the same height, rays are traced through them there
@@ -40,7 +40,7 @@ pub fn Aim.new(cutouts: [Cutout?], sun: Sun) -> Aim {
   }
 }
 
-// The shadows of all the lifted cutouts on one strip of the paper.
+// The shadows of all the raised cutouts on one strip of the paper.
 pub type SunShadows {
   paper: Grid,
   aim: read Aim,
@@ -58,7 +58,7 @@ pub fn SunShadows.new(cutouts: [Cutout?], aim: Aim, paper: Grid, strip: Size) ->
   var shadows = List<Shadow>(), curled = List<CurledShadow>()
   for slot in cutouts {
     cutout = slot else continue
-    if cutout.hovers() and Shadow.on(rows, cutout, aim, paper) is some(shadow) {
+    if cutout.is_level() and Shadow.on(rows, cutout, aim, paper) is some(shadow) {
       shadows.push(shadow)
     }
 
@@ -187,7 +187,8 @@ fn SunShadows.passed_where_edges_meet(self, near: [read Shadow], center: Point) 
 
   if error <= slight { return none }
 
-  is_coarse = uneven.all(shadow => shadow.cutout.in_cells(max(shadow.span.x, shadow.span.y)) <= 2.0)
+  is_coarse =
+    uneven.all(shadow => shadow.cutout.length_in_cells(max(shadow.span.x, shadow.span.y)) <= 2.0)
   bundles = if is_coarse { @aim.few_rays[..] } else { @aim.many_rays[..] }
   even_share * traced(bundles, uneven, center, @paper)
 }
@@ -232,7 +233,7 @@ simd fn Shadow.on(rows: Window, cutout: Cutout, aim: Aim, paper: Grid) -> Shadow
     y: radius * own_slope.y.hypot(1.0) + half_pixel,
   }
 
-  (offset, cells_per_mm) = (slope.times(lift), cutout.in_cells(1.0))
+  (offset, cells_per_mm) = (slope.times(lift), cutout.length_in_cells(1.0))
   window = cutout.window(paper, offset, span)
   if not window.shares_rows_with(rows) { return none }
 

@@ -3,7 +3,7 @@
 // A ray is dimmed each time that it goes from one side of the surface to the other. Each stretch of
 // its way begins at the very height where the last one ended, so no rounding opens a crack.
 
-import ./curl { Block, Curl, Level }
+import ./curl { Block, Curl, Tier }
 import ./grid { Point, Side, Window }
 
 pub type Surface {
@@ -83,24 +83,24 @@ pub inline fn Surface.filter(
     height_mm: @height_at(within(entry, @curl.extent(0, x, y))),
   }
 
-  var level: Level = 0, above: Size = 0, is_bold = false
+  var tier: Tier = 0, above: Size = 0, is_bold = false
 
   // Each pass leaves a column or a row behind.
   for _ in 0..grid.width + grid.height {
-    invariant 0 <= x < grid.width and 0 <= y < grid.height and level <= @curl.top_level()
+    invariant 0 <= x < grid.width and 0 <= y < grid.height and tier <= @curl.top_tier()
 
-    level = @level_to_try(level, x, y, near, may_smooth, is_bold)
+    tier = @tier_to_try(tier, x, y, near, may_smooth, is_bold)
     loop {
-      decreases level
+      decreases tier
 
-      (block, cells) = (@curl.block(level, x, y), @curl.extent(level, x, y))
+      (block, cells) = (@curl.block(tier, x, y), @curl.extent(tier, x, y))
       (to_side, to_end) = (across.exit(cells.left, cells.right), down.exit(cells.top, cells.bottom))
       run_mm = greater(lesser(to_side, to_end), near.run_mm)
       exit = within(fan.place(run_mm), cells)
       far = Station { run_mm, height_mm: @height_at(exit) }
       if @is_dimmed_by(block) {
         sag_mm = block.curvature.sag_mm(fan.heading.times(run_mm - near.run_mm))
-        is_smooth = level == 0 or @is_plain(block, near, may_smooth)
+        is_smooth = tier == 0 or @is_plain(block, near, may_smooth)
         stretch = Stretch {
           near,
           far,
@@ -112,7 +112,7 @@ pub inline fn Surface.filter(
         is_met = above < slopes.size and not stretch.is_over(slopes[above])
         is_bold = not is_met
         if is_met and not is_smooth {
-          level -= 1
+          tier -= 1
           continue
         }
 
@@ -142,32 +142,32 @@ inline fn is_dark(lights: [F32]) -> Bool {
   lights.last() == 0.0 and lights.all(light => light == 0.0)
 }
 
-// The level of the largest plain block that has the cell (x, y), starting from the last one's.
+// The tier of the largest plain block that has the cell (x, y), starting from the last one's.
 // After a stretch that met no ray, it's worth being bold, and trying to pass a larger block however
 // rough.
-inline fn Surface.level_to_try(
+inline fn Surface.tier_to_try(
   self,
-  last: Level,
+  last: Tier,
   x: Size,
   y: Size,
   near: Station,
   may_smooth: Bool,
   is_bold: Bool,
-) -> Level {
-  proved require last <= @curl.top_level(), x < @curl.cells().width, y < @curl.cells().height
+) -> Tier {
+  proved require last <= @curl.top_tier(), x < @curl.cells().width, y < @curl.cells().height
 
-  claim result <= @curl.top_level()
+  claim result <= @curl.top_tier()
 
-  var level: Level = if is_bold { min(last + 1, @curl.top_level()) } else { last }
-  while not is_bold and level > 0 and not @is_plain(@curl.block(level, x, y), near, may_smooth) {
-    level -= 1
+  var tier: Tier = if is_bold { min(last + 1, @curl.top_tier()) } else { last }
+  while not is_bold and tier > 0 and not @is_plain(@curl.block(tier, x, y), near, may_smooth) {
+    tier -= 1
   }
 
-  while level < @curl.top_level() and @is_plain(@curl.block(level + 1, x, y), near, may_smooth) {
-    level += 1
+  while tier < @curl.top_tier() and @is_plain(@curl.block(tier + 1, x, y), near, may_smooth) {
+    tier += 1
   }
 
-  level
+  tier
 }
 
 // Its height above the paper, at a place that's on the shape or its rim.

@@ -11,7 +11,7 @@ import ./axis { index }
 
 // A place that's nudged by no more than a quarter of a step is still by the cell that it finds.
 proof fn corner_finds_cell(cutout: Cutout, paper: Grid, point: Point, nudge: Point) {
-  spec reach = cutout.in_cells(nearness_mm(paper) / 4.0)
+  spec reach = cutout.length_in_cells(nearness_mm(paper) / 4.0)
   spec place = cutout.locate(point)
   spec column = index(place.x + nudge.x)
   spec row = index(place.y + nudge.y)
@@ -40,7 +40,7 @@ pub proof fn clear_is_no_seam(cutout: Cutout, cutouts: [Cutout?], paper: Grid, x
 
   claim not is_in_seam(cutout, cutouts, paper, x, y)
 
-  spec reach = cutout.in_cells(nearness_mm(paper) / 4.0)
+  spec reach = cutout.length_in_cells(nearness_mm(paper) / 4.0)
   prove every nudge in corners(reach) { cutout.opacity_over(center, nudge) == 0 } by {
     corner_finds_cell(cutout, paper, center, nudge)
   }
@@ -54,7 +54,7 @@ proof fn cell_is_touched(cutout: Cutout, paper: Grid, point: Point, column: Int,
   claim is_touched(point, cutout, paper)
 
   spec cell = cutout.shape().cell_mm
-  spec reach = cutout.in_cells(nearness_mm(paper) / 4.0)
+  spec reach = cutout.length_in_cells(nearness_mm(paper) / 4.0)
   spec place = cutout.locate(point)
   locate_is_close(cutout, paper, point)
   axis.quarter_is_close(nearness_mm(paper), cell)
