@@ -2,8 +2,9 @@
 // measured in cells, as `Cutout.locate` does, and heights in millimeters above the paper.
 
 import ./curl { Curl, Tier }
+import ./floats { greater, lesser }
 import ./grid { Point, Window }
-import ./surface { Surface, greater, lesser }
+import ./surface { Surface }
 
 // Its middle starts at `start` and goes `slope` cells for each millimeter of height. Along each
 // axis, it starts `reach` each way from that middle, and widens by `spread` for each millimeter.

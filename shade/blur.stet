@@ -4,9 +4,9 @@
 // cells, as `Cutout.locate` does.
 
 import ./area_table { AreaTable }
+import ./floats { blend, greater, lesser }
 import ./grid { Point, Window }
 import ./rays { Bundle, Ray }
-import ./surface { greater, lesser }
 
 // The rays are counted in this many bins each way.
 const bins = 20
@@ -127,5 +127,3 @@ inline fn Blur.share_before(self, column: Border, row: Border) -> F32 {
     row.fraction,
   )
 }
-
-inline fn blend(from: F32, to: F32, fraction: F32) -> F32 { from + (to - from) * fraction }

@@ -53,7 +53,11 @@ inline fn Relief.corners(self, window: Window) -> Corners {
 
 // Blends the corners, at fractions of the way across and down.
 pub inline fn Corners.height_at(self, across: F64, down: F64) -> F64 {
-  blend(blend(@top_left, @top_right, across), blend(@bottom_left, @bottom_right, across), down)
+  blend_exactly(
+    blend_exactly(@top_left, @top_right, across),
+    blend_exactly(@bottom_left, @bottom_right, across),
+    down,
+  )
 }
 
 // How fast that blend rises there, across and down.
@@ -66,8 +70,9 @@ pub inline fn Corners.tilt_at(self, across: F64, down: F64) -> Point {
 
 inline fn Corners.twist(self) -> F64 { (@bottom_right - @bottom_left) - (@top_right - @top_left) }
 
-// This gives each end exactly, so the cells on both sides of a border agree about its height.
-inline fn blend(from: F64, to: F64, fraction: F64) -> F64 {
+// Unlike the quicker `floats.blend`, this gives each end exactly, so the cells on both sides of a
+// border agree about its height.
+inline fn blend_exactly(from: F64, to: F64, fraction: F64) -> F64 {
   from * (1.0 - fraction) + to * fraction
 }
 
@@ -293,7 +298,7 @@ fn bend(first: F64, middle: F64, last: F64, length: Size) -> F64 {
   if length < 2 { return 0.0 }
 
   (before, after) = (F64(length / 2), F64(length - length / 2))
-  (blend(first, last, before / F64(length)) - middle) / (before * after)
+  (blend_exactly(first, last, before / F64(length)) - middle) / (before * after)
 }
 
 // How a block differs from its smooth surface: the most that its height and its slope do, and how

@@ -62,10 +62,7 @@ pub inline fn Curled.reach_in_cells(self, reach_mm: F64) -> F64 {
 // The cells that may be over such a square.
 fn Curled.cells_over(self, center: Point, reach_mm: F64) -> Window {
   reach = @reach_in_cells(reach_mm)
-  Grid { ..@curl.cells(), pitch_mm: 1.0 }.window(@cutout.locate(center), Point {
-    x: reach,
-    y: reach,
-  })
+  @curl.cells().window_in_cells(@cutout.locate(center), Point { x: reach, y: reach })
 }
 
 // Whether a raised part that stops light may be over such a square, with the cutout coming lower

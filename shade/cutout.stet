@@ -237,7 +237,7 @@ pub fn Cutout.opacity_over(self, point: Point, nudge: Point) -> u8 {
 // The cells that touch the rectangle that extends `reach` cells each way from a place, unless there
 // are none, and whether all of it is within the rim. Beyond the rim it's clear.
 inline fn Cutout.cells_around(self, place: Point, reach: Point) -> (Window, Bool)? {
-  block = Grid { ..@cells, pitch_mm: 1.0 }.window(place, reach)
+  block = @cells.window_in_cells(place, reach)
   if block.is_empty() { return none }
 
   is_inside = reach.x <= place.x <= F64(@cells.width) - reach.x

@@ -2,8 +2,9 @@
 // over so small an area, and rays are far quicker to trace through a plane.
 
 import ./beam { Beam, Span }
-import ./grid { Grid, Point }
-import ./surface { Surface, greater, lesser }
+import ./floats { greater, lesser }
+import ./grid { Point }
+import ./surface { Surface }
 
 pub data Facet {
   // The top left and bottom right corners of the area that it fits.
@@ -29,7 +30,7 @@ pub inline fn Facet.fit(surface: Surface, beam: Beam, span: Span) -> Facet? {
   low = Point { x: greater(near.x, 0.0), y: greater(near.y, 0.0) }
   high = Point { x: lesser(far.x, F64(grid.width)), y: lesser(far.y, F64(grid.height)) }
   (middle, size) = (low.midway_to(high), high.minus(low))
-  cells = Grid { ..grid, pitch_mm: 1.0 }.window(middle, size.times(0.5))
+  cells = grid.window_in_cells(middle, size.times(0.5))
   if cells.left >= cells.right or cells.top >= cells.bottom or not (size.x > 0.0 and size.y > 0.0) {
     return none
   }

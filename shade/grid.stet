@@ -92,6 +92,12 @@ pub fn Grid.window(self, center: Point, reach: Point) -> Window {
   }
 }
 
+// The same, for a rectangle that's measured in cells. On a grid whose cells are 1 mm wide, cells
+// and millimeters are the same thing.
+pub inline fn Grid.window_in_cells(self, center: Point, reach: Point) -> Window {
+  Grid { ..self, pitch_mm: 1.0 }.window(center, reach)
+}
+
 // The whole rows `top..bottom` of a grid.
 pub data Band { grid: Grid, top: Size, bottom: Size } where top <= bottom <= grid.height
 

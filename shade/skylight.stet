@@ -3,6 +3,7 @@
 
 import ./curled { Curled }
 import ./cutout { Cutout }
+import ./floats { blend }
 import ./grid { Grid, Point, Window }
 import ./pixels { tile_at, tile_side }
 import ./rays { Bundle, Ray }
@@ -495,5 +496,3 @@ inline fn split(pixels: Size, steps: Steps) -> (Size, F32) {
 
   (pixels * steps / tile_side, F32(pixels * steps % tile_side) / F32(tile_side))
 }
-
-inline fn blend(from: F32, to: F32, fraction: F32) -> F32 { from + (to - from) * fraction }

@@ -4,6 +4,7 @@
 // its way begins at the very height where the last one ended, so no rounding opens a crack.
 
 import ./curl { Block, Curl, Tier }
+import ./floats { greater, lesser }
 import ./grid { Point, Side, Window }
 
 pub type Surface {
@@ -186,15 +187,6 @@ inline fn within(place: Point, cells: Window) -> Point {
     x: lesser(greater(place.x, F64(cells.left)), F64(cells.right)),
     y: lesser(greater(place.y, F64(cells.top)), F64(cells.bottom)),
   }
-}
-
-// These are quicker than `min` and `max`, which look for NaNs.
-pub inline fn lesser(a: F64, b: F64) -> F64 {
-  if a < b { a } else { b }
-}
-
-pub inline fn greater(a: F64, b: F64) -> F64 {
-  if a > b { a } else { b }
 }
 
 // How a fan goes through the columns, or through the rows.
