@@ -1,7 +1,8 @@
-// A summed-area table, which adds up a picture over any rectangle in constant time. That lets a
-// wide blur take the cells in blocks, and tells at once when a rectangle is wholly clear.
+// A summed-area table, which adds up a cutout's opacity over any rectangle in constant time. That
+// lets a wide blur take the cells in blocks, and tells at once when a rectangle is wholly clear.
 
 import ./grid { Grid, Side, Window }
+import ./opacity { opaque }
 
 type Sum = Int where 0 <= it <= 1 << 60
 
@@ -20,11 +21,11 @@ pub fn AreaTable.new(grid: Grid, cells: [u8]) -> AreaTable {
   stride = grid.width + 1
   var sums = List<Sum>.filled(stride * (grid.height + 1), 0)
   for y in 0..grid.height {
-    invariant every k, sum in sums { sum <= 255 * k }
+    invariant every k, sum in sums { sum <= opaque * k }
 
     var row_sum = 0
     for x in 0..grid.width {
-      invariant 0 <= row_sum <= 255 * x and every k, sum in sums { sum <= 255 * k }
+      invariant 0 <= row_sum <= opaque * x and every k, sum in sums { sum <= opaque * k }
 
       row_sum += cells[y * grid.width + x]
       sums[(y + 1) * stride + x + 1] = sums[y * stride + x + 1] + row_sum
@@ -34,7 +35,9 @@ pub fn AreaTable.new(grid: Grid, cells: [u8]) -> AreaTable {
   AreaTable { width: grid.width, height: grid.height, sums, even_sides: even_sides(grid, cells) }
 }
 
-// Sides stop growing at 255.
+// Sides stop growing at the most that a byte can hold.
+const max_even_side = 255
+
 fn even_sides(grid: Grid, cells: [u8]) -> List<u8> {
   require cells.size == grid.width * grid.height
 
@@ -45,7 +48,8 @@ fn even_sides(grid: Grid, cells: [u8]) -> List<u8> {
     for i in y * grid.width + 1..(y + 1) * grid.width {
       above = i - grid.width
       if cells[i] == cells[i - 1] and cells[i] == cells[above] and cells[i] == cells[above - 1] {
-        sides[i] = min(min(sides[i - 1], sides[above]), min(sides[above - 1], 254)) + 1
+        sides[i] =
+          min(min(sides[i - 1], sides[above]), min(sides[above - 1], max_even_side - 1)) + 1
       }
     }
   }

@@ -6,7 +6,7 @@
 import ./area_table { AreaTable }
 import ./floats { blend, greater, lesser }
 import ./grid { Point, Window }
-import ./rays { Bundle, Ray }
+import ./rays { Bundle, Ray, bundle_size }
 
 // The rays are counted in this many bins each way.
 const bins = 20
@@ -22,7 +22,7 @@ pub type Blur {
 // `place` says where a ray crosses the cutout, measured from the middle.
 pub inline fn Blur.new(reach: Point, rays: [Bundle], place: fn(Ray) -> Point) -> Blur {
   bins_per_cell = Point { x: F64(bins / 2) / reach.x, y: F64(bins / 2) / reach.y }
-  half_share = 0.5 / (16.0 * F32(rays.size))
+  half_share = 0.5 / (F32(bundle_size) * F32(rays.size))
   var shares = [[F32(0); bins + 1]; bins + 1]
   for bundle in rays {
     for ray in bundle {

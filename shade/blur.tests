@@ -2,10 +2,10 @@ import ./grid { Grid }
 
 // A ray to the middle of each bin, which makes an even rectangle.
 fn rectangle(reach: Point) -> Blur {
-  bundles = List.filled_by(bins * bins / 16, i => {
-    var bundle = [Ray { start: reach, slope: reach }; 16]
-    for k in 0..16 {
-      (x, y) = (F64((16 * i + k) % bins) + 0.5, F64((16 * i + k) / bins) + 0.5)
+  bundles = List.filled_by(bins * bins / bundle_size, i => {
+    var bundle = [Ray { start: reach, slope: reach }; bundle_size]
+    for k in 0..bundle_size {
+      (x, y) = (F64((bundle_size * i + k) % bins) + 0.5, F64((bundle_size * i + k) / bins) + 0.5)
       bundle[k].start = Point {
         x: reach.x * (2.0 * x / F64(bins) - 1.0),
         y: reach.y * (2.0 * y / F64(bins) - 1.0),

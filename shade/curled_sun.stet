@@ -6,7 +6,8 @@ import ./beam { Beam, Search, Span }
 import ./curled { Curled }
 import ./facet { Facet }
 import ./grid { Grid, Point, Window }
-import ./rays { Bundle, Ray }
+import ./opacity { dim_bundle, opaque }
+import ./rays { Bundle, Lights, Ray, bundle_size }
 import ./sunlight { aimed, sun_radius }
 import ./surface { Fan, Surface }
 
@@ -102,7 +103,7 @@ pub fn CurledShadow.add_to_row(self, edit hidden: [F64], first: Size, y: Int, al
   whole = @curled.surface(is_on_line: true)
   everything = Search.new(whole)
   var in_run = copy everything, in_pixel = copy everything
-  var spans = List<Span>(), lights = List<[F32; 16]>()
+  var spans = List<Span>(), lights = List<Lights>()
   for left in first..first + hidden.size by run_length {
     right = min(left + run_length, first + hidden.size)
     in_run.narrow(everything, @beam_from(left, right - 1, y), whole)
@@ -177,7 +178,7 @@ inline fn CurledShadow.crossing(self, beam: Beam, surface: Surface, first_guess:
 // to tell. `lights` is only room to work in.
 simd fn CurledShadow.traced_through_planes(
   self,
-  edit lights: List<[F32; 16]>,
+  edit lights: List<Lights>,
   rays: [Bundle],
   beam: Beam,
   surface: Surface,
@@ -187,10 +188,10 @@ simd fn CurledShadow.traced_through_planes(
   lights.clear()
   for span in spans {
     match @crossing(beam, surface, span) {
-      :even(255) => return 0.0
-      :even(opacity) => even_share *= 1.0 - F64(opacity) / 255.0
+      :even(opacity) if opacity == opaque => return 0.0
+      :even(opacity) => even_share *= 1.0 - F64(opacity) / F64(opaque)
       :smooth(plane) => {
-        lights.grow_to(rays.size, [F32(1); 16])
+        lights.grow_to(rays.size, [F32(1); bundle_size])
         for i, bundle in rays { @filter_bundle(edit lights[i], bundle, beam, surface, plane) }
       }
       :rough => is_rough = true
@@ -200,34 +201,36 @@ simd fn CurledShadow.traced_through_planes(
   if is_rough { return none }
   if lights.is_empty() { return even_share }
 
-  var totals = [F32(0); 16]
+  var totals = [F32(0); bundle_size]
   for bundle in lights {
-    for k in 0..16 { totals[k] += bundle[k] }
+    for k in 0..bundle_size { totals[k] += bundle[k] }
   }
 
-  even_share * F64(totals.sum()) / (16.0 * F64(lights.size))
+  even_share * F64(totals.sum()) / (F64(bundle_size) * F64(lights.size))
 }
 
 // Dims each ray by the cell where it crosses the surface near a plane. They're traced side by side.
 inline fn CurledShadow.filter_bundle(
   self,
-  edit lights: [F32; 16],
+  edit lights: Lights,
   rays: Bundle,
   beam: Beam,
   surface: Surface,
   plane: Plane,
 ) {
-  (width, height) = (F64(surface.curl.cells().width), F64(surface.curl.cells().height))
   (facet, heights) = (plane.facet, plane.heights)
-  var xs = [0.0; 16], ys = [0.0; 16], mms = [0.0; 16], gaps_mm = [0.0; 16]
+  var xs = [0.0; bundle_size]
+  var ys = [0.0; bundle_size]
+  var mms = [0.0; bundle_size]
+  var gaps_mm = [0.0; bundle_size]
   for round in 0..=plane.corrections {
     if round > 0 {
-      for k in 0..16 {
+      for k in 0..bundle_size {
         gaps_mm[k] = facet.gap_mm(surface, beam, Point { x: xs[k], y: ys[k] })
       }
     }
 
-    for k in 0..16 {
+    for k in 0..bundle_size {
       start = @curled.step_in_cells(rays[k].start.times(@paper.pitch_mm))
       slope = @curled.step_in_cells(rays[k].slope)
       mms[k] = (facet.base_mm + gaps_mm[k] + facet.tilt.dot(start)) / (1.0 - facet.tilt.dot(slope))
@@ -236,24 +239,9 @@ inline fn CurledShadow.filter_bundle(
     }
   }
 
-  var cells = [0.0; 16], opacities = [u8(0); 16], weights = [F32(0); 16]
-  for k in 0..16 {
-    place = Point { x: xs[k], y: ys[k] }
-    is_met = (heights.low_mm <= mms[k])
-      & (mms[k] <= heights.high_mm)
-      & (0.0 <= place.x)
-      & (place.x < width)
-      & (0.0 <= place.y)
-      & (place.y < height)
-    cells[k] = if is_met { place.y.floor() * width + place.x.floor() } else { 0.0 }
-    weights[k] = if is_met { 1.0 } else { 0.0 }
-  }
-
-  for k in 0..16 {
-    opacities[k] = surface.opacity[cells[k].to_int_clamped(0, surface.opacity.size - 1)]
-  }
-
-  for k in 0..16 { lights[k] *= 1.0 - weights[k] * F32(opacities[k]) / 255.0 }
+  dim_bundle(edit lights, surface.curl.cells(), surface.opacity, k => {
+    (Point { x: xs[k], y: ys[k] }, (heights.low_mm <= mms[k]) & (mms[k] <= heights.high_mm))
+  })
 }
 
 // The same fraction, for any surface and the pixel around `center`. The rays can only be dimmed
@@ -283,5 +271,5 @@ simd fn CurledShadow.traced(
     }
   }
 
-  total / (16.0 * F64(rays.size))
+  total / (F64(bundle_size) * F64(rays.size))
 }

@@ -7,9 +7,8 @@ import ./area_table { AreaTable }
 import ./blur { Blur }
 import ./curl { Curl }
 import ./grid { Grid, Point, Window, max_length_mm }
-import ./rays { Bundle, Ray }
-
-pub const opaque = 255
+import ./opacity { clearness, dim_bundle, opaque }
+import ./rays { Bundle, Lights, Ray }
 
 // In a shape that's far larger, rounding can put a pixel's center on the wrong side of a border.
 const max_side_mm = 1e7
@@ -281,8 +280,6 @@ pub fn Cutout.contrast(self, point: Point, reach: Point) -> F64 {
   (F64(most) - F64(least)) / F64(opaque)
 }
 
-const clearness = List.filled_by(opaque + 1, opacity => F32(opaque - opacity) / F32(opaque))
-
 // The fraction of a ray's light that gets through a place, which is measured as `locate` does.
 inline fn Cutout.passes(self, place: Point) -> F32 {
   x = place.x.floor().to_int(0, @cells.width - 1) else return 1.0
@@ -295,32 +292,18 @@ pub fn Cutout.stops(self, ray: Ray, center: Point, pixel_mm: F64) -> Bool {
   @passes(@locate(center.plus(ray.offset(pixel_mm, @lift_mm())))) == 0.0
 }
 
-// Dims the light of each ray from the pixel around `center`. It does what `passes` would, but side
-// by side and with no branches, which is twice as fast.
+// Dims the light of each ray from the pixel around `center`.
 pub inline fn Cutout.filter_bundle(
   self,
-  edit lights: [F32; 16],
+  edit lights: Lights,
   rays: Bundle,
   center: Point,
   pixel_mm: F64,
 ) {
   (above, pixel, lift) = (@locate(center), @length_in_cells(pixel_mm), @length_in_cells(@lift_mm()))
-  (width, height) = (F64(@cells.width), F64(@cells.height))
-  var cells = [0.0; 16], opacities = [u8(0); 16], weights = [F32(0); 16]
-  for k in 0..16 {
-    place = above.plus(@placement.to_own_axes(rays[k].offset(pixel, lift)))
-    is_inside = (0.0 <= place.x) & (place.x < width) & (0.0 <= place.y) & (place.y < height)
-    cells[k] = if is_inside { place.y.floor() * width + place.x.floor() } else { 0.0 }
-    weights[k] = if is_inside { 1.0 } else { 0.0 }
-  }
-
-  for k in 0..16 {
-    opacities[k] = @opacity[cells[k].to_int_clamped(0, @opacity.size - 1)]
-  }
-
-  for k in 0..16 {
-    lights[k] *= 1.0 - weights[k] * F32(opacities[k]) / F32(opaque)
-  }
+  dim_bundle(edit lights, @cells, @opacity, k => {
+    (above.plus(@placement.to_own_axes(rays[k].offset(pixel, lift))), true)
+  })
 }
 
 // Dims parallel rays, which cross the cutout's plane `offset` from the centers of a grid's cells.

@@ -7,8 +7,12 @@ import ./grid { Point }
 // the side for each unit of height.
 pub data Ray { start: Point, slope: Point }
 
-// As many rays as are traced side by side.
-pub type Bundle = [Ray; 16]
+// This many rays are traced side by side.
+pub const bundle_size = 16
+pub type Bundle = [Ray; bundle_size]
+
+// The fraction of its light that each of them still has.
+pub type Lights = [F32; bundle_size]
 
 // How far from the pixel's center the ray is at some height, in the same units as the arguments.
 pub inline fn Ray.offset(self, pixel_width: F64, height: F64) -> Point {
@@ -58,9 +62,9 @@ pub fn spread_in_fans(count: Size, jitter: F64) -> List<Bundle> {
       y: around_zero((141.0 * n + 0.5) * turn),
     }
 
-    var bundle = [Ray { start: jittered(even, i, jitter), slope: even }; 16]
-    for k in 0..16 {
-      radius = ((F64(k) + shift) / 16.0).sqrt()
+    var bundle = [Ray { start: jittered(even, i, jitter), slope: even }; bundle_size]
+    for k in 0..bundle_size {
+      radius = ((F64(k) + shift) / F64(bundle_size)).sqrt()
       bundle[k].slope = Point { x: radius * angle.cos(), y: radius * angle.sin() }
     }
 

@@ -7,9 +7,10 @@
 
 part proofs/seams
 
-import ./cutout { Cutout, nearness_mm, opaque }
+import ./cutout { Cutout, nearness_mm }
 import ./geometry
 import ./grid { Band, Grid, Point, Window }
+import ./opacity { opaque }
 
 // Whether opaque parts of flat cutouts leave no gap within 0.0000004 mm each way of a point.
 pub spec fn is_sealed(cutouts: [Cutout?], paper: Grid, center: Point) -> Bool {

@@ -6,8 +6,9 @@ import ../light/exposure { View }
 import ../light/sun { Sun }
 import ../units { Fraction }
 import ./curled { Curled }
-import ./cutout { Cutout, opaque }
+import ./cutout { Cutout }
 import ./grid { Band, Grid, Point, Window }
+import ./opacity { opaque }
 import ./pixels { Pixels, tile_side }
 import ./seams { Neighbors, is_in_seam }
 import ./skylight { Strip, hidden_at }

@@ -6,7 +6,7 @@ import ./cutout { Cutout }
 import ./floats { blend }
 import ./grid { Grid, Point, Window }
 import ./pixels { tile_at, tile_side }
-import ./rays { Bundle, Ray }
+import ./rays { Bundle, Lights, Ray, bundle_size }
 import ./surface { Fan }
 
 // No ray is more slanted than this. The 0.25% of the light from lower down is shared among them.
@@ -29,7 +29,7 @@ const most_rays = sky_rays(4096)
 fn sky_fans(count: Size, jitter: F64) -> List<Bundle> {
   var fans = rays.spread_in_fans(count, jitter)
   for edit fan in fans {
-    for k in 0..16 { fan[k] = toward_sky(fan[k]) }
+    for k in 0..bundle_size { fan[k] = toward_sky(fan[k]) }
   }
 
   fans
@@ -424,7 +424,7 @@ simd fn trace_fans(
 
   sights = sights_of(level, samples, corner)
   leaves = curled.map(leaf => CurledSight.new(leaf, samples, spare, corner, paper))
-  var past_curls = List.filled(samples.width * samples.height, [F32(1); 16])
+  var past_curls = List.filled(samples.width * samples.height, [F32(1); bundle_size])
   var lights = List.filled(past_curls.size, F32(1)), hidden = List.filled(past_curls.size, F32(0))
   var tallies = List.filled(past_curls.size, Tally {})
   for fan in fans {
@@ -435,7 +435,9 @@ simd fn trace_fans(
       for i in 0..lights.size { hidden[i] += 1.0 - lights[i] }
     }
 
-    for i in 0..lights.size { tallies[i].add(replace(edit hidden[i], 0.0) / 16.0) }
+    for i in 0..lights.size {
+      tallies[i].add(replace(edit hidden[i], 0.0) / F32(bundle_size))
+    }
   }
 
   tallies
@@ -464,19 +466,22 @@ fn CurledSight.new(
 // Dims a fan of rays from each sample.
 simd fn CurledSight.filter_fan(
   self,
-  edit lights: [[F32; 16]],
+  edit lights: [Lights],
   rays: Bundle,
   samples: Grid,
   corner: Point,
 ) {
   require lights.size == samples.width * samples.height, @is_on_line.size == lights.size
 
-  var slopes = [0.0; 16]
-  for k in 0..16 { slopes[k] = rays[k].slope.length() }
-  (way, toward) = (rays[15].slope.times(1.0 / slopes[15]), @sight.toward)
+  var slopes = [0.0; bundle_size]
+  for k in 0..bundle_size { slopes[k] = rays[k].slope.length() }
+  (way, toward) = (rays[bundle_size - 1].slope.times(1.0 / slopes[bundle_size - 1]), @sight.toward)
   (behind_mm, aside_mm) =
     (-way.x * toward.x - way.y * toward.y, way.x * toward.y - way.y * toward.x)
-  if @sight.least_slope > slopes[15] or max(behind_mm, aside_mm.abs()) > @sight.radius_mm { return }
+  if @sight.least_slope > slopes[bundle_size - 1]
+      or max(behind_mm, aside_mm.abs()) > @sight.radius_mm {
+    return
+  }
 
   (origin, heading) =
     (corner.plus(rays[0].start.times(samples.pitch_mm)), @curled.step_in_cells(way))

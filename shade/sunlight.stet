@@ -11,7 +11,7 @@ import ./curled_sun { CurledShadow, SunRays }
 import ./cutout { Cutout }
 import ./grid { Grid, Point, Window }
 import ./pixels { tile_at, tile_side }
-import ./rays { Bundle, Ray }
+import ./rays { Bundle, Ray, bundle_size }
 
 // The angle from the center of the sun's disc to its rim, in radians.
 pub const sun_radius = 0.00465
@@ -76,10 +76,10 @@ pub fn SunShadows.new(cutouts: [Cutout?], aim: Aim, paper: Grid, strip: Size) ->
 pub fn aimed(in_disc: [Ray], sun: Sun) -> List<Bundle> {
   (slope, radius) = (Point { x: sun.x / sun.z, y: sun.y / sun.z }, sun_radius / sun.z)
   stretch = slope.times(1.0 / (1.0 + sun.z))
-  List.filled_by(in_disc.size / 16, i => {
-    var bundle = [in_disc[16 * i]; 16]
-    for k in 0..16 {
-      ray = in_disc[16 * i + k]
+  List.filled_by(in_disc.size / bundle_size, i => {
+    var bundle = [in_disc[bundle_size * i]; bundle_size]
+    for k in 0..bundle_size {
+      ray = in_disc[bundle_size * i + k]
       in_ellipse = ray.slope.plus(stretch.times(ray.slope.x * sun.x + ray.slope.y * sun.y))
       bundle[k] = Ray { ..ray, slope: slope.plus(in_ellipse.times(radius)) }
     }
@@ -194,17 +194,17 @@ fn SunShadows.passed_where_edges_meet(self, near: [read Shadow], center: Point) 
 }
 
 simd fn traced(bundles: [Bundle], shadows: [read Shadow], center: Point, paper: Grid) -> F64 {
-  var totals = [F32(0); 16]
+  var totals = [F32(0); bundle_size]
   for bundle in bundles {
-    var lights = [F32(1); 16]
+    var lights = [F32(1); bundle_size]
     for shadow in shadows {
       shadow.cutout.filter_bundle(edit lights, bundle, center, paper.pitch_mm)
     }
 
-    for k in 0..16 { totals[k] += lights[k] }
+    for k in 0..bundle_size { totals[k] += lights[k] }
   }
 
-  F64(totals.sum()) / (16.0 * F64(bundles.size))
+  F64(totals.sum()) / (F64(bundle_size) * F64(bundles.size))
 }
 
 // Seen from a pixel, the sun's disc covers an ellipse of the cutout, which a slanting sun

@@ -6,6 +6,7 @@
 import ./curl { Block, Curl, Tier }
 import ./floats { greater, lesser }
 import ./grid { Point, Side, Window }
+import ./opacity { clearness }
 
 pub type Surface {
   pub readonly curl: read Curl,
@@ -31,8 +32,6 @@ pub inline fn Surface.opacity_of(self, x: Size, y: Size) -> u8 {
 
   @opacity[y * @curl.cells().width + x]
 }
-
-const clearness = List.filled_by(256, opacity => F32(255 - opacity) / 255.0)
 
 // The fraction of a ray's light that gets through the window's cell that's nearest to a place.
 inline fn Surface.passes(self, place: Point, cells: Window) -> F32 {
