@@ -8,7 +8,7 @@ import ./facet { Facet }
 import ./grid { Grid, Point, Window }
 import ./opacity { dim_bundle, opaque }
 import ./rays { Bundle, Lights, Ray, bundle_size }
-import ./sunlight { aimed, sun_radius }
+import ./sun_disc { Ellipse, aimed }
 import ./surface { Fan, Surface }
 
 // A plane stands in for the surface only if that moves its shadow by less than this fraction of the
@@ -43,7 +43,7 @@ pub fn SunRays.new(sun: Sun) -> SunRays {
 // a low sun's ellipse, lets one past an edge that hides the whole sun.
 fn aimed_within(in_disc: [Ray], sun: Sun) -> List<Bundle> {
   inside = 1.0 - 2.0 * max_shift
-  in_ellipse = max(inside - sun_radius / sun.z, 0.0)
+  in_ellipse = max(inside - Ellipse.new(sun, height_mm: 1.0).radius_mm, 0.0)
   aimed(
     in_disc.map(ray => Ray { start: ray.start.times(inside), slope: ray.slope.times(in_ellipse) }),
     sun,
@@ -63,14 +63,12 @@ pub type CurledShadow {
 }
 
 pub fn CurledShadow.new(curled: Curled, sun: Sun, paper: Grid) -> CurledShadow {
-  cutout = curled.cutout
-  (slope, radius) = (Point { x: sun.x / sun.z, y: sun.y / sun.z }, sun_radius / sun.z)
-  own_slope = cutout.placement.to_own_axes(slope)
-  spread = Point { x: own_slope.x.hypot(1.0), y: own_slope.y.hypot(1.0) }.times(radius)
+  (cutout, per_mm) = (curled.cutout, Ellipse.new(sun, height_mm: 1.0))
+  (slope, spread) = (per_mm.slope, per_mm.reach(cutout.placement))
   (middle_mm, half_mm) =
     ((cutout.top_mm() + cutout.lift_mm()) / 2.0, (cutout.top_mm() - cutout.lift_mm()) / 2.0)
-  margin = Point { x: own_slope.x.abs(), y: own_slope.y.abs() }.times(half_mm)
-    .plus(spread.times(cutout.top_mm()))
+  margin =
+    cutout.placement.to_own_axes(slope).abs().times(half_mm).plus(spread.times(cutout.top_mm()))
   half_pixel = curled.reach_in_cells(paper.pitch_mm / 2.0)
   beam = Beam {
     start: Point { x: 0.0, y: 0.0 },
@@ -84,8 +82,8 @@ pub fn CurledShadow.new(curled: Curled, sun: Sun, paper: Grid) -> CurledShadow {
     paper,
     window: cutout.window(paper, slope.times(middle_mm), margin),
     beam,
-    drift: slope.length() + radius,
-    softening: 2.0 * radius / sun.z,
+    drift: slope.length() + per_mm.radius_mm,
+    softening: 2.0 * per_mm.radius_mm / sun.z,
   }
 }
 

@@ -11,10 +11,8 @@ import ./curled_sun { CurledShadow, SunRays }
 import ./cutout { Cutout }
 import ./grid { Grid, Point, Window }
 import ./pixels { tile_at, tile_side }
-import ./rays { Bundle, Ray, bundle_size }
-
-// The angle from the center of the sun's disc to its rim, in radians.
-pub const sun_radius = 0.00465
+import ./rays { Bundle, bundle_size }
+import ./sun_disc { Ellipse, aimed }
 
 // The rays from any pixel to the sun, while it's in one place above the horizon.
 pub type Aim {
@@ -70,22 +68,6 @@ pub fn SunShadows.new(cutouts: [Cutout?], aim: Aim, paper: Grid, strip: Size) ->
 
   shadows.sort_by(shadow => (shadow.cutout.lift_mm(), shadow.window.left))
   SunShadows { paper, aim, shadows, curled }
-}
-
-// Turns rays to points of the unit disc into rays to the same points of the sun.
-pub fn aimed(in_disc: [Ray], sun: Sun) -> List<Bundle> {
-  (slope, radius) = (Point { x: sun.x / sun.z, y: sun.y / sun.z }, sun_radius / sun.z)
-  stretch = slope.times(1.0 / (1.0 + sun.z))
-  List.filled_by(in_disc.size / bundle_size, i => {
-    var bundle = [in_disc[bundle_size * i]; bundle_size]
-    for k in 0..bundle_size {
-      ray = in_disc[bundle_size * i + k]
-      in_ellipse = ray.slope.plus(stretch.times(ray.slope.x * sun.x + ray.slope.y * sun.y))
-      bundle[k] = Ray { ..ray, slope: slope.plus(in_ellipse.times(radius)) }
-    }
-
-    bundle
-  })
 }
 
 // The fraction of the sun that's hidden from each pixel of the row `y` that's in one of the strip's
@@ -207,8 +189,7 @@ simd fn traced(bundles: [Bundle], shadows: [read Shadow], center: Point, paper: 
   F64(totals.sum()) / (F64(bundle_size) * F64(bundles.size))
 }
 
-// Seen from a pixel, the sun's disc covers an ellipse of the cutout, which a slanting sun
-// stretches.
+// A level cutout's shadow. Seen from a pixel, the sun's disc covers an ellipse of the cutout.
 type Shadow {
   cutout: read Cutout,
   // The pixels that may be shaded.
@@ -222,18 +203,12 @@ type Shadow {
 
 // Returns none if the shadow misses these rows of the paper.
 simd fn Shadow.on(rows: Window, cutout: Cutout, aim: Aim, paper: Grid) -> Shadow? {
-  (sun, lift) = (aim.sun, cutout.lift_mm())
-  slope = Point { x: sun.x / sun.z, y: sun.y / sun.z }
-  own_slope = cutout.placement.to_own_axes(slope)
-  radius = lift * sun_radius / sun.z
+  lift = cutout.lift_mm()
+  ellipse = Ellipse.new(aim.sun, lift)
   side = cutout.placement.to_own_axes(Point { x: paper.pitch_mm, y: 0.0 })
   half_pixel = (side.x.abs() + side.y.abs()) / 2.0
-  span = Point {
-    x: radius * own_slope.x.hypot(1.0) + half_pixel,
-    y: radius * own_slope.y.hypot(1.0) + half_pixel,
-  }
-
-  (offset, cells_per_mm) = (slope.times(lift), cutout.length_in_cells(1.0))
+  span = ellipse.reach(cutout.placement).plus(Point { x: half_pixel, y: half_pixel })
+  (offset, cells_per_mm) = (ellipse.slope.times(lift), cutout.length_in_cells(1.0))
   window = cutout.window(paper, offset, span)
   if not window.shares_rows_with(rows) { return none }
 
