@@ -7,40 +7,10 @@ import ./floats { blend }
 import ./grid { Grid, Point, Window }
 import ./pixels { tile_at, tile_side }
 import ./rays { Bundle, Lights, Ray, bundle_size }
+import ./skylight/canopy { Canopy }
+import ./skylight/directions { fan_sets, few_rays, max_slope, more_rays, most_rays }
+import ./skylight/spacing { Steps, step_mm, steps_for }
 import ./surface { Fan }
-
-// No ray is more slanted than this. The 0.25% of the light from lower down is shared among them.
-const max_slope = 20.0
-
-// Rays that each bring the same light to level paper, from the steepest to the most slanted.
-fn sky_rays(count: Size) -> List<Ray> { rays.spread(count).map(toward_sky) }
-
-fn toward_sky(in_disc: Ray) -> Ray {
-  max_sine = max_slope / (1.0 + max_slope * max_slope).sqrt()
-  sideways = in_disc.slope.times(max_sine)
-  Ray { ..in_disc, slope: sideways.times(1.0 / (1.0 - sideways.squared()).sqrt()) }
-}
-
-const few_rays = sky_rays(1024)
-const more_rays = sky_rays(2048)
-const most_rays = sky_rays(4096)
-
-// Rays that lean the same way can share one walk along a curled cutout.
-fn sky_fans(count: Size, jitter: F64) -> List<Bundle> {
-  var fans = rays.spread_in_fans(count, jitter)
-  for edit fan in fans {
-    for k in 0..bundle_size { fan[k] = toward_sky(fan[k]) }
-  }
-
-  fans
-}
-
-// Each set is four times the last, which halves the error.
-const fan_sets: [List<Bundle>; 3] = [
-  sky_fans(128, jitter: 0.0),
-  sky_fans(512, jitter: 0.04),
-  sky_fans(2048, jitter: 0.04),
-]
 
 // The more cells that a sample sees, the more rays it takes to average them. These kept the
 // standard error under 1% on random, checkered and striped meshes of every fineness.
@@ -86,7 +56,7 @@ pub fn Strip.hidden_in_tile(self, column: Size) -> List<F32> {
     if window.left < tile.right and tile.left < window.right { in_sight.push(cutout) }
   }
 
-  if in_sight.is_empty() { [] } else { trace_tile(tile, in_sight, @paper) }
+  if in_sight.is_empty() { [] } else { trace_tile(tile, Canopy.new(in_sight, @paper)) }
 }
 
 // Picks the paper's pixel (x, y) out of its tile.
@@ -94,22 +64,16 @@ pub inline fn hidden_at(tile: [F32], x: Size, y: Size) -> F64 {
   F64(tile.get(y % tile_side * tile_side + x % tile_side) else 0.0)
 }
 
-// The skylight changes slowly, so it's only traced at this many steps across a tile, and is blended
-// in between.
-type Steps = Int where 1 <= it <= tile_side
-const step_counts: [Steps; 14] = [1, 2, 3, 4, 6, 8, 10, 12, 15, 18, 22, 27, 33, 40]
-
-fn step_mm(steps: Steps, paper: Grid) -> F64 { F64(tile_side) / F64(steps) * paper.pitch_mm }
-
 // Samples cost far more near a curled cutout, and the need for them falls quickly as it rises. So a
-// tile that needs many is traced in parts.
+// tile that needs at least this many steps is traced in parts, which are each this many pixels
+// wide.
+const min_divided_steps = 15
 const part_side = 16
 
-fn trace_tile(tile: Window, cutouts: [read Cutout], paper: Grid) -> List<F32> {
+fn trace_tile(tile: Window, canopy: Canopy) -> List<F32> {
   require fits_tile(tile)
 
-  (level, curled) = (cutouts.filter(cutout => cutout.is_level()), cutouts.filter_map(Curled.of))
-  is_divided = not curled.is_empty() and steps_for(tile, level, curled, paper) >= 15
+  is_divided = canopy.has_curls() and steps_for(tile, canopy) >= min_divided_steps
   side = if is_divided { part_side } else { tile_side }
   var pixels = List.filled(tile_side * tile_side, F32(0))
   for top in tile.top..tile.bottom by side {
@@ -121,14 +85,13 @@ fn trace_tile(tile: Window, cutouts: [read Cutout], paper: Grid) -> List<F32> {
         bottom: min(top + side, tile.bottom),
       }
 
-      samples = Samples.trace(part, steps_for(part, level, curled, paper), level, curled, paper)
+      samples = Samples.trace(part, steps_for(part, canopy), canopy)
       samples.blend_into(edit pixels, tile)
-      if curled.is_empty() or samples.steps == tile_side { continue }
+      if not canopy.has_curls() or samples.steps == tile_side { continue }
 
       // Folds that aim at one spot light it far more than its neighbors, however high they are.
       for kink in samples.kinks() {
-        Samples.trace(kink, min(3 * samples.steps, tile_side), level, curled, paper)
-          .blend_into(edit pixels, tile)
+        Samples.trace(kink, min(3 * samples.steps, tile_side), canopy).blend_into(edit pixels, tile)
       }
     }
   }
@@ -154,30 +117,24 @@ inline fn samples_along(pixels: Size, steps: Steps) -> Size {
   max(pixels - 1, 0) * steps / tile_side + 2
 }
 
-fn Samples.trace(
-  part: Window,
-  steps: Steps,
-  level: [read Cutout],
-  curled: [Curled],
-  paper: Grid,
-) -> Samples {
+fn Samples.trace(part: Window, steps: Steps, canopy: Canopy) -> Samples {
   require fits_tile(part)
 
   claim result.part == part
 
   // It takes three in a line to show a kink.
-  fewest = if curled.is_empty() or steps == tile_side { 2 } else { 3 }
+  fewest = if not canopy.has_curls() or steps == tile_side { 2 } else { 3 }
   grid = Grid {
     width: max(samples_along(part.right - part.left, steps), fewest),
     height: max(samples_along(part.bottom - part.top, steps), fewest),
-    pitch_mm: step_mm(steps, paper),
+    pitch_mm: step_mm(steps, canopy.paper),
   }
 
-  corner = paper.center(part.left, part.top).minus(grid.center(0, 0))
-  hidden = if curled.is_empty() {
-    trace(grid, corner, level)
+  corner = canopy.paper.center(part.left, part.top).minus(grid.center(0, 0))
+  hidden = if canopy.has_curls() {
+    trace_curled(grid, corner, canopy)
   } else {
-    trace_curled(grid, corner, level, curled, paper)
+    trace(grid, corner, canopy.level)
   }
 
   Samples { part, steps, grid, hidden }
@@ -244,46 +201,6 @@ fn Samples.has_kink(self, i: Size, j: Size) -> Bool {
       and (@at(i, j - 1) - 2.0 * @at(i, j) + @at(i, j + 1)).abs() > max_kink)
 }
 
-// A fold in a curled cutout can come into view abruptly, so every part of one counts as an edge.
-const samples_per_distance = 6.0
-
-// A cutout's shadow changes little over a quarter of its lift, or where it has no edge near. Edges
-// at different heights can close a gap between them abruptly, so they need twice the samples.
-fn steps_for(tile: Window, cutouts: [read Cutout], curled: [Curled], paper: Grid) -> Steps {
-  edge_lifts = cutouts.filter_map(cutout => {
-    if has_edge_near(tile, cutout, 2.0 * cutout.lift_mm(), paper) { cutout.lift_mm() } else { none }
-  })
-
-  at_one_height = if curled.is_empty() { 4.0 } else { samples_per_distance }
-  samples_per_lift = if edge_lifts.min() == edge_lifts.max() { at_one_height } else { 8.0 }
-  for steps in step_counts {
-    mm = step_mm(steps, paper)
-    is_smooth = cutouts.all(cutout => {
-      mm * samples_per_lift <= cutout.lift_mm() or not has_edge_near(tile, cutout, 2.0 * mm, paper)
-    })
-
-    if is_smooth and not curled.any(leaf => is_near(tile, leaf, mm * samples_per_distance, paper)) {
-      return steps
-    }
-  }
-
-  tile_side
-}
-
-// Whether the cutout's opacity may change anywhere within `margin_mm` of the tile.
-fn has_edge_near(tile: Window, cutout: Cutout, margin_mm: F64, paper: Grid) -> Bool {
-  (first, last) = (paper.center(tile.left, tile.top), paper.center(tile.right, tile.bottom))
-  mm = last.minus(first).length() / 2.0 + margin_mm
-  cutout.contrast(first.midway_to(last), Point { x: mm, y: mm }) > 0.0
-}
-
-// Whether a raised part of a curled cutout may be within `margin_mm` of the tile.
-fn is_near(tile: Window, curled: Curled, margin_mm: F64, paper: Grid) -> Bool {
-  (first, last) = (paper.center(tile.left, tile.top), paper.center(tile.right, tile.bottom))
-  reach_mm = max(last.x - first.x, last.y - first.y) / 2.0 + margin_mm
-  curled.is_low_over(first.midway_to(last), reach_mm, margin_mm)
-}
-
 // A cutout as some samples see it. A ray from any of them misses it, unless the same ray from their
 // middle comes within `radius_mm` of the place that's `toward` from there. That takes
 // `least_slope`.
@@ -339,9 +256,12 @@ simd fn trace(samples: Grid, corner: Point, cutouts: [read Cutout]) -> List<F32>
   hidden.map(total => total / F32(all_rays.size))
 }
 
-// It takes more fans to average a pattern that's finer than a pixel.
+// It takes more fans to average a pattern that's finer than a pixel. Cells that are about the size
+// of the pixels still count as coarse.
+const max_coarse_cells_per_pixel = 1.25
+
 fn has_coarse_cells(cutout: Cutout, paper: Grid) -> Bool {
-  cutout.length_in_cells(paper.pitch_mm) <= 1.25
+  cutout.length_in_cells(paper.pitch_mm) <= max_coarse_cells_per_pixel
 }
 
 // A sample whose standard error seems to be over this is traced again.
@@ -349,32 +269,24 @@ const max_doubt = 0.01
 
 // The same, where some of the cutouts are curled. Under the hub of a daisy, a fan's rays all meet
 // one petal or all miss it, so they tell no more than one ray would, and it takes more fans.
-fn trace_curled(
-  samples: Grid,
-  corner: Point,
-  level: [read Cutout],
-  curled: [Curled],
-  paper: Grid,
-) -> List<F32> {
+fn trace_curled(samples: Grid, corner: Point, canopy: Canopy) -> List<F32> {
   claim result.size == samples.width * samples.height
 
-  is_coarse = level.all(cutout => has_coarse_cells(cutout, paper))
-    and curled.all(leaf => has_coarse_cells(leaf.cutout, paper))
+  is_coarse = canopy.level.all(cutout => has_coarse_cells(cutout, canopy.paper))
+    and canopy.curled.all(leaf => has_coarse_cells(leaf.cutout, canopy.paper))
   first = if is_coarse { 0 } else { 1 }
 
   // If each pixel has a sample, nothing is blended in from the last column and row.
-  spare: u8 = if samples.pitch_mm == paper.pitch_mm { 1 } else { 0 }
-  tallies = trace_fans(fan_sets[first], samples, spare, corner, level, curled, paper)
+  spare: u8 = if samples.pitch_mm == canopy.paper.pitch_mm { 1 } else { 0 }
+  tallies = trace_fans(fan_sets[first], samples, spare, corner, canopy)
   List.filled_by(tallies.size, i => {
     center = corner.plus(samples.center(i % samples.width, i / samples.width))
     alone = Grid { ..samples, width: 1, height: 1 }
     var tally = tallies[i]
     for fans in fan_sets[first + 1..] {
-      if tally.doubt() <= max_doubt or is_under_low_edge(center, samples.pitch_mm, level, curled) {
-        break
-      }
+      if tally.doubt() <= max_doubt or is_under_low_edge(center, samples.pitch_mm, canopy) { break }
 
-      tally = trace_fans(fans, alone, 0, center.minus(alone.center(0, 0)), level, curled, paper)[0]
+      tally = trace_fans(fans, alone, 0, center.minus(alone.center(0, 0)), canopy)[0]
     }
 
     tally.hidden()
@@ -383,15 +295,10 @@ fn trace_curled(
 
 // Under an edge that's close to the paper, fans differ by where they start, which is no sign of an
 // error, since their starts are spread evenly.
-fn is_under_low_edge(
-  center: Point,
-  sample_mm: F64,
-  level: [read Cutout],
-  curled: [Curled],
-) -> Bool {
+fn is_under_low_edge(center: Point, sample_mm: F64, canopy: Canopy) -> Bool {
   (reach, low_mm) = (Point { x: sample_mm, y: sample_mm }.times(1.5), 2.0 * sample_mm)
-  level.any(cutout => cutout.lift_mm() < low_mm and cutout.contrast(center, reach) > 0.0)
-    or curled.any(leaf => {
+  canopy.level.any(cutout => cutout.lift_mm() < low_mm and cutout.contrast(center, reach) > 0.0)
+    or canopy.curled.any(leaf => {
       leaf.is_low_over(center, reach.x, low_mm) and leaf.cutout.contrast(center, reach) > 0.0
     })
 }
@@ -416,14 +323,12 @@ simd fn trace_fans(
   samples: Grid,
   spare: u8,
   corner: Point,
-  level: [read Cutout],
-  curled: [Curled],
-  paper: Grid,
+  canopy: Canopy,
 ) -> List<Tally> {
   claim result.size == samples.width * samples.height
 
-  sights = sights_of(level, samples, corner)
-  leaves = curled.map(leaf => CurledSight.new(leaf, samples, spare, corner, paper))
+  sights = sights_of(canopy.level, samples, corner)
+  leaves = canopy.curled.map(leaf => CurledSight.new(leaf, samples, spare, corner, canopy.paper))
   var past_curls = List.filled(samples.width * samples.height, [F32(1); bundle_size])
   var lights = List.filled(past_curls.size, F32(1)), hidden = List.filled(past_curls.size, F32(0))
   var tallies = List.filled(past_curls.size, Tally {})

@@ -1,5 +1,6 @@
 import math { tau }
 import ./cutout { Pose, Shape }
+import ./skylight/directions { sky_rays }
 
 // The fraction of the sky that's hidden from each pixel, row by row.
 type HiddenSky { width: Size, fractions: List<F64> }
