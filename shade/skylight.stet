@@ -1,24 +1,16 @@
 // How much of an evenly bright sky the raised cutouts hide from each pixel. Rays are traced through
 // all of them at once, since each can only hide what the others leave.
 
-import ./curled { Curled }
 import ./cutout { Cutout }
 import ./floats { blend }
 import ./grid { Grid, Point, Window }
 import ./pixels { tile_at, tile_side }
-import ./rays { Bundle, Lights, Ray, bundle_size }
 import ./skylight/canopy { Canopy }
-import ./skylight/directions { fan_sets, few_rays, max_slope, more_rays, most_rays }
+import ./skylight/directions { max_slope }
+import ./skylight/fans
+import ./skylight/lattice { Lattice }
+import ./skylight/single_rays
 import ./skylight/spacing { Steps, step_mm, steps_for }
-import ./surface { Fan }
-
-// The more cells that a sample sees, the more rays it takes to average them. These kept the
-// standard error under 1% on random, checkered and striped meshes of every fineness.
-fn rays_for(cutouts: [read Cutout], samples: Grid) -> [Ray] {
-  cells = cutouts.map(cutout => cutout.length_in_cells(3.0 * cutout.lift_mm() + samples.pitch_mm))
-  if cells.all(across => across <= 4.0) { return few_rays }
-  if cells.all(across => across <= 12.0) { more_rays } else { most_rays }
-}
 
 // The cutouts that are in sight of one strip of the paper, and the pixels that may see each. Each
 // tile then looks only at those in its own sight.
@@ -130,11 +122,19 @@ fn Samples.trace(part: Window, steps: Steps, canopy: Canopy) -> Samples {
     pitch_mm: step_mm(steps, canopy.paper),
   }
 
-  corner = canopy.paper.center(part.left, part.top).minus(grid.center(0, 0))
+  // If each pixel has a sample, nothing is blended in from the last column and row.
+  unneeded_lines = if steps == tile_side { 1 } else { 0 }
+  lattice = Lattice {
+    grid,
+    corner: canopy.paper.center(part.left, part.top).minus(grid.center(0, 0)),
+    needed_columns: grid.width - unneeded_lines,
+    needed_rows: grid.height - unneeded_lines,
+  }
+
   hidden = if canopy.has_curls() {
-    trace_curled(grid, corner, canopy)
+    fans.trace(lattice, canopy)
   } else {
-    trace(grid, corner, canopy.level)
+    single_rays.trace(lattice, canopy.level)
   }
 
   Samples { part, steps, grid, hidden }
@@ -199,205 +199,6 @@ fn Samples.has_kink(self, i: Size, j: Size) -> Bool {
   (0 < i < @grid.width - 1 and (@at(i - 1, j) - 2.0 * @at(i, j) + @at(i + 1, j)).abs() > max_kink)
     or (0 < j < @grid.height - 1
       and (@at(i, j - 1) - 2.0 * @at(i, j) + @at(i, j + 1)).abs() > max_kink)
-}
-
-// A cutout as some samples see it. A ray from any of them misses it, unless the same ray from their
-// middle comes within `radius_mm` of the place that's `toward` from there. That takes
-// `least_slope`.
-type Sight { cutout: read Cutout, toward: Point, radius_mm: F64, least_slope: F64 }
-
-// The samples' top left corner is at `corner` on the paper.
-fn Sight.new(cutout: Cutout, samples: Grid, corner: Point) -> Sight {
-  (first, last) = (samples.center(0, 0), samples.center(samples.width - 1, samples.height - 1))
-  toward = cutout.center().minus(corner.plus(first.midway_to(last)))
-  radius_mm = cutout.radius_mm() + last.minus(first).length() / 2.0 + samples.pitch_mm
-  Sight { cutout, toward, radius_mm, least_slope: (toward.length() - radius_mm) / cutout.top_mm() }
-}
-
-// Most rays are steep, so with the sights in this order, a crowd of distant cutouts costs little.
-fn sights_of(cutouts: [read Cutout], samples: Grid, corner: Point) -> List<Sight> {
-  var sights = List<Sight>()
-  for cutout in cutouts { sights.push(Sight.new(cutout, samples, corner)) }
-  sights.sort_by(sight => sight.least_slope)
-  sights
-}
-
-// Dims one ray from each sample, by cutouts that aren't curled.
-inline fn filter_ray(edit lights: [F32], ray: Ray, sights: [Sight], samples: Grid, corner: Point) {
-  require lights.size == samples.width * samples.height
-
-  slope = ray.slope.length()
-  for sight in sights {
-    if sight.least_slope > slope { break }
-    offset = ray.offset(samples.pitch_mm, sight.cutout.lift_mm())
-    if offset.minus(sight.toward).squared() <= sight.radius_mm * sight.radius_mm {
-      sight.cutout.filter_grid(edit lights, samples, corner.plus(offset))
-    }
-  }
-}
-
-// Returns the fraction of the sky that's hidden from each cell of `samples`, whose top left corner
-// is at `corner` on the paper. The rays start all over a cell, so that a finer moire is averaged.
-simd fn trace(samples: Grid, corner: Point, cutouts: [read Cutout]) -> List<F32> {
-  claim result.size == samples.width * samples.height
-
-  sights = sights_of(cutouts, samples, corner)
-  all_rays = rays_for(cutouts, samples)
-  var lights = List.filled(samples.width * samples.height, F32(1))
-  var hidden = List.filled(lights.size, F32(0))
-  for ray in all_rays {
-    filter_ray(edit lights, ray, sights, samples, corner)
-    for k in 0..lights.size {
-      hidden[k] += 1.0 - lights[k]
-      lights[k] = 1.0
-    }
-  }
-
-  hidden.map(total => total / F32(all_rays.size))
-}
-
-// It takes more fans to average a pattern that's finer than a pixel. Cells that are about the size
-// of the pixels still count as coarse.
-const max_coarse_cells_per_pixel = 1.25
-
-fn has_coarse_cells(cutout: Cutout, paper: Grid) -> Bool {
-  cutout.length_in_cells(paper.pitch_mm) <= max_coarse_cells_per_pixel
-}
-
-// A sample whose standard error seems to be over this is traced again.
-const max_doubt = 0.01
-
-// The same, where some of the cutouts are curled. Under the hub of a daisy, a fan's rays all meet
-// one petal or all miss it, so they tell no more than one ray would, and it takes more fans.
-fn trace_curled(samples: Grid, corner: Point, canopy: Canopy) -> List<F32> {
-  claim result.size == samples.width * samples.height
-
-  is_coarse = canopy.level.all(cutout => has_coarse_cells(cutout, canopy.paper))
-    and canopy.curled.all(leaf => has_coarse_cells(leaf.cutout, canopy.paper))
-  first = if is_coarse { 0 } else { 1 }
-
-  // If each pixel has a sample, nothing is blended in from the last column and row.
-  spare: u8 = if samples.pitch_mm == canopy.paper.pitch_mm { 1 } else { 0 }
-  tallies = trace_fans(fan_sets[first], samples, spare, corner, canopy)
-  List.filled_by(tallies.size, i => {
-    center = corner.plus(samples.center(i % samples.width, i / samples.width))
-    alone = Grid { ..samples, width: 1, height: 1 }
-    var tally = tallies[i]
-    for fans in fan_sets[first + 1..] {
-      if tally.doubt() <= max_doubt or is_under_low_edge(center, samples.pitch_mm, canopy) { break }
-
-      tally = trace_fans(fans, alone, 0, center.minus(alone.center(0, 0)), canopy)[0]
-    }
-
-    tally.hidden()
-  })
-}
-
-// Under an edge that's close to the paper, fans differ by where they start, which is no sign of an
-// error, since their starts are spread evenly.
-fn is_under_low_edge(center: Point, sample_mm: F64, canopy: Canopy) -> Bool {
-  (reach, low_mm) = (Point { x: sample_mm, y: sample_mm }.times(1.5), 2.0 * sample_mm)
-  canopy.level.any(cutout => cutout.lift_mm() < low_mm and cutout.contrast(center, reach) > 0.0)
-    or canopy.curled.any(leaf => {
-      leaf.is_low_over(center, reach.x, low_mm) and leaf.cutout.contrast(center, reach) > 0.0
-    })
-}
-
-// What one sample's fans have found, as fractions of their light that were hidden. `jumps` adds up
-// the squares of the changes from each fan to the next.
-type Tally { fans: F32 = 0.0, total: F32 = 0.0, last: F32 = 0.0, jumps: F32 = 0.0 }
-
-inline fn Tally.add(edit self, hidden: F32) {
-  if @fans > 0.0 { @jumps += (hidden - @last) * (hidden - @last) }
-  (@fans, @total, @last) = (@fans + 1.0, @total + hidden, hidden)
-}
-
-fn Tally.hidden(self) -> F32 { @total / @fans }
-
-// The standard error of that, going by how much neighboring fans differ.
-fn Tally.doubt(self) -> F32 { (@jumps / 2.0).sqrt() / @fans }
-
-// Traces the samples, apart from the last `spare` columns and rows.
-simd fn trace_fans(
-  fans: [Bundle],
-  samples: Grid,
-  spare: u8,
-  corner: Point,
-  canopy: Canopy,
-) -> List<Tally> {
-  claim result.size == samples.width * samples.height
-
-  sights = sights_of(canopy.level, samples, corner)
-  leaves = canopy.curled.map(leaf => CurledSight.new(leaf, samples, spare, corner, canopy.paper))
-  var past_curls = List.filled(samples.width * samples.height, [F32(1); bundle_size])
-  var lights = List.filled(past_curls.size, F32(1)), hidden = List.filled(past_curls.size, F32(0))
-  var tallies = List.filled(past_curls.size, Tally {})
-  for fan in fans {
-    for leaf in leaves { leaf.filter_fan(edit past_curls, fan, samples, corner) }
-    for k, ray in fan {
-      for i in 0..lights.size { lights[i] = replace(edit past_curls[i][k], 1.0) }
-      filter_ray(edit lights, ray, sights, samples, corner)
-      for i in 0..lights.size { hidden[i] += 1.0 - lights[i] }
-    }
-
-    for i in 0..lights.size {
-      tallies[i].add(replace(edit hidden[i], 0.0) / F32(bundle_size))
-    }
-  }
-
-  tallies
-}
-
-// A curled cutout as some samples see it, and which of them are on the line where it leaves the
-// paper. Any that are, are pixels.
-type CurledSight { curled: Curled, sight: Sight, is_on_line: List<Bool>, spare: u8 }
-
-fn CurledSight.new(
-  curled: Curled,
-  samples: Grid,
-  spare: u8,
-  corner: Point,
-  paper: Grid,
-) -> CurledSight {
-  claim result.is_on_line.size == samples.width * samples.height
-
-  is_on_line = List.filled_by(samples.width * samples.height, i => {
-    curled.is_on_line(corner.plus(samples.center(i % samples.width, i / samples.width)), paper)
-  })
-
-  CurledSight { curled, sight: Sight.new(curled.cutout, samples, corner), is_on_line, spare }
-}
-
-// Dims a fan of rays from each sample.
-simd fn CurledSight.filter_fan(
-  self,
-  edit lights: [Lights],
-  rays: Bundle,
-  samples: Grid,
-  corner: Point,
-) {
-  require lights.size == samples.width * samples.height, @is_on_line.size == lights.size
-
-  var slopes = [0.0; bundle_size]
-  for k in 0..bundle_size { slopes[k] = rays[k].slope.length() }
-  (way, toward) = (rays[bundle_size - 1].slope.times(1.0 / slopes[bundle_size - 1]), @sight.toward)
-  (behind_mm, aside_mm) =
-    (-way.x * toward.x - way.y * toward.y, way.x * toward.y - way.y * toward.x)
-  if @sight.least_slope > slopes[bundle_size - 1]
-      or max(behind_mm, aside_mm.abs()) > @sight.radius_mm {
-    return
-  }
-
-  (origin, heading) =
-    (corner.plus(rays[0].start.times(samples.pitch_mm)), @curled.step_in_cells(way))
-  top_mm = @curled.cutout.top_mm()
-  for y in 0..samples.height - @spare {
-    for x in 0..samples.width - @spare {
-      i = y * samples.width + x
-      fan = Fan { start: @curled.cutout.locate(origin.plus(samples.center(x, y))), heading, slopes }
-      @curled.surface(@is_on_line[i]).filter(edit lights[i], fan, 0.0, top_mm, may_smooth: true)
-    }
-  }
 }
 
 // The sample that's at or before a pixel, and how far the pixel is toward the next.

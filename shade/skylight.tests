@@ -1,6 +1,8 @@
 import math { tau }
+import ./curled { Curled }
 import ./cutout { Pose, Shape }
 import ./skylight/directions { sky_rays }
+import ./surface { Fan }
 
 // The fraction of the sky that's hidden from each pixel, row by row.
 type HiddenSky { width: Size, fractions: List<F64> }
