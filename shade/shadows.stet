@@ -9,10 +9,11 @@ import ./curled { Curled }
 import ./cutout { Cutout }
 import ./grid { Band, Grid, Point, Window }
 import ./opacity { opaque }
-import ./pixels { Pixels, tile_side }
+import ./pixels { Pixels }
 import ./seams { Neighbors, is_in_seam }
-import ./skylight { Strip, hidden_at }
+import ./skylight { SkyShadows, hidden_at }
 import ./sunlight { Aim, SunShadows }
+import ./tiles { column_of, index_in_row, strip_of, tile_side }
 
 pub spec fn is_no_brighter(views: [View], before: [View]) -> Bool {
   views.size == before.size
@@ -60,7 +61,8 @@ pub spec fn after_sky_shadows(
 ) -> View {
   if y >= paper.height or not any_is_raised(cutouts) { return view }
 
-  with_less_sky(view, Strip.new(cutouts, paper, y / tile_side).hidden_in_tile(x / tile_side), x, y)
+  strip = SkyShadows.new(cutouts, paper, y / tile_side)
+  with_less_sky(view, strip.hidden_in_tile(x / tile_side), x, y)
 }
 
 pub spec fn after_sun_shadows(
@@ -83,7 +85,7 @@ inline fn with_less_sky(view: View, tile: [F32], x: Size, y: Size) -> View {
 }
 
 inline fn with_less_sun(view: View, row: [F64], x: Size) -> View {
-  stopped = row.get(x % tile_side) else return view
+  stopped = row.get(index_in_row(x)) else return view
   View { ..view, sun: dimmed(view.sun, stopped) }
 }
 
@@ -149,26 +151,24 @@ pub fn cast_sky_shadows(cutouts: [Cutout?], pixels: Pixels, edit views: [View]) 
   if not any_is_raised(cutouts) { return }
 
   (paper, wanted) = (pixels.paper(), pixels.tiles)
-  tiles = parallel.filled_by(wanted.size, j => sky_tiles(cutouts, paper, j, wanted[j]))
+  traced = parallel.filled_by(wanted.size, j => sky_tiles(cutouts, paper, j, wanted[j]))
   views.parallel_each((i, edit view) => {
     (x, y) = (pixels.x(i), pixels.y(i))
-    view = with_less_sky(view, tiles[y / tile_side][x / tile_side], x, y)
+    view = with_less_sky(view, traced[strip_of(y)][column_of(x)], x, y)
   })
 }
 
 // Traces the tiles of a strip that are wanted, and leaves the rest empty.
-fn sky_tiles(cutouts: [Cutout?], paper: Grid, index: Size, is_wanted: [Bool]) -> List<List<F32>> {
-  require index <= paper.height / tile_side
-
+fn sky_tiles(cutouts: [Cutout?], paper: Grid, strip: Size, is_wanted: [Bool]) -> List<List<F32>> {
   claim result.size == is_wanted.size
   claim every i, tile in result {
     if is_wanted[i] {
-      identical(tile, Strip.new(cutouts, paper, index).hidden_in_tile(i))
+      identical(tile, SkyShadows.new(cutouts, paper, strip).hidden_in_tile(i))
     }
   }
 
-  strip = Strip.new(cutouts, paper, index)
-  parallel.filled_by(is_wanted.size, i => if is_wanted[i] { strip.hidden_in_tile(i) } else { [] })
+  shadows = SkyShadows.new(cutouts, paper, strip)
+  parallel.filled_by(is_wanted.size, i => if is_wanted[i] { shadows.hidden_in_tile(i) } else { [] })
 }
 
 // A raised cutout's shadow falls away from the sun, and is blurred by the width of the sun's disc.
@@ -211,8 +211,8 @@ fn dim_sun(edit views: [View], start: Size, pixels: Pixels, strips: [SunShadows?
     invariant if row_y is some(y) { identical(row, hidden_in_row(strips, column, y)) }
 
     (x, y) = (pixels.x(start + k), pixels.y(start + k))
-    if row_y != y or column != x / tile_side {
-      (column, row_y) = (x / tile_side, y)
+    if row_y != y or column != column_of(x) {
+      (column, row_y) = (column_of(x), y)
       row = hidden_in_row(strips, column, y)
     }
 
@@ -225,11 +225,7 @@ spec fn is_dimmed(view: View, before: View, strips: [SunShadows?], x: Size, y: S
 }
 
 fn hidden_in_row(strips: [SunShadows?], column: Size, y: Size) -> List<F64> {
-  if strips.get(y / tile_side) is some(some(shadows)) {
-    shadows.hidden_in_row(column, y)
-  } else {
-    []
-  }
+  if strips.get(strip_of(y)) is some(some(shadows)) { shadows.hidden_in_row(column, y) } else { [] }
 }
 
 fn dimmed(light: Fraction, stopped: F64) -> Fraction {

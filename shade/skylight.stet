@@ -7,23 +7,25 @@
 
 import ./cutout { Cutout }
 import ./grid { Grid, Point, Window }
-import ./pixels { tile_at, tile_side }
 import ./skylight/canopy { Canopy }
 import ./skylight/directions { max_slope }
-import ./skylight/samples { Samples, fits_tile }
+import ./skylight/samples { Samples }
 import ./skylight/spacing { steps_for }
+import ./tiles { fits_tile, index_in_tile, strip_at, tile_at, tile_side }
 
-// The cutouts that are in sight of one strip of the paper, and the pixels that may see each. Each
-// tile then looks only at those in its own sight.
-pub type Strip { paper: Grid, index: Size, shading: List<(read Cutout, Window)> }
-  where index <= paper.height / tile_side
+// The shadows of all the raised cutouts on one strip of the paper.
+pub type SkyShadows {
+  paper: Grid,
+  strip: Size,
+  // The cutouts that are in its sight, and the pixels that may see each. A tile then looks only at
+  // those in its own sight.
+  shading: List<(read Cutout, Window)>,
+}
 
-pub fn Strip.new(cutouts: [Cutout?], paper: Grid, index: Size) -> Strip {
-  require index <= paper.height / tile_side
-
+pub fn SkyShadows.new(cutouts: [Cutout?], paper: Grid, strip: Size) -> SkyShadows {
   claim terminates
 
-  rows = tile_at(paper, 0, index)
+  rows = strip_at(paper, strip)
   var shading = List<(read Cutout, Window)>()
   for slot in cutouts {
     cutout = slot else continue
@@ -33,17 +35,15 @@ pub fn Strip.new(cutouts: [Cutout?], paper: Grid, index: Size) -> Strip {
     if window.shares_rows_with(rows) { shading.push((cutout, window)) }
   }
 
-  Strip { paper, index, shading }
+  SkyShadows { paper, strip, shading }
 }
 
 // The fraction of the sky that's hidden from each pixel of a tile, row by row. It's empty if the
 // tile sees no cutout.
-pub fn Strip.hidden_in_tile(self, column: Size) -> List<F32> {
+pub fn SkyShadows.hidden_in_tile(self, column: Size) -> List<F32> {
   claim terminates
 
-  if column > @paper.width / tile_side { return [] }
-
-  tile = tile_at(@paper, column, @index)
+  tile = tile_at(@paper, column, @strip)
   var in_sight = List<read Cutout>()
   for (cutout, window) in @shading {
     if window.left < tile.right and tile.left < window.right { in_sight.push(cutout) }
@@ -54,7 +54,7 @@ pub fn Strip.hidden_in_tile(self, column: Size) -> List<F32> {
 
 // Picks the paper's pixel (x, y) out of its tile.
 pub inline fn hidden_at(tile: [F32], x: Size, y: Size) -> F64 {
-  F64(tile.get(y % tile_side * tile_side + x % tile_side) else 0.0)
+  F64(tile.get(index_in_tile(x, y)) else 0.0)
 }
 
 // Samples cost far more near a curled cutout, and the need for them falls quickly as it rises. So a
@@ -80,12 +80,12 @@ fn trace_tile(tile: Window, canopy: Canopy) -> List<F32> {
 
       steps = steps_for(part, canopy)
       samples = Samples.trace(part, steps, canopy)
-      samples.blend_into(edit pixels, tile)
+      samples.blend_into(edit pixels)
       if not canopy.has_curls() or steps == tile_side { continue }
 
       // Folds that aim at one spot light it far more than its neighbors, however high they are.
       for kink in samples.kinks() {
-        Samples.trace(kink, min(3 * steps, tile_side), canopy).blend_into(edit pixels, tile)
+        Samples.trace(kink, min(3 * steps, tile_side), canopy).blend_into(edit pixels)
       }
     }
   }

@@ -9,7 +9,7 @@ type HiddenSky { width: Size, fractions: List<F64> }
 
 fn HiddenSky.new(cutouts: [Cutout?], paper: Grid) -> HiddenSky {
   tiles = List.filled_by(paper.height.ceil_div(tile_side), j => {
-    strip = Strip.new(cutouts, paper, j)
+    strip = SkyShadows.new(cutouts, paper, j)
     List.filled_by(paper.width.ceil_div(tile_side), i => strip.hidden_in_tile(i))
   })
 

@@ -10,9 +10,9 @@ import ./curled { Curled }
 import ./curled_sun { CurledShadow, SunRays }
 import ./cutout { Cutout }
 import ./grid { Grid, Point, Window }
-import ./pixels { tile_at, tile_side }
 import ./rays { Bundle, bundle_size }
 import ./sun_disc { Ellipse, aimed }
+import ./tiles { row_at, strip_at }
 
 // The rays from any pixel to the sun, while it's in one place above the horizon.
 pub type Aim {
@@ -48,11 +48,9 @@ pub type SunShadows {
 }
 
 pub fn SunShadows.new(cutouts: [Cutout?], aim: Aim, paper: Grid, strip: Size) -> SunShadows {
-  require strip <= paper.height / tile_side
-
   claim terminates
 
-  rows = tile_at(paper, 0, strip)
+  rows = strip_at(paper, strip)
   var shadows = List<Shadow>(), curled = List<CurledShadow>()
   for slot in cutouts {
     cutout = slot else continue
@@ -75,9 +73,7 @@ pub fn SunShadows.new(cutouts: [Cutout?], aim: Aim, paper: Grid, strip: Size) ->
 pub fn SunShadows.hidden_in_row(self, column: Size, y: Size) -> List<F64> {
   claim terminates
 
-  if column > @paper.width / tile_side or y >= @paper.height { return [] }
-
-  row = Window { ..tile_at(@paper, column, 0), top: y, bottom: y + 1 }
+  row = row_at(@paper, column, y)
 
   // This sweeps from left to right once for each height, and `near` has the shadows that it's in.
   var hidden = List<F64>(), near = List<read Shadow>(), from: Size = 0

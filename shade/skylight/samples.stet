@@ -2,7 +2,7 @@
 
 import ../floats { blend }
 import ../grid { Grid, Window }
-import ../pixels { tile_side }
+import ../tiles { fits_tile, index_in_tile, tile_side }
 import ./canopy { Canopy }
 import ./fans
 import ./lattice { Lattice }
@@ -15,10 +15,6 @@ pub type Samples { pub readonly part: Window, steps: Steps, grid: Grid, hidden: 
     and fits_tile(part)
     and grid.width >= samples_along(part.right - part.left, steps)
     and grid.height >= samples_along(part.bottom - part.top, steps)
-
-pub fn fits_tile(part: Window) -> Bool {
-  0 <= part.right - part.left <= tile_side and 0 <= part.bottom - part.top <= tile_side
-}
 
 // How many samples it takes to have one on each side of so many pixels in a line.
 inline fn samples_along(pixels: Size, steps: Steps) -> Size {
@@ -65,13 +61,13 @@ inline fn Samples.at(self, i: Size, j: Size) -> F32 {
 }
 
 // Fills in the part's pixels, among those of its tile.
-pub fn Samples.blend_into(self, edit pixels: [F32], tile: Window) {
-  require pixels.size == tile_side * tile_side, fits_tile(tile), tile.contains(@part)
+pub fn Samples.blend_into(self, edit pixels: [F32]) {
+  require pixels.size == tile_side * tile_side
 
   for y in @part.top..@part.bottom {
     for x in @part.left..@part.right {
       ((i, across), (j, down)) = (split(x - @part.left, @steps), split(y - @part.top, @steps))
-      pixels[(y - tile.top) * tile_side + x - tile.left] = blend(
+      pixels[index_in_tile(x, y)] = blend(
         blend(@at(i, j), @at(i + 1, j), across),
         blend(@at(i, j + 1), @at(i + 1, j + 1), across),
         down,

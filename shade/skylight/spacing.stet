@@ -4,7 +4,7 @@
 import ../curled { Curled }
 import ../cutout { Cutout }
 import ../grid { Grid, Point, Window }
-import ../pixels { tile_side }
+import ../tiles { tile_side }
 import ./canopy { Canopy }
 
 // How many steps from one sample to the next it takes to cross a tile.
