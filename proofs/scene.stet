@@ -5,7 +5,6 @@ part of scene
 import ../light/mark { Opening, dose_after }
 import ../light/sky { Light, Step }
 import ../shade/cutout { finds_what_covers }
-import ../shade/grid { Band }
 import ../shade/layout {
   Layout, open_paper_sees_all, sealed_paper_sees_nothing, stencil_filters_each_pixel, still_view,
 }
@@ -169,7 +168,7 @@ pub proof fn cover_is_found(scene: Scene, layout: Layout, pixel: Size) {
     if slot is some(cutout)
         and cutout.is_in_scope(scene.paper)
         and geometry.is_under(cutout.shape(), cutout.heights(), cutout.pose(), scene.spot(pixel)) {
-      shadows.covers(cutout, Band.whole(scene.paper), pixel)
+      shadows.covers(cutout, scene.paper, x, y)
     }
   } by {
     if slot is some(found) { finds_what_covers(found, scene.paper, x, y) }

@@ -97,25 +97,3 @@ pub fn Grid.window(self, center: Point, reach: Point) -> Window {
 pub inline fn Grid.window_in_cells(self, center: Point, reach: Point) -> Window {
   Grid { ..self, pitch_mm: 1.0 }.window(center, reach)
 }
-
-// The whole rows `top..bottom` of a grid.
-pub data Band { grid: Grid, top: Size, bottom: Size } where top <= bottom <= grid.height
-
-pub fn Band.whole(grid: Grid) -> Band { Band { grid, top: 0, bottom: grid.height } }
-
-// The rows that hold the cells whose indexes are from `first` to `last`.
-pub fn Band.around(grid: Grid, first: Size, last: Size) -> Band {
-  require first <= last < grid.width * grid.height
-
-  Band { grid, top: first / grid.width, bottom: last / grid.width + 1 }
-}
-
-// The index in the grid of the band's first cell.
-pub fn Band.start(self) -> Size { @top * @grid.width }
-
-pub fn Band.size(self) -> Size { (@bottom - @top) * @grid.width }
-
-// The column and the row in the grid of the band's cell `i`.
-pub spec fn Band.x(self, i: Int) -> Int { i % @grid.width }
-
-pub spec fn Band.y(self, i: Int) -> Int { @top + i / @grid.width }

@@ -8,7 +8,7 @@ import ../problem { Problem }
 import ../units { whole_fraction }
 import ./cutout { Cutout, Placement, Pose, Shape }
 import ./geometry { Turns }
-import ./grid { Band, Grid }
+import ./grid { Grid }
 import ./pixels { Pixels }
 import ./seams { Neighbors }
 import ./shadows
@@ -24,7 +24,7 @@ pub type Layout {
   // and a program may make many calls before the sun moves.
   last: Lit? = none,
 }
-  claim if @still is some(still) { is_dark_where_covered(still, @cutouts, Band.whole(@paper)) }
+  claim if @still is some(still) { is_dark_where_covered(still, @cutouts, Pixels.all(@paper)) }
   // The saved views are never out of date.
   claim if @still is some(still) { are_still_views(still, @cutouts, Pixels.all(@paper)) }
   claim if @last is some(last) { last.is_under(@cutouts, @paper) }
@@ -32,7 +32,7 @@ pub type Layout {
 type Lit { sun: Sun?, views: Frozen<List<View>> }
 
 spec fn Lit.is_under(self, cutouts: [Cutout?], paper: Grid) -> Bool {
-  is_dark_where_covered(@views, cutouts, Band.whole(paper))
+  is_dark_where_covered(@views, cutouts, Pixels.all(paper))
     and are_views(@views, cutouts, @sun, paper)
 }
 
@@ -102,22 +102,25 @@ pub spec fn share_through(opacity: u8) -> Int { (1000 * (255 - Int(opacity)) + 1
 
 pub spec fn are_still_views(views: [View], cutouts: [Cutout?], pixels: Pixels) -> Bool {
   views.size == pixels.size() and every i, view in views {
-    view == still_view(cutouts, pixels.paper(), pixels.x(i), pixels.y(i))
+    view == still_view(cutouts, pixels.paper, pixels.x(i), pixels.y(i))
   }
 }
 
 // Whether an opaque part of some flat cutout is on the pixel whose index is `i`.
-pub spec fn Layout.covers(self, i: Int) -> Bool { is_covered(@cutouts, Band.whole(@paper), i) }
+pub spec fn Layout.covers(self, i: Int) -> Bool {
+  0 <= i < @paper.width * @paper.height
+    and is_covered(@cutouts, @paper, i % @paper.width, i / @paper.width)
+}
 
-spec fn is_covered(cutouts: [Cutout?], band: Band, i: Int) -> Bool {
+spec fn is_covered(cutouts: [Cutout?], paper: Grid, x: Int, y: Int) -> Bool {
   any slot in cutouts {
-    slot is some(cutout) and cutout.is_on_paper() and shadows.covers(cutout, band, i)
+    slot is some(cutout) and cutout.is_on_paper() and shadows.covers(cutout, paper, x, y)
   }
 }
 
-spec fn is_dark_where_covered(views: [View], cutouts: [Cutout?], band: Band) -> Bool {
-  views.size == band.size() and every i, view in views {
-    if is_covered(cutouts, band, i) { view.is_dark() }
+spec fn is_dark_where_covered(views: [View], cutouts: [Cutout?], pixels: Pixels) -> Bool {
+  views.size == pixels.size() and every i, view in views {
+    if is_covered(cutouts, pixels.paper, pixels.x(i), pixels.y(i)) { view.is_dark() }
   }
 }
 
@@ -179,7 +182,7 @@ fn Lit.serves(self, sun: Sun?) -> Bool {
 }
 
 fn Layout.trace_views(edit self, sun: Sun?) -> List<View> {
-  claim is_dark_where_covered(result, @cutouts, Band.whole(@paper))
+  claim is_dark_where_covered(result, @cutouts, Pixels.all(@paper))
   claim are_views(result, @cutouts, sun, @paper)
   claim identical(@cutouts, old @cutouts) and identical(@paper, old @paper)
 
@@ -193,32 +196,31 @@ fn Layout.trace_views(edit self, sun: Sun?) -> List<View> {
 
 // The views with just the shadows that don't depend on where the sun is.
 pub fn Layout.still_views(self, pixels: Pixels) -> List<View> {
-  claim if pixels.spots is none { is_dark_where_covered(result, @cutouts, pixels.band) }
+  claim is_dark_where_covered(result, @cutouts, pixels)
   claim are_still_views(result, @cutouts, pixels)
 
-  var views = @flat_views(pixels.band)
-  if pixels.spots is some(spots) { views = spots.map(spot => views[spot - pixels.band.start()]) }
+  var views = @flat_views(pixels)
   shadows.cast_sky_shadows(@cutouts, pixels, edit views)
   views
 }
 
-// The views with just the shadows of cells that lie flat. Those are quick to cast on whole rows.
-fn Layout.flat_views(self, band: Band) -> List<View> {
-  claim is_dark_where_covered(result, @cutouts, band)
+// The views with just the shadows of cells that lie flat.
+fn Layout.flat_views(self, pixels: Pixels) -> List<View> {
+  claim is_dark_where_covered(result, @cutouts, pixels)
   claim every i, view in result {
-    view == flat_view(@cutouts, @cutouts.size, band.grid, band.x(i), band.y(i))
+    view == flat_view(@cutouts, @cutouts.size, pixels.paper, pixels.x(i), pixels.y(i))
   }
 
-  neighbors = Neighbors.new(@cutouts, band)
-  var views = List.filled(band.size(), View { sun: whole_fraction, sky: whole_fraction })
+  neighbors = Neighbors.new(@cutouts, pixels)
+  var views = List.filled(pixels.size(), View { sun: whole_fraction, sky: whole_fraction })
   for done, slot in @cutouts {
-    invariant views.size == band.size() and every i, view in views {
-      view == flat_view(@cutouts, done, band.grid, band.x(i), band.y(i))
+    invariant views.size == pixels.size() and every i, view in views {
+      view == flat_view(@cutouts, done, pixels.paper, pixels.x(i), pixels.y(i))
     }
 
     cutout = slot else continue
     if cutout.is_on_paper() {
-      shadows.cast_contact_shadow(cutout, neighbors, band, edit views)
+      shadows.cast_contact_shadow(cutout, neighbors, pixels, edit views)
     }
   }
 
@@ -236,7 +238,7 @@ pub fn Layout.add_sun_shadows(self, still: [View], pixels: Pixels, sun: Sun?) ->
         still[i],
         @cutouts,
         visible,
-        pixels.paper(),
+        pixels.paper,
         pixels.x(i),
         pixels.y(i),
       )

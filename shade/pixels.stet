@@ -1,46 +1,41 @@
-// The pixels whose light is being worked out: all of the paper's, or just those of a mark.
+// The pixels whose light is being worked out: all of the paper's, or just those of a mark. They go
+// row by row, and every list of views has an item for each. Only this file tells the two apart.
 
-import ./grid { Band, Grid }
+import ./grid { Grid, Window }
 import ./tiles { TileSet, all_tiles, is_for, is_in, tiles_around }
 
 pub type Pixels {
-  // The rows of the paper that they're in.
-  pub readonly band: Band,
+  pub readonly paper: Grid,
   // Their indexes in the paper, unless they're all of it.
-  pub readonly spots: [Size]?,
+  spots: [Size]?,
   // The tiles that have any of them.
   pub readonly tiles: TileSet,
 }
-  claim if @spots is none { @band.top == 0 and @band.bottom == @paper().height }
   claim if @spots is some(spots) {
-    every spot in spots { @band.start() <= spot < @band.start() + @band.size() }
+    not spots.is_empty()
+      and spots.is_sorted()
+      and every spot in spots { spot < @paper.width * @paper.height }
   }
-  claim is_for(@tiles, @paper())
+  claim is_for(@tiles, @paper)
   claim every i in 0..@size() { is_in(@tiles, @x(i), @y(i)) }
 
 pub fn Pixels.all(paper: Grid) -> Pixels {
-  claim identical(result.paper(), paper) and result.spots is none
+  claim identical(result.paper, paper) and result.spots is none
 
-  Pixels { band: Band.whole(paper), spots: none, tiles: all_tiles(paper) }
+  Pixels { paper, spots: none, tiles: all_tiles(paper) }
 }
 
 pub fn Pixels.only(paper: Grid, spots: [Size]) -> Pixels {
   proved require not spots.is_empty() and spots.is_sorted()
   proved require every spot in spots { spot < paper.width * paper.height }
 
-  claim identical(result.paper(), paper) and result.spots == spots
+  claim identical(result.paper, paper) and result.spots == spots
 
-  Pixels {
-    band: Band.around(paper, spots[0], spots[spots.size - 1]),
-    spots,
-    tiles: tiles_around(paper, spots),
-  }
+  Pixels { paper, spots, tiles: tiles_around(paper, spots) }
 }
 
-pub inline fn Pixels.paper(self) -> Grid { @band.grid }
-
 pub fn Pixels.size(self) -> Size {
-  if @spots is some(spots) { spots.size } else { @paper().width * @paper().height }
+  if @spots is some(spots) { spots.size } else { @paper.width * @paper.height }
 }
 
 // The index in the paper of the pixel that's `i` from the first of these, and its column and row.
@@ -53,11 +48,36 @@ pub inline fn Pixels.index(self, i: Size) -> Size {
 pub inline fn Pixels.x(self, i: Size) -> Size {
   require i < @size()
 
-  @index(i) % @paper().width
+  @index(i) % @paper.width
 }
 
 pub inline fn Pixels.y(self, i: Size) -> Size {
   require i < @size()
 
-  @index(i) / @paper().width
+  @index(i) / @paper.width
+}
+
+// The whole rows of the paper that have the pixels `first..end` of these.
+pub inline fn Pixels.rows(self, first: Size, end: Size) -> Window {
+  require first < end <= @size()
+
+  claim result.top < result.bottom <= @paper.height
+  claim every i in first..end { result.has_row(@y(i)) }
+
+  Window { left: 0, right: @paper.width, top: @y(first), bottom: @y(end - 1) + 1 }
+}
+
+// How many of these come before the column `x` of the row `y`.
+pub inline fn Pixels.count_before(self, x: Size, y: Size) -> Size {
+  require x <= @paper.width, y <= @paper.height
+
+  claim result <= @size()
+  claim every i in 0..@size() { (i < result) == (@y(i) < y or (@y(i) == y and @x(i) < x)) }
+
+  index = y * @paper.width + x
+  if @spots is some(spots) {
+    spots.partition_point(spot => spot < index)
+  } else {
+    min(index, @size())
+  }
 }

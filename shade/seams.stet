@@ -9,8 +9,9 @@ part proofs/seams
 
 import ./cutout { Cutout, nearness_mm }
 import ./geometry
-import ./grid { Band, Grid, Point, Window }
+import ./grid { Grid, Point, Window }
 import ./opacity { opaque }
+import ./pixels { Pixels }
 
 // Whether opaque parts of flat cutouts leave no gap within 0.0000004 mm each way of a point.
 pub spec fn is_sealed(cutouts: [Cutout?], paper: Grid, center: Point) -> Bool {
@@ -56,20 +57,25 @@ fn flat_footprint(slot: Cutout?, paper: Grid) -> Window {
   Window { left: 0, right: 0, top: 0, bottom: 0 }
 }
 
-// The flat cutouts in each row of a band, so that a pixel at an edge needn't try all that are out.
+// The flat cutouts in each of some rows, so that a pixel at an edge needn't try all that are out.
 pub type Neighbors {
   pub readonly cutouts: [Cutout?],
-  pub readonly band: Band,
+  pub readonly paper: Grid,
+  pub readonly rows: Window,
   pub readonly can_meet: Bool,
   // Each cutout's flat footprint, by its id.
   footprints: List<Window>,
   // For each row, the ids of the footprints that cross it.
-  rows: List<List<Size>>,
+  crossings: List<List<Size>>,
 }
   claim @can_meet == can_meet(@cutouts)
-  claim @footprints.size == @cutouts.size and @rows.size == @band.bottom - @band.top
-  claim every id, footprint in @footprints { footprint == flat_footprint(@cutouts[id], @band.grid) }
-  claim every j, ids in @rows { are_crossing(ids, @footprints, @band.top + j) }
+  claim @footprints.size == @cutouts.size and @crossings.size == @rows.bottom - @rows.top
+  claim every id, footprint in @footprints { footprint == flat_footprint(@cutouts[id], @paper) }
+  claim every j, ids in @crossings { are_crossing(ids, @footprints, @rows.top + j) }
+
+pub spec fn Neighbors.are_for(self, pixels: Pixels) -> Bool {
+  identical(@paper, pixels.paper) and every i in 0..pixels.size() { @rows.has_row(pixels.y(i)) }
+}
 
 spec fn are_crossing(ids: [Size], footprints: [Window], y: Int) -> Bool {
   (every id in ids { id < footprints.size }) and every id, footprint in footprints {
@@ -77,12 +83,13 @@ spec fn are_crossing(ids: [Size], footprints: [Window], y: Int) -> Bool {
   }
 }
 
-pub fn Neighbors.new(cutouts: [Cutout?], band: Band) -> Neighbors {
-  claim identical(result.cutouts, cutouts) and identical(result.band, band)
+pub fn Neighbors.new(cutouts: [Cutout?], pixels: Pixels) -> Neighbors {
+  claim identical(result.cutouts, cutouts) and result.are_for(pixels)
 
-  footprints = cutouts.map(slot => flat_footprint(slot, band.grid))
-  rows = List.filled_by(band.bottom - band.top, j => crossing(footprints, band.top + j))
-  Neighbors { cutouts, band, can_meet: can_meet(cutouts), footprints, rows }
+  (paper, rows) = (pixels.paper, pixels.rows(0, pixels.size()))
+  footprints = cutouts.map(slot => flat_footprint(slot, paper))
+  crossings = List.filled_by(rows.bottom - rows.top, j => crossing(footprints, rows.top + j))
+  Neighbors { cutouts, paper, rows, can_meet: can_meet(cutouts), footprints, crossings }
 }
 
 fn crossing(footprints: [Window], y: Int) -> List<Size> {
@@ -98,27 +105,24 @@ fn crossing(footprints: [Window], y: Int) -> List<Size> {
 
 // `step` is the cutout's step off a border.
 pub inline fn Neighbors.find_seam(self, cutout: Cutout, step: Point, x: Int, y: Int) -> Bool {
-  require @band.top <= y < @band.bottom
+  require @rows.has_row(y)
 
-  claim if identical(step, cutout.step_off_border(@band.grid)) {
-    result == is_in_seam(cutout, @cutouts, @band.grid, x, y)
+  claim if identical(step, cutout.step_off_border(@paper)) {
+    result == is_in_seam(cutout, @cutouts, @paper, x, y)
   }
 
-  paper = @band.grid
-  center = paper.center(x, y)
-  is_at_edge(center, cutout, step, paper)
-    and around(center, cutout, paper).all(point => @find_cover(point, x, y))
+  center = @paper.center(x, y)
+  is_at_edge(center, cutout, step, @paper)
+    and around(center, cutout, @paper).all(point => @find_cover(point, x, y))
 }
 
 fn Neighbors.find_cover(self, point: Point, x: Int, y: Int) -> Bool {
-  require @band.top <= y < @band.bottom
+  require @rows.has_row(y)
 
-  claim result == is_covered(point, @cutouts, @band.grid, x, y)
+  claim result == is_covered(point, @cutouts, @paper, x, y)
 
-  @rows[y - @band.top].any(id => {
-    @footprints[id].has(x, y)
-      and @cutouts[id] is some(cutout)
-      and is_touched(point, cutout, @band.grid)
+  @crossings[y - @rows.top].any(id => {
+    @footprints[id].has(x, y) and @cutouts[id] is some(cutout) and is_touched(point, cutout, @paper)
   })
 }
 

@@ -7,7 +7,7 @@ import ../light/sun { Sun }
 import ../units { Fraction }
 import ./curled { Curled }
 import ./cutout { Cutout }
-import ./grid { Band, Grid, Point, Window }
+import ./grid { Grid, Point, Window }
 import ./opacity { opaque }
 import ./pixels { Pixels }
 import ./seams { Neighbors, is_in_seam }
@@ -20,12 +20,8 @@ pub spec fn is_no_brighter(views: [View], before: [View]) -> Bool {
     and every i, view in views { view.sun <= before[i].sun and view.sky <= before[i].sky }
 }
 
-// Whether an opaque cell of the cutout is over the center of the band's pixel `i`.
-pub spec fn covers(cutout: Cutout, band: Band, i: Int) -> Bool {
-  if not 0 <= i < band.size() { return false }
-
-  paper = band.grid
-  (x, y) = (i % paper.width, band.top + i / paper.width)
+// Whether an opaque cell of the cutout is over the center of the pixel (x, y).
+pub spec fn covers(cutout: Cutout, paper: Grid, x: Int, y: Int) -> Bool {
   cutout.footprint(paper).has(x, y)
     and cutout.opacity_over(paper.center(x, y), cutout.nudge(paper)) == opaque
 }
@@ -91,13 +87,18 @@ inline fn with_less_sun(view: View, row: [F64], x: Size) -> View {
 
 // A cutout that touches the paper stops light from every direction alike. `neighbors` has all that
 // are out, since it may touch some of them.
-pub fn cast_contact_shadow(cutout: Cutout, neighbors: Neighbors, band: Band, edit views: [View]) {
-  require views.size == band.size()
-  proved require identical(neighbors.band, band)
+pub fn cast_contact_shadow(
+  cutout: Cutout,
+  neighbors: Neighbors,
+  pixels: Pixels,
+  edit views: [View],
+) {
+  require views.size == pixels.size()
+  proved require neighbors.are_for(pixels)
 
   claim is_no_brighter(views, old views)
   claim every i, view in views {
-    if covers(cutout, band, i) { view.is_dark() }
+    if covers(cutout, pixels.paper, pixels.x(i), pixels.y(i)) { view.is_dark() }
   }
 
   claim every i, view in views {
@@ -105,16 +106,16 @@ pub fn cast_contact_shadow(cutout: Cutout, neighbors: Neighbors, band: Band, edi
       (old views)[i],
       cutout,
       neighbors.cutouts,
-      band.grid,
-      band.x(i),
-      band.y(i),
+      pixels.paper,
+      pixels.x(i),
+      pixels.y(i),
     )
   }
 
-  paper = band.grid
+  paper = pixels.paper
   window = cutout.footprint(paper)
   (nudge, step) = (cutout.nudge(paper), cutout.step_off_border(paper))
-  change_each(edit views, band, window, (x, y, view) => {
+  change_each(edit views, pixels, window, (x, y, view) => {
     opacity = cutout.opacity_over(paper.center(x, y), nudge)
     if neighbors.can_meet and opacity != opaque and neighbors.find_seam(cutout, step, x, y) {
       return View { sun: 0, sky: 0 }
@@ -145,12 +146,12 @@ pub fn cast_sky_shadows(cutouts: [Cutout?], pixels: Pixels, edit views: [View]) 
 
   claim is_no_brighter(views, old views)
   claim every i, view in views {
-    view == after_sky_shadows((old views)[i], cutouts, pixels.paper(), pixels.x(i), pixels.y(i))
+    view == after_sky_shadows((old views)[i], cutouts, pixels.paper, pixels.x(i), pixels.y(i))
   }
 
   if not any_is_raised(cutouts) { return }
 
-  (paper, wanted) = (pixels.paper(), pixels.tiles)
+  (paper, wanted) = (pixels.paper, pixels.tiles)
   traced = parallel.filled_by(wanted.size, j => sky_tiles(cutouts, paper, j, wanted[j]))
   views.parallel_each((i, edit view) => {
     (x, y) = (pixels.x(i), pixels.y(i))
@@ -178,19 +179,18 @@ pub fn cast_sun_shadows(cutouts: [Cutout?], sun: Sun, pixels: Pixels, edit views
   claim is_no_brighter(views, old views)
   claim every i, view in views { view.sky == (old views)[i].sky }
   claim every i, view in views {
-    view
-      == after_sun_shadows((old views)[i], cutouts, sun, pixels.paper(), pixels.x(i), pixels.y(i))
+    view == after_sun_shadows((old views)[i], cutouts, sun, pixels.paper, pixels.x(i), pixels.y(i))
   }
 
   if sun.z <= 0.0 or not any_is_raised(cutouts) { return }
 
   aim = Aim.new(cutouts, sun)
   strips: List<SunShadows?> = parallel.filled_by(pixels.tiles.size, j => {
-    if pixels.tiles[j].has(true) { SunShadows.new(cutouts, aim, pixels.paper(), j) } else { none }
+    if pixels.tiles[j].has(true) { SunShadows.new(cutouts, aim, pixels.paper, j) } else { none }
   })
 
   // A thread takes a row of the paper at a time, or less of a small mark.
-  chunk_size = min(pixels.paper().width, views.size / 64 + tile_side)
+  chunk_size = min(pixels.paper.width, views.size / 64 + tile_side)
   views.parallel_chunks(
     chunk_size,
     (start, edit chunk) => dim_sun(edit chunk, start, pixels, strips),
@@ -232,34 +232,53 @@ fn dimmed(light: Fraction, stopped: F64) -> Fraction {
   Fraction((F64(light) * (1.0 - stopped) + 0.5).to_int_clamped(0, light))
 }
 
+// Changes the views of the pixels that are in a window, and takes no time over any others.
 inline fn change_each(
   edit views: [View],
-  band: Band,
+  pixels: Pixels,
   window: Window,
   change: pure fn(Int, Int, View) -> View,
 ) {
-  require views.size == band.size(), window.right <= band.grid.width
+  require views.size == pixels.size()
+  require window.left <= pixels.paper.width, window.right <= pixels.paper.width
+  require window.bottom <= pixels.paper.height
 
   claim every i, view in views {
-    view == changed((old views)[i], window, band.x(i), band.y(i), change)
+    view == changed((old views)[i], window, pixels.x(i), pixels.y(i), change)
   }
 
-  views.parallel_chunks(band.grid.width, (start, edit row) => {
-    y = band.top + start / band.grid.width
-    spec before = row
-    if window.has_row(y) {
-      for x in window.left..window.right {
-        invariant every k, view in row {
-          view == if k < x { changed(before[k], window, k, y, change) } else { before[k] }
-        }
+  if window.is_empty() { return }
 
-        row[x] = change(x, y, row[x])
-      }
-    }
-
-    prove every k, view in row { view == changed(before[k], window, k, y, change) }
-    prove every i in start..start + row.size { band.x(i) == i - start and band.y(i) == y }
+  // A thread takes as many pixels at a time as the paper has in a row.
+  (first, end) = (pixels.count_before(0, window.top), pixels.count_before(0, window.bottom))
+  views[first..end].parallel_chunks(pixels.paper.width, (offset, edit chunk) => {
+    change_chunk(edit chunk, first + offset, pixels, window, change)
   })
+}
+
+// The first of the views is that of the pixel that's `start` from the first of all.
+inline fn change_chunk(
+  edit views: [View],
+  start: Size,
+  pixels: Pixels,
+  window: Window,
+  change: pure fn(Int, Int, View) -> View,
+) {
+  require not views.is_empty(), start + views.size <= pixels.size()
+  require window.left <= window.right <= pixels.paper.width
+
+  claim every k, view in views {
+    view == changed((old views)[k], window, pixels.x(start + k), pixels.y(start + k), change)
+  }
+
+  end = start + views.size
+  rows = pixels.rows(start, end).within(window)
+  for y in rows.top..rows.bottom {
+    (left, right) = (pixels.count_before(window.left, y), pixels.count_before(window.right, y))
+    for i in max(left, start)..min(right, end) {
+      views[i - start] = change(pixels.index(i) - y * pixels.paper.width, y, views[i - start])
+    }
+  }
 }
 
 spec fn changed(
