@@ -231,7 +231,7 @@ export fn Print.forecast_stop(self, within: Int) -> Seconds? fails Problem {
   still = @layout.still_views(pixels)
 
   // If no light can get to the mark, there's no need to look through years of weather.
-  most = Opening.of(still)
+  most = Opening.of(still, view => view)
   spec wait = @wait_for(mark)
   if most.sun == 0 and most.sky == 0 {
     proof scene.darkness_lasts(wait, still, end)
@@ -245,7 +245,7 @@ export fn Print.forecast_stop(self, within: Int) -> Seconds? fails Problem {
 
     step = @sky.step(now, end)
     views = @layout.add_sun_shadows(still, pixels, step.visible_sun())
-    opening = Opening.of(views)
+    opening = Opening.of(views, view => view)
     proof scene.opening_adds_up(wait, now, views, opening, step)
     if opening.seconds_to_gain(shortfall, step.lights) is some(seconds) { return now + seconds }
     shortfall -= opening.gain(step.lights)

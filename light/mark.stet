@@ -62,7 +62,7 @@ pub fn Mark.seconds_to_reach(self, doses: [Dose], views: [View], lights: [Light]
     not @is_reached_after(doses, views, lights[..sooner])
   }
 
-  opening = @opening(views)
+  opening = Opening.of(@spots, spot => views[spot])
   shortfall = @shortfall(doses)
   prove every seconds in 0..=lights.size {
     @is_reached_after(doses, views, lights[..seconds])
@@ -98,19 +98,12 @@ pub fn Mark.shortfall(self, doses: [Dose]) -> i128 {
 // The shares of the sun and of the sky that reach the area, summed over its pixels.
 pub data Opening { sun: Int, sky: Int } where sun >= 0 and sky >= 0
 
-// `views` has an item for each pixel of the paper.
-fn Mark.opening(self, views: [View]) -> Opening {
-  proved require @fits(views.size)
-
+// `area` has an item for each of its pixels, and `view_from` finds that pixel's view.
+pub inline fn Opening.of<T>(area: [T], view_from: pure fn(T) -> View) -> Opening {
   Opening {
-    sun: @spots.sum(spot => views[spot].sun_share()),
-    sky: @spots.sum(spot => views[spot].sky_share()),
+    sun: area.sum(pixel => view_from(pixel).sun_share()),
+    sky: area.sum(pixel => view_from(pixel).sky_share()),
   }
-}
-
-// `views` has an item for each pixel of the area.
-pub fn Opening.of(views: [View]) -> Opening {
-  Opening { sun: views.sum(view => view.sun_share()), sky: views.sum(view => view.sky_share()) }
 }
 
 // The light that the area gets in these seconds, summed over its pixels.

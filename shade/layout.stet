@@ -127,27 +127,34 @@ spec fn is_dark_where_covered(views: [View], cutouts: [Cutout?], pixels: Pixels)
 pub fn Layout.new(paper: Grid) -> Layout { Layout { paper } }
 
 pub fn Layout.add(edit self, shape: Shape, pose: Pose) -> Size fails Problem {
-  @cutouts.push(Cutout.new(shape, pose))
-  (@still, @last) = (none, none)
+  @change((edit cutouts) => cutouts.push(Cutout.new(shape, pose)))
   @cutouts.size - 1
 }
 
 pub fn Layout.move(edit self, id: Int, pose: Pose) fails Problem {
   placement = Placement.new(pose)
   if not @has(id) { fail :no_such_cutout }
-  if edit @cutouts[id] is some(cutout) { cutout.placement = placement }
-  (@still, @last) = (none, none)
+  @change((edit cutouts) => {
+    if edit cutouts[id] is some(cutout) { cutout.placement = placement }
+  })
 }
 
 pub fn Layout.curl(edit self, id: Int, heights: [F64]) fails Problem {
   if not @has(id) { fail :no_such_cutout }
-  if edit @cutouts[id] is some(cutout) { cutout.set_curl(heights) }
-  (@still, @last) = (none, none)
+  @change((edit cutouts) => {
+    if edit cutouts[id] is some(cutout) { cutout.set_curl(heights) }
+  })
 }
 
 pub fn Layout.remove(edit self, id: Int) fails Problem {
   if not @has(id) { fail :no_such_cutout }
-  @cutouts[id] = none
+  @change((edit cutouts) => { cutouts[id] = none })
+}
+
+// Every change to the cutouts goes through here, since it puts the saved views out of date. One
+// that fails has to leave the cutouts as they were.
+inline fn Layout.change(edit self, change: fn(edit List<Cutout?>) fails Problem) fails Problem {
+  change(edit @cutouts)
   (@still, @last) = (none, none)
 }
 
