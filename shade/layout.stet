@@ -32,8 +32,9 @@ pub type Layout {
 type Lit { sun: Sun?, views: Frozen<List<View>> }
 
 spec fn Lit.is_under(self, cutouts: [Cutout?], paper: Grid) -> Bool {
-  is_dark_where_covered(@views, cutouts, Pixels.all(paper))
-    and are_views(@views, cutouts, @sun, paper)
+  are_views(@views, cutouts, @sun, paper) and every i, view in @views.value {
+    if is_covered(cutouts, paper, i % paper.width, i / paper.width) { view.is_dark() }
+  }
 }
 
 spec fn are_views(views: [View], cutouts: [Cutout?], sun: Sun?, paper: Grid) -> Bool {

@@ -274,8 +274,28 @@ inline fn change_chunk(
   end = start + views.size
   rows = pixels.rows(start, end).within(window)
   for y in rows.top..rows.bottom {
+    invariant every k, view in views {
+      (column, row) = (pixels.x(start + k), pixels.y(start + k))
+      view
+        == if row < y {
+          changed((old views)[k], window, column, row, change)
+        } else {
+          (old views)[k]
+        }
+    }
+
+    spec before = views
     (left, right) = (pixels.count_before(window.left, y), pixels.count_before(window.right, y))
     for i in max(left, start)..min(right, end) {
+      invariant every k, view in views {
+        view
+          == if left <= start + k < i {
+            change(pixels.x(start + k), y, before[k])
+          } else {
+            before[k]
+          }
+      }
+
       views[i - start] = change(pixels.index(i) - y * pixels.paper.width, y, views[i - start])
     }
   }
