@@ -59,7 +59,7 @@ Each call's name begins with `sunprint_Print_`, and `dist/c/sunprint.h` document
 
 Times are whole seconds, and lengths are millimeters. A shape's width and height, as its cells times their size, may each be up to 10,000,000 mm (10 km), and a larger one is refused as `bad_length`. Bad input comes back as a problem, which `sunprint_describe` puts into words. Don't use a print on one thread while another changes it. Running out of memory ends the process, unless you make the call inside `sunprint_TRY`.
 
-The work of `expose` and `forecast_stop` grows with the time that they cover, and lifted cutouts take more under a low sun. These times are for A4 on four cores, and `slow/pace.sh` checks such jobs:
+The work of `expose` and `forecast_stop` grows with the time that they cover, and lifted cutouts take more under a low sun. These times are for A4 on four cores, and `slow/a4_deadlines.sh` checks such jobs:
 
 - **You can expose a second at a time.** The sun moves every 30 seconds, and its shadows are traced once for each step, unless a cutout changes. At 300 dpi, 600 single seconds take 15 to 30 seconds, whether two ferns are flat or lifted.
 - **Full cloud needs no sun shadows.** Once the sky is traced, an overcast hour under the demo's curled fern takes under a second at 4 pixels a millimeter.

@@ -11,7 +11,7 @@ if grep '^enum { sunprint_.* = ' dist/c/sunprint.h; then
 fi
 
 compile() {
-  cc -O2 -Wall -Wextra -Werror -iquote dist/c "hosts/c/$1.c" dist/c/libsunprint.a -pthread -lm -o "dist/$1"
+  cc -O2 -Wall -Wextra -Werror -iquote dist/c "hosts/c/$1.c" dist/c/libsunprint.a -pthread -lm -o "dist/${1##*/}"
 }
 
 compile abuse
@@ -20,8 +20,8 @@ dist/abuse
 compile test
 dist/test
 
-compile crowd
-STET_CORES=1 dist/crowd
+compile timing/many_cutouts
+STET_CORES=1 dist/many_cutouts
 
 # The demo's pictures are the same on any number of cores. slow/demo.sh curls its fern at larger sizes.
 compile demo

@@ -8,6 +8,9 @@
 #include <stdlib.h>
 #include <string.h>
 #include "fern.h"
+#include "must.h"
+#include "painting.h"
+#include "sunprint.h"
 
 // ---- Painting ----
 

@@ -1,7 +1,7 @@
 // Checks that no call traces shadows that it has no use for, under any kind of raised cutout. It
 // compares times on one core of one machine, so it doesn't matter how fast that is.
-#include <time.h>
-#include "fern.h"
+#include "sheets.h"
+#include "stopwatch.h"
 
 typedef struct {
   const char *name;
@@ -17,26 +17,12 @@ static sunprint_Print put_out(Scene scene) {
   return print;
 }
 
-static double seconds_since(clock_t start) { return (double)(clock() - start) / CLOCKS_PER_SEC; }
-
-// The processor's time for `count` exposures.
-static double time_exposing(sunprint_Print *print, int count, int seconds) {
-  clock_t start = clock();
-  for (int i = 0; i < count; i++) MUST(sunprint_Print_expose(print, seconds));
-  return seconds_since(start);
-}
-
-static bool is_within(Scene scene, const char *job, double ratio, double limit) {
-  printf("%s, %s: %.2f times as long, and the limit is %g\n", scene.name, job, ratio, limit);
-  return ratio <= limit;
-}
-
 // Single seconds cost what they do under flat ferns, and what one call for all of them does.
 static bool check_single_seconds(Scene scene) {
   sunprint_Print print = put_out(scene), flat = put_out((Scene){.count = scene.count});
   MUST(sunprint_Print_expose(&print, 30));
-  double needed = time_exposing(&print, 1, 120) + time_exposing(&flat, 120, 1);
-  bool is_fast = is_within(scene, "single seconds", time_exposing(&print, 120, 1) / needed, 2.5);
+  double needed = time_exposing(PROCESSOR, &print, 1, 120) + time_exposing(PROCESSOR, &flat, 120, 1);
+  bool is_fast = is_ratio_within("single seconds", time_exposing(PROCESSOR, &print, 120, 1) / needed, 2.5);
   sunprint_drop_Print(&print);
   sunprint_drop_Print(&flat);
   return is_fast;
@@ -51,20 +37,20 @@ static double time_overcast(Scene scene) {
   }
 
   MUST(sunprint_Print_expose(&print, 30));
-  double seconds = time_exposing(&print, 1, 600) + time_exposing(&print, 50, 11);
+  double seconds = time_exposing(PROCESSOR, &print, 1, 600) + time_exposing(PROCESSOR, &print, 50, 11);
   sunprint_drop_Print(&print);
   return seconds;
 }
 
 static bool check_overcast(Scene scene) {
-  return is_within(scene, "overcast", time_overcast(scene) / time_overcast((Scene){.count = scene.count}), 2.5);
+  return is_ratio_within("overcast", time_overcast(scene) / time_overcast((Scene){.count = scene.count}), 2.5);
 }
 
 static double time_forecast(sunprint_Print *print, double (*area)(double x, double y)) {
   mark(print, area, 9000);
-  clock_t start = clock();
+  double start = now(PROCESSOR);
   MUST(sunprint_Print_forecast_stop(print, 180));
-  return seconds_since(start);
+  return now(PROCESSOR) - start;
 }
 
 static double sides(double x, double y) { return (void)y, fabs(x) > WIDTH_MM / 2.0 - 1; }
@@ -74,10 +60,10 @@ static double ends(double x, double y) { return (void)x, fabs(y) > HEIGHT_MM / 2
 static bool check_forecasts(Scene scene) {
   sunprint_Print print = put_out(scene);
   double whole = time_forecast(&print, full_coat);
-  bool is_fast = is_within(scene, "left corners", time_forecast(&print, left_corners) / whole, 0.3);
-  is_fast &= is_within(scene, "opposite corners", time_forecast(&print, opposite_corners) / whole, 0.3);
-  is_fast &= is_within(scene, "both sides", time_forecast(&print, sides) / whole, 0.3);
-  is_fast &= is_within(scene, "both ends", time_forecast(&print, ends) / whole, 0.3);
+  bool is_fast = is_ratio_within("left corners", time_forecast(&print, left_corners) / whole, 0.3);
+  is_fast &= is_ratio_within("opposite corners", time_forecast(&print, opposite_corners) / whole, 0.3);
+  is_fast &= is_ratio_within("both sides", time_forecast(&print, sides) / whole, 0.3);
+  is_fast &= is_ratio_within("both ends", time_forecast(&print, ends) / whole, 0.3);
   sunprint_drop_Print(&print);
   return is_fast;
 }
@@ -92,6 +78,7 @@ int main(void) {
   pixels_per_mm = 2;
   bool is_fast = true;
   for (size_t i = 0; i < sizeof scenes / sizeof *scenes; i++) {
+    printf("Under %s:\n", scenes[i].name);
     is_fast &= check_single_seconds(scenes[i]);
     is_fast &= check_overcast(scenes[i]);
     is_fast &= check_forecasts(scenes[i]);

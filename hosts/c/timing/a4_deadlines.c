@@ -1,26 +1,8 @@
 // Checks that ordinary jobs on an A4 sheet are in time, on four cores that have nothing else to do.
-#include <time.h>
-#include "fern.h"
+#include "sheets.h"
+#include "stopwatch.h"
 
 static const sunprint_Site noon = {.latitude = 51.5, .day = 172, .start_time = 12 * 3600};
-
-static double now(void) {
-  struct timespec time;
-  clock_gettime(CLOCK_MONOTONIC, &time);
-  return time.tv_sec + time.tv_nsec / 1e9;
-}
-
-// The seconds that it takes to make `count` exposures.
-static double time_exposing(sunprint_Print *print, int count, int seconds) {
-  double start = now();
-  for (int i = 0; i < count; i++) MUST(sunprint_Print_expose(print, seconds));
-  return now() - start;
-}
-
-static bool is_within(const char *name, double seconds, double limit) {
-  printf("%s: %.2f s, and the limit is %.2f\n", name, seconds, limit);
-  return seconds <= limit;
-}
 
 static bool is_true(const char *name, bool is_so) {
   if (!is_so) printf("It isn't true that %s.\n", name);
@@ -37,8 +19,8 @@ static sunprint_Print crossed_ferns(double lift_mm) {
 static bool check_clock(double resolution) {
   pixels_per_mm = resolution;
   sunprint_Print flat = crossed_ferns(0), lifted = crossed_ferns(30), whole = crossed_ferns(30);
-  double flat_time = time_exposing(&flat, 600, 1);
-  bool is_right = is_within("600 single seconds under lifted ferns", time_exposing(&lifted, 600, 1), 2 * flat_time);
+  double flat_time = time_exposing(WALL, &flat, 600, 1);
+  bool is_right = is_within("600 single seconds under lifted ferns", time_exposing(WALL, &lifted, 600, 1), "s", 2 * flat_time);
   MUST(sunprint_Print_expose(&whole, 600));
   is_right &= is_true("they give the doses of one call", have_same_doses(&lifted, &whole));
   sunprint_drop_Print(&flat);
@@ -59,7 +41,7 @@ static bool check_overcast(void) {
   pixels_per_mm = 4;
   sunprint_Print print = overcast_fern(24 * 3600);
   MUST(sunprint_Print_expose(&print, 30));
-  bool is_right = is_within("the rest of an overcast hour", time_exposing(&print, 1, 3570), 3);
+  bool is_right = is_within("the rest of an overcast hour", time_exposing(WALL, &print, 1, 3570), "s", 3);
   double corner = (double)sunprint_Print_doses(&print).data[0] / sunprint_sun_second;
   is_right &= is_true("open paper has 156.3 seconds of full sun", fabs(corner - 156.3) < 0.2);
   sunprint_drop_Print(&print);
@@ -71,9 +53,9 @@ static bool check_forecast(double (*area)(double x, double y)) {
   sunprint_Print print = new_sheet((sunprint_Site){.latitude = 51.5, .day = 172, .start_time = 17 * 3600});
   add_fern(&print, 4, 0, true);
   mark(&print, area, 480);
-  double start = now();
+  double start = now(WALL);
   sunprint_IntOrNone stop = MUST(sunprint_Print_forecast_stop(&print, 3600)).ok;
-  bool is_right = is_within("a forecast for two open corners", now() - start, 1);
+  bool is_right = is_within("a forecast for two open corners", now(WALL) - start, "s", 1);
   is_right &= is_true("it says 1344 s", stop.is_some && stop.value == 1344);
   sunprint_drop_Print(&print);
   return is_right;

@@ -1,13 +1,11 @@
 // Checks that a sheet that's crowded with cutouts takes no longer than it should. It compares
 // times on one machine, so it doesn't matter how fast that is.
 #include <math.h>
-#include <stdio.h>
 #include <stdlib.h>
 #include <string.h>
-#include <time.h>
+#include "../must.h"
+#include "stopwatch.h"
 #include "sunprint.h"
-
-#define MUST(call) ({ __auto_type result = (call); if (result.kind != 0) abort(); result; })
 
 // Pixels are 1 mm wide, and there's a square seed at every 15th.
 enum { SPACING = 15 };
@@ -48,9 +46,7 @@ static double time_once(Crowd crowd, int count) {
     MUST(sunprint_Print_add_cutout(&print, &seed, &pose));
   }
 
-  clock_t start = clock();
-  MUST(sunprint_Print_expose(&print, 30));
-  double seconds = (double)(clock() - start) / CLOCKS_PER_SEC;
+  double seconds = time_exposing(PROCESSOR, &print, 1, 30);
   sunprint_drop_Print(&print);
   free(levels.data);
   return seconds;
@@ -75,16 +71,9 @@ static double time_strewn(int count) {
     MUST(sunprint_Print_add_cutout(&print, &seed, &pose));
   }
 
-  clock_t start = clock();
-  MUST(sunprint_Print_expose(&print, 300));
-  double seconds = (double)(clock() - start) / CLOCKS_PER_SEC;
+  double seconds = time_exposing(PROCESSOR, &print, 1, 300);
   sunprint_drop_Print(&print);
   return seconds;
-}
-
-static bool is_within(const char *name, double ratio, double limit) {
-  printf("%s: %.1f times as long, and the limit is %.0f\n", name, ratio, limit);
-  return ratio <= limit;
 }
 
 int main(void) {
@@ -97,14 +86,14 @@ int main(void) {
       {.name = "lifted tiles that overlap", .side = SPACING + 1, .lift = 12},
       {.name = "seeds that are all at different heights", .side = 11, .lift = 30, .rise = 0.001},
   };
-  bool is_fast = is_within("rims on centers", best_time(crowds[0], 60) / best_time(crowds[1], 60), 10);
+  bool is_fast = is_ratio_within("rims on centers", best_time(crowds[0], 60) / best_time(crowds[1], 60), 10);
 
   // With 25 times the pixels and the seeds, work that grew as their square would take 625 times as long.
   for (size_t i = 0; i < sizeof crowds / sizeof *crowds; i++) {
-    is_fast &= is_within(crowds[i].name, best_time(crowds[i], 40) / best_time(crowds[i], 8), 125);
+    is_fast &= is_ratio_within(crowds[i].name, best_time(crowds[i], 40) / best_time(crowds[i], 8), 125);
   }
 
   // With 8 times the seeds, there are 64 times as many pairs whose shadows meet.
-  is_fast &= is_within("seeds on one sheet", time_strewn(8000) / time_strewn(1000), 24);
+  is_fast &= is_ratio_within("seeds on one sheet", time_strewn(8000) / time_strewn(1000), 24);
   return !is_fast;
 }

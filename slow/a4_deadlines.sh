@@ -4,5 +4,5 @@
 set -eu
 
 stet build --lib c sunprint.stet -o dist/c
-cc -O2 -Wall -Wextra -Werror -iquote dist/c hosts/c/pace.c dist/c/libsunprint.a -pthread -lm -o dist/pace
-dist/pace
+cc -O2 -Wall -Wextra -Werror -iquote dist/c hosts/c/timing/a4_deadlines.c dist/c/libsunprint.a -pthread -lm -o dist/a4_deadlines
+dist/a4_deadlines
