@@ -3,6 +3,5 @@
 # runs in the package's folder.
 set -eu
 
-stet build --lib c sunprint.stet -o dist/c
-cc -O2 -Wall -Wextra -Werror -iquote dist/c hosts/c/timing/a4_deadlines.c dist/c/libsunprint.a -pthread -lm -o dist/a4_deadlines
+hosts/c/build.sh dist timing/a4_deadlines
 dist/a4_deadlines

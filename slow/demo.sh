@@ -3,8 +3,7 @@
 # minutes, so the gate leaves it out. It runs in the package's folder.
 set -eu
 
-stet build --lib c sunprint.stet -o dist/c
-cc -O2 -Wall -Wextra -Werror -iquote dist/c hosts/c/demo.c dist/c/libsunprint.a -pthread -lm -o dist/demo
+hosts/c/build.sh dist demo
 
 out=$(mktemp -d)
 trap 'rm -r "$out"' EXIT

@@ -2,7 +2,7 @@
 # Builds the library for C, and runs the C programs against it. It runs in the package's folder.
 set -eu
 
-stet build --lib c sunprint.stet -o dist/c
+hosts/c/build.sh dist abuse test timing/many_cutouts demo
 
 # Doses and times have 64 bits. C would do sums with a constant that's an enum in 32.
 if grep '^enum { sunprint_.* = ' dist/c/sunprint.h; then
@@ -10,21 +10,11 @@ if grep '^enum { sunprint_.* = ' dist/c/sunprint.h; then
   exit 1
 fi
 
-compile() {
-  cc -O2 -Wall -Wextra -Werror -iquote dist/c "hosts/c/$1.c" dist/c/libsunprint.a -pthread -lm -o "dist/${1##*/}"
-}
-
-compile abuse
 dist/abuse
-
-compile test
 dist/test
-
-compile timing/many_cutouts
 STET_CORES=1 dist/many_cutouts
 
 # The demo's pictures are the same on any number of cores. slow/demo.sh curls its fern at larger sizes.
-compile demo
 mkdir -p dist/pictures dist/one-core
 dist/demo dist/pictures 2 >dist/report
 STET_CORES=1 dist/demo dist/one-core 2 >/dev/null

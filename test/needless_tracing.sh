@@ -5,6 +5,5 @@ set -eu
 
 out=$(mktemp -d)
 trap 'rm -r "$out"' EXIT
-stet build --lib c sunprint.stet -o "$out/c"
-cc -O2 -Wall -Wextra -Werror -iquote "$out/c" hosts/c/timing/needless_tracing.c "$out/c/libsunprint.a" -pthread -lm -o "$out/needless_tracing"
+hosts/c/build.sh "$out" timing/needless_tracing
 STET_CORES=1 "$out/needless_tracing"

@@ -143,6 +143,38 @@ static void test_target_from_an_int_of_seconds(void) {
   }
 }
 
+// This is README.md's print of three pixels.
+static void test_one_call_inside_try_with_no_heap(void) {
+  const int64_t sun = sunprint_sun_second;
+  uint8_t coating[] = {0, 255, 255}, opaque[] = {255}, area[] = {0, 0, 1};
+  sunprint_Paper paper = {.width = 3, .height = 1, .pixel_mm = 1, .coating = {coating, 3, 0}, .white = WHITE};
+  sunprint_Patch strip[] = {{.dose = 120 * sun, .depth = 0.5}, {.dose = 480 * sun, .depth = 1}};
+  sunprint_Site site = {.latitude = 51.5, .day = 172, .start_time = 12 * 3600, .bearing = 0};
+  sunprint_PrintOrProblem made = sunprint_Print_new(&paper, (sunprint_PatchSlice){strip, 2}, &site);
+  EXPECT(made.kind == sunprint_PrintOrProblem_ok);
+  sunprint_Print print = made.ok;
+
+  sunprint_Shape seed = {.width = 1, .height = 1, .cell_mm = 1, .opacity = {opaque, 1, 0}};
+  sunprint_Pose flat = {.x_mm = 1.5, .y_mm = 0.5};
+  EXPECT(sunprint_Print_add_cutout(&print, &seed, &flat).kind == sunprint_IntOrProblem_ok);
+  EXPECT_OK(sunprint_Print_mark(&print, (sunprint_Bytes){area, 3}, 480 * sun));
+  sunprint_IntOrNone stop = sunprint_Print_forecast_stop(&print, 3600).ok;
+  EXPECT(stop.is_some);
+
+  // It's static because sunprint_TRY uses setjmp, which may clobber a local that's set inside it.
+  static sunprint_NothingOrProblem exposed = {.kind = sunprint_NothingOrProblem_failed};
+  EXPECT(sunprint_TRY(NULL, exposed = sunprint_Print_expose(&print, stop.value)) == 0);
+  EXPECT_OK(exposed);
+
+  sunprint_Color image[3];
+  EXPECT_OK(sunprint_Print_wash(&print, 15 * 60));
+  EXPECT_OK(sunprint_Print_dry(&print, 24 * 3600));
+  EXPECT_OK(sunprint_Print_draw(&print, (sunprint_MutableColorSlice){image, 3}));
+  EXPECT(is_white(image[0]) && is_white(image[1]));
+  EXPECT(image[2].red == 12 && image[2].green == 45 && image[2].blue == 100);
+  sunprint_drop_Print(&print);
+}
+
 static void test_bad_input_is_refused(void) {
   sunprint_Paper no_paper = {0};
   EXPECT_REFUSED(sunprint_Print_new(&no_paper, STRIP, &EQUATOR_AT_NOON), bad_size);
@@ -179,6 +211,7 @@ int main(void) {
   test_tea_stains_all_but_bare_paper();
   test_stop_comes_as_forecast();
   test_target_from_an_int_of_seconds();
+  test_one_call_inside_try_with_no_heap();
   test_bad_input_is_refused();
   test_vast_shape_is_refused_with_its_limit();
   test_code_that_is_no_problem_is_described();
