@@ -100,10 +100,16 @@ pub data Opening { sun: Int, sky: Int } where sun >= 0 and sky >= 0
 
 // `area` has an item for each of its pixels, and `view_from` finds that pixel's view.
 pub inline fn Opening.of<T>(area: [T], view_from: pure fn(T) -> View) -> Opening {
-  Opening {
-    sun: area.sum(pixel => view_from(pixel).sun_share()),
-    sky: area.sum(pixel => view_from(pixel).sky_share()),
+  claim result.sun == area.sum(pixel => view_from(pixel).sun_share())
+  claim result.sky == area.sum(pixel => view_from(pixel).sky_share())
+
+  var sun = 0, sky = 0
+  for pixel in area {
+    view = view_from(pixel)
+    (sun, sky) = (sun + view.sun_share(), sky + view.sky_share())
   }
+
+  Opening { sun, sky }
 }
 
 // The light that the area gets in these seconds, summed over its pixels.

@@ -198,8 +198,9 @@ fn Layout.trace_views(edit self, sun: Sun?) -> List<View> {
   if @still is some(still) { return @add_sun_shadows(still, pixels, sun) }
 
   still = @still_views(pixels)
+  views = @add_sun_shadows(still, pixels, sun)
   @still = still
-  @add_sun_shadows(still, pixels, sun)
+  views
 }
 
 // The views with just the shadows that don't depend on where the sun is.

@@ -81,3 +81,30 @@ pub inline fn Pixels.count_before(self, x: Size, y: Size) -> Size {
     min(index, @size())
   }
 }
+
+// Changes the items of some of these that are all in the row `y`, beginning with the pixel `first`.
+// `change` is given each one's column and row. One loop that asked for each `index`, or one that
+// was inlined, was 3% slower.
+pub fn Pixels.change_row<T: Plain>(
+  self,
+  edit items: [T],
+  first: Size,
+  y: Size,
+  change: pure fn(Int, Int, T) -> T,
+) {
+  proved require first + items.size <= @size() and y < @paper.height
+  proved require every i in first..first + items.size { @y(i) == y }
+
+  claim every k, item in items {
+    identical(item, change(@x(first + k), @y(first + k), (old items)[k]))
+  }
+
+  row_start = y * @paper.width
+  if @spots is some(spots) {
+    for k, edit item in items { item = change(spots[first + k] - row_start, y, item) }
+  } else {
+    left = first - row_start
+    prove every k in 0..items.size { @x(first + k) == left + k }
+    for k, edit item in items { item = change(left + k, y, item) }
+  }
+}

@@ -244,16 +244,29 @@ inline fn change_each(
   require window.bottom <= pixels.paper.height
 
   claim every i, view in views {
-    view == changed((old views)[i], window, pixels.x(i), pixels.y(i), change)
+    (x, y) = (pixels.x(i), pixels.y(i))
+    if window.has(x, y) { view == change(x, y, (old views)[i]) } else { view == (old views)[i] }
   }
 
   if window.is_empty() { return }
 
-  // A thread takes as many pixels at a time as the paper has in a row.
   (first, end) = (pixels.count_before(0, window.top), pixels.count_before(0, window.bottom))
+  prove every i in 0..views.size { (first <= i < end) == window.has_row(pixels.y(i)) }
+  if first >= end { return }
+
+  // A thread takes as many pixels at a time as the paper has in a row.
   views[first..end].parallel_chunks(pixels.paper.width, (offset, edit chunk) => {
     change_chunk(edit chunk, first + offset, pixels, window, change)
   })
+
+  prove every i in first..end {
+    (x, y) = (pixels.x(i), pixels.y(i))
+    if window.has(x, y) {
+      views[i] == change(x, y, (old views)[i])
+    } else {
+      views[i] == (old views)[i]
+    }
+  }
 }
 
 // The first of the views is that of the pixel that's `start` from the first of all.
@@ -264,49 +277,38 @@ inline fn change_chunk(
   window: Window,
   change: pure fn(Int, Int, View) -> View,
 ) {
-  require not views.is_empty(), start + views.size <= pixels.size()
-  require window.left <= window.right <= pixels.paper.width
+  proved require not views.is_empty(), start + views.size <= pixels.size()
+  proved require window.left <= window.right <= pixels.paper.width
 
   claim every k, view in views {
-    view == changed((old views)[k], window, pixels.x(start + k), pixels.y(start + k), change)
+    (x, y) = (pixels.x(start + k), pixels.y(start + k))
+    if window.has(x, y) { view == change(x, y, (old views)[k]) } else { view == (old views)[k] }
   }
 
-  end = start + views.size
-  rows = pixels.rows(start, end).within(window)
+  rows = pixels.rows(start, start + views.size).within(window)
   for y in rows.top..rows.bottom {
     invariant every k, view in views {
       (column, row) = (pixels.x(start + k), pixels.y(start + k))
-      view
-        == if row < y {
-          changed((old views)[k], window, column, row, change)
-        } else {
-          (old views)[k]
-        }
+      if row < y and window.has(column, row) {
+        view == change(column, row, (old views)[k])
+      } else {
+        view == (old views)[k]
+      }
     }
 
-    spec before = views
-    (left, right) = (pixels.count_before(window.left, y), pixels.count_before(window.right, y))
-    for i in max(left, start)..min(right, end) {
-      invariant every k, view in views {
-        view
-          == if left <= start + k < i {
-            change(pixels.x(start + k), y, before[k])
-          } else {
-            before[k]
-          }
-      }
+    first = max(pixels.count_before(window.left, y), start)
+    end = min(pixels.count_before(window.right, y), start + views.size)
+    prove every k in 0..views.size {
+      (column, row) = (pixels.x(start + k), pixels.y(start + k))
+      (first <= start + k < end) == (row == y and window.has(column, row))
+    }
 
-      views[i - start] = change(pixels.index(i) - y * pixels.paper.width, y, views[i - start])
+    if first < end {
+      prove views[first - start..end - start] == (old views)[first - start..end - start]
+      pixels.change_row(edit views[first - start..end - start], first, y, change)
+      prove every k in first - start..end - start {
+        views[k] == change(pixels.x(start + k), pixels.y(start + k), (old views)[k])
+      }
     }
   }
-}
-
-spec fn changed(
-  view: View,
-  window: Window,
-  x: Int,
-  y: Int,
-  change: pure fn(Int, Int, View) -> View,
-) -> View {
-  if window.has(x, y) { change(x, y, view) } else { view }
 }
