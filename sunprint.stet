@@ -287,6 +287,7 @@ export fn Print.expose(edit self, seconds: Int) fails Problem {
   spec start = @exposure.elapsed
   spec setting = @scene()
   while @exposure.elapsed < end {
+    // Nothing is moved or clouded over during a call.
     invariant identical(@scene(), setting) and start <= @exposure.elapsed <= end
 
     // After each step, the doses and the stop are those of a call that ended there.
