@@ -14,6 +14,18 @@ dist/abuse
 dist/test
 STET_CORES=1 dist/many_cutouts
 
+# Prints README.md's first block of code in some language.
+first_block() {
+  awk -v fence="\`\`\`$1" 'is_in && /^```/ { exit } is_in { print } $0 == fence { is_in = 1 }' README.md
+}
+
+# README.md shows the example as it is, with commands that run it, and all that it prints.
+first_block c | diff - hosts/c/example.c
+rm -f dist/example
+first_block sh | sh -e
+dist/example >dist/report
+first_block text | diff - dist/report
+
 # The demo's pictures are the same on any number of cores. slow/demo.sh curls its fern at larger sizes.
 mkdir -p dist/pictures dist/one-core
 dist/demo dist/pictures 2 >dist/report
