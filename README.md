@@ -225,7 +225,7 @@ Three others are cheap. These times are for A4 on four cores, and `slow/a4_deadl
 
 - **You can expose a second at a time.** The sun moves every 30 seconds, and its shadows are traced once for each step, unless a cutout changes. At 300 dpi, 600 single seconds take 15 to 30 seconds, whether two ferns are flat or lifted.
 - **Full cloud needs no sun shadows.** Once the sky is traced, an overcast hour under the demo's curled fern takes under a second at 4 pixels a millimeter.
-- **A forecast traces only the shadows around the marked pixels,** however far apart they are. For two open corners at 300 dpi, it takes about a tenth of a second. A part that's under a leaf costs its share of that leaf.
+- **A forecast traces only the shadows around the marked pixels,** however far apart they are. For two open corners at 300 dpi, it takes under a tenth of a second. A part that's under a leaf costs its share of that leaf.
 
 Under a lifted cutout, the sky takes longest for low leaves on fine pixels. At 300 dpi, the demo's fern takes about 1 second of one core at a lift of 30 mm, 5 at 1 mm, and 15 at 0.3 mm.
 
